@@ -1,0 +1,48 @@
+// A slow and plain version of the package, written from the spec. It shares no code with the real
+// one. A kind or a method is just its number here.
+
+import random
+import ../src/kinds { Hierarchy, Kind }
+
+pub data World { parents: List<List<Size>>, arity: Size, signatures: List<List<Size>> }
+
+pub fn World.is_a(self, kind: Size, ancestor: Size) -> Bool {
+  kind == ancestor or @parents[kind].any(parent => @is_a(parent, ancestor))
+}
+
+// The methods that accept a kind at one position.
+pub fn World.accepting(self, position: Size, kind: Size) -> List<Size> {
+  numbers(@signatures.size).filter(method => @is_a(kind, @signatures[method][position]))
+}
+
+pub fn numbers(count: Size) -> List<Size> { List.filled_by(count, number => Size(number)) }
+
+// Makes a world with exactly this many kinds, and at most this many methods. A kind has up to three
+// parents, which may be repeated, or be above one another.
+pub fn random_world(seed: u64, kind_count: Size, arity: Size, method_count: Size) -> World {
+  var rng = random.new(seed), world = World { parents: [], arity, signatures: [] }
+  for kind in 0..kind_count {
+    parent_count = if kind == 0 { 0 } else { [0, 1, 1, 1, 2, 2, 2, 3][rng.below(8)] }
+    world.parents.push(List.filled_by(parent_count, _ => Size(rng.below(kind))))
+  }
+
+  for _ in 0..method_count {
+    // The lower of two numbers favors general kinds, so that methods overlap.
+    signature = List.filled_by(arity, _ => Size(min(rng.below(kind_count), rng.below(kind_count))))
+    world.signatures.push_unique(signature)
+  }
+
+  world
+}
+
+// The rest hands a world to the real package.
+
+pub fn World.hierarchy(self) -> Hierarchy {
+  var hierarchy = Hierarchy.new()
+  for kind, parents in @parents { _ = hierarchy.add("K{kind}", kinds_at(hierarchy, parents)) }
+  hierarchy
+}
+
+pub fn kinds_at(hierarchy: Hierarchy, indexes: [Size]) -> List<Kind> {
+  indexes.map(index => hierarchy.at(index))
+}
