@@ -1,12 +1,22 @@
 // A set of methods' numbers, with one bit for each. It's here because a bitset.BitSet can't be a
 // key, and building a table is mostly a matter of looking these up.
 
+import masks
+
 // Sets can only be combined or compared if they were made for the same number of methods.
 pub type MethodSet { words: List<u64> }
 
 pub fn MethodSet.empty(method_count: Size) -> MethodSet {
   MethodSet { words: List.filled(method_count.ceil_div(64), u64(0)) }
 }
+
+pub fn MethodSet.full(method_count: Size) -> MethodSet {
+  var methods = MethodSet.empty(method_count)
+  for method in 0..method_count { methods.add(method) }
+  methods
+}
+
+pub fn MethodSet.is_empty(self) -> Bool { @words.all(word => word == 0) }
 
 pub fn MethodSet.has(self, method: Size) -> Bool { (@words[method / 64] >> (method % 64)) & 1 == 1 }
 
@@ -16,4 +26,30 @@ pub fn MethodSet.add_all(edit self, other: MethodSet) {
   require @words.size == other.words.size
 
   for at in 0..@words.size { @words[at] |= other.words[at] }
+}
+
+pub fn MethodSet.retain_all(edit self, other: MethodSet) {
+  require @words.size == other.words.size
+
+  for at in 0..@words.size { @words[at] &= other.words[at] }
+}
+
+pub fn MethodSet.remove_all(edit self, other: MethodSet) {
+  require @words.size == other.words.size
+
+  for at in 0..@words.size { @words[at] &= ~other.words[at] }
+}
+
+// Returns the methods in ascending order.
+pub fn MethodSet.list(self) -> List<Size> {
+  var methods = List<Size>()
+  for at, word in @words {
+    var rest = word
+    while rest != 0 {
+      methods.push(at * 64 + masks.first_set_bit(rest))
+      rest = masks.clear_first_set_bit(rest)
+    }
+  }
+
+  methods
 }

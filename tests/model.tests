@@ -2,7 +2,7 @@
 // one. A kind or a method is just its number here.
 
 import random
-import ../src/kinds { Hierarchy, Kind }
+import ../dispatch { Answer, Hierarchy, Kind, Table }
 
 pub data World { parents: List<List<Size>>, arity: Size, signatures: List<List<Size>> }
 
@@ -13,6 +13,34 @@ pub fn World.is_a(self, kind: Size, ancestor: Size) -> Bool {
 // The methods that accept a kind at one position.
 pub fn World.accepting(self, position: Size, kind: Size) -> List<Size> {
   numbers(@signatures.size).filter(method => @is_a(kind, @signatures[method][position]))
+}
+
+pub fn World.fits(self, call: [Size], signature: [Size]) -> Bool {
+  numbers(@arity).all(position => @is_a(call[position], signature[position]))
+}
+
+// The direct search: of the methods that apply, keep those that no other is more specific than.
+pub fn World.search(self, call: [Size]) -> Answer {
+  applicable = numbers(@signatures.size).filter(method => @fits(call, @signatures[method]))
+  best = applicable.filter(method => {
+    not applicable.any(other => other != method and @fits(@signatures[other], @signatures[method]))
+  })
+
+  match best {
+    [] => :missing
+    [method] => :method(method)
+    else => :ambiguous(best)
+  }
+}
+
+// Every combination of kinds. A call comes after all those that are more general than it.
+pub fn World.calls(self) -> List<List<Size>> {
+  var calls: List<List<Size>> = [[]]
+  for _ in 0..@arity {
+    calls = calls.flat_map(call => numbers(@parents.size).map(kind => call + [kind]))
+  }
+
+  calls
 }
 
 pub fn numbers(count: Size) -> List<Size> { List.filled_by(count, number => Size(number)) }
@@ -41,6 +69,11 @@ pub fn World.hierarchy(self) -> Hierarchy {
   var hierarchy = Hierarchy.new()
   for kind, parents in @parents { _ = hierarchy.add("K{kind}", kinds_at(hierarchy, parents)) }
   hierarchy
+}
+
+pub fn World.build(self) -> Table {
+  hierarchy = @hierarchy()
+  Table.build(hierarchy, @arity, @signatures.map(signature => kinds_at(hierarchy, signature)))
 }
 
 pub fn kinds_at(hierarchy: Hierarchy, indexes: [Size]) -> List<Kind> {
