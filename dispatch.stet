@@ -14,3 +14,4 @@ pub type Answer = tables.Answer
 pub type BuildError = tables.BuildError
 pub type CallError = tables.CallError
 pub type TooLarge = tables.TooLarge
+pub type Ambiguity = tables.Ambiguity

@@ -46,3 +46,10 @@ fn declarers_by_kind(declared: [Kind]) -> Map<Kind, List<Size>> {
 
 // Returns the methods that accept this kind.
 pub fn Axis.accepting(self, kind: Kind) -> read MethodSet { @groups[@group_of[kind.index]] }
+
+// Returns the kinds in each group, in the order that they were added.
+pub fn Axis.members(self, hierarchy: Hierarchy) -> List<List<Kind>> {
+  var members = List.filled(@groups.size, List<Kind>())
+  for index, group in @group_of { members[group].push(hierarchy.at(index)) }
+  members
+}

@@ -1,5 +1,7 @@
 // Builds a table with one cell for each combination of groups, and looks calls up in it.
 
+part ambiguities
+
 import ./axis { Axis }
 import ./kinds { Hierarchy, Kind }
 import ./method_set { MethodSet }
@@ -110,6 +112,21 @@ pub inline fn Table.lookup(self, arguments: [Kind]) -> Answer fails CallError {
 pub fn Table.arity(self) -> Size { @axes.size }
 
 pub fn Table.cell_count(self) -> Size { @cells.size }
+
+// Returns the number of a kind's group at one position. Two kinds have the same number exactly when
+// the same methods accept them there.
+pub fn Table.group_of(self, position: Size, kind: Kind) -> Size {
+  require position < @arity() and @hierarchy.has(kind)
+
+  @axes[position].group_of[kind.index]
+}
+
+// Returns the kinds in each group at one position, by the group's number.
+pub fn Table.groups(self, position: Size) -> List<List<Kind>> {
+  require position < @arity()
+
+  @axes[position].members(@hierarchy)
+}
 
 inline fn Table.answer_in(self, cell: Size) -> Answer {
   stored = @cells[cell]

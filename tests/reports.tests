@@ -1,0 +1,50 @@
+import ../dispatch { Ambiguity, Hierarchy, Table }
+import ./model { kinds_at, numbers, random_world }
+
+test "one ambiguous cell stands for all the calls in its groups" {
+  var kinds = Hierarchy.new()
+  shape = kinds.add("Shape")
+  round = kinds.add("Round", [shape])
+  square = kinds.add("Square", [shape])
+  circle = kinds.add("Circle", [round])
+  collide = Table.build(kinds, 2, [[round, shape], [shape, circle]])
+
+  expect collide.groups(0) == [[shape, square], [round, circle]]
+  expect collide.groups(1) == [[shape, round, square], [circle]]
+  expect collide.ambiguities()
+    == [Ambiguity { groups: [1, 1], example: [round, circle], tied: [0, 1] }]
+}
+
+test "each kind is listed once, with those that the same methods accept" (seed: u64) {
+  world = random_world(seed, 12, 2, Int(seed % 9))
+  built = world.build()
+  for position in 0..2 {
+    groups = built.groups(position)
+    expect groups.sum(group => group.size) == 12 and groups.all(group => not group.is_empty())
+    for kind in 0..12 {
+      accepting = world.accepting(position, kind)
+      alike = numbers(12).filter(other => world.accepting(position, other) == accepting)
+      group = built.group_of(position, built.hierarchy.at(kind))
+      expect groups[group] == kinds_at(built.hierarchy, alike)
+    }
+  }
+}
+
+test "every ambiguous cell is reported once, and no other is" (seed: u64) {
+  world = random_world(seed, 6, 1 + Int(seed % 3), Int(seed % 10))
+  built = world.build()
+
+  // Calls come in ascending order, so a cell is first met by its groups' first kinds.
+  var expected = List<Ambiguity>()
+  for call in world.calls() {
+    :ambiguous(tied) = world.search(call) else continue
+    example = kinds_at(built.hierarchy, call)
+    groups = numbers(world.arity).map(position => built.group_of(position, example[position]))
+    if expected.all(earlier => earlier.groups != groups) {
+      expected.push(Ambiguity { groups, example, tied })
+    }
+  }
+
+  expect built.ambiguities() == expected.sorted_by(ambiguity => ambiguity.groups)
+  expect built.has_ambiguities() == not expected.is_empty()
+}
