@@ -53,3 +53,15 @@ pub fn Axis.members(self, hierarchy: Hierarchy) -> List<List<Kind>> {
   for index, group in @group_of { members[group].push(hierarchy.at(index)) }
   members
 }
+
+// Returns the kinds in each group that have no parent in that group.
+pub fn Axis.tops(self, hierarchy: Hierarchy) -> List<List<Kind>> {
+  var tops = List.filled(@groups.size, List<Kind>())
+  for index, group in @group_of {
+    kind = hierarchy.at(index)
+    is_top = hierarchy.parents(kind).all(parent => @group_of[parent.index] != group)
+    if is_top { tops[group].push(kind) }
+  }
+
+  tops
+}

@@ -11,14 +11,27 @@ pub fn MethodSet.empty(method_count: Size) -> MethodSet {
 }
 
 pub fn MethodSet.full(method_count: Size) -> MethodSet {
-  var methods = MethodSet.empty(method_count)
-  for method in 0..method_count { methods.add(method) }
-  methods
+  var words = List.filled(method_count.ceil_div(64), u64.max_value())
+  if method_count % 64 != 0 {
+    words[method_count / 64] = (u64(1) << (method_count % 64)) - 1
+  }
+
+  MethodSet { words }
 }
 
 pub fn MethodSet.is_empty(self) -> Bool { @words.all(word => word == 0) }
 
 pub fn MethodSet.has(self, method: Size) -> Bool { (@words[method / 64] >> (method % 64)) & 1 == 1 }
+
+pub fn MethodSet.has_all(self, other: MethodSet) -> Bool {
+  require @words.size == other.words.size
+
+  for at, word in other.words {
+    if word & ~@words[at] != 0 { return false }
+  }
+
+  true
+}
 
 pub fn MethodSet.add(edit self, method: Size) { @words[method / 64] |= u64(1) << (method % 64) }
 

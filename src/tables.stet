@@ -1,6 +1,6 @@
 // Builds a table with one cell for each combination of groups, and looks calls up in it.
 
-part ambiguities
+part ambiguities, proposals
 
 import ./axis { Axis }
 import ./kinds { Hierarchy, Kind }
@@ -26,6 +26,7 @@ pub type Table {
   // The kinds as they were when the table was built.
   pub readonly hierarchy: Hierarchy,
   pub readonly signatures: List<List<Kind>>,
+  max_cells: Size,
   // One for each argument position.
   axes: List<Axis>,
   // For each method, those that accept its signature: itself, and all that are less specific.
@@ -84,22 +85,28 @@ pub fn Table.build(
   max_cells: Size = default_max_cells,
 ) -> Table fails BuildError {
   check_signatures(hierarchy, arity, signatures)
+  tabulate(hierarchy, arity, signatures, max_cells) catch size { fail :too_large(size) }
+}
+
+fn tabulate(hierarchy: Hierarchy, arity: Size, signatures: [List<Kind>], max_cells: Size) -> Table
+    fails TooLarge {
   axes = List.filled_by(arity, position => {
     Axis.new(hierarchy, signatures.map(signature => signature[position]))
   })
 
   cell_count = count_cells(axes, max_cells)
-    else fail :too_large(TooLarge { group_counts: axes.map(axis => axis.groups.size), max_cells })
+    else fail TooLarge { group_counts: axes.map(axis => axis.groups.size), max_cells }
 
-  everything = MethodSet.full(signatures.size)
   var fallbacks = Set<MethodSet>()
   for signature in signatures {
-    fallbacks.put(applicable_in(axes, everything, cell_of(axes, signature)))
+    fallbacks.put(applicable_in(axes, signatures.size, cell_of(axes, signature)))
   }
 
-  cells =
-    List.filled_by(cell_count, cell => decide(applicable_in(axes, everything, cell), fallbacks))
-  Table { hierarchy, signatures, axes, fallbacks: fallbacks.into_list(), cells }
+  cells = List.filled_by(
+    cell_count,
+    cell => decide(applicable_in(axes, signatures.size, cell), fallbacks),
+  )
+  Table { hierarchy, signatures, max_cells, axes, fallbacks: fallbacks.into_list(), cells }
 }
 
 // Returns the most specific method for arguments of these kinds. It only allocates to list a tie.
@@ -137,7 +144,7 @@ inline fn Table.answer_in(self, cell: Size) -> Answer {
 // Ties aren't stored, since each could list most of the methods, and max_cells would then say
 // little about a table's size.
 fn Table.tied_in(self, cell: Size) -> List<Size> {
-  var tied = applicable_in(@axes, MethodSet.full(@signatures.size), cell)
+  var tied = applicable_in(@axes, @signatures.size, cell)
 
   // Any order gives the same result. Specific methods tend to be declared last, and rule out most.
   for method in reverse tied.list() {
@@ -182,9 +189,9 @@ inline fn cell_of(axes: [Axis], kinds: [Kind]) -> Size {
   cell
 }
 
-// Returns the methods that apply to the calls in a cell. `methods` starts as all of them.
-fn applicable_in(axes: [Axis], take methods: MethodSet, cell: Size) -> MethodSet {
-  var rest = cell
+// Returns the methods that apply to the calls in a cell.
+fn applicable_in(axes: [Axis], method_count: Size, cell: Size) -> MethodSet {
+  var methods = MethodSet.full(method_count), rest = cell
   for axis in reverse axes {
     methods.retain_all(axis.groups[rest % axis.groups.size])
     rest /= axis.groups.size

@@ -43,6 +43,16 @@ pub fn World.calls(self) -> List<List<Size>> {
   calls
 }
 
+// Adds a signature for each call that's still ambiguous, starting with the most general calls.
+pub fn World.settled(self) -> World {
+  var world = copy self
+  for call in @calls() {
+    if world.search(call) is :ambiguous(_) { world.signatures.push(call) }
+  }
+
+  world
+}
+
 pub fn numbers(count: Size) -> List<Size> { List.filled_by(count, number => Size(number)) }
 
 // Makes a world with exactly this many kinds, and at most this many methods. A kind has up to three
@@ -58,6 +68,21 @@ pub fn random_world(seed: u64, kind_count: Size, arity: Size, method_count: Size
     // The lower of two numbers favors general kinds, so that methods overlap.
     signature = List.filled_by(arity, _ => Size(min(rng.below(kind_count), rng.below(kind_count))))
     world.signatures.push_unique(signature)
+  }
+
+  world
+}
+
+// Makes a world whose kinds nearly all have two parents, so that settling one tie often makes more.
+pub fn tangled_world(seed: u64, kind_count: Size, arity: Size, method_count: Size) -> World {
+  var rng = random.new(~seed), world = random_world(seed, kind_count, arity, method_count)
+  for kind in 0..kind_count {
+    near = min(kind, 4)
+    world.parents[kind] = if kind < 2 {
+      []
+    } else {
+      List.filled_by(2, _ => Size(kind - 1 - rng.below(near)))
+    }
   }
 
   world
