@@ -15,3 +15,5 @@ pub type BuildError = tables.BuildError
 pub type CallError = tables.CallError
 pub type TooLarge = tables.TooLarge
 pub type Ambiguity = tables.Ambiguity
+pub type Proposal = tables.Proposal
+pub type ProposalError = tables.ProposalError
