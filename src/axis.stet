@@ -47,6 +47,20 @@ fn declarers_by_kind(declared: [Kind]) -> Map<Kind, List<Size>> {
 // Returns the methods that accept this kind.
 pub fn Axis.accepting(self, kind: Kind) -> read MethodSet { @groups[@group_of[kind.index]] }
 
+// Returns a parent of the kind that all of these methods accept, if it has one.
+pub fn Axis.parent_accepted_by(
+  self,
+  methods: MethodSet,
+  hierarchy: Hierarchy,
+  kind: Kind,
+) -> Kind? {
+  for parent in hierarchy.parents(kind) {
+    if @accepting(parent).has_all(methods) { return parent }
+  }
+
+  none
+}
+
 // Returns the kinds in each group, in the order that they were added.
 pub fn Axis.members(self, hierarchy: Hierarchy) -> List<List<Kind>> {
   var members = List.filled(@groups.size, List<Kind>())

@@ -54,6 +54,24 @@ pub fn Table.proposals(self, max_proposals: Size = default_max_proposals) -> Lis
   proposed.map(signature => Proposal { signature, replaces: @answer_in(cell_of(@axes, signature)) })
 }
 
+// Returns a signature that settles this one call, or none if the call isn't ambiguous. It's always
+// among the `proposals`, and is quick to find however many of those there are.
+pub fn Table.proposal_for(self, arguments: [Kind]) -> List<Kind>? fails CallError {
+  check_call(@hierarchy, @arity(), arguments)
+  cell = cell_of(@axes, arguments)
+  if @cells[cell] != ambiguous_cell { return none }
+
+  applicable = applicable_in(@axes, @signatures.size, cell)
+  var signature = copy arguments
+  for position, axis in @axes {
+    while axis.parent_accepted_by(applicable, @hierarchy, signature[position]) is some(parent) {
+      signature[position] = parent
+    }
+  }
+
+  signature
+}
+
 // Returns the ambiguous calls that lose a method if any of their kinds is replaced by a parent, or
 // none if there are more than `room`.
 fn Table.needed_signatures(self, room: Size) -> List<List<Kind>>? {
@@ -64,10 +82,9 @@ fn Table.needed_signatures(self, room: Size) -> List<List<Kind>>? {
     applicable = applicable_in(@axes, @signatures.size, cell)
     groups = groups_in(@axes, cell)
     choices = List.filled_by(@arity(), position => {
-      tops[position][groups[position]].filter(kind => {
-        @hierarchy.parents(kind)
-          .all(parent => { not @axes[position].accepting(parent).has_all(applicable) })
-      })
+      axis = @axes[position]
+      candidates = tops[position][groups[position]]
+      candidates.filter(kind => axis.parent_accepted_by(applicable, @hierarchy, kind) is none)
     })
 
     needed.append(try combinations(choices, room - needed.size))

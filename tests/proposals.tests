@@ -80,6 +80,22 @@ test "a proposal only takes over calls that had the answer it names" (seed: u64)
   }
 }
 
+test "each ambiguous call has a proposal that settles it, and no other call has one" (seed: u64) {
+  world = worlds(seed)[each(0..5)]
+  built = world.build()
+  proposed = proposed_for(world)
+  for call in world.calls() {
+    proposal = built.proposal_for(kinds_at(built.hierarchy, call))
+    expect (proposal is not none) == (world.search(call) is :ambiguous(_))
+
+    signature = (proposal else continue).map(kind => kind.index)
+    extended = World { ..world, signatures: world.signatures + [signature] }
+    expect proposed.has(signature) and extended.search(call) == :method(world.signatures.size)
+  }
+
+  expect built.proposal_for([]) fails :wrong_arity(world.arity)
+}
+
 test "proposals are refused exactly when there are more than the limit" (seed: u64) {
   built = worlds(seed)[each(0..5)].build()
   proposals = built.proposals()
