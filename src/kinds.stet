@@ -9,6 +9,9 @@ pub Kind is Equal
 // A parent is always added before its children and never changes, so there can be no cycle. The
 // fields are Frozen so that any number of tables can keep a hierarchy without copying it.
 pub type Hierarchy { entries: Frozen<List<Entry>>, by_name: Frozen<Map<Text, Kind>> }
+  claim every index in 0..@entries.size {
+    every parent in @entries[index].parents { parent.index < index }
+  }
 
 type Entry { name: Text, parents: List<Kind> }
 
@@ -24,11 +27,23 @@ KindError is Shown {
 }
 
 pub fn Hierarchy.new() -> Hierarchy {
+  claim result.size() == 0
+
   Hierarchy { entries: Frozen.of(List<Entry>()), by_name: Frozen.of(Map<Text, Kind>()) }
 }
 
 // Adds a kind below all of these parents, whose order doesn't matter. A failure changes nothing.
 pub fn Hierarchy.add(edit self, name: Str, parents: [Kind] = []) -> Kind fails KindError {
+  claim fails
+    == ((old self).find(name) is not none or not parents.all(parent => (old self).has(parent)))
+  claim if fails { identical(self, old self) }
+  claim if succeeds {
+    result.index == (old self).size() and @size() == result.index + 1
+  }
+
+  claim if succeeds { @parents(result) == parents }
+  claim @extends(old self)
+
   if @by_name.has(name) { fail :name_taken(name) }
   for parent in parents {
     if not @has(parent) { fail :unknown_parent(parent) }
@@ -70,4 +85,50 @@ pub fn Hierarchy.parents(self, kind: Kind) -> [Kind] {
 // Writes a signature or a call by its kinds' names, as in "(Circle, Shape)".
 pub fn Hierarchy.describe(self, kinds: [Kind]) -> Text {
   "({kinds.map(kind => @name(kind)).join(", ")})"
+}
+
+// Whether `kind` is `ancestor`, or descends from it through any of its parents.
+pub spec fn Hierarchy.is_a(self, kind: Kind, ancestor: Kind) -> Bool {
+  decreases kind.index
+  claim if result { ancestor.index <= kind.index }
+
+  kind == ancestor or (@has(kind) and any parent in @parents(kind) { @is_a(parent, ancestor) })
+}
+
+// Whether this is `earlier`, perhaps with more kinds added.
+pub spec fn Hierarchy.extends(self, earlier: Hierarchy) -> Bool {
+  earlier.entries.size <= @entries.size and every index in 0..earlier.entries.size {
+    @entries[index].parents == earlier.entries[index].parents
+  }
+}
+
+pub proof fn is_a_is_transitive(hierarchy: Hierarchy, kind: Kind, middle: Kind, top: Kind) {
+  require hierarchy.is_a(kind, middle) and hierarchy.is_a(middle, top)
+  decreases kind.index
+  claim hierarchy.is_a(kind, top)
+
+  if kind != middle {
+    prove every parent in hierarchy.parents(kind) {
+      if hierarchy.is_a(parent, middle) { hierarchy.is_a(parent, top) }
+    } by {
+      is_a_is_transitive(hierarchy, parent, middle, top)
+    }
+  }
+}
+
+pub proof fn ancestors_never_change(
+  earlier: Hierarchy,
+  later: Hierarchy,
+  kind: Kind,
+  ancestor: Kind,
+) {
+  require later.extends(earlier) and earlier.has(kind)
+  decreases kind.index
+  claim later.is_a(kind, ancestor) == earlier.is_a(kind, ancestor)
+
+  prove every parent in earlier.parents(kind) {
+    later.is_a(parent, ancestor) == earlier.is_a(parent, ancestor)
+  } by {
+    ancestors_never_change(earlier, later, parent, ancestor)
+  }
 }
