@@ -12,23 +12,55 @@ pub type Axis {
 
 // `declared` has the kind that each method declares at this position.
 pub fn Axis.new(hierarchy: Hierarchy, declared: [Kind]) -> Axis {
+  claim result.describes(hierarchy, declared)
+
   declarers = declarers_by_kind(declared)
   var group_of = List<u32>(), groups = Set<MethodSet>()
   for index in 0..hierarchy.size() {
+    invariant group_of.size == index
+    invariant are_grouped(hierarchy, declared, group_of, groups.keys())
+    invariant every group in 0..groups.size {
+      any used in group_of { used == group }
+    }
+
     kind = hierarchy.at(index)
     parents = hierarchy.parents(kind)
 
     // Most kinds add nothing to their one parent, and don't need a set of their own.
     if parents.size == 1 and not declarers.has(kind) {
+      prove every method in 0..declared.size {
+        hierarchy.is_a(kind, declared[method]) == hierarchy.is_a(parents[0], declared[method])
+      }
+
       group_of.push(group_of[parents[0].index])
       continue
     }
 
     var accepting = MethodSet.empty(declared.size)
-    for parent in parents { accepting.add_all(groups.key_at(group_of[parent.index])) }
-    if declarers.get(kind) is some(methods) {
-      for method in methods { accepting.add(method) }
+    for at, parent in parents {
+      invariant accepting.is_for(declared.size)
+      invariant every method: Size {
+        accepting.holds(method)
+          == (method < declared.size
+            and any i in 0..at { hierarchy.is_a(parents[i], declared[method]) })
+      }
+
+      accepting.add_all(groups.key_at(group_of[parent.index]))
     }
+
+    spec inherited = accepting
+    if declarers.get(kind) is some(methods) {
+      for at, method in methods {
+        invariant accepting.is_for(declared.size)
+        invariant every other: Size {
+          accepting.holds(other) == (inherited.holds(other) or methods[..at].has(other))
+        }
+
+        accepting.add(method)
+      }
+    }
+
+    prove accepts_exactly(accepting, hierarchy, declared, kind)
 
     group = groups.position(accepting) else groups.size
     if group == groups.size { groups.put(accepting) }
@@ -39,8 +71,15 @@ pub fn Axis.new(hierarchy: Hierarchy, declared: [Kind]) -> Axis {
 }
 
 fn declarers_by_kind(declared: [Kind]) -> Map<Kind, List<Size>> {
+  claim lists_declarers(result, declared)
+
   var declarers = Map<Kind, List<Size>>()
-  for method, kind in declared { declarers.get_or_insert(kind, []).push(method) }
+  for method, kind in declared {
+    invariant lists_declarers(declarers, declared[..method])
+
+    declarers.get_or_insert(kind, []).push(method)
+  }
+
   declarers
 }
 
@@ -78,4 +117,51 @@ pub fn Axis.tops(self, hierarchy: Hierarchy) -> List<List<Kind>> {
   }
 
   tops
+}
+
+// Each kind's group has just the methods that accept it. No two groups are alike, and none is
+// unused.
+pub spec fn Axis.describes(self, hierarchy: Hierarchy, declared: [Kind]) -> Bool {
+  @group_of.size == hierarchy.size()
+    and are_grouped(hierarchy, declared, @group_of, @groups)
+    and (every j in 0..@groups.size {
+      every i in 0..j { @groups[i] != @groups[j] }
+    })
+    and every group in 0..@groups.size {
+      any used in @group_of { used == group }
+    }
+}
+
+spec fn are_grouped(
+  hierarchy: Hierarchy,
+  declared: [Kind],
+  group_of: [u32],
+  groups: [MethodSet],
+) -> Bool {
+  (every methods in groups { methods.is_for(declared.size) }) and every kind: Kind {
+    if kind.index < group_of.size {
+      group_of[kind.index] < groups.size
+        and accepts_exactly(groups[group_of[kind.index]], hierarchy, declared, kind)
+    }
+  }
+}
+
+spec fn accepts_exactly(
+  methods: MethodSet,
+  hierarchy: Hierarchy,
+  declared: [Kind],
+  kind: Kind,
+) -> Bool {
+  every method: Size {
+    methods.holds(method) == (method < declared.size and hierarchy.is_a(kind, declared[method]))
+  }
+}
+
+spec fn lists_declarers(declarers: Map<Kind, List<Size>>, declared: [Kind]) -> Bool {
+  every kind: Kind {
+    every method: Size {
+      (declarers.get(kind) is some(methods) and methods.has(method))
+        == (method < declared.size and declared[method] == kind)
+    }
+  }
 }
