@@ -27,14 +27,3 @@ pub fn Table.ambiguities(self) -> List<Ambiguity> {
 
   found
 }
-
-// Splits a cell's index into its group at each position.
-fn groups_in(axes: [Axis], cell: Size) -> List<Size> {
-  var groups = List.filled(axes.size, Size(0)), rest = cell
-  for position, axis in reverse axes {
-    groups[position] = rest % axis.groups.size
-    rest /= axis.groups.size
-  }
-
-  groups
-}

@@ -3,6 +3,7 @@
 part ambiguities, proposals
 
 import ./axis { Axis }
+import ./cells { applicable_in, cell_of, count_cells, groups_in }
 import ./kinds { Hierarchy, Kind }
 import ./method_set { MethodSet }
 
@@ -31,8 +32,6 @@ pub type Table {
   axes: List<Axis>,
   // For each method, those that accept its signature: itself, and all that are less specific.
   fallbacks: List<MethodSet>,
-  // A cell's index has a digit for each position, which is the group there. The last varies
-  // fastest.
   cells: List<u32>,
 }
 
@@ -170,34 +169,6 @@ inline fn check_call(hierarchy: Hierarchy, arity: Size, kinds: [Kind]) fails Cal
   for kind in kinds {
     if not hierarchy.has(kind) { fail :unknown_kind(kind) }
   }
-}
-
-// Returns none if there would be more than max_cells.
-fn count_cells(axes: [Axis], max_cells: Size) -> Size? {
-  var count: Size = 1
-  for axis in axes { count = try Size.of(try count.checked_mul(axis.groups.size)) }
-  if count <= max_cells { count } else { none }
-}
-
-inline fn cell_of(axes: [Axis], kinds: [Kind]) -> Size {
-  var cell: Size = 0
-  for position, kind in kinds {
-    axis = axes[position]
-    cell = cell * axis.groups.size + axis.group_of[kind.index]
-  }
-
-  cell
-}
-
-// Returns the methods that apply to the calls in a cell.
-fn applicable_in(axes: [Axis], method_count: Size, cell: Size) -> MethodSet {
-  var methods = MethodSet.full(method_count), rest = cell
-  for axis in reverse axes {
-    methods.retain_all(axis.groups[rest % axis.groups.size])
-    rest /= axis.groups.size
-  }
-
-  methods
 }
 
 // A method wins exactly where the methods that apply are its own fallbacks, so there's no need to
