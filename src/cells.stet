@@ -70,11 +70,7 @@ pub fn groups_in(axes: [Axis], cell: Size) -> List<Size> {
 
 // Returns the methods that apply to the calls in a cell.
 pub fn applicable_in(axes: [Axis], method_count: Size, cell: Size) -> MethodSet {
-  claim result.is_for(method_count)
-  claim every method: Size {
-    result.holds(method)
-      == (method < method_count and every at in 0..axes.size { accepts_at(axes, cell, at, method) })
-  }
+  claim are_in_cell(axes, method_count, cell, result)
 
   var methods = MethodSet.full(method_count), rest = cell
   for position, axis in reverse axes {
@@ -115,6 +111,13 @@ pub spec fn digit(axes: [Axis], axis_count: Int, cell: Int, position: Int) -> In
     cell % base
   } else {
     digit(axes, axis_count - 1, cell / base, position)
+  }
+}
+
+pub spec fn are_in_cell(axes: [Axis], method_count: Int, cell: Int, methods: MethodSet) -> Bool {
+  methods.is_for(method_count) and every method: Size {
+    methods.holds(method)
+      == (method < method_count and every at in 0..axes.size { accepts_at(axes, cell, at, method) })
   }
 }
 

@@ -42,7 +42,8 @@ pub fn Table.proposals(self, max_proposals: Size = default_max_proposals) -> Lis
   var needed = @needed_signatures(max_proposals) else fail :too_many(max_proposals)
   while not needed.is_empty() {
     signatures.append(needed)
-    extended = tabulate(@hierarchy, @arity(), signatures, @max_cells) catch size {
+    extended = Table.build(@hierarchy, @arity(), signatures, @max_cells) catch problem {
+      :too_large(size) = problem else panic("a proposal is a valid signature, and a new one")
       fail :too_large(size)
     }
 

@@ -1,18 +1,23 @@
 // Builds a table with one cell for each combination of groups, and looks calls up in it.
 
-part ambiguities, proposals
+part ambiguities, invariants, proposals
 
 import ./axis { Axis }
-import ./cells { applicable_in, cell_of, count_cells, groups_in }
+import ./cells {
+  accepts_at, applicable_in, are_in_cell, cell_of, cell_total, count_cells, groups_in, has_groups,
+  is_in,
+}
 import ./kinds { Hierarchy, Kind }
 import ./method_set { MethodSet }
+import ./search { applies, are_signatures, is_ambiguous, is_call, is_covered, wins }
 
 // A cell takes four bytes, so this is 4 MiB.
 const default_max_cells = 1 << 20
 
-// A cell holds a method's number, or one of these.
-const missing_cell: u32 = 0xffff_ffff
-const ambiguous_cell: u32 = 0xffff_fffe
+// What a cell holds. Methods count up from the last of these.
+const missing_cell: u32 = 0
+const ambiguous_cell: u32 = 1
+const first_method_cell: u32 = 2
 
 // A method is known by its number, which is the index of its signature.
 pub type Answer =
@@ -34,6 +39,10 @@ pub type Table {
   fallbacks: List<MethodSet>,
   cells: List<u32>,
 }
+  claim are_axes(@hierarchy, @signatures, @axes)
+  claim @fallbacks.size == @signatures.size and are_fallbacks(@hierarchy, @signatures, @fallbacks)
+  claim @cells.size == cell_total(@axes, @axes.size) and @cells.size <= @max_cells
+  claim every cell in 0..@cells.size { is_cell(@hierarchy, @signatures, @axes, cell, @cells[cell]) }
 
 pub data TooLarge { group_counts: List<Size>, max_cells: Size }
 
@@ -83,29 +92,83 @@ pub fn Table.build(
   signatures: [List<Kind>],
   max_cells: Size = default_max_cells,
 ) -> Table fails BuildError {
+  claim if succeeds {
+    result.is_built_from(hierarchy, arity, signatures) and result.cell_count() <= max_cells
+  }
+
+  claim if are_signatures(hierarchy, arity, signatures) {
+    succeeds or fails :too_large(_)
+  } else {
+    fails
+  }
+
+  claim if fails :too_large(_) { needs_more_cells(hierarchy, arity, signatures, max_cells) }
+
   check_signatures(hierarchy, arity, signatures)
   tabulate(hierarchy, arity, signatures, max_cells) catch size { fail :too_large(size) }
 }
 
 fn tabulate(hierarchy: Hierarchy, arity: Size, signatures: [List<Kind>], max_cells: Size) -> Table
     fails TooLarge {
+  proved require are_signatures(hierarchy, arity, signatures)
+  claim if succeeds {
+    result.is_built_from(hierarchy, arity, signatures) and result.max_cells == max_cells
+  }
+
+  claim if fails { needs_more_cells(hierarchy, arity, signatures, max_cells) }
+
   axes = List.filled_by(arity, position => {
     Axis.new(hierarchy, signatures.map(signature => signature[position]))
   })
 
+  prove are_axes(hierarchy, signatures, axes)
   cell_count = count_cells(axes, max_cells)
     else fail TooLarge { group_counts: axes.map(axis => axis.groups.size), max_cells }
 
-  var fallbacks = Set<MethodSet>()
-  for signature in signatures {
-    fallbacks.put(applicable_in(axes, signatures.size, cell_of(axes, signature)))
+  fallbacks = find_fallbacks(hierarchy, signatures, axes)
+  var cells = List<u32>()
+  cells.reserve(cell_count)
+  for cell in 0..cell_count {
+    invariant cells.size == cell
+    invariant every done in 0..cell { is_cell(hierarchy, signatures, axes, done, cells[done]) }
+
+    applicable = applicable_in(axes, signatures.size, cell)
+    stored = decide(applicable, fallbacks)
+    prove every call: List<Kind> {
+      if is_in(axes, cell, call) { is_stored_for(hierarchy, signatures, call, stored) }
+    } by {
+      cell_has_applicable(hierarchy, signatures, axes, cell, call, applicable)
+      decision_is_right(hierarchy, signatures, call, applicable, fallbacks.keys(), stored)
+    }
+
+    cells.push(stored)
   }
 
-  cells = List.filled_by(
-    cell_count,
-    cell => decide(applicable_in(axes, signatures.size, cell), fallbacks),
-  )
   Table { hierarchy, signatures, max_cells, axes, fallbacks: fallbacks.into_list(), cells }
+}
+
+// No two methods have the same fallbacks, so a method's number is its position in the result.
+fn find_fallbacks(hierarchy: Hierarchy, signatures: [List<Kind>], axes: [Axis]) -> Set<MethodSet> {
+  proved require are_axes(hierarchy, signatures, axes)
+  claim result.size == signatures.size and are_fallbacks(hierarchy, signatures, result.keys())
+
+  var fallbacks = Set<MethodSet>()
+  for method, signature in signatures {
+    invariant fallbacks.size == method and are_fallbacks(hierarchy, signatures, fallbacks.keys())
+
+    proof call_has_groups(hierarchy, signatures, axes, signature)
+    cell = cell_of(axes, signature)
+    applicable = applicable_in(axes, signatures.size, cell)
+    proof cell_has_applicable(hierarchy, signatures, axes, cell, signature, applicable)
+    prove every earlier in 0..method { fallbacks.keys()[earlier] != applicable } by {
+      prove applicable.holds(method) and fallbacks.keys()[earlier].holds(earlier)
+      search.fits_is_antisymmetric(hierarchy, signature, signatures[earlier])
+    }
+
+    fallbacks.put(applicable)
+  }
+
+  fallbacks
 }
 
 // Returns the most specific method for arguments of these kinds. It only allocates to list a tie.
@@ -136,7 +199,7 @@ pub fn Table.groups(self, position: Size) -> List<List<Kind>> {
 
 inline fn Table.answer_in(self, cell: Size) -> Answer {
   stored = @cells[cell]
-  if stored < ambiguous_cell { return :method(stored) }
+  if stored >= first_method_cell { return :method(stored - first_method_cell) }
   if stored == missing_cell { :missing } else { :ambiguous(@tied_in(cell)) }
 }
 
@@ -157,14 +220,22 @@ fn Table.tied_in(self, cell: Size) -> List<Size> {
 }
 
 fn check_signatures(hierarchy: Hierarchy, arity: Size, signatures: [List<Kind>]) fails BuildError {
+  claim succeeds == are_signatures(hierarchy, arity, signatures)
+  claim never fails :too_large(_)
+
   var seen = Map<List<Kind>, Size>()
   for method, signature in signatures {
+    invariant are_signatures(hierarchy, arity, signatures[..method])
+    invariant every other: List<Kind> { seen.has(other) == signatures[..method].has(other) }
+
     check_call(hierarchy, arity, signature) catch problem { fail :bad_signature(method, problem) }
     if seen.put(signature, method) is some(first) { fail :same_signature(first, method) }
   }
 }
 
 inline fn check_call(hierarchy: Hierarchy, arity: Size, kinds: [Kind]) fails CallError {
+  claim succeeds == is_call(hierarchy, arity, kinds)
+
   if kinds.size != arity { fail :wrong_arity(arity) }
   for kind in kinds {
     if not hierarchy.has(kind) { fail :unknown_kind(kind) }
@@ -174,6 +245,32 @@ inline fn check_call(hierarchy: Hierarchy, arity: Size, kinds: [Kind]) fails Cal
 // A method wins exactly where the methods that apply are its own fallbacks, so there's no need to
 // compare them with each other.
 fn decide(applicable: MethodSet, fallbacks: Set<MethodSet>) -> u32 {
+  claim is_decision(applicable, fallbacks.keys(), result)
+
   if applicable.is_empty() { return missing_cell }
-  u32(fallbacks.position(applicable) else return ambiguous_cell)
+  winner = fallbacks.position(applicable) else return ambiguous_cell
+  u32(winner + first_method_cell)
+}
+
+pub spec fn Table.is_built_from(
+  self,
+  hierarchy: Hierarchy,
+  arity: Int,
+  signatures: [List<Kind>],
+) -> Bool {
+  identical(@hierarchy, hierarchy) and @arity() == arity and @signatures == signatures
+}
+
+// Whether grouping the kinds as the methods require gives more than max_cells combinations.
+spec fn needs_more_cells(
+  hierarchy: Hierarchy,
+  arity: Int,
+  signatures: [List<Kind>],
+  max_cells: Int,
+) -> Bool {
+  any axes: List<Axis> {
+    axes.size == arity
+      and are_axes(hierarchy, signatures, axes)
+      and cell_total(axes, arity) > max_cells
+  }
 }
