@@ -145,3 +145,139 @@ spec fn is_decision(applicable: MethodSet, fallbacks: [MethodSet], stored: u32) 
   stored - first_method_cell < fallbacks.size
     and fallbacks[stored - first_method_cell] == applicable
 }
+
+// Whether both are methods, and the first is at least as specific as the second.
+spec fn is_below(hierarchy: Hierarchy, signatures: [List<Kind>], low: Int, high: Int) -> Bool {
+  0 <= low < signatures.size and applies(hierarchy, signatures, signatures[low], high)
+}
+
+// `kept` has only methods from `methods`, and one that's at least as specific as each of them.
+spec fn stands_for(
+  hierarchy: Hierarchy,
+  signatures: [List<Kind>],
+  kept: MethodSet,
+  methods: MethodSet,
+) -> Bool {
+  (every method: Size {
+    if kept.holds(method) { methods.holds(method) }
+  })
+    and every method: Size {
+      if methods.holds(method) {
+        any low: Size {
+          kept.holds(low) and is_below(hierarchy, signatures, low, method)
+        }
+      }
+    }
+}
+
+spec fn has_no_fallback_in(
+  hierarchy: Hierarchy,
+  signatures: [List<Kind>],
+  method: Int,
+  methods: MethodSet,
+) -> Bool {
+  every other: Size {
+    if other != method and methods.holds(other) {
+      not is_below(hierarchy, signatures, method, other)
+    }
+  }
+}
+
+proof fn below_is_transitive(
+  hierarchy: Hierarchy,
+  signatures: [List<Kind>],
+  low: Int,
+  middle: Int,
+  high: Int,
+) {
+  require is_below(hierarchy, signatures, low, middle)
+    and is_below(hierarchy, signatures, middle, high)
+  claim is_below(hierarchy, signatures, low, high)
+
+  search.fits_is_transitive(hierarchy, signatures[low], signatures[middle], signatures[high])
+}
+
+proof fn fallbacks_can_go(
+  hierarchy: Hierarchy,
+  signatures: [List<Kind>],
+  methods: MethodSet,
+  earlier: MethodSet,
+  method: Size,
+  later: MethodSet,
+) {
+  require stands_for(hierarchy, signatures, earlier, methods) and earlier.holds(method)
+  require every other: Size {
+    later.holds(other)
+      == (other == method
+        or (earlier.holds(other) and not is_below(hierarchy, signatures, method, other)))
+  }
+
+  claim stands_for(hierarchy, signatures, later, methods)
+
+  prove every high: Size {
+    every low: Size {
+      if is_below(hierarchy, signatures, method, low)
+          and is_below(hierarchy, signatures, low, high) {
+        is_below(hierarchy, signatures, method, high)
+      }
+    }
+  } by {
+    below_is_transitive(hierarchy, signatures, method, low, high)
+  }
+}
+
+proof fn tie_is_listed(
+  hierarchy: Hierarchy,
+  signatures: [List<Kind>],
+  call: [Kind],
+  applicable: MethodSet,
+  kept: MethodSet,
+  tied: [Size],
+) {
+  require search.are_distinct(signatures) and is_ambiguous(hierarchy, signatures, call)
+  require are_applicable(hierarchy, signatures, call, applicable)
+  require stands_for(hierarchy, signatures, kept, applicable)
+  require every method: Size {
+    if kept.holds(method) { has_no_fallback_in(hierarchy, signatures, method, kept) }
+  }
+
+  require method_set.is_ascending(tied)
+    and every method: Size { tied.has(method) == kept.holds(method) }
+  claim tied.size >= 2 and lists_unbeaten(hierarchy, signatures, call, tied)
+
+  prove every method: Size {
+    if kept.holds(method) { is_unbeaten(hierarchy, signatures, call, method) }
+  } by {
+    prove every other: Size {
+      if applicable.holds(other) and is_below(hierarchy, signatures, other, method) {
+        other == method
+      }
+    } by {
+      prove every low: Size {
+        if kept.holds(low) and is_below(hierarchy, signatures, low, other) { other == method }
+      } by {
+        below_is_transitive(hierarchy, signatures, low, other, method)
+        prove low == method
+        search.fits_is_antisymmetric(hierarchy, signatures[method], signatures[other])
+      }
+    }
+  }
+
+  prove every method: Size {
+    if is_unbeaten(hierarchy, signatures, call, method) { kept.holds(method) }
+  } by {
+    prove applicable.holds(method)
+  }
+
+  prove any method: Size { applicable.holds(method) }
+  prove tied.size >= 1
+
+  if tied.size == 1 {
+    prove kept.holds(tied[0])
+    prove every other in 0..signatures.size {
+      if applicable.holds(other) { is_below(hierarchy, signatures, tied[0], other) }
+    }
+
+    prove wins(hierarchy, signatures, call, tied[0])
+  }
+}

@@ -89,9 +89,13 @@ pub spec fn is_call(hierarchy: Hierarchy, arity: Int, call: [Kind]) -> Bool {
 
 pub spec fn are_signatures(hierarchy: Hierarchy, arity: Int, signatures: [List<Kind>]) -> Bool {
   (every signature in signatures { is_call(hierarchy, arity, signature) })
-    and every second in 0..signatures.size {
-      every first in 0..second { signatures[first] != signatures[second] }
-    }
+    and are_distinct(signatures)
+}
+
+pub spec fn are_distinct(signatures: [List<Kind>]) -> Bool {
+  every second in 0..signatures.size {
+    every first in 0..second { signatures[first] != signatures[second] }
+  }
 }
 
 pub proof fn fits_is_transitive(hierarchy: Hierarchy, low: [Kind], middle: [Kind], top: [Kind]) {

@@ -9,7 +9,10 @@ import ./cells {
 }
 import ./kinds { Hierarchy, Kind }
 import ./method_set { MethodSet }
-import ./search { applies, are_signatures, is_ambiguous, is_call, is_covered, wins }
+import ./search {
+  applies, are_signatures, is_ambiguous, is_call, is_covered, is_unbeaten, lists_unbeaten,
+  search_finds, wins,
+}
 
 // A cell takes four bytes, so this is 4 MiB.
 const default_max_cells = 1 << 20
@@ -173,7 +176,11 @@ fn find_fallbacks(hierarchy: Hierarchy, signatures: [List<Kind>], axes: [Axis]) 
 
 // Returns the most specific method for arguments of these kinds. It only allocates to list a tie.
 pub inline fn Table.lookup(self, arguments: [Kind]) -> Answer fails CallError {
+  claim succeeds == is_call(@hierarchy, @arity(), arguments)
+  claim if succeeds { search_finds(@hierarchy, @signatures, arguments, result) }
+
   check_call(@hierarchy, @arity(), arguments)
+  proof call_has_groups(@hierarchy, @signatures, @axes, arguments)
   @answer_in(cell_of(@axes, arguments))
 }
 
@@ -198,6 +205,10 @@ pub fn Table.groups(self, position: Size) -> List<List<Kind>> {
 }
 
 inline fn Table.answer_in(self, cell: Size) -> Answer {
+  claim every call: List<Kind> {
+    if is_in(@axes, cell, call) { search_finds(@hierarchy, @signatures, call, result) }
+  }
+
   stored = @cells[cell]
   if stored >= first_method_cell { return :method(stored - first_method_cell) }
   if stored == missing_cell { :missing } else { :ambiguous(@tied_in(cell)) }
@@ -206,17 +217,59 @@ inline fn Table.answer_in(self, cell: Size) -> Answer {
 // Ties aren't stored, since each could list most of the methods, and max_cells would then say
 // little about a table's size.
 fn Table.tied_in(self, cell: Size) -> List<Size> {
-  var tied = applicable_in(@axes, @signatures.size, cell)
-
-  // Any order gives the same result. Specific methods tend to be declared last, and rule out most.
-  for method in reverse tied.list() {
-    if tied.has(method) {
-      tied.remove_all(@fallbacks[method])
-      tied.add(method)
+  claim every call: List<Kind> {
+    if is_in(@axes, cell, call) and is_ambiguous(@hierarchy, @signatures, call) {
+      result.size >= 2 and lists_unbeaten(@hierarchy, @signatures, call, result)
     }
   }
 
-  tied.list()
+  applicable = applicable_in(@axes, @signatures.size, cell)
+  unbeaten = @most_specific(applicable)
+  tied = unbeaten.list()
+  prove every call: List<Kind> {
+    if is_in(@axes, cell, call) and is_ambiguous(@hierarchy, @signatures, call) {
+      tied.size >= 2 and lists_unbeaten(@hierarchy, @signatures, call, tied)
+    }
+  } by {
+    cell_has_applicable(@hierarchy, @signatures, @axes, cell, call, applicable)
+    tie_is_listed(@hierarchy, @signatures, call, applicable, unbeaten, tied)
+  }
+
+  tied
+}
+
+// Returns the methods that aren't a fallback of any of the others.
+fn Table.most_specific(self, methods: MethodSet) -> MethodSet {
+  proved require every method: Size {
+    if methods.holds(method) { method < @signatures.size }
+  }
+
+  claim stands_for(@hierarchy, @signatures, result, methods)
+  claim every method: Size {
+    if result.holds(method) { has_no_fallback_in(@hierarchy, @signatures, method, result) }
+  }
+
+  var kept = copy methods
+  candidates = methods.list()
+
+  // Any order gives the same result. Specific methods tend to be declared last, and rule out most.
+  for at, method in reverse candidates {
+    invariant stands_for(@hierarchy, @signatures, kept, methods)
+    invariant every done in at..candidates.size {
+      if kept.holds(candidates[done]) {
+        has_no_fallback_in(@hierarchy, @signatures, candidates[done], kept)
+      }
+    }
+
+    if kept.has(method) {
+      spec earlier = kept
+      kept.remove_all(@fallbacks[method])
+      kept.add(method)
+      proof fallbacks_can_go(@hierarchy, @signatures, methods, earlier, method, kept)
+    }
+  }
+
+  kept
 }
 
 fn check_signatures(hierarchy: Hierarchy, arity: Size, signatures: [List<Kind>]) fails BuildError {
