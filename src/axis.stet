@@ -102,8 +102,25 @@ pub fn Axis.parent_accepted_by(
 
 // Returns the kinds in each group, in the order that they were added.
 pub fn Axis.members(self, hierarchy: Hierarchy) -> List<List<Kind>> {
+  claim result.size == @groups.size
+  claim every group in 0..result.size {
+    every kind: Kind {
+      result[group].has(kind) == (@group_of.get(kind.index) is some(own) and own == group)
+    }
+  }
+
   var members = List.filled(@groups.size, List<Kind>())
-  for index, group in @group_of { members[group].push(hierarchy.at(index)) }
+  for index, group in @group_of {
+    invariant members.size == @groups.size
+    invariant every other in 0..members.size {
+      every kind: Kind {
+        members[other].has(kind) == (kind.index < index and @group_of[kind.index] == other)
+      }
+    }
+
+    members[group].push(hierarchy.at(index))
+  }
+
   members
 }
 
@@ -163,5 +180,28 @@ spec fn lists_declarers(declarers: Map<Kind, List<Size>>, declared: [Kind]) -> B
       (declarers.get(kind) is some(methods) and methods.has(method))
         == (method < declared.size and declared[method] == kind)
     }
+  }
+}
+
+pub proof fn groups_are_exact(
+  axis: Axis,
+  hierarchy: Hierarchy,
+  declared: [Kind],
+  a: Kind,
+  b: Kind,
+) {
+  require axis.describes(hierarchy, declared) and hierarchy.has(a) and hierarchy.has(b)
+  claim (axis.group_of[a.index] == axis.group_of[b.index])
+    == every kind in declared { hierarchy.is_a(a, kind) == hierarchy.is_a(b, kind) }
+
+  of_a = axis.groups[axis.group_of[a.index]]
+  of_b = axis.groups[axis.group_of[b.index]]
+  prove every method in 0..declared.size {
+    of_a.holds(method) == hierarchy.is_a(a, declared[method])
+      and of_b.holds(method) == hierarchy.is_a(b, declared[method])
+  }
+
+  if every kind in declared { hierarchy.is_a(a, kind) == hierarchy.is_a(b, kind) } {
+    method_set.same_methods_are_equal(of_a, of_b)
   }
 }

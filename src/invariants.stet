@@ -281,3 +281,19 @@ proof fn tie_is_listed(
     prove wins(hierarchy, signatures, call, tied[0])
   }
 }
+
+pub proof fn groups_differ_by_methods(built: Table, position: Size, a: Kind, b: Kind) {
+  require position < built.arity() and built.hierarchy.has(a) and built.hierarchy.has(b)
+  claim (built.group_of(position, a) == built.group_of(position, b))
+    == every signature in built.signatures {
+      built.hierarchy.is_a(a, signature[position]) == built.hierarchy.is_a(b, signature[position])
+    }
+
+  axis.groups_are_exact(
+    built.axes[position],
+    built.hierarchy,
+    declared_at(built.signatures, position),
+    a,
+    b,
+  )
+}

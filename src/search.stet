@@ -113,3 +113,83 @@ pub proof fn fits_is_transitive(hierarchy: Hierarchy, low: [Kind], middle: [Kind
 pub proof fn fits_is_antisymmetric(hierarchy: Hierarchy, a: [Kind], b: [Kind]) {
   claim if fits(hierarchy, a, b) and fits(hierarchy, b, a) { a == b }
 }
+
+// A search has only one right answer.
+pub proof fn answer_is_unique(
+  hierarchy: Hierarchy,
+  signatures: [List<Kind>],
+  call: [Kind],
+  a: Answer,
+  b: Answer,
+) {
+  require are_distinct(signatures)
+  require search_finds(hierarchy, signatures, call, a)
+    and search_finds(hierarchy, signatures, call, b)
+  claim a == b
+
+  if a is :ambiguous(tied) { tie_is_ambiguous(hierarchy, signatures, call, tied) }
+  if b is :ambiguous(tied) { tie_is_ambiguous(hierarchy, signatures, call, tied) }
+  if a is :ambiguous(first) and b is :ambiguous(second) {
+    same_members_sorted(first, second, (x, y) => x < y)
+  }
+
+  if a is :method(first) and b is :method(second) {
+    fits_is_antisymmetric(hierarchy, signatures[first], signatures[second])
+  }
+}
+
+pub proof fn tie_is_ambiguous(
+  hierarchy: Hierarchy,
+  signatures: [List<Kind>],
+  call: [Kind],
+  tied: [Size],
+) {
+  require tied.size >= 2 and lists_unbeaten(hierarchy, signatures, call, tied)
+  claim is_ambiguous(hierarchy, signatures, call)
+
+  prove is_unbeaten(hierarchy, signatures, call, tied[0])
+  prove is_unbeaten(hierarchy, signatures, call, tied[1])
+}
+
+pub proof fn new_kinds_change_nothing(
+  earlier: Hierarchy,
+  later: Hierarchy,
+  signatures: [List<Kind>],
+  call: [Kind],
+  answer: Answer,
+) {
+  require later.extends(earlier) and is_call(earlier, call.size, call)
+  require are_signatures(earlier, call.size, signatures)
+  require search_finds(earlier, signatures, call, answer)
+  claim search_finds(later, signatures, call, answer)
+
+  same_methods_apply(earlier, later, signatures, call)
+  prove every method in 0..signatures.size {
+    every other in 0..signatures.size {
+      applies(later, signatures, signatures[method], other)
+        == applies(earlier, signatures, signatures[method], other)
+    }
+  } by {
+    same_methods_apply(earlier, later, signatures, signatures[method])
+  }
+}
+
+proof fn same_methods_apply(
+  earlier: Hierarchy,
+  later: Hierarchy,
+  signatures: [List<Kind>],
+  call: [Kind],
+) {
+  require later.extends(earlier) and is_call(earlier, call.size, call)
+  claim every method in 0..signatures.size {
+    applies(later, signatures, call, method) == applies(earlier, signatures, call, method)
+  }
+
+  prove every at in 0..call.size {
+    every ancestor: Kind {
+      later.is_a(call[at], ancestor) == earlier.is_a(call[at], ancestor)
+    }
+  } by {
+    kinds.ancestors_never_change(earlier, later, call[at], ancestor)
+  }
+}

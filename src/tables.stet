@@ -200,6 +200,15 @@ pub fn Table.group_of(self, position: Size, kind: Kind) -> Size {
 // Returns the kinds in each group at one position, by the group's number.
 pub fn Table.groups(self, position: Size) -> List<List<Kind>> {
   require position < @arity()
+  claim every kind: Kind {
+    if @hierarchy.has(kind) { @group_of(position, kind) < result.size }
+  }
+
+  claim every group in 0..result.size {
+    every kind: Kind {
+      result[group].has(kind) == (@hierarchy.has(kind) and @group_of(position, kind) == group)
+    }
+  }
 
   @axes[position].members(@hierarchy)
 }
