@@ -105,6 +105,7 @@ pub spec fn cell_total(axes: [Axis], axis_count: Int) -> Int {
 // The group at one position of a cell that's numbered by the first few axes.
 pub spec fn digit(axes: [Axis], axis_count: Int, cell: Int, position: Int) -> Int {
   require 0 <= position < axis_count <= axes.size
+  claim if cell >= 0 { 0 <= result < max(axes[position].groups.size, 1) }
 
   base = max(axes[axis_count - 1].groups.size, 1)
   if position == axis_count - 1 {
@@ -148,4 +149,32 @@ proof fn total_only_grows(axes: [Axis], fewer: Int, more: Int) {
   claim cell_total(axes, fewer) <= cell_total(axes, more)
 
   if fewer < more { total_only_grows(axes, fewer, more - 1) }
+}
+
+// The index of a call's cell among those that the first few axes make.
+pub spec fn index_of(axes: [Axis], call: [Kind], axis_count: Int) -> Int {
+  require has_groups(axes, call) and 0 <= axis_count <= axes.size
+
+  if axis_count == 0 { return 0 }
+  last = axis_count - 1
+  index_of(axes, call, last) * axes[last].groups.size + axes[last].group_of[call[last].index]
+}
+
+pub proof fn call_has_cell(axes: [Axis], call: [Kind], axis_count: Int) {
+  require has_groups(axes, call) and 0 <= axis_count <= axes.size
+  claim 0 <= index_of(axes, call, axis_count) < cell_total(axes, axis_count)
+  claim every at in 0..axis_count {
+    digit(axes, axis_count, index_of(axes, call, axis_count), at)
+      == axes[at].group_of[call[at].index]
+  }
+
+  if axis_count > 0 {
+    last = axis_count - 1
+    call_has_cell(axes, call, last)
+    index_splits(
+      index_of(axes, call, last),
+      axes[last].group_of[call[last].index],
+      axes[last].groups.size,
+    )
+  }
 }

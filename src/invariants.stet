@@ -297,3 +297,37 @@ pub proof fn groups_differ_by_methods(built: Table, position: Size, a: Kind, b: 
     b,
   )
 }
+
+proof fn ambiguous_calls_have_cells(built: Table) {
+  claim every call: List<Kind> {
+    if is_call(built.hierarchy, built.arity(), call)
+        and is_ambiguous(built.hierarchy, built.signatures, call) {
+      any cell in 0..built.cells.size {
+        is_in(built.axes, cell, call) and built.cells[cell] == ambiguous_cell
+      }
+    }
+  } by {
+    call_has_groups(built.hierarchy, built.signatures, built.axes, call)
+    cells.call_has_cell(built.axes, call, call.size)
+    prove is_in(built.axes, cells.index_of(built.axes, call, call.size), call)
+  }
+}
+
+proof fn ambiguous_cell_has_call(built: Table, cell: Int) {
+  require 0 <= cell < built.cells.size and built.cells[cell] == ambiguous_cell
+  claim not is_settled(built.hierarchy, built.arity(), built.signatures)
+
+  axes = built.axes
+  prove every at in 0..axes.size {
+    any used in axes[at].group_of { used == cells.digit(axes, axes.size, cell, at) }
+  }
+
+  call = range_list(0, axes.size).map(at => {
+    group = cells.digit(axes, axes.size, cell, at)
+    built.hierarchy.at(axes[at].group_of.find_where(used => used == group) else 0)
+  })
+
+  prove is_in(axes, cell, call)
+  call_has_groups(built.hierarchy, built.signatures, axes, call)
+  prove is_ambiguous(built.hierarchy, built.signatures, call)
+}

@@ -83,6 +83,12 @@ pub spec fn lists_unbeaten(
   }
 }
 
+pub spec fn is_settled(hierarchy: Hierarchy, arity: Int, signatures: [List<Kind>]) -> Bool {
+  every call: List<Kind> {
+    if is_call(hierarchy, arity, call) { not is_ambiguous(hierarchy, signatures, call) }
+  }
+}
+
 pub spec fn is_call(hierarchy: Hierarchy, arity: Int, call: [Kind]) -> Bool {
   call.size == arity and every kind in call { hierarchy.has(kind) }
 }

@@ -10,8 +10,8 @@ import ./cells {
 import ./kinds { Hierarchy, Kind }
 import ./method_set { MethodSet }
 import ./search {
-  applies, are_signatures, is_ambiguous, is_call, is_covered, is_unbeaten, lists_unbeaten,
-  search_finds, wins,
+  applies, are_signatures, is_ambiguous, is_call, is_covered, is_settled, is_unbeaten,
+  lists_unbeaten, search_finds, wins,
 }
 
 // A cell takes four bytes, so this is 4 MiB.
