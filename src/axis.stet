@@ -93,6 +93,14 @@ pub fn Axis.parent_accepted_by(
   hierarchy: Hierarchy,
   kind: Kind,
 ) -> Kind? {
+  claim if result is some(parent) {
+    hierarchy.parents(kind).has(parent) and @is_accepted_by(parent, methods)
+  }
+
+  claim if result is none {
+    every parent in hierarchy.parents(kind) { not @is_accepted_by(parent, methods) }
+  }
+
   for parent in hierarchy.parents(kind) {
     if @accepting(parent).has_all(methods) { return parent }
   }
@@ -126,14 +134,43 @@ pub fn Axis.members(self, hierarchy: Hierarchy) -> List<List<Kind>> {
 
 // Returns the kinds in each group that have no parent in that group.
 pub fn Axis.tops(self, hierarchy: Hierarchy) -> List<List<Kind>> {
+  claim result.size == @groups.size
+  claim every group in 0..result.size {
+    every kind: Kind {
+      result[group].has(kind) == @is_top_of(group, hierarchy, kind)
+    }
+  }
+
   var tops = List.filled(@groups.size, List<Kind>())
   for index, group in @group_of {
+    invariant tops.size == @groups.size
+    invariant every other in 0..tops.size {
+      every kind: Kind {
+        tops[other].has(kind) == (kind.index < index and @is_top_of(other, hierarchy, kind))
+      }
+    }
+
     kind = hierarchy.at(index)
     is_top = hierarchy.parents(kind).all(parent => @group_of[parent.index] != group)
     if is_top { tops[group].push(kind) }
   }
 
   tops
+}
+
+pub spec fn Axis.is_accepted_by(self, kind: Kind, methods: MethodSet) -> Bool {
+  @group_of.get(kind.index) is some(group)
+    and @groups.get(group) is some(accepting)
+    and every method: Size {
+      if methods.holds(method) { accepting.holds(method) }
+    }
+}
+
+pub spec fn Axis.is_top_of(self, group: Int, hierarchy: Hierarchy, kind: Kind) -> Bool {
+  hierarchy.has(kind)
+    and kind.index < @group_of.size
+    and @group_of[kind.index] == group
+    and every parent in hierarchy.parents(kind) { @group_of[parent.index] != group }
 }
 
 // Each kind's group has just the methods that accept it. No two groups are alike, and none is

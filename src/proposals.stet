@@ -38,9 +38,28 @@ ProposalError is Shown {
 // only one such set.
 pub fn Table.proposals(self, max_proposals: Size = default_max_proposals) -> List<Proposal>
     fails ProposalError {
+  claim if succeeds {
+    is_settled(@hierarchy, @arity(), @signatures + result.map(proposal => proposal.signature))
+  }
+
+  claim if succeeds {
+    every proposal in result {
+      is_needed(@hierarchy, @arity(), @signatures, proposal.signature)
+    }
+  }
+
+  claim if succeeds {
+    every proposal in result {
+      search_finds(@hierarchy, @signatures, proposal.signature, proposal.replaces)
+    }
+  }
+
   var signatures = copy @signatures
   var needed = @needed_signatures(max_proposals) else fail :too_many(max_proposals)
   while not needed.is_empty() {
+    invariant is_progress(self, signatures, needed)
+
+    proof round_is_needed(self, signatures, needed)
     signatures.append(needed)
     extended = Table.build(@hierarchy, @arity(), signatures, @max_cells) catch problem {
       :too_large(size) = problem else panic("a proposal is a valid signature, and a new one")
@@ -51,8 +70,26 @@ pub fn Table.proposals(self, max_proposals: Size = default_max_proposals) -> Lis
     needed = extended.needed_signatures(room) else fail :too_many(max_proposals)
   }
 
+  prove every call: List<Kind> {
+    if is_call(@hierarchy, @arity(), call) { not is_ambiguous(@hierarchy, signatures, call) }
+  } by {
+    settling.tie_has_a_top(@hierarchy, @arity(), signatures, call)
+  }
+
   proposed = signatures[@signatures.size..]
-  proposed.map(signature => Proposal { signature, replaces: @answer_in(cell_of(@axes, signature)) })
+  proposals = proposed.map(signature => @proposal_of(signature))
+  prove @signatures + proposals.map(proposal => proposal.signature) == signatures
+  proposals
+}
+
+fn Table.proposal_of(self, signature: [Kind]) -> Proposal {
+  claim result.signature == signature
+  claim if is_call(@hierarchy, @arity(), signature) {
+    search_finds(@hierarchy, @signatures, signature, result.replaces)
+  }
+
+  proof call_has_groups(@hierarchy, @signatures, @axes, signature)
+  Proposal { signature, replaces: @answer_in(cell_of(@axes, signature)) }
 }
 
 // Returns a signature that settles this one call, or none if the call isn't ambiguous. It's always
@@ -76,34 +113,118 @@ pub fn Table.proposal_for(self, arguments: [Kind]) -> List<Kind>? fails CallErro
 // Returns the ambiguous calls that lose a method if any of their kinds is replaced by a parent, or
 // none if there are more than `room`.
 fn Table.needed_signatures(self, room: Size) -> List<List<Kind>>? {
+  claim if result is some(needed) {
+    every call: List<Kind> {
+      needed.has(call) == is_topmost(@hierarchy, @arity(), @signatures, call)
+    }
+  }
+
   tops = @axes.map(axis => axis.tops(@hierarchy))
   var needed = List<List<Kind>>()
   for cell, stored in @cells {
-    if stored != ambiguous_cell { continue }
-    applicable = applicable_in(@axes, @signatures.size, cell)
-    groups = groups_in(@axes, cell)
-    choices = List.filled_by(@arity(), position => {
-      axis = @axes[position]
-      candidates = tops[position][groups[position]]
-      candidates.filter(kind => axis.parent_accepted_by(applicable, @hierarchy, kind) is none)
-    })
+    invariant every call in needed { is_topmost(@hierarchy, @arity(), @signatures, call) }
+    invariant every done in 0..cell {
+      every call: List<Kind> {
+        if is_in(@axes, done, call) and is_topmost(@hierarchy, @arity(), @signatures, call) {
+          needed.has(call)
+        }
+      }
+    }
 
-    needed.append(try combinations(choices, room - needed.size))
+    if stored != ambiguous_cell { continue }
+    needed.append(try combinations(@topmost_kinds(cell, tops), room - needed.size))
   }
 
+  proof ambiguous_calls_have_cells(self)
   needed
+}
+
+// Returns the kinds that one of those calls can have at each position of an ambiguous cell.
+fn Table.topmost_kinds(self, cell: Size, tops: [List<List<Kind>>]) -> List<List<Kind>> {
+  proved require cell < @cells.size and @cells[cell] == ambiguous_cell and are_tops(self, tops)
+  claim every call: List<Kind> {
+    is_picked(call, result)
+      == (is_in(@axes, cell, call) and is_topmost(@hierarchy, @arity(), @signatures, call))
+  }
+
+  applicable = applicable_in(@axes, @signatures.size, cell)
+  groups = groups_in(@axes, cell)
+  var choices = List<List<Kind>>()
+  for position, axis in @axes {
+    invariant choices.size == position
+    invariant every at in 0..position {
+      every kind: Kind {
+        choices[at].has(kind) == is_choice(@hierarchy, @axes[at], groups[at], applicable, kind)
+      }
+    }
+
+    candidates = tops[position][groups[position]]
+    choices.push(
+      candidates.filter(kind => axis.parent_accepted_by(applicable, @hierarchy, kind) is none)
+    )
+  }
+
+  prove every call: List<Kind> {
+    is_picked(call, choices)
+      == (is_in(@axes, cell, call) and is_topmost(@hierarchy, @arity(), @signatures, call))
+  } by {
+    choices_are_topmost(self, cell, applicable, groups, call)
+  }
+
+  choices
 }
 
 // Returns each way to pick one kind from every list, or none if there are more than `room`.
 fn combinations(choices: [List<Kind>], room: Size) -> List<List<Kind>>? {
+  claim if result is some(picks) {
+    every call: List<Kind> { picks.has(call) == is_picked(call, choices) }
+  }
+
   if choices.any(kinds => kinds.is_empty()) { return [] }
   if room == 0 { return none }
 
   var picks: List<List<Kind>> = [[]]
-  for kinds in choices {
+  for position, kinds in choices {
+    invariant every call: List<Kind> { picks.has(call) == is_picked(call, choices[..position]) }
+
     if kinds.size > room / picks.size { return none }
-    picks = picks.flat_map(pick => kinds.map(kind => pick + [kind]))
+    spec shorter = picks
+    picks = lengthened(picks, kinds)
+    prove every call: List<Kind> {
+      picks.has(call) == is_picked(call, choices[..position + 1])
+    } by {
+      if call.size > 0 {
+        prove shorter.has(call[..call.size - 1])
+          == is_picked(call[..call.size - 1], choices[..position])
+      }
+    }
   }
 
   picks
+}
+
+// Returns each of the calls with each of the kinds added to its end.
+fn lengthened(calls: [List<Kind>], kinds: [Kind]) -> List<List<Kind>> {
+  claim every call: List<Kind> { result.has(call) == is_lengthened(call, calls, kinds) }
+
+  var longer = List<List<Kind>>()
+  for done, start in calls {
+    invariant every call: List<Kind> {
+      longer.has(call) == is_lengthened(call, calls[..done], kinds)
+    }
+
+    for at, kind in kinds {
+      invariant every call: List<Kind> {
+        longer.has(call)
+          == (is_lengthened(call, calls[..done], kinds)
+            or (call.size > 0
+              and call[..call.size - 1] == start
+              and kinds[..at].has(call[call.size - 1])))
+      }
+
+      longer.push(start + [kind])
+    }
+  }
+
+  longer
 }

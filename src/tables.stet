@@ -1,6 +1,6 @@
 // Builds a table with one cell for each combination of groups, and looks calls up in it.
 
-part ambiguities, invariants, proposals
+part ambiguities, invariants, proposals, proposal_proofs
 
 import ./axis { Axis }
 import ./cells {
@@ -13,6 +13,7 @@ import ./search {
   applies, are_signatures, is_ambiguous, is_call, is_covered, is_settled, is_unbeaten,
   lists_unbeaten, search_finds, wins,
 }
+import ./settling { includes, is_needed, is_topmost, keeps_methods }
 
 // A cell takes four bytes, so this is 4 MiB.
 const default_max_cells = 1 << 20

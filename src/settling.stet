@@ -1,0 +1,131 @@
+// Why the most general ambiguous calls are the signatures to propose. Nothing here is compiled.
+
+import ./kinds { Hierarchy, Kind }
+import ./search { applies, fits, is_ambiguous, is_call, is_settled, wins }
+
+// An ambiguous call that loses a method if any of its kinds is replaced by a parent.
+pub spec fn is_topmost(
+  hierarchy: Hierarchy,
+  arity: Int,
+  signatures: [List<Kind>],
+  call: [Kind],
+) -> Bool {
+  is_call(hierarchy, arity, call)
+    and is_ambiguous(hierarchy, signatures, call)
+    and every at in 0..call.size {
+      every parent in hierarchy.parents(call[at]) {
+        not keeps_methods(hierarchy, signatures, call, at, parent)
+      }
+    }
+}
+
+// Whether every method that applies to the call would accept `kind` at this position.
+pub spec fn keeps_methods(
+  hierarchy: Hierarchy,
+  signatures: [List<Kind>],
+  call: [Kind],
+  at: Int,
+  kind: Kind,
+) -> Bool {
+  require 0 <= at < call.size
+
+  every method in 0..signatures.size {
+    if applies(hierarchy, signatures, call, method) { hierarchy.is_a(kind, signatures[method][at]) }
+  }
+}
+
+// Whether every way to settle all the ties by adding signatures has to have this one.
+pub spec fn is_needed(
+  hierarchy: Hierarchy,
+  arity: Int,
+  signatures: [List<Kind>],
+  needed: [Kind],
+) -> Bool {
+  every complete: List<List<Kind>> {
+    if includes(complete, signatures) and is_settled(hierarchy, arity, complete) {
+      has_signature(complete, needed)
+    }
+  }
+}
+
+pub spec fn includes(more: [List<Kind>], fewer: [List<Kind>]) -> Bool {
+  every signature in fewer { has_signature(more, signature) }
+}
+
+pub spec fn has_signature(signatures: [List<Kind>], wanted: [Kind]) -> Bool {
+  any signature in signatures { signature == wanted }
+}
+
+// An ambiguous call can be made more general until it's topmost.
+pub proof fn tie_has_a_top(
+  hierarchy: Hierarchy,
+  arity: Size,
+  signatures: [List<Kind>],
+  call: [Kind],
+) {
+  require is_call(hierarchy, arity, call) and call.size <= 1 << 48
+  require every other: List<Kind> { not is_topmost(hierarchy, arity, signatures, other) }
+  decreases call.sum(kind => kind.index)
+  claim not is_ambiguous(hierarchy, signatures, call)
+
+  prove not is_topmost(hierarchy, arity, signatures, call)
+  prove every at in 0..call.size {
+    every parent in hierarchy.parents(call[at]) {
+      if keeps_methods(hierarchy, signatures, call, at, parent) {
+        not is_ambiguous(hierarchy, signatures, call)
+      }
+    }
+  } by {
+    raised = call.with_item_at(at, parent)
+    tie_has_a_top(hierarchy, arity, signatures, raised)
+    prove fits(hierarchy, call, raised)
+    prove every method in 0..signatures.size {
+      applies(hierarchy, signatures, raised, method) == applies(hierarchy, signatures, call, method)
+    } by {
+      search.fits_is_transitive(hierarchy, call, raised, signatures[method])
+    }
+  }
+}
+
+// Whatever wins a topmost call can't be more general than it, so it has to be that call.
+pub proof fn top_is_needed(
+  hierarchy: Hierarchy,
+  arity: Size,
+  signatures: [List<Kind>],
+  call: List<Kind>,
+  complete: [List<Kind>],
+) {
+  require is_topmost(hierarchy, arity, signatures, call)
+  require includes(complete, signatures) and is_settled(hierarchy, arity, complete)
+  claim has_signature(complete, call)
+
+  prove search.is_covered(hierarchy, complete, call)
+  prove not is_ambiguous(hierarchy, complete, call)
+  prove every winner in 0..complete.size {
+    if wins(hierarchy, complete, call, winner) { complete[winner] == call }
+  } by {
+    prove every method in 0..signatures.size {
+      if applies(hierarchy, signatures, call, method) {
+        fits(hierarchy, complete[winner], signatures[method])
+      }
+    }
+
+    prove every at in 0..call.size {
+      every parent in hierarchy.parents(call[at]) {
+        if hierarchy.is_a(parent, complete[winner][at]) {
+          keeps_methods(hierarchy, signatures, call, at, parent)
+        }
+      }
+    } by {
+      prove every method in 0..signatures.size {
+        if applies(hierarchy, signatures, call, method) {
+          hierarchy.is_a(parent, signatures[method][at])
+        }
+      } by {
+        kinds.is_a_is_transitive(hierarchy, parent, complete[winner][at], signatures[method][at])
+      }
+    }
+
+    prove every at in 0..call.size { complete[winner][at] == call[at] }
+  }
+}
