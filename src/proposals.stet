@@ -95,16 +95,42 @@ fn Table.proposal_of(self, signature: [Kind]) -> Proposal {
 // Returns a signature that settles this one call, or none if the call isn't ambiguous. It's always
 // among the `proposals`, and is quick to find however many of those there are.
 pub fn Table.proposal_for(self, arguments: [Kind]) -> List<Kind>? fails CallError {
+  claim succeeds == is_call(@hierarchy, @arity(), arguments)
+  claim if succeeds {
+    (result is not none) == is_ambiguous(@hierarchy, @signatures, arguments)
+  }
+
+  claim if succeeds and result is some(proposed) {
+    would_win(@hierarchy, @signatures, arguments, proposed)
+  }
+
   check_call(@hierarchy, @arity(), arguments)
+  proof call_has_groups(@hierarchy, @signatures, @axes, arguments)
   cell = cell_of(@axes, arguments)
   if @cells[cell] != ambiguous_cell { return none }
 
   applicable = applicable_in(@axes, @signatures.size, cell)
-  var signature = copy arguments
-  for position, axis in @axes {
-    while axis.parent_accepted_by(applicable, @hierarchy, signature[position]) is some(parent) {
-      signature[position] = parent
+  proof cell_has_applicable(@hierarchy, @signatures, @axes, cell, arguments, applicable)
+  var signature = List<Kind>()
+  for position, kind in arguments {
+    invariant signature.size == position
+    invariant every at in 0..position {
+      @hierarchy.is_a(arguments[at], signature[at])
+        and keeps_methods(@hierarchy, @signatures, arguments, at, signature[at])
     }
+
+    var top = kind
+    while @axes[position].parent_accepted_by(applicable, @hierarchy, top) is some(parent) {
+      invariant @hierarchy.is_a(kind, top)
+        and keeps_methods(@hierarchy, @signatures, arguments, position, top)
+      decreases top.index
+
+      proof kinds.is_a_is_transitive(@hierarchy, kind, top, parent)
+      proof accepted_kind_keeps_methods(self, arguments, applicable, position, parent)
+      top = parent
+    }
+
+    signature.push(top)
   }
 
   signature

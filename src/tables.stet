@@ -13,7 +13,7 @@ import ./search {
   applies, are_signatures, is_ambiguous, is_call, is_covered, is_settled, is_unbeaten,
   lists_unbeaten, search_finds, wins,
 }
-import ./settling { includes, is_needed, is_topmost, keeps_methods }
+import ./settling { includes, is_needed, is_topmost, keeps_methods, would_win }
 
 // A cell takes four bytes, so this is 4 MiB.
 const default_max_cells = 1 << 20
