@@ -30,6 +30,7 @@ pub fn add_kinds_and_compare(
 
   var hierarchy = copy before.hierarchy
   for kind in added {
+    // The kinds that were there keep their parents.
     invariant hierarchy.extends(before.hierarchy)
 
     _ = hierarchy.add(kind.name, kind.parents) catch _ { return none }

@@ -40,7 +40,6 @@ pub fn Table.ambiguities(self) -> List<Ambiguity> {
   members = @axes.map(axis => axis.members(@hierarchy))
   var found = List<Ambiguity>()
   for cell, stored in @cells {
-    invariant every ambiguity in found { @is_report_of(ambiguity.example, ambiguity) }
     invariant every done in 0..cell {
       every call: List<Kind> {
         if @cells[done] == ambiguous_cell and is_in(@axes, done, call) {
@@ -58,11 +57,6 @@ pub fn Table.ambiguities(self) -> List<Ambiguity> {
 
     prove is_in(@axes, cell, example)
     ambiguity = Ambiguity { groups, example, tied: @tied_in(cell) }
-    prove every call: List<Kind> {
-      if is_in(@axes, cell, call) { @is_report_of(call, ambiguity) }
-    } by {
-      call_has_groups(@hierarchy, @signatures, @axes, call)
-    }
 
     found.push(ambiguity)
   }

@@ -118,16 +118,7 @@ pub fn Axis.members(self, hierarchy: Hierarchy) -> List<List<Kind>> {
   }
 
   var members = List.filled(@groups.size, List<Kind>())
-  for index, group in @group_of {
-    invariant members.size == @groups.size
-    invariant every other in 0..members.size {
-      every kind: Kind {
-        members[other].has(kind) == (kind.index < index and @group_of[kind.index] == other)
-      }
-    }
-
-    members[group].push(hierarchy.at(index))
-  }
+  for index, group in @group_of { members[group].push(hierarchy.at(index)) }
 
   members
 }
@@ -143,7 +134,6 @@ pub fn Axis.tops(self, hierarchy: Hierarchy) -> List<List<Kind>> {
 
   var tops = List.filled(@groups.size, List<Kind>())
   for index, group in @group_of {
-    invariant tops.size == @groups.size
     invariant every other in 0..tops.size {
       every kind: Kind {
         tops[other].has(kind) == (kind.index < index and @is_top_of(other, hierarchy, kind))
@@ -233,10 +223,6 @@ pub proof fn groups_are_exact(
 
   of_a = axis.groups[axis.group_of[a.index]]
   of_b = axis.groups[axis.group_of[b.index]]
-  prove every method in 0..declared.size {
-    of_a.holds(method) == hierarchy.is_a(a, declared[method])
-      and of_b.holds(method) == hierarchy.is_a(b, declared[method])
-  }
 
   if every kind in declared { hierarchy.is_a(a, kind) == hierarchy.is_a(b, kind) } {
     method_set.same_methods_are_equal(of_a, of_b)

@@ -52,13 +52,8 @@ pub fn groups_in(axes: [Axis], cell: Size) -> List<Size> {
 
   var groups = List.filled(axes.size, Size(0)), rest = cell
   for position, axis in reverse axes {
-    invariant groups.size == axes.size
     invariant every at in 0..position {
       digit(axes, position, rest, at) == digit(axes, axes.size, cell, at)
-    }
-
-    invariant every at in position..axes.size {
-      groups[at] == digit(axes, axes.size, cell, at) and groups[at] < axes[at].groups.size
     }
 
     groups[position] = rest % axis.groups.size
@@ -74,7 +69,6 @@ pub fn applicable_in(axes: [Axis], method_count: Size, cell: Size) -> MethodSet 
 
   var methods = MethodSet.full(method_count), rest = cell
   for position, axis in reverse axes {
-    invariant methods.is_for(method_count)
     invariant every at in 0..position {
       digit(axes, position, rest, at) == digit(axes, axes.size, cell, at)
     }
@@ -171,10 +165,5 @@ pub proof fn call_has_cell(axes: [Axis], call: [Kind], axis_count: Int) {
   if axis_count > 0 {
     last = axis_count - 1
     call_has_cell(axes, call, last)
-    index_splits(
-      index_of(axes, call, last),
-      axes[last].group_of[call[last].index],
-      axes[last].groups.size,
-    )
   }
 }

@@ -100,8 +100,6 @@ proof fn winner_has_its_fallbacks(
   require are_applicable(hierarchy, signatures, signatures[method], fallbacks)
   claim wins(hierarchy, signatures, call, method) == (applicable == fallbacks)
 
-  prove fallbacks.holds(method)
-
   if wins(hierarchy, signatures, call, method) {
     prove every other in 0..signatures.size {
       applicable.holds(other) == fallbacks.holds(other)
@@ -257,7 +255,6 @@ proof fn tie_is_listed(
         if kept.holds(low) and is_below(hierarchy, signatures, low, other) { other == method }
       } by {
         below_is_transitive(hierarchy, signatures, low, other, method)
-        prove low == method
         search.fits_is_antisymmetric(hierarchy, signatures[method], signatures[other])
       }
     }
@@ -265,20 +262,14 @@ proof fn tie_is_listed(
 
   prove every method: Size {
     if is_unbeaten(hierarchy, signatures, call, method) { kept.holds(method) }
-  } by {
-    prove applicable.holds(method)
   }
 
-  prove any method: Size { applicable.holds(method) }
-  prove tied.size >= 1
-
+  // A method that was left alone would win, and the call wouldn't be ambiguous.
   if tied.size == 1 {
     prove kept.holds(tied[0])
     prove every other in 0..signatures.size {
       if applicable.holds(other) { is_below(hierarchy, signatures, tied[0], other) }
     }
-
-    prove wins(hierarchy, signatures, call, tied[0])
   }
 }
 
@@ -307,9 +298,7 @@ proof fn ambiguous_calls_have_cells(built: Table) {
       }
     }
   } by {
-    call_has_groups(built.hierarchy, built.signatures, built.axes, call)
     cells.call_has_cell(built.axes, call, call.size)
-    prove is_in(built.axes, cells.index_of(built.axes, call, call.size), call)
   }
 }
 

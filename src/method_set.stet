@@ -96,9 +96,6 @@ pub fn MethodSet.list(self) -> List<Size> {
 
   var methods = List<Size>()
   for at, word in @words {
-    invariant every method: Size { methods.has(method) == (@holds(method) and method < at * 64) }
-    invariant is_ascending(methods)
-
     var rest = word
     spec var next = 0
     while rest != 0 {
@@ -143,7 +140,6 @@ pub proof fn same_methods_are_equal(a: MethodSet, b: MethodSet) {
   claim a == b
 
   prove every at in 0..a.words.size { a.words[at] == b.words[at] } by {
-    prove every k in 0..64 { a.holds(at * 64 + k) == b.holds(at * 64 + k) }
     same_bits(a.words[at], b.words[at])
   }
 }

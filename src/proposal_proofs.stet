@@ -59,10 +59,6 @@ proof fn round_is_needed(built: Table, signatures: List<List<Kind>>, needed: Lis
       }
     }
   } by {
-    prove every at in 0..signatures.size { settling.has_signature(complete, signatures[at]) } by {
-      cases at < built.signatures.size
-    }
-
     settling.top_is_needed(built.hierarchy, built.arity(), signatures, call, complete)
   }
 }
@@ -105,10 +101,8 @@ proof fn choices_are_topmost(
     == (is_in(built.axes, cell, call)
       and is_topmost(built.hierarchy, built.arity(), built.signatures, call))
 
-  call_has_groups(built.hierarchy, built.signatures, built.axes, call)
   if is_in(built.axes, cell, call) {
     cell_has_applicable(built.hierarchy, built.signatures, built.axes, cell, call, applicable)
-    prove is_ambiguous(built.hierarchy, built.signatures, call)
     prove every at in 0..call.size {
       every parent in built.hierarchy.parents(call[at]) {
         built.axes[at].is_accepted_by(parent, applicable)
@@ -116,10 +110,6 @@ proof fn choices_are_topmost(
       }
     } by {
       accepted_kind_keeps_methods(built, call, applicable, at, parent)
-    }
-
-    prove every at in 0..call.size { built.axes[at].is_accepted_by(call[at], applicable) } by {
-      accepted_kind_keeps_methods(built, call, applicable, at, call[at])
     }
   }
 }

@@ -57,6 +57,7 @@ pub fn Table.proposals(self, max_proposals: Size = default_max_proposals) -> Lis
   var signatures = copy @signatures
   var needed = @needed_signatures(max_proposals) else fail :too_many(max_proposals)
   while not needed.is_empty() {
+    // Nothing needless has been added so far, and `needed` has the topmost ties that are left.
     invariant is_progress(self, signatures, needed)
 
     proof round_is_needed(self, signatures, needed)
@@ -88,7 +89,6 @@ fn Table.proposal_of(self, signature: [Kind]) -> Proposal {
     search_finds(@hierarchy, @signatures, signature, result.replaces)
   }
 
-  proof call_has_groups(@hierarchy, @signatures, @axes, signature)
   Proposal { signature, replaces: @answer_in(cell_of(@axes, signature)) }
 }
 
@@ -105,7 +105,6 @@ pub fn Table.proposal_for(self, arguments: [Kind]) -> List<Kind>? fails CallErro
   }
 
   check_call(@hierarchy, @arity(), arguments)
-  proof call_has_groups(@hierarchy, @signatures, @axes, arguments)
   cell = cell_of(@axes, arguments)
   if @cells[cell] != ambiguous_cell { return none }
 
@@ -214,16 +213,8 @@ fn combinations(choices: [List<Kind>], room: Size) -> List<List<Kind>>? {
     invariant every call: List<Kind> { picks.has(call) == is_picked(call, choices[..position]) }
 
     if kinds.size > room / picks.size { return none }
-    spec shorter = picks
     picks = lengthened(picks, kinds)
-    prove every call: List<Kind> {
-      picks.has(call) == is_picked(call, choices[..position + 1])
-    } by {
-      if call.size > 0 {
-        prove shorter.has(call[..call.size - 1])
-          == is_picked(call[..call.size - 1], choices[..position])
-      }
-    }
+    prove every call: List<Kind> { picks.has(call) == is_picked(call, choices[..position + 1]) }
   }
 
   picks
@@ -235,10 +226,6 @@ fn lengthened(calls: [List<Kind>], kinds: [Kind]) -> List<List<Kind>> {
 
   var longer = List<List<Kind>>()
   for done, start in calls {
-    invariant every call: List<Kind> {
-      longer.has(call) == is_lengthened(call, calls[..done], kinds)
-    }
-
     for at, kind in kinds {
       invariant every call: List<Kind> {
         longer.has(call)

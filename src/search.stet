@@ -133,17 +133,12 @@ pub proof fn answer_is_unique(
     and search_finds(hierarchy, signatures, call, b)
   claim a == b
 
-  if a is :ambiguous(tied) { tie_is_ambiguous(hierarchy, signatures, call, tied) }
-  if b is :ambiguous(tied) { tie_is_ambiguous(hierarchy, signatures, call, tied) }
   if a is :ambiguous(first) and b is :ambiguous(second) {
     same_members_sorted(first, second, (x, y) => x < y)
   }
-
-  if a is :method(first) and b is :method(second) {
-    fits_is_antisymmetric(hierarchy, signatures[first], signatures[second])
-  }
 }
 
+// A call that finds a tie is ambiguous in the sense that the reports and the proposals use.
 pub proof fn tie_is_ambiguous(
   hierarchy: Hierarchy,
   signatures: [List<Kind>],
@@ -152,9 +147,6 @@ pub proof fn tie_is_ambiguous(
 ) {
   require tied.size >= 2 and lists_unbeaten(hierarchy, signatures, call, tied)
   claim is_ambiguous(hierarchy, signatures, call)
-
-  prove is_unbeaten(hierarchy, signatures, call, tied[0])
-  prove is_unbeaten(hierarchy, signatures, call, tied[1])
 }
 
 pub proof fn new_kinds_change_nothing(
@@ -170,14 +162,6 @@ pub proof fn new_kinds_change_nothing(
   claim search_finds(later, signatures, call, answer)
 
   same_methods_apply(earlier, later, signatures, call)
-  prove every method in 0..signatures.size {
-    every other in 0..signatures.size {
-      applies(later, signatures, signatures[method], other)
-        == applies(earlier, signatures, signatures[method], other)
-    }
-  } by {
-    same_methods_apply(earlier, later, signatures, signatures[method])
-  }
 }
 
 proof fn same_methods_apply(

@@ -80,7 +80,6 @@ pub proof fn tie_has_a_top(
   decreases call.sum(kind => kind.index)
   claim not is_ambiguous(hierarchy, signatures, call)
 
-  prove not is_topmost(hierarchy, arity, signatures, call)
   prove every at in 0..call.size {
     every parent in hierarchy.parents(call[at]) {
       if keeps_methods(hierarchy, signatures, call, at, parent) {
@@ -90,11 +89,8 @@ pub proof fn tie_has_a_top(
   } by {
     raised = call.with_item_at(at, parent)
     tie_has_a_top(hierarchy, arity, signatures, raised)
-    prove fits(hierarchy, call, raised)
     prove every method in 0..signatures.size {
       applies(hierarchy, signatures, raised, method) == applies(hierarchy, signatures, call, method)
-    } by {
-      search.fits_is_transitive(hierarchy, call, raised, signatures[method])
     }
   }
 }
@@ -111,17 +107,9 @@ pub proof fn top_is_needed(
   require includes(complete, signatures) and is_settled(hierarchy, arity, complete)
   claim has_signature(complete, call)
 
-  prove search.is_covered(hierarchy, complete, call)
-  prove not is_ambiguous(hierarchy, complete, call)
   prove every winner in 0..complete.size {
     if wins(hierarchy, complete, call, winner) { complete[winner] == call }
   } by {
-    prove every method in 0..signatures.size {
-      if applies(hierarchy, signatures, call, method) {
-        fits(hierarchy, complete[winner], signatures[method])
-      }
-    }
-
     prove every at in 0..call.size {
       every parent in hierarchy.parents(call[at]) {
         if hierarchy.is_a(parent, complete[winner][at]) {

@@ -134,7 +134,6 @@ fn tabulate(hierarchy: Hierarchy, arity: Size, signatures: [List<Kind>], max_cel
   cells.reserve(cell_count)
   for cell in 0..cell_count {
     invariant cells.size == cell
-    invariant every done in 0..cell { is_cell(hierarchy, signatures, axes, done, cells[done]) }
 
     applicable = applicable_in(axes, signatures.size, cell)
     stored = decide(applicable, fallbacks)
@@ -181,7 +180,6 @@ pub inline fn Table.lookup(self, arguments: [Kind]) -> Answer fails CallError {
   claim if succeeds { search_finds(@hierarchy, @signatures, arguments, result) }
 
   check_call(@hierarchy, @arity(), arguments)
-  proof call_has_groups(@hierarchy, @signatures, @axes, arguments)
   @answer_in(cell_of(@axes, arguments))
 }
 
@@ -288,7 +286,6 @@ fn check_signatures(hierarchy: Hierarchy, arity: Size, signatures: [List<Kind>])
 
   var seen = Map<List<Kind>, Size>()
   for method, signature in signatures {
-    invariant are_signatures(hierarchy, arity, signatures[..method])
     invariant every other: List<Kind> { seen.has(other) == signatures[..method].has(other) }
 
     check_call(hierarchy, arity, signature) catch problem { fail :bad_signature(method, problem) }
