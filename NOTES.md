@@ -12,3 +12,11 @@
 4. A table never has more cells than I allowed, and one that fits is never refused for its size.
 5. Every ambiguous cell is reported, and no other is.
 6. If I add the proposed signatures, no call is ambiguous, and I couldn't have left any of them out.
+
+## Other rules
+- Two kinds can't have the same name. Names are compared exactly, and may be any text.
+- A parent may be listed twice, or beside its own ancestor, and that changes nothing.
+- Every kind can be an argument's kind. None is abstract, so a tie at a kind that only exists to be a parent is still reported.
+- The kinds that no method accepts at a position are a group too, and count toward the table's size.
+- Groups are numbered in the order of their first kinds, so adding a kind doesn't renumber them.
+- A table may have no kinds, no methods, or an arity of 0.

@@ -8,7 +8,7 @@
 part of tables
 
 // Each round builds a table with all the proposals so far, which takes memory by the square of
-// their number. This many take about 12 MB.
+// their number. This many take about 30 MB.
 const default_max_proposals = 10_000
 
 pub data Proposal {

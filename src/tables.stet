@@ -51,12 +51,17 @@ pub type Table {
 pub data TooLarge { group_counts: List<Size>, max_cells: Size }
 
 pub type BuildError =
+  // The method with this number has a signature that wouldn't be a valid call.
   | bad_signature(Size, CallError)
   // No signature could ever settle a tie between these two methods.
   | same_signature(Size, Size)
   | too_large(TooLarge)
 
-pub type CallError = wrong_arity(Size) | unknown_kind(Kind)
+pub type CallError =
+  // This is the number of kinds that there should have been.
+  | wrong_arity(Size)
+  // The kind was added after the table was built, or is from a larger hierarchy.
+  | unknown_kind(Kind)
 
 BuildError is Shown {
   fn text(self) -> Text {
