@@ -63,14 +63,17 @@ pub fn Runtime.add_kinds(edit self, count: Size) {
     @children.push([])
     @descendants.push([])
     for parent in parents { @children[parent.index].push(kind) }
-    @list_as_descendant(kind, kind)
+    @list_as_descendant(kind)
   }
 }
 
-fn Runtime.list_as_descendant(edit self, kind: Kind, ancestor: Kind) {
-  if @descendants[ancestor.index].last() == kind { return }
-  @descendants[ancestor.index].push(kind)
-  for parent in copy @kinds.parents(ancestor) { @list_as_descendant(kind, parent) }
+fn Runtime.list_as_descendant(edit self, kind: Kind) {
+  var waiting: List<Kind> = [kind]
+  while waiting.pop() is some(ancestor) {
+    if @descendants[ancestor.index].last() == kind { continue }
+    @descendants[ancestor.index].push(kind)
+    waiting.extend(@kinds.parents(ancestor))
+  }
 }
 
 fn Runtime.any_kind(edit self) -> Kind { @kinds.at(@rng.below(@kinds.size())) }
@@ -101,8 +104,12 @@ fn Runtime.large_operation(edit self, number: Size) -> Operation {
 
 // The first method is the general one. Each of the others narrows an earlier one, at most of its
 // positions. No position has more than `max_declared` different kinds.
-fn Runtime.operation(edit self, general: [Kind], method_count: Size, max_declared: Size)
-    -> Operation {
+fn Runtime.operation(
+  edit self,
+  general: [Kind],
+  method_count: Size,
+  max_declared: Size,
+) -> Operation {
   var signatures: List<List<Kind>> = [copy general]
   var declared = general.map(kind => Set.of([kind]))
   for _ in 0..method_count * 50 {
