@@ -2,18 +2,19 @@
 
 pub module
 
+import ./src/answers
 import ./src/kinds
-import ./src/tables
+import ./src/plain/tables
 
 pub type Kind = kinds.Kind
 pub type Hierarchy = kinds.Hierarchy
 pub type KindError = kinds.KindError
 
 pub type Table = tables.Table
-pub type Answer = tables.Answer
-pub type BuildError = tables.BuildError
-pub type CallError = tables.CallError
-pub type TooLarge = tables.TooLarge
-pub type Ambiguity = tables.Ambiguity
-pub type Proposal = tables.Proposal
-pub type ProposalError = tables.ProposalError
+pub type Answer = answers.Answer
+pub type BuildError = answers.BuildError
+pub type CallError = answers.CallError
+pub type TooLarge = answers.TooLarge
+pub type Ambiguity = answers.Ambiguity
+pub type Proposal = answers.Proposal
+pub type ProposalError = answers.ProposalError

@@ -2,7 +2,7 @@
 
 import ./src/kinds { Kind }
 import ./src/search
-import ./src/tables { Table }
+import ./src/plain/tables { Table }
 
 // Two kinds share a group exactly when the same methods accept them at that position.
 pub proof fn groups_are_exact(built: Table, position: Size, a: Kind, b: Kind) {

@@ -1,9 +1,9 @@
 // What a direct search for the most specific method finds. The table's claims are written in these
 // terms, which know nothing of groups or cells, and are never compiled.
 
+import ./answers { Answer }
 import ./kinds { Hierarchy, Kind }
-import ./method_set { is_ascending }
-import ./tables { Answer }
+import ./plain/method_set { is_ascending }
 
 pub spec fn search_finds(
   hierarchy: Hierarchy,

@@ -1,6 +1,6 @@
 // Groups the kinds that are interchangeable at one argument position.
 
-import ./kinds { Hierarchy, Kind }
+import /src/kinds { Hierarchy, Kind }
 import ./method_set { MethodSet }
 
 pub type Axis {

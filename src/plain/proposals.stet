@@ -11,29 +11,6 @@ part of tables
 // their number. This many take about 30 MB.
 const default_max_proposals = 10_000
 
-pub data Proposal {
-  signature: List<Kind>,
-  // What the calls that this signature would take over get today. That's usually a tie, for you to
-  // decide. If it's a method, another proposal would tie with that method here, and giving this
-  // signature that method's body keeps those calls as they are.
-  replaces: Answer,
-}
-
-pub type ProposalError =
-  // There would be more than this many proposals.
-  | too_many(Size)
-  // With the proposals, the table would need at least this many cells, and more than its limit.
-  | too_large(TooLarge)
-
-ProposalError is Shown {
-  fn text(self) -> Text {
-    match self {
-      :too_many(limit) => "settling every tie takes more signatures than max_proposals, {limit}"
-      :too_large(size) => "with the proposed signatures, {size}"
-    }
-  }
-}
-
 // Returns the fewest signatures that leave no call ambiguous once they've all been added. There's
 // only one such set.
 pub fn Table.proposals(self, max_proposals: Size = default_max_proposals) -> List<Proposal>

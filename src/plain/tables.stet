@@ -2,14 +2,15 @@
 
 part ambiguities, invariants, proposals, proposal_proofs
 
+import /src/answers { Ambiguity, Answer, BuildError, CallError, Proposal, ProposalError, TooLarge }
 import ./axis { Axis }
 import ./cells {
   accepts_at, applicable_in, are_in_cell, cell_of, cell_total, count_cells, groups_in, has_groups,
   is_in,
 }
-import ./kinds { Hierarchy, Kind }
+import /src/kinds { Hierarchy, Kind }
 import ./method_set { MethodSet }
-import ./search {
+import /src/search {
   applies, are_signatures, is_ambiguous, is_call, is_covered, is_settled, is_unbeaten,
   lists_unbeaten, search_finds, wins,
 }
@@ -22,15 +23,6 @@ const default_max_cells = 1 << 20
 const missing_cell: u32 = 0
 const ambiguous_cell: u32 = 1
 const first_method_cell: u32 = 2
-
-// A method is known by its number, which is the index of its signature.
-pub type Answer =
-  // This method applies, and is more specific than every other that does.
-  | method(Size)
-  // These methods apply, and none that applies is more specific. They're in ascending order.
-  | ambiguous(List<Size>)
-  // No method applies.
-  | missing
 
 pub type Table {
   // The kinds as they were when the table was built.
@@ -47,51 +39,6 @@ pub type Table {
   claim @fallbacks.size == @signatures.size and are_fallbacks(@hierarchy, @signatures, @fallbacks)
   claim @cells.size == cell_total(@axes, @axes.size) and @cells.size <= @max_cells
   claim every cell in 0..@cells.size { is_cell(@hierarchy, @signatures, @axes, cell, @cells[cell]) }
-
-pub data TooLarge { group_counts: List<Size>, max_cells: Size }
-
-pub type BuildError =
-  // The method with this number has a signature that wouldn't be a valid call.
-  | bad_signature(Size, CallError)
-  // No signature could ever settle a tie between these two methods.
-  | same_signature(Size, Size)
-  | too_large(TooLarge)
-
-pub type CallError =
-  // This is the number of kinds that there should have been.
-  | wrong_arity(Size)
-  // The kind was added after the table was built, or is from a larger hierarchy.
-  | unknown_kind(Kind)
-
-BuildError is Shown {
-  fn text(self) -> Text {
-    match self {
-      :bad_signature(method, problem) => "in the signature of method {method}, {problem}"
-      :same_signature(first, second) => "methods {first} and {second} have the same signature"
-      :too_large(size) => "{size}"
-    }
-  }
-}
-
-TooLarge is Shown {
-  fn text(self) -> Text {
-    if @group_counts.is_empty() {
-      return "the table needs one cell, but max_cells is {@max_cells}"
-    }
-
-    shape = @group_counts.map(count => "{count}").join(" x ")
-    "the table needs {shape} cells, but max_cells is {@max_cells}"
-  }
-}
-
-CallError is Shown {
-  fn text(self) -> Text {
-    match self {
-      :wrong_arity(arity) => "the number of kinds has to be {arity}"
-      :unknown_kind(kind) => "the kind with index {kind.index} isn't in the table's hierarchy"
-    }
-  }
-}
 
 // Builds the table for methods that each take `arity` arguments. It fails if that would take more
 // than `max_cells` cells, and does so before it allocates any of them.

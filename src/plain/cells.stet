@@ -2,7 +2,7 @@
 // there, and the last position varies fastest.
 
 import ./axis { Axis }
-import ./kinds { Kind }
+import /src/kinds { Kind }
 import ./method_set { MethodSet }
 
 // Returns none if there would be more than max_cells.

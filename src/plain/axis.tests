@@ -1,4 +1,4 @@
-import ../tests/model { kinds_at, numbers, random_world }
+import /tests/model { kinds_at, numbers, random_world }
 
 test "kinds that aren't related share a group if the same methods accept them" {
   var hierarchy = Hierarchy.new()

@@ -2,15 +2,6 @@
 
 part of tables
 
-pub data Ambiguity {
-  // The cell's group at each position. It holds every call whose kinds are in these groups.
-  groups: List<Size>,
-  // One of those calls, made of the first kind in each group.
-  example: List<Kind>,
-  // The methods that tie, in ascending order.
-  tied: List<Size>,
-}
-
 // Returns true if any call is ambiguous. It's much cheaper than listing the cells.
 pub fn Table.has_ambiguities(self) -> Bool {
   claim result != is_settled(@hierarchy, @arity(), @signatures)

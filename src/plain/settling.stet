@@ -1,7 +1,7 @@
 // Why the most general ambiguous calls are the signatures to propose. Nothing here is compiled.
 
-import ./kinds { Hierarchy, Kind }
-import ./search { applies, fits, is_ambiguous, is_call, is_settled, wins }
+import /src/kinds { Hierarchy, Kind }
+import /src/search { applies, fits, is_ambiguous, is_call, is_settled, wins }
 
 // An ambiguous call that loses a method if any of its kinds is replaced by a parent.
 pub spec fn is_topmost(

@@ -1,0 +1,89 @@
+// What a table's calls return, and what they fail with.
+
+import ./kinds { Kind }
+
+// A method is known by its number, which is the index of its signature.
+pub type Answer =
+  // This method applies, and is more specific than every other that does.
+  | method(Size)
+  // These methods apply, and none that applies is more specific. They're in ascending order.
+  | ambiguous(List<Size>)
+  // No method applies.
+  | missing
+
+pub data Ambiguity {
+  // The cell's group at each position. It holds every call whose kinds are in these groups.
+  groups: List<Size>,
+  // One of those calls, made of the first kind in each group.
+  example: List<Kind>,
+  // The methods that tie, in ascending order.
+  tied: List<Size>,
+}
+
+pub data Proposal {
+  signature: List<Kind>,
+  // What the calls that this signature would take over get today. That's usually a tie, for you to
+  // decide. If it's a method, another proposal would tie with that method here, and giving this
+  // signature that method's body keeps those calls as they are.
+  replaces: Answer,
+}
+
+pub data TooLarge { group_counts: List<Size>, max_cells: Size }
+
+pub type BuildError =
+  // The method with this number has a signature that wouldn't be a valid call.
+  | bad_signature(Size, CallError)
+  // No signature could ever settle a tie between these two methods.
+  | same_signature(Size, Size)
+  | too_large(TooLarge)
+
+pub type CallError =
+  // This is the number of kinds that there should have been.
+  | wrong_arity(Size)
+  // The kind was added after the table was built, or is from a larger hierarchy.
+  | unknown_kind(Kind)
+
+BuildError is Shown {
+  fn text(self) -> Text {
+    match self {
+      :bad_signature(method, problem) => "in the signature of method {method}, {problem}"
+      :same_signature(first, second) => "methods {first} and {second} have the same signature"
+      :too_large(size) => "{size}"
+    }
+  }
+}
+
+TooLarge is Shown {
+  fn text(self) -> Text {
+    if @group_counts.is_empty() {
+      return "the table needs one cell, but max_cells is {@max_cells}"
+    }
+
+    shape = @group_counts.map(count => "{count}").join(" x ")
+    "the table needs {shape} cells, but max_cells is {@max_cells}"
+  }
+}
+
+CallError is Shown {
+  fn text(self) -> Text {
+    match self {
+      :wrong_arity(arity) => "the number of kinds has to be {arity}"
+      :unknown_kind(kind) => "the kind with index {kind.index} isn't in the table's hierarchy"
+    }
+  }
+}
+
+pub type ProposalError =
+  // There would be more than this many proposals.
+  | too_many(Size)
+  // With the proposals, the table would need at least this many cells, and more than its limit.
+  | too_large(TooLarge)
+
+ProposalError is Shown {
+  fn text(self) -> Text {
+    match self {
+      :too_many(limit) => "settling every tie takes more signatures than max_proposals, {limit}"
+      :too_large(size) => "with the proposed signatures, {size}"
+    }
+  }
+}
