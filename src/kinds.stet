@@ -1,5 +1,7 @@
 // The kinds that arguments can have, and which of them descend from which.
 
+import ./forest { Forest }
+
 // A kind in a Hierarchy. Indexes count up from 0 in the order that kinds were added. Nothing ties a
 // Kind to one hierarchy, so use it only with the one that it came from.
 pub type Kind { pub readonly index: Size }
@@ -7,13 +9,14 @@ pub type Kind { pub readonly index: Size }
 pub Kind is Equal
 
 // A parent is always added before its children and never changes, so there can be no cycle. The
-// fields are Frozen so that any number of tables can keep a hierarchy without copying it.
-pub type Hierarchy { entries: Frozen<List<Entry>>, by_name: Frozen<Map<Text, Kind>> }
-  claim every index in 0..@entries.size {
-    every parent in @entries[index].parents { parent.index < index }
+// contents are Frozen so that any number of tables can keep a hierarchy without copying it.
+pub type Hierarchy { contents: Frozen<Contents> }
+  claim every index in 0..@contents.parents.size {
+    every parent in @contents.parents[index] { parent.index < index }
   }
 
-type Entry { name: Text, parents: List<Kind> }
+// A kind's index is its position in each of these.
+type Contents { names: Set<Text>, parents: List<List<Kind>>, forest: Forest }
 
 pub type KindError = name_taken(Text) | unknown_parent(Kind)
 
@@ -29,7 +32,7 @@ KindError is Shown {
 pub fn Hierarchy.new() -> Hierarchy {
   claim result.size() == 0
 
-  Hierarchy { entries: Frozen.of(List<Entry>()), by_name: Frozen.of(Map<Text, Kind>()) }
+  Hierarchy { contents: Frozen.of(Contents { names: Set(), parents: [], forest: Forest.new() }) }
 }
 
 // Adds a kind below all of these parents, whose order doesn't matter. A failure changes nothing.
@@ -44,24 +47,30 @@ pub fn Hierarchy.add(edit self, name: Str, parents: [Kind] = []) -> Kind fails K
   claim if succeeds { @parents(result) == parents }
   claim @extends(old self)
 
-  if @by_name.has(name) { fail :name_taken(name) }
+  if @contents.names.has(name) { fail :name_taken(name) }
   for parent in parents {
     if not @has(parent) { fail :unknown_parent(parent) }
   }
 
   kind = Kind { index: @size() }
-  @entries.edit_value((edit entries) => entries.push(Entry { name, parents }))
-  @by_name.edit_value((edit by_name) => by_name[name] = kind)
+  @contents.edit_value((edit contents) => {
+    contents.names.add(name)
+    contents.parents.push(parents)
+    contents.forest.add(parents.map(parent => parent.index))
+  })
+
   kind
 }
 
 // Returns the number of kinds.
-pub fn Hierarchy.size(self) -> Size { @entries.size }
+pub fn Hierarchy.size(self) -> Size { @contents.parents.size }
 
 pub fn Hierarchy.has(self, kind: Kind) -> Bool { kind.index < @size() }
 
 // Returns the kind that has this name.
-pub fn Hierarchy.find(self, name: Str) -> Kind? { try @by_name.get(name) }
+pub fn Hierarchy.find(self, name: Str) -> Kind? {
+  Kind { index: try @contents.names.position(name) }
+}
 
 // Returns the kind that has this index.
 pub fn Hierarchy.at(self, index: Size) -> Kind {
@@ -73,14 +82,16 @@ pub fn Hierarchy.at(self, index: Size) -> Kind {
 pub fn Hierarchy.name(self, kind: Kind) -> Str {
   require @has(kind)
 
-  @entries[kind.index].name
+  @contents.names.key_at(kind.index)
 }
 
 pub fn Hierarchy.parents(self, kind: Kind) -> [Kind] {
   require @has(kind)
 
-  @entries[kind.index].parents
+  @contents.parents[kind.index]
 }
+
+internal fn Hierarchy.forest(self) -> read Forest { @contents.forest }
 
 // Writes a signature or a call by its kinds' names, as in "(Circle, Shape)".
 pub fn Hierarchy.describe(self, kinds: [Kind]) -> Text {
@@ -97,8 +108,8 @@ pub spec fn Hierarchy.is_a(self, kind: Kind, ancestor: Kind) -> Bool {
 
 // Whether this is `earlier`, perhaps with more kinds added.
 pub spec fn Hierarchy.extends(self, earlier: Hierarchy) -> Bool {
-  earlier.entries.size <= @entries.size and every index in 0..earlier.entries.size {
-    @entries[index].parents == earlier.entries[index].parents
+  earlier.size() <= @size() and every index in 0..earlier.size() {
+    @contents.parents[index] == earlier.contents.parents[index]
   }
 }
 
