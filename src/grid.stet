@@ -22,6 +22,8 @@ pub type Grid {
   // What one step at each position adds to a cell's index.
   pub readonly strides: List<Size>,
   pub readonly cell_count: Size,
+  // The groups of the methods' signatures, one signature after another.
+  pub readonly method_groups: List<u32>,
   // The cell of each method's signature. Different signatures have different cells.
   pub readonly method_cells: List<Size>,
   // These are followed by enough zeros to read a block from any cell.
@@ -53,14 +55,17 @@ pub fn Grid.new(
     strides[position - 1] = strides[position] * axes[position].groups.size
   }
 
+  var method_groups = List.filled(nodes.size, u32(0))
   for position, axis in axes {
     for method, edit cell in method_cells {
-      cell += axis.group_of_node[nodes[method * arity + position]] * strides[position]
+      group = axis.group_of_node[nodes[method * arity + position]]
+      method_groups[method * arity + position] = group
+      cell += group * strides[position]
     }
   }
 
   counts = count_methods(axes, strides, cell_count, method_cells)
-  Grid { axes, strides, cell_count, method_cells, counts }
+  Grid { axes, strides, cell_count, method_groups, method_cells, counts }
 }
 
 // Returns none if there would be more than max_cells.
@@ -128,7 +133,7 @@ pub fn Grid.row_size(self) -> Size {
 }
 
 // Moves on to the next row's groups, which are those of every position but the last.
-pub fn Grid.advance(self, edit groups: [Size]) {
+pub fn Grid.advance(self, edit groups: [u32]) {
   for position, edit group in reverse groups {
     group += 1
     if group < @axes[position].groups.size { return }
