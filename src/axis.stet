@@ -41,6 +41,17 @@ pub fn Axis.parents(self, top: Top) -> [u32] { @all_parents[top.parents_start..t
 
 pub fn Axis.first_top(self, group: Size) -> Top { @tops[@groups[group].first_top] }
 
+// Tests a group's tops in the order of their kinds, until one passes.
+pub inline fn Axis.any_top(self, group: Size, test: fn(Top) -> Bool) -> Bool {
+  var top = @first_top(group)
+  while not test(top) {
+    if top.next == 0 { return false }
+    top = @tops[top.next]
+  }
+
+  true
+}
+
 // `declared` is the set of the nodes that some method declares at this position.
 pub fn Axis.new(skeleton: Skeleton, declared: [u64]) -> Axis {
   var grouper = Grouper.new(skeleton.size(), declared.sum(word => word.count_ones()))

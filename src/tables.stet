@@ -1,11 +1,16 @@
 // Builds a table with one cell for each combination of groups, and looks calls up in it.
 
+part reports
+
 import hint
-import ./answers { Answer, BuildError, CallError }
+import masks
+import ./answers { Ambiguity, Answer, BuildError, CallError, Proposal, ProposalError }
+import ./bits
 import ./cells { first_listed_tie, missing_cell, unlisted_tie }
 import ./grid { Grid }
 import ./kinds { Hierarchy, Kind }
 import ./layout { Field, Layout, Width }
+import ./settling
 import ./skeleton
 import ./ties { Search, TieFinder }
 
@@ -32,8 +37,15 @@ type Details {
   cell_count: Size,
   max_cells: Size,
   high_entries: List<u16>,
-  has_ties: Bool,
-  unlisted_ties: Box<TieFinder>?,
+  ties: Ties?,
+}
+
+// What only a table with an ambiguous cell needs.
+type Ties {
+  // The index of the first kind in each group, at each position.
+  first_kinds: List<List<u32>>,
+  // This is only kept if some tie is unlisted.
+  finder: Box<TieFinder>?,
 }
 
 // A copy of what a lookup needs, in narrow numbers. If they don't fit, the arity here is 0.
@@ -81,13 +93,22 @@ pub fn Table.build(
   }
 
   var filled = cells.fill(counted, method_of_rank)
+  var ties: Ties? = none
+  if filled.has_ties {
+    first_kinds = counted.axes.map(axis => {
+      axis.groups.map(group => reduced.kinds[axis.tops[group.first_top].node])
+    })
+
+    finder = if take filled.finder is some(kept) { Box.of(kept) } else { none }
+    ties = Ties { first_kinds, finder }
+  }
+
   details = Details {
     layout: Layout.new(counted),
     cell_count: counted.cell_count,
     max_cells,
     high_entries: take filled.entries.high,
-    has_ties: filled.has_ties,
-    unlisted_ties: if take filled.finder is some(finder) { Box.of(finder) } else { none },
+    ties,
   }
 
   (quick, middle) = details.narrowed(signatures.size)
@@ -206,7 +227,7 @@ fn Table.tied_in(self, cell: Size) -> List<Size> {
 }
 
 fn Table.find_tie(self, cell: Size) -> List<Size> {
-  finder = @details.unlisted_ties else panic("a table with an unlisted tie keeps its finder")
+  finder = @details.ties?.finder else panic("a table with an unlisted tie keeps its finder")
   var search = Search.new()
   groups = @details.layout.fields.map(field => u32(cell / field.stride % field.group_count))
   finder.find(groups, edit search)

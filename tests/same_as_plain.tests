@@ -1,9 +1,18 @@
 // Compares the tables with their plain version, whose answers are proved.
 
-import ../dispatch { Hierarchy, Kind }
+import ../dispatch { Proposal, ProposalError }
 import ../src/plain/tables as plain
 import ../src/tables { Table }
 import ./model { World, kinds_at, random_world, tangled_world }
+
+type Proposed = listed(List<Proposal>) | refused(ProposalError)
+
+fn expect_same_reports(fast: Table, slow: plain.Table) {
+  expect fast.has_ambiguities() == slow.has_ambiguities()
+  expect fast.ambiguities() == slow.ambiguities()
+  expect (Proposed.listed(fast.proposals(200)) catch e { :refused(e) })
+    == (Proposed.listed(slow.proposals(200)) catch e { :refused(e) })
+}
 
 fn expect_same_in(world: World) {
   hierarchy = world.hierarchy()
@@ -12,8 +21,11 @@ fn expect_same_in(world: World) {
   slow = plain.Table.build(hierarchy, world.arity, signatures)
   expect fast.cell_count() == slow.cell_count()
   for position in 0..world.arity { expect fast.groups(position) == slow.groups(position) }
+  expect_same_reports(fast, slow)
   for call in world.calls() {
-    expect fast.lookup(kinds_at(hierarchy, call)) == slow.lookup(kinds_at(hierarchy, call))
+    kinds = kinds_at(hierarchy, call)
+    expect fast.lookup(kinds) == slow.lookup(kinds)
+    expect fast.proposal_for(kinds) == slow.proposal_for(kinds)
   }
 }
 
