@@ -4,7 +4,7 @@ pub module
 
 import ./src/answers
 import ./src/kinds
-import ./src/plain/tables
+import ./src/tables
 
 pub type Kind = kinds.Kind
 pub type Hierarchy = kinds.Hierarchy

@@ -3,7 +3,6 @@
 
 import ./answers { Answer }
 import ./kinds { Hierarchy, Kind }
-import ./plain/method_set { is_ascending }
 
 pub spec fn search_finds(
   hierarchy: Hierarchy,
@@ -80,6 +79,24 @@ pub spec fn lists_unbeaten(
 ) -> Bool {
   is_ascending(methods) and every method: Size {
     methods.has(method) == is_unbeaten(hierarchy, signatures, call, method)
+  }
+}
+
+pub spec fn is_ascending(methods: [Size]) -> Bool {
+  every j in 0..methods.size {
+    every i in 0..j { methods[i] < methods[j] }
+  }
+}
+
+// Whether a new signature accepts the call, and is as specific as every method that does.
+pub spec fn would_win(
+  hierarchy: Hierarchy,
+  signatures: [List<Kind>],
+  call: [Kind],
+  added: [Kind],
+) -> Bool {
+  fits(hierarchy, call, added) and every signature in signatures {
+    if fits(hierarchy, call, signature) { fits(hierarchy, added, signature) }
   }
 }
 

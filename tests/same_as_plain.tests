@@ -1,8 +1,8 @@
 // Compares the tables with their plain version, whose answers are proved.
 
-import ../dispatch { Proposal, ProposalError }
-import ../src/plain/tables as plain
-import ../src/tables { Table }
+import ../dispatch { Proposal, ProposalError, Table }
+import ./plain/tables as plain
+
 import ./model { World, kinds_at, random_world, tangled_world }
 
 type Proposed = listed(List<Proposal>) | refused(ProposalError)

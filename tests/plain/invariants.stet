@@ -239,7 +239,7 @@ proof fn tie_is_listed(
     if kept.holds(method) { has_no_fallback_in(hierarchy, signatures, method, kept) }
   }
 
-  require method_set.is_ascending(tied)
+  require search.is_ascending(tied)
     and every method: Size { tied.has(method) == kept.holds(method) }
   claim tied.size >= 2 and lists_unbeaten(hierarchy, signatures, call, tied)
 

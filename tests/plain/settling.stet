@@ -34,18 +34,6 @@ pub spec fn keeps_methods(
   }
 }
 
-// Whether a new signature accepts the call, and is as specific as every method that does.
-pub spec fn would_win(
-  hierarchy: Hierarchy,
-  signatures: [List<Kind>],
-  call: [Kind],
-  added: [Kind],
-) -> Bool {
-  fits(hierarchy, call, added) and every signature in signatures {
-    if fits(hierarchy, call, signature) { fits(hierarchy, added, signature) }
-  }
-}
-
 // Whether every way to settle all the ties by adding signatures has to have this one.
 pub spec fn is_needed(
   hierarchy: Hierarchy,

@@ -2,6 +2,7 @@
 // key, and building a table is mostly a matter of looking these up.
 
 import masks
+import /src/search { is_ascending }
 
 // Sets can only be combined or compared if they were made for the same number of methods.
 pub type MethodSet { words: List<u64> }
@@ -126,12 +127,6 @@ pub spec fn MethodSet.width(self) -> Int { @words.size }
 
 pub spec fn MethodSet.is_for(self, method_count: Int) -> Bool {
   @width() == (method_count + 63) / 64
-}
-
-pub spec fn is_ascending(methods: [Size]) -> Bool {
-  every j in 0..methods.size {
-    every i in 0..j { methods[i] < methods[j] }
-  }
 }
 
 pub proof fn same_methods_are_equal(a: MethodSet, b: MethodSet) {

@@ -1,8 +1,8 @@
 // The rules that compare several calls. This file is only here for its proofs.
 
-import ./src/kinds { Kind }
-import ./src/search
-import ./src/plain/tables { Table }
+import /src/kinds { Kind }
+import /src/search
+import ./tables { Table }
 
 // Two kinds share a group exactly when the same methods accept them at that position.
 pub proof fn groups_are_exact(built: Table, position: Size, a: Kind, b: Kind) {

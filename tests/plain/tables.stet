@@ -1,4 +1,5 @@
-// Builds a table with one cell for each combination of groups, and looks calls up in it.
+// The plain version of a table, which is proved, and which the tests compare the real one with. It
+// has one cell for each combination of groups.
 
 part ambiguities, invariants, proposals, proposal_proofs
 
@@ -12,9 +13,9 @@ import /src/kinds { Hierarchy, Kind }
 import ./method_set { MethodSet }
 import /src/search {
   applies, are_signatures, is_ambiguous, is_call, is_covered, is_settled, is_unbeaten,
-  lists_unbeaten, search_finds, wins,
+  lists_unbeaten, search_finds, wins, would_win,
 }
-import ./settling { includes, is_needed, is_topmost, keeps_methods, would_win }
+import ./settling { includes, is_needed, is_topmost, keeps_methods }
 
 // A cell takes four bytes, so this is 4 MiB.
 const default_max_cells = 1 << 20
