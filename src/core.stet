@@ -154,7 +154,6 @@ pub inline fn Core.quick_cell(self, arguments: [Kind]) -> Size? {
   // In a small table that isn't in the cache, this fetches the cell along with the labels.
   @entries.prefetch(0)
   @entries.prefetch(32)
-  @entries.prefetch(64)
 
   var cell = @quick.first.offset(try @label(arguments[0]))
   cell += Int((try @label(arguments[arguments.size - 1])) & u64(@quick.last_mask))
@@ -167,7 +166,11 @@ pub inline fn Core.quick_cell(self, arguments: [Kind]) -> Size? {
 }
 
 // Returns none for a kind that the table doesn't have.
-inline fn Core.label(self, kind: Kind) -> u64? { @labels.le64(kind.index * @quick.width) }
+inline fn Core.label(self, kind: Kind) -> u64? {
+  at = kind.index * @quick.width
+  if at > @labels.size - 8 { return none }
+  @labels.load_le64(at)
+}
 
 inline fn QuickField.offset(self, label: u64) -> Size {
   Int((label >> @shift) & u64(@mask)) * Int(@stride)

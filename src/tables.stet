@@ -58,7 +58,11 @@ pub inline fn Table.lookup(self, arguments: [Kind]) -> Answer fails CallError {
   tested claim succeeds == is_call(@hierarchy, @arity(), arguments)
   tested claim if succeeds { search_finds(@hierarchy, @signatures, arguments, result) }
 
-  cell = @core.quick_cell(arguments) else return @slow_lookup(arguments)
+  cell = @core.quick_cell(arguments) else {
+    hint.cold_path()
+    return @slow_lookup(arguments)
+  }
+
   @core.quick_answer(cell)
 }
 
