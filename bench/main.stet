@@ -81,7 +81,56 @@ fn measure_ladder(level_count: Size) {
   measure("a ladder", kinds, 1, signatures)
 }
 
+// Two chains have a method on every kind, and each of the other kinds is below a link of each.
+fn measure_bridged(link_count: Size) {
+  var rng = random.new(3), kinds = Hierarchy.new(), signatures = List<List<Kind>>()
+  root = kinds.add("Any")
+  var chains: List<List<Kind>> = [[root], [root]]
+  for link in 1..link_count {
+    for side, edit chain in chains {
+      kind = kinds.add("K{side}_{link}", [chain[link - 1]])
+      chain.push(kind)
+      signatures.push([kind, kind])
+    }
+  }
+
+  for bridge in 0..2 * link_count {
+    _ = kinds.add("B{bridge}", chains.map(chain => chain[rng.below(link_count)]))
+  }
+
+  measure("bridged chains", kinds, 2, signatures)
+}
+
+// Each position only has two groups, so a row of the table is as short as it can be.
+fn measure_wide(arity: Size) {
+  var kinds = Hierarchy.new()
+  general = kinds.add("General")
+  special = kinds.add("Special", [general])
+  signatures = List.filled_by(arity + 1, count => {
+    List.filled_by(arity, position => if position < count { special } else { general })
+  })
+
+  measure("many positions", kinds, arity, signatures)
+}
+
+fn measure_tiny() {
+  var kinds = Hierarchy.new()
+  shape = kinds.add("Shape")
+  circle = kinds.add("Circle", [shape])
+  signatures: List<List<Kind>> = [[shape, shape], [circle, shape], [shape, circle]]
+  Console.print("100,000 tiny tables")
+  _ = timed("build", () => {
+    List.filled(100_000, 0).sum(_ => Table.build(kinds, 2, signatures).cell_count())
+  })
+
+  built = Table.build(kinds, 2, signatures)
+  _ = timed("ambiguities", () => List.filled(100_000, 0).sum(_ => built.ambiguities().size))
+  _ = timed("proposals", () => List.filled(100_000, 0).sum(_ => built.proposals().size))
+  time_lookups(built)
+}
+
 fn main() {
+  measure_tiny()
   measure_classes(200, 2, 40, 30)
   measure_classes(100_000, 2, 140, 21)
   measure_classes(1200, 2, 2000, 500)
@@ -90,4 +139,7 @@ fn main() {
   measure_crossed("crossed siblings", 1024, false)
   measure_crossed("a crossed chain", 1024, true)
   measure_ladder(1000)
+  measure_bridged(250)
+  measure_wide(6)
+  measure_wide(20)
 }
