@@ -26,6 +26,8 @@ pub type Grid {
   pub readonly method_groups: List<u32>,
   // The cell of each method's signature. Different signatures have different cells.
   pub readonly method_cells: List<Size>,
+  // The same cells, as a set.
+  pub readonly signature_cells: List<u64>,
   // These are followed by enough zeros to read a block from any cell.
   pub readonly counts: List<u32>,
 }
@@ -64,8 +66,11 @@ pub fn Grid.new(
     }
   }
 
-  counts = count_methods(axes, strides, cell_count, method_cells)
-  Grid { axes, strides, cell_count, method_groups, method_cells, counts }
+  var signature_cells = bits.empty(cell_count)
+  for cell in method_cells { bits.add(edit signature_cells, cell) }
+
+  counts = count_methods(axes, strides, cell_count, signature_cells)
+  Grid { axes, strides, cell_count, method_groups, method_cells, signature_cells, counts }
 }
 
 // Returns none if there would be more than max_cells.
@@ -81,17 +86,16 @@ fn count_methods(
   axes: [Axis],
   strides: [Size],
   cell_count: Size,
-  method_cells: [Size],
+  signature_cells: [u64],
 ) -> List<u32> {
   var counts = List.filled(cell_count + block_size, u32(0))
-  for cell in method_cells { counts[cell] = 1 }
-  if axes.is_empty() or method_cells.is_empty() { return counts }
+  last = axes.last() else {
+    counts[0] = u32(signature_cells[0])
+    return counts
+  }
 
-  last = axes[axes.size - 1]
-  var used_rows = bits.empty(cell_count / last.groups.size)
-  for cell in method_cells { bits.add(edit used_rows, cell / last.groups.size) }
-  bits.for_each(used_rows, row => spread_in_row(edit counts.chunk(row, last.groups.size), last))
-
+  if cell_count == 0 { return counts }
+  count_in_rows(edit counts, last, signature_cells)
   for position in reverse 0..axes.size - 1 {
     span = strides[position] * axes[position].groups.size
     for start in 0..cell_count by span {
@@ -102,21 +106,58 @@ fn count_methods(
   counts
 }
 
-// Adds to each group's count those of all the groups above it. The extras go first, and backward,
-// so that they only add a group's own count.
-fn spread_in_row(edit counts: [u32], axis: Axis) {
-  for extra in reverse axis.extras { counts[extra.group] += counts[extra.above] }
-  for number, group in axis.groups {
-    if group.base != number { counts[number] += counts[group.base] }
-  }
+const lane_count = 8
+
+// Counts the methods of each row's own that apply in its cells. It takes the rows that have any
+// several at a time, and lays them side by side so that one vector has a cell from each.
+simd fn count_in_rows(edit counts: [u32], axis: Axis, signature_cells: [u64]) {
+  row_size = axis.groups.size
+  var lanes = List.filled(row_size, [u32(0); lane_count]), rows = [Size(0); lane_count]
+  var used: Size = 0, row_end: Size = 0
+  bits.for_each(signature_cells, cell => {
+    if cell >= row_end {
+      if used == lane_count {
+        spread_lanes(edit counts, axis, edit lanes, rows)
+        used = 0
+      }
+
+      rows[used] = cell - cell % row_size
+      row_end = rows[used] + row_size
+      used += 1
+    }
+
+    lanes[cell - rows[used - 1]][used - 1] = 1
+  })
+
+  spread_lanes(edit counts, axis, edit lanes, rows[..used])
 }
 
-// Does the same where each group has `stride` counts.
-simd fn spread(edit counts: [u32], axis: Axis, stride: Size) {
-  for extra in reverse axis.extras { add_run(edit counts, extra.group, extra.above, stride) }
-  for number, group in axis.groups {
-    if group.base != number { add_run(edit counts, number, group.base, stride) }
+// Spreads the counts in each lane, and moves them to its row.
+simd fn spread_lanes(
+  edit counts: [u32],
+  axis: Axis,
+  edit lanes: [[u32; lane_count]],
+  rows: [Size],
+) {
+  require rows.size <= lane_count
+
+  axis.for_each_sum((group, above) => {
+    from = lanes[above]
+    var to = lanes[group]
+    for lane in 0..lane_count { to[lane] += from[lane] }
+    lanes[group] = to
+  })
+
+  for lane, row in rows {
+    for column, edit count in counts[row..row + lanes.size] { count = lanes[column][lane] }
   }
+
+  lanes.fill([0; lane_count])
+}
+
+// Spreads the counts at a position where each group has `stride` of them.
+simd fn spread(edit counts: [u32], axis: Axis, stride: Size) {
+  axis.for_each_sum((group, above) => add_run(edit counts, group, above, stride))
 }
 
 inline fn add_run(edit counts: [u32], group: Size, above: Size, stride: Size) {

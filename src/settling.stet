@@ -55,9 +55,6 @@ type Round {
 }
 
 simd fn Round.propose_all(edit self, grid: Grid) fails ProposalError {
-  var method_cells = bits.empty(grid.cell_count)
-  for cell in grid.method_cells { bits.add(edit method_cells, cell) }
-
   last = grid.axes.size - 1
   last_axis = grid.axes[last]
   row_size = grid.row_size()
@@ -75,7 +72,7 @@ simd fn Round.propose_all(edit self, grid: Grid) fails ProposalError {
           is_topmost_at(grid, cell, last, column + lane, top)
         })
 
-        if is_topmost and grid.counts[cell] > 0 and not bits.has(method_cells, cell) {
+        if is_topmost and grid.counts[cell] > 0 and not bits.has(grid.signature_cells, cell) {
           @groups[last] = u32(column + lane)
           @propose_in(grid, cell)
         }
