@@ -2,13 +2,14 @@
 
 import hint
 import masks
-import ./answers { Ambiguity, Answer, TooLarge }
+import ./answers { Ambiguity, Answer, Proposal, ProposalError, TooLarge }
 import ./bits
 import ./cells { first_listed_tie, missing_cell, unlisted_tie }
 import ./grid { Grid }
 import ./kinds { Hierarchy, Kind }
 import ./layout { Field, Layout, Width }
-import ./skeleton
+import ./settling
+import ./skeleton { Skeleton }
 import ./ties { Search, TieFinder }
 
 // A program that keeps many tables spends most of a lookup waiting for memory. So the fields that a
@@ -30,11 +31,14 @@ type Details {
   max_cells: Size,
   method_count: Size,
   high_entries: List<u16>,
-  ties: Ties?,
+  ties: Box<Ties>?,
 }
 
 // What only a table with an ambiguous cell needs.
 type Ties {
+  skeleton: Skeleton,
+  // The nodes of the methods' signatures, one signature after another.
+  nodes: List<u32>,
   // The index of the first kind in each group, at each position.
   first_kinds: List<List<u32>>,
   // This is only kept if some tie is unlisted.
@@ -81,14 +85,16 @@ pub fn Core.new(
   }
 
   var filled = cells.fill(counted, method_of_rank)
-  var ties: Ties? = none
+  var ties: Box<Ties>? = none
   if filled.has_ties {
     first_kinds = counted.axes.map(axis => {
       axis.groups.map(group => reduced.kinds[axis.tops[group.first_top].node])
     })
 
     finder = if take filled.finder is some(kept) { Box.of(kept) } else { none }
-    ties = Ties { first_kinds, finder }
+    var kept_skeleton = take reduced
+    kept_skeleton.shrink_to_fit()
+    ties = Box.of(Ties { skeleton: kept_skeleton, nodes, first_kinds, finder })
   }
 
   details = Details {
@@ -141,8 +147,6 @@ fn Details.narrowed(self) -> (Quick, [QuickField; 2])? {
 pub fn Core.fields(self) -> [Field] { @details.layout.fields }
 
 pub fn Core.cell_count(self) -> Size { @details.cell_count }
-
-pub fn Core.max_cells(self) -> Size { @details.max_cells }
 
 pub fn Core.has_ties(self) -> Bool { @details.ties is not none }
 
@@ -271,7 +275,21 @@ simd fn Core.tied_cells(self) -> List<u64> {
   tied
 }
 
+pub fn Core.proposals(self, hierarchy: Hierarchy, max_proposals: Size) -> List<Proposal>
+    fails ProposalError {
+  ties = @details.ties else return []
+  arity = @fields().size
+  proposed = settling.settle(ties.skeleton, arity, ties.nodes, @details.max_cells, max_proposals)
+  List.filled_by(proposed.size / arity, number => {
+    signature = proposed.chunk(number, arity).map(node => hierarchy.at(ties.skeleton.kinds[node]))
+    replaces = @answer_to(signature)
+    Proposal { signature, replaces }
+  })
+}
+
 // Only tests call this.
 pub fn Core.is_built_from(self, hierarchy: Hierarchy, signatures: [List<Kind>]) -> Bool {
-  self == (Core.new(hierarchy, @fields().size, signatures, @max_cells()) catch _ { return false })
+  self == (Core.new(hierarchy, @fields().size, signatures, @details.max_cells) catch _ {
+    return false
+  })
 }

@@ -40,17 +40,7 @@ pub fn Table.proposals(self, max_proposals: Size = default_max_proposals) -> Lis
     }
   }
 
-  if not @has_ambiguities() { return [] }
-
-  arity = @arity()
-  (reduced, placement) = skeleton.reduce(@hierarchy, @signatures)
-  nodes = placement.nodes_of(@signatures, arity)
-  proposed = settling.settle(reduced, arity, nodes, @core.max_cells(), max_proposals)
-  List.filled_by(proposed.size / arity, number => {
-    signature = proposed.chunk(number, arity).map(node => @hierarchy.at(reduced.kinds[node]))
-    replaces = @core.answer_to(signature)
-    Proposal { signature, replaces }
-  })
+  @core.proposals(@hierarchy, max_proposals)
 }
 
 // Returns a signature that settles this one call, or none if the call isn't ambiguous. It's always

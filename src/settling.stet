@@ -38,7 +38,11 @@ pub fn settle(
     }
 
     round.propose_all(counted)
-    if round.nodes.size == method_count * arity { return round.nodes[given..] }
+
+    // Where the groups make trees, signatures meet in only one place, so no new ties can follow.
+    is_last =
+      round.nodes.size == method_count * arity or counted.axes.all(axis => axis.extras.is_empty())
+    if is_last { return round.nodes[given..] }
   }
 }
 

@@ -19,6 +19,12 @@ pub type Skeleton {
 
 pub fn Skeleton.size(self) -> Size { @kinds.size }
 
+pub fn Skeleton.shrink_to_fit(edit self) {
+  @kinds.shrink_to_fit()
+  @all_parents.shrink_to_fit()
+  @parent_starts.shrink_to_fit()
+}
+
 // Returns the nodes that stand for this one's parents, leaving out those with no node above them.
 pub fn Skeleton.parents(self, node: Size) -> [u32] {
   @all_parents[@parent_starts[node]..@parent_starts[node + 1]]

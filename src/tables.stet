@@ -7,8 +7,6 @@ import ./answers { Ambiguity, Answer, BuildError, CallError, Proposal, ProposalE
 import ./core { Core }
 import ./kinds { Hierarchy, Kind }
 import ./search { are_signatures, is_ambiguous, is_call, is_settled, search_finds, would_win }
-import ./settling
-import ./skeleton
 
 const default_max_cells = 1 << 20
 
