@@ -8,12 +8,15 @@ import ./ties { Search, TieFinder }
 pub const missing_cell = 0
 pub const unlisted_tie = 1
 
-// The cells count up from this by where their tie is listed.
+// The cells count up from this by the slot where their tie is listed.
 pub const first_listed_tie = 2
 
+// A slot has room for the size of a tie and three methods. A longer tie takes several slots.
+pub const slot_size = 4
+
 // Every cell could have a long tie of its own, and max_cells would then say little about a table's
-// size. So ties that don't fit in this many entries are worked out each time that they're needed.
-const max_tie_entries = 48 * 1024
+// size. So ties that don't fit in this many slots are worked out each time that they're needed.
+const max_tie_slots = 48 * 1024
 
 // A list of 32-bit numbers, whose high halves only take memory if one of them isn't 0.
 pub data Entries { low: List<u16>, high: List<u16> }
@@ -160,14 +163,15 @@ fn Filler.decide(edit self, grid: Grid, cell: Size) -> Size {
   tied = @search.tied
   start = @tie_starts.get_or_insert(tied, @ties.size)
   if start == @ties.size {
-    if start + tied.size >= max_tie_entries {
+    if start + tied.size >= max_tie_slots * slot_size {
       @has_unlisted_ties = true
       return method_count + unlisted_tie
     }
 
     @ties.push(tied.size)
     @ties.extend(tied)
+    @ties.grow_to(@ties.size.round_up(slot_size), 0)
   }
 
-  method_count + first_listed_tie + start
+  method_count + first_listed_tie + start / slot_size
 }

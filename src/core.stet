@@ -2,12 +2,12 @@
 
 import hint
 import masks
-import ./answers { Ambiguity, Answer, Proposal, ProposalError, TooLarge }
+import ./answers { Ambiguity, Answer, CallError, Proposal, ProposalError, TooLarge }
 import ./bits
-import ./cells { first_listed_tie, missing_cell, unlisted_tie }
+import ./cells { first_listed_tie, missing_cell, slot_size, unlisted_tie }
 import ./grid { Grid }
 import ./kinds { Hierarchy, Kind }
-import ./layout { Field, Layout, Width }
+import ./layout { Field, Layout, Shift, Width }
 import ./settling
 import ./skeleton { Skeleton }
 import ./ties { Search, TieFinder }
@@ -56,7 +56,7 @@ type Quick {
   width: Width,
 }
 
-type QuickField { stride: u32 = 0, mask: u16 = 0, shift: u8 where it < 64 = 0 }
+type QuickField { stride: u32 = 0, mask: u16 = 0, shift: Shift = 0 }
 
 const max_quick_arity = 4
 
@@ -128,7 +128,7 @@ fn Details.narrowed(self) -> (Quick, [QuickField; 2])? {
     fields[position] = QuickField {
       stride: try u32.of(field.stride),
       mask: try u16.of(field.mask),
-      shift: u8(field.shift),
+      shift: field.shift,
     }
   }
 
@@ -191,7 +191,12 @@ fn Core.quick_tie(self, cell: Size) -> List<Size> {
 
   code = Int(@entries[cell]) - Int(@quick.method_count)
   if code == unlisted_tie { return @find_tie(cell) }
-  start = @quick.cell_count + code - first_listed_tie
+  @short_tie(@quick.cell_count + (code - first_listed_tie) * slot_size)
+}
+
+// Returns the tie that's listed here, in a table whose entries have no high halves.
+inline fn Core.short_tie(self, start: Size) -> List<Size> {
+  if @entries[start] == 2 { return [@entries[start + 1], @entries[start + 2]] }
   @entries[start + 1..start + 1 + @entries[start]].map(method => Size(method))
 }
 
@@ -199,36 +204,49 @@ pub fn Core.group_of(self, position: Size, kind: Kind) -> Size {
   @fields()[position].group_in(@labels.load_le64(kind.index * @quick.width))
 }
 
-pub fn Core.cell_of(self, call: [Kind]) -> Size {
+pub inline fn Core.cell_of(self, call: [Kind]) -> Size fails CallError {
+  fields = @fields()
+  if call.size != fields.size { fail :wrong_arity(fields.size) }
+
   var cell: Size = 0
-  for position, field in @fields() { cell += @group_of(position, call[position]) * field.stride }
+  for position, kind in call {
+    label = @label(kind) else fail :unknown_kind(kind)
+    cell += fields[position].group_in(label) * fields[position].stride
+  }
 
   cell
 }
 
 fn Core.entry(self, at: Size) -> Size { cells.entry_at(@entries, @details.high_entries, at) }
 
-pub fn Core.answer_to(self, call: [Kind]) -> Answer { @answer_in(@cell_of(call)) }
-
-pub fn Core.answer_in(self, cell: Size) -> Answer {
+pub inline fn Core.answer_in(self, cell: Size) -> Answer {
   stored = @entry(cell)
   if stored < @details.method_count { return :method(stored) }
-  if stored == @details.method_count + missing_cell { :missing } else { :ambiguous(@tied_in(cell)) }
+  if stored == @details.method_count + missing_cell {
+    :missing
+  } else {
+    :ambiguous(@tied_in(cell, () => @find_tie(cell)))
+  }
 }
 
-fn Core.tied_in(self, cell: Size) -> List<Size> {
+// `find` is only called if the cell's tie isn't listed.
+inline fn Core.tied_in(self, cell: Size, find: fn() -> List<Size>) -> List<Size> {
   code = @entry(cell) - @details.method_count
-  if code == unlisted_tie { return @find_tie(cell) }
-  start = @cell_count() + code - first_listed_tie
+  if code == unlisted_tie { return find() }
+  start = @cell_count() + (code - first_listed_tie) * slot_size
+  if @details.high_entries.is_empty() { return @short_tie(start) }
   List.filled_by(@entry(start), number => @entry(start + 1 + number))
 }
 
 fn Core.find_tie(self, cell: Size) -> List<Size> {
-  finder = @details.ties?.finder else panic("a table with an unlisted tie keeps its finder")
   var search = Search.new()
   groups = @fields().map(field => u32(cell / field.stride % field.group_count))
-  finder.find(groups, edit search)
-  search.tied
+  @finder().find(groups, edit search)
+  search.into_tied()
+}
+
+fn Core.finder(self) -> read TieFinder {
+  @details.ties?.finder else panic("a table with an unlisted tie keeps its finder")
 }
 
 pub fn Core.ambiguities(self, hierarchy: Hierarchy) -> List<Ambiguity> {
@@ -238,17 +256,29 @@ pub fn Core.ambiguities(self, hierarchy: Hierarchy) -> List<Ambiguity> {
   row_size = fields[last].group_count
   tied_cells = @tied_cells()
 
-  var found = List<Ambiguity>(), groups = List.filled(fields.size, Size(0)), row: Size = 0
+  var found = List<Ambiguity>(), groups = List.filled(fields.size, u32(0)), row: Size = 0
+  var search = Search.new()
   found.reserve_exact(tied_cells.sum(word => word.count_ones()))
   bits.for_each(tied_cells, cell => {
     if cell >= row + row_size {
-      for position, field in fields { groups[position] = cell / field.stride % field.group_count }
+      for position, field in fields {
+        groups[position] = u32(cell / field.stride % field.group_count)
+      }
+
       row = cell - groups[last]
     }
 
-    groups[last] = cell - row
-    example = List.filled_by(fields.size, at => hierarchy.at(ties.first_kinds[at][groups[at]]))
-    found.push(Ambiguity { groups: copy groups, example, tied: @tied_in(cell) })
+    groups[last] = u32(cell - row)
+    tied = @tied_in(cell, () => {
+      @finder().find(groups, edit search)
+      copy search.tied
+    })
+
+    found.push(Ambiguity {
+      groups: short_list(fields.size, at => Size(groups[at])),
+      example: short_list(fields.size, at => hierarchy.at(ties.first_kinds[at][groups[at]])),
+      tied,
+    })
   })
 
   found
@@ -281,10 +311,16 @@ pub fn Core.proposals(self, hierarchy: Hierarchy, max_proposals: Size) -> List<P
   arity = @fields().size
   proposed = settling.settle(ties.skeleton, arity, ties.nodes, @details.max_cells, max_proposals)
   List.filled_by(proposed.size / arity, number => {
-    signature = proposed.chunk(number, arity).map(node => hierarchy.at(ties.skeleton.kinds[node]))
-    replaces = @answer_to(signature)
-    Proposal { signature, replaces }
+    nodes = proposed.chunk(number, arity)
+    signature = short_list(arity, at => hierarchy.at(ties.skeleton.kinds[nodes[at]]))
+    cell = @cell_of(signature) catch _ { panic("a proposal is a valid call") }
+    Proposal { signature, replaces: @answer_in(cell) }
   })
+}
+
+// This is List.filled_by, without the loop for the size that most calls have.
+inline fn short_list<T: Plain>(size: Size, item: fn(Int) -> T) -> List<T> {
+  if size == 2 { [item(0), item(1)] } else { List.filled_by(size, item) }
 }
 
 // Only tests call this.

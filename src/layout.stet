@@ -10,9 +10,10 @@ import ./skeleton { Placement }
 pub type Width = u8 where 1 <= it <= 8
 
 // Where one position's group is in a label, and in a cell's index.
-pub data Field { group_count: Size, stride: Size, shift: Size, mask: u64 }
+pub data Field { group_count: Size, stride: Size, shift: Shift, mask: u32 }
+pub type Shift = u8 where it < 64
 
-pub fn Field.group_in(self, label: u64) -> Size { Size((label >> @shift) & @mask) }
+pub fn Field.group_in(self, label: u64) -> Size { Size((label >> @shift) & u64(@mask)) }
 
 // The last position has the lowest bits.
 pub type Layout { pub readonly fields: List<Field>, pub readonly width: Width }
@@ -23,8 +24,8 @@ pub fn Layout.new(grid: Grid) -> Layout {
   fields = List.filled_by(grid.axes.size, position => {
     group_count = grid.axes[position].groups.size
     shift -= bits_for(group_count)
-    mask = (u64(1) << bits_for(group_count)) - 1
-    Field { group_count, stride: grid.strides[position], shift, mask }
+    mask = u32((1 << bits_for(group_count)) - 1)
+    Field { group_count, stride: grid.strides[position], shift: u8(shift), mask }
   })
 
   Layout { fields, width: u8(max(1, bit_count.ceil_div(8))) }

@@ -55,8 +55,7 @@ pub fn Table.proposal_for(self, arguments: [Kind]) -> List<Kind>? fails CallErro
     would_win(@hierarchy, @signatures, arguments, proposed)
   }
 
-  check_call(@hierarchy, @arity(), arguments)
-  :ambiguous(tied) = @core.answer_to(arguments) else return none
+  :ambiguous(tied) = @core.answer_in(@core.cell_of(arguments)) else return none
 
   var signature = copy arguments
   for position in 0..signature.size {
@@ -71,7 +70,8 @@ pub fn Table.proposal_for(self, arguments: [Kind]) -> List<Kind>? fails CallErro
 }
 
 // Returns the first parent that could replace one of a call's kinds and leave it the same tie.
-fn Table.parent_with_tie(self, call: [Kind], position: Size, tied: [Size]) -> Kind? {
+fn Table.parent_with_tie(self, call: [Kind], position: Size, tied: [Size]) -> Kind?
+    fails CallError {
   cell = @core.cell_of(call)
   stride = @core.fields()[position].stride
   group = @group_of(position, call[position])

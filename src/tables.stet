@@ -67,8 +67,7 @@ pub inline fn Table.lookup(self, arguments: [Kind]) -> Answer fails CallError {
 fn Table.slow_lookup(self, arguments: [Kind]) -> Answer fails CallError {
   hint.no_inline()
 
-  check_call(@hierarchy, @arity(), arguments)
-  @core.answer_to(arguments)
+  @core.answer_in(@core.cell_of(arguments))
 }
 
 // Returns the number of arguments that each method takes.

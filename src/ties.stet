@@ -44,6 +44,8 @@ pub type Search { pub readonly tied: List<Size> = [], left: List<u64> = [], beat
 
 pub fn Search.new() -> Search { Search {} }
 
+pub fn Search.into_tied(take self) -> List<Size> { take @tied }
+
 // Sets `search.tied` to the methods that apply to these groups and that no other beats.
 pub simd fn TieFinder.find(self, groups: [u32], edit search: Search) {
   search.tied.clear()
