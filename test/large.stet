@@ -1,4 +1,5 @@
-// Checks every answer in a table of exactly the default size limit, and in a very deep hierarchy.
+// Checks every answer in a table of exactly the default size limit, in a very deep hierarchy, and
+// in a table with very many methods.
 
 import dispatch { Answer, Hierarchy, Kind, Table }
 
@@ -46,7 +47,44 @@ fn check_deep_chain() {
   }
 }
 
+// Every pair of 260 kinds has a method, unless it's one sibling twice. That's more methods than fit
+// in 16 bits.
+fn check_many_methods() {
+  var kinds = Hierarchy.new(), signatures = Set<List<Kind>>()
+  root = kinds.add("Any")
+  for index in 1..260 { _ = kinds.add("K{index}", [root]) }
+  for a in 0..260 {
+    for b in 0..260 {
+      if a != b or a == 0 { signatures.put([kinds.at(a), kinds.at(b)]) }
+    }
+  }
+
+  // This kind's cells are copied from its parent's, whose methods have high numbers.
+  last = kinds.at(259)
+  extra = kinds.add("Extra", [last])
+  signatures.put([extra, extra])
+
+  built = Table.build(kinds, 2, signatures.keys())
+  number_of = Map.of(List.filled_by(signatures.size, n => n), n => (signatures.key_at(n), Size(n)))
+  for a in 0..=260 {
+    for b in 0..=260 {
+      call: List<Kind> = [kinds.at(a), kinds.at(b)]
+      above = call.map(kind => if kind == extra { last } else { kind })
+      expected: Answer = if (number_of.get(call) else number_of.get(above)) is some(method) {
+        :method(method)
+      } else {
+        :ambiguous([number_of[[root, above[1]]], number_of[[above[0], root]]])
+      }
+
+      check(built.lookup(call) == expected, "answer among many methods")
+    }
+  }
+
+  check(built.ambiguities().size == 261 and built.proposals().size == 259, "ties of many methods")
+}
+
 fn main() {
   check_full_table()
   check_deep_chain()
+  check_many_methods()
 }

@@ -1,9 +1,9 @@
 // Compares the tables with their plain version, whose answers are proved.
 
-import ../dispatch { Proposal, ProposalError, Table }
+import ../dispatch { BuildError, Proposal, ProposalError, Table }
 import ./plain/tables as plain
 
-import ./model { World, kinds_at, random_world, tangled_world }
+import ./model { World, kinds_at, numbers, random_world, tangled_world }
 
 type Proposed = listed(List<Proposal>) | refused(ProposalError)
 
@@ -41,4 +41,46 @@ test "tables are the same when groups and methods spill out of a word of bits" {
   expect_same_in(random_world(seed, 300, 1, 150))
   expect_same_in(random_world(seed, 100, 2, 200))
   expect_same_in(tangled_world(seed, 90, 2, 140))
+}
+
+test "proposals are refused for the same limit" (seed: u64, spare_cells: u8, max_proposals: u8) {
+  world = each(tangled_world(seed, 14, 1, 4), tangled_world(seed, 9, 2, 4))
+  built = world.build()
+  max_cells = built.cell_count() + Int(spare_cells % 12)
+  limit = Int(max_proposals % 16)
+  fast = Table.build(built.hierarchy, world.arity, built.signatures, max_cells)
+  slow = plain.Table.build(built.hierarchy, world.arity, built.signatures, max_cells)
+  expect (Proposed.listed(fast.proposals(limit)) catch e { :refused(e) })
+    == (Proposed.listed(slow.proposals(limit)) catch e { :refused(e) })
+}
+
+type Built = cells(Size) | refused(BuildError)
+
+test "a build with several problems fails with the same one" (picks: List<u8>, max_cells: u8) {
+  // The signatures may repeat, be too short, or have a kind that's only in the larger hierarchy.
+  larger = random_world(1, 5, 0, 0).hierarchy()
+  hierarchy = random_world(1, 4, 0, 0).hierarchy()
+  signatures = picks.first_items(5).map(pick => {
+    kinds_at(larger, [pick % 4, pick / 4 % 5].first_items(2 - Int(pick > 240)).map(n => Size(n)))
+  })
+
+  limit = Int(max_cells % 12)
+  fast = Built.cells(Table.build(hierarchy, 2, signatures, limit).cell_count()) catch e {
+    :refused(e)
+  }
+
+  slow = Built.cells(plain.Table.build(hierarchy, 2, signatures, limit).cell_count()) catch e {
+    :refused(e)
+  }
+
+  expect fast == slow
+}
+
+test "tables are the same when a kind has many parents" (seed: u64) {
+  var world = random_world(seed, 14, 2, 6)
+  for kind in 6..14 by 2 {
+    world.parents[kind] = numbers(kind).filter(parent => (seed >> (kind * 3 + parent)) & 1 == 0)
+  }
+
+  expect_same_in(world)
 }
