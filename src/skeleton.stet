@@ -126,27 +126,47 @@ fn inherit(edit values: [u32], sources: [u32], start: Size, end: Size) {
 // the number of the first merge after that kind.
 fn Reducer.pass_merges(edit self, hierarchy: Hierarchy, first: Size, end: Size) -> Size {
   merges = hierarchy.forest().merges
+  var number = first
+  loop {
+    number = label_merges(merges, number, end, @branch_of_kind, @ancestors, edit @label_of_branch)
+    merge = merges.get(number) else return number
+    if merge.kind >= end { return number + Int(merge.kind == end) }
+    number += 1
+    @label_of_branch[number] = @add_node(hierarchy, merge.kind)
+  }
+}
+
+// Gives each merge the label of a parent that's known to be at or below all its others. Returns the
+// number of the first merge that has no such parent, or isn't before the kind `end`.
+fn label_merges(
+  merges: [Merge],
+  first: Size,
+  end: Size,
+  branch_of_kind: [u32],
+  ancestors: [u64],
+  edit label_of_branch: [u32],
+) -> Size {
+  require merges.size < label_of_branch.size
+
   for number in first..merges.size {
     merge = merges[number]
-    if merge.kind >= end { return number + Int(merge.kind == end) }
-    @label_of_branch[number + 1] = @lowest_parent(merge) else @add_node(hierarchy, merge.kind)
+    if merge.kind >= end or merge.has_more_parents { return number }
+
+    a = label_of_branch[branch_of_kind[merge.parents[0]]]
+    b = label_of_branch[branch_of_kind[merge.parents[1]]]
+    c = label_of_branch[branch_of_kind[merge.parents[2]]]
+    lowest = max(a, max(b, c))
+
+    // Which parents differ can't be predicted, so this has no branches.
+    others = bit_unless(a, lowest) | bit_unless(b, lowest) | bit_unless(c, lowest)
+    if others & ~ancestors[lowest] != 0 { return number }
+    label_of_branch[number + 1] = lowest
   }
 
   merges.size
 }
 
-// Returns the label of a parent that's known to be at or below all the others.
-inline fn Reducer.lowest_parent(self, merge: Merge) -> u32? {
-  a = @label_of(merge.parents[0])
-  b = @label_of(merge.parents[1])
-  c = @label_of(merge.parents[2])
-  lowest = max(a, max(b, c))
-
-  // Which parents differ can't be predicted, so this has no branches.
-  others =
-    (bit_of(a) * u64(a != lowest)) | (bit_of(b) * u64(b != lowest)) | (bit_of(c) * u64(c != lowest))
-  if others & ~@ancestors[lowest] == 0 and not merge.has_more_parents { lowest } else { none }
-}
+fn bit_unless(label: u32, left_out: u32) -> u64 { u64(label != left_out) << min(Int(label), 63) }
 
 fn Reducer.label_of(self, kind: Size) -> u32 { @label_of_branch[@branch_of_kind[kind]] }
 
