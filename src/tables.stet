@@ -37,8 +37,10 @@ pub fn Table.build(
     fails
   }
 
-  // Looking for repeats is left until there's some sign of a problem, since it isn't cheap.
-  if not signatures.all(signature => is_valid_call(hierarchy, arity, signature)) {
+  // Looking for repeats isn't cheap, and Core.new notices them once it has its cells. So it waits
+  // for some sign of a problem, unless there could be too many cells to allocate for nothing.
+  are_calls = signatures.all(signature => is_valid_call(hierarchy, arity, signature))
+  if not are_calls or max_cells > default_max_cells {
     check_signatures(hierarchy, arity, signatures)
   }
 

@@ -35,6 +35,13 @@ test "a size that would overflow is refused like any other" {
   expect Table.build(kinds, arity, [List.filled(arity, chosen)]) fails :too_large(_)
 }
 
+test "a repeat is refused before any cells are allocated for a vast table" {
+  var kinds = Hierarchy.new()
+  chosen = List.filled(45, kinds.add("Chosen"))
+  _ = kinds.add("Other")
+  expect Table.build(kinds, 45, [chosen, chosen], 1 << 50) fails :same_signature(0, 1)
+}
+
 test "an error says what to change" {
   too_large = BuildError.too_large(TooLarge { group_counts: [3, 40], max_cells: 100 })
   expect "{too_large}" == "the table needs 3 x 40 cells, but max_cells is 100"
