@@ -88,7 +88,7 @@ pub fn Table.group_of(self, position: Size, kind: Kind) -> Size {
 // Returns the kinds in each group at one position, by the group's number.
 pub fn Table.groups(self, position: Size) -> List<List<Kind>> {
   require position < @arity()
-  tested claim every kind: Kind {
+  claim every kind: Kind {
     if @hierarchy.has(kind) { @group_of(position, kind) < result.size }
   }
 
