@@ -47,32 +47,63 @@ demo/main.stet is a longer example. To build and run it: `stet build demo/main.s
 - With multiple parents, settling one tie can make another further down. `proposals` includes the signatures for those too, and each one's `replaces` says what its calls get today.
 
 ## Speed and memory
-These times are from bench/main.stet, on one core.
+bench/runtime.stet is the load of a language's runtime: 2,000 tables over 5,000 kinds, all built and reported on six times, and then 200 million lookups. These times are on one core of a shared machine, beside those of the plain version in tests/plain.
+
+| | Now | Plain |
+|-|-:|-:|
+| 12,000 builds | 0.39 s | 2.0 s |
+| Their ambiguities | 0.14 s | 1.0 s |
+| Their proposals | 0.22 s | 5.6 s |
+| The lookups | 7.3 s | 13.7 s |
+| Peak memory | 47 MB | 185 MB |
+
+Those lookups mostly wait for memory, and took 3.4 s and 8.4 s when the machine was quieter. These times are for single tables, from bench/main.stet.
 
 | Kinds | Methods | Arity | Cells | Build | A lookup |
 |-:|-:|-:|-:|-:|-:|
-| 200 | 40 | 2 | 1,558 | under 1 ms | 7 ns |
-| 1,000 | 60 | 3 | 234,484 | 5 ms | 9 ns |
-| 1,200 | 2,000 | 2 | 310,804 | 14 ms | 8 ns |
-| 1,024 | 2,046 | 2 | 1,048,576 | 48 ms | 3 ns |
-| 1,000,000 | 5,000 | 1 | 5,406 | 44 ms | 4 ns |
+| 2 | 3 | 2 | 4 | 1 µs | 5 ns |
+| 1,000 | 60 | 3 | 234,484 | 12 ms | 12 ns |
+| 1,200 | 2,000 | 2 | 310,804 | 2 ms | 11 ns |
+| 1,024 | 2,046 | 2 | 1,048,576 | 22 ms | 4 ns |
+| 1,000,000 | 5,000 | 1 | 5,406 | 13 ms | 8 ns |
+| 2 | 7 | 6 | 64 | under 1 ms | 15 ns |
 
-A cell takes 4 bytes, and so does each kind at each position. Each group and each method also takes a bit for every method, which `max_cells` doesn't limit: 10,000 methods take at least 12 MB, and 100,000 would take over a gigabyte. The methods in a tie are worked out when it's looked up, which takes 0.1 to 1.5 µs in these tables. `proposals` builds the table again for each round of new ties. That's usually a few times, but a hierarchy made to need 5,000 rounds took 20 seconds.
+- A cell takes 2 bytes, and 4 more while the table is being built. A kind takes the bytes that its groups at all the positions need together, which is usually 1 or 2. In a table with tens of thousands of methods, a cell may take 4.
+- Lookups are quickest with 1 to 4 arguments and 2-byte cells.
+- A table lists each different tie once, in up to 384 KB. Any more are worked out when they're looked up, which takes 0.1 to 1 µs, and the table then keeps a bit for every method in each group. A build needs such bits for a while too, and `max_cells` doesn't limit them: 10,000 methods on as many kinds take at least 12 MB, and 100,000 would take over a gigabyte.
+- `proposals` goes through the cells again for each round of new ties. That's usually a few times, but a hierarchy made to need 1,000 rounds took 0.2 seconds, and each round takes longer than the last.
+
+## How a table is built
+| File in src/ | Its job |
+|-|-|
+| forest.stet, skeleton.stet | Reduce the hierarchy to the kinds that the signatures declare, and those where they meet |
+| axis.stet | Groups those at one position |
+| grid.stet | Counts the methods that apply in each cell |
+| cells.stet, ties.stet | Copy each answer from a more general cell with the same count, or else work it out |
+| layout.stet, core.stet | Pack each kind's groups, and look calls up |
+| settling.stet | Finds the proposals from the counts |
 
 ## What's proved
-These hold for every hierarchy and every list of signatures. src/search.stet defines the direct search.
+**The tables that the package exports aren't proved yet.** They were rewritten for speed, and their rules are only tested. What's proved of the exported code is that adding a kind leaves the parents of the others as they were, that a refused kind changes nothing, and that `groups` has a list for each kind's group number.
+
+The plain version in tests/plain is proved to keep the rules below, for every hierarchy and every list of signatures. src/search.stet defines the direct search.
 - Every lookup equals a direct search, including ties and misses. It fails exactly when it has the wrong number of kinds, or one that's out of range.
 - Two kinds share a group exactly when the same methods accept them at that position.
-- If you add kinds and build the table again, every call on the existing kinds gets the same answer (proved.stet).
+- If you add kinds and build the table again, every call on the existing kinds gets the same answer (tests/plain/proved.stet).
 - A table never has more than `max_cells` cells. Valid signatures are refused only if their groups need more than that, and invalid or repeated ones are always refused.
 - Every ambiguous call is in a reported cell, with the right tied methods, and each report's example really has that tie.
 - When `proposals` returns, adding them all leaves no call ambiguous, and any other signatures that do that have to include them all.
 - `proposal_for` returns a signature exactly when the call is ambiguous, and that signature would win the call.
 
-The proofs are about calls that return. Indexes and sums that aren't proved are checked at run time, and so is that no signature is proposed twice.
+The proofs are about calls that return. Indexes and sums that aren't proved are checked at run time.
 
 ## What's only tested
-The tests compare the package with a slow, plain model on generated hierarchies, and test/large.stet checks every answer of a table at the default limit. Only tests cover:
+That the exported tables keep those rules is only tested, in three ways:
+- They're compared with the plain version, including the order of reports and the errors. tests/same_as_plain.tests does that on generated hierarchies, and test/same_as_plain.stet for every cell of the benchmark's 2,000 tables and of two unusual ones.
+- They're compared with a slow model that's written from the spec, on generated hierarchies.
+- test/large.stet checks every answer of a table at the default limit, of a very deep one, and of one with over 65,536 methods.
+
+These aren't proved of either version:
 - that every call ends, and that valid input never panics
 - that each ambiguous cell is reported just once, and in order
 - when `proposals` is refused for its limits, that `proposal_for` gives one of the `proposals`, and that `replaces` holds for all the calls that a proposal takes over

@@ -323,7 +323,8 @@ inline fn short_list<T: Plain>(size: Size, item: fn(Int) -> T) -> List<T> {
   if size == 2 { [item(0), item(1)] } else { List.filled_by(size, item) }
 }
 
-// Only tests call this.
+// This builds the core again, so it's only for the claim on Table. That keeps tests from trying the
+// other claims on made-up tables.
 pub fn Core.is_built_from(self, hierarchy: Hierarchy, signatures: [List<Kind>]) -> Bool {
   self == (Core.new(hierarchy, @fields().size, signatures, @details.max_cells) catch _ {
     return false

@@ -2,6 +2,7 @@
 
 part of tables
 
+// A few signatures can need a vast number of proposals, so there's a limit even by default.
 const default_max_proposals = 10_000
 
 // Returns true if any call is ambiguous. It's much cheaper than listing the cells.
