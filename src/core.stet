@@ -1,6 +1,5 @@
 // What a table keeps in order to answer calls: each kind's groups, and each cell's answer.
 
-import hint
 import masks
 import ./answers { Ambiguity, Answer, CallError, Proposal, ProposalError, TooLarge }
 import ./bits
@@ -150,10 +149,15 @@ pub fn Core.cell_count(self) -> Size { @details.cell_count }
 
 pub fn Core.has_ties(self) -> Bool { @details.ties is not none }
 
-// Returns none if the call isn't valid, or the table has no quick lookups. The first and last
-// arguments are always read, so calls of one kind and of two don't have to be told apart.
+// Whether the table has quick lookups, and the call has the right number of kinds for one.
+pub inline fn Core.is_quick_for(self, arguments: [Kind]) -> Bool {
+  arguments.size == @quick.arity and not arguments.is_empty()
+}
+
+// Returns none if the table doesn't have one of the kinds. The first and last are always read, so
+// calls of one kind and of two don't have to be told apart.
 pub inline fn Core.quick_cell(self, arguments: [Kind]) -> Size? {
-  if arguments.size != @quick.arity or arguments.is_empty() { return none }
+  require @is_quick_for(arguments)
 
   // In a small table that isn't in the cache, this fetches the cell along with the labels.
   @entries.prefetch(0)
@@ -187,8 +191,6 @@ pub inline fn Core.quick_answer(self, cell: Size) -> Answer {
 }
 
 fn Core.quick_tie(self, cell: Size) -> List<Size> {
-  hint.no_inline()
-
   code = Int(@entries[cell]) - Int(@quick.method_count)
   if code == unlisted_tie { return @find_tie(cell) }
   @short_tie(@quick.cell_count + (code - first_listed_tie) * slot_size)

@@ -2,7 +2,6 @@
 
 part reports
 
-import hint
 import ./answers { Ambiguity, Answer, BuildError, CallError, Proposal, ProposalError }
 import ./core { Core }
 import ./kinds { Hierarchy, Kind }
@@ -58,18 +57,17 @@ pub inline fn Table.lookup(self, arguments: [Kind]) -> Answer fails CallError {
   tested claim succeeds == is_call(@hierarchy, @arity(), arguments)
   tested claim if succeeds { search_finds(@hierarchy, @signatures, arguments, result) }
 
-  cell = @core.quick_cell(arguments) else {
-    hint.cold_path()
-    return @slow_lookup(arguments)
-  }
-
+  if not @core.is_quick_for(arguments) { return @slow_lookup(arguments) }
+  cell = @core.quick_cell(arguments) else fail :unknown_kind(@first_unknown(arguments))
   @core.quick_answer(cell)
 }
 
 fn Table.slow_lookup(self, arguments: [Kind]) -> Answer fails CallError {
-  hint.no_inline()
-
   @core.answer_in(@core.cell_of(arguments))
+}
+
+fn Table.first_unknown(self, kinds: [Kind]) -> Kind {
+  kinds.first_where(kind => not @hierarchy.has(kind)) else panic("a kind with no label is unknown")
 }
 
 // Returns the number of arguments that each method takes.

@@ -77,3 +77,15 @@ test "a call that the table doesn't cover is refused, and isn't taken for a miss
   expect built.lookup([shape, shape, shape]) fails :wrong_arity(2)
   expect built.lookup([shape, circle]) fails :unknown_kind(circle)
 }
+
+test "a lookup names the first kind that the table doesn't have" {
+  arity = each(1..7)
+  first = each(0..arity)
+  var kinds = Hierarchy.new()
+  shape = kinds.add("Shape")
+  built = Table.build(kinds, arity, [List.filled(arity, shape)])
+  call = List.filled_by(arity, at => if at < first { shape } else { kinds.add("New{at}") })
+  unknown = call[first]
+  expect built.lookup(call) fails :unknown_kind(unknown)
+  expect built.proposal_for(call) fails :unknown_kind(unknown)
+}
