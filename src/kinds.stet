@@ -17,6 +17,7 @@ pub type Hierarchy { contents: Frozen<Contents> }
 
 // A kind's index is its position in each of these.
 type Contents { names: Set<Text>, parents: List<List<Kind>>, forest: Forest }
+  claim @forest.describes(@parents)
 
 pub type KindError = name_taken(Text) | unknown_parent(Kind)
 
@@ -56,7 +57,7 @@ pub fn Hierarchy.add(edit self, name: Str, parents: [Kind] = []) -> Kind fails K
   @contents.edit_value((edit contents) => {
     contents.names.add(name)
     contents.parents.push(parents)
-    contents.forest.add(parents.map(parent => parent.index))
+    contents.forest.add(parents)
   })
 
   kind
@@ -92,6 +93,9 @@ pub fn Hierarchy.parents(self, kind: Kind) -> [Kind] {
 }
 
 internal fn Hierarchy.forest(self) -> read Forest { @contents.forest }
+
+// The parents of each kind, by its index.
+internal spec fn Hierarchy.links(self) -> [List<Kind>] { @contents.parents }
 
 // Writes a signature or a call by its kinds' names, as in "(Circle, Shape)".
 pub fn Hierarchy.describe(self, kinds: [Kind]) -> Text {
