@@ -3,11 +3,65 @@
 import masks
 
 // Returns an empty set that has room for the numbers below `limit`.
-pub fn empty(limit: Size) -> List<u64> { List.filled(limit.ceil_div(64), u64(0)) }
+pub fn empty(limit: Size) -> List<u64> {
+  claim result.size == (limit + 63) / 64 and every number: Size { not holds(result, number) }
 
-pub fn has(set: [u64], number: Size) -> Bool { (set[number / 64] >> (number % 64)) & 1 == 1 }
+  List.filled(limit.ceil_div(64), u64(0))
+}
 
-pub fn add(edit set: [u64], number: Size) { set[number / 64] |= u64(1) << (number % 64) }
+pub fn has(set: [u64], number: Size) -> Bool {
+  claim result == holds(set, number)
+
+  (set[number / 64] >> (number % 64)) & 1 == 1
+}
+
+pub fn add(edit set: [u64], number: Size) {
+  claim every other: Size {
+    holds(set, other) == (holds(old set, other) or other == number)
+  }
+
+  set[number / 64] |= u64(1) << (number % 64)
+}
+
+// Returns the least number in a set that's at least `start`.
+pub inline fn first_from(set: [u64], start: Size) -> Size? {
+  claim if result is some(first) {
+    start <= first and holds(set, first) and every number in start..first { not holds(set, number) }
+  }
+
+  claim if result is none {
+    every number: Size { number < start or not holds(set, number) }
+  }
+
+  var at = start / 64
+  var word = (try set.get(at)) & (u64.max_value() <<% (start % 64))
+  while word == 0 {
+    invariant start / 64 <= at < set.size
+    invariant every bit in 0..64 {
+      has_bit(word, bit) == (has_bit(set[at], bit) and at * 64 + bit >= start)
+    }
+
+    invariant every number in start..at * 64 { not holds(set, number) }
+
+    at += 1
+    word = try set.get(at)
+  }
+
+  at * 64 + masks.first_set_bit(word)
+}
+
+// Clears a word's lowest bit, and returns its position.
+pub inline fn take_first(edit word: u64) -> Size {
+  proved require word != 0
+  claim has_bit(old word, result) and every bit in 0..result { not has_bit(old word, bit) }
+  claim every bit in 0..64 {
+    has_bit(word, bit) == (has_bit(old word, bit) and bit != result)
+  }
+
+  first = masks.first_set_bit(word)
+  word = masks.clear_first_set_bit(word)
+  first
+}
 
 // Calls `visit` with each number in a set, in ascending order.
 pub inline fn for_each(set: [u64], visit: fn(Size)) {
@@ -20,4 +74,9 @@ pub inline fn for_each_in<E>(word: u64, visit: fn(Size) fails E) fails E {
     visit(masks.first_set_bit(rest))
     rest = masks.clear_first_set_bit(rest)
   }
+}
+
+// This is `has` for claims, where it has to have an answer for any number.
+pub spec fn holds(set: [u64], number: Int) -> Bool {
+  0 <= number and number / 64 < set.size and has_bit(set[number / 64], number % 64)
 }

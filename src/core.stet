@@ -7,6 +7,7 @@ import ./cells { first_listed_tie, missing_cell, slot_size, unlisted_tie }
 import ./grid { Grid }
 import ./kinds { Hierarchy, Kind }
 import ./layout { Field, Layout, Shift, Width }
+import ./search { is_call }
 import ./settling
 import ./skeleton { Skeleton }
 import ./ties { Search, TieFinder }
@@ -61,13 +62,14 @@ const max_quick_arity = 4
 
 pub type Refusal = repeated | too_large(TooLarge)
 
-// Each signature has to have `arity` of the hierarchy's kinds.
 pub fn Core.new(
   hierarchy: Hierarchy,
   arity: Size,
   signatures: [List<Kind>],
   max_cells: Size,
 ) -> Core fails Refusal {
+  proved require every signature in signatures { is_call(hierarchy, arity, signature) }
+
   (reduced, placement) = skeleton.reduce(hierarchy, signatures)
   nodes = placement.nodes_of(signatures, arity)
   counted = Grid.new(reduced, arity, signatures.size, nodes, max_cells) catch size {
@@ -328,6 +330,8 @@ inline fn short_list<T: Plain>(size: Size, item: fn(Int) -> T) -> List<T> {
 // This builds the core again, so it's only for the claim on Table. That keeps tests from trying the
 // other claims on made-up tables.
 pub fn Core.is_built_from(self, hierarchy: Hierarchy, signatures: [List<Kind>]) -> Bool {
+  proved require every signature in signatures { is_call(hierarchy, @fields().size, signature) }
+
   self == (Core.new(hierarchy, @fields().size, signatures, @details.max_cells) catch _ {
     return false
   })

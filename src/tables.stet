@@ -111,14 +111,21 @@ fn is_valid_call(hierarchy: Hierarchy, arity: Size, kinds: [Kind]) -> Bool {
 
 // Fails with the problem that the earliest method has, if any has one.
 fn check_signatures(hierarchy: Hierarchy, arity: Size, signatures: [List<Kind>]) fails BuildError {
+  claim succeeds == are_signatures(hierarchy, arity, signatures)
+  claim never fails :too_large(_)
+
   var seen = Map<List<Kind>, Size>()
   for method, signature in signatures {
+    invariant every other: List<Kind> { seen.has(other) == signatures[..method].has(other) }
+
     check_call(hierarchy, arity, signature) catch problem { fail :bad_signature(method, problem) }
     if seen.put(signature, method) is some(first) { fail :same_signature(first, method) }
   }
 }
 
 fn check_call(hierarchy: Hierarchy, arity: Size, kinds: [Kind]) fails CallError {
+  claim succeeds == is_call(hierarchy, arity, kinds)
+
   if kinds.size != arity { fail :wrong_arity(arity) }
   for kind in kinds {
     if not hierarchy.has(kind) { fail :unknown_kind(kind) }
