@@ -4,8 +4,11 @@
 // a group is known by that set. Groups are numbered in the order of their first kinds, which puts
 // each one after the declared groups above it, and after the groups of its first kind's parents.
 
+part proofs/axis, proofs/grouper
+
 import ./bits
-import ./skeleton { Skeleton }
+import ./rows { row_of }
+import ./skeleton { Skeleton, is_ascending }
 
 // A node that has no parent in its own group. A declared kind is its group's only top.
 pub data Top {
@@ -34,6 +37,8 @@ pub type Axis {
   // In ascending order of their groups.
   pub readonly extras: List<Extra>,
   all_parents: List<u32>,
+  pub readonly skeleton: ProofOnly<Skeleton>,
+  pub readonly declared: ProofOnly<List<u64>>,
 }
 
 // Returns the groups of a top's parents. For a group's first top, they start with its base.
@@ -64,13 +69,97 @@ pub inline fn Axis.any_top(self, group: Size, test: fn(Top) -> Bool) -> Bool {
 
 // `declared` is the set of the nodes that some method declares at this position.
 pub fn Axis.new(skeleton: Skeleton, declared: [u64]) -> Axis {
-  var grouper = Grouper.new(skeleton.size(), declared.sum(word => word.count_ones()))
+  claim identical(result.skeleton, skeleton)
+    and result.declared == declared
+    and result.is_complete()
+
+  var grouper = Grouper.new(skeleton, declared)
   for node in 0..skeleton.size() {
-    group = grouper.place(node, skeleton.parents(node), bits.has(declared, node))
-    grouper.axis.group_of_node.push(group)
+    invariant identical(grouper.axis.skeleton, skeleton) and grouper.axis.declared == declared
+    invariant grouper.is_valid() and grouper.axis.group_of_node.size == node
+
+    grouper.place(node, skeleton.parents(node), bits.has(declared, node))
   }
 
   take grouper.axis
+}
+
+// Puts the next node in the same group as one of its parents.
+inline fn Axis.join(edit self, node: Size, group: u32) {
+  proved require @is_valid() and @is_next(node) and @has_parent_in(node, group)
+  proved require @are_alike(node, @first_node(group))
+  claim @is_valid() and @has_joined(old self)
+
+  @group_of_node.push(group)
+  proof groups_stay(old self, self)
+}
+
+// Puts the next node in a group that has none of its parents.
+fn Axis.join_as_top(edit self, node: Size, parents: [u32], latest: u32, group: u32) {
+  proved require @is_valid() and @is_next(node) and parents == @skeleton.parents_of(node)
+  proved require parents.is_empty() or @has_parent_in(node, latest)
+  proved require group < @groups.size and @are_alike(node, @first_node(group))
+  claim @is_valid() and @has_joined(old self)
+
+  top = @add_top(node, parents, latest)
+  spec linked = self
+  @tops[@groups[group].last_top].next = top
+  @groups[group].last_top = top
+  @group_of_node.push(group)
+  prove every number in 0..@groups.size { @first_node(number) == (old self).first_node(number) }
+  proof groups_stay(old self, self)
+  prove every number in 0..@tops.size {
+    @parents_of(@tops[number]) == linked.parents_of(linked.tops[number])
+  }
+
+  prove @has_tops()
+  prove @has_chains()
+}
+
+// Makes the next node the first of a new group, which has no extras yet.
+inline fn Axis.start_group(edit self, node: Size, parents: [u32], base: u32) {
+  proved require @is_valid() and @is_next(node) and parents == @skeleton.parents_of(node)
+  proved require parents.is_empty() or @has_parent_in(node, base)
+  proved require every group in 0..@groups.size { not @are_alike(node, @first_node(group)) }
+  claim @has_groups() and @has_tops() and @has_chains() and @follows(old self)
+  claim @groups.size == old @groups.size + 1 and @extras == old @extras
+  claim @first_node(@groups.size - 1) == node and @groups[@groups.size - 1].base == base
+
+  top = @add_top(node, parents, base)
+  spec linked = self
+  @group_of_node.push(u32(@groups.size))
+  @groups.push(Group { first_top: top, last_top: top, base })
+  prove every number in 0..@groups.size - 1 { @first_node(number) == (old self).first_node(number) }
+  prove every number in 0..@tops.size {
+    @parents_of(@tops[number]) == linked.parents_of(linked.tops[number])
+  }
+}
+
+fn Axis.add_top(edit self, node: Size, parents: [u32], first_parent: u32) -> u32 {
+  proved require @has_tops() and @is_next(node) and parents == @skeleton.parents_of(node)
+  proved require parents.is_empty() or @has_parent_in(node, first_parent)
+  claim result == old @tops.size and @tops.size == result + 1 and (old @tops).is_prefix_of(@tops)
+  claim @tops[result].node == node and @tops[result].next == 0
+  claim every top in @tops { @has_parents(top) }
+
+  parents_start = u32(@all_parents.size)
+  if not parents.is_empty() { @all_parents.push(first_parent) }
+  for at, parent in parents {
+    invariant (old @all_parents).is_prefix_of(@all_parents)
+    invariant every group in @all_parents[parents_start..] { (old self).has_parent_in(node, group) }
+    invariant parents.is_empty() or @all_parents[parents_start..].has(first_parent)
+    invariant every done in 0..at {
+      @all_parents[parents_start..].has(@group_of_node[parents[done]])
+    }
+
+    group = @group_of_node[parent]
+    if group != first_parent { @all_parents.push(group) }
+  }
+
+  parents_end = u32(@all_parents.size)
+  @tops.push(Top { node: u32(node), next: 0, parents_start, parents_end })
+  prove every top in old @tops { @parents_of(top) == (old self).parents_of(top) }
+  u32(@tops.size - 1)
 }
 
 type Grouper {
@@ -85,14 +174,29 @@ type Grouper {
 }
 
 const empty_slot = u32.max_value()
+const hash_factor: u64 = 0x9e37_79b9_7f4a_7c15
 
-fn Grouper.new(node_count: Size, declared_count: Size) -> Grouper {
-  var axis = Axis { group_of_node: [], groups: [], tops: [], extras: [], all_parents: [] }
+fn Grouper.new(skeleton: Skeleton, declared: [u64]) -> Grouper {
+  claim identical(result.axis.skeleton, skeleton) and result.axis.declared == declared
+  claim result.is_valid() and result.axis.group_of_node.is_empty()
+
+  var axis = Axis {
+    group_of_node: [],
+    groups: [],
+    tops: [],
+    extras: [],
+    all_parents: [],
+    skeleton: proof_only(skeleton),
+    declared: proof_only(declared),
+  }
+
+  node_count = skeleton.size()
   axis.group_of_node.reserve_exact(node_count)
   axis.groups.reserve_exact(node_count)
   axis.tops.reserve_exact(node_count)
   axis.all_parents.reserve_exact(2 * node_count)
 
+  declared_count: Size = declared.sum(word => word.count_ones())
   set_size = declared_count.ceil_div(64)
   var sets = List<u64>(), declared_groups = List<u32>()
   sets.reserve((declared_count + 16) * set_size)
@@ -102,96 +206,224 @@ fn Grouper.new(node_count: Size, declared_count: Size) -> Grouper {
   Grouper { axis, declared_groups, sets, set_size, slots }
 }
 
-// Returns the group of the next node.
-inline fn Grouper.place(edit self, node: Size, parents: [u32], is_declared: Bool) -> u32 {
+// Puts the next node in its group.
+inline fn Grouper.place(edit self, node: Size, parents: [u32], is_declared: Bool) {
+  proved require @is_valid() and @axis.is_next(node) and parents == @axis.skeleton.parents_of(node)
+  proved require is_declared == bits.holds(@axis.declared, node)
+  claim @is_valid() and @axis.follows(old @axis)
+
   var latest: u32 = 0, earliest = u32.max_value()
-  for parent in parents {
+  for at, parent in parents {
+    invariant every done in 0..at { earliest <= @axis.group_of_node[parents[done]] <= latest }
+    invariant if at == 0 {
+      latest == 0 and earliest == u32.max_value()
+    } else {
+      @axis.has_parent_in(node, latest)
+    }
+
     latest = max(latest, @axis.group_of_node[parent])
     earliest = min(earliest, @axis.group_of_node[parent])
   }
 
-  if earliest == latest and not is_declared { return latest }
+  if earliest == latest and not is_declared {
+    proof only_parent_is_alike(@axis, node, latest)
+    @axis.join(node, latest)
+    proof joining_keeps_sets(old self, self)
+    return
+  }
 
-  fresh = u32(@axis.groups.size)
-  @gather(parents)
-  if is_declared { return @add_group(node, parents, latest, is_declared) }
-  for parent in parents {
+  fresh = @axis.groups.size
+  @gather(node, parents)
+  spec gathered = self
+  if is_declared {
+    proof declared_node_is_new(@axis, node)
+    @add_group(node, parents, latest, is_declared)
+    proof slots_stay(gathered, self)
+    return
+  }
+
+  proof sets_tell_groups_apart(self, node)
+  for at, parent in parents {
+    invariant identical(self, gathered)
+    invariant every done in 0..at {
+      @set_of(@axis.group_of_node[parents[done]]) != @set_of(fresh)
+    }
+
     inherited = @axis.group_of_node[parent]
-    if @set(inherited) == @set(fresh) { return inherited }
+    if @set(inherited) == @set(fresh) {
+      @axis.join(node, inherited)
+      proof joining_keeps_sets(gathered, self)
+      return
+    }
   }
 
   slot = @slot_for(fresh)
   known = @slots[slot]
-  if known == empty_slot {
-    @slots[slot] = fresh
-    return @add_group(node, parents, latest, is_declared)
+  if known != empty_slot {
+    @axis.join_as_top(node, parents, latest, known)
+    proof joining_keeps_sets(gathered, self)
+    return
   }
 
-  top = @add_top(node, parents, latest)
-  @axis.tops[@axis.groups[known].last_top].next = top
-  @axis.groups[known].last_top = top
-  known
+  proof unslotted_node_is_new(self, node, slot)
+  @add_group(node, parents, latest, is_declared)
+  @slots[slot] = u32(fresh)
+  proof slot_is_filled(gathered, self, slot)
 }
 
-fn Grouper.set(self, group: Size) -> [u64] { @sets.chunk(group, @set_size) }
+fn Grouper.set(self, group: Size) -> [u64] {
+  claim result == @set_of(group)
 
-// Makes the last set the union of these nodes' sets.
-inline fn Grouper.gather(edit self, parents: [u32]) {
+  @sets.chunk(group, @set_size)
+}
+
+// Makes the last set the union of the sets of the next node's parents.
+inline fn Grouper.gather(edit self, node: Size, parents: [u32]) {
+  proved require @is_valid() and @axis.is_next(node) and parents == @axis.skeleton.parents_of(node)
+  claim @is_valid() and @is_set_of(@set_of(@axis.groups.size), node)
+
   start = @axis.groups.size * @set_size
+  prove every parent in parents {
+    (old self).set_of(@axis.group_of_node[parent]).size == @set_size
+      and @axis.group_of_node[parent] * @set_size + @set_size <= start
+  } by {
+    rows.row_is_whole(@sets, @set_size, @axis.groups.size, @axis.group_of_node[parent])
+  }
+
   for at in 0..@set_size {
+    invariant every index in 0..start { @sets[index] == (old @sets)[index] }
+    invariant every done in 0..at {
+      every bit in 0..64 {
+        has_bit(@sets[start + done], bit) == (old self).any_has(parents, done, bit)
+      }
+    }
+
     var word: u64 = 0
-    for parent in parents { word |= @sets[@axis.group_of_node[parent] * @set_size + at] }
+    for number, parent in parents {
+      invariant every bit in 0..64 {
+        has_bit(word, bit) == (old self).any_has(parents[..number], at, bit)
+      }
+
+      word |= @sets[@axis.group_of_node[parent] * @set_size + at]
+    }
+
     @sets[start + at] = word
   }
+
+  proof rows.first_rows_stay(old @sets, @sets, @set_size, @axis.groups.size)
+  proof rows.row_is_whole(@sets, @set_size, @axis.groups.size + 1, @axis.groups.size)
+  proof slots_stay(old self, self)
+  proof union_is_set_of_node(old self, node, @set_of(@axis.groups.size))
 }
 
 // Returns the slot that has a group with the same set as this one, or else an empty slot.
 inline fn Grouper.slot_for(self, group: Size) -> Size {
+  claim result < @slots.size
+  claim @slots[result] == empty_slot or @set_of(@slots[result]) == @set_of(group)
+  claim every slot, other in @slots {
+    if is_on_the_way(@home_of(group), slot, result) {
+      other != empty_slot and @set_of(other) != @set_of(group)
+    }
+  }
+
   var hash: u64 = 0
-  for word in @set(group) {
-    hash = (hash.rotate_left(29) ^ word) *% 0x9e37_79b9_7f4a_7c15
+  for at, word in @set(group) {
+    invariant hash == hash_of(@set_of(group)[..at])
+
+    hash = (hash.rotate_left(29) ^ word) *% hash_factor
   }
 
   var slot = Size(hash.mul_high(u64(@slots.size)))
   while @slots[slot] != empty_slot and @set(@slots[slot]) != @set(group) {
-    slot = (slot + 1) & (@slots.size - 1)
+    invariant every passed, other in @slots {
+      if is_on_the_way(@home_of(group), passed, slot) {
+        other != empty_slot and @set_of(other) != @set_of(group)
+      }
+    }
+
+    slot = if slot + 1 < @slots.size { slot + 1 } else { 0 }
   }
 
   slot
 }
 
 // Starts a group whose set is the last one, along with its own node if that's declared.
-fn Grouper.add_group(edit self, node: Size, parents: [u32], latest: u32, is_declared: Bool) -> u32 {
-  group = u32(@axis.groups.size)
-  base = if parents.is_empty() { group } else { latest }
-  top = @add_top(node, parents, base)
-  @axis.groups.push(Group { first_top: top, last_top: top, base })
-  if parents.size > 1 {
-    for at in 0..@set_size {
-      bits.for_each_in(@set(group)[at] & ~@set(base)[at], bit => {
-        @axis.extras.push(Extra { group, above: @declared_groups[at * 64 + bit] })
-      })
-    }
+fn Grouper.add_group(edit self, node: Size, parents: [u32], latest: u32, is_declared: Bool) {
+  spec added = old @axis.groups.size
+  proved require @axis.is_valid() and @has_sets() and @is_set_of(@set_of(@axis.groups.size), node)
+  proved require @axis.is_next(node) and parents == @axis.skeleton.parents_of(node)
+  proved require parents.is_empty() or @axis.has_parent_in(node, latest)
+  proved require is_declared == bits.holds(@axis.declared, node)
+  proved require every group in 0..@axis.groups.size {
+    not @axis.are_alike(node, @axis.first_node(group))
   }
+
+  claim @axis.is_valid() and @has_sets() and @axis.follows(old @axis)
+  claim @axis.groups.size == added + 1 and @axis.first_node(added) == node and added < empty_slot
+  claim every group in 0..added + Int(not is_declared) {
+    @set_of(group) == (old self).set_of(group)
+  }
+
+  group = u32(@axis.groups.size)
+  if group == empty_slot { panic("there are fewer groups than kinds") }
+  base = if parents.is_empty() { group } else { latest }
+  @axis.start_group(node, parents, base)
+  spec started = @axis
+  if parents.size > 1 {
+    find_extras(
+      edit @axis.extras,
+      group,
+      @sets.chunk(group, @set_size),
+      @sets.chunk(base, @set_size),
+      @declared_groups,
+    )
+  }
+
+  proof extras_are_right(old self, started, @axis, node)
 
   if is_declared {
     bits.add(edit @sets.chunk(group, @set_size), @declared_groups.size)
     @declared_groups.push(group)
   }
 
+  spec own = @set_of(group)
   @sets.grow_by(@set_size, 0)
-  group
+  proof rows.first_rows_stay(old @sets, @sets, @set_size, group)
+  prove @set_of(group) == own
+  proof sets_are_right(old self, self, node)
 }
 
-fn Grouper.add_top(edit self, node: Size, parents: [u32], first_parent: u32) -> u32 {
-  parents_start = u32(@axis.all_parents.size)
-  if not parents.is_empty() { @axis.all_parents.push(first_parent) }
-  for parent in parents {
-    group = @axis.group_of_node[parent]
-    if group != first_parent { @axis.all_parents.push(group) }
-  }
+// Adds an extra for each declared group that's in a group's set, and not in its base's.
+inline fn find_extras(
+  edit extras: List<Extra>,
+  group: u32,
+  own: [u64],
+  inherited: [u64],
+  declared_groups: [u32],
+) {
+  proved require is_ascending(declared_groups)
+  claim (old extras).is_prefix_of(extras)
+  claim are_new(extras[old extras.size..], group, own, inherited, declared_groups, own.size * 64)
 
-  parents_end = u32(@axis.all_parents.size)
-  @axis.tops.push(Top { node: u32(node), next: 0, parents_start, parents_end })
-  u32(@axis.tops.size - 1)
+  spec start = extras.size
+  for at, word in own {
+    invariant (old extras).is_prefix_of(extras)
+    invariant are_new(extras[start..], group, own, inherited, declared_groups, at * 64)
+
+    var rest = word & ~inherited[at]
+    spec var next = 0
+    while rest != 0 {
+      invariant (old extras).is_prefix_of(extras) and 0 <= next <= 64
+      invariant every bit in 0..64 {
+        has_bit(rest, bit)
+          == (bit >= next and has_bit(word, bit) and not has_bit(inherited[at], bit))
+      }
+
+      invariant are_new(extras[start..], group, own, inherited, declared_groups, at * 64 + next)
+
+      bit = bits.take_first(edit rest)
+      extras.push(Extra { group, above: declared_groups[at * 64 + bit] })
+      spec next = bit + 1
+    }
+  }
 }

@@ -80,3 +80,22 @@ pub inline fn for_each_in<E>(word: u64, visit: fn(Size) fails E) fails E {
 pub spec fn holds(set: [u64], number: Int) -> Bool {
   0 <= number and number / 64 < set.size and has_bit(set[number / 64], number % 64)
 }
+
+pub proof fn same_numbers_are_equal(a: [u64], b: [u64]) {
+  require a.size == b.size
+    and every number in 0..a.size * 64 { holds(a, number) == holds(b, number) }
+  claim a == b
+
+  prove every at in 0..a.size { a[at] == b[at] } by {
+    prove every bit in 0..64 { has_bit(a[at], bit) == has_bit(b[at], bit) } by {
+      prove holds(a, at * 64 + bit) == holds(b, at * 64 + bit)
+    }
+
+    same_bits_are_equal(a[at], b[at])
+  }
+}
+
+proof fn same_bits_are_equal(a: u64, b: u64) {
+  require every bit in 0..64 { has_bit(a, bit) == has_bit(b, bit) }
+  claim a == b by bits
+}

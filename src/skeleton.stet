@@ -40,13 +40,24 @@ pub fn Skeleton.parents(self, node: Size) -> [u32] {
   @all_parents[@parent_starts[node]..@parent_starts[node + 1]]
 }
 
+// This is `parents` for claims, where it has to have an answer for any number.
+pub spec fn Skeleton.parents_of(self, node: Int) -> [u32] {
+  claim every parent in result { parent < node }
+
+  if 0 <= node < @size() {
+    @all_parents[@parent_starts[node]..@parent_starts[node + 1]]
+  } else {
+    []
+  }
+}
+
 // Whether `node` is `ancestor`, or descends from it.
 pub spec fn Skeleton.is_a(self, node: Int, ancestor: Int) -> Bool {
   decreases max(node, 0)
   claim if result { 0 <= ancestor <= node < @size() }
 
   0 <= node < @size()
-    and (node == ancestor or any parent in @parents(node) { @is_a(parent, ancestor) })
+    and (node == ancestor or any parent in @parents_of(node) { @is_a(parent, ancestor) })
 }
 
 // Says which node stands for each kind. Cutting the forest's trees above each declared kind leaves
@@ -83,8 +94,8 @@ pub spec fn Placement.is_exact(self, hierarchy: Hierarchy, skeleton: Skeleton, k
 }
 
 pub spec fn Skeleton.is_alone(self, node: Int) -> Bool {
-  0 <= node < @size() and @parents(node).is_empty() and every other in 0..@size() {
-    every parent in @parents(other) { parent != node }
+  0 <= node < @size() and @parents_of(node).is_empty() and every other in 0..@size() {
+    every parent in @parents_of(other) { parent != node }
   }
 }
 
@@ -404,8 +415,11 @@ fn Reducer.add_node(edit self, hierarchy: Hierarchy, kind: u32, branch: Size) ->
   @skeleton.parent_starts.push(u32(@skeleton.all_parents.size))
   @label_of_branch[branch] = label
   @done = proof_only(kind + 1)
-  prove @skeleton.parents(label - 1) == @skeleton.all_parents[start..]
-  prove every node in 0..label - 1 { @skeleton.parents(node) == (old @skeleton).parents(node) }
+  prove @skeleton.parents_of(label - 1) == @skeleton.all_parents[start..]
+  prove every node in 0..label - 1 {
+    @skeleton.parents_of(node) == (old @skeleton).parents_of(node)
+  }
+
   proof placed_kinds_stay(hierarchy, old self, self)
   prove @is_placed(hierarchy, kind)
   prove @has_node(hierarchy, label - 1)

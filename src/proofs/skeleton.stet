@@ -13,7 +13,7 @@ spec fn value_at(branch_of_kind: [u32], value_of_branch: [u32], index: Int) -> u
   }
 }
 
-spec fn is_ascending(cuts: [u32]) -> Bool {
+pub spec fn is_ascending(cuts: [u32]) -> Bool {
   every later in 0..cuts.size {
     every earlier in 0..later { cuts[earlier] < cuts[later] }
   }
@@ -147,7 +147,7 @@ spec fn Reducer.has_node(self, hierarchy: Hierarchy, node: Int) -> Bool {
   index = @skeleton.kinds[node]
   index < hierarchy.size()
     and @label(index) == (if @is_blank(index) { 0 } else { node + 1 })
-    and @are_nodes_of(hierarchy.links()[index], @skeleton.parents(node))
+    and @are_nodes_of(hierarchy.links()[index], @skeleton.parents_of(node))
 }
 
 spec fn Reducer.is_for(self, hierarchy: Hierarchy, cuts: [u32], blank: Size?) -> Bool {
@@ -194,7 +194,7 @@ spec fn Reducer.is_valid(self, hierarchy: Hierarchy) -> Bool {
 
 spec fn Skeleton.extends(self, earlier: Skeleton) -> Bool {
   earlier.size() <= @size()
-    and every node in 0..earlier.size() { @parents(node) == earlier.parents(node) }
+    and every node in 0..earlier.size() { @parents_of(node) == earlier.parents_of(node) }
 }
 
 proof fn ancestors_never_change(earlier: Skeleton, later: Skeleton, node: Int, ancestor: Int) {
@@ -202,7 +202,7 @@ proof fn ancestors_never_change(earlier: Skeleton, later: Skeleton, node: Int, a
   decreases node
   claim later.is_a(node, ancestor) == earlier.is_a(node, ancestor)
 
-  prove every parent in earlier.parents(node) {
+  prove every parent in earlier.parents_of(node) {
     later.is_a(parent, ancestor) == earlier.is_a(parent, ancestor)
   } by {
     ancestors_never_change(earlier, later, parent, ancestor)
@@ -214,7 +214,7 @@ pub proof fn is_a_is_transitive(skeleton: Skeleton, node: Int, middle: Int, top:
   claim if skeleton.is_a(node, middle) and skeleton.is_a(middle, top) { skeleton.is_a(node, top) }
 
   if skeleton.is_a(node, middle) and skeleton.is_a(middle, top) and node != middle {
-    prove every parent in skeleton.parents(node) {
+    prove every parent in skeleton.parents_of(node) {
       if skeleton.is_a(parent, middle) { skeleton.is_a(parent, top) }
     } by {
       is_a_is_transitive(skeleton, parent, middle, top)
@@ -412,13 +412,13 @@ proof fn placement_is_right(
 
   if reducer.blank is not none {
     prove reducer.has_node(hierarchy, blank_node)
-    prove skeleton.parents(blank_node).is_empty() by {
-      prove every parent in skeleton.parents(blank_node) { parent < 0 }
-      prove if skeleton.parents(blank_node).size > 0 { skeleton.parents(blank_node)[0] < 0 }
+    prove skeleton.parents_of(blank_node).is_empty() by {
+      prove every parent in skeleton.parents_of(blank_node) { parent < 0 }
+      prove if skeleton.parents_of(blank_node).size > 0 { skeleton.parents_of(blank_node)[0] < 0 }
     }
 
     prove every other in 0..skeleton.size() {
-      every parent in skeleton.parents(other) { parent != blank_node }
+      every parent in skeleton.parents_of(other) { parent != blank_node }
     } by {
       prove reducer.has_node(hierarchy, other)
     }

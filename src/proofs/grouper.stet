@@ -1,0 +1,380 @@
+// Why comparing sets, and looking them up by their hashes, finds a node's group. Nothing here is
+// compiled.
+
+part of axis
+
+spec fn Grouper.is_valid(self) -> Bool { @axis.is_valid() and @has_sets() and @has_slots() }
+
+spec fn Grouper.set_of(self, group: Int) -> [u64] { row_of(@sets, @set_size, group) }
+
+// Whether the set has a bit for each declared node so far that's at or above this one.
+spec fn Grouper.is_set_of(self, set: [u64], node: Int) -> Bool {
+  set.size == @set_size and every bit in 0..@set_size * 64 {
+    bits.holds(set, bit)
+      == (bit < @declared_groups.size
+        and @axis.skeleton.is_a(node, @axis.first_node(@declared_groups[bit])))
+  }
+}
+
+spec fn Grouper.has_declared(self) -> Bool {
+  @declared_groups.size <= @set_size * 64
+    and is_ascending(@declared_groups)
+    and (every group in @declared_groups {
+      group < @axis.groups.size and bits.holds(@axis.declared, @axis.first_node(group))
+    })
+    and every node in 0..@axis.group_of_node.size {
+      if bits.holds(@axis.declared, node) {
+        any group in @declared_groups { @axis.first_node(group) == node }
+      }
+    }
+}
+
+spec fn Grouper.has_sets(self) -> Bool {
+  @sets.size == (@axis.groups.size + 1) * @set_size
+    and @has_declared()
+    and every group in 0..@axis.groups.size { @is_set_of(@set_of(group), @axis.first_node(group)) }
+}
+
+// Whether the set of any of these nodes has this bit in this word.
+spec fn Grouper.any_has(self, nodes: [u32], word: Int, bit: Int) -> Bool {
+  any node in nodes { has_bit(@set_of(@axis.group_at(node)).get(word) else 0, bit) }
+}
+
+spec fn hash_of(set: [u64]) -> u64 {
+  last = set.last() else return 0
+  (hash_of(set[..set.size - 1]).rotate_left(29) ^ last) *% hash_factor
+}
+
+spec fn home_slot(set: [u64], slot_count: u64) -> Int { hash_of(set).mul_high(slot_count) }
+
+spec fn Grouper.home_of(self, group: Int) -> Int { home_slot(@set_of(group), u64(@slots.size)) }
+
+// Whether a search that starts at `home` passes `slot` before it comes to `end`.
+spec fn is_on_the_way(home: Int, slot: Int, end: Int) -> Bool {
+  if home <= end { home <= slot < end } else { slot >= home or slot < end }
+}
+
+spec fn is_reached(slots: [u32], home: Int, end: Int) -> Bool {
+  every slot, group in slots {
+    if is_on_the_way(home, slot, end) { group != empty_slot }
+  }
+}
+
+spec fn Grouper.is_slotted(self, group: Int) -> Bool {
+  bits.holds(@axis.declared, @axis.first_node(group)) or any slot in 0..@slots.size {
+    @slots[slot] == group and is_reached(@slots, @home_of(group), slot)
+  }
+}
+
+spec fn Grouper.has_slots(self) -> Bool {
+  @axis.groups.size <= empty_slot
+    and (every group in @slots { group == empty_slot or group < @axis.groups.size })
+    and every group in 0..@axis.groups.size { @is_slotted(group) }
+}
+
+// Whether these are the extras for the bits below `end` that are in `own` and not in `inherited`.
+spec fn are_new(
+  extras: [Extra],
+  group: Int,
+  own: [u64],
+  inherited: [u64],
+  declared_groups: [u32],
+  end: Int,
+) -> Bool {
+  are_in_order(extras)
+    and (every extra in extras {
+      extra.group == group and any bit in 0..min(end, declared_groups.size) {
+        extra.above == declared_groups[bit]
+          and bits.holds(own, bit)
+          and not bits.holds(inherited, bit)
+      }
+    })
+    and every bit in 0..min(end, declared_groups.size) {
+      if bits.holds(own, bit) and not bits.holds(inherited, bit) {
+        any extra in extras { extra.above == declared_groups[bit] }
+      }
+    }
+}
+
+proof fn slots_stay(earlier: Grouper, later: Grouper) {
+  spec count = earlier.axis.groups.size
+
+  require earlier.has_slots() and later.slots == earlier.slots
+  require later.axis.declared == earlier.axis.declared
+    and count <= later.axis.groups.size <= empty_slot
+  require every group in 0..count {
+    later.set_of(group) == earlier.set_of(group)
+      and later.axis.first_node(group) == earlier.axis.first_node(group)
+  }
+
+  require every group in count..later.axis.groups.size {
+    bits.holds(later.axis.declared, later.axis.first_node(group))
+  }
+
+  claim later.has_slots()
+
+  prove every group in 0..count { later.is_slotted(group) } by { prove earlier.is_slotted(group) }
+}
+
+proof fn slot_is_filled(earlier: Grouper, later: Grouper, slot: Int) {
+  spec added = earlier.axis.groups.size
+
+  require earlier.has_slots() and later.axis.follows(earlier.axis)
+  require later.axis.groups.size == added + 1 and added < empty_slot
+  require 0 <= slot < earlier.slots.size and earlier.slots[slot] == empty_slot
+  require later.slots == earlier.slots.with_item_at(slot, u32(added))
+  require is_reached(earlier.slots, earlier.home_of(added), slot)
+  require every group in 0..added + 1 { later.set_of(group) == earlier.set_of(group) }
+
+  claim later.has_slots()
+
+  prove later.slots[slot] == added and is_reached(later.slots, later.home_of(added), slot)
+  prove every group in 0..added { later.is_slotted(group) } by {
+    prove earlier.is_slotted(group)
+    prove later.home_of(group) == earlier.home_of(group)
+    prove every own in 0..earlier.slots.size {
+      if earlier.slots[own] == group and is_reached(earlier.slots, earlier.home_of(group), own) {
+        later.slots[own] == group and is_reached(later.slots, later.home_of(group), own)
+      }
+    }
+  }
+}
+
+proof fn joining_keeps_sets(earlier: Grouper, later: Grouper) {
+  require earlier.is_valid() and later.axis.has_joined(earlier.axis)
+  require identical(later, Grouper { ..earlier, axis: later.axis })
+  require not bits.holds(earlier.axis.declared, earlier.axis.group_of_node.size)
+  claim later.has_sets() and later.has_slots()
+
+  slots_stay(earlier, later)
+  prove later.has_declared()
+  prove every group in 0..later.axis.groups.size {
+    later.is_set_of(later.set_of(group), later.axis.first_node(group))
+  } by {
+    prove earlier.is_set_of(earlier.set_of(group), earlier.axis.first_node(group))
+  }
+}
+
+proof fn union_is_set_of_node(grouper: Grouper, node: Int, set: [u64]) {
+  spec axis = grouper.axis
+  spec parents = grouper.axis.skeleton.parents_of(node)
+
+  require axis.has_groups() and grouper.has_sets() and axis.is_next(node)
+  require set.size == grouper.set_size
+  require every at, word in set {
+    every bit in 0..64 { has_bit(word, bit) == grouper.any_has(parents, at, bit) }
+  }
+
+  claim grouper.is_set_of(set, node)
+
+  prove every bit in 0..set.size * 64 {
+    bits.holds(set, bit)
+      == (bit < grouper.declared_groups.size
+        and axis.skeleton.is_a(node, axis.first_node(grouper.declared_groups[bit])))
+  } by {
+    prove every parent in parents {
+      has_bit(grouper.set_of(axis.group_at(parent)).get(bit / 64) else 0, bit % 64)
+        == (bit < grouper.declared_groups.size
+          and axis.skeleton.is_a(parent, axis.first_node(grouper.declared_groups[bit])))
+    } by {
+      group = axis.group_at(parent)
+      prove axis.are_alike(parent, axis.first_node(group))
+      prove grouper.is_set_of(grouper.set_of(group), axis.first_node(group))
+      prove bits.holds(grouper.set_of(group), bit)
+        == has_bit(grouper.set_of(group).get(bit / 64) else 0, bit % 64)
+    }
+  }
+}
+
+proof fn sets_tell_groups_apart(grouper: Grouper, node: Int) {
+  spec axis = grouper.axis
+  spec fresh = grouper.set_of(grouper.axis.groups.size)
+
+  require axis.has_groups() and grouper.has_sets() and axis.is_next(node)
+  require grouper.is_set_of(fresh, node) and not bits.holds(axis.declared, node)
+
+  claim every group in 0..axis.groups.size {
+    (grouper.set_of(group) == fresh) == axis.are_alike(node, axis.first_node(group))
+  } by {
+    own = grouper.set_of(group)
+    prove grouper.is_set_of(own, axis.first_node(group))
+    if axis.are_alike(node, axis.first_node(group)) { bits.same_numbers_are_equal(own, fresh) }
+    if own == fresh {
+      prove every bit, above in grouper.declared_groups {
+        axis.skeleton.is_a(node, axis.first_node(above))
+          == axis.skeleton.is_a(axis.first_node(group), axis.first_node(above))
+      } by {
+        prove bits.holds(own, bit) == bits.holds(fresh, bit)
+      }
+    }
+  }
+}
+
+// A node that's like a declared one is below it, through a parent that's like it too. Any other
+// group is in the slots.
+proof fn unslotted_node_is_new(grouper: Grouper, node: Int, end: Int) {
+  spec axis = grouper.axis
+  spec count = grouper.axis.groups.size
+
+  require grouper.is_valid() and axis.is_next(node)
+  require grouper.is_set_of(grouper.set_of(count), node) and not bits.holds(axis.declared, node)
+  require every parent in axis.skeleton.parents_of(node) {
+    grouper.set_of(axis.group_at(parent)) != grouper.set_of(count)
+  }
+
+  require 0 <= end < grouper.slots.size and grouper.slots[end] == empty_slot
+  require every slot, other in grouper.slots {
+    if is_on_the_way(grouper.home_of(count), slot, end) {
+      grouper.set_of(other) != grouper.set_of(count)
+    }
+  }
+
+  claim every group in 0..count { not axis.are_alike(node, axis.first_node(group)) } by {
+    sets_tell_groups_apart(grouper, node)
+    first = axis.first_node(group)
+    if bits.holds(axis.declared, first) {
+      prove axis.skeleton.is_a(first, first)
+      prove every parent in axis.skeleton.parents_of(node) {
+        if axis.skeleton.is_a(parent, first) { axis.are_alike(node, parent) }
+      } by {
+        prove every above in 0..axis.skeleton.size() {
+          if axis.skeleton.is_a(first, above) { axis.skeleton.is_a(parent, above) }
+        } by {
+          skeleton.is_a_is_transitive(axis.skeleton, parent, first, above)
+        }
+      }
+
+      prove every parent in axis.skeleton.parents_of(node) { not axis.are_alike(node, parent) } by {
+        prove axis.are_alike(parent, axis.first_node(axis.group_at(parent)))
+      }
+    } else {
+      prove grouper.is_slotted(group)
+      prove grouper.home_of(group) == grouper.home_of(count)
+    }
+  }
+}
+
+proof fn extras_are_right(grouper: Grouper, started: Axis, axis: Axis, node: Int) {
+  spec earlier = grouper.axis
+  spec added = grouper.axis.groups.size
+  spec parents = grouper.axis.skeleton.parents_of(node)
+
+  require earlier.is_valid() and grouper.has_sets() and earlier.is_next(node)
+  require grouper.is_set_of(grouper.set_of(added), node)
+  require started.has_groups() and started.has_tops() and started.has_chains()
+  require started.follows(earlier) and identical(axis, Axis { ..started, extras: axis.extras })
+  require axis.groups.size == added + 1 and started.first_node(added) == node
+  require if parents.is_empty() {
+    axis.groups[added].base == added
+  } else {
+    earlier.has_parent_in(node, axis.groups[added].base)
+  }
+
+  require earlier.extras.is_prefix_of(axis.extras)
+  require if parents.size <= 1 {
+    axis.extras == earlier.extras
+  } else {
+    are_new(
+      axis.extras[earlier.extras.size..],
+      added,
+      grouper.set_of(added),
+      grouper.set_of(axis.groups[added].base),
+      grouper.declared_groups,
+      grouper.set_size * 64,
+    )
+  }
+
+  claim axis.is_valid() and axis.follows(earlier) and axis.first_node(added) == node
+
+  prove axis.follows(earlier) and axis.first_node(added) == node
+  prove axis.has_groups()
+  prove axis.has_tops()
+  prove axis.has_chains()
+  order_stays(earlier, axis)
+  base = axis.groups[added].base
+  fresh = axis.extras[earlier.extras.size..]
+  prove every group in 0..added { not axis.is_under(group, added) }
+  prove every parent in parents {
+    every above in 0..added + 1 {
+      axis.is_under(earlier.group_at(parent), above)
+        == (bits.holds(axis.declared, axis.first_node(above))
+          and axis.skeleton.is_a(parent, axis.first_node(above)))
+    }
+  } by {
+    prove earlier.are_alike(parent, earlier.first_node(earlier.group_at(parent)))
+  }
+
+  if parents.size > 1 {
+    prove grouper.is_set_of(grouper.set_of(base), earlier.first_node(base))
+    prove every bit, above in grouper.declared_groups {
+      axis.is_extra(added, above)
+        == (bits.holds(grouper.set_of(added), bit) and not bits.holds(grouper.set_of(base), bit))
+    }
+
+    prove every extra in fresh {
+      extra.group == added and extra.above < added and axis.is_extra(added, extra.above)
+    }
+
+    prove every above in 0..added {
+      if axis.is_extra(added, above) {
+        any extra in fresh { extra.group == added and extra.above == above }
+      }
+    } by {
+      prove any group in grouper.declared_groups {
+        earlier.first_node(group) == earlier.first_node(above)
+      }
+
+      prove any group in grouper.declared_groups { group == above }
+    }
+  }
+
+  prove are_in_order(axis.extras)
+  prove every extra in axis.extras {
+    extra.above < extra.group and axis.is_extra(extra.group, extra.above)
+  }
+
+  prove every above in 0..added + 1 { axis.lists_above(added, above) }
+  prove every group in 0..added {
+    every above in 0..added + 1 { axis.lists_above(group, above) }
+  } by {
+    if above < added { prove earlier.lists_above(group, above) }
+  }
+}
+
+proof fn sets_are_right(earlier: Grouper, later: Grouper, node: Int) {
+  spec added = earlier.axis.groups.size
+  spec own = later.set_of(earlier.axis.groups.size)
+
+  require earlier.axis.has_groups() and earlier.has_sets() and earlier.axis.is_next(node)
+  require earlier.is_set_of(earlier.set_of(added), node)
+  require later.axis.follows(earlier.axis) and later.axis.groups.size == added + 1
+  require later.axis.first_node(added) == node and added < empty_slot
+  require later.set_size == earlier.set_size
+    and later.sets.size == earlier.sets.size + later.set_size
+  require every group in 0..added { later.set_of(group) == earlier.set_of(group) }
+  require if bits.holds(earlier.axis.declared, node) {
+    later.declared_groups == earlier.declared_groups + [u32(added)]
+      and own.size == later.set_size
+      and every bit: Size {
+        bits.holds(own, bit)
+          == (bits.holds(earlier.set_of(added), bit) or bit == earlier.declared_groups.size)
+      }
+  } else {
+    later.declared_groups == earlier.declared_groups and own == earlier.set_of(added)
+  }
+
+  claim later.has_sets()
+
+  if bits.holds(earlier.axis.declared, node) {
+    prove bits.holds(own, earlier.declared_groups.size)
+    prove later.declared_groups[earlier.declared_groups.size] == added
+  }
+
+  prove later.has_declared()
+  prove later.is_set_of(own, node)
+  prove every group in 0..added {
+    later.is_set_of(later.set_of(group), later.axis.first_node(group))
+  } by {
+    prove earlier.is_set_of(earlier.set_of(group), earlier.axis.first_node(group))
+  }
+}
