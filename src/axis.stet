@@ -46,16 +46,6 @@ pub fn Axis.parents(self, top: Top) -> [u32] { @all_parents[top.parents_start..t
 
 pub fn Axis.first_top(self, group: Size) -> Top { @tops[@groups[group].first_top] }
 
-// Given a count for each group that's 0 unless it's declared, this adds to each those of all the
-// groups above it. `add(group, above)` has to add the second group's count to the first's.
-pub inline fn Axis.for_each_sum(self, add: fn(Size, Size)) {
-  // The extras go first, and backward, so that each only adds a group's own count.
-  for extra in reverse @extras { add(extra.group, extra.above) }
-  for number, group in @groups {
-    if group.base != number { add(number, group.base) }
-  }
-}
-
 // Tests a group's tops in the order of their kinds, until one passes.
 pub inline fn Axis.any_top(self, group: Size, test: fn(Top) -> Bool) -> Bool {
   var top = @first_top(group)

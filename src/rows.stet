@@ -1,4 +1,36 @@
-// Describes a list that holds rows of one width, one after another. Nothing here is compiled.
+// Lists that hold rows of one width, one after another.
+
+// Returns `count` rows, whose items are `item(row, column)`.
+pub inline fn filled_by(count: Size, width: Size, item: fn(Size, Size) -> u32) -> List<u32> {
+  claim result.size == count * width
+  claim every row in 0..count {
+    row_of(result, width, row).size == width
+      and every column in 0..width { row_of(result, width, row)[column] == item(row, column) }
+  }
+
+  var items = List<u32>()
+  items.reserve_exact(count * width)
+  for row in 0..count {
+    invariant items.size == row * width
+    invariant every done in 0..row {
+      row_of(items, width, done).size == width
+        and every column in 0..width { row_of(items, width, done)[column] == item(done, column) }
+    }
+
+    spec earlier = items
+    for column in 0..width {
+      invariant earlier.is_prefix_of(items) and items.size == earlier.size + column
+      invariant every done in 0..column { items[earlier.size + done] == item(row, done) }
+
+      items.push(item(row, column))
+    }
+
+    proof first_rows_stay(earlier, items, width, row)
+    proof row_is_whole(items, width, row + 1, row)
+  }
+
+  items
+}
 
 // Returns a row, or nothing if the list doesn't have all of it.
 pub spec fn row_of<T: Exact>(items: [T], width: Int, number: Int) -> [T] {

@@ -88,11 +88,11 @@ simd fn Round.propose_all(edit self, grid: Grid) fails ProposalError {
 }
 
 // Returns a bit for each cell in a block that has a call which is topmost at this position.
-inline fn topmost_in_block(grid: Grid, block: Size, position: Size, group: Size) -> u32 {
+inline fn topmost_in_block(grid: Grid, block: Size, position: Size, group: Size) -> u64 {
   axis = grid.axes[position]
-  var found: u32 = 0
+  var found: u64 = 0
   _ = axis.any_top(group, top => {
-    var gains = u32.max_value()
+    var gains: u64 = u32.max_value()
     for parent in axis.parents(top) {
       gains &= grid.gains(block, block + (parent - group) * grid.strides[position])
     }

@@ -214,3 +214,62 @@ pub proof fn declared_node_is_first(axis: Axis, declared: Int) {
   prove axis.skeleton.is_a(declared, declared)
   prove axis.are_alike(declared, axis.first_node(axis.group_at(declared)))
 }
+
+// Whether `low` is under every declared group that `high` is.
+pub spec fn Axis.is_at_or_below(self, low: Int, high: Int) -> Bool {
+  0 <= high < @groups.size and every above in 0..@groups.size {
+    if @is_under(high, above) { @is_under(low, above) }
+  }
+}
+
+// The groups of the parents of a group's first node.
+pub spec fn Axis.first_parents(self, group: Int) -> [u32] {
+  if @groups.get(group) is some(own) and @tops.get(own.first_top) is some(top) {
+    @parents_of(top)
+  } else {
+    []
+  }
+}
+
+pub proof fn parent_is_above(axis: Axis, node: Int, parent: Int) {
+  require axis.is_complete() and axis.skeleton.is_a(node, parent)
+  claim axis.is_at_or_below(axis.group_at(node), axis.group_at(parent))
+
+  prove every above in 0..axis.groups.size {
+    if axis.is_under(axis.group_at(parent), above) { axis.is_under(axis.group_at(node), above) }
+  } by {
+    declared_node_is_first(axis, axis.first_node(above))
+    skeleton.is_a_is_transitive(axis.skeleton, node, parent, axis.first_node(above))
+  }
+}
+
+// What's above a group is itself, and what's above its first node's parents, which come earlier.
+pub proof fn first_parents_are_above(axis: Axis, group: Int) {
+  spec parents = axis.first_parents(group)
+
+  require axis.is_complete() and 0 <= group < axis.groups.size
+
+  claim every parent in parents { parent < group and axis.is_at_or_below(group, parent) }
+  claim every above in 0..axis.groups.size {
+    if axis.is_under(group, above) and above != group {
+      any parent in parents { axis.is_under(parent, above) }
+    }
+  }
+
+  node = axis.first_node(group)
+  prove axis.has_parents(axis.tops[axis.groups[group].first_top])
+  prove every parent in axis.skeleton.parents_of(node) {
+    axis.group_at(parent) < group and axis.is_at_or_below(group, axis.group_at(parent))
+  } by {
+    prove axis.skeleton.is_a(parent, parent)
+    parent_is_above(axis, node, parent)
+  }
+
+  prove every above in 0..axis.groups.size {
+    if axis.is_under(group, above) and above != group {
+      any parent in parents { axis.is_under(parent, above) }
+    }
+  } by {
+    declared_node_is_first(axis, axis.first_node(above))
+  }
+}
