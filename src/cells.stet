@@ -158,7 +158,7 @@ fn Filler.decide(edit self, grid: Grid, cell: Size) -> Size {
   if @has_unlisted_ties { return method_count + unlisted_tie }
 
   if @finder is none { @finder = TieFinder.new(grid, @method_of_rank) }
-  if @finder is some(finder) { finder.find(@groups, edit @search) }
+  if @finder is some(finder) { finder.find(@groups, proof_only(cell), edit @search) }
 
   tied = @search.tied
   start = @tie_starts.get_or_insert(tied, @ties.size)

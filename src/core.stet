@@ -245,8 +245,12 @@ inline fn Core.tied_in(self, cell: Size, find: fn() -> List<Size>) -> List<Size>
 fn Core.find_tie(self, cell: Size) -> List<Size> {
   var search = Search.new()
   groups = @fields().map(field => u32(cell / field.stride % field.group_count))
-  @finder().find(groups, edit search)
+  @search_in(cell, groups, edit search)
   search.into_tied()
+}
+
+inline fn Core.search_in(self, cell: Size, groups: [u32], edit search: Search) {
+  @finder().find(groups, proof_only(cell), edit search)
 }
 
 fn Core.finder(self) -> read TieFinder {
@@ -274,7 +278,7 @@ pub fn Core.ambiguities(self, hierarchy: Hierarchy) -> List<Ambiguity> {
 
     groups[last] = u32(cell - row)
     tied = @tied_in(cell, () => {
-      @finder().find(groups, edit search)
+      @search_in(cell, groups, edit search)
       copy search.tied
     })
 
@@ -325,14 +329,4 @@ pub fn Core.proposals(self, hierarchy: Hierarchy, max_proposals: Size) -> List<P
 // This is List.filled_by, without the loop for the size that most calls have.
 inline fn short_list<T: Plain>(size: Size, item: fn(Int) -> T) -> List<T> {
   if size == 2 { [item(0), item(1)] } else { List.filled_by(size, item) }
-}
-
-// This builds the core again, so it's only for the claim on Table. That keeps tests from trying the
-// other claims on made-up tables.
-pub fn Core.is_built_from(self, hierarchy: Hierarchy, signatures: [List<Kind>]) -> Bool {
-  proved require every signature in signatures { is_call(hierarchy, @fields().size, signature) }
-
-  self == (Core.new(hierarchy, @fields().size, signatures, @details.max_cells) catch _ {
-    return false
-  })
 }

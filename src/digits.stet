@@ -260,3 +260,15 @@ pub proof fn zeros_add_nothing(bases: [Int], a: [u32], b: [u32], same: Int, coun
     zeros_add_nothing(bases, a, b, min(same, count - 1), count - 1)
   }
 }
+
+pub proof fn totals_shrink(bases: [Int], start: Int, end: Int) {
+  require total(bases, 0) > 0 and 0 <= start <= end <= bases.size
+  decreases end - start
+  claim total(bases, start) >= total(bases, end)
+
+  if start < end {
+    digit_is_remainder(bases, 0, start)
+    mul_monotonic(1, bases[start], total(bases, start + 1))
+    totals_shrink(bases, start + 1, end)
+  }
+}

@@ -16,6 +16,7 @@ import ./axis { Axis }
 import ./bits
 import ./digits { are_digits, digit, number_of, total, with_digit }
 import ./rows { row_of }
+import ./search
 import ./skeleton { Skeleton }
 import ./sums { count_at }
 

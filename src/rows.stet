@@ -61,3 +61,17 @@ pub proof fn first_rows_stay<T: Exact>(before: [T], after: [T], width: Int, coun
     row_is_whole(after, width, count, number)
   }
 }
+
+// An edit inside one row leaves the others alone.
+pub proof fn other_rows_stay<T: Exact>(before: [T], after: [T], width: Int, edited: Int) {
+  require 0 <= width and after.size == before.size
+  require every at in 0..after.size {
+    edited * width <= at < edited * width + width or identical(after[at], before[at])
+  }
+
+  claim every number: Size {
+    number == edited or row_of(after, width, number) == row_of(before, width, number)
+  } by {
+    scaling_keeps_order(number, edited, width)
+  }
+}

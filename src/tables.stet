@@ -16,7 +16,6 @@ pub type Table {
   pub readonly signatures: List<List<Kind>>,
 }
   tested claim are_signatures(@hierarchy, @arity(), @signatures)
-  tested claim @core.is_built_from(@hierarchy, @signatures)
 
 // Builds the table for methods that each take `arity` arguments. It fails if that would take more
 // than `max_cells` cells, and does so before it allocates any of them.

@@ -1,7 +1,12 @@
 // Works out which methods tie in a cell.
 
+part proofs/ties
+
+import ./axis as axes { Axis }
 import ./bits
-import ./grid { Grid }
+import ./digits
+import ./grid { Grid, has_groups }
+import ./rows { row_of }
 
 // A method's rank is its place in the order of the methods' cells. A more specific method always
 // has a higher rank, so the highest one that applies can't be beaten.
@@ -12,31 +17,147 @@ pub type TieFinder {
   // For each position and each of its groups, the set of the ranks that accept it.
   accepting: List<List<u64>>,
   set_size: Size,
+  pub readonly grid: ProofOnly<Grid>,
 }
+  claim @is_valid()
 
 pub fn TieFinder.new(grid: Grid, method_of_rank: [Size]) -> TieFinder {
+  proved require grid.is_valid() and grid.is_ranking(method_of_rank)
+  claim identical(result.grid, grid)
+
   arity = grid.axes.size
   set_size = method_of_rank.size.ceil_div(64)
-  var signature_groups = List.filled(method_of_rank.size * arity, u32(0))
-  accepting = List.filled_by(arity, position => {
-    axis = grid.axes[position]
-    var sets = List.filled(axis.groups.size * set_size, u64(0))
-    for rank, method in method_of_rank {
-      group = grid.method_groups[method * arity + position]
-      signature_groups[rank * arity + position] = group
-      bits.add(edit sets.chunk(group, set_size), rank)
+  signature_groups = rows.filled_by(method_of_rank.size, arity, (rank, position) => {
+    grid.method_groups.chunk(method_of_rank[rank], arity)[position]
+  })
+
+  prove every rank, method in method_of_rank {
+    has_groups(grid.axes, grid.method_cells[method], row_of(signature_groups, arity, rank))
+  } by {
+    rows.row_is_whole(grid.method_groups, arity, method_of_rank.size, method)
+  }
+
+  var accepting = List<List<u64>>()
+  accepting.reserve_exact(arity)
+  for position, axis in grid.axes {
+    invariant accepting.size == position
+    invariant every at, sets in accepting {
+      are_accepting(grid.axes[at], at, signature_groups, arity, method_of_rank.size, sets)
     }
 
-    for group in 0..axis.groups.size {
-      for parent in axis.parents(axis.first_top(group)) {
-        for at in 0..set_size { sets[group * set_size + at] |= sets[parent * set_size + at] }
+    prove axis.is_complete()
+    prove every rank, method in method_of_rank {
+      group = declared_at(signature_groups, arity, position, rank)
+      axis.is_under(group, group)
+    } by {
+      prove grid.applies(grid.method_cells[method], method)
+    }
+
+    accepting.push(find_accepting(axis, position, signature_groups, arity, method_of_rank.size))
+  }
+
+  TieFinder { method_of_rank, signature_groups, accepting, set_size, grid: proof_only(grid) }
+}
+
+// Returns the set of the ranks that accept each group at one position.
+fn find_accepting(
+  axis: Axis,
+  position: Size,
+  signature_groups: [u32],
+  arity: Size,
+  rank_count: Size,
+) -> List<u64> {
+  spec group_count = axis.groups.size
+  proved require axis.is_complete()
+    and position < arity
+    and signature_groups.size == rank_count * arity
+  proved require every rank in 0..rank_count {
+    group = declared_at(signature_groups, arity, position, rank)
+    axis.is_under(group, group)
+  }
+
+  claim are_accepting(axis, position, signature_groups, arity, rank_count, result)
+
+  set_size = rank_count.ceil_div(64)
+  var sets = List.filled(axis.groups.size * set_size, u64(0))
+  for rank in 0..rank_count {
+    invariant sets.size == group_count * set_size
+    invariant every group in 0..group_count {
+      every other: Size {
+        is_in(sets, set_size, group, other)
+          == (other < rank and declared_at(signature_groups, arity, position, other) == group)
       }
     }
 
-    sets
+    proof rows.row_is_whole(signature_groups, arity, rank_count, rank)
+    add_to(edit sets, set_size, signature_groups[rank * arity + position], rank)
+  }
+
+  for group in 0..axis.groups.size {
+    invariant sets.size == group_count * set_size
+    invariant every other in 0..group_count {
+      every rank: Size {
+        own = declared_at(signature_groups, arity, position, rank)
+        is_in(sets, set_size, other, rank)
+          == (rank < rank_count
+            and if other < group { axis.is_under(other, own) } else { own == other })
+      }
+    }
+
+    proof axes.first_parents_are_above(axis, group)
+    spec earlier = sets
+    parents = axis.parents(axis.first_top(group))
+    for at, parent in parents {
+      invariant every other in 0..group_count {
+        every rank: Size {
+          is_in(sets, set_size, other, rank)
+            == (is_in(earlier, set_size, other, rank)
+              or (other == group
+                and any done in 0..at { is_in(earlier, set_size, parents[done], rank) }))
+        }
+      }
+
+      add_all(edit sets, set_size, group, parent)
+    }
+  }
+
+  sets
+}
+
+inline fn add_to(edit sets: [u64], set_size: Size, set: Size, rank: Size) {
+  claim every other: Size {
+    every number: Size {
+      is_in(sets, set_size, other, number)
+        == (is_in(old sets, set_size, other, number) or (other == set and number == rank))
+    }
+  }
+
+  bits.add(edit sets.chunk(set, set_size), rank)
+  proof rows.other_rows_stay(old sets, sets, set_size, set)
+}
+
+// Adds the ranks in the set `from` to another.
+inline fn add_all(edit sets: [u64], set_size: Size, set: Size, from: Size) {
+  proved require from < set
+  claim every other: Size {
+    every number: Size {
+      is_in(sets, set_size, other, number)
+        == (is_in(old sets, set_size, other, number)
+          or (other == set and is_in(old sets, set_size, from, number)))
+    }
+  }
+
+  sets.edit_split(set * set_size, (edit earlier, edit later) => {
+    added = earlier.chunk(from, set_size)
+    edit to = later[..set_size]
+    for at in 0..set_size { to[at] |= added[at] }
   })
 
-  TieFinder { method_of_rank, signature_groups, accepting, set_size }
+  proof rows.other_rows_stay(old sets, sets, set_size, set)
+  prove every at in 0..set_size {
+    row_of(sets, set_size, set)[at]
+      == row_of(old sets, set_size, set)[at] | row_of(old sets, set_size, from)[at]
+  }
 }
 
 // The memory that a search works in, which can be used again for the next one.
@@ -47,32 +168,97 @@ pub fn Search.new() -> Search { Search {} }
 pub fn Search.into_tied(take self) -> List<Size> { take @tied }
 
 // Sets `search.tied` to the methods that apply to these groups and that no other beats.
-pub simd fn TieFinder.find(self, groups: [u32], edit search: Search) {
+pub simd fn TieFinder.find(self, groups: [u32], cell: ProofOnly<Size>, edit search: Search) {
+  proved require has_groups(@grid.axes, cell, groups) and not groups.is_empty()
+  claim if @grid.is_ambiguous(cell) { @grid.is_tie(cell, search.tied) }
+
   search.tied.clear()
   search.left.grow_to(@set_size, 0)
   search.beaten.grow_to(@set_size, 0)
-  @intersect(groups, edit search.left)
+  edit left = search.left[..@set_size]
+  @intersect(groups, cell, edit left)
   for at in reverse 0..@set_size {
-    while search.left[at] != 0 {
-      rank = at * 64 + search.left[at].bit_width() - 1
-      search.tied.push(@method_of_rank[rank])
+    invariant @is_searching(cell, search.tied, left)
+    invariant every done in at..@set_size { left[done] == 0 }
+
+    while left[at] != 0 {
+      invariant @is_searching(cell, search.tied, left)
+      invariant every done in at + 1..@set_size { left[done] == 0 }
+
+      spec earlier = left
+      spec found = search.tied
+      rank = at * 64 + last_bit(left[at])
+      method = @method_of_rank[rank]
+      search.tied.push(method)
 
       // The methods that accept a signature are its own, and those that it beats.
       edit beaten = search.beaten[..=at]
-      @intersect(@signature_groups.chunk(rank, groups.size), edit beaten)
-      for index, edit word in search.left[..=at] { word &= ~beaten[index] }
+      proof rows.row_is_whole(@signature_groups, groups.size, @method_of_rank.size, rank)
+      @intersect(
+        @signature_groups.chunk(rank, groups.size),
+        proof_only(@grid.method_cells[method]),
+        edit beaten,
+      )
+      for index, edit word in left[..=at] { word &= ~beaten[index] }
+
+      prove every other in 0..@set_size * 64 {
+        bits.holds(left, other) == (bits.holds(earlier, other) and not bits.holds(beaten, other))
+      }
+
+      proof highest_is_unbeaten(self, cell, found, earlier, rank, left)
     }
   }
 
+  spec unsorted = search.tied
   search.tied.sort()
+  proof all_are_found(self, cell, unsorted, left, search.tied)
+}
+
+inline fn last_bit(word: u64) -> Size {
+  proved require word != 0
+  claim has_bit(word, result)
+    and every bit in 0..64 { bit <= result or not has_bit(word, bit) } by bits
+
+  word.bit_width() - 1
 }
 
 // Fills `ranks` with the start of the set of the ranks that accept all of these groups.
-inline fn TieFinder.intersect(self, groups: [u32], edit ranks: [u64]) {
+inline fn TieFinder.intersect(self, groups: [u32], cell: ProofOnly<Size>, edit ranks: [u64]) {
+  proved require has_groups(@grid.axes, cell, groups)
+    and not groups.is_empty()
+    and ranks.size <= @set_size
+  claim every rank in 0..ranks.size * 64 { bits.holds(ranks, rank) == @applies(cell, rank) }
+
+  proof digits.total_is_positive(grid.bases_of(@grid.axes), 0)
+  prove every at, group in groups {
+    group < @grid.axes[at].groups.size
+      and @accepting[at].size == @grid.axes[at].groups.size * @set_size
+  }
+
   for position, group in groups {
+    invariant position == 0 or every rank in 0..ranks.size * 64 {
+      bits.holds(ranks, rank)
+        == every at in 0..position { is_in(@accepting[at], @set_size, groups[at], rank) }
+    }
+
+    proof rows.row_is_whole(
+      @accepting[position],
+      @set_size,
+      @grid.axes[position].groups.size,
+      group,
+    )
+    spec earlier = ranks
     start = group * @set_size
     accepting = @accepting[position][start..start + ranks.size]
     kept: u64 = if position == 0 { u64.max_value() } else { 0 }
     for at, edit word in ranks { word = (word | kept) & accepting[at] }
+
+    prove every rank in 0..ranks.size * 64 {
+      bits.holds(ranks, rank)
+        == ((position == 0 or bits.holds(earlier, rank))
+          and is_in(@accepting[position], @set_size, group, rank))
+    }
   }
+
+  proof accepted_everywhere_applies(self, cell, groups)
 }

@@ -276,3 +276,43 @@ pub proof fn moving_up_loses_methods(grid: Grid, cell: Int, at: Int, parent: Int
 
   same_count_is_same_methods(grid, cell, above)
 }
+
+// These are the words of search.stet, for all the calls in one cell.
+
+pub spec fn Grid.wins(self, cell: Int, method: Int) -> Bool {
+  @applies(cell, method) and @has_all_methods_of(@method_cells[method], cell)
+}
+
+pub spec fn Grid.is_covered(self, cell: Int) -> Bool {
+  any method in 0..@method_cells.size { @applies(cell, method) }
+}
+
+pub spec fn Grid.is_ambiguous(self, cell: Int) -> Bool {
+  @is_covered(cell) and every method in 0..@method_cells.size { not @wins(cell, method) }
+}
+
+pub spec fn Grid.is_unbeaten(self, cell: Int, method: Int) -> Bool {
+  @applies(cell, method) and every other, own in @method_cells {
+    if other != method and @applies(cell, other) { not @applies(own, method) }
+  }
+}
+
+pub spec fn Grid.is_tie(self, cell: Int, tied: [Size]) -> Bool {
+  tied.size >= 2
+    and search.is_ascending(tied)
+    and every method: Size { tied.has(method) == @is_unbeaten(cell, method) }
+}
+
+// Whether this has all the methods, in strictly ascending order of their cells.
+pub spec fn Grid.is_ranking(self, method_of_rank: [Size]) -> Bool {
+  method_of_rank.size == @method_cells.size
+    and (every method in method_of_rank { method < @method_cells.size })
+    and (every method in 0..@method_cells.size {
+      any ranked in method_of_rank { ranked == method }
+    })
+    and every later in 0..method_of_rank.size {
+      every earlier in 0..later {
+        @method_cells[method_of_rank[earlier]] < @method_cells[method_of_rank[later]]
+      }
+    }
+}
