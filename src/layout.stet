@@ -3,6 +3,8 @@
 // A label is read as the eight bytes that start with it, and the list ends just eight bytes after
 // the start of the last one. So the test that a read is in range also tests that a kind is known.
 
+part proofs/layout
+
 import ./grid { Grid }
 import ./skeleton { Placement }
 
@@ -13,45 +15,124 @@ pub type Width = u8 where 1 <= it <= 8
 pub data Field { group_count: Size, stride: Size, shift: Shift, mask: u32 }
 pub type Shift = u8 where it < 64
 
-pub fn Field.group_in(self, label: u64) -> Size { Size((label >> @shift) & u64(@mask)) }
+pub fn Field.group_in(self, label: u64) -> Size {
+  claim result == @value_in(label)
+
+  Size((label >> @shift) & u64(@mask))
+}
 
 // The last position has the lowest bits.
 pub type Layout { pub readonly fields: List<Field>, pub readonly width: Width }
 
 pub fn Layout.new(grid: Grid) -> Layout {
-  bit_count = grid.axes.sum(axis => bits_for(axis.groups.size))
-  var shift = bit_count
-  fields = List.filled_by(grid.axes.size, position => {
-    group_count = grid.axes[position].groups.size
-    shift -= bits_for(group_count)
+  claim result.is_for(grid)
+
+  var fields = List.filled(grid.axes.size, Field { group_count: 0, stride: 0, shift: 0, mask: 0 })
+  var bit_count: Size = 0
+  for position, axis in reverse grid.axes {
+    invariant fields.size == grid.axes.size and are_fields(grid, fields, position, bit_count)
+    invariant position < fields.size or bit_count == 0
+
+    group_count = axis.groups.size
     mask = u32((1 << bits_for(group_count)) - 1)
-    Field { group_count, stride: grid.strides[position], shift: u8(shift), mask }
-  })
+    fields[position] = Field {
+      group_count,
+      stride: grid.strides[position],
+      shift: u8(bit_count),
+      mask,
+    }
+
+    proof mask_holds_every_group(group_count)
+    bit_count += bits_for(group_count)
+  }
 
   Layout { fields, width: u8(max(1, bit_count.ceil_div(8))) }
 }
 
-fn bits_for(group_count: Size) -> Size { u64(max(group_count - 1, 0)).bit_width() }
+fn bits_for(group_count: Size) -> Size {
+  claim result == bits_needed(group_count)
+
+  u64(max(group_count - 1, 0)).bit_width()
+}
 
 // Returns the labels of all the kinds.
 pub fn Layout.labels(self, grid: Grid, placement: Placement) -> List<u8> {
+  proved require @is_for(grid) and every axis in grid.axes { axis.has_groups() }
+  claim @has_labels(grid, placement, result)
+
   kind_count = placement.branch_of_kind.size
   if kind_count == 0 { return [] }
 
-  label_of_branch = placement.node_of_branch.map(node => {
-    var label: u64 = 0
-    for position, axis in grid.axes {
-      label |= u64(axis.group_of_node[node]) << @fields[position].shift
+  var label_of_branch = List<u64>()
+  label_of_branch.reserve_exact(placement.node_of_branch.size)
+  for branch, node in placement.node_of_branch {
+    invariant label_of_branch.size == branch
+    invariant every done, label in label_of_branch {
+      @is_label_of(grid, label, placement.node_of_branch[done])
     }
 
-    label
-  })
+    label_of_branch.push(@label_of(grid, node))
+  }
 
   // Each label's unused bytes are written over by the next.
   var labels = List.filled((kind_count - 1) * @width + 8, u8(0))
   for kind, branch in placement.branch_of_kind {
+    invariant labels.size == (kind_count - 1) * @width + 8
+    invariant every done in 0..kind {
+      placement.branch_of_kind[done] < label_of_branch.size
+        and is_stored(labels, @width, done, label_of_branch[placement.branch_of_kind[done]])
+    }
+
+    spec earlier = labels
     labels.store_le64(kind * @width, label_of_branch[branch])
+    prove is_stored(labels, @width, kind, label_of_branch[branch])
+    prove every done in 0..kind {
+      is_stored(labels, @width, done, label_of_branch[placement.branch_of_kind[done]])
+    } by {
+      scaling_keeps_order(done, kind, @width)
+      prove is_stored(earlier, @width, done, label_of_branch[placement.branch_of_kind[done]])
+    }
+  }
+
+  prove every kind, branch in placement.branch_of_kind {
+    @is_label_of(grid, label_at(labels, @width, kind), placement.node_at(kind))
+  } by {
+    scaling_keeps_order(kind, kind_count - 1, @width)
+    stored_label_reads_back(
+      self,
+      grid,
+      labels,
+      kind,
+      label_of_branch[branch],
+      placement.node_at(kind),
+    )
   }
 
   labels
+}
+
+inline fn Layout.label_of(self, grid: Grid, node: u32) -> u64 {
+  proved require @is_for(grid) and every axis in grid.axes { axis.has_groups() }
+  claim @is_label_of(grid, result, node)
+
+  var label: u64 = 0
+  for position, axis in grid.axes {
+    invariant every at in 0..position {
+      @fields[at].value_in(label) == grid.axes[at].group_at(node)
+    }
+
+    invariant every at in position..@fields.size { @fields[at].value_in(label) == 0 }
+
+    group = axis.group_of_node[node]
+    spec earlier = label
+    label |= u64(group) << @fields[position].shift
+    proof written_field_reads_back(@fields[position], earlier, group)
+    prove every at, field in @fields {
+      at == position or field.value_in(label) == field.value_in(earlier)
+    } by {
+      other_fields_stay(@fields[position], field, earlier, group)
+    }
+  }
+
+  label
 }
