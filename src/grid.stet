@@ -11,7 +11,7 @@
 part proofs/grid, proofs/counts
 
 import masks
-import ./answers { TooLarge }
+import ./answers { Answer, TooLarge }
 import ./axis { Axis }
 import ./bits
 import ./digits { are_digits, digit, number_of, total, with_digit }

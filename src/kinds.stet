@@ -147,3 +147,6 @@ pub proof fn ancestors_never_change(
     ancestors_never_change(earlier, later, parent, ancestor)
   }
 }
+
+// This is `Hierarchy.at` for claims, where it has to have an answer for any index.
+pub spec fn kind_at(index: Size) -> Kind { Kind { index } }

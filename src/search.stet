@@ -200,3 +200,61 @@ proof fn same_methods_apply(
     kinds.ancestors_never_change(earlier, later, call[at], ancestor)
   }
 }
+
+// Whether the same methods accept both kinds at this position.
+pub spec fn are_alike(
+  hierarchy: Hierarchy,
+  signatures: [List<Kind>],
+  at: Int,
+  a: Kind,
+  b: Kind,
+) -> Bool {
+  every signature in signatures {
+    if signature.get(at) is some(declared) {
+      hierarchy.is_a(a, declared) == hierarchy.is_a(b, declared)
+    }
+  }
+}
+
+// Whether no table that keeps unlike kinds apart can fit in max_cells. That's so if there's a list
+// of unlike kinds for each position, and more than that many ways to pick one from every list.
+pub spec fn needs_more_cells(
+  hierarchy: Hierarchy,
+  arity: Int,
+  signatures: [List<Kind>],
+  max_cells: Int,
+) -> Bool {
+  any samples: List<List<Kind>> {
+    are_samples(hierarchy, arity, signatures, samples) and ways_to_pick(samples, 0) > max_cells
+  }
+}
+
+pub spec fn are_samples(
+  hierarchy: Hierarchy,
+  arity: Int,
+  signatures: [List<Kind>],
+  samples: [List<Kind>],
+) -> Bool {
+  samples.size == arity
+    and every at, sample in samples { are_unlike(hierarchy, signatures, at, sample) }
+}
+
+pub spec fn are_unlike(
+  hierarchy: Hierarchy,
+  signatures: [List<Kind>],
+  at: Int,
+  sample: [Kind],
+) -> Bool {
+  every later, kind in sample {
+    hierarchy.has(kind) and every earlier in 0..later {
+      not are_alike(hierarchy, signatures, at, kind, sample[earlier])
+    }
+  }
+}
+
+pub spec fn ways_to_pick(samples: [List<Kind>], start: Int) -> Int {
+  decreases max(samples.size - start, 0)
+  claim result >= 0
+
+  if 0 <= start < samples.size { samples[start].size * ways_to_pick(samples, start + 1) } else { 1 }
+}

@@ -316,3 +316,11 @@ pub spec fn Grid.is_ranking(self, method_of_rank: [Size]) -> Bool {
       }
     }
 }
+
+pub spec fn Grid.finds(self, cell: Int, answer: Answer) -> Bool {
+  match answer {
+    :missing => not @is_covered(cell)
+    :method(method) => @wins(cell, method)
+    :ambiguous(tied) => @is_ambiguous(cell) and @is_tie(cell, tied)
+  }
+}
