@@ -220,7 +220,7 @@ pub proof fn signature_is_in_its_cell(basis: Basis, grid: Grid, method: Int) {
   )
 }
 
-pub proof fn only_repeats_share_a_cell(basis: Basis, grid: Grid, a: Int, b: Int) {
+proof fn only_repeats_share_a_cell(basis: Basis, grid: Grid, a: Int, b: Int) {
   require basis.has_grid(grid) and 0 <= a < basis.signatures.size and 0 <= b < basis.signatures.size
   claim (grid.method_cells[a] == grid.method_cells[b])
     == (basis.signatures[a] == basis.signatures[b])
@@ -368,5 +368,35 @@ pub proof fn no_cell_is_spare(basis: Basis, axes: List<Axis>, max_cells: Int) {
     }
 
     ways_keep_order(samples, bases_of(axes), 0)
+  }
+}
+
+pub proof fn too_many_cells_are_needed(basis: Basis, max_cells: Int) {
+  require basis.is_valid() and any axes: List<Axis> {
+    are_axes(axes, basis.skeleton, basis.arity, basis.signatures.size, basis.nodes)
+      and total(bases_of(axes), 0) > max_cells
+  }
+
+  claim needs_more_cells(basis.hierarchy, basis.arity, basis.signatures, max_cells)
+
+  prove every axes: List<Axis> {
+    if basis.has_axes(axes) and total(bases_of(axes), 0) > max_cells {
+      needs_more_cells(basis.hierarchy, basis.arity, basis.signatures, max_cells)
+    }
+  } by {
+    no_cell_is_spare(basis, axes, max_cells)
+  }
+}
+
+pub proof fn only_repeats_share_cells(basis: Basis, grid: Grid) {
+  require basis.has_grid(grid)
+  claim grid.method_cells.all_distinct(cell => cell) == search.are_distinct(basis.signatures)
+
+  prove every a in 0..basis.signatures.size {
+    every b in 0..basis.signatures.size {
+      (grid.method_cells[a] == grid.method_cells[b]) == (basis.signatures[a] == basis.signatures[b])
+    }
+  } by {
+    only_repeats_share_a_cell(basis, grid, a, b)
   }
 }

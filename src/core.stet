@@ -1,13 +1,17 @@
 // What a table keeps in order to answer calls: each kind's groups, and each cell's answer.
 
+part proofs/core
+
 import masks
 import ./answers { Ambiguity, Answer, CallError, Proposal, ProposalError, TooLarge }
+import ./basis as bases { Basis }
 import ./bits
-import ./cells { first_listed_tie, missing_cell, slot_size, unlisted_tie }
-import ./grid { Grid }
+import ./cells { first_listed_tie, missing_cell, slot_size, tie_in, unlisted_tie, value_in }
+import ./digits { number_of }
+import ./grid as grids { Grid, bases_of, has_groups }
 import ./kinds { Hierarchy, Kind }
 import ./layout { Field, Layout, Shift, Width }
-import ./search { is_call }
+import ./search { are_distinct, is_call, needs_more_cells }
 import ./settling
 import ./skeleton { Skeleton }
 import ./ties { Search, TieFinder }
@@ -23,7 +27,11 @@ pub type Core {
   // The second and third positions' fields, for a quick lookup of three or four kinds.
   middle: [QuickField; 2],
   details: Box<Details>,
+  // What the core was built from, which only proofs can read.
+  pub readonly basis: ProofOnly<Basis>,
+  pub readonly grid: ProofOnly<Grid>,
 }
+  claim @has_basis() and @has_labels() and @has_answers() and @has_ties_kept() and @has_quick_copy()
 
 type Details {
   layout: Layout,
@@ -70,21 +78,27 @@ pub fn Core.new(
 ) -> Core fails Refusal {
   proved require every signature in signatures { is_call(hierarchy, arity, signature) }
 
+  claim if succeeds {
+    identical(result.basis.hierarchy, hierarchy)
+      and result.basis.arity == arity
+      and result.basis.signatures == signatures
+      and result.max_cells() == max_cells
+  }
+
+  claim if fails :repeated { not are_distinct(signatures) }
+  claim if fails :too_large(_) { needs_more_cells(hierarchy, arity, signatures, max_cells) }
+
   (reduced, placement) = skeleton.reduce(hierarchy, signatures)
   nodes = placement.nodes_of(signatures, arity)
+  spec basis = Basis { hierarchy, arity, signatures, skeleton: reduced, placement, nodes }
+  prove basis.is_valid()
   counted = Grid.new(reduced, arity, signatures.size, nodes, max_cells) catch size {
+    proof bases.too_many_cells_are_needed(basis, max_cells)
     fail :too_large(size)
   }
 
-  var method_of_rank = List.filled_by(signatures.size, method => Size(method))
-  method_of_rank.sort_by_int(method => counted.method_cells[method])
-  for rank in 1..signatures.size {
-    if counted.method_cells[method_of_rank[rank - 1]]
-        == counted.method_cells[method_of_rank[rank]] {
-      fail :repeated
-    }
-  }
-
+  proof bases.only_repeats_share_cells(basis, counted)
+  method_of_rank = rank_methods(counted) else fail :repeated
   var filled = cells.fill(counted, method_of_rank)
   var ties: Box<Ties>? = none
   if filled.has_ties {
@@ -116,16 +130,50 @@ pub fn Core.new(
     entries: take filled.entries.low,
     middle,
     details: Box.of(details),
+    basis: proof_only(basis),
+    grid: proof_only(counted),
   }
 }
 
+// Returns the methods in ascending order of their cells, or none if two have the same cell.
+inline fn rank_methods(grid: Grid) -> List<Size>? {
+  claim if result is some(ranked) { grid.is_ranking(ranked) }
+  claim (result is not none) == grid.method_cells.all_distinct(cell => cell)
+
+  var ranked = List.filled_by(grid.method_cells.size, method => Size(method))
+  prove every method in 0..ranked.size { ranked[method] == method }
+  ranked.sort_by_int(method => grid.method_cells[method])
+  prove ranked.all_distinct(method => method) and every method in ranked { method < ranked.size }
+  prove every method in 0..ranked.size {
+    any own in ranked { own == method }
+  }
+
+  for rank in 1..ranked.size {
+    invariant every later in 0..min(rank, ranked.size) {
+      every earlier in 0..later {
+        grid.method_cells[ranked[earlier]] < grid.method_cells[ranked[later]]
+      }
+    }
+
+    if grid.method_cells[ranked[rank - 1]] == grid.method_cells[ranked[rank]] { return none }
+  }
+
+  ranked
+}
+
 fn Details.narrowed(self) -> (Quick, [QuickField; 2])? {
+  claim if result is some((quick, middle)) { @is_copied_by(quick, middle) }
+
   arity = @layout.fields.size
   if not 1 <= arity <= max_quick_arity or not @high_entries.is_empty() { return none }
 
   // The last position's field stays empty here, so that it isn't counted twice.
   var fields = [QuickField {}; 3]
   for position, field in @layout.fields[..arity - 1] {
+    invariant every at in 0..3 {
+      if at < position { fields[at].copies(@layout.fields[at]) } else { fields[at].mask == 0 }
+    }
+
     fields[position] = QuickField {
       stride: try u32.of(field.stride),
       mask: try u16.of(field.mask),
@@ -160,6 +208,8 @@ pub inline fn Core.is_quick_for(self, arguments: [Kind]) -> Bool {
 // calls of one kind and of two don't have to be told apart.
 pub inline fn Core.quick_cell(self, arguments: [Kind]) -> Size? {
   require @is_quick_for(arguments)
+  claim (result is not none) == is_call(@basis.hierarchy, @basis.arity, arguments)
+  claim if result is some(cell) { @basis.is_in(@grid, cell, arguments) }
 
   // In a small table that isn't in the cache, this fetches the cell along with the labels.
   @entries.prefetch(0)
@@ -172,27 +222,42 @@ pub inline fn Core.quick_cell(self, arguments: [Kind]) -> Size? {
     cell += @middle[1].offset(try @label(arguments[2]))
   }
 
+  proof quick_offsets_make_the_cell(self, arguments, cell)
   cell
 }
 
 // Returns none for a kind that the table doesn't have.
 inline fn Core.label(self, kind: Kind) -> u64? {
+  claim (result is not none) == @basis.hierarchy.has(kind)
+  claim if result is some(label) { label == @label_of(kind) }
+
+  proof scaling_keeps_order(kind.index, @basis.hierarchy.size() - 1, @quick.width)
   at = kind.index * @quick.width
   if at > @labels.size - 8 { return none }
   @labels.load_le64(at)
 }
 
 inline fn QuickField.offset(self, label: u64) -> Size {
+  claim result == @offset_in(label)
+
   Int((label >> @shift) & u64(@mask)) * Int(@stride)
 }
 
 pub inline fn Core.quick_answer(self, cell: Size) -> Answer {
+  proved require @is_quick() and cell < @grid.cell_count
+  claim @grid.finds(cell, result)
+
+  prove @has_answer(cell)
   stored = @entries[cell]
   if stored < @quick.method_count { return :method(stored) }
   if stored == @quick.method_count { :missing } else { :ambiguous(@quick_tie(cell)) }
 }
 
 fn Core.quick_tie(self, cell: Size) -> List<Size> {
+  proved require @is_quick() and cell < @grid.cell_count and @grid.is_ambiguous(cell)
+  claim @grid.is_tie(cell, result)
+
+  prove @has_answer(cell)
   code = Int(@entries[cell]) - Int(@quick.method_count)
   if code == unlisted_tie { return @find_tie(cell) }
   @short_tie(@quick.cell_count + (code - first_listed_tie) * slot_size)
@@ -200,61 +265,108 @@ fn Core.quick_tie(self, cell: Size) -> List<Size> {
 
 // Returns the tie that's listed here, in a table whose entries have no high halves.
 inline fn Core.short_tie(self, start: Size) -> List<Size> {
+  claim if @details.high_entries.is_empty() {
+    result == tie_in(@entries, @details.high_entries, start)
+  }
+
   if @entries[start] == 2 { return [@entries[start + 1], @entries[start + 2]] }
   @entries[start + 1..start + 1 + @entries[start]].map(method => Size(method))
 }
 
 pub fn Core.group_of(self, position: Size, kind: Kind) -> Size {
+  claim if position < @basis.arity and @basis.hierarchy.has(kind) {
+    result == @basis.group_of(@grid.axes, position, kind)
+  }
+
   @fields()[position].group_in(@labels.load_le64(kind.index * @quick.width))
 }
 
 pub inline fn Core.cell_of(self, call: [Kind]) -> Size fails CallError {
+  claim succeeds == is_call(@basis.hierarchy, @basis.arity, call)
+  claim if succeeds { @basis.is_in(@grid, result, call) }
+
   fields = @fields()
   if call.size != fields.size { fail :wrong_arity(fields.size) }
 
   var cell: Size = 0
   for position, kind in call {
+    invariant every at in 0..position { @basis.hierarchy.has(call[at]) }
+    invariant cell == number_of(bases_of(@grid.axes), @basis.groups_of(@grid, call), position)
+
     label = @label(kind) else fail :unknown_kind(kind)
+    proof label_has_group(self, position, kind)
     cell += fields[position].group_in(label) * fields[position].stride
   }
 
+  proof bases.call_has_cell(@basis, @grid, call)
   cell
 }
 
-fn Core.entry(self, at: Size) -> Size { cells.entry_at(@entries, @details.high_entries, at) }
+fn Core.entry(self, at: Size) -> Size {
+  claim result == @value(at)
+
+  cells.entry_at(@entries, @details.high_entries, at)
+}
 
 pub inline fn Core.answer_in(self, cell: Size) -> Answer {
+  proved require cell < @grid.cell_count
+  claim @grid.finds(cell, result)
+
+  prove @has_answer(cell)
   stored = @entry(cell)
   if stored < @details.method_count { return :method(stored) }
   if stored == @details.method_count + missing_cell {
     :missing
   } else {
-    :ambiguous(@tied_in(cell, () => @find_tie(cell)))
+    :ambiguous(@listed_tie(cell) else @find_tie(cell))
   }
 }
 
-// `find` is only called if the cell's tie isn't listed.
-inline fn Core.tied_in(self, cell: Size, find: fn() -> List<Size>) -> List<Size> {
+// Returns none if an ambiguous cell's tie isn't listed.
+inline fn Core.listed_tie(self, cell: Size) -> List<Size>? {
+  proved require cell < @grid.cell_count and @grid.is_ambiguous(cell)
+  claim if result is some(tied) { @grid.is_tie(cell, tied) }
+
+  prove @has_answer(cell)
   code = @entry(cell) - @details.method_count
-  if code == unlisted_tie { return find() }
+  if code == unlisted_tie { return none }
   start = @cell_count() + (code - first_listed_tie) * slot_size
   if @details.high_entries.is_empty() { return @short_tie(start) }
-  List.filled_by(@entry(start), number => @entry(start + 1 + number))
+  tied = List.filled_by(@entry(start), number => @entry(start + 1 + number))
+  prove tied == tie_in(@entries, @details.high_entries, start)
+  tied
 }
 
 fn Core.find_tie(self, cell: Size) -> List<Size> {
-  var search = Search.new()
-  groups = @fields().map(field => u32(cell / field.stride % field.group_count))
+  proved require cell < @grid.cell_count and @grid.is_ambiguous(cell)
+  claim @grid.is_tie(cell, result)
+
+  var search = Search.new(), groups = List.filled(@fields().size, u32(0))
+  @find_groups(cell, edit groups)
   @search_in(cell, groups, edit search)
   search.into_tied()
 }
 
-inline fn Core.search_in(self, cell: Size, groups: [u32], edit search: Search) {
-  @finder().find(groups, proof_only(cell), edit search)
+// Splits a cell's index into its group at each position.
+inline fn Core.find_groups(self, cell: Size, edit groups: [u32]) {
+  proved require cell < @grid.cell_count and groups.size == @grid.axes.size
+  claim has_groups(@grid.axes, cell, groups)
+
+  for position, field in @fields() {
+    invariant every at in 0..position { groups[at] == @grid.group_in(cell, at) }
+
+    proof digits.digit_is_remainder(bases_of(@grid.axes), cell, position)
+    groups[position] = u32(cell / field.stride % field.group_count)
+  }
 }
 
-fn Core.finder(self) -> read TieFinder {
-  @details.ties?.finder else panic("a table with an unlisted tie keeps its finder")
+inline fn Core.search_in(self, cell: Size, groups: [u32], edit search: Search) {
+  proved require has_groups(@grid.axes, cell, groups) and @grid.is_ambiguous(cell)
+  claim @grid.is_tie(cell, search.tied)
+
+  proof grids.ties_need_a_position(@grid, cell)
+  finder = @details.ties?.finder else panic("a table with an unlisted tie keeps its finder")
+  finder.find(groups, proof_only(cell), edit search)
 }
 
 pub fn Core.ambiguities(self, hierarchy: Hierarchy) -> List<Ambiguity> {
@@ -277,10 +389,10 @@ pub fn Core.ambiguities(self, hierarchy: Hierarchy) -> List<Ambiguity> {
     }
 
     groups[last] = u32(cell - row)
-    tied = @tied_in(cell, () => {
+    tied = @listed_tie(cell) else {
       @search_in(cell, groups, edit search)
       copy search.tied
-    })
+    }
 
     found.push(Ambiguity {
       groups: short_list(fields.size, at => Size(groups[at])),

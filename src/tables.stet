@@ -3,9 +3,12 @@
 part reports
 
 import ./answers { Ambiguity, Answer, BuildError, CallError, Proposal, ProposalError }
+import ./basis as bases
 import ./core { Core }
 import ./kinds { Hierarchy, Kind }
-import ./search { are_signatures, is_ambiguous, is_call, is_settled, search_finds, would_win }
+import ./search {
+  are_signatures, is_ambiguous, is_call, is_settled, needs_more_cells, search_finds, would_win,
+}
 
 const default_max_cells = 1 << 20
 
@@ -15,7 +18,8 @@ pub type Table {
   pub readonly hierarchy: Hierarchy,
   pub readonly signatures: List<List<Kind>>,
 }
-  tested claim are_signatures(@hierarchy, @arity(), @signatures)
+  claim identical(@core.basis.hierarchy, @hierarchy) and @core.basis.signatures == @signatures
+  claim are_signatures(@hierarchy, @arity(), @signatures)
 
 // Builds the table for methods that each take `arity` arguments. It fails if that would take more
 // than `max_cells` cells, and does so before it allocates any of them.
@@ -25,14 +29,21 @@ pub fn Table.build(
   signatures: [List<Kind>],
   max_cells: Size = default_max_cells,
 ) -> Table fails BuildError {
-  tested claim if succeeds {
+  claim if succeeds {
     result.is_built_from(hierarchy, arity, signatures) and result.cell_count() <= max_cells
   }
 
-  tested claim if are_signatures(hierarchy, arity, signatures) {
-    succeeds or fails :too_large(_)
+  claim if succeeds { result.max_cells() == max_cells }
+
+  // Valid signatures are refused exactly when they don't fit, and others always are.
+  claim if are_signatures(hierarchy, arity, signatures) {
+    if needs_more_cells(hierarchy, arity, signatures, max_cells) {
+      fails :too_large(_)
+    } else {
+      succeeds
+    }
   } else {
-    fails
+    fails :bad_signature(_, _) or fails :same_signature(_, _)
   }
 
   // Looking for repeats isn't cheap, and Core.new notices them once it has its cells. So it waits
@@ -48,21 +59,28 @@ pub fn Table.build(
     fail :too_large(size)
   }
 
+  proof bases.no_cell_is_spare(core.basis, core.grid.axes, max_cells)
   Table { core, hierarchy, signatures }
 }
 
 // Returns the most specific method for arguments of these kinds. It only allocates to list a tie.
 pub inline fn Table.lookup(self, arguments: [Kind]) -> Answer fails CallError {
-  tested claim succeeds == is_call(@hierarchy, @arity(), arguments)
-  tested claim if succeeds { search_finds(@hierarchy, @signatures, arguments, result) }
+  claim succeeds == is_call(@hierarchy, @arity(), arguments)
+  claim if succeeds { search_finds(@hierarchy, @signatures, arguments, result) }
 
   if not @core.is_quick_for(arguments) { return @slow_lookup(arguments) }
   cell = @core.quick_cell(arguments) else fail :unknown_kind(@first_unknown(arguments))
+  proof bases.search_agrees(@core.basis, @core.grid, cell, arguments)
   @core.quick_answer(cell)
 }
 
 fn Table.slow_lookup(self, arguments: [Kind]) -> Answer fails CallError {
-  @core.answer_in(@core.cell_of(arguments))
+  claim succeeds == is_call(@hierarchy, @arity(), arguments)
+  claim if succeeds { search_finds(@hierarchy, @signatures, arguments, result) }
+
+  cell = @core.cell_of(arguments)
+  proof bases.search_agrees(@core.basis, @core.grid, cell, arguments)
+  @core.answer_in(cell)
 }
 
 fn Table.first_unknown(self, kinds: [Kind]) -> Kind {
@@ -78,6 +96,7 @@ pub fn Table.cell_count(self) -> Size { @core.cell_count() }
 // the same methods accept them there.
 pub fn Table.group_of(self, position: Size, kind: Kind) -> Size {
   require position < @arity() and @hierarchy.has(kind)
+  claim result == @group_at(position, kind)
 
   @core.group_of(position, kind)
 }
@@ -89,7 +108,9 @@ pub fn Table.groups(self, position: Size) -> List<List<Kind>> {
     if @hierarchy.has(kind) { @group_of(position, kind) < result.size }
   }
 
-  tested claim every group in 0..result.size {
+  claim every members in result { not members.is_empty() }
+
+  claim every group in 0..result.size {
     every kind: Kind {
       result[group].has(kind) == (@hierarchy.has(kind) and @group_of(position, kind) == group)
     }
@@ -97,8 +118,20 @@ pub fn Table.groups(self, position: Size) -> List<List<Kind>> {
 
   var members = List.filled(@core.fields()[position].group_count, List<Kind>())
   for index in 0..@hierarchy.size() {
+    invariant members.size == @core.grid.axes[position].groups.size
+    invariant every group in 0..members.size {
+      every kind: Kind {
+        members[group].has(kind) == (kind.index < index and @group_at(position, kind) == group)
+      }
+    }
+
     kind = @hierarchy.at(index)
     members[@group_of(position, kind)].push(kind)
+  }
+
+  prove every group in 0..members.size { not members[group].is_empty() } by {
+    bases.group_has_kind(@core.basis, @core.grid.axes, position, group)
+    prove members[group].has(@core.basis.kind_of(@core.grid.axes[position].first_node(group)))
   }
 
   members
@@ -111,7 +144,7 @@ fn is_valid_call(hierarchy: Hierarchy, arity: Size, kinds: [Kind]) -> Bool {
 // Fails with the problem that the earliest method has, if any has one.
 fn check_signatures(hierarchy: Hierarchy, arity: Size, signatures: [List<Kind>]) fails BuildError {
   claim succeeds == are_signatures(hierarchy, arity, signatures)
-  claim never fails :too_large(_)
+  claim succeeds or fails :bad_signature(_, _) or fails :same_signature(_, _)
 
   var seen = Map<List<Kind>, Size>()
   for method, signature in signatures {
@@ -129,6 +162,22 @@ fn check_call(hierarchy: Hierarchy, arity: Size, kinds: [Kind]) fails CallError 
   for kind in kinds {
     if not hierarchy.has(kind) { fail :unknown_kind(kind) }
   }
+}
+
+// This is `group_of` for claims, where it has to have an answer for any position and kind.
+pub spec fn Table.group_at(self, position: Int, kind: Kind) -> Int {
+  @core.basis.group_of(@core.grid.axes, position, kind)
+}
+
+// The limit that the table was built with.
+pub spec fn Table.max_cells(self) -> Size { @core.max_cells() }
+
+pub proof fn groups_differ_by_methods(built: Table, position: Size, a: Kind, b: Kind) {
+  require position < built.arity() and built.hierarchy.has(a) and built.hierarchy.has(b)
+  claim (built.group_at(position, a) == built.group_at(position, b))
+    == search.are_alike(built.hierarchy, built.signatures, position, a, b)
+
+  bases.groups_are_exact(built.core.basis, built.core.grid.axes, position, a, b)
 }
 
 pub spec fn Table.is_built_from(

@@ -324,3 +324,8 @@ pub spec fn Grid.finds(self, cell: Int, answer: Answer) -> Bool {
     :ambiguous(tied) => @is_ambiguous(cell) and @is_tie(cell, tied)
   }
 }
+
+pub proof fn ties_need_a_position(grid: Grid, cell: Int) {
+  require grid.is_ambiguous(cell)
+  claim grid.axes.size > 0
+}

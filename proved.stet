@@ -1,0 +1,50 @@
+// The rules that compare several calls. This file is only here for its proofs.
+
+import ./dispatch { Kind, Table }
+import ./src/search
+import ./src/tables
+
+// Two kinds share a group exactly when the same methods accept them at that position.
+pub proof fn groups_are_exact(built: Table, position: Size, a: Kind, b: Kind) {
+  require position < built.arity() and built.hierarchy.has(a) and built.hierarchy.has(b)
+  claim (built.group_of(position, a) == built.group_of(position, b))
+    == every signature in built.signatures {
+      built.hierarchy.is_a(a, signature[position]) == built.hierarchy.is_a(b, signature[position])
+    }
+
+  tables.groups_differ_by_methods(built, position, a, b)
+}
+
+pub data NewKind { name: Text, parents: List<Kind> }
+
+// Adding kinds never changes the answers for existing ones. If the kinds can be added and the table
+// still fits, it gives the same answer as before to every call that it covered.
+pub fn add_kinds_and_compare(
+  before: Table,
+  added: [NewKind],
+  max_cells: Size,
+  call: [Kind],
+) -> Bool? {
+  require call.size == before.arity() and call.all(kind => before.hierarchy.has(kind))
+  claim succeeds and result != false
+
+  var hierarchy = copy before.hierarchy
+  for kind in added {
+    // The kinds that were there keep their parents.
+    invariant hierarchy.extends(before.hierarchy)
+
+    _ = hierarchy.add(kind.name, kind.parents) catch _ { return none }
+  }
+
+  after = Table.build(hierarchy, before.arity(), before.signatures, max_cells) catch :too_large(_) {
+    return none
+  }
+
+  earlier = before.lookup(call)
+  later = after.lookup(call)
+  proof search.new_kinds_change_nothing(
+    before.hierarchy, hierarchy, before.signatures, call, earlier,
+  )
+  proof search.answer_is_unique(hierarchy, before.signatures, call, earlier, later)
+  later == earlier
+}
