@@ -11,7 +11,7 @@ import ./digits { number_of }
 import ./grid as grids { Grid, bases_of, has_groups }
 import ./kinds { Hierarchy, Kind }
 import ./layout { Field, Layout, Shift, Width }
-import ./search { are_distinct, is_call, needs_more_cells }
+import ./search { are_distinct, comes_before, is_ascending, is_call, needs_more_cells }
 import ./settling
 import ./skeleton { Skeleton }
 import ./ties { Search, TieFinder }
@@ -197,7 +197,11 @@ pub fn Core.fields(self) -> [Field] { @details.layout.fields }
 
 pub fn Core.cell_count(self) -> Size { @details.cell_count }
 
-pub fn Core.has_ties(self) -> Bool { @details.ties is not none }
+pub fn Core.has_ties(self) -> Bool {
+  claim result == any cell in 0..@grid.cell_count { @grid.is_ambiguous(cell) }
+
+  @details.ties is not none
+}
 
 // Whether the table has quick lookups, and the call has the right number of kinds for one.
 pub inline fn Core.is_quick_for(self, arguments: [Kind]) -> Bool {
@@ -370,48 +374,102 @@ inline fn Core.search_in(self, cell: Size, groups: [u32], edit search: Search) {
 }
 
 pub fn Core.ambiguities(self, hierarchy: Hierarchy) -> List<Ambiguity> {
+  claim every ambiguity in result {
+    any cell in 0..@grid.cell_count { @is_report_of(cell, ambiguity) }
+  }
+
+  claim every cell in 0..@grid.cell_count {
+    if @grid.is_ambiguous(cell) {
+      any ambiguity in result { @is_report_of(cell, ambiguity) }
+    }
+  }
+
+  claim every later in 0..result.size {
+    every earlier in 0..later { comes_before(result[earlier].groups, result[later].groups) }
+  }
+
   ties = @details.ties else return []
-  fields = @fields()
-  last = fields.size - 1
-  row_size = fields[last].group_count
+  prove @grid.axes.size > 0
+  last = @fields().size - 1
+  row_size = @fields()[last].group_count
   tied_cells = @tied_cells()
 
-  var found = List<Ambiguity>(), groups = List.filled(fields.size, u32(0)), row: Size = 0
-  var search = Search.new()
+  var found = List<Ambiguity>(), groups = List.filled(last + 1, u32(0))
+  var search = Search.new(), row: Size = 0, start: Size = 0
+  spec var reported = List<Size>()
   found.reserve_exact(tied_cells.sum(word => word.count_ones()))
-  bits.for_each(tied_cells, cell => {
-    if cell >= row + row_size {
-      for position, field in fields {
-        groups[position] = u32(cell / field.stride % field.group_count)
-      }
+  proof digits.number_has_digits(bases_of(@grid.axes), [], 0)
+  while bits.first_from(tied_cells, start) is some(cell) {
+    invariant row <= start and groups.size == last + 1 and @is_row(row, groups[..last])
+    invariant reported.size == found.size and is_ascending(reported)
+    invariant every at, done in reported { done < start and @is_report_of(done, found[at]) }
+    invariant every done in 0..start {
+      if bits.holds(tied_cells, done) { reported.has(done) }
+    }
 
+    if cell >= row + row_size {
+      @find_groups(cell, edit groups)
       row = cell - groups[last]
+      proof digits.only_one_digit_changes(bases_of(@grid.axes), cell, last, 0)
     }
 
     groups[last] = u32(cell - row)
-    tied = @listed_tie(cell) else {
-      @search_in(cell, groups, edit search)
-      copy search.tied
-    }
+    proof digits.only_one_digit_changes(bases_of(@grid.axes), row, last, cell - row)
+    found.push(@report_of(hierarchy, ties.first_kinds, cell, groups, edit search))
+    spec reported = reported + [cell]
+    start = cell + 1
+  }
 
-    found.push(Ambiguity {
-      groups: short_list(fields.size, at => Size(groups[at])),
-      example: short_list(fields.size, at => hierarchy.at(ties.first_kinds[at][groups[at]])),
-      tied,
-    })
-  })
+  prove every later in 0..found.size {
+    every earlier in 0..later { comes_before(found[earlier].groups, found[later].groups) }
+  } by {
+    reports_keep_order(self, reported[earlier], found[earlier], reported[later], found[later])
+  }
 
   found
 }
 
+inline fn Core.report_of(
+  self,
+  hierarchy: Hierarchy,
+  first_kinds: [List<u32>],
+  cell: Size,
+  groups: [u32],
+  edit search: Search,
+) -> Ambiguity {
+  proved require has_groups(@grid.axes, cell, groups) and @grid.is_ambiguous(cell)
+  proved require are_first_kinds(@basis.skeleton, @grid, first_kinds)
+  claim @is_report_of(cell, result)
+
+  tied = @listed_tie(cell) else {
+    @search_in(cell, groups, edit search)
+    copy search.tied
+  }
+
+  Ambiguity {
+    groups: short_list(groups.size, at => Size(groups[at])),
+    example: short_list(groups.size, at => hierarchy.at(first_kinds[at][groups[at]])),
+    tied,
+  }
+}
+
 // Returns the set of the ambiguous cells.
 simd fn Core.tied_cells(self) -> List<u64> {
+  claim every cell: Size {
+    bits.holds(result, cell) == (cell < @grid.cell_count and @grid.is_ambiguous(cell))
+  }
+
   var tied = bits.empty(@cell_count())
   last_untied = @details.method_count + missing_cell
   var start: Size = 0
   if @details.high_entries.is_empty() {
     narrow = u16(last_untied)
     while start + 64 <= @cell_count() {
+      invariant start % 64 == 0 and start <= @grid.cell_count
+      invariant every cell: Size {
+        bits.holds(tied, cell) == (cell < start and @value(cell) > last_untied)
+      }
+
       block = @entries[start..start + 64]
       tied[start / 64] = masks.bitmask_x64(lane => block[lane] > narrow)
       start += 64
@@ -419,7 +477,17 @@ simd fn Core.tied_cells(self) -> List<u64> {
   }
 
   for cell in start..@cell_count() {
+    invariant every other: Size {
+      bits.holds(tied, other) == (other < cell and @value(other) > last_untied)
+    }
+
     tied[cell / 64] |= u64(@entry(cell) > last_untied) << (cell % 64)
+  }
+
+  prove every cell in 0..@grid.cell_count {
+    @grid.is_ambiguous(cell) == (@value(cell) > last_untied)
+  } by {
+    prove @has_answer(cell)
   }
 
   tied

@@ -272,3 +272,26 @@ pub proof fn totals_shrink(bases: [Int], start: Int, end: Int) {
     totals_shrink(bases, start + 1, end)
   }
 }
+
+// The lesser of two numbers has the lesser digit where they first differ.
+pub proof fn first_difference_decides(bases: [Int], a: Int, b: Int, end: Int) {
+  require 0 <= a < total(bases, 0) and 0 <= b < total(bases, 0) and 0 <= end <= bases.size
+  require a / max(total(bases, end), 1) < b / max(total(bases, end), 1)
+  decreases end
+  claim any at in 0..end {
+    digit(bases, a, at) < digit(bases, b, at)
+      and every earlier in 0..at { digit(bases, a, earlier) == digit(bases, b, earlier) }
+  }
+
+  if end > 0 {
+    digit_is_remainder(bases, a, end - 1)
+    digit_is_remainder(bases, b, end - 1)
+    scaling_keeps_order(a / total(bases, end - 1), b / total(bases, end - 1), bases[end - 1])
+    if a / total(bases, end - 1) < b / total(bases, end - 1) {
+      first_difference_decides(bases, a, b, end - 1)
+    } else {
+      low_part_changes_no_high_digit(bases, a, b, end - 1)
+      prove digit(bases, a, end - 1) < digit(bases, b, end - 1)
+    }
+  }
+}

@@ -7,7 +7,10 @@ const default_max_proposals = 10_000
 
 // Returns true if any call is ambiguous. It's much cheaper than listing the cells.
 pub fn Table.has_ambiguities(self) -> Bool {
-  tested claim if not result { is_settled(@hierarchy, @arity(), @signatures) }
+  claim result != is_settled(@hierarchy, @arity(), @signatures)
+
+  proof ambiguous_calls_have_cells(self)
+  proof ambiguous_cells_have_calls(self)
 
   @core.has_ties()
 }
@@ -15,16 +18,25 @@ pub fn Table.has_ambiguities(self) -> Bool {
 // Returns each ambiguous cell once, in ascending order of their groups.
 pub fn Table.ambiguities(self) -> List<Ambiguity> {
   // No other cell is reported.
-  tested claim every ambiguity in result { @is_report_of(ambiguity.example, ambiguity) }
+  claim every ambiguity in result { @is_report_of(ambiguity.example, ambiguity) }
 
   // Every ambiguous call is in a cell that's reported.
-  tested claim every call: List<Kind> {
+  claim every call: List<Kind> {
     if is_call(@hierarchy, @arity(), call) and is_ambiguous(@hierarchy, @signatures, call) {
       any ambiguity in result { @is_report_of(call, ambiguity) }
     }
   }
 
-  @core.ambiguities(@hierarchy)
+  // The reports are in order, so no two are of the same cell.
+  claim every later in 0..result.size {
+    every earlier in 0..later {
+      search.comes_before(result[earlier].groups, result[later].groups)
+    }
+  }
+
+  found = @core.ambiguities(@hierarchy)
+  proof reports_are_right(self, found)
+  found
 }
 
 // Returns the fewest signatures that leave no call ambiguous once they've all been added. There's
@@ -92,6 +104,6 @@ fn Table.has_tie(self, cell: Size, tied: [Size]) -> Bool {
 pub spec fn Table.is_report_of(self, call: [Kind], ambiguity: Ambiguity) -> Bool {
   is_call(@hierarchy, @arity(), call)
     and ambiguity.groups.size == call.size
-    and (every at in 0..call.size { ambiguity.groups[at] == @group_of(at, call[at]) })
+    and (every at in 0..call.size { ambiguity.groups[at] == @group_at(at, call[at]) })
     and search_finds(@hierarchy, @signatures, call, :ambiguous(ambiguity.tied))
 }

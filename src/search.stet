@@ -258,3 +258,10 @@ pub spec fn ways_to_pick(samples: [List<Kind>], start: Int) -> Int {
 
   if 0 <= start < samples.size { samples[start].size * ways_to_pick(samples, start + 1) } else { 1 }
 }
+
+// Whether `a` has the lesser group at the first position where they differ.
+pub spec fn comes_before(a: [Size], b: [Size]) -> Bool {
+  any at in 0..min(a.size, b.size) {
+    a[at] < b[at] and every earlier in 0..at { a[earlier] == b[earlier] }
+  }
+}

@@ -1,6 +1,6 @@
 // The calls that build a table and read it. They check their input, and core.stet does the work.
 
-part reports
+part reports, proofs/reports
 
 import ./answers { Ambiguity, Answer, BuildError, CallError, Proposal, ProposalError }
 import ./basis as bases

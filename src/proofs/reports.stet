@@ -1,0 +1,82 @@
+// Turns what the core says of its cells into what a table says of its calls. Nothing here is
+// compiled.
+
+part of tables
+
+proof fn ambiguous_calls_have_cells(built: Table) {
+  spec basis = built.core.basis
+  spec grid = built.core.grid
+  claim every call: List<Kind> {
+    if is_call(built.hierarchy, built.arity(), call)
+        and is_ambiguous(built.hierarchy, built.signatures, call) {
+      basis.is_in(grid, basis.cell_of(grid, call), call)
+        and grid.is_ambiguous(basis.cell_of(grid, call))
+    }
+  } by {
+    bases.call_has_cell(basis, grid, call)
+    bases.search_agrees(basis, grid, basis.cell_of(grid, call), call)
+  }
+}
+
+proof fn ambiguous_cells_have_calls(built: Table) {
+  spec basis = built.core.basis
+  spec grid = built.core.grid
+  claim every cell in 0..grid.cell_count {
+    if grid.is_ambiguous(cell) {
+      not is_settled(built.hierarchy, built.arity(), built.signatures)
+    }
+  } by {
+    bases.cell_has_call(basis, grid, cell)
+    bases.search_agrees(basis, grid, cell, basis.example_in(grid, cell))
+  }
+}
+
+proof fn report_holds_for_call(built: Table, cell: Int, ambiguity: Ambiguity, call: [Kind]) {
+  require built.core.is_report_of(cell, ambiguity)
+    and built.core.basis.is_in(built.core.grid, cell, call)
+  claim built.is_report_of(call, ambiguity)
+
+  bases.search_agrees(built.core.basis, built.core.grid, cell, call)
+}
+
+proof fn reports_are_right(built: Table, found: [Ambiguity]) {
+  spec basis = built.core.basis
+  spec grid = built.core.grid
+
+  require every ambiguity in found {
+    any cell in 0..grid.cell_count { built.core.is_report_of(cell, ambiguity) }
+  }
+
+  require every cell in 0..grid.cell_count {
+    if grid.is_ambiguous(cell) {
+      any ambiguity in found { built.core.is_report_of(cell, ambiguity) }
+    }
+  }
+
+  claim every ambiguity in found { built.is_report_of(ambiguity.example, ambiguity) } by {
+    prove every cell in 0..grid.cell_count {
+      if built.core.is_report_of(cell, ambiguity) {
+        built.is_report_of(ambiguity.example, ambiguity)
+      }
+    } by {
+      bases.cell_has_call(basis, grid, cell)
+      report_holds_for_call(built, cell, ambiguity, ambiguity.example)
+    }
+  }
+
+  claim every call: List<Kind> {
+    if is_call(built.hierarchy, built.arity(), call)
+        and is_ambiguous(built.hierarchy, built.signatures, call) {
+      any ambiguity in found { built.is_report_of(call, ambiguity) }
+    }
+  } by {
+    ambiguous_calls_have_cells(built)
+    prove every ambiguity in found {
+      if built.core.is_report_of(basis.cell_of(grid, call), ambiguity) {
+        built.is_report_of(call, ambiguity)
+      }
+    } by {
+      report_holds_for_call(built, basis.cell_of(grid, call), ambiguity, call)
+    }
+  }
+}
