@@ -7,6 +7,7 @@ import ./bits
 import ./digits { digit, number_of, total }
 import ./grid as grids { Grid, are_axes, bases_of }
 import ./kinds { Hierarchy, Kind }
+import ./needed { keeps_methods }
 import ./rows { row_of }
 import ./search {
   applies, are_alike, are_samples, are_unlike, is_ambiguous, is_call, is_unbeaten, needs_more_cells,
@@ -399,4 +400,37 @@ pub proof fn only_repeats_share_cells(basis: Basis, grid: Grid) {
   } by {
     only_repeats_share_a_cell(basis, grid, a, b)
   }
+}
+
+// Putting an ancestor in place of one of a call's kinds moves it to a more general cell.
+pub proof fn raised_call_has_cell(
+  basis: Basis,
+  grid: Grid,
+  cell: Int,
+  call: [Kind],
+  at: Int,
+  ancestor: Kind,
+) {
+  spec above = grid.with_group(cell, at, basis.group_of(grid.axes, at, ancestor))
+
+  require basis.has_grid(grid) and basis.is_in(grid, cell, call) and 0 <= at < call.size
+  require basis.hierarchy.is_a(call[at], ancestor)
+
+  claim 0 <= above < grid.cell_count and grid.has_all_methods_of(cell, above)
+  claim grid.has_all_methods_of(above, cell)
+    == keeps_methods(basis.hierarchy, basis.signatures, call, at, ancestor)
+  claim (grid.count_in(cell) == grid.count_in(above)) == grid.has_all_methods_of(above, cell)
+
+  raised = call.with_item_at(at, ancestor)
+  kind_has_group(basis, grid.axes, at, ancestor)
+  digits.only_one_digit_changes(
+    bases_of(grid.axes),
+    cell,
+    at,
+    basis.group_of(grid.axes, at, ancestor),
+  )
+  same_methods_apply(basis, grid, cell, call)
+  same_methods_apply(basis, grid, above, raised)
+  needed.raising_loses_methods(basis.hierarchy, basis.signatures, call, at, ancestor)
+  grids.same_count_is_same_methods(grid, cell, above)
 }

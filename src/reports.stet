@@ -59,45 +59,96 @@ pub fn Table.proposals(self, max_proposals: Size = default_max_proposals) -> Lis
 // Returns a signature that settles this one call, or none if the call isn't ambiguous. It's always
 // among the `proposals`, and is quick to find however many of those there are.
 pub fn Table.proposal_for(self, arguments: [Kind]) -> List<Kind>? fails CallError {
-  tested claim succeeds == is_call(@hierarchy, @arity(), arguments)
-  tested claim if succeeds {
+  claim succeeds == is_call(@hierarchy, @arity(), arguments)
+  claim if succeeds {
     (result is not none) == is_ambiguous(@hierarchy, @signatures, arguments)
   }
 
-  tested claim if succeeds and result is some(proposed) {
+  claim if succeeds and result is some(proposed) {
     would_win(@hierarchy, @signatures, arguments, proposed)
   }
 
-  :ambiguous(tied) = @core.answer_in(@core.cell_of(arguments)) else return none
+  // Every way to settle all the ties has this signature, so `proposals` does.
+  claim if succeeds and result is some(proposed) {
+    is_needed(@hierarchy, @arity(), @signatures, proposed)
+  }
 
+  cell = @core.cell_of(arguments)
+  proof bases.search_agrees(@core.basis, @core.grid, cell, arguments)
+  :ambiguous(tied) = @core.answer_in(cell) else return none
+
+  proof bases.same_methods_apply(@core.basis, @core.grid, cell, arguments)
   var signature = copy arguments
-  for position in 0..signature.size {
-    while @parent_with_tie(signature, position, tied) is some(parent) {
+  for position in 0..arguments.size {
+    invariant @is_raised(signature, arguments, position)
+
+    while @parent_with_tie(signature, position, tied, proof_only(cell)) is some(parent) {
+      invariant @is_raised(signature, arguments, position)
       decreases signature[position].index
 
+      proof needed.parent_stands_for_call(
+        @hierarchy, @signatures, signature, arguments, position, parent,
+      )
       signature[position] = parent
     }
   }
 
+  proof needed.every_top_is_needed(@hierarchy, @arity(), @signatures, signature)
   signature
 }
 
 // Returns the first parent that could replace one of a call's kinds and leave it the same tie.
-fn Table.parent_with_tie(self, call: [Kind], position: Size, tied: [Size]) -> Kind?
-    fails CallError {
+fn Table.parent_with_tie(
+  self,
+  call: [Kind],
+  position: Size,
+  tied: [Size],
+  first_cell: ProofOnly<Size>,
+) -> Kind? fails CallError {
+  proved require is_call(@hierarchy, @arity(), call) and position < call.size
+  proved require @has_tie_of(call, first_cell, tied)
+  claim succeeds
+    and if result is some(parent) {
+      @hierarchy.parents(call[position]).has(parent)
+        and keeps_methods(@hierarchy, @signatures, call, position, parent)
+    } else {
+      every parent in @hierarchy.parents(call[position]) {
+        not keeps_methods(@hierarchy, @signatures, call, position, parent)
+      }
+    }
+
   cell = @core.cell_of(call)
   stride = @core.fields()[position].stride
   group = @group_of(position, call[position])
-  for parent in @hierarchy.parents(call[position]) {
+  parents = @hierarchy.parents(call[position])
+  proof same_methods_have_same_tie(self, call, cell, first_cell, tied)
+  for at, parent in parents {
+    invariant every done in 0..at {
+      not keeps_methods(@hierarchy, @signatures, call, position, parents[done])
+    }
+
     above = cell + (@group_of(position, parent) - group) * stride
-    if above == cell or @has_tie(above, tied) { return parent }
+    prove above == @core.grid.with_group(cell, position, @group_at(position, parent))
+    proof bases.raised_call_has_cell(@core.basis, @core.grid, cell, call, position, parent)
+    if above == cell or @has_tie(above, tied, proof_only(cell)) { return parent }
   }
 
   none
 }
 
-fn Table.has_tie(self, cell: Size, tied: [Size]) -> Bool {
-  @core.answer_in(cell) is :ambiguous(own) and own == tied
+// Whether a cell has the same tie as the cell `below`.
+fn Table.has_tie(self, cell: Size, tied: [Size], below: ProofOnly<Size>) -> Bool {
+  spec grid = @core.grid
+  proved require cell < grid.cell_count
+    and below < grid.cell_count
+    and grid.has_all_methods_of(below, cell)
+  proved require grid.is_ambiguous(below) and grid.is_tie(below, tied)
+  claim result == grid.has_all_methods_of(cell, below)
+
+  answer = @core.answer_in(cell)
+  proof bases.only_repeats_share_cells(@core.basis, grid)
+  proof grids.same_tie_is_same_methods(grid, below, tied, cell, answer)
+  answer is :ambiguous(own) and own == tied
 }
 
 // Whether the call is in the report's cell, and a direct search finds the tie that it lists.

@@ -5,7 +5,9 @@ part reports, proofs/reports
 import ./answers { Ambiguity, Answer, BuildError, CallError, Proposal, ProposalError }
 import ./basis as bases
 import ./core { Core }
+import ./grid as grids
 import ./kinds { Hierarchy, Kind }
+import ./needed { is_needed, keeps_methods }
 import ./search {
   are_signatures, is_ambiguous, is_call, is_settled, needs_more_cells, search_finds, would_win,
 }

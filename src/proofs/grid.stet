@@ -329,3 +329,71 @@ pub proof fn ties_need_a_position(grid: Grid, cell: Int) {
   require grid.is_ambiguous(cell)
   claim grid.axes.size > 0
 }
+
+proof fn some_unbeaten_method_is_below(grid: Grid, cell: Int, method: Int) {
+  require grid.is_valid() and grid.method_cells.all_distinct(own => own)
+  require 0 <= cell < grid.cell_count and grid.applies(cell, method)
+  decreases grid.cell_count - grid.method_cells[method]
+  claim any low, own in grid.method_cells {
+    grid.is_unbeaten(cell, low) and grid.applies(own, method)
+  }
+
+  prove grid.applies(grid.method_cells[method], method)
+  prove every other, own in grid.method_cells {
+    if other != method and grid.applies(cell, other) and grid.applies(own, method) {
+      any low, lowest in grid.method_cells {
+        grid.is_unbeaten(cell, low) and grid.applies(lowest, method)
+      }
+    }
+  } by {
+    signature_comes_first(grid, own, method)
+    some_unbeaten_method_is_below(grid, cell, other)
+    prove every lowest in grid.method_cells {
+      if grid.applies(lowest, other) { grid.applies(lowest, method) }
+    } by {
+      applies_is_transitive(grid, lowest, other, method)
+    }
+  }
+}
+
+// A more general cell has the same tie just if it has the same methods.
+pub proof fn same_tie_is_same_methods(
+  grid: Grid,
+  cell: Int,
+  tied: [Size],
+  above: Int,
+  answer: Answer,
+) {
+  require grid.is_valid()
+    and grid.method_cells.all_distinct(own => own)
+    and 0 <= cell < grid.cell_count
+  require grid.is_ambiguous(cell) and grid.is_tie(cell, tied)
+  require grid.has_all_methods_of(cell, above) and grid.finds(above, answer)
+  claim (answer is :ambiguous(own) and own == tied) == grid.has_all_methods_of(above, cell)
+
+  if grid.has_all_methods_of(above, cell) {
+    prove every method: Size { grid.applies(cell, method) == grid.applies(above, method) }
+    prove every method: Size { grid.wins(cell, method) == grid.wins(above, method) }
+    prove every method: Size {
+      grid.is_unbeaten(cell, method) == grid.is_unbeaten(above, method)
+    }
+
+    if answer is :ambiguous(own) { same_members_sorted(own, tied, (a, b) => a < b) }
+  }
+
+  if answer is :ambiguous(own) and own == tied {
+    prove every method in 0..grid.method_cells.size {
+      if grid.applies(cell, method) { grid.applies(above, method) }
+    } by {
+      some_unbeaten_method_is_below(grid, cell, method)
+      prove every low, lowest in grid.method_cells {
+        if grid.is_unbeaten(cell, low) and grid.applies(lowest, method) {
+          grid.applies(above, method)
+        }
+      } by {
+        prove tied.has(low)
+        applies_is_transitive(grid, above, low, method)
+      }
+    }
+  }
+}

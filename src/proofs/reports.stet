@@ -80,3 +80,44 @@ proof fn reports_are_right(built: Table, found: [Ambiguity]) {
     }
   }
 }
+
+// `top` stands for the call, and no parent could replace any of its kinds before `end`.
+spec fn Table.is_raised(self, top: [Kind], call: [Kind], end: Int) -> Bool {
+  is_call(@hierarchy, @arity(), top)
+    and needed.stands_for(@hierarchy, @signatures, top, call)
+    and every at in 0..min(end, top.size) {
+      every parent in @hierarchy.parents(top[at]) {
+        not keeps_methods(@hierarchy, @signatures, call, at, parent)
+      }
+    }
+}
+
+// The cell has this tie, and the same methods as the call.
+spec fn Table.has_tie_of(self, call: [Kind], cell: Int, tied: [Size]) -> Bool {
+  @core.grid.is_ambiguous(cell)
+    and @core.grid.is_tie(cell, tied)
+    and every method in 0..@signatures.size {
+      search.applies(@hierarchy, @signatures, call, method) == @core.grid.applies(cell, method)
+    }
+}
+
+proof fn same_methods_have_same_tie(
+  built: Table,
+  call: [Kind],
+  cell: Int,
+  other: Int,
+  tied: [Size],
+) {
+  spec grid = built.core.grid
+
+  require built.core.basis.is_in(grid, cell, call) and built.has_tie_of(call, other, tied)
+
+  claim grid.is_ambiguous(cell) and grid.is_tie(cell, tied)
+
+  bases.same_methods_apply(built.core.basis, grid, cell, call)
+  prove every method: Size { grid.applies(cell, method) == grid.applies(other, method) }
+  prove every method: Size { grid.wins(cell, method) == grid.wins(other, method) }
+  prove every method: Size {
+    grid.is_unbeaten(cell, method) == grid.is_unbeaten(other, method)
+  }
+}

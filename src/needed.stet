@@ -1,7 +1,7 @@
 // Why the most general ambiguous calls are the signatures to propose. Nothing here is compiled.
 
-import /src/kinds { Hierarchy, Kind }
-import /src/search { applies, fits, is_ambiguous, is_call, is_settled, wins }
+import ./kinds { Hierarchy, Kind }
+import ./search { applies, fits, is_ambiguous, is_call, is_settled, wins }
 
 // An ambiguous call that loses a method if any of its kinds is replaced by a parent.
 pub spec fn is_topmost(
@@ -115,5 +115,71 @@ pub proof fn top_is_needed(
     }
 
     prove every at in 0..call.size { complete[winner][at] == call[at] }
+  }
+}
+
+// Putting an ancestor in place of a kind keeps just the methods that accept it there.
+pub proof fn raising_loses_methods(
+  hierarchy: Hierarchy,
+  signatures: [List<Kind>],
+  call: [Kind],
+  at: Int,
+  ancestor: Kind,
+) {
+  require 0 <= at < call.size and hierarchy.is_a(call[at], ancestor)
+  claim every method, signature in signatures {
+    applies(hierarchy, signatures, call.with_item_at(at, ancestor), method)
+      == (applies(hierarchy, signatures, call, method) and hierarchy.is_a(ancestor, signature[at]))
+  } by {
+    if at < signature.size and hierarchy.is_a(ancestor, signature[at]) {
+      kinds.is_a_is_transitive(hierarchy, call[at], ancestor, signature[at])
+    }
+  }
+}
+
+// Whether `top` is at or above the call, and the same methods apply to both.
+pub spec fn stands_for(
+  hierarchy: Hierarchy,
+  signatures: [List<Kind>],
+  top: [Kind],
+  call: [Kind],
+) -> Bool {
+  fits(hierarchy, call, top) and every method in 0..signatures.size {
+    applies(hierarchy, signatures, top, method) == applies(hierarchy, signatures, call, method)
+  }
+}
+
+pub proof fn parent_stands_for_call(
+  hierarchy: Hierarchy,
+  signatures: [List<Kind>],
+  top: [Kind],
+  call: [Kind],
+  at: Int,
+  parent: Kind,
+) {
+  require stands_for(hierarchy, signatures, top, call) and 0 <= at < top.size
+  require hierarchy.is_a(top[at], parent) and keeps_methods(hierarchy, signatures, top, at, parent)
+  claim stands_for(hierarchy, signatures, top.with_item_at(at, parent), call)
+
+  raising_loses_methods(hierarchy, signatures, top, at, parent)
+  kinds.is_a_is_transitive(hierarchy, call[at], top[at], parent)
+}
+
+// Whatever settles all the ties has every topmost call.
+pub proof fn every_top_is_needed(
+  hierarchy: Hierarchy,
+  arity: Size,
+  signatures: [List<Kind>],
+  call: List<Kind>,
+) {
+  require is_topmost(hierarchy, arity, signatures, call)
+  claim is_needed(hierarchy, arity, signatures, call)
+
+  prove every complete: List<List<Kind>> {
+    if includes(complete, signatures) and is_settled(hierarchy, arity, complete) {
+      has_signature(complete, call)
+    }
+  } by {
+    top_is_needed(hierarchy, arity, signatures, call, complete)
   }
 }
