@@ -183,3 +183,330 @@ pub proof fn every_top_is_needed(
     top_is_needed(hierarchy, arity, signatures, call, complete)
   }
 }
+
+// An ambiguous call can be made more general until it's topmost, and keep its methods.
+proof fn top_stands_for_tie(
+  hierarchy: Hierarchy,
+  arity: Size,
+  signatures: [List<Kind>],
+  call: [Kind],
+  start: [Kind],
+) {
+  require is_call(hierarchy, arity, start) and start.size <= 1 << 48
+  require is_ambiguous(hierarchy, signatures, call)
+    and stands_for(hierarchy, signatures, start, call)
+  decreases start.sum(kind => kind.index)
+  claim any top: List<Kind> {
+    is_topmost(hierarchy, arity, signatures, top) and stands_for(hierarchy, signatures, top, call)
+  }
+
+  prove is_ambiguous(hierarchy, signatures, start)
+  prove every at in 0..start.size {
+    every parent in hierarchy.parents(start[at]) {
+      if keeps_methods(hierarchy, signatures, start, at, parent) {
+        any top: List<Kind> {
+          is_topmost(hierarchy, arity, signatures, top)
+            and stands_for(hierarchy, signatures, top, call)
+        }
+      }
+    }
+  } by {
+    parent_stands_for_call(hierarchy, signatures, start, call, at, parent)
+    top_stands_for_tie(hierarchy, arity, signatures, call, start.with_item_at(at, parent))
+  }
+
+  cases is_topmost(hierarchy, arity, signatures, start)
+}
+
+// At this position, of any two declared kinds that are above one kind, one is above the other.
+pub spec fn makes_trees(hierarchy: Hierarchy, signatures: [List<Kind>], at: Int) -> Bool {
+  every kind: Kind {
+    every a in signatures {
+      every b in signatures {
+        if a.get(at) is some(x)
+            and b.get(at) is some(y)
+            and hierarchy.has(kind)
+            and hierarchy.is_a(kind, x)
+            and hierarchy.is_a(kind, y) {
+          hierarchy.is_a(x, y) or hierarchy.is_a(y, x)
+        }
+      }
+    }
+  }
+}
+
+// Whether some method that applies to the call declares the call's own kind at this position.
+spec fn is_declared_at(
+  hierarchy: Hierarchy,
+  signatures: [List<Kind>],
+  call: [Kind],
+  at: Int,
+) -> Bool {
+  any method, signature in signatures {
+    applies(hierarchy, signatures, call, method) and signature.get(at) == call.get(at)
+  }
+}
+
+proof fn top_in_trees_is_declared(
+  hierarchy: Hierarchy,
+  arity: Size,
+  signatures: [List<Kind>],
+  top: [Kind],
+  at: Int,
+  method: Int,
+) {
+  require is_topmost(hierarchy, arity, signatures, top) and 0 <= at < top.size
+  require makes_trees(hierarchy, signatures, at) and applies(hierarchy, signatures, top, method)
+  decreases top[at].index - signatures[method][at].index
+  claim is_declared_at(hierarchy, signatures, top, at)
+
+  declared = signatures[method][at]
+  prove every parent in hierarchy.parents(top[at]) {
+    if hierarchy.is_a(parent, declared) { is_declared_at(hierarchy, signatures, top, at) }
+  } by {
+    prove not keeps_methods(hierarchy, signatures, top, at, parent)
+    prove every other, signature in signatures {
+      if applies(hierarchy, signatures, top, other) and not hierarchy.is_a(parent, signature[at]) {
+        is_declared_at(hierarchy, signatures, top, at)
+      }
+    } by {
+      if hierarchy.is_a(declared, signature[at]) {
+        kinds.is_a_is_transitive(hierarchy, parent, declared, signature[at])
+      }
+
+      prove hierarchy.is_a(signature[at], declared) and signature[at] != declared
+      top_in_trees_is_declared(hierarchy, arity, signatures, top, at, other)
+    }
+  }
+}
+
+pub spec fn are_the_tops(
+  hierarchy: Hierarchy,
+  arity: Int,
+  signatures: [List<Kind>],
+  tops: [List<Kind>],
+) -> Bool {
+  (every top in tops { is_topmost(hierarchy, arity, signatures, top) }) and every call: List<Kind> {
+    if is_topmost(hierarchy, arity, signatures, call) { has_signature(tops, call) }
+  }
+}
+
+// A signature that would win among the first methods also wins once the tops are added.
+proof fn winner_in_trees_beats_tops(
+  hierarchy: Hierarchy,
+  arity: Size,
+  signatures: [List<Kind>],
+  tops: [List<Kind>],
+  call: [Kind],
+  winner: Int,
+) {
+  spec all = signatures + tops
+
+  require every top in tops {
+    top.size == arity and every at in 0..arity { is_declared_at(hierarchy, signatures, top, at) }
+  }
+
+  require 0 <= winner < all.size and search.would_win(hierarchy, signatures, call, all[winner])
+
+  claim wins(hierarchy, all, call, winner)
+
+  prove every top in tops {
+    if fits(hierarchy, call, top) { fits(hierarchy, all[winner], top) }
+  } by {
+    prove every at in 0..arity { hierarchy.is_a(all[winner][at], top[at]) } by {
+      prove is_declared_at(hierarchy, signatures, top, at)
+      prove every signature in signatures {
+        if fits(hierarchy, top, signature) { fits(hierarchy, all[winner], signature) }
+      } by {
+        search.fits_is_transitive(hierarchy, call, top, signature)
+      }
+    }
+  }
+}
+
+// Where the declared kinds make trees, adding the topmost calls makes no new ties, and no new
+// groups.
+pub proof fn one_round_settles_trees(
+  hierarchy: Hierarchy,
+  arity: Size,
+  signatures: [List<Kind>],
+  tops: [List<Kind>],
+) {
+  spec all = signatures + tops
+
+  require are_the_tops(hierarchy, arity, signatures, tops)
+  require tops.is_empty() or every at in 0..arity { makes_trees(hierarchy, signatures, at) }
+
+  claim is_settled(hierarchy, arity, all)
+  claim every samples: List<List<Kind>> {
+    if search.are_samples(hierarchy, arity, all, samples) {
+      search.are_samples(hierarchy, arity, signatures, samples)
+    }
+  }
+
+  prove every top in tops {
+    every at in 0..arity { is_declared_at(hierarchy, signatures, top, at) }
+  } by {
+    prove every method in 0..signatures.size {
+      if applies(hierarchy, signatures, top, method) {
+        is_declared_at(hierarchy, signatures, top, at)
+      }
+    } by {
+      top_in_trees_is_declared(hierarchy, arity, signatures, top, at, method)
+    }
+  }
+
+  prove every call: List<Kind> {
+    if is_call(hierarchy, arity, call) { not is_ambiguous(hierarchy, all, call) }
+  } by {
+    prove every top in tops {
+      if fits(hierarchy, call, top) { search.is_covered(hierarchy, signatures, call) }
+    } by {
+      prove every method, signature in signatures {
+        if fits(hierarchy, top, signature) { applies(hierarchy, signatures, call, method) }
+      } by {
+        search.fits_is_transitive(hierarchy, call, top, signature)
+      }
+    }
+
+    prove search.is_covered(hierarchy, signatures, call)
+    prove every winner, signature in all {
+      not search.would_win(hierarchy, signatures, call, signature)
+    } by {
+      winner_in_trees_beats_tops(hierarchy, arity, signatures, tops, call, winner)
+    }
+
+    prove every method, signature in signatures {
+      not wins(hierarchy, signatures, call, method)
+    } by {
+      prove all[method] == signature
+        and not search.would_win(hierarchy, signatures, call, signature)
+    }
+
+    top_stands_for_tie(hierarchy, arity, signatures, call, call)
+    prove every at, top in tops { not stands_for(hierarchy, signatures, top, call) } by {
+      prove all[signatures.size + at] == top
+        and not search.would_win(hierarchy, signatures, call, top)
+    }
+  }
+
+  prove every at in 0..arity {
+    every a: Kind {
+      every b: Kind {
+        if search.are_alike(hierarchy, signatures, at, a, b) {
+          search.are_alike(hierarchy, all, at, a, b)
+        }
+      }
+    }
+  } by {
+    prove every top in tops { hierarchy.is_a(a, top[at]) == hierarchy.is_a(b, top[at]) } by {
+      prove is_declared_at(hierarchy, signatures, top, at)
+    }
+  }
+}
+
+// `more` is these signatures, followed only by ones that they need, with none repeated.
+pub spec fn adds_only_needed(
+  hierarchy: Hierarchy,
+  arity: Int,
+  signatures: [List<Kind>],
+  more: [List<Kind>],
+) -> Bool {
+  signatures.is_prefix_of(more)
+    and search.are_distinct(more)
+    and every at in signatures.size..more.size { is_needed(hierarchy, arity, signatures, more[at]) }
+}
+
+// Whether `complete` has all of these signatures, and leaves no call ambiguous.
+pub spec fn settles(
+  hierarchy: Hierarchy,
+  arity: Int,
+  signatures: [List<Kind>],
+  complete: [List<Kind>],
+) -> Bool {
+  includes(complete, signatures) and is_settled(hierarchy, arity, complete)
+}
+
+proof fn needed_are_included(
+  hierarchy: Hierarchy,
+  arity: Size,
+  signatures: [List<Kind>],
+  more: [List<Kind>],
+  complete: List<List<Kind>>,
+) {
+  require adds_only_needed(hierarchy, arity, signatures, more)
+    and settles(hierarchy, arity, signatures, complete)
+  require complete.size <= 1 << 48 and every signature in complete { signature.size <= 1 << 48 }
+  claim includes(complete, more)
+
+  prove every at, signature in more { has_signature(complete, signature) } by {
+    if at < signatures.size {
+      prove signatures[at] == signature
+    } else {
+      prove is_needed(hierarchy, arity, signatures, signature)
+    }
+  }
+}
+
+pub proof fn tops_are_needed_too(
+  hierarchy: Hierarchy,
+  arity: Size,
+  signatures: [List<Kind>],
+  more: [List<Kind>],
+  tops: [List<Kind>],
+) {
+  require adds_only_needed(hierarchy, arity, signatures, more) and search.are_distinct(tops)
+  require every top in tops { is_topmost(hierarchy, arity, more, top) }
+  claim adds_only_needed(hierarchy, arity, signatures, more + tops)
+
+  prove every top in tops {
+    every method, signature in more { signature != top }
+  } by {
+    prove not wins(hierarchy, more, top, method)
+  }
+
+  prove every top in tops {
+    every complete: List<List<Kind>> {
+      if settles(hierarchy, arity, signatures, complete) { has_signature(complete, top) }
+    }
+  } by {
+    needed_are_included(hierarchy, arity, signatures, more, complete)
+    top_is_needed(hierarchy, arity, more, top, complete)
+  }
+}
+
+// Whatever settles all the ties has at least these signatures, and needs at least their cells.
+pub proof fn needed_are_a_lower_bound(
+  hierarchy: Hierarchy,
+  arity: Size,
+  signatures: [List<Kind>],
+  more: [List<Kind>],
+  max_cells: Int,
+) {
+  require adds_only_needed(hierarchy, arity, signatures, more)
+  claim every complete: List<List<Kind>> {
+    if settles(hierarchy, arity, signatures, complete) {
+      complete.size >= more.size
+        and (search.needs_more_cells(hierarchy, arity, complete, max_cells)
+          or not search.needs_more_cells(hierarchy, arity, more, max_cells))
+    }
+  } by {
+    needed_are_included(hierarchy, arity, signatures, more, complete)
+    pigeonhole(more, signature => signature, complete)
+    prove every at in 0..arity {
+      every a: Kind {
+        every b: Kind {
+          if search.are_alike(hierarchy, complete, at, a, b) {
+            search.are_alike(hierarchy, more, at, a, b)
+          }
+        }
+      }
+    }
+
+    prove every samples: List<List<Kind>> {
+      if search.are_samples(hierarchy, arity, more, samples) {
+        search.are_samples(hierarchy, arity, complete, samples)
+      }
+    }
+  }
+}
