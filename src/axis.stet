@@ -46,15 +46,19 @@ pub fn Axis.parents(self, top: Top) -> [u32] { @all_parents[top.parents_start..t
 
 pub fn Axis.first_top(self, group: Size) -> Top { @tops[@groups[group].first_top] }
 
-// Tests a group's tops in the order of their kinds, until one passes.
-pub inline fn Axis.any_top(self, group: Size, test: fn(Top) -> Bool) -> Bool {
-  var top = @first_top(group)
-  while not test(top) {
-    if top.next == 0 { return false }
-    top = @tops[top.next]
+// Returns the number of the next top in the same group. They come in the order of their kinds.
+pub inline fn Axis.next_top(self, number: Size) -> Size? {
+  proved require @has_chains() and number < @tops.size
+  claim if result is some(next) {
+    number < next and @group_of_top(next) == @group_of_top(number)
   }
 
-  true
+  claim every other in number + 1..(result else @tops.size) {
+    @group_of_top(other) != @group_of_top(number)
+  }
+
+  next = @tops[number].next
+  if next == 0 { none } else { Size(next) }
 }
 
 // `declared` is the set of the nodes that some method declares at this position.

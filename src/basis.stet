@@ -18,7 +18,7 @@ import ./skeleton { Placement, Skeleton }
 // Some signatures, and what they were reduced to.
 pub spec data Basis {
   hierarchy: Hierarchy,
-  arity: Int,
+  arity: Size,
   signatures: List<List<Kind>>,
   skeleton: Skeleton,
   placement: Placement,
@@ -28,7 +28,6 @@ pub spec data Basis {
 
 pub spec fn Basis.is_valid(self) -> Bool {
   @placement.is_for(@hierarchy, @skeleton)
-    and 0 <= @arity <= 1 << 56
     and @nodes.size == @signatures.size * @arity
     and every method, signature in @signatures {
       @is_reduced(signature, row_of(@nodes, @arity, method))
@@ -107,7 +106,13 @@ pub proof fn group_has_kind(basis: Basis, axes: [Axis], at: Int, group: Int) {
   claim basis.node_of(kind) == axes[at].first_node(group)
 }
 
-proof fn groups_say_what_is_accepted(basis: Basis, axes: [Axis], at: Int, kind: Kind, method: Int) {
+pub proof fn groups_say_what_is_accepted(
+  basis: Basis,
+  axes: [Axis],
+  at: Int,
+  kind: Kind,
+  method: Int,
+) {
   spec declared = basis.signatures[method][at]
 
   require basis.has_axes(axes) and 0 <= at < axes.size and basis.hierarchy.has(kind)
@@ -433,4 +438,13 @@ pub proof fn raised_call_has_cell(
   same_methods_apply(basis, grid, above, raised)
   needed.raising_loses_methods(basis.hierarchy, basis.signatures, call, at, ancestor)
   grids.same_count_is_same_methods(grid, cell, above)
+}
+
+pub proof fn nodes_are_in_skeleton(basis: Basis) {
+  require basis.is_valid()
+  claim every method in 0..basis.signatures.size {
+    every node in row_of(basis.nodes, basis.arity, method) { node < basis.skeleton.size() }
+  } by {
+    prove basis.is_reduced(basis.signatures[method], row_of(basis.nodes, basis.arity, method))
+  }
 }

@@ -63,19 +63,6 @@ pub inline fn take_first(edit word: u64) -> Size {
   first
 }
 
-// Calls `visit` with each number in a set, in ascending order.
-pub inline fn for_each(set: [u64], visit: fn(Size)) {
-  for at, word in set { for_each_in(word, bit => visit(at * 64 + bit)) }
-}
-
-pub inline fn for_each_in<E>(word: u64, visit: fn(Size) fails E) fails E {
-  var rest = word
-  while rest != 0 {
-    visit(masks.first_set_bit(rest))
-    rest = masks.clear_first_set_bit(rest)
-  }
-}
-
 // This is `has` for claims, where it has to have an answer for any number.
 pub spec fn holds(set: [u64], number: Int) -> Bool {
   0 <= number and number / 64 < set.size and has_bit(set[number / 64], number % 64)

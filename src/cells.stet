@@ -88,7 +88,7 @@ pub fn fill(grid: Grid, method_of_rank: [Size]) -> Filled {
   }
 
   if grid.axes.is_empty() {
-    prove every method, own in grid.method_cells { own == 0 }
+    prove every own in grid.method_cells { own == 0 }
     filler.fill_topmost(grid, 0)
   } else if grid.cell_count > 0 {
     filler.fill_rows(grid)
@@ -349,7 +349,7 @@ fn Filler.fill_topmost(edit self, grid: Grid, cell: Size) {
     return
   }
 
-  prove every rank, method in @method_of_rank { grid.method_cells[method] != cell }
+  prove every method in @method_of_rank { grid.method_cells[method] != cell }
   proof grids.zero_count_is_a_miss(grid, cell)
   code = if grid.counts[cell] == 0 {
     missing_cell

@@ -11,7 +11,10 @@ import ./digits { number_of }
 import ./grid as grids { Grid, bases_of, has_groups }
 import ./kinds { Hierarchy, Kind }
 import ./layout { Field, Layout, Shift, Width }
-import ./search { are_distinct, comes_before, is_ascending, is_call, needs_more_cells }
+import ./needed { is_least_settling, needs_more_signatures, outgrows }
+import ./search {
+  are_distinct, comes_before, is_ascending, is_call, needs_more_cells, search_finds,
+}
 import ./settling
 import ./skeleton { Skeleton }
 import ./ties { Search, TieFinder }
@@ -91,7 +94,7 @@ pub fn Core.new(
   (reduced, placement) = skeleton.reduce(hierarchy, signatures)
   nodes = placement.nodes_of(signatures, arity)
   spec basis = Basis { hierarchy, arity, signatures, skeleton: reduced, placement, nodes }
-  prove basis.is_valid()
+  proof bases.nodes_are_in_skeleton(basis)
   counted = Grid.new(reduced, arity, signatures.size, nodes, max_cells) catch size {
     proof bases.too_many_cells_are_needed(basis, max_cells)
     fail :too_large(size)
@@ -495,15 +498,77 @@ simd fn Core.tied_cells(self) -> List<u64> {
 
 pub fn Core.proposals(self, hierarchy: Hierarchy, max_proposals: Size) -> List<Proposal>
     fails ProposalError {
-  ties = @details.ties else return []
+  spec given = @basis.signatures
+  claim if succeeds {
+    is_least_settling(
+      @basis.hierarchy,
+      @basis.arity,
+      given,
+      given + result.map(proposal => proposal.signature),
+    )
+      and result.size <= max_proposals
+      and not needs_more_cells(
+        @basis.hierarchy,
+        @basis.arity,
+        given + result.map(proposal => proposal.signature),
+        @max_cells(),
+      )
+  }
+
+  claim if succeeds {
+    every proposal in result {
+      search_finds(@basis.hierarchy, given, proposal.signature, proposal.replaces)
+    }
+  }
+
+  claim if fails :too_many(_) {
+    needs_more_signatures(@basis.hierarchy, @basis.arity, given, max_proposals)
+  }
+
+  claim if fails :too_large(_) {
+    outgrows(@basis.hierarchy, @basis.arity, given, @max_cells())
+  }
+
+  ties = @details.ties else {
+    proof untied_core_is_settled(self)
+    prove given + List<Proposal>().map(proposal => proposal.signature) == given
+    return []
+  }
+
+  prove @grid.axes.size > 0
   arity = @fields().size
-  proposed = settling.settle(ties.skeleton, arity, ties.nodes, @details.max_cells, max_proposals)
-  List.filled_by(proposed.size / arity, number => {
-    nodes = proposed.chunk(number, arity)
+  settled =
+    settling.settle(ties.skeleton, arity, ties.nodes, @details.max_cells, max_proposals, @basis)
+  spec all = settled.basis.signatures
+  proof index_splits(all.size, 0, arity)
+  count = settled.nodes.size / arity - @details.method_count
+  var found = List<Proposal>()
+  found.reserve_exact(count)
+  for number in 0..count {
+    invariant found.size == number
+    invariant every at, proposal in found {
+      proposal.signature == all[given.size + at]
+        and search_finds(@basis.hierarchy, given, proposal.signature, proposal.replaces)
+    }
+
+    nodes = settled.nodes.chunk(@details.method_count + number, arity)
     signature = short_list(arity, at => hierarchy.at(ties.skeleton.kinds[nodes[at]]))
-    cell = @cell_of(signature) catch _ { panic("a proposal is a valid call") }
-    Proposal { signature, replaces: @answer_in(cell) }
-  })
+    prove settled.basis.is_reduced(all[given.size + number], nodes)
+    prove signature == all[given.size + number]
+    found.push(@proposal_of(signature))
+  }
+
+  prove given + found.map(proposal => proposal.signature) == all
+  found
+}
+
+inline fn Core.proposal_of(self, take signature: List<Kind>) -> Proposal {
+  claim result.signature == signature
+  claim search_finds(@basis.hierarchy, @basis.signatures, signature, result.replaces)
+
+  cell = @cell_of(signature) catch _ { panic("a proposal is a valid call") }
+  proof bases.search_agrees(@basis, @grid, cell, signature)
+  Proposal { replaces: @answer_in(cell), signature }
 }
 
 // This is List.filled_by, without the loop for the size that most calls have.

@@ -47,7 +47,10 @@ pub fn Grid.new(
   max_cells: Size,
 ) -> Grid fails TooLarge {
   require nodes.size == method_count * arity
-  proved require every node in nodes { node < skeleton.size() }
+  proved require every method in 0..method_count {
+    every node in row_of(nodes, arity, method) { node < skeleton.size() }
+  }
+
   claim if succeeds {
     result.is_valid()
       and result.is_for(skeleton, arity, method_count, nodes)

@@ -448,7 +448,31 @@ proof fn needed_are_included(
   }
 }
 
-pub proof fn tops_are_needed_too(
+// A call that's only topmost once other needed signatures have been added is needed too.
+pub proof fn later_top_is_needed(
+  hierarchy: Hierarchy,
+  arity: Size,
+  signatures: [List<Kind>],
+  more: [List<Kind>],
+  top: List<Kind>,
+) {
+  require adds_only_needed(hierarchy, arity, signatures, more)
+    and is_topmost(hierarchy, arity, more, top)
+  claim is_needed(hierarchy, arity, signatures, top) and not has_signature(more, top)
+
+  prove every method, signature in more { signature != top } by {
+    prove not wins(hierarchy, more, top, method)
+  }
+
+  prove every complete: List<List<Kind>> {
+    if settles(hierarchy, arity, signatures, complete) { has_signature(complete, top) }
+  } by {
+    needed_are_included(hierarchy, arity, signatures, more, complete)
+    top_is_needed(hierarchy, arity, more, top, complete)
+  }
+}
+
+pub proof fn needed_ones_can_be_added(
   hierarchy: Hierarchy,
   arity: Size,
   signatures: [List<Kind>],
@@ -456,23 +480,11 @@ pub proof fn tops_are_needed_too(
   tops: [List<Kind>],
 ) {
   require adds_only_needed(hierarchy, arity, signatures, more) and search.are_distinct(tops)
-  require every top in tops { is_topmost(hierarchy, arity, more, top) }
+  require every top in tops {
+    is_needed(hierarchy, arity, signatures, top) and not has_signature(more, top)
+  }
+
   claim adds_only_needed(hierarchy, arity, signatures, more + tops)
-
-  prove every top in tops {
-    every method, signature in more { signature != top }
-  } by {
-    prove not wins(hierarchy, more, top, method)
-  }
-
-  prove every top in tops {
-    every complete: List<List<Kind>> {
-      if settles(hierarchy, arity, signatures, complete) { has_signature(complete, top) }
-    }
-  } by {
-    needed_are_included(hierarchy, arity, signatures, more, complete)
-    top_is_needed(hierarchy, arity, more, top, complete)
-  }
 }
 
 // Whatever settles all the ties has at least these signatures, and needs at least their cells.
@@ -507,6 +519,43 @@ pub proof fn needed_are_a_lower_bound(
       if search.are_samples(hierarchy, arity, more, samples) {
         search.are_samples(hierarchy, arity, complete, samples)
       }
+    }
+  }
+}
+
+pub spec fn is_least_settling(
+  hierarchy: Hierarchy,
+  arity: Int,
+  signatures: [List<Kind>],
+  more: [List<Kind>],
+) -> Bool {
+  adds_only_needed(hierarchy, arity, signatures, more)
+    and search.are_signatures(hierarchy, arity, more)
+    and is_settled(hierarchy, arity, more)
+}
+
+// Whether every way to settle all the ties adds more than this many signatures.
+pub spec fn needs_more_signatures(
+  hierarchy: Hierarchy,
+  arity: Int,
+  signatures: [List<Kind>],
+  limit: Int,
+) -> Bool {
+  every complete: List<List<Kind>> {
+    if settles(hierarchy, arity, signatures, complete) { complete.size > signatures.size + limit }
+  }
+}
+
+// Whether every way to settle all the ties needs more than this many cells.
+pub spec fn outgrows(
+  hierarchy: Hierarchy,
+  arity: Int,
+  signatures: [List<Kind>],
+  max_cells: Int,
+) -> Bool {
+  every complete: List<List<Kind>> {
+    if settles(hierarchy, arity, signatures, complete) {
+      search.needs_more_cells(hierarchy, arity, complete, max_cells)
     }
   }
 }

@@ -43,17 +43,42 @@ pub fn Table.ambiguities(self) -> List<Ambiguity> {
 // only one such set.
 pub fn Table.proposals(self, max_proposals: Size = default_max_proposals) -> List<Proposal>
     fails ProposalError {
-  tested claim if succeeds {
-    is_settled(@hierarchy, @arity(), @signatures + result.map(proposal => proposal.signature))
+  // With the proposals, the signatures are still valid, the table still fits, and no call ties.
+  claim if succeeds {
+    all = @signatures + result.map(proposal => proposal.signature)
+    are_signatures(@hierarchy, @arity(), all)
+      and not needs_more_cells(@hierarchy, @arity(), all, @max_cells())
+      and is_settled(@hierarchy, @arity(), all)
   }
 
-  tested claim if succeeds {
+  claim if succeeds {
+    every proposal in result {
+      is_needed(@hierarchy, @arity(), @signatures, proposal.signature)
+    }
+  }
+
+  // It keeps within max_proposals, and only fails if nothing could settle the ties within a limit.
+  claim if succeeds { result.size <= max_proposals }
+  claim if fails :too_many(_) {
+    needed.needs_more_signatures(@hierarchy, @arity(), @signatures, max_proposals)
+  }
+
+  claim if fails :too_large(_) {
+    needed.outgrows(@hierarchy, @arity(), @signatures, @max_cells())
+  }
+
+  claim if succeeds {
     every proposal in result {
       search_finds(@hierarchy, @signatures, proposal.signature, proposal.replaces)
     }
   }
 
-  @core.proposals(@hierarchy, max_proposals)
+  found = @core.proposals(@hierarchy, max_proposals)
+  prove every at, proposal in found {
+    (@signatures + found.map(each => each.signature))[@signatures.size + at] == proposal.signature
+  }
+
+  found
 }
 
 // Returns a signature that settles this one call, or none if the call isn't ambiguous. It's always

@@ -5,25 +5,55 @@
 // adding those signatures can make new ties further down, so this repeats until there are none. A
 // round only counts the methods in each cell, and doesn't build a table.
 
-import ./answers { ProposalError }
-import ./axis { Axis, Top }
-import ./bits
-import ./grid { Grid, block_size }
-import ./skeleton { Skeleton }
+part proofs/settling, proofs/topmost
 
-// Takes the methods' signatures as nodes, one signature after another, and returns the proposed
-// ones in the same form. In each round they're in the order of their cells, and then of their
-// kinds.
+import ./answers { ProposalError }
+import ./axis as axes { Axis, Top }
+import ./basis as bases { Basis }
+import ./bits
+import ./digits { digit, total }
+import ./grid as grids { Grid, bases_of, block_size, has_groups, row_size_of }
+import ./kinds { Kind }
+import ./needed {
+  adds_only_needed, is_least_settling, is_topmost, keeps_methods, needs_more_signatures, outgrows,
+}
+import ./rows { row_of }
+import ./search { are_distinct, needs_more_cells }
+import ./skeleton { Skeleton, is_ascending }
+
+pub data Settled { nodes: List<u32>, basis: ProofOnly<Basis> }
+
+// Takes the methods' signatures as nodes, one signature after another, and adds the proposed ones.
+// In each round they're in the order of their cells, and then of their kinds.
 pub fn settle(
   skeleton: Skeleton,
   arity: Size,
   take nodes: List<u32>,
   max_cells: Size,
   max_proposals: Size,
-) -> List<u32> fails ProposalError {
+  given: ProofOnly<Basis>,
+) -> Settled fails ProposalError {
   require arity > 0
+  proved require given.is_valid() and are_distinct(given.signatures)
+  proved require identical(given.skeleton, skeleton)
+    and given.arity == arity
+    and given.nodes == nodes
+  claim if succeeds {
+    all = result.basis.signatures
+    continues(result.basis, given, result.nodes)
+      and is_least_settling(given.hierarchy, arity, given.signatures, all)
+      and all.size <= given.signatures.size + max_proposals
+      and not needs_more_cells(given.hierarchy, arity, all, max_cells)
+  }
 
-  given = nodes.size
+  claim if fails :too_many(_) {
+    needs_more_signatures(given.hierarchy, arity, given.signatures, max_proposals)
+  }
+
+  claim if fails :too_large(_) {
+    outgrows(given.hierarchy, arity, given.signatures, max_cells)
+  }
+
   var round = Round {
     nodes,
     max_proposals,
@@ -31,18 +61,44 @@ pub fn settle(
     groups: List.filled(arity, u32(0)),
   }
 
+  spec var basis: Basis = given
   loop {
+    invariant continues(basis, given, round.nodes) and round.groups.size == arity
+    invariant adds_only_needed(given.hierarchy, arity, given.signatures, basis.signatures)
+    invariant basis.signatures.size + round.room == given.signatures.size + max_proposals
+
+    proof index_splits(basis.signatures.size, 0, arity)
+    proof bases.nodes_are_in_skeleton(basis)
     method_count = round.nodes.size / arity
     counted = Grid.new(skeleton, arity, method_count, round.nodes, max_cells) catch size {
+      proof bases.too_many_cells_are_needed(basis, max_cells)
+      proof needed.needed_are_a_lower_bound(
+        given.hierarchy, arity, given.signatures, basis.signatures, max_cells,
+      )
       fail :too_large(size)
     }
 
-    round.propose_all(counted)
+    spec room = round.room
+    round.propose_all(counted) catch problem {
+      proof too_many_are_needed(basis, counted, given.signatures, room)
+      fail problem
+    }
+
+    spec tops = kinds_of_all(basis, round.added)
+    proof round_adds_the_tops(basis, counted, round)
+    proof proposals_are_needed(basis, counted, given.signatures, Calls { all: round.added })
+    spec next = Basis { ..basis, signatures: basis.signatures + tops, nodes: round.nodes }
 
     // Where the groups make trees, signatures meet in only one place, so no new ties can follow.
     is_last =
       round.nodes.size == method_count * arity or counted.axes.all(axis => axis.extras.is_empty())
-    if is_last { return round.nodes[given..] }
+    if is_last {
+      proof scaling_keeps_order(method_count, method_count + tops.size, arity)
+      proof last_round_settles(basis, counted, tops, max_cells)
+      return Settled { nodes: take round.nodes, basis: proof_only(next) }
+    }
+
+    spec basis = next
   }
 }
 
@@ -53,96 +109,374 @@ type Round {
   room: Size,
   // The groups of the cell that's being looked at.
   groups: List<u32>,
-  // The nodes that a topmost call in that cell can have, and how many there are at each position.
+  // The nodes that a topmost call in that cell can have, and where each position's start.
   choices: List<u32> = [],
-  choice_counts: List<Size> = [],
+  choice_starts: List<Size> = [],
+  // The signatures that this round has added to `nodes`.
+  added: ProofOnly<List<List<u32>>> = proof_only([]),
 }
 
 simd fn Round.propose_all(edit self, grid: Grid) fails ProposalError {
+  proved require grid.is_valid() and grid.axes.size > 0 and @groups.size == grid.axes.size
+  proved require @nodes.size == grid.method_cells.size * grid.axes.size
+  claim if succeeds {
+    @has_proposed(grid, grid.cell_count, old @nodes, old @room) and @groups.size == grid.axes.size
+  }
+
+  claim if fails { fails :too_many(_) and has_too_many(grid, old @room) }
+
   last = grid.axes.size - 1
-  last_axis = grid.axes[last]
   row_size = grid.row_size()
-  for row in 0..grid.cell_count by row_size {
-    for column in 0..row_size by block_size {
-      var open = grid.whole_block(column)
-      for position in reverse 0..last {
-        open &= topmost_in_block(grid, row + column, position, @groups[position])
-        if open == 0 { break }
-      }
+  var row: Size = 0
+  @groups.fill(0)
+  @added = proof_only([])
+  proof digits.total_is_positive(bases_of(grid.axes), 0)
+  proof digits.zeros_add_nothing(bases_of(grid.axes), @groups, @groups[..last], 0, last)
+  while row < grid.cell_count {
+    invariant @groups.size == last + 1
+      and @has_proposed(grid, row, old @nodes, old @room)
+      and row <= grid.cell_count
+    invariant row == grid.cell_count or grid.is_row(row, @groups[..last])
 
-      bits.for_each_in(open, lane => {
-        cell = row + column + lane
-        is_topmost = last_axis.any_top(column + lane, top => {
-          is_topmost_at(grid, cell, last, column + lane, top)
-        })
+    proof grids.row_has_groups(grid, row, @groups[..last])
+    spec groups = @groups[..last]
+    var column: Size = 0
+    while column < row_size {
+      invariant column <= row_size and @groups.size == last + 1 and @groups[..last] == groups
+      invariant @has_proposed(grid, row + column, old @nodes, old @room)
 
-        if is_topmost and grid.counts[cell] > 0 and not bits.has(grid.signature_cells, cell) {
-          @groups[last] = u32(column + lane)
-          @propose_in(grid, cell)
-        }
-      })
+      @propose_in_block(grid, row, column, proof_only(old @nodes), proof_only(old @room))
+      column = min(column + block_size, row_size)
     }
 
     grid.advance(edit @groups[..last])
+    row += row_size
   }
 }
 
+inline fn Round.propose_in_block(
+  edit self,
+  grid: Grid,
+  row: Size,
+  column: Size,
+  given: ProofOnly<List<u32>>,
+  limit: ProofOnly<Size>,
+) fails ProposalError {
+  spec block = row + column
+  spec end = row + min(column + block_size, row_size_of(grid.axes))
+  spec groups = (old @groups)[..grid.axes.size - 1]
+  proved require grid.is_valid()
+    and grid.axes.size > 0
+    and @groups.size == grid.axes.size
+    and grid.cell_count > 0
+  proved require grid.is_row(row, groups)
+    and column < row_size_of(grid.axes)
+    and @has_proposed(grid, block, given, limit)
+  claim if succeeds {
+    @has_proposed(grid, end, given, limit)
+      and @groups.size == grid.axes.size
+      and @groups[..groups.size] == groups
+  }
+
+  claim if fails { fails :too_many(_) and has_too_many(grid, limit) }
+
+  last = grid.axes.size - 1
+  proof grids.row_has_groups(grid, row, groups)
+  var open = grid.whole_block(column)
+  for position in reverse 0..last {
+    invariant are_open(grid, block, end, open, position)
+
+    spec earlier = open
+    open &= topmost_in_block(grid, row + column, position, @groups[position], proof_only(Size(end)))
+    prove are_open(grid, block, end, open, position)
+    if open == 0 { break }
+  }
+
+  prove are_open(grid, block, end, open, 0)
+  spec all_open = open
+  spec var next: Int = block
+  while open != 0 {
+    invariant block <= next <= end and @has_proposed(grid, next, given, limit)
+    invariant @groups.size == last + 1 and @groups[..last] == groups
+    invariant every lane in 0..64 {
+      has_bit(open, lane) == (has_bit(all_open, lane) and block + lane >= next)
+    }
+
+    lane = bits.take_first(edit open)
+    cell = row + column + lane
+    proof closed_cells_are_skipped(grid, self, block, end, all_open, next, cell, given, limit)
+    if has_topmost_call(grid, cell, last, column + lane)
+        and grid.counts[cell] > 0
+        and not bits.has(grid.signature_cells, cell) {
+      @groups[last] = u32(column + lane)
+      @propose_in(grid, cell, given, limit)
+    } else {
+      prove every call: List<u32> { not is_proposal(grid, cell, call) } by {
+        proposal_has_choices(grid, cell, call)
+      }
+    }
+
+    spec next = cell + 1
+  }
+
+  proof closed_cells_are_skipped(grid, self, block, end, all_open, next, end, given, limit)
+}
+
 // Returns a bit for each cell in a block that has a call which is topmost at this position.
-inline fn topmost_in_block(grid: Grid, block: Size, position: Size, group: Size) -> u64 {
+inline fn topmost_in_block(
+  grid: Grid,
+  block: Size,
+  position: Size,
+  group: Size,
+  end: ProofOnly<Size>,
+) -> u64 {
+  proved require grid.is_valid()
+    and position < grid.axes.size
+    and block < end <= min(block + block_size, grid.cell_count)
+  proved require every cell in block..end { grid.group_in(cell, position) == group }
+  claim every cell in block..end {
+    has_bit(result, cell - block) == has_choice(grid, cell, position)
+  }
+
   axis = grid.axes[position]
-  var found: u64 = 0
-  _ = axis.any_top(group, top => {
+  proof group_is_in_axis(grid, block, position)
+  var found: u64 = 0, next: Size? = Size(axis.groups[group].first_top)
+  while next is some(number) {
+    invariant is_walking(axis, group, next)
+    invariant every cell in block..end {
+      has_bit(found, cell - block)
+        == has_choice_before(grid, cell, position, next else axis.tops.size)
+    }
+
+    top = axis.tops[number]
+    parents = axis.parents(top)
     var gains: u64 = u32.max_value()
-    for parent in axis.parents(top) {
+    for at, parent in parents {
+      invariant every cell in block..end {
+        has_bit(gains, cell - block) == loses_methods(grid, cell, position, parents[..at])
+      }
+
+      prove every cell in block..end {
+        grid.with_group(cell, position, parent) == cell + (parent - group) * grid.strides[position]
+      }
+
       gains &= grid.gains(block, block + (parent - group) * grid.strides[position])
     }
 
+    prove every cell in block..end {
+      has_bit(gains, cell - block) == is_choice(grid, cell, position, top.node)
+    } by {
+      top_has_node_parents(grid, cell, position, number)
+    }
+
     found |= gains
-    found == u32.max_value()
-  })
+    if found == u32.max_value() { break }
+    next = axis.next_top(number)
+  }
 
   found
 }
 
+// Whether a cell has a call which is topmost at this position.
+inline fn has_topmost_call(grid: Grid, cell: Size, position: Size, group: Size) -> Bool {
+  proved require grid.is_valid() and position < grid.axes.size and cell < grid.cell_count
+  proved require grid.group_in(cell, position) == group
+  claim result == has_choice(grid, cell, position)
+
+  axis = grid.axes[position]
+  proof group_is_in_axis(grid, cell, position)
+  var next: Size? = Size(axis.groups[group].first_top)
+  while next is some(number) {
+    invariant is_walking(axis, group, next)
+      and not has_choice_before(grid, cell, position, next else axis.tops.size)
+
+    if is_topmost_at(grid, cell, position, group, number) { return true }
+    next = axis.next_top(number)
+  }
+
+  false
+}
+
 // Whether a cell's call would lose a method if this top were replaced by any of its parents.
-inline fn is_topmost_at(grid: Grid, cell: Size, position: Size, group: Size, top: Top) -> Bool {
-  grid.axes[position].parents(top).all(parent => {
-    grid.counts[cell + (parent - group) * grid.strides[position]] != grid.counts[cell]
-  })
+inline fn is_topmost_at(grid: Grid, cell: Size, position: Size, group: Size, number: Size) -> Bool {
+  proved require grid.is_valid() and position < grid.axes.size and cell < grid.cell_count
+  proved require grid.group_in(cell, position) == group
+    and grid.axes[position].group_of_top(number) == group
+  claim result == is_choice(grid, cell, position, grid.axes[position].tops[number].node)
+
+  axis = grid.axes[position]
+  parents = axis.parents(axis.tops[number])
+  proof top_has_node_parents(grid, cell, position, number)
+  for at, parent in parents {
+    invariant loses_methods(grid, cell, position, parents[..at])
+
+    above = cell + (parent - group) * grid.strides[position]
+    prove above == grid.with_group(cell, position, parent)
+    if grid.counts[above] == grid.counts[cell] { return false }
+  }
+
+  true
 }
 
 // Proposes each topmost call in a cell that has at least one.
-fn Round.propose_in(edit self, grid: Grid, cell: Size) fails ProposalError {
-  @choices.clear()
-  @choice_counts.clear()
-  var call_count = 1
-  for position, axis in grid.axes {
-    group = @groups[position]
-    earlier = @choices.size
-    _ = axis.any_top(group, top => {
-      if is_topmost_at(grid, cell, position, group, top) { @choices.push(top.node) }
-      false
-    })
-
-    count = @choices.size - earlier
-    @choice_counts.push(count)
-    call_count = call_count.checked_mul(count) else fail :too_many(@max_proposals)
+fn Round.propose_in(
+  edit self,
+  grid: Grid,
+  cell: Size,
+  given: ProofOnly<List<u32>>,
+  limit: ProofOnly<Size>,
+) fails ProposalError {
+  proved require grid.is_valid()
+    and has_groups(grid.axes, cell, @groups)
+    and @has_proposed(grid, cell, given, limit)
+  proved require is_open_cell(grid, cell)
+    and every at in 0..grid.axes.size { has_choice(grid, cell, at) }
+  claim if succeeds {
+    @has_proposed(grid, cell + 1, given, limit) and @groups == old @groups
   }
 
-  if call_count > @room { fail :too_many(@max_proposals) }
+  claim if fails { fails :too_many(_) and has_too_many(grid, limit) }
+
+  find_choices(edit @choices, edit @choice_starts, grid, cell, @groups)
+  spec calls = combinations(@choices, @choice_starts)
+  proof combinations_are_the_proposals(grid, cell, @choices, @choice_starts)
+  proof cell_adds_its_proposals(grid, cell, @added, calls)
+  call_count = count_calls(@choice_starts, @room) else {
+    proof calls_are_too_many(grid, @added + calls, limit)
+    fail :too_many(@max_proposals)
+  }
+
   @room -= call_count
+  add_calls(
+    edit @nodes,
+    @choices,
+    @choice_starts,
+    call_count,
+    proof_only(grid.method_cells.size + @added.size),
+  )
+  proof rows.first_rows_stay(
+    old @nodes,
+    @nodes,
+    grid.axes.size,
+    grid.method_cells.size + @added.size,
+  )
+  @added = proof_only(@added + calls)
+  prove every at, call in @added {
+    row_of(@nodes, grid.axes.size, grid.method_cells.size + at) == call
+  } by {
+    if at >= (old @added).size { prove call == calls[at - (old @added).size] }
+  }
+}
+
+// Lists the nodes that a topmost call in a cell can have at each position.
+inline fn find_choices(
+  edit choices: List<u32>,
+  edit starts: List<Size>,
+  grid: Grid,
+  cell: Size,
+  groups: [u32],
+) {
+  proved require grid.is_valid() and has_groups(grid.axes, cell, groups)
+  claim starts.size == grid.axes.size + 1 and are_choices(grid, cell, choices, starts)
+
+  choices.clear()
+  starts.clear()
+  starts.push(0)
+  for position, axis in grid.axes {
+    invariant starts.size == position + 1 and are_choices(grid, cell, choices, starts)
+
+    group = groups[position]
+    spec earlier = choices
+    spec earlier_starts = starts
+    proof group_is_in_axis(grid, cell, position)
+    var next: Size? = Size(axis.groups[group].first_top)
+    while next is some(number) {
+      invariant is_walking(axis, group, next) and earlier.is_prefix_of(choices)
+      invariant lists_choices(
+        grid,
+        cell,
+        position,
+        choices[earlier.size..],
+        next else axis.tops.size,
+      )
+
+      if is_topmost_at(grid, cell, position, group, number) { choices.push(axis.tops[number].node) }
+      next = axis.next_top(number)
+    }
+
+    starts.push(choices.size)
+    prove every at in 0..position {
+      choices_at(choices, starts, at) == choices_at(earlier, earlier_starts, at)
+    }
+
+    prove choices_at(choices, starts, position) == choices[earlier.size..]
+  }
+}
+
+// Returns the number of ways to pick a choice at every position, or none if that's over `room`.
+inline fn count_calls(starts: [Size], room: Size) -> Size? {
+  spec counts = counts_of(starts)
+  proved require starts.size > 0 and digits.are_positive(counts)
+  claim if result is some(count) {
+    count == total(counts, 0) and count <= room
+  } else {
+    total(counts, 0) > room
+  }
+
+  var count: Size = 1
+  for position in reverse 0..starts.size - 1 {
+    invariant count == total(counts, position)
+
+    proof digits.total_only_grows(counts, position)
+    count = try Size.of(try count.checked_mul(starts[position + 1] - starts[position]))
+  }
+
+  if count <= room { count } else { none }
+}
+
+// Adds each of those ways as a row of `nodes`, which has `row_count` so far.
+inline fn add_calls(
+  edit nodes: List<u32>,
+  choices: [u32],
+  starts: [Size],
+  call_count: Size,
+  row_count: ProofOnly<Size>,
+) {
+  spec counts = counts_of(starts)
+  spec arity = starts.size - 1
+  spec calls = combinations(choices, starts)
+  proved require are_starts(choices, starts)
+    and digits.are_positive(counts)
+    and call_count == total(counts, 0)
+  proved require nodes.size == row_count * arity
+  claim (old nodes).is_prefix_of(nodes) and nodes.size == (row_count + call_count) * arity
+  claim every number, call in calls { row_of(nodes, arity, row_count + number) == call }
 
   if call_count == 1 {
-    @nodes.extend(@choices)
+    nodes.extend(choices)
+    proof only_call_has_all_choices(choices, starts)
+    proof rows.row_is_whole(nodes, arity, row_count + 1, row_count)
     return
   }
 
   for call in 0..call_count {
-    var start: Size = 0, stride = call_count
-    for count in @choice_counts {
+    invariant (old nodes).is_prefix_of(nodes) and nodes.size == (row_count + call) * arity
+    invariant every done in 0..call { row_of(nodes, arity, row_count + done) == calls[done] }
+
+    spec earlier = nodes
+    var stride = call_count
+    for position in 0..starts.size - 1 {
+      invariant stride == total(counts, position) and nodes == earlier + calls[call][..position]
+
+      count = starts[position + 1] - starts[position]
+      proof digits.digit_is_remainder(counts, call, position)
+      proof index_splits(total(counts, position + 1), 0, count)
       stride /= count
-      @nodes.push(@choices[start + call / stride % count])
-      start += count
+      prove calls[call][position] == choices[starts[position] + call / stride % count]
+      nodes.push(choices[starts[position] + call / stride % count])
     }
+
+    proof rows.first_rows_stay(earlier, nodes, arity, row_count + call)
+    proof rows.row_is_whole(nodes, arity, row_count + call + 1, row_count + call)
   }
 }

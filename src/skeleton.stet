@@ -103,9 +103,6 @@ pub spec fn Skeleton.is_alone(self, node: Int) -> Bool {
 pub fn Placement.nodes_of(self, signatures: [List<Kind>], arity: Size) -> List<u32> {
   proved require every signature in signatures { signature.size == arity }
   claim result.size == signatures.size * arity
-  claim every node in result {
-    any index in 0..@branch_of_kind.size { node == @node_at(index) }
-  }
 
   claim every method, signature in signatures {
     @has_nodes(signature, row_of(result, arity, method))
@@ -115,19 +112,12 @@ pub fn Placement.nodes_of(self, signatures: [List<Kind>], arity: Size) -> List<u
   nodes.reserve_exact(signatures.size * arity)
   for method, signature in signatures {
     invariant nodes.size == method * arity
-    invariant every node in nodes {
-      any index in 0..@branch_of_kind.size { node == @node_at(index) }
-    }
 
     invariant every done in 0..method { @has_nodes(signatures[done], row_of(nodes, arity, done)) }
 
     spec earlier = nodes
     for at, kind in signature {
       invariant earlier.is_prefix_of(nodes) and @has_nodes(signature[..at], nodes[earlier.size..])
-
-      invariant every node in nodes {
-        any index in 0..@branch_of_kind.size { node == @node_at(index) }
-      }
 
       nodes.push(@node_of(kind))
     }

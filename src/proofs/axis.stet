@@ -273,3 +273,18 @@ pub proof fn first_parents_are_above(axis: Axis, group: Int) {
     declared_node_is_first(axis, axis.first_node(above))
   }
 }
+
+// Without extras, the declared groups above a group are all on its chain of bases.
+pub proof fn bases_make_trees(axis: Axis, group: Int, a: Int, b: Int) {
+  require axis.is_complete()
+    and axis.extras.is_empty()
+    and axis.is_under(group, a)
+    and axis.is_under(group, b)
+  decreases group
+  claim axis.is_under(a, b) or axis.is_under(b, a)
+
+  if a != group and b != group {
+    prove axis.lists_above(group, a) and axis.lists_above(group, b)
+    bases_make_trees(axis, axis.groups[group].base, a, b)
+  }
+}
