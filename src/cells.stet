@@ -32,7 +32,7 @@ pub fn entry_at(low: [u16], high: [u16], at: Size) -> Size {
 }
 
 inline fn Entries.set(edit self, at: Size, entry: Size) {
-  claim @low.size == old @low.size and (@high.size <= @low.size or @high.size == old @high.size)
+  claim @low.size == old @low.size and are_halves(@low, @high)
   claim every index: Size {
     @value(index) == if index == at { entry } else { (old self).value(index) }
   }
@@ -109,15 +109,16 @@ pub fn fill(grid: Grid, method_of_rank: [Size]) -> Filled {
 
 inline fn Entries.append(edit self, added: [Size]) {
   spec start = old @low.size
-  claim @low.size == start + added.size
+  claim @low.size == start + added.size and are_halves(@low, @high)
   claim every index in 0..start { @value(index) == (old self).value(index) }
   claim every at, entry in added { @value(start + at) == entry }
 
   size = @low.size
   @low.reserve_exact(added.size)
   @low.grow_by(added.size, 0)
+  if not @high.is_empty() { @high.grow_to(@low.size, 0) }
   for at, entry in added {
-    invariant @low.size == start + added.size
+    invariant @low.size == start + added.size and are_halves(@low, @high)
     invariant every index in 0..start { @value(index) == (old self).value(index) }
     invariant every done in 0..at { @value(start + done) == added[done] }
 

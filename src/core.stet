@@ -33,7 +33,7 @@ pub type Core {
   // What the core was built from, which only proofs can read.
   pub readonly basis: ProofOnly<Basis>,
   pub readonly grid: ProofOnly<Grid>,
-}
+} where quick.method_count <= details.method_count
   claim @has_basis() and @has_labels() and @has_answers() and @has_ties_kept() and @has_quick_copy()
 
 type Details {
@@ -200,6 +200,8 @@ pub fn Core.fields(self) -> [Field] { @details.layout.fields }
 
 pub fn Core.cell_count(self) -> Size { @details.cell_count }
 
+pub fn Core.method_count(self) -> Size { @details.method_count }
+
 pub fn Core.has_ties(self) -> Bool {
   claim result == any cell in 0..@grid.cell_count { @grid.is_ambiguous(cell) }
 
@@ -255,7 +257,7 @@ pub inline fn Core.quick_answer(self, cell: Size) -> Answer {
   claim @grid.finds(cell, result)
 
   prove @has_answer(cell)
-  stored = @entries[cell]
+  stored = @entries.get(cell) else panic("a call's cell is in the table")
   if stored < @quick.method_count { return :method(stored) }
   if stored == @quick.method_count { :missing } else { :ambiguous(@quick_tie(cell)) }
 }
@@ -291,6 +293,7 @@ pub fn Core.group_of(self, position: Size, kind: Kind) -> Size {
 pub inline fn Core.cell_of(self, call: [Kind]) -> Size fails CallError {
   claim succeeds == is_call(@basis.hierarchy, @basis.arity, call)
   claim if succeeds { @basis.is_in(@grid, result, call) }
+  claim never panics
 
   fields = @fields()
   if call.size != fields.size { fail :wrong_arity(fields.size) }
@@ -302,6 +305,7 @@ pub inline fn Core.cell_of(self, call: [Kind]) -> Size fails CallError {
 
     label = @label(kind) else fail :unknown_kind(kind)
     proof label_has_group(self, position, kind)
+    proof partial_cell_is_in_range(self, call, position)
     cell += fields[position].group_in(label) * fields[position].stride
   }
 
@@ -318,6 +322,7 @@ fn Core.entry(self, at: Size) -> Size {
 pub inline fn Core.answer_in(self, cell: Size) -> Answer {
   proved require cell < @grid.cell_count
   claim @grid.finds(cell, result)
+  claim never panics
 
   prove @has_answer(cell)
   stored = @entry(cell)
@@ -332,7 +337,7 @@ pub inline fn Core.answer_in(self, cell: Size) -> Answer {
 // Returns none if an ambiguous cell's tie isn't listed.
 inline fn Core.listed_tie(self, cell: Size) -> List<Size>? {
   proved require cell < @grid.cell_count and @grid.is_ambiguous(cell)
-  claim if result is some(tied) { @grid.is_tie(cell, tied) }
+  claim if result is some(tied) { @grid.is_tie(cell, tied) } else { @has_finder() }
 
   prove @has_answer(cell)
   code = @entry(cell) - @details.method_count
@@ -345,7 +350,8 @@ inline fn Core.listed_tie(self, cell: Size) -> List<Size>? {
 }
 
 fn Core.find_tie(self, cell: Size) -> List<Size> {
-  proved require cell < @grid.cell_count and @grid.is_ambiguous(cell)
+  proved require cell < @grid.cell_count and @grid.is_ambiguous(cell) and @has_finder()
+  claim never panics
   claim @grid.is_tie(cell, result)
 
   var search = Search.new(), groups = List.filled(@fields().size, u32(0))
@@ -368,8 +374,9 @@ inline fn Core.find_groups(self, cell: Size, edit groups: [u32]) {
 }
 
 inline fn Core.search_in(self, cell: Size, groups: [u32], edit search: Search) {
-  proved require has_groups(@grid.axes, cell, groups) and @grid.is_ambiguous(cell)
+  proved require has_groups(@grid.axes, cell, groups) and @grid.is_ambiguous(cell) and @has_finder()
   claim @grid.is_tie(cell, search.tied)
+  claim never panics
 
   proof grids.ties_need_a_position(@grid, cell)
   finder = @details.ties?.finder else panic("a table with an unlisted tie keeps its finder")

@@ -20,6 +20,8 @@ pub type Table {
   pub readonly hierarchy: Hierarchy,
   pub readonly signatures: List<List<Kind>>,
 }
+  // A caller's check can use this to tell that a method's number is in range.
+  where core.method_count() == signatures.size
   claim identical(@core.basis.hierarchy, @hierarchy) and @core.basis.signatures == @signatures
   claim are_signatures(@hierarchy, @arity(), @signatures)
 
@@ -36,6 +38,7 @@ pub fn Table.build(
   }
 
   claim if succeeds { result.max_cells() == max_cells }
+  claim if succeeds { result.signatures.size == signatures.size }
 
   // Valid signatures are refused exactly when they don't fit, and others always are.
   claim if are_signatures(hierarchy, arity, signatures) {
@@ -70,6 +73,12 @@ pub inline fn Table.lookup(self, arguments: [Kind]) -> Answer fails CallError {
   claim succeeds == is_call(@hierarchy, @arity(), arguments)
   claim if succeeds { search_finds(@hierarchy, @signatures, arguments, result) }
 
+  // The number can be used as an index in a list that has an item for each signature.
+  claim if succeeds and result is :method(number) { number < @signatures.size }
+
+  claim never panics
+  claim terminates
+
   if not @core.is_quick_for(arguments) { return @slow_lookup(arguments) }
   cell = @core.quick_cell(arguments) else fail :unknown_kind(@first_unknown(arguments))
   proof bases.search_agrees(@core.basis, @core.grid, cell, arguments)
@@ -79,6 +88,8 @@ pub inline fn Table.lookup(self, arguments: [Kind]) -> Answer fails CallError {
 fn Table.slow_lookup(self, arguments: [Kind]) -> Answer fails CallError {
   claim succeeds == is_call(@hierarchy, @arity(), arguments)
   claim if succeeds { search_finds(@hierarchy, @signatures, arguments, result) }
+
+  claim if succeeds and result is :method(number) { number < @signatures.size }
 
   cell = @core.cell_of(arguments)
   proof bases.search_agrees(@core.basis, @core.grid, cell, arguments)

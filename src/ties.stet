@@ -171,6 +171,8 @@ pub fn Search.into_tied(take self) -> List<Size> { take @tied }
 pub simd fn TieFinder.find(self, groups: [u32], cell: ProofOnly<Size>, edit search: Search) {
   proved require has_groups(@grid.axes, cell, groups) and not groups.is_empty()
   claim if @grid.is_ambiguous(cell) { @grid.is_tie(cell, search.tied) }
+  claim never panics
+  claim terminates
 
   search.tied.clear()
   search.left.grow_to(@set_size, 0)
@@ -184,10 +186,18 @@ pub simd fn TieFinder.find(self, groups: [u32], cell: ProofOnly<Size>, edit sear
     while left[at] != 0 {
       invariant @is_searching(cell, search.tied, left)
       invariant every done in at + 1..@set_size { left[done] == 0 }
+      decreases left[at]
 
       spec earlier = left
       spec found = search.tied
       rank = at * 64 + last_bit(left[at])
+      prove bits.holds(left, rank)
+      proof pigeonhole_in_range(
+        found + [@method_of_rank[rank]],
+        own => own,
+        0,
+        @method_of_rank.size,
+      )
       method = @method_of_rank[rank]
       search.tied.push(method)
 
@@ -206,6 +216,8 @@ pub simd fn TieFinder.find(self, groups: [u32], cell: ProofOnly<Size>, edit sear
       }
 
       proof highest_is_unbeaten(self, cell, found, earlier, rank, left)
+      prove bits.holds(beaten, rank)
+      prove left[at] < earlier[at]
     }
   }
 

@@ -7,6 +7,8 @@ pub spec fn value_in(low: [u16], high: [u16], at: Int) -> Int {
   (low.get(at) else 0) + (high.get(at) else 0) * 0x1_0000
 }
 
+pub spec fn are_halves(low: [u16], high: [u16]) -> Bool { high.is_empty() or high.size >= low.size }
+
 // The methods of the tie that's listed from this entry on.
 pub spec fn tie_in(low: [u16], high: [u16], start: Int) -> [Size] {
   claim result.size == value_in(low, high, start)
@@ -24,12 +26,14 @@ pub spec fn has_answer(grid: Grid, low: [u16], high: [u16], has_finder: Bool, ce
     and if code == unlisted_tie {
       has_finder
     } else {
-      grid.is_tie(cell, tie_in(low, high, grid.cell_count + (code - first_listed_tie) * slot_size))
+      start = grid.cell_count + (code - first_listed_tie) * slot_size
+      grid.is_tie(cell, tie_in(low, high, start)) and start + value_in(low, high, start) < low.size
     }
 }
 
 pub spec fn has_answers(grid: Grid, low: [u16], high: [u16], has_finder: Bool) -> Bool {
-  grid.cell_count <= low.size
+  are_halves(low, high)
+    and grid.cell_count <= low.size
     and every cell in 0..grid.cell_count { has_answer(grid, low, high, has_finder, cell) }
 }
 
@@ -517,6 +521,7 @@ proof fn listed_ties_are_found(grid: Grid, filler: Filler, entries: Entries) {
   }
 
   require entries.low.size == grid.cell_count + listed.size
+    and are_halves(entries.low, entries.high)
   require every at, entry in listed { entries.value(grid.cell_count + at) == entry }
 
   claim has_answers(grid, entries.low, entries.high, filler.ties.has_unlisted)

@@ -185,3 +185,26 @@ proof fn untied_core_is_settled(core: Core) {
 
   bases.no_cell_is_spare(basis, core.grid.axes, core.max_cells())
 }
+
+proof fn partial_cell_is_in_range(core: Core, call: [Kind], at: Int) {
+  spec sizes = bases_of(core.grid.axes)
+
+  require call.size == core.basis.arity
+    and 0 <= at < call.size
+    and core.basis.hierarchy.has(call[at])
+
+  claim 0
+    <= number_of(sizes, core.basis.groups_of(core.grid, call), at)
+    <= number_of(sizes, core.basis.groups_of(core.grid, call), at + 1)
+    < core.grid.cell_count
+
+  prove every position, axis in core.grid.axes {
+    core.basis.group_of(core.grid.axes, position, call[position]) < axis.groups.size
+  } by {
+    bases.kind_has_group(core.basis, core.grid.axes, position, call[at])
+  }
+
+  digits.total_is_positive(sizes, 0)
+  digits.number_has_digits(sizes, core.basis.groups_of(core.grid, call), at)
+  digits.number_has_digits(sizes, core.basis.groups_of(core.grid, call), at + 1)
+}
