@@ -1,7 +1,6 @@
 import ../tests/model { kinds_at, random_world, tangled_world }
 
-// The claims are checked at each of these calls, and the tables are small enough for that.
-test "the tested claims hold on small tables" (seed: u64) {
+test "the reports, the groups and the lookups agree with each other" (seed: u64) {
   world = each(random_world(seed, 5, 2, Int(seed % 6)), tangled_world(seed, 8, 1, 4))
   built = world.build()
   expect built.has_ambiguities() == not built.ambiguities().is_empty()
