@@ -1,6 +1,6 @@
 // The rules that compare several calls. This file is only here for its proofs.
 
-import ./dispatch { Kind, Table }
+import ./dispatch { Answer, Kind, Table }
 import ./src/search
 import ./src/tables
 
@@ -47,4 +47,32 @@ pub fn add_kinds_and_compare(
   )
   proof search.answer_is_unique(hierarchy, before.signatures, call, earlier, later)
   later == earlier
+}
+
+// No method is ever lost: a call with just its signature gets it, whatever the other methods are.
+pub fn call_own_signature(built: Table, method: Size) -> Answer {
+  require method < built.signatures.size
+  claim succeeds and result == :method(method)
+
+  signature = built.signatures[method]
+  answer = built.lookup(signature)
+  proof search.answer_is_unique(
+    built.hierarchy,
+    built.signatures,
+    signature,
+    answer,
+    :method(method),
+  )
+  answer
+}
+
+// Taking the table's advice works. If there are proposals, the table can be built with them under
+// the same limit, and then no call ties.
+pub fn add_proposals_and_build(before: Table, max_cells: Size, max_proposals: Size) -> Table? {
+  proved require max_cells == before.max_cells()
+  claim succeeds and if result is some(after) { not after.has_ambiguities() }
+
+  proposals = before.proposals(max_proposals) catch _ { return none }
+  signatures = before.signatures + proposals.map(proposal => proposal.signature)
+  Table.build(before.hierarchy, before.arity(), signatures, max_cells)
 }

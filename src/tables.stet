@@ -103,7 +103,16 @@ fn Table.first_unknown(self, kinds: [Kind]) -> Kind {
 // Returns the number of arguments that each method takes.
 pub fn Table.arity(self) -> Size { @core.fields().size }
 
-pub fn Table.cell_count(self) -> Size { @core.cell_count() }
+pub fn Table.cell_count(self) -> Size {
+  // It's the fewest that could keep unlike kinds apart.
+  claim every limit: Int {
+    needs_more_cells(@hierarchy, @arity(), @signatures, limit) == (result > limit)
+  } by {
+    bases.no_cell_is_spare(@core.basis, @core.grid.axes, limit)
+  }
+
+  @core.cell_count()
+}
 
 // Returns the number of a kind's group at one position. Two kinds have the same number exactly when
 // the same methods accept them there.
