@@ -69,7 +69,6 @@ pub fn Axis.new(skeleton: Skeleton, declared: [u64]) -> Axis {
 
   var grouper = Grouper.new(skeleton, declared)
   for node in 0..skeleton.size() {
-    invariant identical(grouper.axis.skeleton, skeleton) and grouper.axis.declared == declared
     invariant grouper.is_valid() and grouper.axis.group_of_node.size == node
 
     grouper.place(node, skeleton.parents(node), bits.has(declared, node))
@@ -96,15 +95,11 @@ fn Axis.join_as_top(edit self, node: Size, parents: [u32], latest: u32, group: u
   claim @is_valid() and @has_joined(old self)
 
   top = @add_top(node, parents, latest)
-  spec linked = self
   @tops[@groups[group].last_top].next = top
   @groups[group].last_top = top
   @group_of_node.push(group)
   prove every number in 0..@groups.size { @first_node(number) == (old self).first_node(number) }
   proof groups_stay(old self, self)
-  prove every number in 0..@tops.size {
-    @parents_of(@tops[number]) == linked.parents_of(linked.tops[number])
-  }
 
   prove @has_tops()
   prove @has_chains()
@@ -120,13 +115,9 @@ inline fn Axis.start_group(edit self, node: Size, parents: [u32], base: u32) {
   claim @first_node(@groups.size - 1) == node and @groups[@groups.size - 1].base == base
 
   top = @add_top(node, parents, base)
-  spec linked = self
   @group_of_node.push(u32(@groups.size))
   @groups.push(Group { first_top: top, last_top: top, base })
   prove every number in 0..@groups.size - 1 { @first_node(number) == (old self).first_node(number) }
-  prove every number in 0..@tops.size {
-    @parents_of(@tops[number]) == linked.parents_of(linked.tops[number])
-  }
 }
 
 fn Axis.add_top(edit self, node: Size, parents: [u32], first_parent: u32) -> u32 {
@@ -232,17 +223,11 @@ inline fn Grouper.place(edit self, node: Size, parents: [u32], is_declared: Bool
   if is_declared {
     proof declared_node_is_new(@axis, node)
     @add_group(node, parents, latest, is_declared)
-    proof slots_stay(gathered, self)
     return
   }
 
   proof sets_tell_groups_apart(self, node)
-  for at, parent in parents {
-    invariant identical(self, gathered)
-    invariant every done in 0..at {
-      @set_of(@axis.group_of_node[parents[done]]) != @set_of(fresh)
-    }
-
+  for parent in parents {
     inherited = @axis.group_of_node[parent]
     if @set(inherited) == @set(fresh) {
       @axis.join(node, inherited)
@@ -255,7 +240,6 @@ inline fn Grouper.place(edit self, node: Size, parents: [u32], is_declared: Bool
   known = @slots[slot]
   if known != empty_slot {
     @axis.join_as_top(node, parents, latest, known)
-    proof joining_keeps_sets(gathered, self)
     return
   }
 
@@ -277,15 +261,8 @@ inline fn Grouper.gather(edit self, node: Size, parents: [u32]) {
   claim @is_valid() and @is_set_of(@set_of(@axis.groups.size), node)
 
   start = @axis.groups.size * @set_size
-  prove every parent in parents {
-    (old self).set_of(@axis.group_of_node[parent]).size == @set_size
-      and @axis.group_of_node[parent] * @set_size + @set_size <= start
-  } by {
-    rows.row_is_whole(@sets, @set_size, @axis.groups.size, @axis.group_of_node[parent])
-  }
 
   for at in 0..@set_size {
-    invariant every index in 0..start { @sets[index] == (old @sets)[index] }
     invariant every done in 0..at {
       every bit in 0..64 {
         has_bit(@sets[start + done], bit) == (old self).any_has(parents, done, bit)
@@ -304,9 +281,6 @@ inline fn Grouper.gather(edit self, node: Size, parents: [u32]) {
     @sets[start + at] = word
   }
 
-  proof rows.first_rows_stay(old @sets, @sets, @set_size, @axis.groups.size)
-  proof rows.row_is_whole(@sets, @set_size, @axis.groups.size + 1, @axis.groups.size)
-  proof slots_stay(old self, self)
   proof union_is_set_of_node(old self, node, @set_of(@axis.groups.size))
 }
 
@@ -329,12 +303,6 @@ inline fn Grouper.slot_for(self, group: Size) -> Size {
 
   var slot = Size(hash.mul_high(u64(@slots.size)))
   while @slots[slot] != empty_slot and @set(@slots[slot]) != @set(group) {
-    invariant every passed, other in @slots {
-      if is_on_the_way(@home_of(group), passed, slot) {
-        other != empty_slot and @set_of(other) != @set_of(group)
-      }
-    }
-
     slot = if slot + 1 < @slots.size { slot + 1 } else { 0 }
   }
 
@@ -380,10 +348,7 @@ fn Grouper.add_group(edit self, node: Size, parents: [u32], latest: u32, is_decl
     @declared_groups.push(group)
   }
 
-  spec own = @set_of(group)
   @sets.grow_by(@set_size, 0)
-  proof rows.first_rows_stay(old @sets, @sets, @set_size, group)
-  prove @set_of(group) == own
   proof sets_are_right(old self, self, node)
 }
 
@@ -401,9 +366,6 @@ inline fn find_extras(
 
   spec start = extras.size
   for at, word in own {
-    invariant (old extras).is_prefix_of(extras)
-    invariant are_new(extras[start..], group, own, inherited, declared_groups, at * 64)
-
     var rest = word & ~inherited[at]
     spec var next = 0
     while rest != 0 {

@@ -122,9 +122,6 @@ pub proof fn groups_say_what_is_accepted(
     == axes[at].is_under(basis.group_of(axes, at, kind), basis.group_of(axes, at, declared))
   claim axes[at].first_node(basis.group_of(axes, at, declared)) == basis.node_of(declared)
 
-  prove basis.is_reduced(basis.signatures[method], row_of(basis.nodes, basis.arity, method))
-  prove row_of(basis.nodes, basis.arity, method).get(at) == basis.node_of(declared)
-  prove basis.is_exact(declared)
   axis.declared_node_is_first(axes[at], basis.node_of(declared))
 }
 
@@ -154,19 +151,8 @@ pub proof fn groups_are_exact(basis: Basis, axes: [Axis], at: Int, a: Kind, b: K
       }
     } by {
       prove basis.is_reduced(basis.signatures[method], row_of(basis.nodes, basis.arity, method))
-      prove basis.is_exact(basis.signatures[method][at])
     }
 
-    prove basis.skeleton.size() <= 1 << 32 by {
-      prove basis.skeleton.size() == 0
-        or basis.placement.node_at(basis.skeleton.kinds[basis.skeleton.size() - 1])
-          == basis.skeleton.size() - 1
-    }
-
-    prove own.are_alike(basis.node_of(a), basis.node_of(b))
-    kind_has_group(basis, axes, at, a)
-    kind_has_group(basis, axes, at, b)
-    prove own.are_alike(basis.node_of(a), own.first_node(basis.group_of(axes, at, a)))
     prove own.are_alike(basis.node_of(b), own.first_node(basis.group_of(axes, at, b)))
     prove own.are_alike(
       own.first_node(basis.group_of(axes, at, a)),
@@ -183,16 +169,6 @@ pub proof fn call_has_cell(basis: Basis, grid: Grid, call: [Kind]) {
   require basis.has_grid(grid) and is_call(basis.hierarchy, basis.arity, call)
   claim basis.is_in(grid, basis.cell_of(grid, call), call)
 
-  prove every at, kind in call {
-    basis.group_of(grid.axes, at, kind) < bases_of(grid.axes)[at]
-  } by {
-    kind_has_group(basis, grid.axes, at, kind)
-  }
-
-  prove every at in 0..call.size {
-    bases_of(grid.axes)[at] > basis.group_of(grid.axes, at, call[at])
-  }
-
   digits.total_is_positive(bases_of(grid.axes), 0)
   digits.number_has_digits(bases_of(grid.axes), basis.groups_of(grid, call), call.size)
 }
@@ -202,28 +178,11 @@ pub proof fn cell_has_call(basis: Basis, grid: Grid, cell: Int) {
   claim basis.is_in(grid, cell, basis.example_in(grid, cell))
 
   digits.total_is_positive(bases_of(grid.axes), 0)
-  prove every at, kind in basis.example_in(grid, cell) {
-    basis.hierarchy.has(kind) and grid.group_in(cell, at) == basis.group_of(grid.axes, at, kind)
-  } by {
-    group_has_kind(basis, grid.axes, at, grid.group_in(cell, at))
-  }
 }
 
 pub proof fn signature_is_in_its_cell(basis: Basis, grid: Grid, method: Int) {
   require basis.has_grid(grid) and 0 <= method < basis.signatures.size
   claim basis.is_in(grid, grid.method_cells[method], basis.signatures[method])
-
-  prove basis.is_reduced(basis.signatures[method], row_of(basis.nodes, basis.arity, method))
-  prove grids.has_groups(
-    grid.axes,
-    grid.method_cells[method],
-    row_of(grid.method_groups, basis.arity, method),
-  )
-  prove grids.are_groups_of(
-    grid.axes,
-    row_of(basis.nodes, basis.arity, method),
-    row_of(grid.method_groups, basis.arity, method),
-  )
 }
 
 proof fn only_repeats_share_a_cell(basis: Basis, grid: Grid, a: Int, b: Int) {
@@ -232,12 +191,9 @@ proof fn only_repeats_share_a_cell(basis: Basis, grid: Grid, a: Int, b: Int) {
     == (basis.signatures[a] == basis.signatures[b])
 
   signature_is_in_its_cell(basis, grid, a)
-  signature_is_in_its_cell(basis, grid, b)
   digits.digits_decide(bases_of(grid.axes), grid.method_cells[a], grid.method_cells[b])
   same_methods_apply(basis, grid, grid.method_cells[a], basis.signatures[a])
   same_methods_apply(basis, grid, grid.method_cells[b], basis.signatures[b])
-  prove grid.applies(grid.method_cells[a], a) and grid.applies(grid.method_cells[b], b)
-  search.fits_is_antisymmetric(basis.hierarchy, basis.signatures[a], basis.signatures[b])
 }
 
 pub proof fn same_methods_apply(basis: Basis, grid: Grid, cell: Int, call: [Kind]) {
@@ -278,7 +234,6 @@ pub proof fn search_agrees(basis: Basis, grid: Grid, cell: Int, call: [Kind]) {
     same_methods_apply(basis, grid, grid.method_cells[low], signatures[low])
   }
 
-  prove grid.is_covered(cell) == search.is_covered(hierarchy, signatures, call)
   prove every method: Int {
     grid.wins(cell, method) == wins(hierarchy, signatures, call, method)
   }
@@ -305,15 +260,7 @@ proof fn ways_keep_order(samples: [List<Kind>], bases: [Int], start: Int) {
     ways_to_pick(samples, start) == total(bases, start)
   }
 
-  if start < samples.size {
-    ways_keep_order(samples, bases, start + 1)
-    product_grows(
-      samples[start].size,
-      ways_to_pick(samples, start + 1),
-      bases[start],
-      total(bases, start + 1),
-    )
-  }
+  if start < samples.size { ways_keep_order(samples, bases, start + 1) }
 }
 
 // The groups make just as many cells as are needed.
@@ -330,8 +277,6 @@ pub proof fn no_cell_is_spare(basis: Basis, axes: List<Axis>, max_cells: Int) {
   prove every at, sample in firsts { are_unlike(hierarchy, signatures, at, sample) } by {
     prove every group, kind in sample {
       hierarchy.has(kind) and basis.group_of(axes, at, kind) == group
-    } by {
-      group_has_kind(basis, axes, at, group)
     }
 
     prove every later, kind in sample {
@@ -344,7 +289,6 @@ pub proof fn no_cell_is_spare(basis: Basis, axes: List<Axis>, max_cells: Int) {
   }
 
   ways_keep_order(firsts, bases_of(axes), 0)
-  prove are_samples(hierarchy, basis.arity, signatures, firsts)
 
   prove every samples: List<List<Kind>> {
     if are_samples(hierarchy, basis.arity, signatures, samples) {
@@ -352,19 +296,6 @@ pub proof fn no_cell_is_spare(basis: Basis, axes: List<Axis>, max_cells: Int) {
     }
   } by {
     prove every at, sample in samples { sample.size <= bases_of(axes)[at] } by {
-      prove are_unlike(hierarchy, signatures, at, sample)
-      prove every kind in sample { basis.group_of(axes, at, kind) < axes[at].groups.size } by {
-        kind_has_group(basis, axes, at, kind)
-      }
-
-      prove every later, kind in sample {
-        every earlier in 0..later {
-          basis.group_of(axes, at, kind) != basis.group_of(axes, at, sample[earlier])
-        }
-      } by {
-        groups_are_exact(basis, axes, at, kind, sample[earlier])
-      }
-
       pigeonhole_in_range(
         sample,
         kind => Int(basis.group_of(axes, at, kind)),
@@ -427,7 +358,6 @@ pub proof fn raised_call_has_cell(
   claim (grid.count_in(cell) == grid.count_in(above)) == grid.has_all_methods_of(above, cell)
 
   raised = call.with_item_at(at, ancestor)
-  kind_has_group(basis, grid.axes, at, ancestor)
   digits.only_one_digit_changes(
     bases_of(grid.axes),
     cell,
@@ -444,7 +374,5 @@ pub proof fn nodes_are_in_skeleton(basis: Basis) {
   require basis.is_valid()
   claim every method in 0..basis.signatures.size {
     every node in row_of(basis.nodes, basis.arity, method) { node < basis.skeleton.size() }
-  } by {
-    prove basis.is_reduced(basis.signatures[method], row_of(basis.nodes, basis.arity, method))
   }
 }

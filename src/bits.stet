@@ -41,8 +41,6 @@ pub inline fn first_from(set: [u64], start: Size) -> Size? {
       has_bit(word, bit) == (has_bit(set[at], bit) and at * 64 + bit >= start)
     }
 
-    invariant every number in start..at * 64 { not holds(set, number) }
-
     at += 1
     word = try set.get(at)
   }
@@ -73,13 +71,7 @@ pub proof fn same_numbers_are_equal(a: [u64], b: [u64]) {
     and every number in 0..a.size * 64 { holds(a, number) == holds(b, number) }
   claim a == b
 
-  prove every at in 0..a.size { a[at] == b[at] } by {
-    prove every bit in 0..64 { has_bit(a[at], bit) == has_bit(b[at], bit) } by {
-      prove holds(a, at * 64 + bit) == holds(b, at * 64 + bit)
-    }
-
-    same_bits_are_equal(a[at], b[at])
-  }
+  prove every at in 0..a.size { a[at] == b[at] } by { same_bits_are_equal(a[at], b[at]) }
 }
 
 proof fn same_bits_are_equal(a: u64, b: u64) {

@@ -88,13 +88,11 @@ pub fn fill(grid: Grid, method_of_rank: [Size]) -> Filled {
   }
 
   if grid.axes.is_empty() {
-    prove every own in grid.method_cells { own == 0 }
     filler.fill_topmost(grid, 0)
   } else if grid.cell_count > 0 {
     filler.fill_rows(grid)
   }
 
-  prove every cell in 0..grid.cell_count { filler.is_right(grid, cell) }
   spec finished = filler
   var entries = take filler.entries
   entries.append(filler.ties.listed)
@@ -117,13 +115,7 @@ inline fn Entries.append(edit self, added: [Size]) {
   @low.reserve_exact(added.size)
   @low.grow_by(added.size, 0)
   if not @high.is_empty() { @high.grow_to(@low.size, 0) }
-  for at, entry in added {
-    invariant @low.size == start + added.size and are_halves(@low, @high)
-    invariant every index in 0..start { @value(index) == (old self).value(index) }
-    invariant every done in 0..at { @value(start + done) == added[done] }
-
-    @set(size + at, entry)
-  }
+  for at, entry in added { @set(size + at, entry) }
 }
 
 type Filler {
@@ -157,29 +149,24 @@ simd fn Filler.fill_rows(edit self, grid: Grid) {
   proof digits.total_is_positive(bases_of(grid.axes), 0)
   proof digits.zeros_add_nothing(bases_of(grid.axes), @groups, @groups[..last], 0, last)
   while row < grid.cell_count {
+    // The earlier rows are right, and they include all the rows above this one.
     invariant @is_valid(grid) and @has_filled(grid, row, 0, 0) and row <= grid.cell_count
-    invariant row == grid.cell_count or grid.is_row(row, @groups[..last])
 
     proof grids.row_has_groups(grid, row, @groups[..last])
     find_rows_above(edit rows_above, grid, row, @groups[..last])
     spec unfilled = self
     if rows_above.first() is some(above) { @entries.copy_many(above, row, row_size) }
-    proof filled_cells_stay(grid, unfilled, self, row, 0, 0)
 
     var column: Size = 0
     while column < row_size {
-      invariant column <= row_size and @is_valid(grid) and @has_filled(grid, row + column, 0, 0)
       invariant @groups[..last] == unfilled.groups[..last]
-      invariant @has_copied(rows_above, row, column, row_size)
 
       @fill_block(grid, rows_above, row, column)
       column = min(column + block_size, row_size)
     }
 
-    spec filled = self
     grid.advance(edit @groups[..last])
     row += row_size
-    proof filled_cells_stay(grid, filled, self, row, 0, 0)
   }
 }
 
@@ -190,8 +177,6 @@ inline fn find_rows_above(edit rows_above: List<Size>, grid: Grid, row: Size, gr
 
   rows_above.clear()
   for position, group in reverse groups {
-    invariant are_rows_above(grid, row, rows_above, position)
-
     axis = grid.axes[position]
     parents = axis.parents(axis.first_top(group))
     spec earlier = rows_above
@@ -227,7 +212,6 @@ inline fn Filler.fill_block(edit self, grid: Grid, rows_above: [Size], row: Size
   var open = copy_from_above(edit @entries, grid, rows_above, row, column)
   proof copies_are_right(grid, old self, self, rows_above, row, column, open)
   while open != 0 {
-    invariant @is_valid(grid) and @groups[..last] == (old @groups)[..last]
     invariant @has_filled(grid, row + end, row + column, open)
     invariant every lane in 0..64 {
       if has_bit(open, lane) {
@@ -235,14 +219,9 @@ inline fn Filler.fill_block(edit self, grid: Grid, rows_above: [Size], row: Size
       }
     }
 
-    invariant every index: Size {
-      row <= index < row + end or @entries.value(index) == (old @entries).value(index)
-    }
-
     spec earlier = self
     spec was_open = open
     lane = bits.take_first(edit open)
-    proof first_open_cell_is_next(grid, self, row + end, row + column, was_open, lane)
     @fill_from_row(grid, rows_above, row, column + lane)
     proof next_cell_is_filled(grid, earlier, self, row + end, row + column, was_open, lane, open)
   }
@@ -274,7 +253,6 @@ inline fn copy_from_above(
     if number > 0 {
       var same = open & ~gains
       while same != 0 {
-        invariant entries.low.size == earlier.low.size
         invariant every lane in 0..64 {
           if has_bit(same, lane) { has_bit(open, lane) and not has_bit(gains, lane) }
         }
@@ -316,10 +294,7 @@ inline fn Filler.fill_from_row(edit self, grid: Grid, rows_above: [Size], row: S
   cell = row + column
   parents = axis.parents(axis.first_top(column))
   proof grids.row_has_groups(grid, row, groups)
-  for at, parent in parents {
-    invariant identical(self, old self)
-    invariant every done in 0..at { grid.count_in(row + parents[done]) != grid.count_in(cell) }
-
+  for parent in parents {
     if grid.counts[row + parent] == grid.counts[cell] {
       proof parent_cell_is_more_general(grid, cell, last, parent)
       proof copy_is_right(grid, @ties.notes(), cell, row + parent, @entries.value(row + parent))
@@ -344,7 +319,6 @@ fn Filler.fill_topmost(edit self, grid: Grid, cell: Size) {
 
   method_count = @method_of_rank.size
   if @method_of_rank.get(@next_rank) is some(method) and grid.method_cells[method] == cell {
-    prove grid.wins(cell, method)
     @next_rank += 1
     @entries.set(cell, method)
     return
@@ -386,10 +360,7 @@ fn Ties.code_for(edit self, grid: Grid, method_of_rank: [Size], cell: Size, grou
     @listed.push(tied.size)
     @listed.extend(tied)
     @listed.grow_to(@listed.size.round_up(slot_size), 0)
-    prove is_listed(@listed, start, tied)
-    prove every other, at in old @starts { is_listed(@listed, at, other) }
   }
 
-  prove is_listed(@listed, start, tied)
   first_listed_tie + start / slot_size
 }

@@ -94,7 +94,6 @@ pub fn Core.new(
   (reduced, placement) = skeleton.reduce(hierarchy, signatures)
   nodes = placement.nodes_of(signatures, arity)
   spec basis = Basis { hierarchy, arity, signatures, skeleton: reduced, placement, nodes }
-  proof bases.nodes_are_in_skeleton(basis)
   counted = Grid.new(reduced, arity, signatures.size, nodes, max_cells) catch size {
     proof bases.too_many_cells_are_needed(basis, max_cells)
     fail :too_large(size)
@@ -144,20 +143,9 @@ inline fn rank_methods(grid: Grid) -> List<Size>? {
   claim (result is not none) == grid.method_cells.all_distinct(cell => cell)
 
   var ranked = List.filled_by(grid.method_cells.size, method => Size(method))
-  prove every method in 0..ranked.size { ranked[method] == method }
   ranked.sort_by_int(method => grid.method_cells[method])
-  prove ranked.all_distinct(method => method) and every method in ranked { method < ranked.size }
-  prove every method in 0..ranked.size {
-    any own in ranked { own == method }
-  }
 
   for rank in 1..ranked.size {
-    invariant every later in 0..min(rank, ranked.size) {
-      every earlier in 0..later {
-        grid.method_cells[ranked[earlier]] < grid.method_cells[ranked[later]]
-      }
-    }
-
     if grid.method_cells[ranked[rank - 1]] == grid.method_cells[ranked[rank]] { return none }
   }
 
@@ -173,10 +161,6 @@ fn Details.narrowed(self) -> (Quick, [QuickField; 2])? {
   // The last position's field stays empty here, so that it isn't counted twice.
   var fields = [QuickField {}; 3]
   for position, field in @layout.fields[..arity - 1] {
-    invariant every at in 0..3 {
-      if at < position { fields[at].copies(@layout.fields[at]) } else { fields[at].mask == 0 }
-    }
-
     fields[position] = QuickField {
       stride: try u32.of(field.stride),
       mask: try u16.of(field.mask),
@@ -240,7 +224,6 @@ inline fn Core.label(self, kind: Kind) -> u64? {
   claim (result is not none) == @basis.hierarchy.has(kind)
   claim if result is some(label) { label == @label_of(kind) }
 
-  proof scaling_keeps_order(kind.index, @basis.hierarchy.size() - 1, @quick.width)
   at = kind.index * @quick.width
   if at > @labels.size - 8 { return none }
   @labels.load_le64(at)
@@ -266,7 +249,6 @@ fn Core.quick_tie(self, cell: Size) -> List<Size> {
   proved require @is_quick() and cell < @grid.cell_count and @grid.is_ambiguous(cell)
   claim @grid.is_tie(cell, result)
 
-  prove @has_answer(cell)
   code = Int(@entries[cell]) - Int(@quick.method_count)
   if code == unlisted_tie { return @find_tie(cell) }
   @short_tie(@quick.cell_count + (code - first_listed_tie) * slot_size)
@@ -378,7 +360,6 @@ inline fn Core.search_in(self, cell: Size, groups: [u32], edit search: Search) {
   claim @grid.is_tie(cell, search.tied)
   claim never panics
 
-  proof grids.ties_need_a_position(@grid, cell)
   finder = @details.ties?.finder else panic("a table with an unlisted tie keeps its finder")
   finder.find(groups, proof_only(cell), edit search)
 }
@@ -476,9 +457,6 @@ simd fn Core.tied_cells(self) -> List<u64> {
     narrow = u16(last_untied)
     while start + 64 <= @cell_count() {
       invariant start % 64 == 0 and start <= @grid.cell_count
-      invariant every cell: Size {
-        bits.holds(tied, cell) == (cell < start and @value(cell) > last_untied)
-      }
 
       block = @entries[start..start + 64]
       tied[start / 64] = masks.bitmask_x64(lane => block[lane] > narrow)
@@ -492,12 +470,6 @@ simd fn Core.tied_cells(self) -> List<u64> {
     }
 
     tied[cell / 64] |= u64(@entry(cell) > last_untied) << (cell % 64)
-  }
-
-  prove every cell in 0..@grid.cell_count {
-    @grid.is_ambiguous(cell) == (@value(cell) > last_untied)
-  } by {
-    prove @has_answer(cell)
   }
 
   tied
@@ -538,11 +510,9 @@ pub fn Core.proposals(self, hierarchy: Hierarchy, max_proposals: Size) -> List<P
 
   ties = @details.ties else {
     proof untied_core_is_settled(self)
-    prove given + List<Proposal>().map(proposal => proposal.signature) == given
     return []
   }
 
-  prove @grid.axes.size > 0
   arity = @fields().size
   settled =
     settling.settle(ties.skeleton, arity, ties.nodes, @details.max_cells, max_proposals, @basis)
@@ -561,7 +531,6 @@ pub fn Core.proposals(self, hierarchy: Hierarchy, max_proposals: Size) -> List<P
     nodes = settled.nodes.chunk(@details.method_count + number, arity)
     signature = short_list(arity, at => hierarchy.at(ties.skeleton.kinds[nodes[at]]))
     prove settled.basis.is_reduced(all[given.size + number], nodes)
-    prove signature == all[given.size + number]
     found.push(@proposal_of(signature))
   }
 

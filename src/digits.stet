@@ -51,11 +51,7 @@ pub proof fn total_only_grows(bases: [Int], start: Int) {
   decreases start
   claim 0 < total(bases, start) <= total(bases, 0)
 
-  total_is_positive(bases, start)
-  if start > 0 {
-    total_only_grows(bases, start - 1)
-    mul_monotonic(1, bases[start - 1], total(bases, start))
-  }
+  if start > 0 { total_only_grows(bases, start - 1) }
 }
 
 pub proof fn digit_is_remainder(bases: [Int], number: Int, at: Int) {
@@ -68,17 +64,8 @@ pub proof fn digit_is_remainder(bases: [Int], number: Int, at: Int) {
   claim number / total(bases, at) == number / stride / bases[at]
 
   total_is_positive(bases, 0)
-  total_is_positive(bases, at + 1)
-  unfold digit(bases, number, at)
   runs = number / stride
   scaling_keeps_order(runs % bases[at], bases[at], stride)
-  multiply_both_sides(runs, runs / bases[at] * bases[at] + runs % bases[at], stride)
-  division_is_unique(
-    number,
-    total(bases, at),
-    runs / bases[at],
-    runs % bases[at] * stride + number % stride,
-  )
 }
 
 proof fn high_part_changes_no_low_digit(bases: [Int], high: Int, low: Int, start: Int, at: Int) {
@@ -89,11 +76,9 @@ proof fn high_part_changes_no_low_digit(bases: [Int], high: Int, low: Int, start
   stride = total(bases, start + 1)
   number = high * total(bases, start) + low
   digit_is_remainder(bases, low, start)
-  prove number == high * bases[start] * stride + low
   if start < at {
     high_part_changes_no_low_digit(bases, high * bases[start], low, start + 1, at)
   } else {
-    digit_is_remainder(bases, number, at)
     division_is_unique(number, stride, high * bases[at] + low / stride, low % stride)
     division_is_unique(
       number / stride,
@@ -135,9 +120,6 @@ pub proof fn block_has_runs(bases: [Int], block: Int, at: Int, value: Int, offse
     high_part_changes_no_low_digit(bases, block * bases[at] + value, offset, at + 1, later)
   }
 
-  scaling_keeps_order(value, bases[at], stride)
-  digit_is_remainder(bases, number, at)
-  prove number == (block * bases[at] + value) * stride + offset
   index_splits(block * bases[at] + value, offset, stride)
   index_splits(block, value, bases[at])
   blocks_are_whole(bases, block, at)
@@ -148,7 +130,6 @@ pub proof fn blocks_are_whole(bases: [Int], block: Int, at: Int) {
   claim (block + 1) * total(bases, at) <= total(bases, 0)
 
   count_is_blocks(bases, at)
-  scaling_keeps_order(block, block_count(bases, at), total(bases, at))
 }
 
 spec fn block_count(bases: [Int], end: Int) -> Int {
@@ -175,7 +156,6 @@ pub proof fn number_splits(bases: [Int], number: Int, at: Int) {
   claim number == number / span * span + digit(bases, number, at) * stride + number % stride
 
   digit_is_remainder(bases, number, at)
-  multiply_both_sides(number / stride, number / span * bases[at] + digit(bases, number, at), stride)
 }
 
 pub proof fn only_one_digit_changes(bases: [Int], number: Int, at: Int, value: Int) {
@@ -195,9 +175,7 @@ pub proof fn only_one_digit_changes(bases: [Int], number: Int, at: Int, value: I
   stride = total(bases, at + 1)
   block_has_runs(bases, block, at, value, number % stride)
   block_has_runs(bases, block, at, digit(bases, number, at), number % stride)
-  prove changed == block * total(bases, at) + value * stride + number % stride
   low_part_changes_no_high_digit(bases, number, changed, at)
-  scaling_keeps_order(value, digit(bases, number, at), stride)
 }
 
 // A number is at least another if each of its digits is. So the digits decide the number.
@@ -237,11 +215,7 @@ pub proof fn number_has_digits(bases: [Int], values: [u32], count: Int) {
     digit(bases, number, at) == if at < count { values[at] } else { 0 }
   }
 
-  if count == 0 {
-    prove every at in 0..bases.size { digit(bases, 0, at) == 0 } by {
-      digit_is_remainder(bases, 0, at)
-    }
-  } else {
+  if count == 0 {} else {
     number_has_digits(bases, values, count - 1)
     only_one_digit_changes(bases, number_of(bases, values, count - 1), count - 1, values[count - 1])
   }
@@ -268,7 +242,6 @@ pub proof fn totals_shrink(bases: [Int], start: Int, end: Int) {
 
   if start < end {
     digit_is_remainder(bases, 0, start)
-    mul_monotonic(1, bases[start], total(bases, start + 1))
     totals_shrink(bases, start + 1, end)
   }
 }
@@ -286,12 +259,10 @@ pub proof fn first_difference_decides(bases: [Int], a: Int, b: Int, end: Int) {
   if end > 0 {
     digit_is_remainder(bases, a, end - 1)
     digit_is_remainder(bases, b, end - 1)
-    scaling_keeps_order(a / total(bases, end - 1), b / total(bases, end - 1), bases[end - 1])
     if a / total(bases, end - 1) < b / total(bases, end - 1) {
       first_difference_decides(bases, a, b, end - 1)
     } else {
       low_part_changes_no_high_digit(bases, a, b, end - 1)
-      prove digit(bases, a, end - 1) < digit(bases, b, end - 1)
     }
   }
 }

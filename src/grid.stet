@@ -123,8 +123,6 @@ inline fn find_declared(
 
   declared.fill(0)
   for method in 0..method_count {
-    invariant are_declared(declared, arity, method, nodes, position)
-
     proof rows.row_is_whole(nodes, arity, method_count, method)
     bits.add(edit declared, nodes[method * arity + position])
   }
@@ -156,7 +154,6 @@ fn find_strides(axes: [Axis]) -> List<Size> {
   var strides = List.filled(axes.size, Size(1)), stride: Size = 1
   for position, axis in reverse axes {
     invariant strides.size == axes.size and stride == total(bases_of(axes), position)
-    invariant every at in position..axes.size { strides[at] == total(bases_of(axes), at + 1) }
 
     strides[position] = stride
     stride *= axis.groups.size
@@ -196,7 +193,6 @@ fn count_methods(
 
   var counts = List.filled(cell_count + block_size, u32(0))
   if axes.is_empty() {
-    proof own_cell_is_tallied(axes, signature_cells, 0)
     counts[0] = u32(bits.has(signature_cells, 0))
     return counts
   }
@@ -204,7 +200,8 @@ fn count_methods(
   if cell_count == 0 { return counts }
   count_in_rows(edit counts[..cell_count], axes, signature_cells)
   for position in reverse 0..axes.size - 1 {
-    invariant counts.size == cell_count + block_size
+    // A cell counts the methods that accept it from this position on, and declare its earlier
+    // groups.
     invariant every cell in 0..cell_count {
       counts[cell] == tally(axes, signature_cells, position, cell)
     }
@@ -241,9 +238,6 @@ simd fn spread_at(
   spec var block = 0
   while start < counts.size {
     invariant block >= 0 and start == block * span
-    invariant every cell, count in counts {
-      count == tally(axes, marked, if cell < start { position } else { position + 1 }, cell)
-    }
 
     proof digits.blocks_are_whole(bases_of(axes), block, position)
     spec before = counts[start..start + span]
@@ -269,11 +263,6 @@ simd fn count_in_rows(edit counts: [u32], axes: [Axis], marked: [u64]) {
   var lanes = List.filled(row_size * lane_count, u32(0)), starts = [Size(0); lane_count]
   var next = bits.first_from(marked, 0)
   while next is not none {
-    invariant lanes.size == row_size * lane_count and every count in lanes { count == 0 }
-    invariant every cell, count in counts {
-      count == 0 or count == tally(axes, marked, axes.size - 1, cell)
-    }
-
     invariant is_next(marked, row_size, next)
     invariant every cell in 0..(next else counts.size) {
       if bits.holds(marked, cell) { is_counted(axes, marked, counts, row_start(row_size, cell)) }
@@ -282,7 +271,6 @@ simd fn count_in_rows(edit counts: [u32], axes: [Axis], marked: [u64]) {
     spec first = next else 0
     var used: Size = 0
     while used < lane_count and next is some(cell) {
-      invariant used <= lane_count and is_next(marked, row_size, next)
       invariant are_loaded(axes, marked, lanes, starts[..used])
       invariant every done in first..(next else counts.size) {
         if bits.holds(marked, done) {
@@ -359,7 +347,6 @@ inline fn load_lane(
     next = bits.first_from(marked, cell + 1)
   }
 
-  proof if next is some(cell) { later_row_starts_later(row_size, first, cell) }
   next
 }
 
@@ -385,12 +372,6 @@ inline fn store_lanes(
   claim every row in starts { is_counted(axes, marked, counts, row) }
 
   for lane, row in starts {
-    invariant every cell, count in counts {
-      count == (old counts)[cell] or count == tally(axes, marked, axes.size - 1, cell)
-    }
-
-    invariant every done in 0..lane { is_counted(axes, marked, counts, starts[done]) }
-
     for column, edit count in counts[row..row + lanes.size / lane_count] {
       count = lanes[column * lane_count + lane]
     }
@@ -410,10 +391,6 @@ pub fn Grid.advance(self, edit groups: [u32]) {
   claim if @is_row(row, old groups) and next < total(bases, 0) { @is_row(next, groups) }
 
   for position in reverse 0..groups.size {
-    invariant every at, group in groups {
-      group == if at < position { (old groups)[at] } else { 0 }
-    }
-
     invariant if @is_row(row, old groups) {
       next == number_of(bases, old groups, position) + total(bases, position)
     }

@@ -42,7 +42,6 @@ pub fn Layout.new(grid: Grid) -> Layout {
       mask,
     }
 
-    proof mask_holds_every_group(group_count)
     bit_count += bits_for(group_count)
   }
 
@@ -77,27 +76,17 @@ pub fn Layout.labels(self, grid: Grid, placement: Placement) -> List<u8> {
   // Each label's unused bytes are written over by the next.
   var labels = List.filled((kind_count - 1) * @width + 8, u8(0))
   for kind, branch in placement.branch_of_kind {
-    invariant labels.size == (kind_count - 1) * @width + 8
     invariant every done in 0..kind {
       placement.branch_of_kind[done] < label_of_branch.size
         and is_stored(labels, @width, done, label_of_branch[placement.branch_of_kind[done]])
     }
 
-    spec earlier = labels
     labels.store_le64(kind * @width, label_of_branch[branch])
-    prove is_stored(labels, @width, kind, label_of_branch[branch])
-    prove every done in 0..kind {
-      is_stored(labels, @width, done, label_of_branch[placement.branch_of_kind[done]])
-    } by {
-      scaling_keeps_order(done, kind, @width)
-      prove is_stored(earlier, @width, done, label_of_branch[placement.branch_of_kind[done]])
-    }
   }
 
   prove every kind, branch in placement.branch_of_kind {
     @is_label_of(grid, label_at(labels, @width, kind), placement.node_at(kind))
   } by {
-    scaling_keeps_order(kind, kind_count - 1, @width)
     stored_label_reads_back(
       self,
       grid,
@@ -117,10 +106,6 @@ inline fn Layout.label_of(self, grid: Grid, node: u32) -> u64 {
 
   var label: u64 = 0
   for position, axis in grid.axes {
-    invariant every at in 0..position {
-      @fields[at].value_in(label) == grid.axes[at].group_at(node)
-    }
-
     invariant every at in position..@fields.size { @fields[at].value_in(label) == 0 }
 
     group = axis.group_of_node[node]

@@ -113,8 +113,6 @@ pub proof fn top_is_needed(
         kinds.is_a_is_transitive(hierarchy, parent, complete[winner][at], signatures[method][at])
       }
     }
-
-    prove every at in 0..call.size { complete[winner][at] == call[at] }
   }
 }
 
@@ -161,7 +159,6 @@ pub proof fn parent_stands_for_call(
   require hierarchy.is_a(top[at], parent) and keeps_methods(hierarchy, signatures, top, at, parent)
   claim stands_for(hierarchy, signatures, top.with_item_at(at, parent), call)
 
-  raising_loses_methods(hierarchy, signatures, top, at, parent)
   kinds.is_a_is_transitive(hierarchy, call[at], top[at], parent)
 }
 
@@ -200,7 +197,6 @@ proof fn top_stands_for_tie(
     is_topmost(hierarchy, arity, signatures, top) and stands_for(hierarchy, signatures, top, call)
   }
 
-  prove is_ambiguous(hierarchy, signatures, start)
   prove every at in 0..start.size {
     every parent in hierarchy.parents(start[at]) {
       if keeps_methods(hierarchy, signatures, start, at, parent) {
@@ -214,8 +210,6 @@ proof fn top_stands_for_tie(
     parent_stands_for_call(hierarchy, signatures, start, call, at, parent)
     top_stands_for_tie(hierarchy, arity, signatures, call, start.with_item_at(at, parent))
   }
-
-  cases is_topmost(hierarchy, arity, signatures, start)
 }
 
 // At this position, of any two declared kinds that are above one kind, one is above the other.
@@ -264,7 +258,6 @@ proof fn top_in_trees_is_declared(
   prove every parent in hierarchy.parents(top[at]) {
     if hierarchy.is_a(parent, declared) { is_declared_at(hierarchy, signatures, top, at) }
   } by {
-    prove not keeps_methods(hierarchy, signatures, top, at, parent)
     prove every other, signature in signatures {
       if applies(hierarchy, signatures, top, other) and not hierarchy.is_a(parent, signature[at]) {
         is_declared_at(hierarchy, signatures, top, at)
@@ -274,7 +267,6 @@ proof fn top_in_trees_is_declared(
         kinds.is_a_is_transitive(hierarchy, parent, declared, signature[at])
       }
 
-      prove hierarchy.is_a(signature[at], declared) and signature[at] != declared
       top_in_trees_is_declared(hierarchy, arity, signatures, top, at, other)
     }
   }
@@ -314,7 +306,6 @@ proof fn winner_in_trees_beats_tops(
     if fits(hierarchy, call, top) { fits(hierarchy, all[winner], top) }
   } by {
     prove every at in 0..arity { hierarchy.is_a(all[winner][at], top[at]) } by {
-      prove is_declared_at(hierarchy, signatures, top, at)
       prove every signature in signatures {
         if fits(hierarchy, top, signature) { fits(hierarchy, all[winner], signature) }
       } by {
@@ -359,49 +350,14 @@ pub proof fn one_round_settles_trees(
   prove every call: List<Kind> {
     if is_call(hierarchy, arity, call) { not is_ambiguous(hierarchy, all, call) }
   } by {
-    prove every top in tops {
-      if fits(hierarchy, call, top) { search.is_covered(hierarchy, signatures, call) }
-    } by {
-      prove every method, signature in signatures {
-        if fits(hierarchy, top, signature) { applies(hierarchy, signatures, call, method) }
-      } by {
-        search.fits_is_transitive(hierarchy, call, top, signature)
-      }
-    }
-
-    prove search.is_covered(hierarchy, signatures, call)
     prove every winner, signature in all {
       not search.would_win(hierarchy, signatures, call, signature)
     } by {
       winner_in_trees_beats_tops(hierarchy, arity, signatures, tops, call, winner)
     }
 
-    prove every method, signature in signatures {
-      not wins(hierarchy, signatures, call, method)
-    } by {
-      prove all[method] == signature
-        and not search.would_win(hierarchy, signatures, call, signature)
-    }
-
     top_stands_for_tie(hierarchy, arity, signatures, call, call)
-    prove every at, top in tops { not stands_for(hierarchy, signatures, top, call) } by {
-      prove all[signatures.size + at] == top
-        and not search.would_win(hierarchy, signatures, call, top)
-    }
-  }
-
-  prove every at in 0..arity {
-    every a: Kind {
-      every b: Kind {
-        if search.are_alike(hierarchy, signatures, at, a, b) {
-          search.are_alike(hierarchy, all, at, a, b)
-        }
-      }
-    }
-  } by {
-    prove every top in tops { hierarchy.is_a(a, top[at]) == hierarchy.is_a(b, top[at]) } by {
-      prove is_declared_at(hierarchy, signatures, top, at)
-    }
+    prove every at, top in tops { not stands_for(hierarchy, signatures, top, call) }
   }
 }
 
@@ -427,27 +383,6 @@ pub spec fn settles(
   includes(complete, signatures) and is_settled(hierarchy, arity, complete)
 }
 
-proof fn needed_are_included(
-  hierarchy: Hierarchy,
-  arity: Size,
-  signatures: [List<Kind>],
-  more: [List<Kind>],
-  complete: List<List<Kind>>,
-) {
-  require adds_only_needed(hierarchy, arity, signatures, more)
-    and settles(hierarchy, arity, signatures, complete)
-  require complete.size <= 1 << 48 and every signature in complete { signature.size <= 1 << 48 }
-  claim includes(complete, more)
-
-  prove every at, signature in more { has_signature(complete, signature) } by {
-    if at < signatures.size {
-      prove signatures[at] == signature
-    } else {
-      prove is_needed(hierarchy, arity, signatures, signature)
-    }
-  }
-}
-
 // A call that's only topmost once other needed signatures have been added is needed too.
 pub proof fn later_top_is_needed(
   hierarchy: Hierarchy,
@@ -460,14 +395,9 @@ pub proof fn later_top_is_needed(
     and is_topmost(hierarchy, arity, more, top)
   claim is_needed(hierarchy, arity, signatures, top) and not has_signature(more, top)
 
-  prove every method, signature in more { signature != top } by {
-    prove not wins(hierarchy, more, top, method)
-  }
-
   prove every complete: List<List<Kind>> {
     if settles(hierarchy, arity, signatures, complete) { has_signature(complete, top) }
   } by {
-    needed_are_included(hierarchy, arity, signatures, more, complete)
     top_is_needed(hierarchy, arity, more, top, complete)
   }
 }
@@ -503,23 +433,7 @@ pub proof fn needed_are_a_lower_bound(
           or not search.needs_more_cells(hierarchy, arity, more, max_cells))
     }
   } by {
-    needed_are_included(hierarchy, arity, signatures, more, complete)
     pigeonhole(more, signature => signature, complete)
-    prove every at in 0..arity {
-      every a: Kind {
-        every b: Kind {
-          if search.are_alike(hierarchy, complete, at, a, b) {
-            search.are_alike(hierarchy, more, at, a, b)
-          }
-        }
-      }
-    }
-
-    prove every samples: List<List<Kind>> {
-      if search.are_samples(hierarchy, arity, more, samples) {
-        search.are_samples(hierarchy, arity, complete, samples)
-      }
-    }
   }
 }
 

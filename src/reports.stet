@@ -73,12 +73,7 @@ pub fn Table.proposals(self, max_proposals: Size = default_max_proposals) -> Lis
     }
   }
 
-  found = @core.proposals(@hierarchy, max_proposals)
-  prove every at, proposal in found {
-    (@signatures + found.map(each => each.signature))[@signatures.size + at] == proposal.signature
-  }
-
-  found
+  @core.proposals(@hierarchy, max_proposals)
 }
 
 // Returns a signature that settles this one call, or none if the call isn't ambiguous. It's always
@@ -105,8 +100,6 @@ pub fn Table.proposal_for(self, arguments: [Kind]) -> List<Kind>? fails CallErro
   proof bases.same_methods_apply(@core.basis, @core.grid, cell, arguments)
   var signature = copy arguments
   for position in 0..arguments.size {
-    invariant @is_raised(signature, arguments, position)
-
     while @parent_with_tie(signature, position, tied, proof_only(cell)) is some(parent) {
       invariant @is_raised(signature, arguments, position)
       decreases signature[position].index

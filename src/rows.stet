@@ -46,8 +46,6 @@ pub proof fn row_is_whole<T: Exact>(items: [T], width: Int, count: Int, number: 
   require 0 <= width and items.size >= count * width and 0 <= number < count
   claim 0 <= number * width and number * width + width <= count * width
   claim row_of(items, width, number) == items[number * width..number * width + width]
-
-  scaling_keeps_order(number, count, width)
 }
 
 // The first `count` rows stay the same while their items do.
@@ -56,9 +54,6 @@ pub proof fn first_rows_stay<T: Exact>(before: [T], after: [T], width: Int, coun
   require every at in 0..count * width { after[at] == before[at] }
   claim every number in 0..count {
     row_of(after, width, number) == row_of(before, width, number)
-  } by {
-    row_is_whole(before, width, count, number)
-    row_is_whole(after, width, count, number)
   }
 }
 
@@ -71,7 +66,5 @@ pub proof fn other_rows_stay<T: Exact>(before: [T], after: [T], width: Int, edit
 
   claim every number: Size {
     number == edited or row_of(after, width, number) == row_of(before, width, number)
-  } by {
-    scaling_keeps_order(number, edited, width)
   }
 }

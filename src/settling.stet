@@ -63,8 +63,9 @@ pub fn settle(
 
   spec var basis: Basis = given
   loop {
-    invariant continues(basis, given, round.nodes) and round.groups.size == arity
+    // Nothing needless has been added so far.
     invariant adds_only_needed(given.hierarchy, arity, given.signatures, basis.signatures)
+    invariant continues(basis, given, round.nodes) and round.groups.size == arity
     invariant basis.signatures.size + round.room == given.signatures.size + max_proposals
 
     proof index_splits(basis.signatures.size, 0, arity)
@@ -93,7 +94,6 @@ pub fn settle(
     is_last =
       round.nodes.size == method_count * arity or counted.axes.all(axis => axis.extras.is_empty())
     if is_last {
-      proof scaling_keeps_order(method_count, method_count + tops.size, arity)
       proof last_round_settles(basis, counted, tops, max_cells)
       return Settled { nodes: take round.nodes, basis: proof_only(next) }
     }
@@ -133,10 +133,8 @@ simd fn Round.propose_all(edit self, grid: Grid) fails ProposalError {
   proof digits.total_is_positive(bases_of(grid.axes), 0)
   proof digits.zeros_add_nothing(bases_of(grid.axes), @groups, @groups[..last], 0, last)
   while row < grid.cell_count {
-    invariant @groups.size == last + 1
-      and @has_proposed(grid, row, old @nodes, old @room)
-      and row <= grid.cell_count
-    invariant row == grid.cell_count or grid.is_row(row, @groups[..last])
+    // Each topmost call in the earlier rows has been proposed once.
+    invariant @has_proposed(grid, row, old @nodes, old @room)
 
     proof grids.row_has_groups(grid, row, @groups[..last])
     spec groups = @groups[..last]
@@ -192,12 +190,10 @@ inline fn Round.propose_in_block(
     if open == 0 { break }
   }
 
-  prove are_open(grid, block, end, open, 0)
   spec all_open = open
   spec var next: Int = block
   while open != 0 {
     invariant block <= next <= end and @has_proposed(grid, next, given, limit)
-    invariant @groups.size == last + 1 and @groups[..last] == groups
     invariant every lane in 0..64 {
       has_bit(open, lane) == (has_bit(all_open, lane) and block + lane >= next)
     }
@@ -307,11 +303,8 @@ inline fn is_topmost_at(grid: Grid, cell: Size, position: Size, group: Size, num
   axis = grid.axes[position]
   parents = axis.parents(axis.tops[number])
   proof top_has_node_parents(grid, cell, position, number)
-  for at, parent in parents {
-    invariant loses_methods(grid, cell, position, parents[..at])
-
+  for parent in parents {
     above = cell + (parent - group) * grid.strides[position]
-    prove above == grid.with_group(cell, position, parent)
     if grid.counts[above] == grid.counts[cell] { return false }
   }
 
@@ -341,10 +334,7 @@ fn Round.propose_in(
   spec calls = combinations(@choices, @choice_starts)
   proof combinations_are_the_proposals(grid, cell, @choices, @choice_starts)
   proof cell_adds_its_proposals(grid, cell, @added, calls)
-  call_count = count_calls(@choice_starts, @room) else {
-    proof calls_are_too_many(grid, @added + calls, limit)
-    fail :too_many(@max_proposals)
-  }
+  call_count = count_calls(@choice_starts, @room) else fail :too_many(@max_proposals)
 
   @room -= call_count
   add_calls(
@@ -354,18 +344,7 @@ fn Round.propose_in(
     call_count,
     proof_only(grid.method_cells.size + @added.size),
   )
-  proof rows.first_rows_stay(
-    old @nodes,
-    @nodes,
-    grid.axes.size,
-    grid.method_cells.size + @added.size,
-  )
   @added = proof_only(@added + calls)
-  prove every at, call in @added {
-    row_of(@nodes, grid.axes.size, grid.method_cells.size + at) == call
-  } by {
-    if at >= (old @added).size { prove call == calls[at - (old @added).size] }
-  }
 }
 
 // Lists the nodes that a topmost call in a cell can have at each position.
@@ -387,7 +366,6 @@ inline fn find_choices(
 
     group = groups[position]
     spec earlier = choices
-    spec earlier_starts = starts
     proof group_is_in_axis(grid, cell, position)
     var next: Size? = Size(axis.groups[group].first_top)
     while next is some(number) {
@@ -405,11 +383,6 @@ inline fn find_choices(
     }
 
     starts.push(choices.size)
-    prove every at in 0..position {
-      choices_at(choices, starts, at) == choices_at(earlier, earlier_starts, at)
-    }
-
-    prove choices_at(choices, starts, position) == choices[earlier.size..]
   }
 }
 

@@ -110,20 +110,13 @@ pub fn Placement.nodes_of(self, signatures: [List<Kind>], arity: Size) -> List<u
 
   var nodes = List<u32>()
   nodes.reserve_exact(signatures.size * arity)
-  for method, signature in signatures {
-    invariant nodes.size == method * arity
-
-    invariant every done in 0..method { @has_nodes(signatures[done], row_of(nodes, arity, done)) }
-
+  for signature in signatures {
     spec earlier = nodes
     for at, kind in signature {
       invariant earlier.is_prefix_of(nodes) and @has_nodes(signature[..at], nodes[earlier.size..])
 
       nodes.push(@node_of(kind))
     }
-
-    proof rows.first_rows_stay(earlier, nodes, arity, method)
-    proof rows.row_is_whole(nodes, arity, method + 1, method)
   }
 
   nodes
@@ -148,9 +141,9 @@ pub fn reduce(hierarchy: Hierarchy, signatures: [List<Kind>]) -> (Skeleton, Plac
   var reducer = Reducer.new(hierarchy, cuts, blank)
   var blank_node: u32 = 0, merge: Size = 0
   for number, kind in cuts {
-    invariant reducer.is_for(hierarchy, cuts, blank)
-    invariant reducer.done == if number == 0 { 0 } else { cuts[number - 1] + 1 }
+    // Every kind up to the last cut has its label.
     invariant reducer.is_valid(hierarchy) and are_passed(forest.merges, merge, reducer.done)
+    invariant reducer.done == if number == 0 { 0 } else { cuts[number - 1] + 1 }
     invariant if blank is some(root) and root < reducer.done {
       reducer.skeleton.kinds.get(blank_node) is some(own) and own == root
     }
@@ -186,7 +179,7 @@ fn choose_cuts(hierarchy: Hierarchy, signatures: [List<Kind>]) -> (List<u32>, Si
 
   var declared = bits.empty(hierarchy.size())
   for method, signature in signatures {
-    for position, kind in signature {
+    for kind in signature {
       invariant every index: Size {
         if bits.holds(declared, index) { index < hierarchy.size() }
       }
@@ -194,8 +187,6 @@ fn choose_cuts(hierarchy: Hierarchy, signatures: [List<Kind>]) -> (List<u32>, Si
       invariant every earlier in 0..method {
         every other in signatures[earlier] { bits.holds(declared, other.index) }
       }
-
-      invariant every at in 0..position { bits.holds(declared, signature[at].index) }
 
       bits.add(edit declared, kind.index)
     }
@@ -317,12 +308,10 @@ fn Reducer.pass_merges(edit self, hierarchy: Hierarchy, first: Size, end: Size) 
   merges = hierarchy.forest().merges
   var number = first
   loop {
-    invariant @follows(old self) and @is_valid(hierarchy)
     invariant old @done <= @done <= end and are_passed(merges, number, @done)
 
     spec earlier = self
     spec from = number
-    proof parents_have_earlier_branches(hierarchy, self)
     number = label_merges(merges, number, end, @branch_of_kind, @ancestors, edit @label_of_branch)
     @done = proof_only(if number < merges.size { min(Size(merges[number].kind), end) } else { end })
     proof merges_are_placed(hierarchy, earlier, self, from, number)
@@ -357,11 +346,6 @@ fn label_merges(
   }
 
   for number in first..merges.size {
-    invariant every done in first..number {
-      merges[done].kind < end
-        and has_lowest_label(merges[done], done + 1, branch_of_kind, ancestors, label_of_branch)
-    }
-
     merge = merges[number]
     if merge.kind >= end or merge.has_more_parents { return number }
 
@@ -418,9 +402,6 @@ fn Reducer.add_node(edit self, hierarchy: Hierarchy, kind: u32, branch: Size) ->
   @label_of_branch[branch] = label
   @done = proof_only(kind + 1)
   prove @skeleton.parents_of(label - 1) == @skeleton.all_parents[start..]
-  prove every node in 0..label - 1 {
-    @skeleton.parents_of(node) == (old @skeleton).parents_of(node)
-  }
 
   proof placed_kinds_stay(hierarchy, old self, self)
   prove @is_placed(hierarchy, kind)

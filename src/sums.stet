@@ -16,6 +16,7 @@ pub inline fn spread(edit counts: [u32], axis: Axis, stride: Size) {
   // The extras go first, and backward, so that each only adds a group's own count.
   proof nothing_is_added(axis, counts, stride)
   for number, extra in reverse axis.extras {
+    // Each count is its own, and those of its extras from this one on.
     invariant has_added(axis, old counts, counts, stride, Progress { extra: number, group: 0 })
 
     spec earlier = counts
@@ -24,6 +25,7 @@ pub inline fn spread(edit counts: [u32], axis: Axis, stride: Size) {
   }
 
   for number, group in axis.groups {
+    // The earlier groups are finished, and a base is one of those.
     invariant has_added(axis, old counts, counts, stride, Progress { extra: 0, group: number })
 
     spec earlier = counts
@@ -42,8 +44,6 @@ inline fn add_run(edit counts: [u32], group: Size, above: Size, stride: Size) {
     edit to = later[..stride]
     for at in 0..stride { to[at] += from[at] }
   })
-
-  proof run_is_added(old counts, counts, stride, group, above)
 }
 
 pub spec fn count_at(counts: [u32], stride: Int, group: Int, at: Int) -> Int {

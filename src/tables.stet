@@ -64,7 +64,6 @@ pub fn Table.build(
     fail :too_large(size)
   }
 
-  proof bases.no_cell_is_spare(core.basis, core.grid.axes, max_cells)
   Table { core, hierarchy, signatures }
 }
 
@@ -140,7 +139,6 @@ pub fn Table.groups(self, position: Size) -> List<List<Kind>> {
 
   var members = List.filled(@core.fields()[position].group_count, List<Kind>())
   for index in 0..@hierarchy.size() {
-    invariant members.size == @core.grid.axes[position].groups.size
     invariant every group in 0..members.size {
       every kind: Kind {
         members[group].has(kind) == (kind.index < index and @group_at(position, kind) == group)
@@ -153,7 +151,6 @@ pub fn Table.groups(self, position: Size) -> List<List<Kind>> {
 
   prove every group in 0..members.size { not members[group].is_empty() } by {
     bases.group_has_kind(@core.basis, @core.grid.axes, position, group)
-    prove members[group].has(@core.basis.kind_of(@core.grid.axes[position].first_node(group)))
   }
 
   members

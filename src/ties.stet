@@ -33,26 +33,11 @@ pub fn TieFinder.new(grid: Grid, method_of_rank: [Size]) -> TieFinder {
 
   prove every rank, method in method_of_rank {
     has_groups(grid.axes, grid.method_cells[method], row_of(signature_groups, arity, rank))
-  } by {
-    rows.row_is_whole(grid.method_groups, arity, method_of_rank.size, method)
   }
 
   var accepting = List<List<u64>>()
   accepting.reserve_exact(arity)
   for position, axis in grid.axes {
-    invariant accepting.size == position
-    invariant every at, sets in accepting {
-      are_accepting(grid.axes[at], at, signature_groups, arity, method_of_rank.size, sets)
-    }
-
-    prove axis.is_complete()
-    prove every rank, method in method_of_rank {
-      group = declared_at(signature_groups, arity, position, rank)
-      axis.is_under(group, group)
-    } by {
-      prove grid.applies(grid.method_cells[method], method)
-    }
-
     accepting.push(find_accepting(axis, position, signature_groups, arity, method_of_rank.size))
   }
 
@@ -133,7 +118,6 @@ inline fn add_to(edit sets: [u64], set_size: Size, set: Size, rank: Size) {
   }
 
   bits.add(edit sets.chunk(set, set_size), rank)
-  proof rows.other_rows_stay(old sets, sets, set_size, set)
 }
 
 // Adds the ranks in the set `from` to another.
@@ -184,20 +168,13 @@ pub simd fn TieFinder.find(self, groups: [u32], cell: ProofOnly<Size>, edit sear
     invariant every done in at..@set_size { left[done] == 0 }
 
     while left[at] != 0 {
+      // What's left is the ranks that apply, and that none of those found so far beats.
       invariant @is_searching(cell, search.tied, left)
-      invariant every done in at + 1..@set_size { left[done] == 0 }
       decreases left[at]
 
       spec earlier = left
       spec found = search.tied
       rank = at * 64 + last_bit(left[at])
-      prove bits.holds(left, rank)
-      proof pigeonhole_in_range(
-        found + [@method_of_rank[rank]],
-        own => own,
-        0,
-        @method_of_rank.size,
-      )
       method = @method_of_rank[rank]
       search.tied.push(method)
 
@@ -211,12 +188,7 @@ pub simd fn TieFinder.find(self, groups: [u32], cell: ProofOnly<Size>, edit sear
       )
       for index, edit word in left[..=at] { word &= ~beaten[index] }
 
-      prove every other in 0..@set_size * 64 {
-        bits.holds(left, other) == (bits.holds(earlier, other) and not bits.holds(beaten, other))
-      }
-
       proof highest_is_unbeaten(self, cell, found, earlier, rank, left)
-      prove bits.holds(beaten, rank)
       prove left[at] < earlier[at]
     }
   }

@@ -175,13 +175,6 @@ proof fn order_stays(earlier: Axis, later: Axis) {
 proof fn groups_stay(earlier: Axis, later: Axis) {
   require later.has_joined(earlier) and earlier.has_extras() and later.extras == earlier.extras
   claim later.has_extras()
-
-  order_stays(earlier, later)
-  prove every group in 0..later.groups.size {
-    every above in 0..later.groups.size { later.lists_above(group, above) }
-  } by {
-    prove earlier.lists_above(group, above)
-  }
 }
 
 proof fn only_parent_is_alike(axis: Axis, node: Int, group: Int) {
@@ -189,17 +182,11 @@ proof fn only_parent_is_alike(axis: Axis, node: Int, group: Int) {
   require axis.has_parent_in(node, group)
   require every parent in axis.skeleton.parents_of(node) { axis.group_at(parent) == group }
   claim axis.are_alike(node, axis.first_node(group))
-
-  prove every parent in axis.skeleton.parents_of(node) {
-    axis.are_alike(parent, axis.first_node(group))
-  }
 }
 
 proof fn declared_node_is_new(axis: Axis, node: Int) {
   require axis.has_groups() and axis.is_next(node) and bits.holds(axis.declared, node)
   claim every group in 0..axis.groups.size { not axis.are_alike(node, axis.first_node(group)) }
-
-  prove axis.skeleton.is_a(node, node)
 }
 
 // A declared node is the first of its group, and so the groups are ordered as their nodes are.
@@ -210,9 +197,6 @@ pub proof fn declared_node_is_first(axis: Axis, declared: Int) {
   claim every node, group in axis.group_of_node {
     axis.skeleton.is_a(node, declared) == axis.is_under(group, axis.group_at(declared))
   }
-
-  prove axis.skeleton.is_a(declared, declared)
-  prove axis.are_alike(declared, axis.first_node(axis.group_at(declared)))
 }
 
 // Whether `low` is under every declared group that `high` is.
@@ -238,7 +222,6 @@ pub proof fn parent_is_above(axis: Axis, node: Int, parent: Int) {
   prove every above in 0..axis.groups.size {
     if axis.is_under(axis.group_at(parent), above) { axis.is_under(axis.group_at(node), above) }
   } by {
-    declared_node_is_first(axis, axis.first_node(above))
     skeleton.is_a_is_transitive(axis.skeleton, node, parent, axis.first_node(above))
   }
 }
@@ -283,8 +266,5 @@ pub proof fn bases_make_trees(axis: Axis, group: Int, a: Int, b: Int) {
   decreases group
   claim axis.is_under(a, b) or axis.is_under(b, a)
 
-  if a != group and b != group {
-    prove axis.lists_above(group, a) and axis.lists_above(group, b)
-    bases_make_trees(axis, axis.groups[group].base, a, b)
-  }
+  if a != group and b != group { bases_make_trees(axis, axis.groups[group].base, a, b) }
 }

@@ -220,11 +220,8 @@ proof fn parent_cell_is_more_general(grid: Grid, cell: Int, at: Int, parent: u32
     }
   }
 
-  digits.total_is_positive(bases_of(grid.axes), 0)
   axes.first_parents_are_above(grid.axes[at], group)
   grids.moving_up_loses_methods(grid, cell, at, parent)
-  prove grid.axes[at].has_groups()
-  prove not grid.axes[at].is_under(parent, group)
 }
 
 // A method that declares another group than the cell's applies to some parent there too.
@@ -238,7 +235,6 @@ proof fn some_parent_keeps_method(grid: Grid, cell: Int, at: Int, method: Int) {
       grid.axes[at].is_under(parent, grid.group_in(grid.method_cells[method], at))
     }
 
-  prove grid.axes[at].is_under(group, grid.group_in(grid.method_cells[method], at))
   axes.first_parents_are_above(grid.axes[at], group)
 }
 
@@ -275,18 +271,12 @@ proof fn parents_make_rows_above(
   prove every number, parent in parents {
     is_row_above(grid, row, rows_above[earlier.size + number])
   } by {
-    parent_cell_is_more_general(grid, row, at, parent)
     digits.totals_shrink(bases_of(grid.axes), at + 1, groups.size)
-    scaling_keeps_order(parent, groups[at], grid.strides[at])
     prove every column in 0..row_size {
       is_more_general(grid, row + column, rows_above[earlier.size + number] + column)
     } by {
       parent_cell_is_more_general(grid, row + column, at, parent)
     }
-  }
-
-  prove every index, above in rows_above { is_row_above(grid, row, above) } by {
-    if index >= earlier.size { prove parents.get(index - earlier.size) is not none }
   }
 
   prove every column in 0..row_size {
@@ -307,9 +297,7 @@ proof fn parents_make_rows_above(
     }
   }
 
-  prove every later in at + 1..groups.size { are_rows_above_at(grid, row, rows_above, later) } by {
-    prove are_rows_above_at(grid, row, earlier, later)
-  }
+  prove every later in at + 1..groups.size { are_rows_above_at(grid, row, rows_above, later) }
 }
 
 // The same methods apply in both cells, so they have the same answer.
@@ -321,13 +309,7 @@ proof fn copy_is_right(grid: Grid, notes: Notes, cell: Int, above: Int, entry: I
   claim is_entry_for(grid, notes, cell, entry) and every own in grid.method_cells { own != cell }
 
   grids.same_count_is_same_methods(grid, cell, above)
-  prove every method: Size { grid.applies(cell, method) == grid.applies(above, method) }
   prove every method: Size { grid.wins(cell, method) == grid.wins(above, method) }
-  prove every method: Size {
-    grid.is_unbeaten(cell, method) == grid.is_unbeaten(above, method)
-  }
-
-  prove every method, own in grid.method_cells { grid.applies(own, method) }
 }
 
 // A method that won a cell and applied above it would leave both with the same count.
@@ -370,19 +352,15 @@ proof fn topmost_cell_has_no_heir(
   } by {
     grids.row_has_groups(grid, row, groups)
     prove every above in rows_above { not grid.applies(above + column, method) } by {
-      prove is_row_above(grid, row, above)
       winner_keeps_count(grid, cell, above + column, method)
     }
 
-    prove every at in 0..last { grid.group_in(own, at) == grid.group_in(cell, at) } by {
-      prove are_rows_above_at(grid, row, rows_above, at)
-    }
+    prove every at in 0..last { grid.group_in(own, at) == grid.group_in(cell, at) }
 
     prove every parent in grid.axes[last].first_parents(column) {
       not grid.axes[last].is_under(parent, grid.group_in(own, last))
     } by {
       parent_cell_is_more_general(grid, cell, last, parent)
-      winner_keeps_count(grid, cell, row + parent, method)
     }
 
     some_parent_keeps_method(grid, cell, last, method)
@@ -393,25 +371,6 @@ proof fn topmost_cell_has_no_heir(
 proof fn entry_stays_right(grid: Grid, earlier: Notes, later: Notes, cell: Int, entry: Int) {
   require later.extends(earlier)
   claim if is_entry_for(grid, earlier, cell, entry) { is_entry_for(grid, later, cell, entry) }
-
-  start = (entry - grid.method_cells.size - first_listed_tie) * slot_size
-  if has_tie_at(earlier.listed, start) {
-    prove tie_at(later.listed, start) == tie_at(earlier.listed, start)
-  }
-}
-
-proof fn filled_cells_stay(
-  grid: Grid,
-  earlier: Filler,
-  later: Filler,
-  end: Int,
-  block: Int,
-  open: u64,
-) {
-  require earlier.has_filled(grid, end, block, open) and later.ties.notes() == earlier.ties.notes()
-  require later.method_of_rank == earlier.method_of_rank and later.next_rank == earlier.next_rank
-  require every cell in 0..end { later.entries.value(cell) == earlier.entries.value(cell) }
-  claim later.has_filled(grid, end, block, open)
 }
 
 proof fn copies_are_right(
@@ -444,7 +403,6 @@ proof fn copies_are_right(
           and every own in grid.method_cells { own != row + at }
       }
     } by {
-      prove is_row_above(grid, row, above) and earlier.is_right(grid, above + at)
       copy_is_right(
         grid,
         earlier.ties.notes(),
@@ -454,30 +412,6 @@ proof fn copies_are_right(
       )
     }
   }
-
-  prove every cell in row + column..row + end {
-    has_bit(open, cell - row - column)
-      or (later.is_right(grid, cell) and every own in grid.method_cells { own != cell })
-  } by {
-    prove column <= cell - row < end
-  }
-
-  prove every cell in 0..row + column { later.is_right(grid, cell) } by {
-    prove earlier.is_right(grid, cell)
-  }
-}
-
-proof fn first_open_cell_is_next(
-  grid: Grid,
-  filler: Filler,
-  end: Int,
-  block: Int,
-  open: u64,
-  lane: Size,
-) {
-  require filler.has_filled(grid, end, block, open) and has_bit(open, lane) and block + lane < end
-  require block >= 0 and every bit in 0..lane { not has_bit(open, bit) }
-  claim filler.is_next(grid, block + lane)
 }
 
 proof fn next_cell_is_filled(
@@ -530,9 +464,5 @@ proof fn listed_ties_are_found(grid: Grid, filler: Filler, entries: Entries) {
     has_answer(grid, entries.low, entries.high, filler.ties.has_unlisted, cell)
   } by {
     prove filler.is_right(grid, cell)
-    start = (entries.value(cell) - grid.method_cells.size - first_listed_tie) * slot_size
-    if has_tie_at(listed, start) {
-      prove tie_in(entries.low, entries.high, grid.cell_count + start) == tie_at(listed, start)
-    }
   }
 }

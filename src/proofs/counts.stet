@@ -147,10 +147,7 @@ proof fn sum_is_tally(
     sums.sum_below(axes[at], counts, stride, group, offset, end)
       == tally_part(axes, marked, at, cell, end, size)
   } by {
-    if end > 0 {
-      part_grows(axes, marked, at, cell, end - 1, size)
-      unfold tally(axes, marked, at + 1, with_digit(bases_of(axes), cell, at, end - 1))
-    }
+    if end > 0 { part_grows(axes, marked, at, cell, end - 1, size) }
   }
 }
 
@@ -182,7 +179,6 @@ proof fn block_has_own_counts(axes: [Axis], marked: [u64], at: Int, block: Int, 
   } by {
     digits.block_has_runs(bases, block, at, group, offset)
     only_declared_groups_have_counts(axes, marked, at, start + group * stride + offset)
-    unfold count_at(counts, stride, group, offset)
   }
 }
 
@@ -212,18 +208,9 @@ proof fn block_is_spread(
     digits.digit_is_remainder(bases, 0, at)
     group = index / stride
     offset = index % stride
-    quotient_bound(index, stride, bases[at])
     digits.block_has_runs(bases, block, at, group, offset)
-    prove every other in 0..bases[at] {
-      count_at(before, stride, other, offset)
-        == tally(axes, marked, at + 1, with_digit(bases, start + index, at, other))
-    } by {
-      digits.block_has_runs(bases, block, at, other, offset)
-      unfold count_at(before, stride, other, offset)
-    }
 
     sum_is_tally(axes, marked, at, start + index, before, stride, offset)
-    unfold count_at(after, stride, group, offset)
   }
 }
 
@@ -270,20 +257,9 @@ proof fn row_is_around(axes: [Axis], cell: Int) {
 
   claim row == with_digit(bases_of(axes), cell, axes.size - 1, 0) and is_row_start(axes, row)
   claim row <= cell < row + row_size
-  claim every other in row..row + row_size { row_start(row_size, other) == row } by {
-    digits.digit_is_remainder(bases_of(axes), cell, axes.size - 1)
-    index_splits(cell / row_size, other - row, row_size)
-  }
+  claim every other in row..row + row_size { row_start(row_size, other) == row }
 
   digits.digit_is_remainder(bases_of(axes), cell, axes.size - 1)
-  digits.only_one_digit_changes(bases_of(axes), cell, axes.size - 1, 0)
-}
-
-proof fn later_row_starts_later(row_size: Int, cell: Int, later: Int) {
-  require 0 <= cell and 0 < row_size and later >= row_start(row_size, cell) + row_size
-  claim row_start(row_size, later) >= row_start(row_size, cell) + row_size
-
-  scaling_keeps_order(later / row_size, cell / row_size, row_size)
 }
 
 proof fn lanes_have_own_counts(axes: [Axis], marked: [u64], lanes: [u32], starts: [Size]) {
@@ -299,9 +275,6 @@ proof fn lanes_have_own_counts(axes: [Axis], marked: [u64], lanes: [u32], starts
       axes[last].is_under(group, group) or count_at(lanes, lane_count, group, lane) == 0
     }
   } by {
-    unfold count_at(lanes, lane_count, group, lane)
-    prove in_lane(lanes, lane, group)
-      == Int(lane < starts.size and bits.holds(marked, starts[lane] + group))
     if lane < starts.size {
       digits.only_one_digit_changes(bases_of(axes), starts[lane], last, group)
     }
@@ -337,12 +310,9 @@ proof fn lanes_are_spread(
     } by {
       digits.only_one_digit_changes(bases_of(axes), row, last, other)
       own_cell_is_tallied(axes, marked, row + other)
-      unfold count_at(before, lane_count, other, lane)
-      prove in_lane(before, lane, other) == Int(bits.holds(marked, row + other))
     }
 
     sum_is_tally(axes, marked, last, row + column, before, lane_count, lane)
-    unfold count_at(after, lane_count, column, lane)
   }
 }
 

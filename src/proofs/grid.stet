@@ -164,9 +164,7 @@ proof fn signature_fits_itself(
   prove every at, node in own {
     axes[at].is_under(axes[at].group_at(node), axes[at].group_at(node))
   } by {
-    prove own.get(at) == node
     axis.declared_node_is_first(axes[at], node)
-    prove skeleton.is_a(node, node)
   }
 }
 
@@ -181,7 +179,6 @@ pub proof fn row_has_groups(grid: Grid, row: Int, groups: [u32]) {
     grid.group_in(cell, last) == cell - row
       and every at, group in groups { grid.group_in(cell, at) == group }
   } by {
-    digits.number_has_digits(bases_of(grid.axes), groups, last)
     digits.only_one_digit_changes(bases_of(grid.axes), row, last, cell - row)
   }
 
@@ -215,12 +212,6 @@ pub proof fn signature_comes_first(grid: Grid, cell: Int, method: Int) {
   claim if grid.applies(cell, method) { grid.method_cells[method] <= cell }
 
   if grid.applies(cell, method) {
-    prove every at, axis in grid.axes {
-      grid.group_in(cell, at) >= grid.group_in(grid.method_cells[method], at)
-    } by {
-      prove axis.has_groups()
-    }
-
     digits.digits_keep_order(bases_of(grid.axes), cell, grid.method_cells[method], grid.axes.size)
   }
 }
@@ -231,8 +222,6 @@ pub proof fn zero_count_is_a_miss(grid: Grid, cell: Int) {
     == every method in 0..grid.method_cells.size { not grid.applies(cell, method) }
 
   tally_is_zero(grid.axes, grid.signature_cells, 0, cell, grid.cell_count)
-  prove grid.count_in(cell) == tally(grid.axes, grid.signature_cells, 0, cell)
-  prove every own in grid.method_cells { bits.holds(grid.signature_cells, own) }
 }
 
 pub spec fn Grid.has_all_methods_of(self, cell: Int, other: Int) -> Bool {
@@ -245,10 +234,6 @@ pub proof fn same_count_is_same_methods(grid: Grid, cell: Int, above: Int) {
   require grid.is_valid() and 0 <= cell < grid.cell_count and 0 <= above < grid.cell_count
   require grid.has_all_methods_of(cell, above)
   claim (grid.count_in(cell) == grid.count_in(above)) == grid.has_all_methods_of(above, cell)
-
-  prove every own in grid.method_cells { bits.holds(grid.signature_cells, own) }
-  prove grid.count_in(cell) == tally(grid.axes, grid.signature_cells, 0, cell)
-  prove grid.count_in(above) == tally(grid.axes, grid.signature_cells, 0, above)
 
   tally_only_grows(grid.axes, grid.signature_cells, cell, above, grid.cell_count)
 }
@@ -269,10 +254,6 @@ pub proof fn moving_up_loses_methods(grid: Grid, cell: Int, at: Int, parent: Int
   claim (grid.count_in(cell) == grid.count_in(above)) == grid.has_all_methods_of(above, cell)
 
   digits.only_one_digit_changes(bases_of(grid.axes), cell, at, parent)
-  prove every method, own in grid.method_cells {
-    grid.applies(above, method)
-      == (grid.applies(cell, method) and grid.axes[at].is_under(parent, grid.group_in(own, at)))
-  }
 
   same_count_is_same_methods(grid, cell, above)
 }
@@ -338,7 +319,6 @@ proof fn some_unbeaten_method_is_below(grid: Grid, cell: Int, method: Int) {
     grid.is_unbeaten(cell, low) and grid.applies(own, method)
   }
 
-  prove grid.applies(grid.method_cells[method], method)
   prove every other, own in grid.method_cells {
     if other != method and grid.applies(cell, other) and grid.applies(own, method) {
       any low, lowest in grid.method_cells {
@@ -372,8 +352,6 @@ pub proof fn same_tie_is_same_methods(
   claim (answer is :ambiguous(own) and own == tied) == grid.has_all_methods_of(above, cell)
 
   if grid.has_all_methods_of(above, cell) {
-    prove every method: Size { grid.applies(cell, method) == grid.applies(above, method) }
-    prove every method: Size { grid.wins(cell, method) == grid.wins(above, method) }
     prove every method: Size {
       grid.is_unbeaten(cell, method) == grid.is_unbeaten(above, method)
     }
@@ -391,7 +369,6 @@ pub proof fn same_tie_is_same_methods(
           grid.applies(above, method)
         }
       } by {
-        prove tied.has(low)
         applies_is_transitive(grid, above, low, method)
       }
     }

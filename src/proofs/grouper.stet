@@ -96,26 +96,6 @@ spec fn are_new(
     }
 }
 
-proof fn slots_stay(earlier: Grouper, later: Grouper) {
-  spec count = earlier.axis.groups.size
-
-  require earlier.has_slots() and later.slots == earlier.slots
-  require later.axis.declared == earlier.axis.declared
-    and count <= later.axis.groups.size <= empty_slot
-  require every group in 0..count {
-    later.set_of(group) == earlier.set_of(group)
-      and later.axis.first_node(group) == earlier.axis.first_node(group)
-  }
-
-  require every group in count..later.axis.groups.size {
-    bits.holds(later.axis.declared, later.axis.first_node(group))
-  }
-
-  claim later.has_slots()
-
-  prove every group in 0..count { later.is_slotted(group) } by { prove earlier.is_slotted(group) }
-}
-
 proof fn slot_is_filled(earlier: Grouper, later: Grouper, slot: Int) {
   spec added = earlier.axis.groups.size
 
@@ -127,17 +107,6 @@ proof fn slot_is_filled(earlier: Grouper, later: Grouper, slot: Int) {
   require every group in 0..added + 1 { later.set_of(group) == earlier.set_of(group) }
 
   claim later.has_slots()
-
-  prove later.slots[slot] == added and is_reached(later.slots, later.home_of(added), slot)
-  prove every group in 0..added { later.is_slotted(group) } by {
-    prove earlier.is_slotted(group)
-    prove later.home_of(group) == earlier.home_of(group)
-    prove every own in 0..earlier.slots.size {
-      if earlier.slots[own] == group and is_reached(earlier.slots, earlier.home_of(group), own) {
-        later.slots[own] == group and is_reached(later.slots, later.home_of(group), own)
-      }
-    }
-  }
 }
 
 proof fn joining_keeps_sets(earlier: Grouper, later: Grouper) {
@@ -145,14 +114,6 @@ proof fn joining_keeps_sets(earlier: Grouper, later: Grouper) {
   require identical(later, Grouper { ..earlier, axis: later.axis })
   require not bits.holds(earlier.axis.declared, earlier.axis.group_of_node.size)
   claim later.has_sets() and later.has_slots()
-
-  slots_stay(earlier, later)
-  prove later.has_declared()
-  prove every group in 0..later.axis.groups.size {
-    later.is_set_of(later.set_of(group), later.axis.first_node(group))
-  } by {
-    prove earlier.is_set_of(earlier.set_of(group), earlier.axis.first_node(group))
-  }
 }
 
 proof fn union_is_set_of_node(grouper: Grouper, node: Int, set: [u64]) {
@@ -176,12 +137,6 @@ proof fn union_is_set_of_node(grouper: Grouper, node: Int, set: [u64]) {
       has_bit(grouper.set_of(axis.group_at(parent)).get(bit / 64) else 0, bit % 64)
         == (bit < grouper.declared_groups.size
           and axis.skeleton.is_a(parent, axis.first_node(grouper.declared_groups[bit])))
-    } by {
-      group = axis.group_at(parent)
-      prove axis.are_alike(parent, axis.first_node(group))
-      prove grouper.is_set_of(grouper.set_of(group), axis.first_node(group))
-      prove bits.holds(grouper.set_of(group), bit)
-        == has_bit(grouper.set_of(group).get(bit / 64) else 0, bit % 64)
     }
   }
 }
@@ -197,16 +152,7 @@ proof fn sets_tell_groups_apart(grouper: Grouper, node: Int) {
     (grouper.set_of(group) == fresh) == axis.are_alike(node, axis.first_node(group))
   } by {
     own = grouper.set_of(group)
-    prove grouper.is_set_of(own, axis.first_node(group))
     if axis.are_alike(node, axis.first_node(group)) { bits.same_numbers_are_equal(own, fresh) }
-    if own == fresh {
-      prove every bit, above in grouper.declared_groups {
-        axis.skeleton.is_a(node, axis.first_node(above))
-          == axis.skeleton.is_a(axis.first_node(group), axis.first_node(above))
-      } by {
-        prove bits.holds(own, bit) == bits.holds(fresh, bit)
-      }
-    }
   }
 }
 
@@ -233,7 +179,6 @@ proof fn unslotted_node_is_new(grouper: Grouper, node: Int, end: Int) {
     sets_tell_groups_apart(grouper, node)
     first = axis.first_node(group)
     if bits.holds(axis.declared, first) {
-      prove axis.skeleton.is_a(first, first)
       prove every parent in axis.skeleton.parents_of(node) {
         if axis.skeleton.is_a(parent, first) { axis.are_alike(node, parent) }
       } by {
@@ -247,9 +192,6 @@ proof fn unslotted_node_is_new(grouper: Grouper, node: Int, end: Int) {
       prove every parent in axis.skeleton.parents_of(node) { not axis.are_alike(node, parent) } by {
         prove axis.are_alike(parent, axis.first_node(axis.group_at(parent)))
       }
-    } else {
-      prove grouper.is_slotted(group)
-      prove grouper.home_of(group) == grouper.home_of(count)
     }
   }
 }
@@ -293,7 +235,6 @@ proof fn extras_are_right(grouper: Grouper, started: Axis, axis: Axis, node: Int
   order_stays(earlier, axis)
   base = axis.groups[added].base
   fresh = axis.extras[earlier.extras.size..]
-  prove every group in 0..added { not axis.is_under(group, added) }
   prove every parent in parents {
     every above in 0..added + 1 {
       axis.is_under(earlier.group_at(parent), above)
@@ -305,14 +246,9 @@ proof fn extras_are_right(grouper: Grouper, started: Axis, axis: Axis, node: Int
   }
 
   if parents.size > 1 {
-    prove grouper.is_set_of(grouper.set_of(base), earlier.first_node(base))
     prove every bit, above in grouper.declared_groups {
       axis.is_extra(added, above)
         == (bits.holds(grouper.set_of(added), bit) and not bits.holds(grouper.set_of(base), bit))
-    }
-
-    prove every extra in fresh {
-      extra.group == added and extra.above < added and axis.is_extra(added, extra.above)
     }
 
     prove every above in 0..added {
@@ -320,18 +256,11 @@ proof fn extras_are_right(grouper: Grouper, started: Axis, axis: Axis, node: Int
         any extra in fresh { extra.group == added and extra.above == above }
       }
     } by {
-      prove any group in grouper.declared_groups {
-        earlier.first_node(group) == earlier.first_node(above)
-      }
-
       prove any group in grouper.declared_groups { group == above }
     }
   }
 
   prove are_in_order(axis.extras)
-  prove every extra in axis.extras {
-    extra.above < extra.group and axis.is_extra(extra.group, extra.above)
-  }
 
   prove every above in 0..added + 1 { axis.lists_above(added, above) }
   prove every group in 0..added {
@@ -365,16 +294,5 @@ proof fn sets_are_right(earlier: Grouper, later: Grouper, node: Int) {
 
   claim later.has_sets()
 
-  if bits.holds(earlier.axis.declared, node) {
-    prove bits.holds(own, earlier.declared_groups.size)
-    prove later.declared_groups[earlier.declared_groups.size] == added
-  }
-
-  prove later.has_declared()
-  prove later.is_set_of(own, node)
-  prove every group in 0..added {
-    later.is_set_of(later.set_of(group), later.axis.first_node(group))
-  } by {
-    prove earlier.is_set_of(earlier.set_of(group), earlier.axis.first_node(group))
-  }
+  if bits.holds(earlier.axis.declared, node) { prove bits.holds(own, earlier.declared_groups.size) }
 }

@@ -51,10 +51,6 @@ spec fn is_stored(labels: [u8], width: Width, kind: Int, label: u64) -> Bool {
   every at in 0..width { labels.get(kind * width + at) == byte_of(label, at) }
 }
 
-proof fn mask_holds_every_group(group_count: Size) {
-  claim group_count <= 1 << bits_needed(group_count)
-}
-
 proof fn written_field_reads_back(field: Field, label: u64, group: u32) {
   require field.is_valid()
     and field.end() <= 64
@@ -138,7 +134,6 @@ proof fn stored_label_reads_back(
   claim layout.is_label_of(grid, label_at(labels, layout.width, kind), node)
 
   loaded = label_at(labels, layout.width, kind)
-  loaded_word_has_bytes(labels, kind * layout.width)
   same_bytes_have_same_bits(loaded, label, layout.width)
   prove every field in layout.fields { field.value_in(loaded) == field.value_in(label) } by {
     field_has_only_its_bits(field, loaded, label)

@@ -71,13 +71,6 @@ proof fn reports_are_right(built: Table, found: [Ambiguity]) {
     }
   } by {
     ambiguous_calls_have_cells(built)
-    prove every ambiguity in found {
-      if built.core.is_report_of(basis.cell_of(grid, call), ambiguity) {
-        built.is_report_of(call, ambiguity)
-      }
-    } by {
-      report_holds_for_call(built, basis.cell_of(grid, call), ambiguity, call)
-    }
   }
 }
 
@@ -116,8 +109,4 @@ proof fn same_methods_have_same_tie(
 
   bases.same_methods_apply(built.core.basis, grid, cell, call)
   prove every method: Size { grid.applies(cell, method) == grid.applies(other, method) }
-  prove every method: Size { grid.wins(cell, method) == grid.wins(other, method) }
-  prove every method: Size {
-    grid.is_unbeaten(cell, method) == grid.is_unbeaten(other, method)
-  }
 }

@@ -172,7 +172,6 @@ proof fn group_is_in_axis(grid: Grid, cell: Int, at: Int) {
   claim grid.axes[at].has_groups() and grid.axes[at].has_tops() and grid.axes[at].has_chains()
 
   digits.total_is_positive(bases_of(grid.axes), 0)
-  prove grid.axes[at].is_complete()
 }
 
 proof fn top_has_node_parents(grid: Grid, cell: Int, at: Int, number: Int) {
@@ -181,7 +180,6 @@ proof fn top_has_node_parents(grid: Grid, cell: Int, at: Int, number: Int) {
   claim loses_methods(grid, cell, at, grid.axes[at].parents_of(grid.axes[at].tops[number]))
     == is_choice(grid, cell, at, grid.axes[at].tops[number].node)
 
-  group_is_in_axis(grid, cell, at)
   prove grid.axes[at].has_parents(grid.axes[at].tops[number])
 }
 
@@ -190,7 +188,6 @@ proof fn choice_is_a_top(grid: Grid, cell: Int, at: Int, node: Int) {
   require grid.is_valid() and 0 <= cell < grid.cell_count and is_choice(grid, cell, at, node)
   claim any top in grid.axes[at].tops { top.node == node }
 
-  group_is_in_axis(grid, cell, at)
   prove not grid.axes[at].has_parent_in(node, grid.axes[at].group_at(node))
 }
 
@@ -266,27 +263,18 @@ proof fn combinations_are_the_proposals(grid: Grid, cell: Int, choices: [u32], s
   prove every at, count in counts {
     0 < count <= 1 << 32 and choices_at(choices, starts, at).size == count
   } by {
-    prove has_choice(grid, cell, at)
-      and lists_choices(grid, cell, at, choices_at(choices, starts, at), grid.axes[at].tops.size)
     pigeonhole_in_range(choices_at(choices, starts, at), node => Int(node), 0, 1 << 32)
   }
 
   prove every number, call in calls {
     every at, node in call { is_choice(grid, cell, at, node) }
   } by {
-    prove lists_choices(grid, cell, at, choices_at(choices, starts, at), grid.axes[at].tops.size)
     prove node == choices_at(choices, starts, at)[digit(counts, number, at)]
   }
 
   prove every later in 0..calls.size {
     every earlier in 0..later { calls[earlier] != calls[later] }
   } by {
-    prove every at in 0..counts.size { digit(counts, earlier, at) == digit(counts, later, at) } by {
-      prove is_ascending(choices_at(choices, starts, at))
-      prove calls[earlier][at] == choices_at(choices, starts, at)[digit(counts, earlier, at)]
-      prove calls[later][at] == choices_at(choices, starts, at)[digit(counts, later, at)]
-    }
-
     digits.digits_decide(counts, earlier, later)
   }
 
@@ -295,7 +283,6 @@ proof fn combinations_are_the_proposals(grid: Grid, cell: Int, choices: [u32], s
   } by {
     prove every at, node in call { choices_at(choices, starts, at).has(node) } by {
       choice_is_a_top(grid, cell, at, node)
-      prove lists_choices(grid, cell, at, choices_at(choices, starts, at), grid.axes[at].tops.size)
     }
 
     picks_are_a_combination(choices, starts, call)
@@ -309,14 +296,9 @@ proof fn only_call_has_all_choices(choices: [u32], starts: [Size]) {
 
   claim choices.size == starts.size - 1 and combinations(choices, starts)[0] == choices
 
-  prove every at, count in counts { count == 1 } by {
-    digits.total_only_grows(counts, at)
-    digits.total_only_grows(counts, at + 1)
-  }
+  prove every at, count in counts { count == 1 } by { digits.total_only_grows(counts, at) }
 
-  prove every at in 0..starts.size { starts[at] == at } by {
-    if at > 0 { prove counts[at - 1] == 1 }
-  }
+  prove every at in 0..starts.size { starts[at] == at }
 }
 
 proof fn cell_adds_its_proposals(grid: Grid, cell: Int, added: [List<u32>], calls: [List<u32>]) {
@@ -332,23 +314,6 @@ proof fn cell_adds_its_proposals(grid: Grid, cell: Int, added: [List<u32>], call
   prove every call in calls {
     every other in 0..cell { not is_proposal(grid, other, call) }
   } by {
-    prove every at, node in call { grid.group_in(cell, at) == grid.group_in(other, at) } by {
-      prove is_choice(grid, cell, at, node) and is_choice(grid, other, at, node)
-    }
-
     digits.digits_decide(bases_of(grid.axes), cell, other)
   }
-
-  prove every call in calls {
-    every earlier in added { earlier != call }
-  }
-
-  prove are_different(added + calls)
-}
-
-proof fn calls_are_too_many(grid: Grid, calls: [List<u32>], limit: Int) {
-  require calls.size > limit and are_proposals(grid, calls, grid.cell_count)
-  claim has_too_many(grid, limit)
-
-  prove is_too_many(grid, Calls { all: calls }, limit)
 }

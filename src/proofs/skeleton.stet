@@ -242,23 +242,6 @@ proof fn placed_kinds_stay(hierarchy: Hierarchy, earlier: Reducer, later: Reduce
       ancestors_never_change(earlier.skeleton, later.skeleton, low - 1, high - 1)
     }
   }
-
-  prove every index in 0..earlier.done { later.is_placed(hierarchy, index) } by {
-    prove earlier.is_placed(hierarchy, index)
-  }
-
-  prove every node in 0..earlier.skeleton.size() { later.has_node(hierarchy, node) } by {
-    prove earlier.has_node(hierarchy, node)
-  }
-}
-
-proof fn parents_have_earlier_branches(hierarchy: Hierarchy, reducer: Reducer) {
-  require reducer.is_for(hierarchy, reducer.cuts, reducer.blank)
-  claim have_earlier_branches(hierarchy.forest().merges, reducer.branch_of_kind)
-
-  prove every merge in hierarchy.forest().merges {
-    every at in 0..3 { merge.parents[at] < merge.kind }
-  }
 }
 
 proof fn merges_are_placed(
@@ -291,32 +274,12 @@ proof fn merges_are_placed(
 
   claim later.is_valid(hierarchy)
 
-  prove every index in 0..earlier.done { later.label(index) == earlier.label(index) } by {
-    prove has_branch(hierarchy, later.cuts, later.blank, later.branch_of_kind, index)
-  }
-
   placed_kinds_stay(hierarchy, earlier, later)
-  prove later.has_ancestors()
   prove every index in earlier.done..later.done { later.is_placed(hierarchy, index) } by {
-    prove has_branch(hierarchy, later.cuts, later.blank, later.branch_of_kind, index)
-    prove not is_cut(later.cuts, index)
     parents = hierarchy.links()[index]
-    prove hierarchy.forest().has_links(index, parents)
     if parents.size >= 2 {
       number = hierarchy.forest().trees[index] - 1
       prove first <= number < count and merges[number].has_parents(parents)
-      prove has_lowest_label(
-        merges[number],
-        number + 1,
-        later.branch_of_kind,
-        later.ancestors,
-        later.label_of_branch,
-      )
-      prove every at in 0..parents.size {
-        later.is_below(later.label(index), later.label(parents[at].index))
-      } by {
-        cases at == 0, at == 1
-      }
     }
   }
 }
@@ -333,7 +296,6 @@ proof fn label_is_real(hierarchy: Hierarchy, reducer: Reducer, index: Int) {
       and not reducer.is_blank(reducer.skeleton.kinds[reducer.label(index) - 1])
   }
 
-  prove reducer.is_placed(hierarchy, index)
   prove every parent in hierarchy.links()[index] {
     if reducer.label(parent.index) == 0 {
       reducer.blank is not none
@@ -344,8 +306,6 @@ proof fn label_is_real(hierarchy: Hierarchy, reducer: Reducer, index: Int) {
   } by {
     label_is_real(hierarchy, reducer, parent.index)
   }
-
-  if reducer.is_node(index) { prove reducer.has_node(hierarchy, reducer.label(index) - 1) }
 }
 
 proof fn label_has_ancestors(hierarchy: Hierarchy, reducer: Reducer, kind: Kind, ancestor: Kind) {
@@ -364,10 +324,7 @@ proof fn label_has_ancestors(hierarchy: Hierarchy, reducer: Reducer, kind: Kind,
   }
 
   node = reducer.label(kind.index) - 1
-  prove reducer.is_placed(hierarchy, kind.index)
-  if reducer.is_node(kind.index) {
-    prove reducer.has_node(hierarchy, node)
-  } else {
+  if reducer.is_node(kind.index) {} else {
     prove every parent in hierarchy.parents(kind) {
       if hierarchy.is_a(parent, ancestor) { reducer.skeleton.is_a(node, top) }
     } by {
@@ -412,15 +369,10 @@ proof fn placement_is_right(
 
   if reducer.blank is not none {
     prove reducer.has_node(hierarchy, blank_node)
-    prove skeleton.parents_of(blank_node).is_empty() by {
-      prove every parent in skeleton.parents_of(blank_node) { parent < 0 }
-      prove if skeleton.parents_of(blank_node).size > 0 { skeleton.parents_of(blank_node)[0] < 0 }
-    }
+    prove skeleton.parents_of(blank_node).is_empty()
 
     prove every other in 0..skeleton.size() {
       every parent in skeleton.parents_of(other) { parent != blank_node }
-    } by {
-      prove reducer.has_node(hierarchy, other)
     }
   }
 
@@ -437,13 +389,5 @@ proof fn placement_is_right(
     } by {
       label_has_ancestors(hierarchy, reducer, other, kind)
     }
-  }
-
-  prove every node, index in skeleton.kinds {
-    index < hierarchy.size()
-      and placement.node_at(index) == node
-      and (placement.is_exact(hierarchy, skeleton, hierarchy.at(index)) or skeleton.is_alone(node))
-  } by {
-    prove reducer.has_node(hierarchy, node)
   }
 }

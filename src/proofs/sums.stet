@@ -50,52 +50,6 @@ spec fn adds_run(before: [u32], after: [u32], stride: Int, group: Int, above: In
   }
 }
 
-proof fn run_is_added(before: [u32], after: [u32], stride: Int, group: Int, above: Int) {
-  spec start = group * stride
-
-  require after.size == before.size and 0 <= start <= after.size - stride
-  require 0 <= above * stride <= after.size - stride
-  require every index, count in after {
-    count
-      == before[index]
-        + if start <= index < start + stride { before[above * stride + index - start] } else { 0 }
-  }
-
-  claim adds_run(before, after, stride, group, above)
-
-  prove every other: Size {
-    every at in 0..stride {
-      count_at(after, stride, other, at)
-        == count_at(before, stride, other, at)
-          + if other == group { count_at(before, stride, above, at) } else { 0 }
-    }
-  } by {
-    scaling_keeps_order(other, group, stride)
-    unfold count_at(after, stride, other, at)
-    unfold count_at(before, stride, other, at)
-    unfold count_at(before, stride, above, at)
-  }
-}
-
-proof fn only_own_is_included(
-  axis: Axis,
-  own: [u32],
-  stride: Int,
-  done: Progress,
-  group: Int,
-  at: Int,
-  end: Int,
-) {
-  require every above in 0..end { includes(axis, done, group, above) == (above == group) }
-  decreases max(end, 0)
-  claim sum_so_far(axis, own, stride, done, group, at, end)
-    == if 0 <= group < end { count_at(own, stride, group, at) } else { 0 }
-
-  if end > 0 {
-    only_own_is_included(axis, own, stride, done, group, at, end - 1)
-  }
-}
-
 // A group gains all that `from` includes, and had none of it. If `from` is -1, it gains nothing.
 proof fn sums_add_up(
   axis: Axis,
@@ -128,15 +82,6 @@ proof fn sums_add_up(
 proof fn nothing_is_added(axis: Axis, own: [u32], stride: Int) {
   spec start = Progress { extra: axis.extras.size, group: 0 }
   claim has_added(axis, own, own, stride, start)
-
-  prove every group in 0..axis.groups.size {
-    every at in 0..stride {
-      count_at(own, stride, group, at)
-        == sum_so_far(axis, own, stride, start, group, at, axis.groups.size)
-    }
-  } by {
-    only_own_is_included(axis, own, stride, start, group, at, axis.groups.size)
-  }
 }
 
 proof fn extra_is_added(
@@ -168,15 +113,6 @@ proof fn extra_is_added(
   }
 }
 
-proof fn finished_group_includes_all(axis: Axis, done: Progress, group: Int) {
-  require axis.has_extras() and done.extra == 0 and 0 <= group < min(done.group, axis.groups.size)
-  claim every above in 0..axis.groups.size {
-    includes(axis, done, group, above) == (above == group or axis.is_under(group, above))
-  } by {
-    prove axis.lists_above(group, above)
-  }
-}
-
 proof fn base_is_added(
   axis: Axis,
   own: [u32],
@@ -203,7 +139,6 @@ proof fn base_is_added(
   claim has_added(axis, own, counts, stride, after)
 
   base = axis.groups[number].base
-  if base != number { finished_group_includes_all(axis, before, base) }
   prove every group in 0..axis.groups.size {
     every at in 0..stride {
       count_at(counts, stride, group, at)
@@ -212,29 +147,6 @@ proof fn base_is_added(
   } by {
     from = if group == number and base != number { Int(base) } else { -1 }
     sums_add_up(axis, own, stride, before, after, group, from, at, axis.groups.size)
-  }
-}
-
-proof fn finished_sum_is_whole(
-  axis: Axis,
-  own: [u32],
-  stride: Int,
-  done: Progress,
-  group: Int,
-  at: Int,
-  end: Int,
-) {
-  require every above in 0..end {
-    count_at(own, stride, above, at) == 0
-      or includes(axis, done, group, above) == axis.is_under(group, above)
-  }
-
-  decreases max(end, 0)
-  claim sum_so_far(axis, own, stride, done, group, at, end)
-    == sum_below(axis, own, stride, group, at, end)
-
-  if end > 0 {
-    finished_sum_is_whole(axis, own, stride, done, group, at, end - 1)
   }
 }
 
@@ -248,8 +160,5 @@ proof fn all_is_added(axis: Axis, own: [u32], counts: [u32], stride: Int) {
     every at in 0..stride {
       count_at(counts, stride, group, at) == sum_above(axis, own, stride, group, at)
     }
-  } by {
-    finished_group_includes_all(axis, done, group)
-    finished_sum_is_whole(axis, own, stride, done, group, at, axis.groups.size)
   }
 }

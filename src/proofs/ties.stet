@@ -107,8 +107,6 @@ proof fn highest_is_unbeaten(
       grid.applies_is_transitive(finder.grid, finder.grid.method_cells[low], other, method)
     }
   }
-
-  prove finder.grid.is_unbeaten(cell, method)
 }
 
 proof fn all_are_found(finder: TieFinder, cell: Int, found: [Size], left: [u64], tied: [Size]) {
@@ -145,7 +143,6 @@ proof fn accepted_everywhere_applies(finder: TieFinder, cell: Int, groups: [u32]
     finder.applies(cell, rank)
       == every at, group in groups { is_in(finder.accepting[at], finder.set_size, group, rank) }
   } by {
-    prove finder.is_valid()
     prove every at, group in groups {
       is_in(finder.accepting[at], finder.set_size, group, rank)
         == (rank < finder.method_of_rank.size
@@ -163,8 +160,5 @@ proof fn accepted_everywhere_applies(finder: TieFinder, cell: Int, groups: [u32]
         finder.accepting[at],
       )
     }
-
-    prove rank < finder.method_of_rank.size
-      or not is_in(finder.accepting[0], finder.set_size, groups[0], rank)
   }
 }

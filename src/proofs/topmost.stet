@@ -29,17 +29,6 @@ spec fn kinds_of_all(basis: Basis, calls: [List<u32>]) -> [List<Kind>] {
   calls.map(call => kinds_of(basis, call))
 }
 
-proof fn node_has_kind(basis: Basis, node: Int) {
-  spec kind = basis.kind_of(node)
-
-  require basis.is_valid() and 0 <= node < basis.skeleton.size()
-
-  claim basis.hierarchy.has(kind) and basis.node_of(kind) == node
-  claim basis.is_exact(kind) or basis.skeleton.is_alone(node)
-
-  prove basis.hierarchy.at(basis.skeleton.kinds[node]) == kind
-}
-
 // A kind that's below a declared one is below the kind of its own node.
 proof fn accepted_kind_is_below_node(basis: Basis, kind: Kind, declared: Kind) {
   spec top = basis.kind_of(basis.node_of(kind))
@@ -51,10 +40,6 @@ proof fn accepted_kind_is_below_node(basis: Basis, kind: Kind, declared: Kind) {
 
   claim basis.is_exact(top) and basis.hierarchy.is_a(kind, top)
   claim basis.hierarchy.has(top) and basis.node_of(top) == basis.node_of(kind)
-
-  node_has_kind(basis, basis.node_of(kind))
-  prove basis.skeleton.is_a(basis.node_of(kind), basis.node_of(declared))
-  prove basis.skeleton.is_a(basis.node_of(kind), basis.node_of(kind))
 }
 
 proof fn parent_node_is_above(basis: Basis, kind: Kind, parent: u32) {
@@ -66,9 +51,6 @@ proof fn parent_node_is_above(basis: Basis, kind: Kind, parent: u32) {
 
   claim basis.hierarchy.has(above) and basis.node_of(above) == parent
   claim basis.hierarchy.is_a(kind, above) and above != kind
-
-  node_has_kind(basis, parent)
-  prove basis.skeleton.is_a(parent, parent) and basis.skeleton.is_a(basis.node_of(kind), parent)
 }
 
 proof fn lower_kind_keeps_methods(basis: Basis, call: [Kind], at: Int, low: Kind, high: Kind) {
@@ -116,7 +98,6 @@ proof fn top_is_a_choice(basis: Basis, grid: Grid, cell: Int, call: [Kind], at: 
     and is_choice(grid, cell, at, basis.node_of(call[at]))
 
   node = basis.node_of(call[at])
-  prove basis.is_reduced(basis.signatures[method], row_of(basis.nodes, basis.arity, method))
   accepted_kind_is_below_node(basis, call[at], basis.signatures[method][at])
   bases.raised_call_has_cell(basis, grid, cell, call, at, basis.kind_of(node))
   no_ancestor_keeps_methods(basis, call, at, basis.kind_of(node))
@@ -140,7 +121,6 @@ proof fn choice_is_top(basis: Basis, grid: Grid, cell: Int, call: [Kind], at: In
   hierarchy = basis.hierarchy
   node = basis.node_of(call[at])
   declared = basis.signatures[method][at]
-  prove basis.is_reduced(basis.signatures[method], row_of(basis.nodes, basis.arity, method))
   accepted_kind_is_below_node(basis, call[at], declared)
   prove every parent in hierarchy.parents(call[at]) {
     not keeps_methods(hierarchy, basis.signatures, call, at, parent)
@@ -148,10 +128,8 @@ proof fn choice_is_top(basis: Basis, grid: Grid, cell: Int, call: [Kind], at: In
     accepted_kind_is_below_node(basis, parent, declared)
     top = basis.kind_of(basis.node_of(parent))
     prove hierarchy.is_a(parent, parent) and hierarchy.is_a(call[at], parent)
-    kinds.is_a_is_transitive(hierarchy, call[at], parent, top)
     bases.raised_call_has_cell(basis, grid, cell, call, at, parent)
     bases.raised_call_has_cell(basis, grid, cell, call, at, top)
-    prove keeps_methods(hierarchy, basis.signatures, call, at, top)
     prove top != call[at] and basis.skeleton.is_a(node, basis.node_of(top))
     prove every above in basis.skeleton.parents_of(node) {
       not basis.skeleton.is_a(above, basis.node_of(top))
@@ -175,15 +153,10 @@ proof fn proposal_is_topmost(basis: Basis, grid: Grid, cell: Int, nodes: [u32]) 
     basis.hierarchy.has(kind)
       and basis.node_of(kind) == nodes[at]
       and grid.group_in(cell, at) == basis.group_of(grid.axes, at, kind)
-  } by {
-    prove is_choice(grid, cell, at, nodes[at])
-    node_has_kind(basis, nodes[at])
   }
 
-  prove basis.is_in(grid, cell, call)
   bases.same_methods_apply(basis, grid, cell, call)
   grids.zero_count_is_a_miss(grid, cell)
-  prove search.is_covered(basis.hierarchy, basis.signatures, call)
   prove every at, kind in call { is_top_at(basis, call, at) and basis.is_exact(kind) } by {
     prove every method in 0..basis.signatures.size {
       not search.applies(basis.hierarchy, basis.signatures, call, method)
@@ -198,7 +171,6 @@ proof fn proposal_is_topmost(basis: Basis, grid: Grid, cell: Int, nodes: [u32]) 
   } by {
     prove every at, kind in call { signature[at] == kind } by {
       prove keeps_methods(basis.hierarchy, basis.signatures, call, at, signature[at])
-      no_ancestor_keeps_methods(basis, call, at, signature[at])
     }
 
     bases.signature_is_in_its_cell(basis, grid, method)
@@ -262,8 +234,6 @@ proof fn proposals_are_tops(basis: Basis, grid: Grid, calls: [List<u32>]) {
   prove every later in 0..tops.size {
     every earlier in 0..later { tops[earlier] != tops[later] }
   } by {
-    prove basis.placement.has_nodes(tops[earlier], calls[earlier])
-      and basis.placement.has_nodes(tops[later], calls[later])
     prove calls[earlier] == calls[later]
   }
 }
@@ -289,14 +259,8 @@ proof fn round_adds_the_tops(basis: Basis, grid: Grid, round: Round) {
     prove round.added.has(nodes_of(basis, call))
   }
 
-  rows.first_rows_stay(basis.nodes, round.nodes, basis.arity, basis.signatures.size)
   prove every method, signature in next.signatures {
     basis.is_reduced(signature, row_of(round.nodes, basis.arity, method))
-  } by {
-    if method >= basis.signatures.size {
-      prove signature == tops[method - basis.signatures.size]
-      prove row_of(round.nodes, basis.arity, method) == round.added[method - basis.signatures.size]
-    }
   }
 }
 
@@ -341,8 +305,6 @@ proof fn proposals_are_needed(basis: Basis, grid: Grid, given: [List<Kind>], cal
   } by {
     needed.later_top_is_needed(basis.hierarchy, basis.arity, given, basis.signatures, top)
   }
-
-  needed.needed_ones_can_be_added(basis.hierarchy, basis.arity, given, basis.signatures, tops)
 }
 
 proof fn groups_make_trees(basis: Basis, grid: Grid, at: Int) {
@@ -351,12 +313,6 @@ proof fn groups_make_trees(basis: Basis, grid: Grid, at: Int) {
   require basis.has_grid(grid) and 0 <= at < basis.arity and grid.axes[at].extras.is_empty()
 
   claim needed.makes_trees(hierarchy, basis.signatures, at)
-
-  prove every method, signature in basis.signatures {
-    signature.size == basis.arity and hierarchy.has(signature[at])
-  } by {
-    prove basis.is_reduced(signature, row_of(basis.nodes, basis.arity, method))
-  }
 
   prove every kind: Kind {
     every first, a in basis.signatures {

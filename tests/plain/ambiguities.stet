@@ -42,9 +42,6 @@ pub fn Table.ambiguities(self) -> List<Ambiguity> {
     if stored != ambiguous_cell { continue }
     groups = groups_in(@axes, cell)
     example = List.filled_by(groups.size, position => members[position][groups[position]][0])
-    prove every position in 0..groups.size {
-      members[position][groups[position]].has(example[position])
-    }
 
     prove is_in(@axes, cell, example)
     ambiguity = Ambiguity { groups, example, tied: @tied_in(cell) }

@@ -191,7 +191,6 @@ fn combinations(choices: [List<Kind>], room: Size) -> List<List<Kind>>? {
 
     if kinds.size > room / picks.size { return none }
     picks = lengthened(picks, kinds)
-    prove every call: List<Kind> { picks.has(call) == is_picked(call, choices[..position + 1]) }
   }
 
   picks
