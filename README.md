@@ -78,33 +78,37 @@ Those lookups mostly wait for memory, and took 3.4 s and 8.4 s when the machine 
 |-|-|
 | forest.stet, skeleton.stet | Reduce the hierarchy to the kinds that the signatures declare, and those where they meet |
 | axis.stet | Groups those at one position |
-| grid.stet | Counts the methods that apply in each cell |
+| grid.stet, sums.stet | Count the methods that apply in each cell |
 | cells.stet, ties.stet | Copy each answer from a more general cell with the same count, or else work it out |
 | layout.stet, core.stet | Pack each kind's groups, and look calls up |
 | settling.stet | Finds the proposals from the counts |
 
+Each of those has claims that the next relies on, and their lemmas are in src/proofs. digits.stet, rows.stet and basis.stet give the proofs their words for cells, flat lists and what a table was built from.
+
 ## What's proved
-**The tables that the package exports aren't proved yet.** They were rewritten for speed, and their rules are only tested. What's proved of the exported code is that adding a kind leaves the parents of the others as they were, that a refused kind changes nothing, and that `groups` has a list for each kind's group number.
+These are proved of the tables that you import, for every hierarchy and every list of signatures. The claims are in src/tables.stet, src/reports.stet and proved.stet. They're written in the words of src/search.stet and src/needed.stet, which know only kinds, parents and signatures.
+- Every lookup equals a direct search, including ties and misses. It fails exactly when it has the wrong number of kinds, or one that's out of range. It always ends, and never panics.
+- The number in `:method(number)` is less than the number of signatures, which your own `stet check` can use. A call with just a method's signature always gets that method.
+- Two kinds share a group exactly when the same methods accept them at that position. `groups` lists each group's kinds and no others, and no group is empty.
+- If you add kinds and build the table again, every call on the existing kinds gets the same answer. Adding a kind leaves the parents of the others as they were, and a refused kind changes nothing.
+- A table has the fewest cells that keep unlike kinds apart, and never more than `max_cells`. Valid signatures are refused exactly when they need more than that, and invalid or repeated ones are always refused.
+- Every ambiguous call is in a reported cell, with the right tied methods, and each report's example really has that tie. The reports are in ascending order of their groups, so no cell is reported twice. `has_ambiguities` is true exactly when some call is ambiguous.
+- When `proposals` returns, the table can be built with them under the same `max_cells`, and then no call is ambiguous. Any other signatures that settle every tie have to include them all. None is repeated, there are at most `max_proposals`, and each one's `replaces` is what a call with its signature gets today.
+- `proposals` fails with `:too_many` only if every way to settle the ties adds more than `max_proposals` signatures, and with `:too_large` only if every way needs more than `max_cells`. So it doesn't fail when it's within both limits.
+- `proposal_for` returns a signature exactly when the call is ambiguous. That signature would win the call, and every way to settle all the ties has it, so it's among the `proposals`.
 
-The plain version in tests/plain is proved to keep the rules below, for every hierarchy and every list of signatures. src/search.stet defines the direct search.
-- Every lookup equals a direct search, including ties and misses. It fails exactly when it has the wrong number of kinds, or one that's out of range.
-- Two kinds share a group exactly when the same methods accept them at that position.
-- If you add kinds and build the table again, every call on the existing kinds gets the same answer (tests/plain/proved.stet).
-- A table never has more than `max_cells` cells. Valid signatures are refused only if their groups need more than that, and invalid or repeated ones are always refused.
-- Every ambiguous call is in a reported cell, with the right tied methods, and each report's example really has that tie.
-- When `proposals` returns, adding them all leaves no call ambiguous, and any other signatures that do that have to include them all.
-- `proposal_for` returns a signature exactly when the call is ambiguous, and that signature would win the call.
-
-The proofs are about calls that return. Indexes and sums that aren't proved are checked at run time.
+Except for `lookup`, the proofs are about calls that return. Indexes and sums that aren't proved are checked at run time, and so are the arguments of `at`, `name`, `parents`, `group_of` and `groups`. No proof covers time, or running out of memory.
 
 ## What's only tested
-That the exported tables keep those rules is only tested, in three ways:
-- They're compared with the plain version, including the order of reports and the errors. tests/same_as_plain.tests does that on generated hierarchies, and test/same_as_plain.stet for every cell of the benchmark's 2,000 tables and of two unusual ones.
-- They're compared with a slow model that's written from the spec, on generated hierarchies.
-- test/large.stet checks every answer of a table at the default limit, of a very deep one, and of one with over 65,536 methods.
+- That the calls other than `lookup` end, and don't panic on valid input.
+- That groups are numbered in the order of their first kinds, that a report's example is made of those kinds, the order of the kinds in a group and that none is listed twice, and the order of the proposals.
+- That `replaces` holds for all the calls that a proposal takes over.
+- The kinds' names, which error you get if there's more than one problem, and what the errors hold and say.
+- That the listed ties keep within their limit. The other figures under "Speed and memory" are only measured.
 
-These aren't proved of either version:
-- that every call ends, and that valid input never panics
-- that each ambiguous cell is reported just once, and in order
-- when `proposals` is refused for its limits, that `proposal_for` gives one of the `proposals`, and that `replaces` holds for all the calls that a proposal takes over
-- the kinds' names, and what the errors hold and say
+The tests also check the proved rules, in case a claim says the wrong thing:
+- The tables are compared with a slow model that's written from the spec, on generated hierarchies.
+- They're compared with the plain version in tests/plain, which has proofs of its own, including the order of reports and the errors. tests/same_as_plain.tests does that on generated hierarchies, and test/same_as_plain.stet for every cell of the benchmark's 2,000 tables and of two unusual ones.
+- src/core.tests checks every answer of tables that sit on the limits where the storage changes: 65,533 to 65,536 methods with and without ties, and the last tie that fits in the list.
+- test/large.stet checks every answer of a table at the default limit, of a very deep one, and of one with over 65,536 methods.
+- test/readme_example.sh runs the example above in a program of its own, and expects `stet check` to have no warning for it.

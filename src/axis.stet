@@ -327,7 +327,7 @@ fn Grouper.add_group(edit self, node: Size, parents: [u32], latest: u32, is_decl
   }
 
   group = u32(@axis.groups.size)
-  if group == empty_slot { panic("there are fewer groups than kinds") }
+  if group == empty_slot { panic("a hierarchy has fewer than 2^32 kinds") }
   base = if parents.is_empty() { group } else { latest }
   @axis.start_group(node, parents, base)
   spec started = @axis

@@ -1,4 +1,5 @@
-// Why the most general ambiguous calls are the signatures to propose. Nothing here is compiled.
+// Says what it takes to settle every tie, and why the most general ambiguous calls are the
+// signatures to propose. Nothing here is compiled.
 
 import ./kinds { Hierarchy, Kind }
 import ./search { applies, fits, is_ambiguous, is_call, is_settled, wins }
