@@ -1,5 +1,5 @@
 // Checks every answer in a table of exactly the default size limit, in a very deep hierarchy, and
-// in a table with very many methods.
+// in a table with very many methods. It also times a table that has one long tie in most cells.
 
 import dispatch { Answer, Hierarchy, Kind, Table }
 
@@ -83,8 +83,29 @@ fn check_many_methods() {
   check(built.ambiguities().size == 261 and built.proposals().size == 259, "ties of many methods")
 }
 
+// Every pair of 30 roots has a method, and 900 kinds are below all the roots. Each of those has a
+// method with itself, so any two that differ have a cell of their own where the first 900 tie.
+fn check_repeated_tie() {
+  var kinds = Hierarchy.new()
+  roots = List.filled_by(30, index => kinds.add("Root{index}"))
+  leaves = List.filled_by(900, index => kinds.add("Leaf{index}", roots))
+  var signatures: List<List<Kind>> = List.filled_by(900, at => [roots[at / 30], roots[at % 30]])
+  for leaf in leaves { signatures.push([leaf, leaf]) }
+
+  start = Clock.monotonic()
+  built = Table.build(kinds, 2, signatures)
+  check(Clock.monotonic() - start < 3s, "time for a repeated tie, which should be about 50 ms")
+
+  tie = Answer.ambiguous(List.filled_by(900, method => Size(method)))
+  for at, leaf in leaves {
+    check(built.lookup([leaf, leaf]) == :method(900 + at), "answer beside the repeated tie")
+    check(built.lookup([leaf, leaves[899 - at]]) == tie, "repeated tie")
+  }
+}
+
 fn main() {
   check_full_table()
   check_deep_chain()
   check_many_methods()
+  check_repeated_tie()
 }
