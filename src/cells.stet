@@ -22,6 +22,10 @@ pub const slot_size = 4
 // size. So ties that don't fit in this many slots are worked out each time that they're needed.
 const max_tie_slots = 48 * 1024
 
+// A tie that's met again takes no slot, but still has to be worked out. So a build also stops
+// listing ties once it has found this many methods in them, counting the repeats.
+const max_tied_methods = 1 << 20
+
 // A list of 32-bit numbers, whose high halves only take memory if one of them isn't 0.
 pub data Entries { low: List<u16>, high: List<u16> }
 
@@ -134,6 +138,7 @@ type Ties {
   search: Search = Search.new(),
   listed: List<Size> = [],
   starts: Map<List<Size>, Size> = Map(),
+  found_count: Size = 0,
   has_unlisted: Bool = false,
 }
 
@@ -350,13 +355,14 @@ fn Ties.code_for(edit self, grid: Grid, method_of_rank: [Size], cell: Size, grou
   if @finder is some(finder) { finder.find(groups, proof_only(cell), edit @search) }
 
   tied = @search.tied
+  @found_count += tied.size
   start = @starts.get_or_insert(tied, @listed.size)
-  if start == @listed.size {
-    if start + tied.size >= max_tie_slots * slot_size {
-      @has_unlisted = true
-      return unlisted_tie
-    }
+  if start + tied.size >= max_tie_slots * slot_size or @found_count > max_tied_methods {
+    @has_unlisted = true
+    return unlisted_tie
+  }
 
+  if start == @listed.size {
     @listed.push(tied.size)
     @listed.extend(tied)
     @listed.grow_to(@listed.size.round_up(slot_size), 0)
