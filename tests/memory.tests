@@ -2,6 +2,7 @@
 
 import sim
 import ../dispatch { Hierarchy, Kind, Table }
+import ./shapes
 
 fn add_chain(edit kinds: Hierarchy, prefix: Str, size: Size) -> List<Kind> {
   var chain = List<Kind>()
@@ -23,4 +24,21 @@ test "kinds that join two long chains take a few bits for each method" {
   // A bit for each of the 2,000 methods in each of the 12,000 groups is 3 MB.
   signatures: List<List<Kind>> = (left + right).map(kind => [kind])
   expect sim.bytes_allocated(() => { _ = Table.build(kinds, 1, signatures) }) < 16_000_000
+}
+
+// With no cells allowed, a build only groups the kinds. That's the part that max_cells can't limit.
+test "grouping takes a few bits for each method in each group, whatever the shape" {
+  arity = each(1, 2)
+  shape = shapes.draw(u64(each(0..300)), arity, 2000)
+  var group_count = 0
+  bytes = sim.bytes_allocated(() => {
+    _ = Table.build(shape.kinds, arity, shape.signatures, 0) catch :too_large(size) {
+      group_count = size.group_counts.sum()
+      return
+    }
+  })
+
+  kinds = List.filled_by(shape.kinds.size(), index => shape.kinds.at(index))
+  input_size = kinds.sum(kind => 1 + shape.kinds.parents(kind).size) + shape.signatures.size
+  expect bytes <= 4096 + 100 * arity * input_size + 6 * shape.signatures.size * group_count / 8
 }
