@@ -27,13 +27,16 @@ pub data Group {
   base: u32,
 }
 
-// A declared group that's above `group`, but isn't at or above its base.
-pub data Extra { group: u32, above: u32 }
+// The declared groups that are above `group`, but aren't at or above its base. A group may have
+// thousands, so they're kept as the words of a set, and this is one that isn't empty.
+pub data Extra { group: u32, word: u32, members: u64 }
 
 pub type Axis {
   pub readonly group_of_node: List<u32>,
   pub readonly groups: List<Group>,
   pub readonly tops: List<Top>,
+  // The groups of the declared nodes. A set has a bit for each of these.
+  pub readonly declared_groups: List<u32>,
   // In ascending order of their groups.
   pub readonly extras: List<Extra>,
   all_parents: List<u32>,
@@ -149,8 +152,6 @@ fn Axis.add_top(edit self, node: Size, parents: [u32], first_parent: u32) -> u32
 
 type Grouper {
   axis: Axis,
-  // The groups of the declared nodes so far. A set has a bit for each of these.
-  declared_groups: List<u32>,
   // Each group's set, and then one for the node that's being placed.
   sets: List<u64>,
   set_size: Size,
@@ -169,6 +170,7 @@ fn Grouper.new(skeleton: Skeleton, declared: [u64]) -> Grouper {
     group_of_node: [],
     groups: [],
     tops: [],
+    declared_groups: [],
     extras: [],
     all_parents: [],
     skeleton: proof_only(skeleton),
@@ -183,12 +185,12 @@ fn Grouper.new(skeleton: Skeleton, declared: [u64]) -> Grouper {
 
   declared_count: Size = declared.sum(word => word.count_ones())
   set_size = declared_count.ceil_div(64)
-  var sets = List<u64>(), declared_groups = List<u32>()
+  var sets = List<u64>()
   sets.reserve((declared_count + 16) * set_size)
   sets.grow_by(set_size, 0)
-  declared_groups.reserve_exact(declared_count)
+  axis.declared_groups.reserve_exact(declared_count)
   slots = List.filled(2 << u64(node_count - declared_count).bit_width(), empty_slot)
-  Grouper { axis, declared_groups, sets, set_size, slots }
+  Grouper { axis, sets, set_size, slots }
 }
 
 // Puts the next node in its group.
@@ -337,49 +339,30 @@ fn Grouper.add_group(edit self, node: Size, parents: [u32], latest: u32, is_decl
       group,
       @sets.chunk(group, @set_size),
       @sets.chunk(base, @set_size),
-      @declared_groups,
     )
   }
 
-  proof extras_are_right(old self, started, @axis, node)
-
   if is_declared {
-    bits.add(edit @sets.chunk(group, @set_size), @declared_groups.size)
-    @declared_groups.push(group)
+    bits.add(edit @sets.chunk(group, @set_size), @axis.declared_groups.size)
+    @axis.declared_groups.push(group)
   }
 
+  proof extras_are_right(old self, started, @axis, node)
   @sets.grow_by(@set_size, 0)
   proof sets_are_right(old self, self, node)
 }
 
-// Adds an extra for each declared group that's in a group's set, and not in its base's.
-inline fn find_extras(
-  edit extras: List<Extra>,
-  group: u32,
-  own: [u64],
-  inherited: [u64],
-  declared_groups: [u32],
-) {
-  proved require is_ascending(declared_groups)
+// Adds extras for the declared groups that are in a group's set, and not in its base's.
+inline fn find_extras(edit extras: List<Extra>, group: u32, own: [u64], inherited: [u64]) {
   claim (old extras).is_prefix_of(extras)
-  claim are_new(extras[old extras.size..], group, own, inherited, declared_groups, own.size * 64)
+  claim are_new(extras[old extras.size..], group, own, inherited, own.size)
 
   spec start = extras.size
   for at, word in own {
-    var rest = word & ~inherited[at]
-    spec var next = 0
-    while rest != 0 {
-      invariant (old extras).is_prefix_of(extras) and 0 <= next <= 64
-      invariant every bit in 0..64 {
-        has_bit(rest, bit)
-          == (bit >= next and has_bit(word, bit) and not has_bit(inherited[at], bit))
-      }
+    invariant (old extras).is_prefix_of(extras)
+    invariant are_new(extras[start..], group, own, inherited, at)
 
-      invariant are_new(extras[start..], group, own, inherited, declared_groups, at * 64 + next)
-
-      bit = bits.take_first(edit rest)
-      extras.push(Extra { group, above: declared_groups[at * 64 + bit] })
-      spec next = bit + 1
-    }
+    members = word & ~inherited[at]
+    if members != 0 { extras.push(Extra { group, word: u32(at), members }) }
   }
 }

@@ -3,6 +3,7 @@
 part proofs/sums
 
 import ./axis { Axis }
+import ./bits
 
 // Each group has a run of `stride` counts, which have to be 0 unless it's declared.
 pub inline fn spread(edit counts: [u32], axis: Axis, stride: Size) {
@@ -17,11 +18,20 @@ pub inline fn spread(edit counts: [u32], axis: Axis, stride: Size) {
   proof nothing_is_added(axis, counts, stride)
   for number, extra in reverse axis.extras {
     // Each count is its own, and those of its extras from this one on.
-    invariant has_added(axis, old counts, counts, stride, Progress { extra: number, group: 0 })
+    invariant has_added(axis, old counts, counts, stride, Progress { extra: number })
 
-    spec earlier = counts
-    add_run(edit counts, extra.group, extra.above, stride)
-    proof extra_is_added(axis, old counts, earlier, counts, stride, number)
+    proof extra_is_started(axis, old counts, counts, stride, number)
+    var rest = extra.members
+    while rest != 0 {
+      invariant has_added(axis, old counts, counts, stride, Progress { extra: number, rest })
+      invariant every bit in 0..64 { has_bit(extra.members, bit) or not has_bit(rest, bit) }
+
+      spec earlier = counts
+      spec before = Progress { extra: number, rest }
+      bit = bits.take_first(edit rest)
+      add_run(edit counts, extra.group, axis.declared_groups[Int(extra.word) * 64 + bit], stride)
+      proof member_is_added(axis, old counts, earlier, counts, stride, before, bit, rest)
+    }
   }
 
   for number, group in axis.groups {

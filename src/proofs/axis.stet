@@ -123,15 +123,31 @@ pub spec fn are_in_order(extras: [Extra]) -> Bool {
   every j in 0..extras.size {
     every i in 0..j {
       extras[i].group < extras[j].group
-        or (extras[i].group == extras[j].group and extras[i].above < extras[j].above)
+        or (extras[i].group == extras[j].group and extras[i].word < extras[j].word)
     }
+  }
+}
+
+// The group that one of an extra's bits stands for.
+pub spec fn Axis.member_of(self, extra: Extra, bit: Int) -> Int {
+  if @declared_groups.get(extra.word * 64 + bit) is some(group) { group } else { -1 }
+}
+
+pub spec fn Axis.has_member(self, extra: Extra, above: Int) -> Bool {
+  any bit in 0..64 {
+    has_bit(extra.members, bit) and @member_of(extra, bit) == above
   }
 }
 
 pub spec fn Axis.has_extras(self) -> Bool {
   are_in_order(@extras)
+    and is_ascending(@declared_groups)
     and (every extra in @extras {
-      extra.above < extra.group and @is_extra(extra.group, extra.above)
+      extra.group < @groups.size and every bit in 0..64 {
+        if has_bit(extra.members, bit) {
+          @member_of(extra, bit) < extra.group and @is_extra(extra.group, @member_of(extra, bit))
+        }
+      }
     })
     and (every number, group in @groups { group.base <= number })
     and every group in 0..@groups.size {
@@ -142,7 +158,7 @@ pub spec fn Axis.has_extras(self) -> Bool {
 pub spec fn Axis.lists_above(self, group: Int, above: Int) -> Bool {
   (not @is_inherited(group, above) or @is_under(group, above))
     and (not @is_extra(group, above)
-      or any extra in @extras { extra.group == group and extra.above == above })
+      or any extra in @extras { extra.group == group and @has_member(extra, above) })
 }
 
 // Whether this is `earlier` with one more node.
@@ -159,7 +175,9 @@ spec fn Axis.follows(self, earlier: Axis) -> Bool {
 
 // The new node is in a group that was already there.
 spec fn Axis.has_joined(self, earlier: Axis) -> Bool {
-  @follows(earlier) and @groups.size == earlier.groups.size
+  @follows(earlier)
+    and @groups.size == earlier.groups.size
+    and @declared_groups == earlier.declared_groups
 }
 
 proof fn order_stays(earlier: Axis, later: Axis) {

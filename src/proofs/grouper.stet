@@ -11,20 +11,19 @@ spec fn Grouper.set_of(self, group: Int) -> [u64] { row_of(@sets, @set_size, gro
 spec fn Grouper.is_set_of(self, set: [u64], node: Int) -> Bool {
   set.size == @set_size and every bit in 0..@set_size * 64 {
     bits.holds(set, bit)
-      == (bit < @declared_groups.size
-        and @axis.skeleton.is_a(node, @axis.first_node(@declared_groups[bit])))
+      == (bit < @axis.declared_groups.size
+        and @axis.skeleton.is_a(node, @axis.first_node(@axis.declared_groups[bit])))
   }
 }
 
 spec fn Grouper.has_declared(self) -> Bool {
-  @declared_groups.size <= @set_size * 64
-    and is_ascending(@declared_groups)
-    and (every group in @declared_groups {
+  @axis.declared_groups.size <= @set_size * 64
+    and (every group in @axis.declared_groups {
       group < @axis.groups.size and bits.holds(@axis.declared, @axis.first_node(group))
     })
     and every node in 0..@axis.group_of_node.size {
       if bits.holds(@axis.declared, node) {
-        any group in @declared_groups { @axis.first_node(group) == node }
+        any group in @axis.declared_groups { @axis.first_node(group) == node }
       }
     }
 }
@@ -72,28 +71,24 @@ spec fn Grouper.has_slots(self) -> Bool {
     and every group in 0..@axis.groups.size { @is_slotted(group) }
 }
 
-// Whether these are the extras for the bits below `end` that are in `own` and not in `inherited`.
-spec fn are_new(
-  extras: [Extra],
-  group: Int,
-  own: [u64],
-  inherited: [u64],
-  declared_groups: [u32],
-  end: Int,
-) -> Bool {
+// Whether these are the extras for what's in `own` and not in `inherited`, in the words before
+// `end`.
+spec fn are_new(extras: [Extra], group: Int, own: [u64], inherited: [u64], end: Int) -> Bool {
   are_in_order(extras)
     and (every extra in extras {
-      extra.group == group and any bit in 0..min(end, declared_groups.size) {
-        extra.above == declared_groups[bit]
-          and bits.holds(own, bit)
-          and not bits.holds(inherited, bit)
+      extra.group == group and extra.word < end and every bit in 0..64 {
+        has_bit(extra.members, bit) == is_new(own, inherited, extra.word * 64 + bit)
       }
     })
-    and every bit in 0..min(end, declared_groups.size) {
-      if bits.holds(own, bit) and not bits.holds(inherited, bit) {
-        any extra in extras { extra.above == declared_groups[bit] }
+    and every number in 0..end * 64 {
+      if is_new(own, inherited, number) {
+        any extra in extras { extra.word == number / 64 }
       }
     }
+}
+
+spec fn is_new(own: [u64], inherited: [u64], number: Int) -> Bool {
+  bits.holds(own, number) and not bits.holds(inherited, number)
 }
 
 proof fn slot_is_filled(earlier: Grouper, later: Grouper, slot: Int) {
@@ -130,13 +125,13 @@ proof fn union_is_set_of_node(grouper: Grouper, node: Int, set: [u64]) {
 
   prove every bit in 0..set.size * 64 {
     bits.holds(set, bit)
-      == (bit < grouper.declared_groups.size
-        and axis.skeleton.is_a(node, axis.first_node(grouper.declared_groups[bit])))
+      == (bit < grouper.axis.declared_groups.size
+        and axis.skeleton.is_a(node, axis.first_node(grouper.axis.declared_groups[bit])))
   } by {
     prove every parent in parents {
       has_bit(grouper.set_of(axis.group_at(parent)).get(bit / 64) else 0, bit % 64)
-        == (bit < grouper.declared_groups.size
-          and axis.skeleton.is_a(parent, axis.first_node(grouper.declared_groups[bit])))
+        == (bit < grouper.axis.declared_groups.size
+          and axis.skeleton.is_a(parent, axis.first_node(grouper.axis.declared_groups[bit])))
     }
   }
 }
@@ -204,7 +199,15 @@ proof fn extras_are_right(grouper: Grouper, started: Axis, axis: Axis, node: Int
   require earlier.is_valid() and grouper.has_sets() and earlier.is_next(node)
   require grouper.is_set_of(grouper.set_of(added), node)
   require started.has_groups() and started.has_tops() and started.has_chains()
-  require started.follows(earlier) and identical(axis, Axis { ..started, extras: axis.extras })
+  require started.follows(earlier)
+  require identical(axis, Axis {
+    ..started,
+    declared_groups: axis.declared_groups,
+    extras: axis.extras,
+  })
+
+  require axis.declared_groups == earlier.declared_groups
+    or (added < empty_slot and axis.declared_groups == earlier.declared_groups + [u32(added)])
   require axis.groups.size == added + 1 and started.first_node(added) == node
   require if parents.is_empty() {
     axis.groups[added].base == added
@@ -221,8 +224,7 @@ proof fn extras_are_right(grouper: Grouper, started: Axis, axis: Axis, node: Int
       added,
       grouper.set_of(added),
       grouper.set_of(axis.groups[added].base),
-      grouper.declared_groups,
-      grouper.set_size * 64,
+      grouper.set_size,
     )
   }
 
@@ -246,17 +248,17 @@ proof fn extras_are_right(grouper: Grouper, started: Axis, axis: Axis, node: Int
   }
 
   if parents.size > 1 {
-    prove every bit, above in grouper.declared_groups {
+    prove every bit, above in grouper.axis.declared_groups {
       axis.is_extra(added, above)
         == (bits.holds(grouper.set_of(added), bit) and not bits.holds(grouper.set_of(base), bit))
     }
 
     prove every above in 0..added {
       if axis.is_extra(added, above) {
-        any extra in fresh { extra.group == added and extra.above == above }
+        any extra in fresh { extra.group == added and axis.has_member(extra, above) }
       }
     } by {
-      prove any group in grouper.declared_groups { group == above }
+      prove any group in grouper.axis.declared_groups { group == above }
     }
   }
 
@@ -282,17 +284,19 @@ proof fn sets_are_right(earlier: Grouper, later: Grouper, node: Int) {
     and later.sets.size == earlier.sets.size + later.set_size
   require every group in 0..added { later.set_of(group) == earlier.set_of(group) }
   require if bits.holds(earlier.axis.declared, node) {
-    later.declared_groups == earlier.declared_groups + [u32(added)]
+    later.axis.declared_groups == earlier.axis.declared_groups + [u32(added)]
       and own.size == later.set_size
       and every bit: Size {
         bits.holds(own, bit)
-          == (bits.holds(earlier.set_of(added), bit) or bit == earlier.declared_groups.size)
+          == (bits.holds(earlier.set_of(added), bit) or bit == earlier.axis.declared_groups.size)
       }
   } else {
-    later.declared_groups == earlier.declared_groups and own == earlier.set_of(added)
+    later.axis.declared_groups == earlier.axis.declared_groups and own == earlier.set_of(added)
   }
 
   claim later.has_sets()
 
-  if bits.holds(earlier.axis.declared, node) { prove bits.holds(own, earlier.declared_groups.size) }
+  if bits.holds(earlier.axis.declared, node) {
+    prove bits.holds(own, earlier.axis.declared_groups.size)
+  }
 }

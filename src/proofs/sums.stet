@@ -3,14 +3,19 @@
 
 part of sums
 
-// The extras from `extra` on have been added, and so have the bases of the groups before `group`.
-spec data Progress { extra: Int, group: Int }
+// The extras from `extra` on have been added, apart from that one's members in `rest`. So have the
+// bases of the groups before `group`.
+spec data Progress { extra: Int, rest: u64 = 0, group: Int = 0 }
 
 // Whether a group's count includes the one that `above` started with.
 spec fn includes(axis: Axis, done: Progress, group: Int, above: Int) -> Bool {
   above == group
     or (any number in max(done.extra, 0)..axis.extras.size {
-      axis.extras[number].group == group and axis.extras[number].above == above
+      axis.extras[number].group == group and any bit in 0..64 {
+        has_bit(axis.extras[number].members, bit)
+          and not (number == done.extra and has_bit(done.rest, bit))
+          and axis.member_of(axis.extras[number], bit) == above
+      }
     })
     or (group < done.group and axis.is_inherited(group, above))
 }
@@ -80,35 +85,62 @@ proof fn sums_add_up(
 }
 
 proof fn nothing_is_added(axis: Axis, own: [u32], stride: Int) {
-  spec start = Progress { extra: axis.extras.size, group: 0 }
+  spec start = Progress { extra: axis.extras.size }
   claim has_added(axis, own, own, stride, start)
 }
 
-proof fn extra_is_added(
-  axis: Axis,
-  own: [u32],
-  earlier: [u32],
-  counts: [u32],
-  stride: Int,
-  number: Int,
-) {
-  spec before = Progress { extra: number + 1, group: 0 }
-  spec after = Progress { extra: number, group: 0 }
+proof fn extra_is_started(axis: Axis, own: [u32], counts: [u32], stride: Int, number: Int) {
+  require 0 <= number < axis.extras.size
 
-  require axis.has_extras() and 0 <= number < axis.extras.size
-  require has_added(axis, own, earlier, stride, before)
-  require adds_run(earlier, counts, stride, axis.extras[number].group, axis.extras[number].above)
+  spec before = Progress { extra: number + 1 }
+  spec after = Progress { extra: number, rest: axis.extras[number].members }
+
+  require has_added(axis, own, counts, stride, before)
 
   claim has_added(axis, own, counts, stride, after)
 
-  extra = axis.extras[number]
   prove every group in 0..axis.groups.size {
     every at in 0..stride {
       count_at(counts, stride, group, at)
         == sum_so_far(axis, own, stride, after, group, at, axis.groups.size)
     }
   } by {
-    from = if group == extra.group { Int(extra.above) } else { -1 }
+    sums_add_up(axis, own, stride, before, after, group, -1, at, axis.groups.size)
+  }
+}
+
+proof fn member_is_added(
+  axis: Axis,
+  own: [u32],
+  earlier: [u32],
+  counts: [u32],
+  stride: Int,
+  before: Progress,
+  bit: Int,
+  rest: u64,
+) {
+  require axis.has_extras() and 0 <= before.extra < axis.extras.size and before.group == 0
+
+  spec extra = axis.extras[before.extra]
+  spec after = Progress { extra: before.extra, rest }
+
+  require 0 <= bit < 64 and has_bit(extra.members, bit) and has_bit(before.rest, bit)
+  require every other in 0..64 {
+    has_bit(rest, other) == (has_bit(before.rest, other) and other != bit)
+  }
+
+  require has_added(axis, own, earlier, stride, before)
+  require adds_run(earlier, counts, stride, extra.group, axis.member_of(extra, bit))
+
+  claim has_added(axis, own, counts, stride, after)
+
+  prove every group in 0..axis.groups.size {
+    every at in 0..stride {
+      count_at(counts, stride, group, at)
+        == sum_so_far(axis, own, stride, after, group, at, axis.groups.size)
+    }
+  } by {
+    from = if group == extra.group { axis.member_of(extra, bit) } else { -1 }
     sums_add_up(axis, own, stride, before, after, group, from, at, axis.groups.size)
   }
 }
