@@ -26,6 +26,18 @@ test "kinds that join two long chains take a few bits for each method" {
   expect sim.bytes_allocated(() => { _ = Table.build(kinds, 1, signatures) }) < 16_000_000
 }
 
+test "a method for each of many kinds takes little memory, whether or not the table fits" {
+  var kinds = Hierarchy.new()
+  root = kinds.add("Any")
+  signatures: List<List<Kind>> = List.filled_by(30_000, number => [kinds.add("K{number}", [root])])
+  max_cells = each(100, 1 << 20)
+  bytes = sim.bytes_allocated(() => {
+    _ = Table.build(kinds, 1, signatures, max_cells) catch :too_large(_) { return }
+  })
+
+  expect bytes < 300 * signatures.size
+}
+
 // With no cells allowed, a build only groups the kinds. That's the part that max_cells can't limit.
 test "grouping takes a few bits for each method in each group, whatever the shape" {
   arity = each(1, 2)
