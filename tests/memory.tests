@@ -2,7 +2,7 @@
 
 import sim
 import ../dispatch { Hierarchy, Kind, Table }
-import ./shapes
+import ./shapes { Shape }
 
 fn add_chain(edit kinds: Hierarchy, prefix: Str, size: Size) -> List<Kind> {
   var chain = List<Kind>()
@@ -38,8 +38,20 @@ test "a method for each of many kinds takes little memory, whether or not the ta
   expect bytes < 300 * signatures.size
 }
 
+// Counts the kinds that a signature declares, and that are above a kind with several parents.
+fn count_above_merges(shape: Shape) -> Size {
+  var above = Set<Kind>()
+  for index in reverse 0..shape.kinds.size() {
+    kind = shape.kinds.at(index)
+    parents = shape.kinds.parents(kind)
+    if parents.size > 1 or above.has(kind) { above.extend(parents) }
+  }
+
+  Set.of(shape.signatures.flatten()).count(kind => above.has(kind))
+}
+
 // With no cells allowed, a build only groups the kinds. That's the part that max_cells can't limit.
-test "grouping takes a few bits for each method in each group, whatever the shape" {
+test "grouping only takes bits for the declared kinds that are above one with several parents" {
   arity = each(1, 2)
   shape = shapes.draw(u64(each(0..300)), arity, 2000)
   var group_count = 0
@@ -52,5 +64,6 @@ test "grouping takes a few bits for each method in each group, whatever the shap
 
   kinds = List.filled_by(shape.kinds.size(), index => shape.kinds.at(index))
   input_size = kinds.sum(kind => 1 + shape.kinds.parents(kind).size) + shape.signatures.size
-  expect bytes <= 4096 + 100 * arity * input_size + 6 * shape.signatures.size * group_count / 8
+  bit_count = min(count_above_merges(shape), shape.signatures.size) * group_count
+  expect bytes <= 4096 + 100 * arity * input_size + 6 * bit_count / 8
 }
