@@ -70,7 +70,8 @@ Those lookups mostly wait for memory, and took 3.4 s and 8.4 s when the machine 
 
 - A cell takes 2 bytes, and 4 more while the table is being built. A kind takes the bytes that its groups at all the positions need together, which is usually 1 or 2. In a table with tens of thousands of methods, a cell may take 4.
 - Lookups are quickest with 1 to 4 arguments and 2-byte cells.
-- A table lists each different tie once, until the list takes 384 KB (twice that with 4-byte cells), or the build has worked out ties of a million methods in all. Any more are worked out when they're looked up. That takes 0.1 to 1 µs for a short tie and about 15 µs for one of a thousand methods, and the table then keeps a bit for every method in each group. A build needs such bits for a while too, and `max_cells` doesn't limit them: 10,000 methods on as many kinds take at least 12 MB, and 100,000 would take over a gigabyte.
+- A table lists each different tie once, until the list takes 384 KB (twice that with 4-byte cells), or the build has worked out ties of a million methods in all. Any more are worked out when they're looked up. That takes 0.1 to 1 µs for a short tie and about 15 µs for one of a thousand methods, and the table then keeps a bit for every method in each group.
+- A build needs a few hundred bytes for each kind and method, and two kinds of bit set that `max_cells` doesn't limit. Even if it's then refused, it takes a few bits in each group for every declared kind that's above a kind with several parents. If the table fits and has a tie, it takes a bit in each group for every method. So 10,000 methods on as many kinds may take 12 MB more, and 100,000 over a gigabyte. With single inheritance and no ties it needs neither.
 - `proposals` goes through the cells again for each round of new ties. That's usually a few times, but a hierarchy made to need 1,000 rounds took 0.2 seconds, and each round takes longer than the last.
 
 ## How a table is built
@@ -104,7 +105,7 @@ Except for `lookup`, the proofs are about calls that return. Indexes and sums th
 - That groups are numbered in the order of their first kinds, that a report's example is made of those kinds, the order of the kinds in a group and that none is listed twice, and the order of the proposals.
 - That `replaces` holds for all the calls that a proposal takes over.
 - The kinds' names, which error you get if there's more than one problem, and what the errors hold and say.
-- That the listed ties keep within their limit. The other figures under "Speed and memory" are only measured.
+- That the listed ties keep within their limit, and the memory that grouping the kinds takes. The other figures under "Speed and memory" are only measured.
 
 The tests also check the proved rules, in case a claim says the wrong thing:
 - The tables are compared with a slow model that's written from the spec, on generated hierarchies.
@@ -112,4 +113,5 @@ The tests also check the proved rules, in case a claim says the wrong thing:
 - src/core.tests checks every answer of tables that sit on the limits where the storage changes: 65,533 to 65,536 methods with and without ties, and the last tie that fits in the list.
 - test/large.stet checks every answer of a table at the default limit, of a very deep one, and of one with over 65,536 methods.
 - test/drawn_shapes.stet draws very wide, deep and tangled hierarchies, and compares the groups, the proposals and some lookups with the plain version's. It also fails if a build or its proposals take much longer than they do there.
+- tests/memory.tests counts the bytes that grouping the kinds takes, on those shapes.
 - test/readme_example.sh runs the example above in a program of its own, and expects `stet check` to have no warning for it.

@@ -3,6 +3,9 @@
 // The same methods accept two kinds exactly when the same declared kinds are at or above them, so
 // a group is known by that set. Groups are numbered in the order of their first kinds, which puts
 // each one after the declared groups above it, and after the groups of its first kind's parents.
+//
+// Sets are only compared at a merge, which is a node with several parents. So they leave out the
+// declared kinds that have no merge below them, and with single inheritance they're empty.
 
 part proofs/axis, proofs/grouper
 
@@ -35,7 +38,7 @@ pub type Axis {
   pub readonly group_of_node: List<u32>,
   pub readonly groups: List<Group>,
   pub readonly tops: List<Top>,
-  // The groups of the declared nodes. A set has a bit for each of these.
+  // The groups of the declared nodes that are above a merge. A set has a bit for each of these.
   pub readonly declared_groups: List<u32>,
   // In ascending order of their groups.
   pub readonly extras: List<Extra>,
@@ -152,6 +155,7 @@ fn Axis.add_top(edit self, node: Size, parents: [u32], first_parent: u32) -> u32
 
 type Grouper {
   axis: Axis,
+  above_merges: List<u64>,
   // Each group's set, and then one for the node that's being placed.
   sets: List<u64>,
   set_size: Size,
@@ -184,13 +188,38 @@ fn Grouper.new(skeleton: Skeleton, declared: [u64]) -> Grouper {
   axis.all_parents.reserve_exact(2 * node_count)
 
   declared_count: Size = declared.sum(word => word.count_ones())
-  set_size = declared_count.ceil_div(64)
+  above_merges = find_above_merges(skeleton)
+  var bit_count: Size = 0
+  for at, word in declared { bit_count += (word & above_merges[at]).count_ones() }
+  set_size = bit_count.ceil_div(64)
   var sets = List<u64>()
   sets.reserve((declared_count + 16) * set_size)
   sets.grow_by(set_size, 0)
-  axis.declared_groups.reserve_exact(declared_count)
+  axis.declared_groups.reserve_exact(bit_count)
   slots = List.filled(2 << u64(node_count - declared_count).bit_width(), empty_slot)
-  Grouper { axis, sets, set_size, slots }
+  Grouper { axis, above_merges, sets, set_size, slots }
+}
+
+// Returns the set of the nodes that have a merge below them.
+fn find_above_merges(skeleton: Skeleton) -> List<u64> {
+  claim covers_merges(skeleton, result, 0)
+
+  var above = bits.empty(skeleton.size())
+  for node in reverse 0..skeleton.size() {
+    invariant covers_merges(skeleton, above, node)
+
+    parents = skeleton.parents(node)
+    if parents.size > 1 or bits.has(above, node) {
+      for at, parent in parents {
+        invariant covers_merges(skeleton, above, node + 1)
+        invariant every done in 0..at { bits.holds(above, parents[done]) }
+
+        bits.add(edit above, parent)
+      }
+    }
+  }
+
+  above
 }
 
 // Puts the next node in its group.
@@ -228,6 +257,7 @@ inline fn Grouper.place(edit self, node: Size, parents: [u32], is_declared: Bool
     return
   }
 
+  proof merge_has_whole_set(self, node)
   proof sets_tell_groups_apart(self, node)
   for parent in parents {
     inherited = @axis.group_of_node[parent]
@@ -242,6 +272,7 @@ inline fn Grouper.place(edit self, node: Size, parents: [u32], is_declared: Bool
   known = @slots[slot]
   if known != empty_slot {
     @axis.join_as_top(node, parents, latest, known)
+    proof joining_keeps_sets(gathered, self)
     return
   }
 
@@ -311,7 +342,7 @@ inline fn Grouper.slot_for(self, group: Size) -> Size {
   slot
 }
 
-// Starts a group whose set is the last one, along with its own node if that's declared.
+// Starts a group whose set is the last one, along with its own node if that has a bit.
 fn Grouper.add_group(edit self, node: Size, parents: [u32], latest: u32, is_declared: Bool) {
   spec added = old @axis.groups.size
   proved require @axis.is_valid() and @has_sets() and @is_set_of(@set_of(@axis.groups.size), node)
@@ -342,7 +373,7 @@ fn Grouper.add_group(edit self, node: Size, parents: [u32], latest: u32, is_decl
     )
   }
 
-  if is_declared {
+  if is_declared and bits.has(@above_merges, node) {
     bits.add(edit @sets.chunk(group, @set_size), @axis.declared_groups.size)
     @axis.declared_groups.push(group)
   }

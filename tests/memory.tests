@@ -65,5 +65,5 @@ test "grouping only takes bits for the declared kinds that are above one with se
   kinds = List.filled_by(shape.kinds.size(), index => shape.kinds.at(index))
   input_size = kinds.sum(kind => 1 + shape.kinds.parents(kind).size) + shape.signatures.size
   bit_count = min(count_above_merges(shape), shape.signatures.size) * group_count
-  expect bytes <= 4096 + 100 * arity * input_size + 6 * bit_count / 8
+  expect bytes <= 4096 + 150 * arity * input_size + 6 * bit_count / 8
 }

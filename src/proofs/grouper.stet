@@ -7,7 +7,7 @@ spec fn Grouper.is_valid(self) -> Bool { @axis.is_valid() and @has_sets() and @h
 
 spec fn Grouper.set_of(self, group: Int) -> [u64] { row_of(@sets, @set_size, group) }
 
-// Whether the set has a bit for each declared node so far that's at or above this one.
+// Whether the set has a bit for each of `declared_groups` that's at or above this node.
 spec fn Grouper.is_set_of(self, set: [u64], node: Int) -> Bool {
   set.size == @set_size and every bit in 0..@set_size * 64 {
     bits.holds(set, bit)
@@ -16,13 +16,32 @@ spec fn Grouper.is_set_of(self, set: [u64], node: Int) -> Bool {
   }
 }
 
+// Whether `above` has the parents of each node from `start` on that's a merge, or is in it too.
+spec fn covers_merges(skeleton: Skeleton, above: [u64], start: Int) -> Bool {
+  every node in start..skeleton.size() {
+    if skeleton.parents_of(node).size > 1 or bits.holds(above, node) {
+      every parent in skeleton.parents_of(node) { bits.holds(above, parent) }
+    }
+  }
+}
+
+// Whether each declared node at or above this one gets a bit, so that its set leaves nothing out.
+spec fn Grouper.is_whole(self, node: Int) -> Bool {
+  every above in 0..@axis.skeleton.size() {
+    if bits.holds(@axis.declared, above) and @axis.skeleton.is_a(node, above) {
+      bits.holds(@above_merges, above)
+    }
+  }
+}
+
 spec fn Grouper.has_declared(self) -> Bool {
-  @axis.declared_groups.size <= @set_size * 64
+  covers_merges(@axis.skeleton, @above_merges, 0)
+    and @axis.declared_groups.size <= @set_size * 64
     and (every group in @axis.declared_groups {
       group < @axis.groups.size and bits.holds(@axis.declared, @axis.first_node(group))
     })
     and every node in 0..@axis.group_of_node.size {
-      if bits.holds(@axis.declared, node) {
+      if bits.holds(@axis.declared, node) and bits.holds(@above_merges, node) {
         any group in @axis.declared_groups { @axis.first_node(group) == node }
       }
     }
@@ -67,7 +86,9 @@ spec fn Grouper.is_slotted(self, group: Int) -> Bool {
 
 spec fn Grouper.has_slots(self) -> Bool {
   @axis.groups.size <= empty_slot
-    and (every group in @slots { group == empty_slot or group < @axis.groups.size })
+    and (every group in @slots {
+      group == empty_slot or (group < @axis.groups.size and @is_whole(@axis.first_node(group)))
+    })
     and every group in 0..@axis.groups.size { @is_slotted(group) }
 }
 
@@ -96,6 +117,8 @@ proof fn slot_is_filled(earlier: Grouper, later: Grouper, slot: Int) {
 
   require earlier.has_slots() and later.axis.follows(earlier.axis)
   require later.axis.groups.size == added + 1 and added < empty_slot
+  require later.above_merges == earlier.above_merges
+    and earlier.is_whole(later.axis.first_node(added))
   require 0 <= slot < earlier.slots.size and earlier.slots[slot] == empty_slot
   require later.slots == earlier.slots.with_item_at(slot, u32(added))
   require is_reached(earlier.slots, earlier.home_of(added), slot)
@@ -136,15 +159,48 @@ proof fn union_is_set_of_node(grouper: Grouper, node: Int, set: [u64]) {
   }
 }
 
+proof fn ancestors_are_covered(skeleton: Skeleton, above: [u64], node: Int, ancestor: Int) {
+  require covers_merges(skeleton, above, 0) and skeleton.is_a(node, ancestor) and ancestor != node
+  require skeleton.parents_of(node).size > 1 or bits.holds(above, node)
+  decreases node
+  claim bits.holds(above, ancestor)
+
+  prove every parent in skeleton.parents_of(node) {
+    if skeleton.is_a(parent, ancestor) { bits.holds(above, ancestor) }
+  } by {
+    if parent != ancestor { ancestors_are_covered(skeleton, above, parent, ancestor) }
+  }
+}
+
+// The sets that are compared leave nothing out: an undeclared merge's or root's, and its parents'.
+proof fn merge_has_whole_set(grouper: Grouper, node: Int) {
+  spec axis = grouper.axis
+  spec parents = grouper.axis.skeleton.parents_of(node)
+
+  require axis.has_groups() and grouper.has_sets() and axis.is_next(node)
+  require parents.size != 1 and not bits.holds(axis.declared, node)
+
+  claim grouper.is_whole(node)
+  claim every parent in parents { grouper.is_whole(axis.first_node(axis.group_at(parent))) }
+
+  prove every above in 0..node {
+    if axis.skeleton.is_a(node, above) { bits.holds(grouper.above_merges, above) }
+  } by {
+    ancestors_are_covered(axis.skeleton, grouper.above_merges, node, above)
+  }
+}
+
 proof fn sets_tell_groups_apart(grouper: Grouper, node: Int) {
   spec axis = grouper.axis
   spec fresh = grouper.set_of(grouper.axis.groups.size)
 
   require axis.has_groups() and grouper.has_sets() and axis.is_next(node)
   require grouper.is_set_of(fresh, node) and not bits.holds(axis.declared, node)
+  require grouper.is_whole(node)
 
   claim every group in 0..axis.groups.size {
-    (grouper.set_of(group) == fresh) == axis.are_alike(node, axis.first_node(group))
+    (grouper.set_of(group) == fresh and grouper.is_whole(axis.first_node(group)))
+      == axis.are_alike(node, axis.first_node(group))
   } by {
     own = grouper.set_of(group)
     if axis.are_alike(node, axis.first_node(group)) { bits.same_numbers_are_equal(own, fresh) }
@@ -157,7 +213,7 @@ proof fn unslotted_node_is_new(grouper: Grouper, node: Int, end: Int) {
   spec axis = grouper.axis
   spec count = grouper.axis.groups.size
 
-  require grouper.is_valid() and axis.is_next(node)
+  require grouper.is_valid() and axis.is_next(node) and grouper.is_whole(node)
   require grouper.is_set_of(grouper.set_of(count), node) and not bits.holds(axis.declared, node)
   require every parent in axis.skeleton.parents_of(node) {
     grouper.set_of(axis.group_at(parent)) != grouper.set_of(count)
@@ -248,6 +304,12 @@ proof fn extras_are_right(grouper: Grouper, started: Axis, axis: Axis, node: Int
   }
 
   if parents.size > 1 {
+    prove every above in 0..node {
+      if axis.skeleton.is_a(node, above) { bits.holds(grouper.above_merges, above) }
+    } by {
+      ancestors_are_covered(axis.skeleton, grouper.above_merges, node, above)
+    }
+
     prove every bit, above in grouper.axis.declared_groups {
       axis.is_extra(added, above)
         == (bits.holds(grouper.set_of(added), bit) and not bits.holds(grouper.set_of(base), bit))
@@ -275,15 +337,17 @@ proof fn extras_are_right(grouper: Grouper, started: Axis, axis: Axis, node: Int
 proof fn sets_are_right(earlier: Grouper, later: Grouper, node: Int) {
   spec added = earlier.axis.groups.size
   spec own = later.set_of(earlier.axis.groups.size)
+  spec gets_bit = bits.holds(earlier.axis.declared, node) and bits.holds(earlier.above_merges, node)
 
   require earlier.axis.has_groups() and earlier.has_sets() and earlier.axis.is_next(node)
   require earlier.is_set_of(earlier.set_of(added), node)
   require later.axis.follows(earlier.axis) and later.axis.groups.size == added + 1
   require later.axis.first_node(added) == node and added < empty_slot
+  require later.above_merges == earlier.above_merges
   require later.set_size == earlier.set_size
     and later.sets.size == earlier.sets.size + later.set_size
   require every group in 0..added { later.set_of(group) == earlier.set_of(group) }
-  require if bits.holds(earlier.axis.declared, node) {
+  require if gets_bit {
     later.axis.declared_groups == earlier.axis.declared_groups + [u32(added)]
       and own.size == later.set_size
       and every bit: Size {
@@ -296,7 +360,5 @@ proof fn sets_are_right(earlier: Grouper, later: Grouper, node: Int) {
 
   claim later.has_sets()
 
-  if bits.holds(earlier.axis.declared, node) {
-    prove bits.holds(own, earlier.axis.declared_groups.size)
-  }
+  if gets_bit { prove bits.holds(own, earlier.axis.declared_groups.size) }
 }
