@@ -94,7 +94,7 @@ These are proved of the tables that you import, for every hierarchy and every li
 - If you add kinds and build the table again, every call on the existing kinds gets the same answer. Adding a kind leaves the parents of the others as they were, and a refused kind changes nothing.
 - A table has the fewest cells that keep unlike kinds apart, and never more than `max_cells`. Valid signatures are refused exactly when they need more than that, and invalid or repeated ones are always refused.
 - Every ambiguous call is in a reported cell, with the right tied methods, and each report's example really has that tie. The reports are in ascending order of their groups, so no cell is reported twice. `has_ambiguities` is true exactly when some call is ambiguous.
-- When `proposals` returns, the table can be built with them under the same `max_cells`, and then no call is ambiguous. Any other signatures that settle every tie have to include them all. None is repeated, there are at most `max_proposals`, and each one's `replaces` is what a call with its signature gets today.
+- When `proposals` returns, the table can be built with them under the same `max_cells`, and then no call is ambiguous. Any other signatures that settle every tie have to include them all. None is repeated, there are at most `max_proposals`, and each one's `replaces` is what every call that it would take over gets today. Every other call keeps its answer.
 - `proposals` fails with `:too_many` only if every way to settle the ties adds more than `max_proposals` signatures, and with `:too_large` only if every way needs more than `max_cells`. So it doesn't fail when it's within both limits.
 - `proposal_for` returns a signature exactly when the call is ambiguous. That signature would win the call, and every way to settle all the ties has it, so it's among the `proposals`.
 
@@ -103,7 +103,6 @@ Except for `lookup`, the proofs are about calls that return. Indexes and sums th
 ## What's only tested
 - That the calls other than `lookup` end, and don't panic on valid input.
 - That groups are numbered in the order of their first kinds, that a report's example is made of those kinds, the order of the kinds in a group and that none is listed twice, and the order of the proposals.
-- That `replaces` holds for all the calls that a proposal takes over.
 - The kinds' names, which error you get if there's more than one problem, and what the errors hold and say.
 - That the listed ties keep within their limit, and the memory that grouping the kinds takes. The other figures under "Speed and memory" are only measured.
 

@@ -76,3 +76,32 @@ pub fn add_proposals_and_build(before: Table, max_cells: Size, max_proposals: Si
   signatures = before.signatures + proposals.map(proposal => proposal.signature)
   Table.build(before.hierarchy, before.arity(), signatures, max_cells)
 }
+
+// Taking the proposals changes no call by surprise. One that goes to a proposal had the answer that
+// its `replaces` names, and any other keeps its method or its miss.
+pub fn add_proposals_and_compare(
+  before: Table,
+  max_cells: Size,
+  max_proposals: Size,
+  call: [Kind],
+) -> Bool? {
+  require call.size == before.arity() and call.all(kind => before.hierarchy.has(kind))
+  proved require max_cells == before.max_cells()
+  claim succeeds and result != false
+
+  given = before.signatures
+  proposals = before.proposals(max_proposals) catch _ { return none }
+  all = given + proposals.map(proposal => proposal.signature)
+  earlier = before.lookup(call)
+  later = Table.build(before.hierarchy, before.arity(), all, max_cells).lookup(call)
+  if later is :method(method) and method >= given.size {
+    replaces = proposals[method - given.size].replaces
+    proof search.winner_stands_for_call(before.hierarchy, given, all, call, method, replaces)
+    proof search.answer_is_unique(before.hierarchy, given, call, earlier, replaces)
+    return earlier == replaces
+  }
+
+  proof search.unchanged_without_additions(before.hierarchy, given, all, call, later)
+  proof search.answer_is_unique(before.hierarchy, given, call, earlier, later)
+  later == earlier
+}

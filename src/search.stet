@@ -166,6 +166,42 @@ pub proof fn tie_is_ambiguous(
   claim is_ambiguous(hierarchy, signatures, call)
 }
 
+// If an added signature wins a call, then the earlier methods treat the two alike.
+pub proof fn winner_stands_for_call(
+  hierarchy: Hierarchy,
+  given: [List<Kind>],
+  all: [List<Kind>],
+  call: [Kind],
+  winner: Int,
+  answer: Answer,
+) {
+  require given.is_prefix_of(all) and wins(hierarchy, all, call, winner)
+  require search_finds(hierarchy, given, all[winner], answer)
+  claim search_finds(hierarchy, given, call, answer)
+
+  prove every method in 0..given.size {
+    applies(hierarchy, given, call, method) == applies(hierarchy, given, all[winner], method)
+  } by {
+    fits_is_transitive(hierarchy, call, all[winner], given[method])
+  }
+}
+
+// A call that neither ties nor goes to an added signature has the same answer without those.
+pub proof fn unchanged_without_additions(
+  hierarchy: Hierarchy,
+  given: [List<Kind>],
+  all: [List<Kind>],
+  call: [Kind],
+  answer: Answer,
+) {
+  require given.is_prefix_of(all) and search_finds(hierarchy, all, call, answer)
+  require not is_ambiguous(hierarchy, all, call)
+  require not (answer is :method(method) and method >= given.size)
+  claim search_finds(hierarchy, given, call, answer)
+
+  if answer is :ambiguous(tied) { tie_is_ambiguous(hierarchy, all, call, tied) }
+}
+
 pub proof fn new_kinds_change_nothing(
   earlier: Hierarchy,
   later: Hierarchy,
