@@ -87,11 +87,12 @@ Those lookups mostly wait for memory, and took 3.4 s and 8.4 s when the machine 
 Each of those has claims that the next relies on, and their lemmas are in src/proofs. digits.stet, rows.stet and basis.stet give the proofs their words for cells, flat lists and what a table was built from.
 
 ## What's proved
-These are proved of the tables that you import, for every hierarchy and every list of signatures. The claims are in src/tables.stet, src/reports.stet and proved.stet. They're written in the words of src/search.stet and src/needed.stet, which know only kinds, parents and signatures.
+These are proved of the tables that you import, for every hierarchy and every list of signatures. The claims are in src/kinds.stet, src/tables.stet, src/reports.stet and proved.stet. They're written in the words of src/search.stet and src/needed.stet, which know only kinds, parents and signatures.
 - Every lookup equals a direct search, including ties and misses. It fails exactly when it has the wrong number of kinds, or one that's out of range. It always ends, and never panics.
 - The number in `:method(number)` is less than the number of signatures, which your own `stet check` can use. A call with just a method's signature always gets that method.
 - Two kinds share a group exactly when the same methods accept them at that position. `groups` lists each group's kinds and no others, and no group is empty.
 - If you add kinds and build the table again, every call on the existing kinds gets the same answer. Adding a kind leaves the parents of the others as they were, and a refused kind changes nothing.
+- A kind keeps the name that it was added with, and `find` returns the one kind that has a name, or none if no kind does.
 - A table has the fewest cells that keep unlike kinds apart, and never more than `max_cells`. Valid signatures are refused exactly when they need more than that, and invalid or repeated ones are always refused.
 - Every ambiguous call is in a reported cell, with the right tied methods, and each report's example really has that tie. The reports are in ascending order of their groups, so no cell is reported twice. `has_ambiguities` is true exactly when some call is ambiguous.
 - When `proposals` returns, the table can be built with them under the same `max_cells`, and then no call is ambiguous. Any other signatures that settle every tie have to include them all. None is repeated, there are at most `max_proposals`, and each one's `replaces` is what every call that it would take over gets today. Every other call keeps its answer.
@@ -103,7 +104,7 @@ Except for `lookup`, the proofs are about calls that return. Indexes and sums th
 ## What's only tested
 - That the calls other than `lookup` end, and don't panic on valid input.
 - That groups are numbered in the order of their first kinds, that a report's example is made of those kinds, the order of the kinds in a group and that none is listed twice, and the order of the proposals.
-- The kinds' names, which error you get if there's more than one problem, and what the errors hold and say.
+- What `describe` writes, which error you get if there's more than one problem, and what the errors hold and say.
 - That the listed ties keep within their limit, and the memory that grouping the kinds takes. The other figures under "Speed and memory" are only measured.
 
 The tests also check the proved rules, in case a claim says the wrong thing:

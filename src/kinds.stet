@@ -17,7 +17,7 @@ pub type Hierarchy { contents: Frozen<Contents> }
 
 // A kind's index is its position in each of these.
 type Contents { names: Set<Text>, parents: List<List<Kind>>, forest: Forest }
-  claim @forest.describes(@parents)
+  claim @names.size == @parents.size and @forest.describes(@parents)
 
 pub type KindError = name_taken(Text) | unknown_parent(Kind)
 
@@ -45,8 +45,9 @@ pub fn Hierarchy.add(edit self, name: Str, parents: [Kind] = []) -> Kind fails K
     result.index == (old self).size() and @size() == result.index + 1
   }
 
-  claim if succeeds { @parents(result) == parents }
+  claim if succeeds { @name(result) == name and @parents(result) == parents }
   claim @extends(old self)
+  claim every index in 0..(old self).size() { @name(@at(index)) == (old self).name(@at(index)) }
 
   if @contents.names.has(name) { fail :name_taken(name) }
   for parent in parents {
@@ -70,6 +71,9 @@ pub fn Hierarchy.has(self, kind: Kind) -> Bool { kind.index < @size() }
 
 // Returns the kind that has this name.
 pub fn Hierarchy.find(self, name: Str) -> Kind? {
+  claim if result is some(kind) { @has(kind) }
+  claim every index in 0..@size() { (@name(@at(index)) == name) == (result == @at(index)) }
+
   Kind { index: try @contents.names.position(name) }
 }
 
