@@ -21,6 +21,10 @@ fn search_parents(hierarchy: Hierarchy, numbers: Map<List<Kind>, Size>, call: [K
 // Looks up every call both ways, and returns the core. No method may be more specific than another
 // in a call that isn't a signature.
 fn build_and_compare(hierarchy: Hierarchy, signatures: [List<Kind>]) -> Core {
+  require signatures.all(
+    signature => signature.size == 2 and signature.all(kind => hierarchy.has(kind))
+  )
+
   core = Core.new(hierarchy, 2, signatures, 1 << 20)
   var numbers = Map<List<Kind>, Size>()
   for method, signature in signatures { numbers[signature] = method }
