@@ -69,10 +69,12 @@ Those lookups mostly wait for memory, and took 3.4 s and 8.4 s when the machine 
 | 2 | 7 | 6 | 64 | under 1 ms | 15 ns |
 
 - A cell takes 2 bytes, and 4 more while the table is being built. A kind takes the bytes that its groups at all the positions need together, which is usually 1 or 2. In a table with tens of thousands of methods, a cell may take 4.
+- Tables share their hierarchy until you add a kind, which then copies it, at about 180 bytes a kind. So add kinds in batches. If you build a table after each one and keep them all, each has a copy of its own.
 - Lookups are quickest with 1 to 4 arguments and 2-byte cells.
 - A table lists each different tie once, until the list takes 384 KB (twice that with 4-byte cells), or the build has worked out ties of a million methods in all. Any more are worked out when they're looked up. That takes 0.1 to 1 µs for a short tie and about 15 µs for one of a thousand methods, and the table then keeps a bit for every method in each group.
 - A build needs a few hundred bytes for each kind and method, and two kinds of bit set that `max_cells` doesn't limit. Even if it's then refused, it takes a few bits in each group for every declared kind that's above a kind with several parents. If the table fits and has a tie, it takes a bit in each group for every method. So 10,000 methods on as many kinds may take 12 MB more, and 100,000 over a gigabyte. With single inheritance and no ties it needs neither.
-- `proposals` goes through the cells again for each round of new ties. That's usually a few times, but a hierarchy made to need 1,000 rounds took 0.2 seconds, and each round takes longer than the last.
+- `proposals` goes through the cells again for each round of new ties. That's usually a few times, but each round takes longer than the last. A hierarchy made to need 1,000 rounds took 0.2 seconds, and one with 5,000, which is within the default `max_proposals`, took 11.
+- `ambiguities` has no limit, and each report has its own list of the methods that tie. Half a million cells with long ties took 1.5 GB. `has_ambiguities` allocates nothing.
 
 ## How a table is built
 | File in src/ | Its job |

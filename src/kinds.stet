@@ -9,7 +9,7 @@ pub type Kind { pub readonly index: Size }
 pub Kind is Equal
 
 // A parent is always added before its children and never changes, so there can be no cycle. The
-// contents are Frozen so that any number of tables can keep a hierarchy without copying it.
+// contents are Frozen so that any number of tables can share them, until `add` has to make a copy.
 pub type Hierarchy { contents: Frozen<Contents> }
   claim every index in 0..@contents.parents.size {
     every parent in @contents.parents[index] { parent.index < index }
