@@ -206,6 +206,7 @@ fn find_above_merges(skeleton: Skeleton) -> List<u64> {
 
   var above = bits.empty(skeleton.size())
   for node in reverse 0..skeleton.size() {
+    // A node's children all come after it, so its own bit is known by the time that it's reached.
     invariant covers_merges(skeleton, above, node)
 
     parents = skeleton.parents(node)
@@ -272,7 +273,6 @@ inline fn Grouper.place(edit self, node: Size, parents: [u32], is_declared: Bool
   known = @slots[slot]
   if known != empty_slot {
     @axis.join_as_top(node, parents, latest, known)
-    proof joining_keeps_sets(gathered, self)
     return
   }
 
@@ -388,11 +388,7 @@ inline fn find_extras(edit extras: List<Extra>, group: u32, own: [u64], inherite
   claim (old extras).is_prefix_of(extras)
   claim are_new(extras[old extras.size..], group, own, inherited, own.size)
 
-  spec start = extras.size
   for at, word in own {
-    invariant (old extras).is_prefix_of(extras)
-    invariant are_new(extras[start..], group, own, inherited, at)
-
     members = word & ~inherited[at]
     if members != 0 { extras.push(Extra { group, word: u32(at), members }) }
   }

@@ -198,8 +198,6 @@ pub proof fn unchanged_without_additions(
   require not is_ambiguous(hierarchy, all, call)
   require not (answer is :method(method) and method >= given.size)
   claim search_finds(hierarchy, given, call, answer)
-
-  if answer is :ambiguous(tied) { tie_is_ambiguous(hierarchy, all, call, tied) }
 }
 
 pub proof fn new_kinds_change_nothing(

@@ -23,6 +23,7 @@ pub inline fn spread(edit counts: [u32], axis: Axis, stride: Size) {
     proof extra_is_started(axis, old counts, counts, stride, number)
     var rest = extra.members
     while rest != 0 {
+      // This extra's members have been added too, apart from those in `rest`.
       invariant has_added(axis, old counts, counts, stride, Progress { extra: number, rest })
       invariant every bit in 0..64 { has_bit(extra.members, bit) or not has_bit(rest, bit) }
 

@@ -299,8 +299,6 @@ proof fn extras_are_right(grouper: Grouper, started: Axis, axis: Axis, node: Int
         == (bits.holds(axis.declared, axis.first_node(above))
           and axis.skeleton.is_a(parent, axis.first_node(above)))
     }
-  } by {
-    prove earlier.are_alike(parent, earlier.first_node(earlier.group_at(parent)))
   }
 
   if parents.size > 1 {
