@@ -18,15 +18,15 @@ fn measure(title: Str, kinds: Hierarchy, arity: Size, signatures: [List<Kind>]) 
   ambiguities = timed("ambiguities", () => built.ambiguities().size)
   proposals = timed("proposals", () => "{built.proposals().size} proposals" catch e { "{e}" })
   Console.print("  {built.cell_count()} cells, {ambiguities} ambiguous, {proposals}")
-  time_lookups(built)
+  time_lookups(kinds, built)
 }
 
 // Only calls that aren't ambiguous are timed here. A tie costs what it does in the report.
-fn time_lookups(built: Table) {
+fn time_lookups(kinds: Hierarchy, built: Table) {
   var rng = random.new(2), arguments = List<Kind>()
   arity = built.arity()
   for _ in 0..100_000 {
-    call = List.filled_by(arity, _ => built.hierarchy.at(rng.below(built.hierarchy.size())))
+    call = List.filled_by(arity, _ => kinds.at(rng.below(kinds.size())))
     if built.lookup(call) is not :ambiguous(_) { arguments.extend(call) }
   }
 
@@ -126,7 +126,7 @@ fn measure_tiny() {
   built = Table.build(kinds, 2, signatures)
   _ = timed("ambiguities", () => List.filled(100_000, 0).sum(_ => built.ambiguities().size))
   _ = timed("proposals", () => List.filled(100_000, 0).sum(_ => built.proposals().size))
-  time_lookups(built)
+  time_lookups(kinds, built)
 }
 
 fn main() {

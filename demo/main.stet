@@ -8,14 +8,14 @@ fn build(kinds: Hierarchy, methods: [Method]) -> Table {
   Table.build(kinds, 2, methods.map(method => method.signature))
 }
 
-fn print_collision(collide: Table, methods: [Method], call: [Kind]) {
+fn print_collision(kinds: Hierarchy, collide: Table, methods: [Method], call: [Kind]) {
   outcome = match collide.lookup(call) {
     :method(number) => methods[number].outcome
     :ambiguous(tied) => "a tie between {tied.map(number => methods[number].outcome).join(" and ")}"
     :missing => "no method"
   }
 
-  Console.print("{collide.hierarchy.describe(call)}: {outcome}")
+  Console.print("{kinds.describe(call)}: {outcome}")
 }
 
 fn main() {
@@ -43,7 +43,7 @@ fn main() {
   }
 
   for other in [rock, ship, mine, fireship, ghost] {
-    print_collision(collide, methods, [freighter, other])
+    print_collision(kinds, collide, methods, [freighter, other])
   }
 
   for ambiguity in collide.ambiguities() {
@@ -57,5 +57,5 @@ fn main() {
 
   // A table keeps the kinds and methods that it was built from, so new ones need a new table.
   tanker = kinds.add("Tanker", [freighter])
-  print_collision(build(kinds, methods), methods, [tanker, fireship])
+  print_collision(kinds, build(kinds, methods), methods, [tanker, fireship])
 }

@@ -19,9 +19,10 @@ test "a table is refused exactly when it has more cells than the limit" (seed: u
   })
 
   needed = group_counts[0] * group_counts[1] * group_counts[2]
+  hierarchy = world.hierarchy()
   built = world.build()
-  expect Table.build(built.hierarchy, 3, built.signatures, needed).cell_count() == needed
-  expect Table.build(built.hierarchy, 3, built.signatures, needed - 1) fails :too_large(TooLarge {
+  expect Table.build(hierarchy, 3, built.signatures, needed).cell_count() == needed
+  expect Table.build(hierarchy, 3, built.signatures, needed - 1) fails :too_large(TooLarge {
     group_counts,
     max_cells: needed - 1,
   })

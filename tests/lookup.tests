@@ -2,9 +2,10 @@ import ../dispatch { Hierarchy, Table }
 import ./model { World, kinds_at, random_world }
 
 fn expect_direct_search(world: World) {
+  hierarchy = world.hierarchy()
   built = world.build()
   for call in world.calls() {
-    expect built.lookup(kinds_at(built.hierarchy, call)) == world.search(call)
+    expect built.lookup(kinds_at(hierarchy, call)) == world.search(call)
   }
 }
 
@@ -26,9 +27,10 @@ test "a lookup finds the most specific method, a tie or a miss" {
 test "a nearer parent doesn't break a tie, and a parent's own ancestor doesn't make one" {
   // 3 has the parents 2 and 1, and 4 has 2 and 0. 2 is below 0.
   world = World { parents: [[], [], [0], [2, 1], [0, 2]], arity: 1, signatures: [[0], [1]] }
+  hierarchy = world.hierarchy()
   built = world.build()
-  expect built.lookup([built.hierarchy.at(3)]) == :ambiguous([0, 1])
-  expect built.lookup([built.hierarchy.at(4)]) == :method(0)
+  expect built.lookup([hierarchy.at(3)]) == :ambiguous([0, 1])
+  expect built.lookup([hierarchy.at(4)]) == :method(0)
 }
 
 test "every lookup equals a direct search" (seed: u64) {
@@ -55,7 +57,7 @@ test "there may be no kinds, no methods or no arguments" {
 test "adding kinds never changes the answers for existing ones" (seed: u64) {
   world = random_world(seed, 7, 2, 8)
   before = world.build()
-  var kinds = copy before.hierarchy
+  var kinds = world.hierarchy()
   for number in 0..3 {
     picks = seed >> (number * 10)
     parents = List.filled_by(kinds.size(), index => kinds.at(index))

@@ -66,12 +66,13 @@ test "the proposals settle every tie, and none of them can be left out" (seed: u
 
 test "a proposal only takes over calls that had the answer it names" (seed: u64) {
   world = worlds(seed)[each(0..5)]
+  hierarchy = world.hierarchy()
   built = world.build()
   proposals = built.proposals()
   signatures = built.signatures + proposals.map(proposal => proposal.signature)
-  settled = Table.build(built.hierarchy, world.arity, signatures)
+  settled = Table.build(hierarchy, world.arity, signatures)
   for call in world.calls() {
-    answer = settled.lookup(kinds_at(built.hierarchy, call))
+    answer = settled.lookup(kinds_at(hierarchy, call))
     if answer is :method(method) and method >= built.signatures.size {
       expect world.search(call) == proposals[method - built.signatures.size].replaces
     } else {
@@ -82,10 +83,11 @@ test "a proposal only takes over calls that had the answer it names" (seed: u64)
 
 test "each ambiguous call has a proposal that settles it, and no other call has one" (seed: u64) {
   world = worlds(seed)[each(0..5)]
+  hierarchy = world.hierarchy()
   built = world.build()
   proposed = proposed_for(world)
   for call in world.calls() {
-    proposal = built.proposal_for(kinds_at(built.hierarchy, call))
+    proposal = built.proposal_for(kinds_at(hierarchy, call))
     expect (proposal is not none) == (world.search(call) is :ambiguous(_))
 
     signature = (proposal else continue).map(kind => kind.index)
@@ -115,10 +117,12 @@ test "a vast number of proposals is refused without being listed" {
 }
 
 test "proposals are refused if the table would outgrow its limit with them" {
-  built = World { parents: [[], [], [0, 1], [0, 1]], arity: 1, signatures: [[0], [1]] }.build()
+  world = World { parents: [[], [], [0, 1], [0, 1]], arity: 1, signatures: [[0], [1]] }
+  hierarchy = world.hierarchy()
+  built = world.build()
   too_large = ProposalError.too_large(TooLarge { group_counts: [4], max_cells: 3 })
-  expect Table.build(built.hierarchy, 1, built.signatures, 4).proposals().size == 2
-  expect Table.build(built.hierarchy, 1, built.signatures, 3).proposals() fails too_large
+  expect Table.build(hierarchy, 1, built.signatures, 4).proposals().size == 2
+  expect Table.build(hierarchy, 1, built.signatures, 3).proposals() fails too_large
   expect "{too_large}"
     == "with the proposed signatures, the table needs 4 cells, but max_cells is 3"
 }

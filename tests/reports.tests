@@ -17,6 +17,7 @@ test "one ambiguous cell stands for all the calls in its groups" {
 
 test "each kind is listed once, with those that the same methods accept" (seed: u64) {
   world = random_world(seed, 12, 2, Int(seed % 9))
+  hierarchy = world.hierarchy()
   built = world.build()
   for position in 0..2 {
     groups = built.groups(position)
@@ -24,21 +25,22 @@ test "each kind is listed once, with those that the same methods accept" (seed: 
     for kind in 0..12 {
       accepting = world.accepting(position, kind)
       alike = numbers(12).filter(other => world.accepting(position, other) == accepting)
-      group = built.group_of(position, built.hierarchy.at(kind))
-      expect groups[group] == kinds_at(built.hierarchy, alike)
+      group = built.group_of(position, hierarchy.at(kind))
+      expect groups[group] == kinds_at(hierarchy, alike)
     }
   }
 }
 
 test "every ambiguous cell is reported once, and no other is" (seed: u64) {
   world = random_world(seed, 6, 1 + Int(seed % 3), Int(seed % 10))
+  hierarchy = world.hierarchy()
   built = world.build()
 
   // Calls come in ascending order, so a cell is first met by its groups' first kinds.
   var expected = List<Ambiguity>()
   for call in world.calls() {
     :ambiguous(tied) = world.search(call) else continue
-    example = kinds_at(built.hierarchy, call)
+    example = kinds_at(hierarchy, call)
     groups = numbers(world.arity).map(position => built.group_of(position, example[position]))
     if expected.all(earlier => earlier.groups != groups) {
       expected.push(Ambiguity { groups, example, tied })

@@ -45,11 +45,12 @@ test "tables are the same when groups and methods spill out of a word of bits" {
 
 test "proposals are refused for the same limit" (seed: u64, spare_cells: u8, max_proposals: u8) {
   world = each(tangled_world(seed, 14, 1, 4), tangled_world(seed, 9, 2, 4))
+  hierarchy = world.hierarchy()
   built = world.build()
   max_cells = built.cell_count() + Int(spare_cells % 12)
   limit = Int(max_proposals % 16)
-  fast = Table.build(built.hierarchy, world.arity, built.signatures, max_cells)
-  slow = plain.Table.build(built.hierarchy, world.arity, built.signatures, max_cells)
+  fast = Table.build(hierarchy, world.arity, built.signatures, max_cells)
+  slow = plain.Table.build(hierarchy, world.arity, built.signatures, max_cells)
   expect (Proposed.listed(fast.proposals(limit)) catch e { :refused(e) })
     == (Proposed.listed(slow.proposals(limit)) catch e { :refused(e) })
 }
