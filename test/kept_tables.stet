@@ -1,0 +1,59 @@
+// Loads 2,000 modules as a runtime would. Each adds two kinds, and builds a table that's kept.
+
+import dispatch { Ambiguity, Hierarchy, Kind, Table }
+import /tests/peak { check_peak }
+
+data Loaded { root: Kind, a: List<Kind>, b: List<Kind>, tables: List<Table> }
+
+fn check(is_right: Bool, what: Str) {
+  if not is_right { panic("wrong {what}") }
+}
+
+// A module's kinds are A, which is below the root, and B, which is below A.
+fn load(signatures_for: fn(Kind, Kind, Kind) -> List<List<Kind>>) -> Loaded {
+  var kinds = Hierarchy.new()
+  var loaded = Loaded { root: kinds.add("Any"), a: [], b: [], tables: [] }
+  for module in 0..2000 {
+    a = kinds.add("A{module}", [loaded.root])
+    b = kinds.add("B{module}", [a])
+    loaded.a.push(a)
+    loaded.b.push(b)
+    loaded.tables.push(Table.build(kinds, 2, signatures_for(loaded.root, a, b)))
+  }
+
+  loaded
+}
+
+fn check_untied() {
+  Loaded { root, a, b, tables } = load((top, a, b) => [[top, top], [a, top], [b, a]])
+  first = tables[0]
+  check(tables.all(built => built.cell_count() == 6), "number of cells")
+  check(first.lookup([b[0], b[0]]) == :method(2), "answer for (B0, B0)")
+  check(first.lookup([b[0], root]) == :method(1), "answer for (B0, Any)")
+  check(first.groups(1) == [[root], [a[0], b[0]]], "groups")
+  check(tables[1999].lookup([b[0], b[0]]) == :method(0), "answer in the last table")
+
+  answer = first.lookup([a[1], root]) catch problem {
+    check(problem == :unknown_kind(a[1]), "refusal of a later kind")
+    return
+  }
+
+  panic("a later kind got {answer}")
+}
+
+fn check_tied() {
+  Loaded { a, b, tables, .. } = load((top, a, _) => [[a, top], [top, a]])
+  for module, built in tables {
+    top: List<Kind> = [a[module], a[module]]
+    check(built.ambiguities() == [Ambiguity { groups: [1, 1], example: top, tied: [0, 1] }], "tie")
+    check(built.proposals().map(proposal => proposal.signature) == [top], "proposals")
+    check(built.proposal_for([b[module], b[module]]) == top, "proposal for (B, B)")
+  }
+}
+
+fn main() {
+  check_untied()
+  check_peak(50_000_000, "the tables with no ties")
+  check_tied()
+  check_peak(50_000_000, "the tables with ties")
+}
