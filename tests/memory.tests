@@ -67,3 +67,28 @@ test "grouping only takes bits for the declared kinds that are above one with se
   bit_count = min(count_above_merges(shape), shape.signatures.size) * group_count
   expect bytes <= 4096 + 150 * arity * input_size + 6 * bit_count / 8
 }
+
+// Loads a drawn hierarchy one kind at a time, and perhaps keeps a table after every fiftieth.
+// Returns the bytes that `add` asked for.
+fn bytes_to_add(shape: Shape, keeps_tables: Bool) -> Int {
+  var kinds = Hierarchy.new(), tables = List<Table>(), bytes = 0
+  for index in 0..shape.kinds.size() {
+    kind = shape.kinds.at(index)
+    name = shape.kinds.name(kind)
+    bytes += sim.bytes_allocated(() => { _ = kinds.add(name, shape.kinds.parents(kind)) })
+    if keeps_tables and index % 50 == 0 {
+      signatures = shape.signatures.filter(signature => signature.all(own => kinds.has(own)))
+      tables.push(Table.build(kinds, 2, signatures.first_items(4)))
+    }
+  }
+
+  expect tables.all(built => built.cell_count() > 0)
+  bytes
+}
+
+test "keeping a table doesn't make a later kind cost a copy of the hierarchy" {
+  shape = shapes.draw(u64(each(0..40)), 2, 500)
+  table_count = shape.kinds.size().ceil_div(50)
+  extra = bytes_to_add(shape, keeps_tables: true) - bytes_to_add(shape, keeps_tables: false)
+  expect extra <= table_count * (4096 + shape.kinds.size())
+}
