@@ -36,13 +36,15 @@ demo/main.stet is a longer example. To build and run it: `stet build demo/main.s
 | `kinds.add(name, parents)` | Adds a kind below parents that are already there, and returns it. `find`, `at`, `name`, `parents` and `describe` read the hierarchy. |
 | `Table.build(kinds, arity, signatures, max_cells)` | Builds a table, or fails with the number of groups at each position if it wouldn't fit. `max_cells` is 2^20 unless you give it. |
 | `lookup(arguments)` | Returns `:method(number)`, `:ambiguous(tied)` or `:missing`. |
+| `has(kind)` | Says whether the kind was there when the table was built. |
 | `group_of(position, kind)`, `groups(position)`, `cell_count()` | Show how the kinds were grouped. Positions count from 0. |
 | `ambiguities()`, `has_ambiguities()` | Report each ambiguous cell, with its groups, one of its calls, and the methods that tie. |
 | `proposal_for(arguments)` | Returns a signature that settles one ambiguous call, such as a cell's `example`. |
 | `proposals(max_proposals)` | Returns the fewest signatures that together settle every tie. It fails if there are more than `max_proposals`, which is 10,000 unless you give it, or if the table wouldn't fit in `max_cells` with them. |
 
 - A method applies if each argument's kind is the one it declares, or descends from that. It wins if it's at least as specific, at every position, as each other method that applies. A tie lists the methods that apply and that no other beats.
-- A table keeps the kinds as they were when it was built. After you add a kind or a method, build it again. Until then, a lookup of the new kind fails with `:unknown_kind`.
+- A table answers for the kinds as they were when it was built. After you add a kind or a method, build it again. Until then, a lookup of the new kind fails with `:unknown_kind`.
+- A table doesn't keep the hierarchy, so keep your own for the kinds' names. Its `hierarchy` field is only there for claims to read.
 - A `Kind` is an index, so use it only with its own hierarchy. One from another hierarchy is noticed only if it's out of range.
 - With multiple parents, settling one tie can make another further down. `proposals` includes the signatures for those too, and each one's `replaces` says what its calls get today.
 
@@ -69,7 +71,7 @@ Those lookups mostly wait for memory, and took 3.4 s and 8.4 s when the machine 
 | 2 | 7 | 6 | 64 | under 1 ms | 15 ns |
 
 - A cell takes 2 bytes, and 4 more while the table is being built. A kind takes the bytes that its groups at all the positions need together, which is usually 1 or 2. In a table with tens of thousands of methods, a cell may take 4.
-- Tables share their hierarchy until you add a kind, which then copies it, at about 180 bytes a kind. So add kinds in batches. If you build a table after each one and keep them all, each has a copy of its own.
+- You can build tables between additions, and keep them all. 2,000 tables of six cells, built while 4,000 kinds were added, took 11 MB. They share one record of the kinds' parents, at 4 bytes for each kind and each parent. Adding a kind after a table is built copies at most 2 KB of that, and a 128th of the rest.
 - Lookups are quickest with 1 to 4 arguments and 2-byte cells.
 - A table lists each different tie once, until the list takes 384 KB (twice that with 4-byte cells), or the build has worked out ties of a million methods in all. Any more are worked out when they're looked up. That takes 0.1 to 1 µs for a short tie and about 15 µs for one of a thousand methods, and the table then keeps a bit for every method in each group.
 - A build needs a few hundred bytes for each kind and method, and two kinds of bit set that `max_cells` doesn't limit. Even if it's then refused, it takes a few bits in each group for every declared kind that's above a kind with several parents. If the table fits and has a tie, it takes a bit in each group for every method. So 10,000 methods on as many kinds may take 12 MB more, and 100,000 over a gigabyte. With single inheritance and no ties it needs neither.
@@ -79,6 +81,7 @@ Those lookups mostly wait for memory, and took 3.4 s and 8.4 s when the machine 
 ## How a table is built
 | File in src/ | Its job |
 |-|-|
+| lineage.stet | Keeps the kinds' parents in blocks that tables share |
 | forest.stet, skeleton.stet | Reduce the hierarchy to the kinds that the signatures declare, and those where they meet |
 | axis.stet | Groups those at one position |
 | grid.stet, sums.stet | Count the methods that apply in each cell |

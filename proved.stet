@@ -1,6 +1,6 @@
 // The rules that compare several calls. This file is only here for its proofs.
 
-import ./dispatch { Answer, Kind, Table }
+import ./dispatch { Answer, Hierarchy, Kind, Table }
 import ./src/search
 import ./src/tables
 
@@ -20,15 +20,17 @@ pub data NewKind { name: Text, parents: List<Kind> }
 // Adding kinds never changes the answers for existing ones. If the kinds can be added and the table
 // still fits, it gives the same answer as before to every call that it covered.
 pub fn add_kinds_and_compare(
+  kinds: Hierarchy,
   before: Table,
   added: [NewKind],
   max_cells: Size,
   call: [Kind],
 ) -> Bool? {
-  require call.size == before.arity() and call.all(kind => before.hierarchy.has(kind))
+  require call.size == before.arity() and call.all(kind => kinds.has(kind))
+  proved require identical(kinds, before.hierarchy)
   claim succeeds and result != false
 
-  var hierarchy = copy before.hierarchy
+  var hierarchy = copy kinds
   for kind in added {
     // The kinds that were there keep their parents.
     invariant hierarchy.extends(before.hierarchy)
@@ -68,32 +70,38 @@ pub fn call_own_signature(built: Table, method: Size) -> Answer {
 
 // Taking the table's advice works. If there are proposals, the table can be built with them under
 // the same limit, and then no call ties.
-pub fn add_proposals_and_build(before: Table, max_cells: Size, max_proposals: Size) -> Table? {
-  proved require max_cells == before.max_cells()
+pub fn add_proposals_and_build(
+  kinds: Hierarchy,
+  before: Table,
+  max_cells: Size,
+  max_proposals: Size,
+) -> Table? {
+  proved require identical(kinds, before.hierarchy) and max_cells == before.max_cells()
   claim succeeds and if result is some(after) { not after.has_ambiguities() }
 
   proposals = before.proposals(max_proposals) catch _ { return none }
   signatures = before.signatures + proposals.map(proposal => proposal.signature)
-  Table.build(before.hierarchy, before.arity(), signatures, max_cells)
+  Table.build(kinds, before.arity(), signatures, max_cells)
 }
 
 // Taking the proposals changes no call by surprise. One that goes to a proposal had the answer that
 // its `replaces` names, and any other keeps its method or its miss.
 pub fn add_proposals_and_compare(
+  kinds: Hierarchy,
   before: Table,
   max_cells: Size,
   max_proposals: Size,
   call: [Kind],
 ) -> Bool? {
-  require call.size == before.arity() and call.all(kind => before.hierarchy.has(kind))
-  proved require max_cells == before.max_cells()
+  require call.size == before.arity() and call.all(kind => kinds.has(kind))
+  proved require identical(kinds, before.hierarchy) and max_cells == before.max_cells()
   claim succeeds and result != false
 
   given = before.signatures
   proposals = before.proposals(max_proposals) catch _ { return none }
   all = given + proposals.map(proposal => proposal.signature)
   earlier = before.lookup(call)
-  later = Table.build(before.hierarchy, before.arity(), all, max_cells).lookup(call)
+  later = Table.build(kinds, before.arity(), all, max_cells).lookup(call)
   if later is :method(method) and method >= given.size {
     replaces = proposals[method - given.size].replaces
     proof search.winner_stands_for_call(before.hierarchy, given, all, call, method, replaces)

@@ -9,7 +9,7 @@ import ./bits
 import ./cells { first_listed_tie, missing_cell, slot_size, tie_in, unlisted_tie, value_in }
 import ./digits { number_of }
 import ./grid as grids { Grid, bases_of, has_groups }
-import ./kinds { Hierarchy, Kind }
+import ./kinds { Hierarchy, Kind, kind_at }
 import ./layout { Field, Layout, Shift, Width }
 import ./needed { is_least_settling, needs_more_signatures, outgrows }
 import ./search {
@@ -364,7 +364,7 @@ inline fn Core.search_in(self, cell: Size, groups: [u32], edit search: Search) {
   finder.find(groups, proof_only(cell), edit search)
 }
 
-pub fn Core.ambiguities(self, hierarchy: Hierarchy) -> List<Ambiguity> {
+pub fn Core.ambiguities(self) -> List<Ambiguity> {
   claim every ambiguity in result {
     any cell in 0..@grid.cell_count { @is_report_of(cell, ambiguity) }
   }
@@ -406,7 +406,7 @@ pub fn Core.ambiguities(self, hierarchy: Hierarchy) -> List<Ambiguity> {
 
     groups[last] = u32(cell - row)
     proof digits.only_one_digit_changes(bases_of(@grid.axes), row, last, cell - row)
-    found.push(@report_of(hierarchy, ties.first_kinds, cell, groups, edit search))
+    found.push(@report_of(ties.first_kinds, cell, groups, edit search))
     spec reported = reported + [cell]
     start = cell + 1
   }
@@ -422,7 +422,6 @@ pub fn Core.ambiguities(self, hierarchy: Hierarchy) -> List<Ambiguity> {
 
 inline fn Core.report_of(
   self,
-  hierarchy: Hierarchy,
   first_kinds: [List<u32>],
   cell: Size,
   groups: [u32],
@@ -439,7 +438,7 @@ inline fn Core.report_of(
 
   Ambiguity {
     groups: short_list(groups.size, at => Size(groups[at])),
-    example: short_list(groups.size, at => hierarchy.at(first_kinds[at][groups[at]])),
+    example: short_list(groups.size, at => kind_at(first_kinds[at][groups[at]])),
     tied,
   }
 }
@@ -475,8 +474,7 @@ simd fn Core.tied_cells(self) -> List<u64> {
   tied
 }
 
-pub fn Core.proposals(self, hierarchy: Hierarchy, max_proposals: Size) -> List<Proposal>
-    fails ProposalError {
+pub fn Core.proposals(self, max_proposals: Size) -> List<Proposal> fails ProposalError {
   spec given = @basis.signatures
   claim if succeeds {
     is_least_settling(
@@ -529,7 +527,7 @@ pub fn Core.proposals(self, hierarchy: Hierarchy, max_proposals: Size) -> List<P
     }
 
     nodes = settled.nodes.chunk(@details.method_count + number, arity)
-    signature = short_list(arity, at => hierarchy.at(ties.skeleton.kinds[nodes[at]]))
+    signature = short_list(arity, at => kind_at(ties.skeleton.kinds[nodes[at]]))
     prove settled.basis.is_reduced(all[given.size + number], nodes)
     found.push(@proposal_of(signature))
   }

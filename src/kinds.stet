@@ -1,6 +1,7 @@
 // The kinds that arguments can have, and which of them descend from which.
 
 import ./forest { Forest }
+import ./lineage { Lineage }
 
 // A kind in a Hierarchy. Indexes count up from 0 in the order that kinds were added. Nothing ties a
 // Kind to one hierarchy, so use it only with the one that it came from.
@@ -9,15 +10,21 @@ pub type Kind { pub readonly index: Size }
 pub Kind is Equal
 
 // A parent is always added before its children and never changes, so there can be no cycle. The
-// contents are Frozen so that any number of tables can share them, until `add` has to make a copy.
+// contents are Frozen so that copies can share them, until `add` is called on one.
 pub type Hierarchy { contents: Frozen<Contents> }
   claim every index in 0..@contents.parents.size {
     every parent in @contents.parents[index] { parent.index < index }
   }
 
 // A kind's index is its position in each of these.
-type Contents { names: Set<Text>, parents: List<List<Kind>>, forest: Forest }
+type Contents {
+  names: Set<Text>,
+  parents: List<List<Kind>>,
+  forest: Forest,
+  lineage: Frozen<Lineage>,
+}
   claim @names.size == @parents.size and @forest.describes(@parents)
+  claim @lineage.describes(@parents)
 
 pub type KindError = name_taken(Text) | unknown_parent(Kind)
 
@@ -33,7 +40,9 @@ KindError is Shown {
 pub fn Hierarchy.new() -> Hierarchy {
   claim result.size() == 0
 
-  Hierarchy { contents: Frozen.of(Contents { names: Set(), parents: [], forest: Forest.new() }) }
+  lineage = Frozen.of(Lineage.new())
+  contents = Contents { names: Set(), parents: [], forest: Forest.new(), lineage }
+  Hierarchy { contents: Frozen.of(contents) }
 }
 
 // Adds a kind below all of these parents, whose order doesn't matter. A failure changes nothing.
@@ -59,6 +68,7 @@ pub fn Hierarchy.add(edit self, name: Str, parents: [Kind] = []) -> Kind fails K
     contents.names.add(name)
     contents.parents.push(parents)
     contents.forest.add(parents)
+    contents.lineage.edit_value((edit lineage) => lineage.add(parents))
   })
 
   kind
@@ -97,6 +107,9 @@ pub fn Hierarchy.parents(self, kind: Kind) -> [Kind] {
 }
 
 internal fn Hierarchy.forest(self) -> read Forest { @contents.forest }
+
+// A table keeps this and not the hierarchy, which the next `add` would then have to copy whole.
+internal fn Hierarchy.lineage(self) -> Frozen<Lineage> { @contents.lineage }
 
 // The parents of each kind, by its index.
 internal spec fn Hierarchy.links(self) -> [List<Kind>] { @contents.parents }
@@ -152,5 +165,5 @@ pub proof fn ancestors_never_change(
   }
 }
 
-// This is `Hierarchy.at` for claims, where it has to have an answer for any index.
-pub spec fn kind_at(index: Size) -> Kind { Kind { index } }
+// This is `Hierarchy.at` for a table, which has no hierarchy to ask, and for claims.
+pub fn kind_at(index: Size) -> Kind { Kind { index } }

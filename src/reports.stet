@@ -34,7 +34,7 @@ pub fn Table.ambiguities(self) -> List<Ambiguity> {
     }
   }
 
-  found = @core.ambiguities(@hierarchy)
+  found = @core.ambiguities()
   proof reports_are_right(self, found)
   found
 }
@@ -73,7 +73,7 @@ pub fn Table.proposals(self, max_proposals: Size = default_max_proposals) -> Lis
     }
   }
 
-  @core.proposals(@hierarchy, max_proposals)
+  @core.proposals(max_proposals)
 }
 
 // Returns a signature that settles this one call, or none if the call isn't ambiguous. It's always
@@ -138,13 +138,15 @@ fn Table.parent_with_tie(
   cell = @core.cell_of(call)
   stride = @core.fields()[position].stride
   group = @group_of(position, call[position])
-  parents = @hierarchy.parents(call[position])
+  spec parents = @hierarchy.parents(call[position])
   proof same_methods_have_same_tie(self, call, cell, first_cell, tied)
-  for at, parent in parents {
+  for at in 0..@lineage.parent_count(call[position]) {
     invariant every done in 0..at {
       not keeps_methods(@hierarchy, @signatures, call, position, parents[done])
     }
 
+    parent = @lineage.parent(call[position], at)
+    prove parent == parents[at]
     above = cell + (@group_of(position, parent) - group) * stride
     prove above == @core.grid.with_group(cell, position, @group_at(position, parent))
     proof bases.raised_call_has_cell(@core.basis, @core.grid, cell, call, position, parent)

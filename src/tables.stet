@@ -6,7 +6,8 @@ import ./answers { Ambiguity, Answer, BuildError, CallError, Proposal, ProposalE
 import ./basis as bases
 import ./core { Core }
 import ./grid as grids
-import ./kinds { Hierarchy, Kind }
+import ./kinds { Hierarchy, Kind, kind_at }
+import ./lineage { Lineage }
 import ./needed { is_needed, keeps_methods }
 import ./search {
   are_signatures, is_ambiguous, is_call, is_settled, needs_more_cells, search_finds, would_win,
@@ -16,14 +17,15 @@ const default_max_cells = 1 << 20
 
 pub type Table {
   core: Core,
-  // The kinds as they were when the table was built.
-  pub readonly hierarchy: Hierarchy,
+  // The kinds as they were when the table was built. Only proofs can read the whole hierarchy.
+  lineage: Frozen<Lineage>,
+  pub readonly hierarchy: ProofOnly<Hierarchy>,
   pub readonly signatures: List<List<Kind>>,
 }
   // A caller's check can use this to tell that a method's number is in range.
   where core.method_count() == signatures.size
   claim identical(@core.basis.hierarchy, @hierarchy) and @core.basis.signatures == @signatures
-  claim are_signatures(@hierarchy, @arity(), @signatures)
+  claim are_signatures(@hierarchy, @arity(), @signatures) and @lineage.describes(@hierarchy.links())
 
 // Builds the table for methods that each take `arity` arguments. It fails if that would take more
 // than `max_cells` cells, and does so before it allocates any of them.
@@ -64,7 +66,7 @@ pub fn Table.build(
     fail :too_large(size)
   }
 
-  Table { core, hierarchy, signatures }
+  Table { core, lineage: hierarchy.lineage(), hierarchy: proof_only(hierarchy), signatures }
 }
 
 // Returns the most specific method for arguments of these kinds. It only allocates to list a tie.
@@ -96,7 +98,14 @@ fn Table.slow_lookup(self, arguments: [Kind]) -> Answer fails CallError {
 }
 
 fn Table.first_unknown(self, kinds: [Kind]) -> Kind {
-  kinds.first_where(kind => not @hierarchy.has(kind)) else panic("a kind with no label is unknown")
+  kinds.first_where(kind => not @has(kind)) else panic("a kind with no label is unknown")
+}
+
+// Whether the kind was in the hierarchy when the table was built.
+pub fn Table.has(self, kind: Kind) -> Bool {
+  claim result == @hierarchy.has(kind)
+
+  kind.index < @lineage.size()
 }
 
 // Returns the number of arguments that each method takes.
@@ -116,7 +125,7 @@ pub fn Table.cell_count(self) -> Size {
 // Returns the number of a kind's group at one position. Two kinds have the same number exactly when
 // the same methods accept them there.
 pub fn Table.group_of(self, position: Size, kind: Kind) -> Size {
-  require position < @arity() and @hierarchy.has(kind)
+  require position < @arity() and @has(kind)
   claim result == @group_at(position, kind)
 
   @core.group_of(position, kind)
@@ -138,14 +147,14 @@ pub fn Table.groups(self, position: Size) -> List<List<Kind>> {
   }
 
   var members = List.filled(@core.fields()[position].group_count, List<Kind>())
-  for index in 0..@hierarchy.size() {
+  for index in 0..@lineage.size() {
     invariant every group in 0..members.size {
       every kind: Kind {
         members[group].has(kind) == (kind.index < index and @group_at(position, kind) == group)
       }
     }
 
-    kind = @hierarchy.at(index)
+    kind = kind_at(index)
     members[@group_of(position, kind)].push(kind)
   }
 

@@ -1,0 +1,85 @@
+// Each kind's parents, which is all of a hierarchy that a table keeps.
+//
+// They're stored in blocks that never change once they're full. So a copy shares those with the
+// original, and adding a kind to either only copies the last blocks.
+
+import ./kinds { Kind, kind_at }
+
+pub type Lineage {
+  // The parents of all the kinds, and where each kind's start.
+  all_parents: Blocks,
+  parent_starts: Blocks,
+}
+
+pub fn Lineage.new() -> Lineage {
+  claim result.describes([])
+
+  var parent_starts = Blocks {}
+  parent_starts.push(0)
+  Lineage { all_parents: Blocks {}, parent_starts }
+}
+
+// Adds the next kind below these parents.
+pub fn Lineage.add(edit self, parents: [Kind]) {
+  claim every earlier: List<List<Kind>> {
+    if (old self).describes(earlier) { @describes(earlier + [parents]) }
+  }
+
+  for parent in parents { @all_parents.push(u32(parent.index)) }
+  @parent_starts.push(u32(@all_parents.size()))
+}
+
+// Returns the number of kinds.
+pub fn Lineage.size(self) -> Size { @parent_starts.size() - 1 }
+
+pub fn Lineage.parent_count(self, kind: Kind) -> Size {
+  @parent_starts.at(kind.index + 1) - @parent_starts.at(kind.index)
+}
+
+pub fn Lineage.parent(self, kind: Kind, number: Size) -> Kind {
+  kind_at(@all_parents.at(@parent_starts.at(kind.index) + number))
+}
+
+// Whether this is the lineage of the kinds that have these parents.
+pub spec fn Lineage.describes(self, parents: [List<Kind>]) -> Bool {
+  starts = @parent_starts.items
+  all = @all_parents.items
+  starts.size == parents.size + 1
+    and starts[parents.size] == all.size
+    and every index, own in parents {
+      starts[index] + own.size == starts[index + 1] <= all.size
+        and every number, parent in own { all[starts[index] + number] == parent.index }
+    }
+}
+
+const block_size = 256
+
+// A list that only grows.
+type Blocks {
+  full: List<Frozen<List<u32>>> = [],
+  last: List<u32> = [],
+  items: ProofOnly<List<u32>> = proof_only([]),
+}
+  claim @last.size < block_size and @items.size == @full.size * block_size + @last.size
+  claim every number, block in @full {
+    block.size == block_size
+      and every at, item in block.value { item == @items[number * block_size + at] }
+  }
+  claim @last == @items[@full.size * block_size..]
+
+fn Blocks.size(self) -> Size { @full.size * block_size + @last.size }
+
+fn Blocks.push(edit self, item: u32) {
+  claim @items == old @items + [item]
+
+  @last.push(item)
+  if @last.size == block_size { @full.push(Frozen.of(replace(edit @last, []))) }
+  @items = proof_only(@items + [item])
+}
+
+fn Blocks.at(self, index: Size) -> u32 {
+  claim index < @items.size and result == @items[index]
+
+  if @full.get(index / block_size) is some(block) { return block[index % block_size] }
+  @last[index - @full.size * block_size]
+}
