@@ -51,9 +51,25 @@ fn check_tied() {
   }
 }
 
+// Every kind has the same 30 parents, which no method declares.
+fn check_many_parents() {
+  var kinds = Hierarchy.new(), tables = List<Table>()
+  root = kinds.add("Any")
+  traits = List.filled_by(30, number => kinds.add("Trait{number}", [root]))
+  for module in 0..2000 {
+    a = kinds.add("A{module}", traits)
+    _ = kinds.add("B{module}", [a] + traits[..])
+    tables.push(Table.build(kinds, 2, [[a, root], [root, a]]))
+  }
+
+  check(tables.all(built => built.proposals().size == 1), "proposals with many parents")
+}
+
 fn main() {
   check_untied()
   check_peak(50_000_000, "the tables with no ties")
   check_tied()
   check_peak(50_000_000, "the tables with ties")
+  check_many_parents()
+  check_peak(50_000_000, "the tables whose kinds have many parents")
 }
