@@ -92,3 +92,17 @@ test "keeping a table doesn't make a later kind cost a copy of the hierarchy" {
   extra = bytes_to_add(shape, keeps_tables: true) - bytes_to_add(shape, keeps_tables: false)
   expect extra <= table_count * (4096 + shape.kinds.size())
 }
+
+// The two declared kinds are related, so there's no other kind where a tie could need settling.
+test "a small table with a tie keeps a few bytes for each kind, whatever their parents" {
+  hierarchy = shapes.draw(u64(each(0..60)), 2, 500).kinds
+  for index in 0..hierarchy.size() by 29 {
+    kind = hierarchy.at(index)
+    parent = hierarchy.parents(kind).first() else continue
+    built = Table.build(hierarchy, 2, [[kind, parent], [parent, kind]])
+    var copies = List<Table>()
+    bytes = sim.bytes_allocated(() => copies.push(built))
+    expect built.has_ambiguities() and copies.size == 1
+    expect bytes <= 4096 + 2 * hierarchy.size()
+  }
+}
