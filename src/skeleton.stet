@@ -319,9 +319,35 @@ fn Reducer.pass_merges(edit self, hierarchy: Hierarchy, first: Size, end: Size) 
     merge = merges.get(number) else return number
     if merge.kind >= end { return number + Int(merge.kind == end) }
     number += 1
-    _ = @add_node(hierarchy, merge.kind, number)
+    if merge.has_more_parents and @lowest_label(hierarchy, merge.kind) is some(label) {
+      spec unlabeled = self
+      @label_of_branch[number] = label
+      @done = proof_only(merge.kind + 1)
+      proof placed_kinds_stay(hierarchy, unlabeled, self)
+      prove @is_placed(hierarchy, merge.kind)
+    } else {
+      _ = @add_node(hierarchy, merge.kind, number)
+    }
   }
 }
+
+// Returns the label of a parent that's known to be at or below all of a kind's others. This does
+// for any number of parents what label_merges does for three.
+fn Reducer.lowest_label(self, hierarchy: Hierarchy, kind: u32) -> u32? {
+  proved require @has_ancestors() and kind < hierarchy.size()
+  claim if result is some(lowest) { @is_lowest_of(hierarchy.links()[kind], lowest) }
+
+  parents = hierarchy.parents(hierarchy.at(kind))
+  var lowest: u32 = 0
+  for parent in parents { lowest = max(lowest, @label_of(parent)) }
+  for parent in parents {
+    if bit_unless(@label_of(parent), lowest) & ~@ancestors[lowest] != 0 { return none }
+  }
+
+  lowest
+}
+
+fn Reducer.label_of(self, kind: Kind) -> u32 { @label_of_branch[@branch_of_kind[kind.index]] }
 
 // Gives each merge the label of a parent that's known to be at or below all its others. Returns the
 // number of the first merge that has no such parent, or isn't before the kind `end`.
@@ -391,7 +417,7 @@ fn Reducer.add_node(edit self, hierarchy: Hierarchy, kind: u32, branch: Size) ->
       }
     }
 
-    above = @label_of_branch[@branch_of_kind[parent.index]]
+    above = @label_of(parent)
     ancestors |= @ancestors[above]
     if above != 0 { @skeleton.all_parents.push(above - 1) }
   }

@@ -15,6 +15,15 @@ test "a merge is only a node if unrelated nodes meet there" {
     == [0, 1, 2, 1, 3, 3, 0, 2]
 }
 
+test "a merge with many parents is only a node if unrelated nodes meet there" {
+  // 5 has only 1 above it. 6 is where 1 and 2 meet, and 7 is below that.
+  parents: List<List<Size>> = [[], [0], [0], [0], [1], [0, 3, 1, 4], [0, 3, 4, 2], [1, 2, 5, 6]]
+  (skeleton, placement) = reduce_world(World { parents, arity: 1, signatures: [[1], [2]] })
+  expect skeleton.kinds == [0, 1, 2, 6]
+  expect placement.branch_of_kind.map(branch => placement.node_of_branch[branch])
+    == [0, 1, 2, 0, 1, 1, 3, 3]
+}
+
 test "a kind has the same nodes above it as the node that stands for it" (seed: u64) {
   // The larger world has more nodes than a word has bits.
   world = each(random_world(seed, 14, 2, Int(seed % 5)), random_world(seed, 110, 1, 70))

@@ -130,15 +130,19 @@ spec fn Reducer.are_nodes_of(self, kinds: [Kind], nodes: [u32]) -> Bool {
     }
 }
 
+// Whether this is the label of a parent that's at or below all the others.
+spec fn Reducer.is_lowest_of(self, parents: [Kind], lowest: u32) -> Bool {
+  (lowest == 0 or any parent in parents { @label(parent.index) == lowest })
+    and every parent in parents { @is_below(lowest, @label(parent.index)) }
+}
+
 // The kind is a node, or else it has the label of its lowest parent.
 spec fn Reducer.is_placed(self, hierarchy: Hierarchy, index: Int) -> Bool {
   require 0 <= index < hierarchy.size()
 
   parents = hierarchy.links()[index]
   @is_node(index)
-    or ((not is_cut(@cuts, index) or @is_blank(index))
-      and (@label(index) == 0 or any parent in parents { @label(parent.index) == @label(index) })
-      and every parent in parents { @is_below(@label(index), @label(parent.index)) })
+    or ((not is_cut(@cuts, index) or @is_blank(index)) and @is_lowest_of(parents, @label(index)))
 }
 
 spec fn Reducer.has_node(self, hierarchy: Hierarchy, node: Int) -> Bool {
