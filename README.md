@@ -38,7 +38,8 @@ demo/main.stet is a longer example. To build and run it: `stet build demo/main.s
 | `lookup(arguments)` | Returns `:method(number)`, `:ambiguous(tied)` or `:missing`. |
 | `has(kind)` | Says whether the kind was there when the table was built. |
 | `group_of(position, kind)`, `groups(position)`, `cell_count()` | Show how the kinds were grouped. Positions count from 0. |
-| `ambiguities()`, `has_ambiguities()` | Report each ambiguous cell, with its groups, one of its calls, and the methods that tie. |
+| `ambiguities()` | Reports each ambiguous cell, with its groups, one of its calls, and the methods that tie. |
+| `ambiguity_count()`, `has_ambiguities()` | Say how many cells are ambiguous, or whether any is, without making their reports. |
 | `proposal_for(arguments)` | Returns a signature that settles one ambiguous call, such as a cell's `example`. |
 | `proposals(max_proposals)` | Returns the fewest signatures that together settle every tie. It fails if there are more than `max_proposals`, which is 10,000 unless you give it, or if the table wouldn't fit in `max_cells` with them. |
 

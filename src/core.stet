@@ -6,7 +6,9 @@ import masks
 import ./answers { Ambiguity, Answer, CallError, Proposal, ProposalError, TooLarge }
 import ./basis as bases { Basis }
 import ./bits
-import ./cells { first_listed_tie, missing_cell, slot_size, tie_in, unlisted_tie, value_in }
+import ./cells {
+  Entries, first_listed_tie, missing_cell, slot_size, tie_in, unlisted_tie, value_in,
+}
 import ./digits { number_of }
 import ./grid as grids { Grid, bases_of, has_groups }
 import ./kinds { Hierarchy, Kind, kind_at }
@@ -47,6 +49,8 @@ type Details {
 
 // What only a table with an ambiguous cell needs.
 type Ties {
+  // The number of ambiguous cells.
+  count: Size,
   skeleton: Skeleton,
   // The nodes of the methods' signatures, one signature after another.
   nodes: List<u32>,
@@ -109,9 +113,10 @@ pub fn Core.new(
     })
 
     finder = if take filled.finder is some(kept) { Box.of(kept) } else { none }
+    count = count_above(filled.entries, counted.cell_count, signatures.size + missing_cell)
     var kept_skeleton = take reduced
     kept_skeleton.shrink_to_fit()
-    ties = Box.of(Ties { skeleton: kept_skeleton, nodes, first_kinds, finder })
+    ties = Box.of(Ties { count, skeleton: kept_skeleton, nodes, first_kinds, finder })
   }
 
   details = Details {
@@ -150,6 +155,20 @@ inline fn rank_methods(grid: Grid) -> List<Size>? {
   }
 
   ranked
+}
+
+// Counts the cells whose entries are greater than `limit`.
+simd fn count_above(entries: Entries, cell_count: Size, limit: Size) -> Size {
+  if entries.high.is_empty() and u16.of(limit) is some(narrow) {
+    return entries.low[..cell_count].count(entry => entry > narrow)
+  }
+
+  var count: Size = 0
+  for cell in 0..cell_count {
+    count += Int(cells.entry_at(entries.low, entries.high, cell) > limit)
+  }
+
+  count
 }
 
 fn Details.narrowed(self) -> (Quick, [QuickField; 2])? {
@@ -191,6 +210,8 @@ pub fn Core.has_ties(self) -> Bool {
 
   @details.ties is not none
 }
+
+pub fn Core.tie_count(self) -> Size { @details.ties?.count else 0 }
 
 // Whether the table has quick lookups, and the call has the right number of kinds for one.
 pub inline fn Core.is_quick_for(self, arguments: [Kind]) -> Bool {
@@ -388,7 +409,7 @@ pub fn Core.ambiguities(self) -> List<Ambiguity> {
   var found = List<Ambiguity>(), groups = List.filled(last + 1, u32(0))
   var search = Search.new(), row: Size = 0, start: Size = 0
   spec var reported = List<Size>()
-  found.reserve_exact(tied_cells.sum(word => word.count_ones()))
+  found.reserve_exact(ties.count)
   proof digits.number_has_digits(bases_of(@grid.axes), [], 0)
   while bits.first_from(tied_cells, start) is some(cell) {
     invariant row <= start and groups.size == last + 1 and @is_row(row, groups[..last])

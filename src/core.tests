@@ -72,6 +72,7 @@ test "answers are right on both sides of the last entry that fits in 16 bits" {
       pair.map(signature => Size(signatures.find(signature) else 0))
     })
 
+  expect core.tie_count() == tie_count
   expect core.proposals(2).size == tie_count
 
   // A miss is stored as the number of methods, and the first tie as two more than that. With 65,536
@@ -109,7 +110,7 @@ test "answers are right on both sides of the last tie that fits in the list" {
 
   core = build_and_compare(hierarchy, signatures)
   reports = core.ambiguities()
-  expect reports.size == slot_count - free_slots + 1
+  expect reports.size == slot_count - free_slots + 1 and core.tie_count() == reports.size
   expect reports[reports.size - 1].tied
     == [192, 448] + List.filled_by(extras.size, at => Size(449 + at))
 

@@ -15,6 +15,9 @@ pub fn Table.has_ambiguities(self) -> Bool {
   @core.has_ties()
 }
 
+// Returns the number of ambiguous cells, without making their reports.
+pub fn Table.ambiguity_count(self) -> Size { @core.tie_count() }
+
 // Returns each ambiguous cell once, in ascending order of their groups.
 pub fn Table.ambiguities(self) -> List<Ambiguity> {
   // No other cell is reported.

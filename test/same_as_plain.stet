@@ -18,7 +18,8 @@ fn compare(kinds: Hierarchy, arity: Size, signatures: [List<Kind>]) {
   groups = List.filled_by(arity, position => slow.groups(position))
   check(groups == List.filled_by(arity, position => fast.groups(position)), "groups")
   check(fast.cell_count() == slow.cell_count(), "cells")
-  check(fast.ambiguities() == slow.ambiguities(), "ambiguities")
+  reports = slow.ambiguities()
+  check(fast.ambiguities() == reports and fast.ambiguity_count() == reports.size, "ambiguities")
   check(
     (Proposed.listed(fast.proposals()) catch e { :refused(e) })
       == (Proposed.listed(slow.proposals()) catch e { :refused(e) }),

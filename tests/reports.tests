@@ -48,5 +48,6 @@ test "every ambiguous cell is reported once, and no other is" (seed: u64) {
   }
 
   expect built.ambiguities() == expected.sorted_by(ambiguity => ambiguity.groups)
+  expect built.ambiguity_count() == expected.size
   expect built.has_ambiguities() == not expected.is_empty()
 }

@@ -9,7 +9,8 @@ type Proposed = listed(List<Proposal>) | refused(ProposalError)
 
 fn expect_same_reports(fast: Table, slow: plain.Table) {
   expect fast.has_ambiguities() == slow.has_ambiguities()
-  expect fast.ambiguities() == slow.ambiguities()
+  reports = slow.ambiguities()
+  expect fast.ambiguities() == reports and fast.ambiguity_count() == reports.size
   expect (Proposed.listed(fast.proposals(200)) catch e { :refused(e) })
     == (Proposed.listed(slow.proposals(200)) catch e { :refused(e) })
 }
