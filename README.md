@@ -38,7 +38,7 @@ demo/main.stet is a longer example. To build and run it: `stet build demo/main.s
 | `lookup(arguments)` | Returns `:method(number)`, `:ambiguous(tied)` or `:missing`. |
 | `has(kind)` | Says whether the kind was there when the table was built. |
 | `group_of(position, kind)`, `groups(position)`, `cell_count()` | Show how the kinds were grouped. Positions count from 0. |
-| `ambiguities()` | Reports each ambiguous cell, with its groups, one of its calls, and the methods that tie. |
+| `ambiguities(max_reports)` | Reports the first `max_reports` ambiguous cells, or all of them if you give no limit. Each report has the cell's groups, one of its calls, and the methods that tie. |
 | `ambiguity_count()`, `has_ambiguities()` | Say how many cells are ambiguous, or whether any is, without making their reports. |
 | `proposal_for(arguments)` | Returns a signature that settles one ambiguous call, such as a cell's `example`. |
 | `proposals(max_proposals)` | Returns the fewest signatures that together settle every tie. It fails if there are more than `max_proposals`, which is 10,000 unless you give it, or if the table wouldn't fit in `max_cells` with them. |
@@ -78,7 +78,7 @@ Those lookups mostly wait for memory, and took 3.4 s and 8.4 s when the machine 
 - A table lists each different tie once, until the list takes 384 KB (twice that with 4-byte cells), or the build has worked out ties of a million methods in all. Any more are worked out when they're looked up. That takes 0.1 to 1 µs for a short tie and about 15 µs for one of a thousand methods, and the table then keeps a bit for every method in each group.
 - A build needs a few hundred bytes for each kind and method, and two kinds of bit set that `max_cells` doesn't limit. Even if it's then refused, it takes a few bits in each group for every declared kind that's above a kind with several parents. If the table fits and has a tie, it takes a bit in each group for every method. So 10,000 methods on as many kinds may take 12 MB more, and 100,000 over a gigabyte. With single inheritance and no ties it needs neither.
 - `proposals` goes through the cells again for each round of new ties. That's usually a few times, but each round takes longer than the last. A hierarchy made to need 1,000 rounds took 0.2 seconds, and one with 5,000, which is within the default `max_proposals`, took 11.
-- `ambiguities` has no limit, and each report has its own list of the methods that tie. Half a million cells with long ties took 1.5 GB. `has_ambiguities` allocates nothing.
+- Each report has its own list of the methods that tie, so `ambiguities()` with no limit took 1.5 GB for half a million cells with long ties. With a limit, it only reads the cells up to the last one that it reports. `ambiguity_count` and `has_ambiguities` read no cells, and allocate nothing.
 
 ## How a table is built
 | File in src/ | Its job |

@@ -5,7 +5,6 @@ part proofs/core
 import masks
 import ./answers { Ambiguity, Answer, CallError, Proposal, ProposalError, TooLarge }
 import ./basis as bases { Basis }
-import ./bits
 import ./cells {
   Entries, first_listed_tie, missing_cell, slot_size, tie_in, unlisted_tie, value_in,
 }
@@ -385,7 +384,7 @@ inline fn Core.search_in(self, cell: Size, groups: [u32], edit search: Search) {
   finder.find(groups, proof_only(cell), edit search)
 }
 
-pub fn Core.ambiguities(self) -> List<Ambiguity> {
+pub simd fn Core.ambiguities(self, max_reports: Size) -> List<Ambiguity> {
   claim every ambiguity in result {
     any cell in 0..@grid.cell_count { @is_report_of(cell, ambiguity) }
   }
@@ -404,19 +403,19 @@ pub fn Core.ambiguities(self) -> List<Ambiguity> {
   prove @grid.axes.size > 0
   last = @fields().size - 1
   row_size = @fields()[last].group_count
-  tied_cells = @tied_cells()
+  count = min(max_reports, ties.count)
 
   var found = List<Ambiguity>(), groups = List.filled(last + 1, u32(0))
   var search = Search.new(), row: Size = 0, start: Size = 0
   spec var reported = List<Size>()
-  found.reserve_exact(ties.count)
+  found.reserve_exact(count)
   proof digits.number_has_digits(bases_of(@grid.axes), [], 0)
-  while bits.first_from(tied_cells, start) is some(cell) {
+  while found.size < count and @next_tie(start) is some(cell) {
     invariant row <= start and groups.size == last + 1 and @is_row(row, groups[..last])
     invariant reported.size == found.size and is_ascending(reported)
     invariant every at, done in reported { done < start and @is_report_of(done, found[at]) }
     invariant every done in 0..start {
-      if bits.holds(tied_cells, done) { reported.has(done) }
+      if @grid.is_ambiguous(done) { reported.has(done) }
     }
 
     if cell >= row + row_size {
@@ -464,35 +463,31 @@ inline fn Core.report_of(
   }
 }
 
-// Returns the set of the ambiguous cells.
-simd fn Core.tied_cells(self) -> List<u64> {
-  claim every cell: Size {
-    bits.holds(result, cell) == (cell < @grid.cell_count and @grid.is_ambiguous(cell))
+// Returns the first ambiguous cell from `start` on.
+inline fn Core.next_tie(self, start: Size) -> Size? {
+  claim if result is some(cell) {
+    start <= cell < @grid.cell_count and @grid.is_ambiguous(cell)
   }
 
-  var tied = bits.empty(@cell_count())
+  claim every cell in start..(result else @grid.cell_count) { not @grid.is_ambiguous(cell) }
+
   last_untied = @details.method_count + missing_cell
-  var start: Size = 0
+  var at = start
   if @details.high_entries.is_empty() {
     narrow = u16(last_untied)
-    while start + 64 <= @cell_count() {
-      invariant start % 64 == 0 and start <= @grid.cell_count
-
-      block = @entries[start..start + 64]
-      tied[start / 64] = masks.bitmask_x64(lane => block[lane] > narrow)
-      start += 64
+    while at + 32 <= @cell_count() {
+      block = @entries[at..at + 32]
+      tied = masks.bitmask_x32(lane => block[lane] > narrow)
+      if tied != 0 { return at + masks.first_set_bit(tied) }
+      at += 32
     }
   }
 
-  for cell in start..@cell_count() {
-    invariant every other: Size {
-      bits.holds(tied, other) == (other < cell and @value(other) > last_untied)
-    }
-
-    tied[cell / 64] |= u64(@entry(cell) > last_untied) << (cell % 64)
+  for cell in at..@cell_count() {
+    if @entry(cell) > last_untied { return cell }
   }
 
-  tied
+  none
 }
 
 pub fn Core.proposals(self, max_proposals: Size) -> List<Proposal> fails ProposalError {

@@ -18,8 +18,9 @@ pub fn Table.has_ambiguities(self) -> Bool {
 // Returns the number of ambiguous cells, without making their reports.
 pub fn Table.ambiguity_count(self) -> Size { @core.tie_count() }
 
-// Returns each ambiguous cell once, in ascending order of their groups.
-pub fn Table.ambiguities(self) -> List<Ambiguity> {
+// Returns each ambiguous cell once, in ascending order of their groups. It stops after the first
+// `max_reports`, and does no work for the rest.
+pub fn Table.ambiguities(self, max_reports: Size = Size.largest()) -> List<Ambiguity> {
   // No other cell is reported.
   claim every ambiguity in result { @is_report_of(ambiguity.example, ambiguity) }
 
@@ -37,7 +38,7 @@ pub fn Table.ambiguities(self) -> List<Ambiguity> {
     }
   }
 
-  found = @core.ambiguities()
+  found = @core.ambiguities(max_reports)
   proof reports_are_right(self, found)
   found
 }

@@ -20,6 +20,7 @@ fn compare(kinds: Hierarchy, arity: Size, signatures: [List<Kind>]) {
   check(fast.cell_count() == slow.cell_count(), "cells")
   reports = slow.ambiguities()
   check(fast.ambiguities() == reports and fast.ambiguity_count() == reports.size, "ambiguities")
+  check(fast.ambiguities(reports.size / 2) == reports[..reports.size / 2], "first ambiguities")
   check(
     (Proposed.listed(fast.proposals()) catch e { :refused(e) })
       == (Proposed.listed(slow.proposals()) catch e { :refused(e) }),

@@ -106,3 +106,12 @@ test "a small table with a tie keeps a few bytes for each kind, whatever their p
     expect bytes <= 4096 + 2 * hierarchy.size()
   }
 }
+
+test "the count takes no memory, and the first reports take none for the others" {
+  var kinds = Hierarchy.new()
+  chain = add_chain(edit kinds, "K", 300)
+  built = Table.build(kinds, 2, List.filled_by(300, at => [chain[at], chain[299 - at]]))
+  limit = each(0, 1, 20)
+  expect sim.bytes_allocated(() => { _ = built.ambiguity_count() }) == 0
+  expect sim.bytes_allocated(() => { _ = built.ambiguities(limit) }) <= 64 + 256 * limit
+}

@@ -1,5 +1,5 @@
 import ../dispatch { Ambiguity, Hierarchy, Table }
-import ./model { kinds_at, numbers, random_world }
+import ./model { World, kinds_at, numbers, random_world }
 
 test "one ambiguous cell stands for all the calls in its groups" {
   var kinds = Hierarchy.new()
@@ -47,7 +47,36 @@ test "every ambiguous cell is reported once, and no other is" (seed: u64) {
     }
   }
 
-  expect built.ambiguities() == expected.sorted_by(ambiguity => ambiguity.groups)
+  expected.sort_by(ambiguity => ambiguity.groups)
+  expect built.ambiguities() == expected
+  for limit in 0..=expected.size + 1 {
+    expect built.ambiguities(limit) == expected.first_items(limit)
+  }
+
   expect built.ambiguity_count() == expected.size
   expect built.has_ambiguities() == not expected.is_empty()
+}
+
+test "a limit leaves out the later reports, and may be more than there are" {
+  var kinds = Hierarchy.new()
+  shape = kinds.add("Shape")
+  circle = kinds.add("Circle", [shape])
+  _ = kinds.add("Square", [shape])
+  overlap = Table.build(kinds, 2, [[shape, shape], [circle, shape], [shape, circle]])
+  reports = [Ambiguity { groups: [1, 1], example: [circle, circle], tied: [1, 2] }]
+
+  expect overlap.ambiguity_count() == 1 and overlap.ambiguities(0).is_empty()
+  expect overlap.ambiguities(each(1, 5)) == reports and overlap.ambiguities() == reports
+}
+
+test "a table with no tie has no reports, whatever the limit" {
+  built = each(
+    World { parents: [[], [0], [0]], arity: 2, signatures: [[0, 0], [1, 0], [0, 1], [1, 1]] },
+    World { parents: [], arity: 2, signatures: [] },
+    World { parents: [], arity: 0, signatures: [] },
+    World { parents: [[]], arity: 0, signatures: [[]] },
+  ).build()
+
+  expect built.ambiguity_count() == 0 and built.ambiguities().is_empty()
+  expect built.ambiguities(each(0, 1, 5)).is_empty()
 }

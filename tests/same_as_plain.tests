@@ -11,6 +11,7 @@ fn expect_same_reports(fast: Table, slow: plain.Table) {
   expect fast.has_ambiguities() == slow.has_ambiguities()
   reports = slow.ambiguities()
   expect fast.ambiguities() == reports and fast.ambiguity_count() == reports.size
+  expect fast.ambiguities(reports.size / 2) == reports[..reports.size / 2]
   expect (Proposed.listed(fast.proposals(200)) catch e { :refused(e) })
     == (Proposed.listed(slow.proposals(200)) catch e { :refused(e) })
 }
