@@ -96,12 +96,14 @@ Each of those has claims that the next relies on, and their lemmas are in src/pr
 ## What's proved
 These are proved of the tables that you import, for every hierarchy and every list of signatures. The claims are in src/kinds.stet, src/tables.stet, src/reports.stet and proved.stet. They're written in the words of src/search.stet and src/needed.stet, which know only kinds, parents and signatures.
 - Every lookup equals a direct search, including ties and misses. It fails exactly when it has the wrong number of kinds, or one that's out of range. It always ends, and never panics.
+- A table's answers, groups, reports and proposals go by the hierarchy as it was when the table was built, and `has` is true of just those kinds.
 - The number in `:method(number)` is less than the number of signatures, which your own `stet check` can use. A call with just a method's signature always gets that method.
 - Two kinds share a group exactly when the same methods accept them at that position. `groups` lists each group's kinds and no others, and no group is empty.
 - If you add kinds and build the table again, every call on the existing kinds gets the same answer. Adding a kind leaves the parents of the others as they were, and a refused kind changes nothing.
 - A kind keeps the name that it was added with, and `find` returns the one kind that has a name, or none if no kind does.
 - A table has the fewest cells that keep unlike kinds apart, and never more than `max_cells`. Valid signatures are refused exactly when they need more than that, and invalid or repeated ones are always refused.
-- Every ambiguous call is in a reported cell, with the right tied methods, and each report's example really has that tie. The reports are in ascending order of their groups, so no cell is reported twice. `has_ambiguities` is true exactly when some call is ambiguous.
+- With no limit on the reports, every ambiguous call is in a reported cell, with the right tied methods, and each report's example really has that tie. The reports are in ascending order of their groups, so no cell is reported twice. `has_ambiguities` is true exactly when some call is ambiguous.
+- The reports that you get with a limit are exactly the first `max_reports` of the full list, and `ambiguity_count` is that list's length.
 - When `proposals` returns, the table can be built with them under the same `max_cells`, and then no call is ambiguous. Any other signatures that settle every tie have to include them all. None is repeated, there are at most `max_proposals`, and each one's `replaces` is what every call that it would take over gets today. Every other call keeps its answer.
 - `proposals` fails with `:too_many` only if every way to settle the ties adds more than `max_proposals` signatures, and with `:too_large` only if every way needs more than `max_cells`. So it doesn't fail when it's within both limits.
 - `proposal_for` returns a signature exactly when the call is ambiguous. That signature would win the call, and every way to settle all the ties has it, so it's among the `proposals`.
@@ -112,7 +114,7 @@ Except for `lookup`, the proofs are about calls that return. Indexes and sums th
 - That the calls other than `lookup` end, and don't panic on valid input.
 - That groups are numbered in the order of their first kinds, that a report's example is made of those kinds, the order of the kinds in a group and that none is listed twice, and the order of the proposals.
 - What `describe` writes, which error you get if there's more than one problem, and what the errors hold and say.
-- That the listed ties keep within their limit, and the memory that grouping the kinds takes. The other figures under "Speed and memory" are only measured.
+- That the listed ties keep within their limit, the memory that grouping the kinds takes, that a kept table doesn't cost a copy of the hierarchy, and that a limit on the reports saves the time and memory of the others. The other figures under "Speed and memory" are only measured.
 
 The tests also check the proved rules, in case a claim says the wrong thing:
 - The tables are compared with a slow model that's written from the spec, on generated hierarchies.
@@ -120,5 +122,7 @@ The tests also check the proved rules, in case a claim says the wrong thing:
 - src/core.tests checks every answer of tables that sit on the limits where the storage changes: 65,533 to 65,536 methods with and without ties, and the last tie that fits in the list.
 - test/large.stet checks every answer of a table at the default limit, of a very deep one, and of one with over 65,536 methods.
 - test/drawn_shapes.stet draws very wide, deep and tangled hierarchies, and compares the groups, the proposals and some lookups with the plain version's. It also fails if a build or its proposals take much longer than they do there.
-- tests/memory.tests counts the bytes that grouping the kinds takes, on those shapes.
+- tests/memory.tests counts the bytes that grouping the kinds and keeping a table take, on those shapes, and those that the first reports take.
+- tests/kept.tests adds kinds to a hierarchy and to its copies, and checks all that the earlier tables say. test/kept_tables.stet keeps 2,000 such tables in under 50 MB.
+- test/first_ties.stet gets the count and the first three of 499,500 reports, in under 50 MB and a second.
 - test/readme_example.sh runs the example above in a program of its own, and expects `stet check` to have no warning for it.

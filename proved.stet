@@ -1,6 +1,6 @@
 // The rules that compare several calls. This file is only here for its proofs.
 
-import ./dispatch { Answer, Hierarchy, Kind, Table }
+import ./dispatch { Ambiguity, Answer, Hierarchy, Kind, Table }
 import ./src/search
 import ./src/tables
 
@@ -66,6 +66,31 @@ pub fn call_own_signature(built: Table, method: Size) -> Answer {
     :method(method),
   )
   answer
+}
+
+// The reports with a limit are exactly the start of the full list, and the count is its length.
+pub fn limit_reports_and_compare(built: Table, max_reports: Size) -> Bool {
+  claim result
+
+  all = built.ambiguities()
+  first = built.ambiguities(max_reports)
+  prove every number, report in first { report == all[number] } by {
+    tables.report_is_unique(built, number, report, all[number])
+  }
+
+  first == all.first_items(max_reports) and built.ambiguity_count() == all.size
+}
+
+// With no limit, every ambiguous call is in a cell that's reported.
+pub fn report_every_tie(built: Table) -> List<Ambiguity> {
+  claim every call: List<Kind> {
+    if search.is_call(built.hierarchy, built.arity(), call)
+        and search.is_ambiguous(built.hierarchy, built.signatures, call) {
+      any report in result { built.is_report_of(call, report) }
+    }
+  }
+
+  built.ambiguities()
 }
 
 // Taking the table's advice works. If there are proposals, the table can be built with them under

@@ -112,7 +112,7 @@ pub fn Core.new(
     })
 
     finder = if take filled.finder is some(kept) { Box.of(kept) } else { none }
-    count = count_above(filled.entries, counted.cell_count, signatures.size + missing_cell)
+    count = count_ties(counted, filled.entries)
     var kept_skeleton = take reduced
     kept_skeleton.shrink_to_fit()
     ties = Box.of(Ties { count, skeleton: kept_skeleton, nodes, first_kinds, finder })
@@ -156,15 +156,22 @@ inline fn rank_methods(grid: Grid) -> List<Size>? {
   ranked
 }
 
-// Counts the cells whose entries are greater than `limit`.
-simd fn count_above(entries: Entries, cell_count: Size, limit: Size) -> Size {
-  if entries.high.is_empty() and u16.of(limit) is some(narrow) {
-    return entries.low[..cell_count].count(entry => entry > narrow)
+// Counts the ambiguous cells.
+simd fn count_ties(grid: Grid, entries: Entries) -> Size {
+  proved require marks_ties(grid, entries)
+  claim result == grid.ties_before(grid.cell_count)
+
+  last_untied = grid.method_cells.size + missing_cell
+  if entries.high.is_empty() and u16.of(last_untied) is some(narrow) {
+    proof narrow_entries_count_ties(grid, entries, narrow, grid.cell_count)
+    return entries.low[..grid.cell_count].count(entry => entry > narrow)
   }
 
   var count: Size = 0
-  for cell in 0..cell_count {
-    count += Int(cells.entry_at(entries.low, entries.high, cell) > limit)
+  for cell in 0..grid.cell_count {
+    invariant count == grid.ties_before(cell)
+
+    count += Int(cells.entry_at(entries.low, entries.high, cell) > last_untied)
   }
 
   count
@@ -210,7 +217,12 @@ pub fn Core.has_ties(self) -> Bool {
   @details.ties is not none
 }
 
-pub fn Core.tie_count(self) -> Size { @details.ties?.count else 0 }
+pub fn Core.tie_count(self) -> Size {
+  claim result == @grid.ties_before(@grid.cell_count)
+
+  proof grids.ties_add_up(@grid, 0, @grid.cell_count)
+  @details.ties?.count else 0
+}
 
 // Whether the table has quick lookups, and the call has the right number of kinds for one.
 pub inline fn Core.is_quick_for(self, arguments: [Kind]) -> Bool {
@@ -385,12 +397,12 @@ inline fn Core.search_in(self, cell: Size, groups: [u32], edit search: Search) {
 }
 
 pub simd fn Core.ambiguities(self, max_reports: Size) -> List<Ambiguity> {
-  claim every ambiguity in result {
-    any cell in 0..@grid.cell_count { @is_report_of(cell, ambiguity) }
-  }
+  spec total = @grid.ties_before(@grid.cell_count)
+  claim result.size == min(max_reports, total)
+  claim every number, ambiguity in result { @is_report_at(number, ambiguity) }
 
   claim every cell in 0..@grid.cell_count {
-    if @grid.is_ambiguous(cell) {
+    if max_reports >= total and @grid.is_ambiguous(cell) {
       any ambiguity in result { @is_report_of(cell, ambiguity) }
     }
   }
@@ -399,6 +411,7 @@ pub simd fn Core.ambiguities(self, max_reports: Size) -> List<Ambiguity> {
     every earlier in 0..later { comes_before(result[earlier].groups, result[later].groups) }
   }
 
+  proof grids.ties_add_up(@grid, 0, @grid.cell_count)
   ties = @details.ties else return []
   prove @grid.axes.size > 0
   last = @fields().size - 1
@@ -413,11 +426,14 @@ pub simd fn Core.ambiguities(self, max_reports: Size) -> List<Ambiguity> {
   while found.size < count and @next_tie(start) is some(cell) {
     invariant row <= start and groups.size == last + 1 and @is_row(row, groups[..last])
     invariant reported.size == found.size and is_ascending(reported)
+    invariant start <= @grid.cell_count and found.size == @grid.ties_before(start) <= count
+    invariant every at, done in reported { @grid.ties_before(done) == at }
     invariant every at, done in reported { done < start and @is_report_of(done, found[at]) }
     invariant every done in 0..start {
       if @grid.is_ambiguous(done) { reported.has(done) }
     }
 
+    proof grids.ties_add_up(@grid, start, cell)
     if cell >= row + row_size {
       @find_groups(cell, edit groups)
       row = cell - groups[last]
@@ -431,6 +447,7 @@ pub simd fn Core.ambiguities(self, max_reports: Size) -> List<Ambiguity> {
     start = cell + 1
   }
 
+  proof grids.ties_add_up(@grid, start, @grid.cell_count)
   prove every later in 0..found.size {
     every earlier in 0..later { comes_before(found[earlier].groups, found[later].groups) }
   } by {
@@ -476,6 +493,8 @@ inline fn Core.next_tie(self, start: Size) -> Size? {
   if @details.high_entries.is_empty() {
     narrow = u16(last_untied)
     while at + 32 <= @cell_count() {
+      invariant start <= at and every cell in start..at { @value(cell) <= last_untied }
+
       block = @entries[at..at + 32]
       tied = masks.bitmask_x32(lane => block[lane] > narrow)
       if tied != 0 { return at + masks.first_set_bit(tied) }

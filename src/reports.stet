@@ -21,12 +21,19 @@ pub fn Table.ambiguity_count(self) -> Size { @core.tie_count() }
 // Returns each ambiguous cell once, in ascending order of their groups. It stops after the first
 // `max_reports`, and does no work for the rest.
 pub fn Table.ambiguities(self, max_reports: Size = Size.largest()) -> List<Ambiguity> {
+  claim result.size == min(max_reports, @ambiguity_count())
+
+  // A report's place in the list doesn't depend on the limit.
+  claim every number, ambiguity in result { @is_report_at(number, ambiguity) }
+
   // No other cell is reported.
   claim every ambiguity in result { @is_report_of(ambiguity.example, ambiguity) }
 
-  // Every ambiguous call is in a cell that's reported.
+  // Unless the limit cuts the list short, every ambiguous call is in a cell that's reported.
   claim every call: List<Kind> {
-    if is_call(@hierarchy, @arity(), call) and is_ambiguous(@hierarchy, @signatures, call) {
+    if max_reports >= @ambiguity_count()
+        and is_call(@hierarchy, @arity(), call)
+        and is_ambiguous(@hierarchy, @signatures, call) {
       any ambiguity in result { @is_report_of(call, ambiguity) }
     }
   }
@@ -40,6 +47,7 @@ pub fn Table.ambiguities(self, max_reports: Size = Size.largest()) -> List<Ambig
 
   found = @core.ambiguities(max_reports)
   proof reports_are_right(self, found)
+  proof ambiguous_calls_have_cells(self)
   found
 }
 

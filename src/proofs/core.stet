@@ -39,10 +39,28 @@ spec fn Core.has_ties_kept(self) -> Bool {
   is_tied = any cell in 0..@grid.cell_count { @grid.is_ambiguous(cell) }
   ties = @details.ties else return not is_tied
   is_tied
+    and ties.count == @grid.ties_before(@grid.cell_count)
     and identical(ties.skeleton, @basis.skeleton)
     and ties.nodes == @basis.nodes
     and are_first_kinds(@basis.skeleton, @grid, ties.first_kinds)
     and if ties.finder is some(finder) { identical(finder.grid, @grid) } else { true }
+}
+
+// Just the ambiguous cells have entries above the one for a miss.
+spec fn marks_ties(grid: Grid, entries: Entries) -> Bool {
+  grid.cell_count <= entries.low.size and every cell in 0..grid.cell_count {
+    grid.is_ambiguous(cell)
+      == (value_in(entries.low, entries.high, cell) > grid.method_cells.size + missing_cell)
+  }
+}
+
+proof fn narrow_entries_count_ties(grid: Grid, entries: Entries, narrow: u16, end: Int) {
+  require marks_ties(grid, entries) and entries.high.is_empty() and 0 <= end <= grid.cell_count
+  require narrow == grid.method_cells.size + missing_cell
+  decreases end
+  claim entries.low[..end].count(entry => entry > narrow) == grid.ties_before(end)
+
+  if end > 0 { narrow_entries_count_ties(grid, entries, narrow, end - 1) }
 }
 
 spec fn are_first_kinds(skeleton: Skeleton, grid: Grid, first_kinds: [List<u32>]) -> Bool {
@@ -142,6 +160,13 @@ pub spec fn Core.is_report_of(self, cell: Int, ambiguity: Ambiguity) -> Bool {
     and ambiguity.groups.size == @grid.axes.size
     and (every at, group in ambiguity.groups { group == @grid.group_in(cell, at) })
     and ambiguity.example == @basis.example_in(@grid, cell)
+}
+
+// Whether this is the report of the ambiguous cell that has `number` others before it.
+pub spec fn Core.is_report_at(self, number: Int, ambiguity: Ambiguity) -> Bool {
+  any cell in 0..@grid.cell_count {
+    @is_report_of(cell, ambiguity) and @grid.ties_before(cell) == number
+  }
 }
 
 // Whether this cell has these groups, followed by group 0 at the last position.

@@ -24,6 +24,24 @@ pub spec fn Grid.with_group(self, cell: Int, at: Int, group: Int) -> Int {
 
 pub spec fn Grid.count_in(self, cell: Int) -> Int { @counts.get(cell) else 0 }
 
+// The number of ambiguous cells before this one.
+pub spec fn Grid.ties_before(self, cell: Int) -> Int {
+  decreases max(cell, 0)
+  claim 0 <= result <= max(cell, 0)
+
+  if cell <= 0 { 0 } else { @ties_before(cell - 1) + Int(@is_ambiguous(cell - 1)) }
+}
+
+pub proof fn ties_add_up(grid: Grid, start: Int, end: Int) {
+  require 0 <= start <= end
+  decreases end - start
+  claim grid.ties_before(start) <= grid.ties_before(end)
+  claim (grid.ties_before(start) == grid.ties_before(end))
+    == every cell in start..end { not grid.is_ambiguous(cell) }
+
+  if start < end { ties_add_up(grid, start, end - 1) }
+}
+
 // Whether the method accepts the calls in the cell.
 pub spec fn Grid.applies(self, cell: Int, method: Int) -> Bool {
   0 <= method < @method_cells.size and fits_from(@axes, 0, cell, @method_cells[method])

@@ -42,15 +42,14 @@ proof fn report_holds_for_call(built: Table, cell: Int, ambiguity: Ambiguity, ca
 proof fn reports_are_right(built: Table, found: [Ambiguity]) {
   spec basis = built.core.basis
   spec grid = built.core.grid
-
-  require every ambiguity in found {
-    any cell in 0..grid.cell_count { built.core.is_report_of(cell, ambiguity) }
-  }
-
-  require every cell in 0..grid.cell_count {
+  spec is_whole = every cell in 0..grid.cell_count {
     if grid.is_ambiguous(cell) {
       any ambiguity in found { built.core.is_report_of(cell, ambiguity) }
     }
+  }
+
+  require every ambiguity in found {
+    any cell in 0..grid.cell_count { built.core.is_report_of(cell, ambiguity) }
   }
 
   claim every ambiguity in found { built.is_report_of(ambiguity.example, ambiguity) } by {
@@ -65,12 +64,41 @@ proof fn reports_are_right(built: Table, found: [Ambiguity]) {
   }
 
   claim every call: List<Kind> {
-    if is_call(built.hierarchy, built.arity(), call)
+    if is_whole
+        and is_call(built.hierarchy, built.arity(), call)
         and is_ambiguous(built.hierarchy, built.signatures, call) {
       any ambiguity in found { built.is_report_of(call, ambiguity) }
     }
   } by {
     ambiguous_calls_have_cells(built)
+  }
+}
+
+// Whether this is the report that has `number` others before it in the full list.
+pub spec fn Table.is_report_at(self, number: Int, ambiguity: Ambiguity) -> Bool {
+  @core.is_report_at(number, ambiguity)
+}
+
+pub proof fn report_is_unique(built: Table, number: Int, a: Ambiguity, b: Ambiguity) {
+  spec grid = built.core.grid
+
+  require built.is_report_at(number, a) and built.is_report_at(number, b)
+
+  claim a == b
+
+  prove every first in 0..grid.cell_count {
+    every second in 0..grid.cell_count {
+      if built.core.is_report_of(first, a)
+          and built.core.is_report_of(second, b)
+          and grid.ties_before(first) == grid.ties_before(second) {
+        a == b
+      }
+    }
+  } by {
+    grids.ties_add_up(grid, min(first, second), max(first, second))
+    prove grid.is_ambiguous(first) and grid.is_ambiguous(second)
+    prove first == second
+    same_members_sorted(a.tied, b.tied, (x, y) => x < y)
   }
 }
 
