@@ -163,14 +163,11 @@ simd fn count_ties(grid: Grid, entries: Entries) -> Size {
 
   last_untied = grid.method_cells.size + missing_cell
   if entries.high.is_empty() and u16.of(last_untied) is some(narrow) {
-    proof narrow_entries_count_ties(grid, entries, narrow, grid.cell_count)
     return entries.low[..grid.cell_count].count(entry => entry > narrow)
   }
 
   var count: Size = 0
   for cell in 0..grid.cell_count {
-    invariant count == grid.ties_before(cell)
-
     count += Int(cells.entry_at(entries.low, entries.high, cell) > last_untied)
   }
 

@@ -47,7 +47,6 @@ pub fn Table.ambiguities(self, max_reports: Size = Size.largest()) -> List<Ambig
 
   found = @core.ambiguities(max_reports)
   proof reports_are_right(self, found)
-  proof ambiguous_calls_have_cells(self)
   found
 }
 

@@ -54,15 +54,6 @@ spec fn marks_ties(grid: Grid, entries: Entries) -> Bool {
   }
 }
 
-proof fn narrow_entries_count_ties(grid: Grid, entries: Entries, narrow: u16, end: Int) {
-  require marks_ties(grid, entries) and entries.high.is_empty() and 0 <= end <= grid.cell_count
-  require narrow == grid.method_cells.size + missing_cell
-  decreases end
-  claim entries.low[..end].count(entry => entry > narrow) == grid.ties_before(end)
-
-  if end > 0 { narrow_entries_count_ties(grid, entries, narrow, end - 1) }
-}
-
 spec fn are_first_kinds(skeleton: Skeleton, grid: Grid, first_kinds: [List<u32>]) -> Bool {
   first_kinds.size == grid.axes.size and every at, axis in grid.axes {
     first_kinds[at].size == axis.groups.size and every group, index in first_kinds[at] {

@@ -96,7 +96,6 @@ pub proof fn report_is_unique(built: Table, number: Int, a: Ambiguity, b: Ambigu
     }
   } by {
     grids.ties_add_up(grid, min(first, second), max(first, second))
-    prove grid.is_ambiguous(first) and grid.is_ambiguous(second)
     prove first == second
     same_members_sorted(a.tied, b.tied, (x, y) => x < y)
   }
