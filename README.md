@@ -73,12 +73,12 @@ Those lookups mostly wait for memory, and took 3.4 s and 8.4 s when the machine 
 
 - A cell takes 2 bytes, and 4 more while the table is being built. A kind takes the bytes that its groups at all the positions need together, which is usually 1 or 2. In a table with tens of thousands of methods, a cell may take 4.
 - You can build tables between additions, and keep them all. 2,000 tables of six cells, built while 4,000 kinds were added, took 11 MB. They share one record of the kinds' parents, at 4 bytes for each kind and each parent. Adding a kind after a table is built copies at most 2 KB of that, and a 128th of the rest.
-- A table with a tie also keeps the kinds that it may have to propose: those that are declared, and those where unrelated ones meet. Each takes 8 bytes, and 4 for each parent. Past the first 62 of those, it may keep other kinds that have several parents too.
+- A table with a tie also keeps the kinds that it may have to propose: those that are declared, and those where unrelated ones meet. Each takes 8 bytes, and 4 for each parent. So those 2,000 tables took 84 MB when every kind was below the same two declared kinds, and needed a proposal. Past the first 62 of those, it may keep other kinds that have several parents too.
 - Lookups are quickest with 1 to 4 arguments and 2-byte cells.
 - A table lists each different tie once, until the list takes 384 KB (twice that with 4-byte cells), or the build has worked out ties of a million methods in all. Any more are worked out when they're looked up. That takes 0.1 to 1 µs for a short tie and about 15 µs for one of a thousand methods, and the table then keeps a bit for every method in each group.
 - A build needs a few hundred bytes for each kind and method, and two kinds of bit set that `max_cells` doesn't limit. Even if it's then refused, it takes a few bits in each group for every declared kind that's above a kind with several parents. If the table fits and has a tie, it takes a bit in each group for every method. So 10,000 methods on as many kinds may take 12 MB more, and 100,000 over a gigabyte. With single inheritance and no ties it needs neither.
 - `proposals` goes through the cells again for each round of new ties. That's usually a few times, but each round takes longer than the last. A hierarchy made to need 1,000 rounds took 0.2 seconds, and one with 5,000, which is within the default `max_proposals`, took 11.
-- Each report has its own list of the methods that tie, so `ambiguities()` with no limit took 1.5 GB for half a million cells with long ties. With a limit, it only reads the cells up to the last one that it reports. `ambiguity_count` and `has_ambiguities` read no cells, and allocate nothing.
+- Each report has its own list of the methods that tie, so `ambiguities()` with no limit took 1.5 GB for half a million cells with long ties. With a limit, it stops at the last cell that it reports. `ambiguity_count` and `has_ambiguities` read no cells, and allocate nothing.
 
 ## How a table is built
 | File in src/ | Its job |
