@@ -9,18 +9,25 @@
 6. If I add the proposed signatures, no call is ambiguous, and I couldn't have left any of them out.
 7. A table that I keep never changes its answers, and never costs me a copy of the hierarchy, whatever I add afterwards.
 8. The reports that I get with a limit are exactly the start of the full list, and the count is that list's length.
+9. A survey says exactly what I'd learn by looking up every possible call within its bounds. A call is possible if all of its kinds are concrete.
+10. If I add the short list of proposals, no possible call ties, and I couldn't have left any of it out.
+11. Making a kind abstract changes no lookup and no group.
 
 ## Other rules
 - No argument counts for more than another, and the order of a kind's parents doesn't matter.
 - The size limit counts cells. There's no limit in bytes, and README.md gives the costs that it doesn't cover.
 - A new kind needs a new build, which can be refused for its size.
-- Tables may be built while kinds are being added, and all kept. Each may cost a few bytes for each kind. It answers, groups, reports and proposes for the kinds as they were when it was built, and refuses later ones.
+- Tables may be built while kinds are being added, and all kept. Each may cost a few bytes for each kind, and the 84 MB that README.md gives for tables in which every kind needs a proposal is acceptable. It answers, groups, reports, surveys and proposes for the kinds as they were when it was built, and refuses later ones.
 - A kind has no tag. Using it with another hierarchy is the caller's mistake, and README.md says so.
 - Asking for the first reports never fails, and no time or memory goes on working out the others. The count makes no reports.
 - If several signatures would do for `proposal_for`, it may return any of them.
 - Two kinds can't have the same name. Names are compared exactly, and may be any text.
 - A parent may be listed twice, or beside its own ancestor, and that changes nothing.
-- Every kind can be an argument's kind. None is abstract, so a tie at a kind that only exists to be a parent is still reported.
+- A kind is concrete unless it's added as abstract, and that never changes. Either sort may be a parent of either, or have no children.
+- Only surveys and the short list tell the two sorts apart. A lookup takes abstract kinds, and a tie among them is still reported and gets its proposal in the full list.
+- A survey's time may grow with the kinds, the methods and the cells that it covers, but not with the calls or the other cells. Its limit changes neither the winners nor the counts, and no time or memory goes on the reports left out.
+- A survey fails only as a lookup of its bounds would. So an empty list of bounds isn't the same as giving none, and is refused unless the arity is 0.
+- The short list is drawn from the full one, and keeps its order. If several lists would do, it may be any of them. It's empty if no possible call ties, whatever the limits, and otherwise fails just as the full list does.
 - The kinds that no method accepts at a position are a group too, and count toward the table's size.
 - Groups are numbered in the order of their first kinds, so adding a kind doesn't renumber them.
 - A table may have no kinds, no methods, or an arity of 0.
