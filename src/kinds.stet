@@ -45,8 +45,10 @@ pub fn Hierarchy.new() -> Hierarchy {
   Hierarchy { contents: Frozen.of(contents) }
 }
 
-// Adds a kind below all of these parents, whose order doesn't matter. A failure changes nothing.
-pub fn Hierarchy.add(edit self, name: Str, parents: [Kind] = []) -> Kind fails KindError {
+// Adds a kind below all of these parents, whose order doesn't matter. No value is ever just an
+// abstract kind. A failure changes nothing.
+pub fn Hierarchy.add(edit self, name: Str, parents: [Kind] = [], is_abstract: Bool = false) -> Kind
+    fails KindError {
   claim fails
     == ((old self).find(name) is not none or not parents.all(parent => (old self).has(parent)))
   claim if fails { identical(self, old self) }
@@ -58,6 +60,11 @@ pub fn Hierarchy.add(edit self, name: Str, parents: [Kind] = []) -> Kind fails K
   claim @extends(old self)
   claim every index in 0..(old self).size() { @name(@at(index)) == (old self).name(@at(index)) }
 
+  claim if succeeds { @is_abstract(result) == is_abstract }
+  claim every index in 0..(old self).size() {
+    @is_abstract(@at(index)) == (old self).is_abstract(@at(index))
+  }
+
   if @contents.names.has(name) { fail :name_taken(name) }
   for parent in parents {
     if not @has(parent) { fail :unknown_parent(parent) }
@@ -68,7 +75,7 @@ pub fn Hierarchy.add(edit self, name: Str, parents: [Kind] = []) -> Kind fails K
     contents.names.add(name)
     contents.parents.push(parents)
     contents.forest.add(parents)
-    contents.lineage.edit_value((edit lineage) => lineage.add(parents))
+    contents.lineage.edit_value((edit lineage) => lineage.add(parents, is_abstract))
   })
 
   kind
@@ -104,6 +111,12 @@ pub fn Hierarchy.parents(self, kind: Kind) -> [Kind] {
   require @has(kind)
 
   @contents.parents[kind.index]
+}
+
+pub fn Hierarchy.is_abstract(self, kind: Kind) -> Bool {
+  require @has(kind)
+
+  @contents.lineage.is_abstract(kind)
 }
 
 internal fn Hierarchy.forest(self) -> read Forest { @contents.forest }

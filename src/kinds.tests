@@ -10,6 +10,18 @@ test "a kind keeps its name and its parents" {
   expect hierarchy.describe([square, rhombus]) == "(Square, Rhombus)"
 }
 
+test "a kind is concrete unless it's added as abstract, whatever its parents are" {
+  var hierarchy = Hierarchy.new()
+  number = hierarchy.add("Number", is_abstract: true)
+  integer = hierarchy.add("Integer", [number])
+  small = hierarchy.add("Small", [integer], is_abstract: true)
+  expect hierarchy.add("Number") fails :name_taken("Number")
+  other = hierarchy.add("Other")
+
+  expect hierarchy.is_abstract(number) and hierarchy.is_abstract(small)
+  expect not hierarchy.is_abstract(integer) and not hierarchy.is_abstract(other)
+}
+
 test "a kind that's refused leaves no trace" {
   var hierarchy = Hierarchy.new()
   shape = hierarchy.add("Shape")

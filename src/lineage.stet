@@ -1,4 +1,4 @@
-// Each kind's parents, which is all of a hierarchy that a table keeps.
+// Each kind's parents and whether it's abstract, which is all of a hierarchy that a table keeps.
 //
 // They're stored in blocks that never change once they're full. So a copy shares those with the
 // original, and adding a kind to either only copies the last blocks.
@@ -7,26 +7,30 @@ import ./kinds { Kind, kind_at }
 
 pub type Lineage {
   // The parents of all the kinds, and where each kind's start.
-  all_parents: Blocks,
-  parent_starts: Blocks,
+  all_parents: Blocks<u32>,
+  parent_starts: Blocks<u32>,
+  abstract_flags: Blocks<Bool>,
 }
 
 pub fn Lineage.new() -> Lineage {
   claim result.describes([])
 
-  var parent_starts = Blocks {}
+  var parent_starts = Blocks<u32> {}
   parent_starts.push(0)
-  Lineage { all_parents: Blocks {}, parent_starts }
+  Lineage { all_parents: Blocks {}, parent_starts, abstract_flags: Blocks {} }
 }
 
 // Adds the next kind below these parents.
-pub fn Lineage.add(edit self, parents: [Kind]) {
+pub fn Lineage.add(edit self, parents: [Kind], is_abstract: Bool) {
   claim every earlier: List<List<Kind>> {
     if (old self).describes(earlier) { @describes(earlier + [parents]) }
   }
 
+  claim @flags() == (old self).flags() + [is_abstract]
+
   for parent in parents { @all_parents.push(u32(parent.index)) }
   @parent_starts.push(u32(@all_parents.size()))
+  @abstract_flags.push(is_abstract)
 }
 
 // Returns the number of kinds.
@@ -40,11 +44,21 @@ pub fn Lineage.parent(self, kind: Kind, number: Size) -> Kind {
   kind_at(@all_parents.at(@parent_starts.at(kind.index) + number))
 }
 
+pub fn Lineage.is_abstract(self, kind: Kind) -> Bool {
+  claim kind.index < @flags().size and result == @flags()[kind.index]
+
+  @abstract_flags.at(kind.index)
+}
+
+// Whether each kind is abstract, by its index.
+pub spec fn Lineage.flags(self) -> [Bool] { @abstract_flags.items }
+
 // Whether this is the lineage of the kinds that have these parents.
 pub spec fn Lineage.describes(self, parents: [List<Kind>]) -> Bool {
   starts = @parent_starts.items
   all = @all_parents.items
   starts.size == parents.size + 1
+    and @flags().size == parents.size
     and starts[parents.size] == all.size
     and every index, own in parents {
       starts[index] + own.size == starts[index + 1] <= all.size
@@ -55,10 +69,10 @@ pub spec fn Lineage.describes(self, parents: [List<Kind>]) -> Bool {
 const block_size = 256
 
 // A list that only grows.
-type Blocks {
-  full: List<Frozen<List<u32>>> = [],
-  last: List<u32> = [],
-  items: ProofOnly<List<u32>> = proof_only([]),
+type Blocks<T: Plain + Equal> {
+  full: List<Frozen<List<T>>> = [],
+  last: List<T> = [],
+  items: ProofOnly<List<T>> = proof_only([]),
 }
   claim @last.size < block_size and @items.size == @full.size * block_size + @last.size
   claim every number, block in @full {
@@ -69,7 +83,7 @@ type Blocks {
 
 fn Blocks.size(self) -> Size { @full.size * block_size + @last.size }
 
-fn Blocks.push(edit self, item: u32) {
+fn Blocks.push(edit self, item: T) {
   claim @items == old @items + [item]
 
   @last.push(item)
@@ -77,7 +91,7 @@ fn Blocks.push(edit self, item: u32) {
   @items = proof_only(@items + [item])
 }
 
-fn Blocks.at(self, index: Size) -> u32 {
+fn Blocks.at(self, index: Size) -> T {
   claim index < @items.size and result == @items[index]
 
   if @full.get(index / block_size) is some(block) { return block[index % block_size] }

@@ -1,30 +1,35 @@
 import random
 
-fn parents_in(lineage: Lineage) -> List<List<Kind>> {
+data Entry { parents: List<Kind>, is_abstract: Bool }
+
+fn entries_in(lineage: Lineage) -> List<Entry> {
   List.filled_by(lineage.size(), index => {
     kind = kind_at(index)
-    List.filled_by(lineage.parent_count(kind), number => lineage.parent(kind, number))
+    parents = List.filled_by(lineage.parent_count(kind), number => lineage.parent(kind, number))
+    Entry { parents, is_abstract: lineage.is_abstract(kind) }
   })
 }
 
-test "each copy keeps its own parents, wherever the blocks end" (seed: u64) {
-  var rng = random.new(seed), lineage = Lineage.new(), parents = List<List<Kind>>()
-  var copies = List<(Lineage, List<List<Kind>>)>()
+test "each copy keeps its own kinds, wherever the blocks end" (seed: u64) {
+  var rng = random.new(seed), lineage = Lineage.new(), entries = List<Entry>()
+  var copies = List<(Lineage, List<Entry>)>()
   for index in 0..2 * block_size + 2 {
     // A few kinds have more parents than fit in a block.
     count = if rng.below(100) == 0 { rng.below(3 * block_size) } else { rng.below(4) }
-    added = List.filled_by(count, _ => kind_at(rng.below(index + 1)))
+    parents = List.filled_by(count, _ => kind_at(rng.below(index + 1)))
+    is_abstract = rng.below(2) == 0
     if rng.below(40) == 0 or (index + 2) % block_size <= 2 {
-      copies.push((lineage, parents))
+      copies.push((lineage, entries))
       var branch = copy lineage
-      branch.add([kind_at(index + 1)])
-      copies.push((branch, parents + [[kind_at(index + 1)]]))
+      other = Entry { parents: [kind_at(index + 1)], is_abstract: not is_abstract }
+      branch.add(other.parents, other.is_abstract)
+      copies.push((branch, entries + [other]))
     }
 
-    lineage.add(added)
-    parents.push(added)
+    lineage.add(parents, is_abstract)
+    entries.push(Entry { parents, is_abstract })
   }
 
-  expect parents_in(lineage) == parents
-  for (kept, expected) in copies { expect parents_in(kept) == expected }
+  expect entries_in(lineage) == entries
+  for (kept, expected) in copies { expect entries_in(kept) == expected }
 }

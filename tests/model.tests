@@ -4,7 +4,12 @@
 import random
 import ../dispatch { Answer, Hierarchy, Kind, Table }
 
-pub data World { parents: List<List<Size>>, arity: Size, signatures: List<List<Size>> }
+pub data World {
+  parents: List<List<Size>>,
+  arity: Size,
+  signatures: List<List<Size>>,
+  abstract_kinds: List<Size> = [],
+}
 
 pub fn World.is_a(self, kind: Size, ancestor: Size) -> Bool {
   kind == ancestor or @parents[kind].any(parent => @is_a(parent, ancestor))
@@ -88,11 +93,21 @@ pub fn tangled_world(seed: u64, kind_count: Size, arity: Size, method_count: Siz
   world
 }
 
+// Makes some of the kinds abstract. How many varies with the seed, from a quarter to most of them.
+pub fn World.with_abstract_kinds(self, seed: u64) -> World {
+  var rng = random.new(seed +% 1)
+  quarters = 1 + rng.below(3)
+  World { ..self, abstract_kinds: numbers(@parents.size).filter(_ => rng.below(4) < quarters) }
+}
+
 // The rest hands a world to the real package.
 
 pub fn World.hierarchy(self) -> Hierarchy {
   var hierarchy = Hierarchy.new()
-  for kind, parents in @parents { _ = hierarchy.add("K{kind}", kinds_at(hierarchy, parents)) }
+  for kind, parents in @parents {
+    _ = hierarchy.add("K{kind}", kinds_at(hierarchy, parents), @abstract_kinds.has(kind))
+  }
+
   hierarchy
 }
 
