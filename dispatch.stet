@@ -16,5 +16,7 @@ pub type BuildError = answers.BuildError
 pub type CallError = answers.CallError
 pub type TooLarge = answers.TooLarge
 pub type Ambiguity = answers.Ambiguity
+pub type Miss = answers.Miss
+pub type Survey = answers.Survey
 pub type Proposal = answers.Proposal
 pub type ProposalError = answers.ProposalError

@@ -14,10 +14,26 @@ pub type Answer =
 pub data Ambiguity {
   // The cell's group at each position. It holds every call whose kinds are in these groups.
   groups: List<Size>,
-  // One of those calls, made of the first kind in each group.
+  // One of those calls, made of the first kind in each group. A survey only picks from the kinds
+  // that are concrete and within its bounds.
   example: List<Kind>,
   // The methods that tie, in ascending order.
   tied: List<Size>,
+}
+
+// A cell in which no method applies. Its fields mean what an Ambiguity's do.
+pub data Miss { groups: List<Size>, example: List<Kind> }
+
+// What the possible calls within some bounds get.
+pub data Survey {
+  // The methods that win at least one of the calls, in ascending order.
+  winners: List<Size>,
+  // The number of cells in which one of the calls ties, and the number in which one misses.
+  tie_count: Size,
+  miss_count: Size,
+  // The first of those cells, in ascending order of their groups.
+  ties: List<Ambiguity>,
+  misses: List<Miss>,
 }
 
 pub data Proposal {

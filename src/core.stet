@@ -74,6 +74,9 @@ type QuickField { stride: u32 = 0, mask: u16 = 0, shift: Shift = 0 }
 
 const max_quick_arity = 4
 
+// An Answer that doesn't say which methods tie, since that can be slow to work out.
+pub type Outcome = method(Size) | ambiguous | missing
+
 pub type Refusal = repeated | too_large(TooLarge)
 
 pub fn Core.new(
@@ -343,6 +346,12 @@ pub inline fn Core.answer_in(self, cell: Size) -> Answer {
   } else {
     :ambiguous(@listed_tie(cell) else @find_tie(cell))
   }
+}
+
+pub inline fn Core.outcome_in(self, cell: Size) -> Outcome {
+  stored = @entry(cell)
+  if stored < @details.method_count { return :method(stored) }
+  if stored == @details.method_count + missing_cell { :missing } else { :ambiguous }
 }
 
 // Returns none if an ambiguous cell's tie isn't listed.

@@ -50,6 +50,27 @@ pub fn Lineage.is_abstract(self, kind: Kind) -> Bool {
   @abstract_flags.at(kind.index)
 }
 
+// Returns the concrete kinds that are `bound` or descend from it, in the order that they were
+// added. With no bound, it returns them all.
+pub fn Lineage.concrete_kinds(self, bound: Kind?) -> List<Kind> {
+  var is_within = List.filled(@size(), false), found = List<Kind>()
+  for index in (bound?.index else 0)..@size() {
+    kind = kind_at(index)
+    is_within[index] = bound is none or bound == kind or @has_marked_parent(kind, is_within)
+    if is_within[index] and not @is_abstract(kind) { found.push(kind) }
+  }
+
+  found
+}
+
+fn Lineage.has_marked_parent(self, kind: Kind, is_marked: [Bool]) -> Bool {
+  for number in 0..@parent_count(kind) {
+    if is_marked[@parent(kind, number).index] { return true }
+  }
+
+  false
+}
+
 // Whether each kind is abstract, by its index.
 pub spec fn Lineage.flags(self) -> [Bool] { @abstract_flags.items }
 

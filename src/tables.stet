@@ -1,8 +1,8 @@
 // The calls that build a table and read it. They check their input, and core.stet does the work.
 
-part reports, proofs/reports
+part reports, surveys, proofs/reports
 
-import ./answers { Ambiguity, Answer, BuildError, CallError, Proposal, ProposalError }
+import ./answers { Ambiguity, Answer, BuildError, CallError, Miss, Proposal, ProposalError, Survey }
 import ./basis as bases
 import ./core { Core }
 import ./grid as grids
@@ -12,6 +12,7 @@ import ./needed { is_needed, keeps_methods }
 import ./search {
   are_signatures, is_ambiguous, is_call, is_settled, needs_more_cells, search_finds, would_win,
 }
+import ./walk { Choice, Walk, choices_of }
 
 const default_max_cells = 1 << 20
 

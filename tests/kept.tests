@@ -23,11 +23,13 @@ test "a hierarchy and its copy go their own ways, and an earlier table has neith
 fn expect_unchanged(kept: Table, world: World, later: Hierarchy) {
   fresh = world.build()
   expect kept.ambiguities() == fresh.ambiguities() and kept.proposals() == fresh.proposals()
+  expect kept.survey() == fresh.survey()
   for position in 0..world.arity { expect kept.groups(position) == fresh.groups(position) }
   for indexes in world.calls() {
     call = kinds_at(later, indexes)
     expect kept.lookup(call) == world.search(indexes)
     expect kept.proposal_for(call) == fresh.proposal_for(call)
+    expect kept.survey(call) == fresh.survey(call)
   }
 
   for index in 0..later.size() {
@@ -36,21 +38,22 @@ fn expect_unchanged(kept: Table, world: World, later: Hierarchy) {
     if index >= world.parents.size {
       expect kept.lookup([kind, kind]) fails :unknown_kind(kind)
       expect kept.proposal_for([kind, kind]) fails :unknown_kind(kind)
+      expect kept.survey([kind, kind]) fails :unknown_kind(kind)
     }
   }
 }
 
 test "a kept table goes by the kinds as they were, whatever is added afterwards" (seed: u64) {
-  whole = each(random_world(seed, 8, 2, 6), tangled_world(seed, 8, 2, 5))
+  whole = each(random_world(seed, 8, 2, 6), tangled_world(seed, 8, 2, 5)).with_abstract_kinds(seed)
   var rng = random.new(seed), kinds = Hierarchy.new(), kept = List<(Table, World)>()
   for index, parents in whole.parents {
     signatures = whole.signatures.filter(signature => signature.all(kind => kind < index))
     built = Table.build(kinds, 2, signatures.map(signature => kinds_at(kinds, signature)))
-    kept.push((built, World { parents: whole.parents[..index], arity: 2, signatures }))
+    kept.push((built, World { ..whole, parents: whole.parents[..index], signatures }))
 
     var copied = copy kinds
     _ = copied.add("Other", List.filled_by(min(index, 2), _ => kinds.at(rng.below(index))))
-    _ = kinds.add("K{index}", kinds_at(kinds, parents))
+    _ = kinds.add("K{index}", kinds_at(kinds, parents), whole.abstract_kinds.has(index))
   }
 
   for (built, world) in kept { expect_unchanged(built, world, kinds) }

@@ -2,7 +2,7 @@
 // one. A kind or a method is just its number here.
 
 import random
-import ../dispatch { Answer, Hierarchy, Kind, Table }
+import ../dispatch { Ambiguity, Answer, Hierarchy, Kind, Miss, Survey, Table }
 
 pub data World {
   parents: List<List<Size>>,
@@ -46,6 +46,46 @@ pub fn World.calls(self) -> List<List<Size>> {
   }
 
   calls
+}
+
+// The calls whose kinds are all concrete, in ascending order.
+pub fn World.possible_calls(self) -> List<List<Size>> {
+  @calls().filter(call => not call.any(kind => @abstract_kinds.has(kind)))
+}
+
+// Groups are numbered in the order of their first kinds.
+pub fn World.group_of(self, position: Size, kind: Size) -> Size {
+  var seen = List<List<Size>>()
+  for other in 0..=kind { seen.push_unique(@accepting(position, other)) }
+  seen.find(@accepting(position, kind)) else panic("the kind's own methods were seen")
+}
+
+// Searches for every possible call within the bounds. A cell is first met by its example.
+pub fn World.survey(self, bounds: List<Size>?) -> Survey {
+  hierarchy = @hierarchy()
+  var winners = List<Size>(), ties = List<Ambiguity>(), misses = List<Miss>()
+  var seen = Set<List<Size>>()
+  for call in @possible_calls() {
+    if bounds is some(own) and not @fits(call, own) { continue }
+
+    groups = numbers(@arity).map(position => @group_of(position, call[position]))
+    example = kinds_at(hierarchy, call)
+    match @search(call) {
+      :method(method) => winners.push_unique(method)
+      :ambiguous(tied) => if not seen.has(groups) { ties.push(Ambiguity { groups, example, tied }) }
+      :missing => if not seen.has(groups) { misses.push(Miss { groups, example }) }
+    }
+
+    seen.add(groups)
+  }
+
+  Survey {
+    winners: winners.sorted(),
+    tie_count: ties.size,
+    miss_count: misses.size,
+    ties: ties.sorted_by(tie => tie.groups),
+    misses: misses.sorted_by(miss => miss.groups),
+  }
 }
 
 // Adds a signature for each call that's still ambiguous, starting with the most general calls.
