@@ -1,6 +1,6 @@
 // Loads 2,000 modules as a runtime would. Each adds two kinds, and builds a table that's kept.
 
-import dispatch { Ambiguity, Hierarchy, Kind, Table }
+import dispatch { Ambiguity, Hierarchy, Kind, Miss, Survey, Table }
 import /tests/peak { check_peak }
 
 data Loaded { root: Kind, a: List<Kind>, b: List<Kind>, tables: List<Table> }
@@ -10,11 +10,14 @@ fn check(is_right: Bool, what: Str) {
 }
 
 // A module's kinds are A, which is below the root, and B, which is below A.
-fn load(signatures_for: fn(Kind, Kind, Kind) -> List<List<Kind>>) -> Loaded {
+fn load(
+  only_b_is_concrete: Bool,
+  signatures_for: fn(Kind, Kind, Kind) -> List<List<Kind>>,
+) -> Loaded {
   var kinds = Hierarchy.new()
-  var loaded = Loaded { root: kinds.add("Any"), a: [], b: [], tables: [] }
+  var loaded = Loaded { root: kinds.add("Any", [], only_b_is_concrete), a: [], b: [], tables: [] }
   for module in 0..2000 {
-    a = kinds.add("A{module}", [loaded.root])
+    a = kinds.add("A{module}", [loaded.root], only_b_is_concrete)
     b = kinds.add("B{module}", [a])
     loaded.a.push(a)
     loaded.b.push(b)
@@ -25,7 +28,8 @@ fn load(signatures_for: fn(Kind, Kind, Kind) -> List<List<Kind>>) -> Loaded {
 }
 
 fn check_untied() {
-  Loaded { root, a, b, tables } = load((top, a, b) => [[top, top], [a, top], [b, a]])
+  Loaded { root, a, b, tables } =
+    load(only_b_is_concrete: false, (top, a, b) => [[top, top], [a, top], [b, a]])
   first = tables[0]
   check(tables.all(built => built.cell_count() == 6), "number of cells")
   check(first.lookup([b[0], b[0]]) == :method(2), "answer for (B0, B0)")
@@ -42,13 +46,30 @@ fn check_untied() {
 }
 
 fn check_tied() {
-  Loaded { a, b, tables, .. } = load((top, a, _) => [[a, top], [top, a]])
+  Loaded { a, b, tables, .. } = load(only_b_is_concrete: false, (top, a, _) => [[a, top], [top, a]])
   for module, built in tables {
     top: List<Kind> = [a[module], a[module]]
     check(built.ambiguities() == [Ambiguity { groups: [1, 1], example: top, tied: [0, 1] }], "tie")
     check(built.proposals().map(proposal => proposal.signature) == [top], "proposals")
     check(built.proposal_for([b[module], b[module]]) == top, "proposal for (B, B)")
   }
+}
+
+fn check_surveys() {
+  Loaded { b, tables, .. } = load(only_b_is_concrete: true, (top, a, _) => [[a, top], [top, a]])
+  tie = Ambiguity { groups: [1, 1], example: [b[0], b[0]], tied: [0, 1] }
+  first = Survey { winners: [], tie_count: 1, miss_count: 0, ties: [tie], misses: [] }
+  check(tables[0].survey() == first, "survey of the first table")
+
+  second = Survey {
+    winners: [0, 1],
+    tie_count: 1,
+    miss_count: 1,
+    ties: [Ambiguity { ..tie, example: [b[1], b[1]] }],
+    misses: [Miss { groups: [0, 0], example: [b[0], b[0]] }],
+  }
+
+  check(tables[1].survey() == second, "survey of the second table")
 }
 
 // Every kind has the same 30 parents, which no method declares.
@@ -70,6 +91,8 @@ fn main() {
   check_peak(50_000_000, "the tables with no ties")
   check_tied()
   check_peak(50_000_000, "the tables with ties")
+  check_surveys()
+  check_peak(50_000_000, "the tables with abstract kinds")
   check_many_parents()
   check_peak(50_000_000, "the tables whose kinds have many parents")
 }

@@ -115,3 +115,12 @@ test "the count takes no memory, and the first reports take none for the others"
   expect sim.bytes_allocated(() => { _ = built.ambiguity_count() }) == 0
   expect sim.bytes_allocated(() => { _ = built.ambiguities(limit) }) <= 64 + 256 * limit
 }
+
+test "a survey takes memory for the kinds and its reports, and none for the other cells" {
+  var kinds = Hierarchy.new()
+  chain = add_chain(edit kinds, "K", 300)
+  built = Table.build(kinds, 2, List.filled_by(300, at => [chain[at], chain[299 - at]]))
+  limit = each(0, 1, 20)
+  bytes = sim.bytes_allocated(() => { _ = built.survey(max_reports: limit) })
+  expect bytes <= 256 * kinds.size() + 1024 * limit
+}
