@@ -106,7 +106,7 @@ pub fn Core.new(
   }
 
   proof bases.only_repeats_share_cells(basis, counted)
-  method_of_rank = rank_methods(counted) else fail :repeated
+  method_of_rank = counted.rank_methods() else fail :repeated
   var filled = cells.fill(counted, method_of_rank)
   var ties: Box<Ties>? = none
   if filled.has_ties {
@@ -142,21 +142,6 @@ pub fn Core.new(
     basis: proof_only(basis),
     grid: proof_only(counted),
   }
-}
-
-// Returns the methods in ascending order of their cells, or none if two have the same cell.
-inline fn rank_methods(grid: Grid) -> List<Size>? {
-  claim if result is some(ranked) { grid.is_ranking(ranked) }
-  claim (result is not none) == grid.method_cells.all_distinct(cell => cell)
-
-  var ranked = List.filled_by(grid.method_cells.size, method => Size(method))
-  ranked.sort_by_int(method => grid.method_cells[method])
-
-  for rank in 1..ranked.size {
-    if grid.method_cells[ranked[rank - 1]] == grid.method_cells[ranked[rank]] { return none }
-  }
-
-  ranked
 }
 
 // Counts the ambiguous cells.
@@ -208,6 +193,8 @@ fn Details.narrowed(self) -> (Quick, [QuickField; 2])? {
 pub fn Core.fields(self) -> [Field] { @details.layout.fields }
 
 pub fn Core.cell_count(self) -> Size { @details.cell_count }
+
+pub fn Core.max_cells(self) -> Size { @details.max_cells }
 
 pub fn Core.method_count(self) -> Size { @details.method_count }
 

@@ -378,6 +378,21 @@ inline fn store_lanes(
   }
 }
 
+// Returns the methods in ascending order of their cells, or none if two have the same cell.
+pub inline fn Grid.rank_methods(self) -> List<Size>? {
+  claim if result is some(ranked) { @is_ranking(ranked) }
+  claim (result is not none) == @method_cells.all_distinct(cell => cell)
+
+  var ranked = List.filled_by(@method_cells.size, method => Size(method))
+  ranked.sort_by_int(method => @method_cells[method])
+
+  for rank in 1..ranked.size {
+    if @method_cells[ranked[rank - 1]] == @method_cells[ranked[rank]] { return none }
+  }
+
+  ranked
+}
+
 // Returns the number of cells in a row.
 pub fn Grid.row_size(self) -> Size {
   if @axes.last() is some(axis) { axis.groups.size } else { 1 }

@@ -8,7 +8,8 @@ part proofs/skeleton
 
 import ./bits
 import ./forest { Forest, Merge }
-import ./kinds { Hierarchy, Kind }
+import ./kinds { Hierarchy, Kind, kind_at }
+import ./lineage { Lineage }
 import ./rows { row_of }
 
 // Nodes are numbered in the order of their kinds, so a node comes after its parents.
@@ -163,6 +164,23 @@ pub fn reduce(hierarchy: Hierarchy, signatures: [List<Kind>]) -> (Skeleton, Plac
   placement = Placement { branch_of_kind: take reducer.branch_of_kind, node_of_branch }
   proof placement_is_right(hierarchy, finished, placement, blank_node)
   (take reducer.skeleton, placement)
+}
+
+// Makes every kind a node. That's slower to group than a reduced skeleton, but needs no Hierarchy.
+pub fn whole(lineage: Lineage) -> (Skeleton, Placement) {
+  var all_parents = List<u32>(), parent_starts: List<u32> = [0]
+  for index in 0..lineage.size() {
+    kind = kind_at(index)
+    for number in 0..lineage.parent_count(kind) {
+      all_parents.push(u32(lineage.parent(kind, number).index))
+    }
+
+    parent_starts.push(u32(all_parents.size))
+  }
+
+  indexes = List.filled_by(lineage.size(), index => u32(index))
+  placement = Placement { branch_of_kind: indexes, node_of_branch: indexes }
+  (Skeleton { kinds: indexes, all_parents, parent_starts }, placement)
 }
 
 // Returns the declared kinds in ascending order. If some root isn't declared, one such root is

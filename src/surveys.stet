@@ -7,7 +7,10 @@ part of tables
 pub fn Table.survey(self, bounds: [Kind]? = none, max_reports: Size = Size.largest()) -> Survey
     fails CallError {
   if bounds is some(kinds) { _ = @core.cell_of(kinds) }
+  @survey_within(bounds, max_reports)
+}
 
+fn Table.survey_within(self, bounds: [Kind]?, max_reports: Size) -> Survey {
   var survey = Survey { winners: [], tie_count: 0, miss_count: 0, ties: [], misses: [] }
   var has_won = List.filled(@signatures.size, false), walk = @walk_within(bounds)
   while walk.cell is some(cell) {
@@ -36,6 +39,28 @@ pub fn Table.survey(self, bounds: [Kind]? = none, max_reports: Size = Size.large
   }
 
   survey
+}
+
+// Returns some of the `proposals`, in their order, that leave no possible call ambiguous. None of
+// them could be left out, though another such list may be shorter. Unless it's empty, it fails just
+// as `proposals` does.
+pub fn Table.short_proposals(self, max_proposals: Size = default_max_proposals) -> List<Proposal>
+    fails ProposalError {
+  if not @has_possible_ties() { return [] }
+
+  full = @proposals(max_proposals)
+  all = @signatures + full.map(proposal => proposal.signature)
+  is_kept = shortlist.choose(@lineage, @arity(), all, @signatures.size, @core.max_cells())
+  var short = List<Proposal>()
+  for number, proposal in take full {
+    if is_kept[@signatures.size + number] { short.push(proposal) }
+  }
+
+  short
+}
+
+fn Table.has_possible_ties(self) -> Bool {
+  @has_ambiguities() and @survey_within(none, 0).tie_count > 0
 }
 
 // Starts a walk through the cells that have a possible call within the bounds.

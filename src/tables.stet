@@ -12,6 +12,7 @@ import ./needed { is_needed, keeps_methods }
 import ./search {
   are_signatures, is_ambiguous, is_call, is_settled, needs_more_cells, search_finds, would_win,
 }
+import ./shortlist
 import ./walk { Choice, Walk, choices_of }
 
 const default_max_cells = 1 << 20

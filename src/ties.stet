@@ -198,6 +198,33 @@ pub simd fn TieFinder.find(self, groups: [u32], cell: ProofOnly<Size>, edit sear
   proof all_are_found(self, cell, unsorted, left, search.tied)
 }
 
+// Whether a rank's signature, taken as a call, would tie if the only methods were those in `ranks`.
+// They all have to be lower than it.
+pub simd fn TieFinder.ties_among(self, rank: Size, ranks: [u64], edit search: Search) -> Bool {
+  size = rank.ceil_div(64)
+  search.left.grow_to(size, 0)
+  search.beaten.grow_to(size, 0)
+  edit left = search.left[..size]
+  @find_above(rank, edit left)
+  for at, edit word in left { word &= ranks[at] }
+
+  // Only the highest one that applies could win.
+  last = left.find_last_where(word => word != 0) else return false
+  edit beaten = search.beaten[..=last]
+  @find_above(last * 64 + last_bit(left[last]), edit beaten)
+  for at, word in beaten {
+    if left[at] & ~word != 0 { return true }
+  }
+
+  false
+}
+
+// Fills `ranks` with the start of the set of the ranks that accept this one's signature.
+inline fn TieFinder.find_above(self, rank: Size, edit ranks: [u64]) {
+  groups = @signature_groups.chunk(rank, @accepting.size)
+  @intersect(groups, proof_only(@grid.method_cells[@method_of_rank[rank]]), edit ranks)
+}
+
 inline fn last_bit(word: u64) -> Size {
   proved require word != 0
   claim has_bit(word, result)

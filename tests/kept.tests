@@ -23,7 +23,7 @@ test "a hierarchy and its copy go their own ways, and an earlier table has neith
 fn expect_unchanged(kept: Table, world: World, later: Hierarchy) {
   fresh = world.build()
   expect kept.ambiguities() == fresh.ambiguities() and kept.proposals() == fresh.proposals()
-  expect kept.survey() == fresh.survey()
+  expect kept.survey() == fresh.survey() and kept.short_proposals() == fresh.short_proposals()
   for position in 0..world.arity { expect kept.groups(position) == fresh.groups(position) }
   for indexes in world.calls() {
     call = kinds_at(later, indexes)

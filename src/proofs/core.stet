@@ -2,8 +2,6 @@
 
 part of core
 
-pub spec fn Core.max_cells(self) -> Size { @details.max_cells }
-
 pub spec fn Core.is_quick(self) -> Bool { @quick.arity > 0 }
 
 spec fn Core.value(self, at: Int) -> Int { value_in(@entries, @details.high_entries, at) }
