@@ -243,6 +243,17 @@ pub proof fn search_agrees(basis: Basis, grid: Grid, cell: Int, call: [Kind]) {
   }
 }
 
+pub proof fn same_method_wins(basis: Basis, grid: Grid, cell: Int, call: [Kind], method: Int) {
+  require basis.has_grid(grid) and basis.is_in(grid, cell, call)
+  claim grid.wins(cell, method) == wins(basis.hierarchy, basis.signatures, call, method)
+
+  same_methods_apply(basis, grid, cell, call)
+  if 0 <= method < basis.signatures.size {
+    signature_is_in_its_cell(basis, grid, method)
+    same_methods_apply(basis, grid, grid.method_cells[method], basis.signatures[method])
+  }
+}
+
 spec fn first_kinds(basis: Basis, own: Axis) -> List<Kind> {
   claim result.size == own.groups.size
   claim every group, kind in result { kind == basis.kind_of(own.first_node(group)) }

@@ -336,6 +336,14 @@ pub inline fn Core.answer_in(self, cell: Size) -> Answer {
 }
 
 pub inline fn Core.outcome_in(self, cell: Size) -> Outcome {
+  proved require cell < @grid.cell_count
+  claim match result {
+    :method(method) => @grid.wins(cell, method)
+    :ambiguous => @grid.is_ambiguous(cell)
+    :missing => not @grid.is_covered(cell)
+  }
+
+  prove @has_answer(cell)
   stored = @entry(cell)
   if stored < @details.method_count { return :method(stored) }
   if stored == @details.method_count + missing_cell { :missing } else { :ambiguous }

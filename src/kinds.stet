@@ -60,9 +60,9 @@ pub fn Hierarchy.add(edit self, name: Str, parents: [Kind] = [], is_abstract: Bo
   claim @extends(old self)
   claim every index in 0..(old self).size() { @name(@at(index)) == (old self).name(@at(index)) }
 
-  claim if succeeds { @is_abstract(result) == is_abstract }
+  claim if succeeds { @is_concrete(result) != is_abstract }
   claim every index in 0..(old self).size() {
-    @is_abstract(@at(index)) == (old self).is_abstract(@at(index))
+    @is_concrete(@at(index)) == (old self).is_concrete(@at(index))
   }
 
   if @contents.names.has(name) { fail :name_taken(name) }
@@ -115,6 +115,7 @@ pub fn Hierarchy.parents(self, kind: Kind) -> [Kind] {
 
 pub fn Hierarchy.is_abstract(self, kind: Kind) -> Bool {
   require @has(kind)
+  claim result != @is_concrete(kind)
 
   @contents.lineage.is_abstract(kind)
 }
@@ -126,6 +127,16 @@ internal fn Hierarchy.lineage(self) -> Frozen<Lineage> { @contents.lineage }
 
 // The parents of each kind, by its index.
 internal spec fn Hierarchy.links(self) -> [List<Kind>] { @contents.parents }
+
+// Whether the hierarchy has the kind, and it isn't abstract.
+pub spec fn Hierarchy.is_concrete(self, kind: Kind) -> Bool {
+  @has(kind) and @contents.lineage.flags().get(kind.index) == false
+}
+
+// Whether this lineage has the same kinds, with the same parents, and the same ones are abstract.
+internal spec fn Hierarchy.has_lineage(self, lineage: Lineage) -> Bool {
+  lineage.describes(@links()) and lineage.flags() == @contents.lineage.flags()
+}
 
 // Writes a signature or a call by its kinds' names, as in "(Circle, Shape)".
 pub fn Hierarchy.describe(self, kinds: [Kind]) -> Text {

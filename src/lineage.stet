@@ -3,7 +3,8 @@
 // They're stored in blocks that never change once they're full. So a copy shares those with the
 // original, and adding a kind to either only copies the last blocks.
 
-import ./kinds { Kind, kind_at }
+import ./kinds { Hierarchy, Kind, kind_at }
+import ./search { is_allowed }
 
 pub type Lineage {
   // The parents of all the kinds, and where each kind's start.
@@ -52,20 +53,57 @@ pub fn Lineage.is_abstract(self, kind: Kind) -> Bool {
 
 // Returns the concrete kinds that are `bound` or descend from it, in the order that they were
 // added. With no bound, it returns them all.
-pub fn Lineage.concrete_kinds(self, bound: Kind?) -> List<Kind> {
+pub fn Lineage.concrete_kinds(self, bound: Kind?, hierarchy: ProofOnly<Hierarchy>) -> List<Kind> {
+  proved require hierarchy.has_lineage(self) and (bound?.index else 0) <= hierarchy.size()
+  claim every kind: Kind { result.has(kind) == is_allowed(hierarchy, bound, kind) }
+  claim are_in_order(result)
+
   var is_within = List.filled(@size(), false), found = List<Kind>()
   for index in (bound?.index else 0)..@size() {
+    invariant is_within.size == hierarchy.size() and are_in_order(found)
+    invariant if bound is some(top) {
+      every other, is_marked in is_within {
+        is_marked == (other < index and hierarchy.is_a(kind_at(other), top))
+      }
+    }
+
+    invariant every kind: Kind {
+      found.has(kind) == (kind.index < index and is_allowed(hierarchy, bound, kind))
+    }
+
     kind = kind_at(index)
-    is_within[index] = bound is none or bound == kind or @has_marked_parent(kind, is_within)
+    is_within[index] =
+      bound is none or bound == kind or @has_marked_parent(kind, is_within, hierarchy)
     if is_within[index] and not @is_abstract(kind) { found.push(kind) }
   }
 
   found
 }
 
-fn Lineage.has_marked_parent(self, kind: Kind, is_marked: [Bool]) -> Bool {
+pub spec fn are_in_order(kinds: [Kind]) -> Bool {
+  every later in 0..kinds.size {
+    every earlier in 0..later { kinds[earlier].index < kinds[later].index }
+  }
+}
+
+fn Lineage.has_marked_parent(
+  self,
+  kind: Kind,
+  is_marked: [Bool],
+  hierarchy: ProofOnly<Hierarchy>,
+) -> Bool {
+  proved require hierarchy.has_lineage(self)
+    and hierarchy.has(kind)
+    and is_marked.size == hierarchy.size()
+  claim result == any parent in hierarchy.parents(kind) { is_marked[parent.index] }
+
+  spec parents = hierarchy.parents(kind)
   for number in 0..@parent_count(kind) {
-    if is_marked[@parent(kind, number).index] { return true }
+    invariant every done in 0..number { not is_marked[parents[done].index] }
+
+    parent = @parent(kind, number)
+    prove parent == parents[number]
+    if is_marked[parent.index] { return true }
   }
 
   false

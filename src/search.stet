@@ -110,6 +110,33 @@ pub spec fn is_call(hierarchy: Hierarchy, arity: Int, call: [Kind]) -> Bool {
   call.size == arity and every kind in call { hierarchy.has(kind) }
 }
 
+// Whether a value can have this kind, and it's within the bound if there is one.
+pub spec fn is_allowed(hierarchy: Hierarchy, bound: Kind?, kind: Kind) -> Bool {
+  hierarchy.is_concrete(kind) and if bound is some(top) { hierarchy.is_a(kind, top) } else { true }
+}
+
+pub spec fn bound_at(bounds: [Kind]?, at: Int) -> Kind? {
+  if bounds is some(own) { own.get(at) } else { none }
+}
+
+// Whether the call's kinds are all concrete, and within the bounds if there are any.
+pub spec fn is_possible(hierarchy: Hierarchy, arity: Int, bounds: [Kind]?, call: [Kind]) -> Bool {
+  is_call(hierarchy, arity, call)
+    and every at, kind in call { is_allowed(hierarchy, bound_at(bounds, at), kind) }
+}
+
+pub spec fn wins_possible_call(
+  hierarchy: Hierarchy,
+  arity: Int,
+  signatures: [List<Kind>],
+  bounds: [Kind]?,
+  method: Int,
+) -> Bool {
+  any call: List<Kind> {
+    is_possible(hierarchy, arity, bounds, call) and wins(hierarchy, signatures, call, method)
+  }
+}
+
 pub spec fn are_signatures(hierarchy: Hierarchy, arity: Int, signatures: [List<Kind>]) -> Bool {
   (every signature in signatures { is_call(hierarchy, arity, signature) })
     and are_distinct(signatures)

@@ -8,14 +8,15 @@
 // tie among the signatures that are kept above it. Deciding the more general ones first makes each
 // decision final, since leaving a signature out only changes the calls below it.
 
+import ./basis as bases { Basis }
 import ./bits
 import ./cells
 import ./grid { Grid }
-import ./kinds { Kind }
+import ./kinds { Hierarchy, Kind }
 import ./lineage { Lineage }
 import ./skeleton { Placement }
 import ./ties { Search, TieFinder }
-import ./walk { Choice, Walk, choices_of }
+import ./walk as walks { Choice, Region, Walk, choices_of }
 
 // `signatures` has the methods that were given, and then the full list of proposals. Returns
 // whether each one is kept, as the given ones always are.
@@ -25,6 +26,7 @@ pub fn choose(
   signatures: [List<Kind>],
   given_count: Size,
   max_cells: Size,
+  hierarchy: ProofOnly<Hierarchy>,
 ) -> List<Bool> {
   (whole, placement) = skeleton.whole(lineage)
   nodes = placement.nodes_of(signatures, arity)
@@ -33,13 +35,22 @@ pub fn choose(
   }
 
   ranked = counted.rank_methods() else panic("no proposal is repeated")
-  has_won = find_winners(counted, ranked, lineage, placement)
+  spec basis = Basis { hierarchy, arity, signatures, skeleton: whole, placement, nodes }
+  has_won = find_winners(counted, ranked, lineage, placement, proof_only(basis))
   keep_needed(counted, ranked, given_count, has_won)
 }
 
 // Returns whether each method wins a possible call.
-fn find_winners(grid: Grid, ranked: [Size], lineage: Lineage, placement: Placement) -> List<Bool> {
-  concrete = lineage.concrete_kinds(none)
+fn find_winners(
+  grid: Grid,
+  ranked: [Size],
+  lineage: Lineage,
+  placement: Placement,
+  basis: ProofOnly<Basis>,
+) -> List<Bool> {
+  spec region = Region { basis, grid, bounds: none }
+
+  concrete = lineage.concrete_kinds(none, proof_only(basis.hierarchy))
   var choices = List<List<Choice>>()
   for axis in grid.axes {
     choices.push(
@@ -48,7 +59,8 @@ fn find_winners(grid: Grid, ranked: [Size], lineage: Lineage, placement: Placeme
   }
 
   entries = cells.fill(grid, ranked).entries
-  var has_won = List.filled(ranked.size, false), walk = Walk.new(choices, grid.strides)
+  var has_won = List.filled(ranked.size, false)
+  var walk = Walk.new(choices, grid.strides, proof_only(region))
   while walk.cell is some(cell) {
     stored = cells.entry_at(entries.low, entries.high, cell)
     if stored < has_won.size { has_won[stored] = true }

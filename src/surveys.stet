@@ -6,18 +6,43 @@ part of tables
 // With no bounds, it surveys them all. Each list of reports stops after the first `max_reports`.
 pub fn Table.survey(self, bounds: [Kind]? = none, max_reports: Size = Size.largest()) -> Survey
     fails CallError {
+  claim succeeds == if bounds is some(kinds) { is_call(@hierarchy, @arity(), kinds) } else { true }
+  claim if succeeds { @is_survey(bounds, max_reports, result) }
+
   if bounds is some(kinds) { _ = @core.cell_of(kinds) }
   @survey_within(bounds, max_reports)
 }
 
 fn Table.survey_within(self, bounds: [Kind]?, max_reports: Size) -> Survey {
+  proved require if bounds is some(kinds) { is_call(@hierarchy, @arity(), kinds) }
+  claim @is_survey(bounds, max_reports, result)
+
   var survey = Survey { winners: [], tie_count: 0, miss_count: 0, ties: [], misses: [] }
   var has_won = List.filled(@signatures.size, false), walk = @walk_within(bounds)
+  spec var tied_calls = List<List<Kind>>()
+  spec var missed_calls = List<List<Kind>>()
+  proof nothing_is_listed_at_first(self, bounds, walk.end())
   while walk.cell is some(cell) {
+    invariant identical(walk.region, @region(bounds)) and has_won.size == @signatures.size
+    invariant walk.region.has_winners(has_won, walk.end()) and survey.winners.is_empty()
+    invariant @lists_before(bounds, :tie, tied_calls, walk.end())
+    invariant @lists_before(bounds, :miss, missed_calls, walk.end())
+    invariant @has_ties(survey, tied_calls, max_reports)
+    invariant @has_misses(survey, missed_calls, max_reports)
+
+    spec call = walk.first_call()
+    spec earlier = (has_won, tied_calls, missed_calls)
+    proof walks.first_call_is_in_cell(walk)
+    proof bases.search_agrees(@core.basis, @core.grid, cell, call)
+    proof cell_has_faults(self, cell, call)
     match @core.outcome_in(cell) {
-      :method(method) => has_won[method] = true
+      :method(method) => {
+        proof walks.winner_is_unique(@core.basis, @core.grid, cell, method)
+        has_won[method] = true
+      }
       :ambiguous => {
         survey.tie_count += 1
+        spec tied_calls = tied_calls + [call]
         if survey.ties.size < max_reports {
           :ambiguous(tied) = @core.answer_in(cell) else panic("the cell has a tie")
           survey.ties.push(Ambiguity { groups: walk.groups(), example: walk.example(), tied })
@@ -25,6 +50,7 @@ fn Table.survey_within(self, bounds: [Kind]?, max_reports: Size) -> Survey {
       }
       :missing => {
         survey.miss_count += 1
+        spec missed_calls = missed_calls + [call]
         if survey.misses.size < max_reports {
           survey.misses.push(Miss { groups: walk.groups(), example: walk.example() })
         }
@@ -32,12 +58,24 @@ fn Table.survey_within(self, bounds: [Kind]?, max_reports: Size) -> Survey {
     }
 
     walk.advance()
+    proof walks.winner_is_marked(walk.region, earlier.0, has_won, call, walk.end())
+    proof cell_is_listed(self, bounds, :tie, earlier.1, tied_calls, call, walk.end())
+    proof cell_is_listed(self, bounds, :miss, earlier.2, missed_calls, call, walk.end())
   }
 
   for method, is_winner in has_won {
+    invariant search.is_ascending(survey.winners)
+    invariant every other: Size {
+      survey.winners.has(other) == (other < method and has_won[other])
+    }
+
     if is_winner { survey.winners.push(method) }
   }
 
+  prove walk.end() == @core.grid.cell_count <= 1 << 48
+  prove every call in tied_calls { call.size == @arity() }
+  prove every call in missed_calls { call.size == @arity() }
+  proof survey_is_right(self, bounds, max_reports, survey, has_won, tied_calls, missed_calls)
   survey
 }
 
@@ -50,7 +88,8 @@ pub fn Table.short_proposals(self, max_proposals: Size = default_max_proposals) 
 
   full = @proposals(max_proposals)
   all = @signatures + full.map(proposal => proposal.signature)
-  is_kept = shortlist.choose(@lineage, @arity(), all, @signatures.size, @core.max_cells())
+  is_kept =
+    shortlist.choose(@lineage, @arity(), all, @signatures.size, @core.max_cells(), @hierarchy)
   var short = List<Proposal>()
   for number, proposal in take full {
     if is_kept[@signatures.size + number] { short.push(proposal) }
@@ -65,11 +104,99 @@ fn Table.has_possible_ties(self) -> Bool {
 
 // Starts a walk through the cells that have a possible call within the bounds.
 fn Table.walk_within(self, bounds: [Kind]?) -> Walk {
+  spec region = @region(bounds)
+  proved require if bounds is some(kinds) { is_call(@hierarchy, @arity(), kinds) }
+  claim identical(result.region, region) and region.skips_nothing(0, result.end())
+
   var choices = List<List<Choice>>()
   for position, field in @core.fields() {
-    kinds = @lineage.concrete_kinds(bounds.map(own => own[position]))
+    invariant choices.size == position and every at, own in choices { region.are_choices(at, own) }
+
+    kinds = @lineage.concrete_kinds(bounds.map(own => own[position]), @hierarchy)
     choices.push(choices_of(kinds, field.group_count, kind => @core.group_of(position, kind)))
   }
 
-  Walk.new(choices, @core.fields().map(field => field.stride))
+  Walk.new(choices, @core.fields().map(field => field.stride), proof_only(region))
+}
+
+// Whether this is what looking up every possible call within the bounds would find.
+pub spec fn Table.is_survey(self, bounds: [Kind]?, max_reports: Int, survey: Survey) -> Bool {
+  search.is_ascending(survey.winners)
+    and (every method: Size {
+      survey.winners.has(method)
+        == wins_possible_call(@hierarchy, @arity(), @signatures, bounds, method)
+    })
+    and (any examples: List<List<Kind>> {
+      @lists_cells(bounds, :tie, examples) and @has_ties(survey, examples, max_reports)
+    })
+    and any examples: List<List<Kind>> {
+      @lists_cells(bounds, :miss, examples) and @has_misses(survey, examples, max_reports)
+    }
+}
+
+spec type Fault = tie | miss
+
+spec fn Table.has_fault(self, call: [Kind], fault: Fault) -> Bool {
+  match fault {
+    :tie => is_ambiguous(@hierarchy, @signatures, call)
+    :miss => not search.is_covered(@hierarchy, @signatures, call)
+  }
+}
+
+// Whether this has the example of each cell in which a possible call within the bounds has this
+// fault, in ascending order of their groups. Only one list does.
+spec fn Table.lists_cells(self, bounds: [Kind]?, fault: Fault, examples: [List<Kind>]) -> Bool {
+  opaque
+
+  @are_examples(bounds, fault, examples) and every call: List<Kind> {
+    if is_possible(@hierarchy, @arity(), bounds, call) and @has_fault(call, fault) {
+      any example in examples { @groups_at(example) == @groups_at(call) }
+    }
+  }
+}
+
+spec fn Table.are_examples(self, bounds: [Kind]?, fault: Fault, examples: [List<Kind>]) -> Bool {
+  (every example in examples { @is_example(bounds, example) and @has_fault(example, fault) })
+    and every later in 0..examples.size {
+      every earlier in 0..later {
+        search.comes_before(@groups_at(examples[earlier]), @groups_at(examples[later]))
+      }
+    }
+}
+
+// Each of the call's kinds is the first in its group that's concrete and within the bound.
+spec fn Table.is_example(self, bounds: [Kind]?, call: [Kind]) -> Bool {
+  is_possible(@hierarchy, @arity(), bounds, call) and every at, own in call {
+    every kind: Kind {
+      if is_allowed(@hierarchy, bound_at(bounds, at), kind)
+          and @group_at(at, kind) == @group_at(at, own) {
+        own.index <= kind.index
+      }
+    }
+  }
+}
+
+spec fn Table.groups_at(self, call: [Kind]) -> [Size] {
+  opaque
+
+  claim result.size == call.size and every at, kind in call { result[at] == @group_at(at, kind) }
+
+  range_list(0, call.size).map(at => Size(@group_at(at, call[at])))
+}
+
+// The survey counts these ties, and reports the first of them.
+spec fn Table.has_ties(self, survey: Survey, examples: [List<Kind>], max_reports: Int) -> Bool {
+  survey.tie_count == examples.size
+    and survey.ties.size == min(max_reports, examples.size)
+    and every at, tie in survey.ties {
+      tie.example == examples[at] and @is_report_of(tie.example, tie)
+    }
+}
+
+spec fn Table.has_misses(self, survey: Survey, examples: [List<Kind>], max_reports: Int) -> Bool {
+  survey.miss_count == examples.size
+    and survey.misses.size == min(max_reports, examples.size)
+    and every at, miss in survey.misses {
+      miss.example == examples[at] and miss.groups == @groups_at(miss.example)
+    }
 }

@@ -1,6 +1,6 @@
 // The calls that build a table and read it. They check their input, and core.stet does the work.
 
-part reports, surveys, proofs/reports
+part reports, surveys, proofs/reports, proofs/surveys
 
 import ./answers { Ambiguity, Answer, BuildError, CallError, Miss, Proposal, ProposalError, Survey }
 import ./basis as bases
@@ -10,10 +10,12 @@ import ./kinds { Hierarchy, Kind, kind_at }
 import ./lineage { Lineage }
 import ./needed { is_needed, keeps_methods }
 import ./search {
-  are_signatures, is_ambiguous, is_call, is_settled, needs_more_cells, search_finds, would_win,
+  are_signatures, bound_at, is_allowed, is_ambiguous, is_call, is_possible, is_settled,
+  needs_more_cells, search_finds, wins_possible_call, would_win,
 }
 import ./shortlist
-import ./walk { Choice, Walk, choices_of }
+import ./digits
+import ./walk as walks { Choice, Region, Walk, choices_of }
 
 const default_max_cells = 1 << 20
 
@@ -27,7 +29,7 @@ pub type Table {
   // A caller's check can use this to tell that a method's number is in range.
   where core.method_count() == signatures.size
   claim identical(@core.basis.hierarchy, @hierarchy) and @core.basis.signatures == @signatures
-  claim are_signatures(@hierarchy, @arity(), @signatures) and @lineage.describes(@hierarchy.links())
+  claim are_signatures(@hierarchy, @arity(), @signatures) and @hierarchy.has_lineage(@lineage)
 
 // Builds the table for methods that each take `arity` arguments. It fails if that would take more
 // than `max_cells` cells, and does so before it allocates any of them.

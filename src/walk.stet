@@ -1,6 +1,13 @@
-// Goes through the cells that hold some calls, in ascending order, without reading any others.
+// Goes through the cells that have a possible call within some bounds, without reading any others.
 
+part proofs/walk
+
+import ./basis as bases { Basis }
+import ./digits { digit, number_of, total }
+import ./grid as grids { Grid, bases_of }
 import ./kinds { Kind }
+import ./lineage { are_in_order }
+import ./search { bound_at, is_allowed, is_possible }
 
 // A group that a call can have at one position, and the first kind that gives it that group.
 pub data Choice { group: Size, kind: Kind }
@@ -11,21 +18,54 @@ pub inline fn choices_of(
   group_count: Size,
   group_of: fn(Kind) -> Size,
 ) -> List<Choice> {
+  proved require are_in_order(kinds)
+  claim are_ascending(result)
+  claim every choice in result {
+    kinds.has(choice.kind) and group_of(choice.kind) == choice.group
+  }
+
+  claim every kind in kinds {
+    any choice in result {
+      choice.group == group_of(kind) and choice.kind.index <= kind.index
+    }
+  }
+
   var firsts: List<Kind?> = List.filled(group_count, none)
-  for kind in kinds {
+  for at, kind in kinds {
+    invariant firsts.size == group_count
+    invariant every group, first in firsts {
+      if first is some(own) { kinds[..at].has(own) and group_of(own) == group }
+    }
+
+    invariant every done in kinds[..at] {
+      group_of(done) < group_count
+        and firsts[group_of(done)] is some(own)
+        and own.index <= done.index
+    }
+
     group = group_of(kind)
     if firsts[group] is none { firsts[group] = kind }
   }
 
   var choices = List<Choice>()
   for group, first in firsts {
+    invariant are_ascending(choices)
+    invariant every choice in choices {
+      choice.group < group and firsts[choice.group] == choice.kind
+    }
+
+    invariant every done in 0..group {
+      firsts[done] is none or any choice in choices { choice.group == done }
+    }
+
     if first is some(kind) { choices.push(Choice { group, kind }) }
   }
 
   choices
 }
 
-// Picks a choice at each position in every way. The last position varies fastest, as a cell's does.
+// Picks a choice at each position in every way. The last position varies fastest, so the cells come
+// in ascending order.
 pub type Walk {
   choices: List<List<Choice>>,
   strides: List<Size>,
@@ -33,39 +73,78 @@ pub type Walk {
   picks: List<Size>,
   // This is none once there are no more.
   pub readonly cell: Size?,
+  pub readonly region: ProofOnly<Region>,
 }
+  claim @region.has_choices(@choices) and @strides == @region.grid.strides
+  claim if @cell is some(cell) { @region.is_picked(@choices, @picks, cell) }
 
-pub fn Walk.new(take choices: List<List<Choice>>, take strides: List<Size>) -> Walk {
+pub fn Walk.new(
+  take choices: List<List<Choice>>,
+  take strides: List<Size>,
+  region: ProofOnly<Region>,
+) -> Walk {
+  proved require region.has_choices(choices) and strides == region.grid.strides
+  claim identical(result.region, region)
+  claim region.skips_nothing(0, result.end())
+
   picks = List.filled(choices.size, Size(0))
-  if choices.any(own => own.is_empty()) { return Walk { choices, strides, picks, cell: none } }
+  if choices.any(own => own.is_empty()) {
+    proof no_choice_covers_nothing(region, choices)
+    return Walk { choices, strides, picks, cell: none, region }
+  }
 
+  spec groups = choices.map(own => u32(own[0].group))
+  proof first_picks_come_first(region, choices, picks, groups)
   var cell: Size = 0
-  for position, own in choices { cell += own[0].group * strides[position] }
-  Walk { choices, strides, picks, cell }
+  for position, own in choices {
+    invariant cell == number_of(region.sizes(), groups, position)
+
+    cell += own[0].group * strides[position]
+  }
+
+  Walk { choices, strides, picks, cell, region }
 }
 
 pub inline fn Walk.advance(edit self) {
+  proved require @cell is not none
+  claim identical(@region, old @region) and @end() > (old self).end()
+  claim @region.skips_nothing((old self).end() + 1, @end())
+
   var cell = @cell else return
+  spec start = cell
   for position, own in reverse @choices {
+    invariant @region.is_picked(@choices, @picks, cell)
+    invariant has_wrapped(@choices, old @picks, @picks, position)
+
     pick = @picks[position]
     next = if pick + 1 < own.size { pick + 1 } else { 0 }
+    proof one_pick_changes(@region, @choices, @picks, cell, position, next)
     cell += (own[next].group - own[pick].group) * @strides[position]
     @picks[position] = next
     if next > 0 {
+      proof next_pick_comes_next(@region, @choices, old @picks, start, @picks, cell, position)
       @cell = cell
       return
     }
   }
 
+  proof last_picks_come_last(@region, @choices, old @picks, start)
   @cell = none
 }
 
 // Returns the current cell's group at each position.
 pub fn Walk.groups(self) -> List<Size> {
+  proved require @cell is not none
+  claim result.size == @region.basis.arity
+  claim every at, group in result { group == @region.grid.group_in(@end(), at) }
+
   List.filled_by(@picks.size, at => @choices[at][@picks[at]].group)
 }
 
 // Returns the first of the calls that are in the current cell.
 pub fn Walk.example(self) -> List<Kind> {
+  proved require @cell is not none
+  claim result == @first_call()
+
   List.filled_by(@picks.size, at => @choices[at][@picks[at]].kind)
 }
