@@ -1,6 +1,7 @@
 // Sets of small numbers, with one bit for each. They're slices, so that many can share one list.
 
 import masks
+import ./search { is_ascending }
 
 // Returns an empty set that has room for the numbers below `limit`.
 pub fn empty(limit: Size) -> List<u64> {
@@ -21,6 +22,33 @@ pub fn add(edit set: [u64], number: Size) {
   }
 
   set[number / 64] |= u64(1) << (number % 64)
+}
+
+// Whether `set` has every number that `other` has.
+pub inline fn has_all(set: [u64], other: [u64]) -> Bool {
+  require set.size == other.size
+  claim result == every number in 0..other.size * 64 {
+    if holds(other, number) { holds(set, number) }
+  }
+
+  for at, word in other {
+    invariant every number in 0..at * 64 {
+      if holds(other, number) { holds(set, number) }
+    }
+
+    missing = word & ~set[at]
+    if missing != 0 {
+      spec number = at * 64 + masks.first_set_bit(missing)
+      prove holds(other, number) and not holds(set, number)
+      return false
+    }
+
+    prove every bit in 0..64 {
+      if has_bit(word, bit) { has_bit(set[at], bit) }
+    } by bits
+  }
+
+  true
 }
 
 // Returns the least number in a set that's at least `start`.
@@ -59,6 +87,22 @@ pub inline fn take_first(edit word: u64) -> Size {
   first = masks.first_set_bit(word)
   word = masks.clear_first_set_bit(word)
   first
+}
+
+// Returns the indexes of the flags that are true, in ascending order.
+pub fn marked(flags: [Bool]) -> List<Size> {
+  claim is_ascending(result)
+  claim every index: Size { result.has(index) == (index < flags.size and flags[index]) }
+
+  var found = List<Size>()
+  for index, is_marked in flags {
+    invariant is_ascending(found)
+    invariant every other: Size { found.has(other) == (other < index and flags[other]) }
+
+    if is_marked { found.push(index) }
+  }
+
+  found
 }
 
 // This is `has` for claims, where it has to have an answer for any number.

@@ -125,6 +125,12 @@ pub spec fn is_possible(hierarchy: Hierarchy, arity: Int, bounds: [Kind]?, call:
     and every at, kind in call { is_allowed(hierarchy, bound_at(bounds, at), kind) }
 }
 
+pub spec fn has_possible_tie(hierarchy: Hierarchy, arity: Int, signatures: [List<Kind>]) -> Bool {
+  any call: List<Kind> {
+    is_possible(hierarchy, arity, none, call) and is_ambiguous(hierarchy, signatures, call)
+  }
+}
+
 pub spec fn wins_possible_call(
   hierarchy: Hierarchy,
   arity: Int,

@@ -8,36 +8,58 @@
 // tie among the signatures that are kept above it. Deciding the more general ones first makes each
 // decision final, since leaving a signature out only changes the calls below it.
 
+part proofs/shortlist
+
+import ./axis as axes { Axis }
 import ./basis as bases { Basis }
 import ./bits
 import ./cells
-import ./grid { Grid }
+import ./grid as grids { Grid }
 import ./kinds { Hierarchy, Kind }
-import ./lineage { Lineage }
+import ./lineage { Lineage, are_in_order }
+import ./search {
+  applies, are_signatures, has_possible_tie, is_ambiguous, is_ascending, is_settled,
+  needs_more_cells, wins,
+}
 import ./skeleton { Placement }
 import ./ties { Search, TieFinder }
 import ./walk as walks { Choice, Region, Walk, choices_of }
 
-// `signatures` has the methods that were given, and then the full list of proposals. Returns
-// whether each one is kept, as the given ones always are.
+// Returns the indexes of the signatures to keep from `proposed`, which is the full list.
 pub fn choose(
   lineage: Lineage,
   arity: Size,
-  signatures: [List<Kind>],
-  given_count: Size,
+  given: [List<Kind>],
+  proposed: [List<Kind>],
   max_cells: Size,
   hierarchy: ProofOnly<Hierarchy>,
-) -> List<Bool> {
-  (whole, placement) = skeleton.whole(lineage)
+) -> List<Size> {
+  require arity > 0
+  proved require hierarchy.has_lineage(lineage)
+  proved require are_signatures(hierarchy, arity, given + proposed)
+    and is_settled(hierarchy, arity, given + proposed)
+  claim are_indexes(result, proposed)
+  claim not has_possible_tie(hierarchy, arity, given + picked(proposed, result))
+  claim every left_out in 0..result.size {
+    has_possible_tie(hierarchy, arity, given + picked(proposed, result).without(left_out))
+  }
+
+  signatures = given + proposed
+  (whole, placement) = skeleton.whole(lineage, hierarchy)
   nodes = placement.nodes_of(signatures, arity)
+  spec basis = Basis { hierarchy, arity, signatures, skeleton: whole, placement, nodes }
+  prove basis.is_valid()
+  proof bases.nodes_are_in_skeleton(basis)
   counted = Grid.new(whole, arity, signatures.size, nodes, max_cells) catch _ {
     panic("the table fits with the proposals")
   }
 
   ranked = counted.rank_methods() else panic("no proposal is repeated")
-  spec basis = Basis { hierarchy, arity, signatures, skeleton: whole, placement, nodes }
   has_won = find_winners(counted, ranked, lineage, placement, proof_only(basis))
-  keep_needed(counted, ranked, given_count, has_won)
+  is_kept = keep_needed(counted, ranked, given.size, has_won)
+  numbers = bits.marked(is_kept[given.size..])
+  proof kept_ones_are_a_short_list(basis, counted, given, proposed, has_won, is_kept, numbers)
+  numbers
 }
 
 // Returns whether each method wins a possible call.
@@ -49,38 +71,116 @@ fn find_winners(
   basis: ProofOnly<Basis>,
 ) -> List<Bool> {
   spec region = Region { basis, grid, bounds: none }
-
-  concrete = lineage.concrete_kinds(none, proof_only(basis.hierarchy))
-  var choices = List<List<Choice>>()
-  for axis in grid.axes {
-    choices.push(
-      choices_of(concrete, axis.groups.size, kind => axis.group_of_node[placement.node_of(kind)])
-    )
-  }
+  proved require basis.has_grid(grid)
+    and grid.is_ranking(ranked)
+    and search.are_distinct(basis.signatures)
+  proved require basis.hierarchy.has_lineage(lineage) and identical(basis.placement, placement)
+  claim result.size == ranked.size and region.has_winners(result, grid.cell_count)
 
   entries = cells.fill(grid, ranked).entries
   var has_won = List.filled(ranked.size, false)
-  var walk = Walk.new(choices, grid.strides, proof_only(region))
+  var walk = walk_all(grid, lineage, placement, basis)
+  proof walks.calls_have_cells(region)
   while walk.cell is some(cell) {
+    invariant identical(walk.region, region) and has_won.size == ranked.size
+    invariant region.has_winners(has_won, walk.end())
+
+    spec call = walk.first_call()
+    spec earlier = has_won
+    proof walks.first_call_is_in_cell(walk)
     stored = cells.entry_at(entries.low, entries.high, cell)
-    if stored < has_won.size { has_won[stored] = true }
+    if stored < has_won.size {
+      proof walks.winner_is_unique(basis, grid, cell, stored)
+      has_won[stored] = true
+    }
+
     walk.advance()
+    proof walks.winner_is_marked(region, earlier, has_won, call, walk.end())
   }
 
   has_won
 }
 
-fn keep_needed(grid: Grid, ranked: [Size], given_count: Size, has_won: [Bool]) -> List<Bool> {
-  finder = TieFinder.new(grid, ranked)
-  var is_kept = List.filled(ranked.size, false), kept_ranks = bits.empty(ranked.size)
-  var search = Search.new()
-  for rank, method in ranked {
-    if method < given_count
-        or (has_won[method] and finder.ties_among(rank, kept_ranks, edit search)) {
-      is_kept[method] = true
-      bits.add(edit kept_ranks, rank)
+// Starts a walk through the cells that have a possible call.
+fn walk_all(grid: Grid, lineage: Lineage, placement: Placement, basis: ProofOnly<Basis>) -> Walk {
+  spec region = Region { basis, grid, bounds: none }
+  proved require basis.has_grid(grid)
+  proved require basis.hierarchy.has_lineage(lineage) and identical(basis.placement, placement)
+  claim identical(result.region, region) and region.skips_nothing(0, result.end())
+
+  concrete = lineage.concrete_kinds(none, proof_only(basis.hierarchy))
+  var choices = List<List<Choice>>()
+  for position, axis in grid.axes {
+    invariant choices.size == position and every at, own in choices { region.are_choices(at, own) }
+
+    choices.push(choices_on(axis, concrete, placement))
+    prove region.are_choices(position, choices[position])
+  }
+
+  Walk.new(choices, grid.strides, proof_only(region))
+}
+
+fn choices_on(axis: Axis, kinds: [Kind], placement: Placement) -> List<Choice> {
+  proved require are_in_order(kinds)
+  claim walks.are_ascending(result)
+  claim every choice in result {
+    kinds.has(choice.kind) and axis.group_at(placement.node_at(choice.kind.index)) == choice.group
+  }
+
+  claim every kind in kinds {
+    any choice in result {
+      choice.group == axis.group_at(placement.node_at(kind.index))
+        and choice.kind.index <= kind.index
     }
   }
 
+  choices_of(kinds, axis.groups.size, kind => axis.group_of_node[placement.node_of(kind)])
+}
+
+// Returns whether each method is kept, as the given ones always are.
+fn keep_needed(grid: Grid, ranked: [Size], given_count: Size, has_won: [Bool]) -> List<Bool> {
+  proved require grid.is_valid()
+    and grid.is_ranking(ranked)
+    and grid.axes.size > 0
+    and has_won.size == ranked.size
+  claim result.size == ranked.size
+  claim every method in 0..result.size { is_decided(grid, given_count, has_won, result, method) }
+
+  finder = TieFinder.new(grid, ranked)
+  var is_kept = List.filled(ranked.size, false), kept_ranks = bits.empty(ranked.size)
+  var scratch = Search.new()
+  for rank, method in ranked {
+    invariant is_kept.size == ranked.size
+    invariant every other, own in ranked {
+      bits.holds(kept_ranks, other) == is_kept[own] and (other < rank or not is_kept[own])
+    }
+
+    invariant every done in 0..rank {
+      is_decided(grid, given_count, has_won, is_kept, ranked[done])
+    }
+
+    spec earlier = is_kept
+    if method < given_count
+        or (has_won[method]
+          and finder.ties_among(rank, kept_ranks, proof_only(is_kept), edit scratch)) {
+      is_kept[method] = true
+      bits.add(edit kept_ranks, rank)
+    }
+
+    proof decisions_are_final(grid, ranked, given_count, has_won, earlier, is_kept, rank)
+  }
+
   is_kept
+}
+
+pub spec fn are_indexes(numbers: [Size], proposed: [List<Kind>]) -> Bool {
+  is_ascending(numbers) and every number in numbers { number < proposed.size }
+}
+
+pub spec fn picked(proposed: [List<Kind>], numbers: [Size]) -> [List<Kind>] {
+  require are_indexes(numbers, proposed)
+  claim result.size == numbers.size
+    and every at, number in numbers { result[at] == proposed[number] }
+
+  numbers.map(number => proposed[number])
 }

@@ -167,12 +167,28 @@ pub fn reduce(hierarchy: Hierarchy, signatures: [List<Kind>]) -> (Skeleton, Plac
 }
 
 // Makes every kind a node. That's slower to group than a reduced skeleton, but needs no Hierarchy.
-pub fn whole(lineage: Lineage) -> (Skeleton, Placement) {
+pub fn whole(lineage: Lineage, hierarchy: ProofOnly<Hierarchy>) -> (Skeleton, Placement) {
+  proved require hierarchy.has_lineage(lineage)
+  claim result.1.is_for(hierarchy, result.0)
+  claim every kind: Kind {
+    if hierarchy.has(kind) { result.1.is_exact(hierarchy, result.0, kind) }
+  }
+
   var all_parents = List<u32>(), parent_starts: List<u32> = [0]
   for index in 0..lineage.size() {
+    invariant parent_starts.size == index + 1 and parent_starts[index] == all_parents.size
+    invariant every done in 0..index { has_parents_of(hierarchy, all_parents, parent_starts, done) }
+
     kind = kind_at(index)
+    spec earlier = all_parents
+    spec parents = hierarchy.parents(kind)
     for number in 0..lineage.parent_count(kind) {
-      all_parents.push(u32(lineage.parent(kind, number).index))
+      invariant earlier.is_prefix_of(all_parents) and all_parents.size == earlier.size + number
+      invariant every done in 0..number { all_parents[earlier.size + done] == parents[done].index }
+
+      parent = lineage.parent(kind, number)
+      prove parent == parents[number]
+      all_parents.push(u32(parent.index))
     }
 
     parent_starts.push(u32(all_parents.size))
@@ -180,7 +196,16 @@ pub fn whole(lineage: Lineage) -> (Skeleton, Placement) {
 
   indexes = List.filled_by(lineage.size(), index => u32(index))
   placement = Placement { branch_of_kind: indexes, node_of_branch: indexes }
-  (Skeleton { kinds: indexes, all_parents, parent_starts }, placement)
+  prove every node in 0..indexes.size {
+    every at in parent_starts[node]..parent_starts[node + 1] { all_parents[at] < node }
+  } by {
+    prove has_parents_of(hierarchy, all_parents, parent_starts, node)
+    prove all_parents[at] == hierarchy.links()[node][at - parent_starts[node]].index
+  }
+
+  skeleton = Skeleton { kinds: indexes, all_parents, parent_starts }
+  proof every_kind_is_exact(hierarchy, skeleton, placement)
+  (skeleton, placement)
 }
 
 // Returns the declared kinds in ascending order. If some root isn't declared, one such root is

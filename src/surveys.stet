@@ -24,7 +24,7 @@ fn Table.survey_within(self, bounds: [Kind]?, max_reports: Size) -> Survey {
   proof nothing_is_listed_at_first(self, bounds, walk.end())
   while walk.cell is some(cell) {
     invariant identical(walk.region, @region(bounds)) and has_won.size == @signatures.size
-    invariant walk.region.has_winners(has_won, walk.end()) and survey.winners.is_empty()
+    invariant walk.region.has_winners(has_won, walk.end())
     invariant @lists_before(bounds, :tie, tied_calls, walk.end())
     invariant @lists_before(bounds, :miss, missed_calls, walk.end())
     invariant @has_ties(survey, tied_calls, max_reports)
@@ -63,15 +63,7 @@ fn Table.survey_within(self, bounds: [Kind]?, max_reports: Size) -> Survey {
     proof cell_is_listed(self, bounds, :miss, earlier.2, missed_calls, call, walk.end())
   }
 
-  for method, is_winner in has_won {
-    invariant search.is_ascending(survey.winners)
-    invariant every other: Size {
-      survey.winners.has(other) == (other < method and has_won[other])
-    }
-
-    if is_winner { survey.winners.push(method) }
-  }
-
+  survey.winners = bits.marked(has_won)
   prove walk.end() == @core.grid.cell_count <= 1 << 48
   prove every call in tied_calls { call.size == @arity() }
   prove every call in missed_calls { call.size == @arity() }
@@ -84,22 +76,81 @@ fn Table.survey_within(self, bounds: [Kind]?, max_reports: Size) -> Survey {
 // as `proposals` does.
 pub fn Table.short_proposals(self, max_proposals: Size = default_max_proposals) -> List<Proposal>
     fails ProposalError {
-  if not @has_possible_ties() { return [] }
+  spec is_tied = has_possible_tie(@hierarchy, @arity(), @signatures)
 
-  full = @proposals(max_proposals)
-  all = @signatures + full.map(proposal => proposal.signature)
-  is_kept =
-    shortlist.choose(@lineage, @arity(), all, @signatures.size, @core.max_cells(), @hierarchy)
-  var short = List<Proposal>()
-  for number, proposal in take full {
-    if is_kept[@signatures.size + number] { short.push(proposal) }
+  // With the list, the signatures are still valid, the table still fits, and no possible call ties.
+  claim if succeeds {
+    all = @signatures + result.map(proposal => proposal.signature)
+    are_signatures(@hierarchy, @arity(), all)
+      and not needs_more_cells(@hierarchy, @arity(), all, @max_cells())
+      and not has_possible_tie(@hierarchy, @arity(), all)
   }
 
+  // Without any one of them, some possible call does.
+  claim if succeeds {
+    added = result.map(proposal => proposal.signature)
+    every left_out in 0..added.size {
+      has_possible_tie(@hierarchy, @arity(), @signatures + added.without(left_out))
+    }
+  }
+
+  claim if succeeds {
+    every proposal in result {
+      search_finds(@hierarchy, @signatures, proposal.signature, proposal.replaces)
+    }
+  }
+
+  claim if not is_tied { succeeds and result.is_empty() }
+  claim if is_tied {
+    if @proposals(max_proposals) returns full {
+      succeeds and is_drawn_from(result, full)
+    } else {
+      fails
+    }
+  }
+
+  if not @has_possible_ties() {
+    prove not needs_more_cells(@hierarchy, @arity(), @signatures, @max_cells()) by {
+      bases.no_cell_is_spare(@core.basis, @core.grid.axes, @max_cells())
+    }
+
+    prove @signatures + List<Proposal>().map(proposal => proposal.signature) == @signatures
+    return []
+  }
+
+  full = @proposals(max_proposals)
+  proposed = full.map(proposal => proposal.signature)
+  numbers =
+    shortlist.choose(@lineage, @arity(), @signatures, proposed, @core.max_cells(), @hierarchy)
+  short = numbers.map(number => full[number])
+  prove short.map(proposal => proposal.signature) == shortlist.picked(proposed, numbers)
+  proof shortlist.part_of_list_fits(
+    @hierarchy,
+    @arity(),
+    @signatures,
+    proposed,
+    numbers,
+    @max_cells(),
+  )
   short
 }
 
+// Whether `short` is `full` with some of its proposals left out.
+pub spec fn is_drawn_from(short: [Proposal], full: [Proposal]) -> Bool {
+  any numbers: List<Size> {
+    search.is_ascending(numbers)
+      and numbers.size == short.size
+      and every at, number in numbers { number < full.size and short[at] == full[number] }
+  }
+}
+
 fn Table.has_possible_ties(self) -> Bool {
-  @has_ambiguities() and @survey_within(none, 0).tie_count > 0
+  claim result == has_possible_tie(@hierarchy, @arity(), @signatures)
+
+  if not @has_ambiguities() { return false }
+  survey = @survey_within(none, 0)
+  proof ties_are_counted(self, survey)
+  survey.tie_count > 0
 }
 
 // Starts a walk through the cells that have a possible call within the bounds.

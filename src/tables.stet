@@ -4,14 +4,15 @@ part reports, surveys, proofs/reports, proofs/surveys
 
 import ./answers { Ambiguity, Answer, BuildError, CallError, Miss, Proposal, ProposalError, Survey }
 import ./basis as bases
+import ./bits
 import ./core { Core }
 import ./grid as grids
 import ./kinds { Hierarchy, Kind, kind_at }
 import ./lineage { Lineage }
 import ./needed { is_needed, keeps_methods }
 import ./search {
-  are_signatures, bound_at, is_allowed, is_ambiguous, is_call, is_possible, is_settled,
-  needs_more_cells, search_finds, wins_possible_call, would_win,
+  are_signatures, bound_at, has_possible_tie, is_allowed, is_ambiguous, is_call, is_possible,
+  is_settled, needs_more_cells, search_finds, wins_possible_call, would_win,
 }
 import ./shortlist
 import ./digits

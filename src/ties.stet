@@ -11,7 +11,7 @@ import ./rows { row_of }
 // A method's rank is its place in the order of the methods' cells. A more specific method always
 // has a higher rank, so the highest one that applies can't be beaten.
 pub type TieFinder {
-  method_of_rank: List<Size>,
+  pub readonly method_of_rank: List<Size>,
   // The groups of each rank's signature, one signature after another.
   signature_groups: List<u32>,
   // For each position and each of its groups, the set of the ranks that accept it.
@@ -23,7 +23,7 @@ pub type TieFinder {
 
 pub fn TieFinder.new(grid: Grid, method_of_rank: [Size]) -> TieFinder {
   proved require grid.is_valid() and grid.is_ranking(method_of_rank)
-  claim identical(result.grid, grid)
+  claim identical(result.grid, grid) and result.method_of_rank == method_of_rank
 
   arity = grid.axes.size
   set_size = method_of_rank.size.ceil_div(64)
@@ -200,27 +200,58 @@ pub simd fn TieFinder.find(self, groups: [u32], cell: ProofOnly<Size>, edit sear
 
 // Whether a rank's signature, taken as a call, would tie if the only methods were those in `ranks`.
 // They all have to be lower than it.
-pub simd fn TieFinder.ties_among(self, rank: Size, ranks: [u64], edit search: Search) -> Bool {
+pub simd fn TieFinder.ties_among(
+  self,
+  rank: Size,
+  ranks: [u64],
+  is_kept: ProofOnly<List<Bool>>,
+  edit search: Search,
+) -> Bool {
+  proved require rank < @method_of_rank.size
+    and @grid.axes.size > 0
+    and is_kept.size == @method_of_rank.size
+  proved require every other, method in @method_of_rank {
+    bits.holds(ranks, other) == is_kept[method] and (other < rank or not is_kept[method])
+  }
+
+  claim result == @grid.ties_among(is_kept, @cell_of(rank))
+
   size = rank.ceil_div(64)
   search.left.grow_to(size, 0)
   search.beaten.grow_to(size, 0)
   edit left = search.left[..size]
   @find_above(rank, edit left)
+  spec above = left
   for at, edit word in left { word &= ranks[at] }
-
-  // Only the highest one that applies could win.
-  last = left.find_last_where(word => word != 0) else return false
-  edit beaten = search.beaten[..=last]
-  @find_above(last * 64 + last_bit(left[last]), edit beaten)
-  for at, word in beaten {
-    if left[at] & ~word != 0 { return true }
+  prove every other in 0..size * 64 {
+    bits.holds(left, other) == (bits.holds(above, other) and bits.holds(ranks, other))
   }
 
-  false
+  prove @are_left(is_kept, @cell_of(rank), left)
+
+  // Only the highest one that applies could win.
+  last = left.find_last_where(word => word != 0) else {
+    proof none_left_is_no_tie(self, is_kept, @cell_of(rank), left)
+    return false
+  }
+
+  highest = last * 64 + last_bit(left[last])
+  prove bits.holds(left, highest)
+  prove every other: Size { other <= highest or not bits.holds(left, other) }
+  proof only_highest_can_win(self, is_kept, @cell_of(rank), left, highest)
+  edit beaten = search.beaten[..=last]
+  @find_above(highest, edit beaten)
+  not bits.has_all(beaten, left[..=last])
 }
 
 // Fills `ranks` with the start of the set of the ranks that accept this one's signature.
 inline fn TieFinder.find_above(self, rank: Size, edit ranks: [u64]) {
+  proved require rank < @method_of_rank.size and @grid.axes.size > 0 and ranks.size <= @set_size
+  claim every other in 0..ranks.size * 64 {
+    bits.holds(ranks, other) == @applies(@cell_of(rank), other)
+  }
+
+  proof rows.row_is_whole(@signature_groups, @accepting.size, @method_of_rank.size, rank)
   groups = @signature_groups.chunk(rank, @accepting.size)
   @intersect(groups, proof_only(@grid.method_cells[@method_of_rank[rank]]), edit ranks)
 }

@@ -296,6 +296,23 @@ pub spec fn Grid.is_unbeaten(self, cell: Int, method: Int) -> Bool {
   }
 }
 
+// Whether the method applies, and is one of those that are kept.
+pub spec fn Grid.applies_among(self, is_kept: [Bool], cell: Int, method: Int) -> Bool {
+  is_kept.get(method) == true and @applies(cell, method)
+}
+
+// Whether the cell would be ambiguous if the only methods were those that are kept.
+pub spec fn Grid.ties_among(self, is_kept: [Bool], cell: Int) -> Bool {
+  (any method in 0..@method_cells.size { @applies_among(is_kept, cell, method) })
+    and every method in 0..@method_cells.size { not @wins_among(is_kept, cell, method) }
+}
+
+pub spec fn Grid.wins_among(self, is_kept: [Bool], cell: Int, method: Int) -> Bool {
+  @applies_among(is_kept, cell, method) and every other in 0..@method_cells.size {
+    if @applies_among(is_kept, cell, other) { @applies(@method_cells[method], other) }
+  }
+}
+
 pub spec fn Grid.is_tie(self, cell: Int, tied: [Size]) -> Bool {
   tied.size >= 2
     and search.is_ascending(tied)

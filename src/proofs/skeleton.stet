@@ -395,3 +395,63 @@ proof fn placement_is_right(
     }
   }
 }
+
+// A node has just the parents of the kind with the same index.
+spec fn has_parents_of(hierarchy: Hierarchy, all_parents: [u32], starts: [u32], node: Int) -> Bool {
+  0 <= node < hierarchy.size()
+    and node + 1 < starts.size
+    and starts[node] + hierarchy.links()[node].size == starts[node + 1] <= all_parents.size
+    and every at, parent in hierarchy.links()[node] {
+      all_parents[starts[node] + at] == parent.index
+    }
+}
+
+spec fn Skeleton.is_whole(self, hierarchy: Hierarchy) -> Bool {
+  @size() == hierarchy.size() and every node, index in @kinds {
+    index == node and has_parents_of(hierarchy, @all_parents, @parent_starts, node)
+  }
+}
+
+proof fn whole_skeleton_has_same_ancestors(
+  hierarchy: Hierarchy,
+  skeleton: Skeleton,
+  kind: Kind,
+  ancestor: Kind,
+) {
+  require skeleton.is_whole(hierarchy) and hierarchy.has(kind)
+  decreases kind.index
+  claim skeleton.is_a(kind.index, ancestor.index) == hierarchy.is_a(kind, ancestor)
+
+  parents = hierarchy.parents(kind)
+  nodes = skeleton.parents_of(kind.index)
+  prove has_parents_of(hierarchy, skeleton.all_parents, skeleton.parent_starts, kind.index)
+  prove nodes.size == parents.size
+  prove every at in 0..parents.size {
+    skeleton.is_a(nodes[at], ancestor.index) == hierarchy.is_a(parents[at], ancestor)
+  } by {
+    prove nodes[at] == parents[at].index
+    whole_skeleton_has_same_ancestors(hierarchy, skeleton, parents[at], ancestor)
+  }
+}
+
+proof fn every_kind_is_exact(hierarchy: Hierarchy, skeleton: Skeleton, placement: Placement) {
+  require skeleton.is_whole(hierarchy)
+  require placement.branch_of_kind == skeleton.kinds and placement.node_of_branch == skeleton.kinds
+  claim placement.is_for(hierarchy, skeleton)
+  claim every kind: Kind {
+    if hierarchy.has(kind) { placement.is_exact(hierarchy, skeleton, kind) }
+  }
+
+  prove every index in 0..hierarchy.size() { placement.node_at(index) == index }
+  prove every kind: Kind {
+    if hierarchy.has(kind) { placement.is_exact(hierarchy, skeleton, kind) }
+  } by {
+    prove every other: Kind {
+      if hierarchy.has(other) {
+        hierarchy.is_a(other, kind) == skeleton.is_a(other.index, kind.index)
+      }
+    } by {
+      whole_skeleton_has_same_ancestors(hierarchy, skeleton, other, kind)
+    }
+  }
+}

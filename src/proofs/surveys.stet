@@ -139,3 +139,18 @@ proof fn survey_is_right(
       == wins_possible_call(built.hierarchy, built.arity(), built.signatures, bounds, method)
   }
 }
+
+proof fn ties_are_counted(built: Table, survey: Survey) {
+  require built.is_survey(none, 0, survey)
+  claim (survey.tie_count > 0) == has_possible_tie(built.hierarchy, built.arity(), built.signatures)
+
+  prove every examples: List<List<Kind>> {
+    if built.lists_cells(none, :tie, examples) {
+      (examples.size > 0) == has_possible_tie(built.hierarchy, built.arity(), built.signatures)
+    }
+  } by {
+    if examples.size > 0 {
+      prove built.is_example(none, examples[0]) and built.has_fault(examples[0], :tie)
+    }
+  }
+}

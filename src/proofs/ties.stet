@@ -162,3 +162,59 @@ proof fn accepted_everywhere_applies(finder: TieFinder, cell: Int, groups: [u32]
     }
   }
 }
+
+pub spec fn TieFinder.cell_of(self, rank: Int) -> Int {
+  @grid.method_cells.get(@method_of_rank.get(rank) else 0) else 0
+}
+
+// Whether these are the ranks of the methods that are kept, and apply in the cell.
+spec fn TieFinder.are_left(self, is_kept: [Bool], cell: Int, left: [u64]) -> Bool {
+  every rank: Size {
+    bits.holds(left, rank)
+      == (rank < @method_of_rank.size and @grid.applies_among(is_kept, cell, @method_of_rank[rank]))
+  }
+}
+
+proof fn none_left_is_no_tie(finder: TieFinder, is_kept: [Bool], cell: Int, left: [u64]) {
+  require finder.are_left(is_kept, cell, left) and every word in left { word == 0 }
+  claim not finder.grid.ties_among(is_kept, cell)
+
+  prove finder.grid.is_ranking(finder.method_of_rank)
+  prove every rank, method in finder.method_of_rank {
+    not finder.grid.applies_among(is_kept, cell, method)
+  } by {
+    prove not bits.holds(left, rank)
+  }
+}
+
+proof fn only_highest_can_win(
+  finder: TieFinder,
+  is_kept: [Bool],
+  cell: Int,
+  left: [u64],
+  highest: Size,
+) {
+  spec ranked = finder.method_of_rank
+
+  require finder.are_left(is_kept, cell, left) and bits.holds(left, highest)
+  require every other: Size { other <= highest or not bits.holds(left, other) }
+
+  claim finder.grid.ties_among(is_kept, cell) == any rank in 0..=highest {
+    bits.holds(left, rank) and not finder.applies(finder.cell_of(highest), rank)
+  }
+
+  prove finder.grid.is_valid() and finder.grid.is_ranking(ranked)
+  best = ranked[highest]
+  prove every rank, method in ranked {
+    bits.holds(left, rank) == finder.grid.applies_among(is_kept, cell, method)
+  }
+
+  prove every rank, method in ranked {
+    if finder.grid.wins_among(is_kept, cell, method) { rank == highest }
+  } by {
+    prove finder.grid.applies_among(is_kept, cell, best)
+    grid.signature_comes_first(finder.grid, finder.grid.method_cells[method], best)
+  }
+
+  prove finder.grid.ties_among(is_kept, cell) != finder.grid.wins_among(is_kept, cell, best)
+}
