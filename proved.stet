@@ -1,6 +1,7 @@
 // The rules that compare several calls. This file is only here for its proofs.
 
 import ./dispatch { Ambiguity, Answer, Hierarchy, Kind, Table }
+import ./src/needed
 import ./src/search
 import ./src/tables
 
@@ -137,4 +138,79 @@ pub fn add_proposals_and_compare(
   proof search.unchanged_without_additions(before.hierarchy, given, all, call, later)
   proof search.answer_is_unique(before.hierarchy, given, call, earlier, later)
   later == earlier
+}
+
+// Whether the two have the same kinds with the same parents, whichever of them are abstract.
+spec fn have_same_parents(a: Hierarchy, b: Hierarchy) -> Bool { a.extends(b) and b.extends(a) }
+
+// Making kinds abstract, or concrete, changes no lookup. The table still fits, too.
+pub fn rebuild_and_compare(kinds: Hierarchy, before: Table, max_cells: Size, call: [Kind]) -> Bool {
+  require call.size == before.arity() and call.all(kind => kinds.has(kind))
+  proved require have_same_parents(kinds, before.hierarchy) and before.cell_count() <= max_cells
+  claim succeeds and result
+
+  proof search.same_kinds_need_same_cells(
+    before.hierarchy,
+    kinds,
+    before.arity(),
+    before.signatures,
+    max_cells,
+  )
+  earlier = before.lookup(call)
+  later = Table.build(kinds, before.arity(), before.signatures, max_cells).lookup(call)
+  proof search.new_kinds_change_nothing(before.hierarchy, kinds, before.signatures, call, earlier)
+  proof search.answer_is_unique(kinds, before.signatures, call, earlier, later)
+  later == earlier
+}
+
+// Nor does it change which kinds share a group.
+pub proof fn abstract_kinds_change_no_group(
+  one: Table,
+  other: Table,
+  position: Size,
+  a: Kind,
+  b: Kind,
+) {
+  require have_same_parents(one.hierarchy, other.hierarchy) and one.signatures == other.signatures
+  require position < one.arity() == other.arity() and one.hierarchy.has(a) and one.hierarchy.has(b)
+  claim (one.group_of(position, a) == one.group_of(position, b))
+    == (other.group_of(position, a) == other.group_of(position, b))
+
+  tables.groups_differ_by_methods(one, position, a, b)
+  tables.groups_differ_by_methods(other, position, a, b)
+  search.alike_kinds_stay_alike(one.hierarchy, other.hierarchy, one.signatures, position, a, b)
+}
+
+// With no abstract kinds, the short list leaves out none of the proposals.
+pub fn shorten_and_compare(built: Table, max_proposals: Size) -> Bool? {
+  proved require every kind: Kind {
+    built.hierarchy.has(kind) == built.hierarchy.is_concrete(kind)
+  }
+
+  claim result != false
+
+  full = built.proposals(max_proposals) catch _ { return none }
+  short = built.short_proposals(max_proposals) catch _ { return none }
+  added = short.map(proposal => proposal.signature)
+  all = built.signatures + added
+  proof search.every_tie_is_possible(built.hierarchy, built.arity(), all)
+  prove needed.settles(built.hierarchy, built.arity(), built.signatures, all)
+  prove every proposal in full { needed.has_signature(all, proposal.signature) } by {
+    needed.needed_one_is_there(
+      built.hierarchy,
+      built.arity(),
+      built.signatures,
+      proposal.signature,
+      all,
+    )
+  }
+
+  prove every at, proposal in full {
+    not needed.has_signature(built.signatures, proposal.signature)
+  } by {
+    prove (built.signatures + full.map(own => own.signature))[built.signatures.size + at]
+      == proposal.signature
+  }
+
+  full.all(proposal => added.has(proposal.signature))
 }

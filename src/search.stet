@@ -332,3 +332,63 @@ pub spec fn comes_before(a: [Size], b: [Size]) -> Bool {
     a[at] < b[at] and every earlier in 0..at { a[earlier] == b[earlier] }
   }
 }
+
+pub proof fn alike_kinds_stay_alike(
+  earlier: Hierarchy,
+  later: Hierarchy,
+  signatures: [List<Kind>],
+  at: Int,
+  a: Kind,
+  b: Kind,
+) {
+  require later.extends(earlier) and earlier.has(a) and earlier.has(b)
+  claim are_alike(later, signatures, at, a, b) == are_alike(earlier, signatures, at, a, b)
+
+  prove every declared: Kind {
+    later.is_a(a, declared) == earlier.is_a(a, declared)
+      and later.is_a(b, declared) == earlier.is_a(b, declared)
+  } by {
+    kinds.ancestors_never_change(earlier, later, a, declared)
+    kinds.ancestors_never_change(earlier, later, b, declared)
+  }
+}
+
+pub proof fn same_kinds_need_same_cells(
+  earlier: Hierarchy,
+  later: Hierarchy,
+  arity: Int,
+  signatures: [List<Kind>],
+  max_cells: Int,
+) {
+  require later.extends(earlier) and later.size() == earlier.size()
+  require not needs_more_cells(earlier, arity, signatures, max_cells)
+  claim not needs_more_cells(later, arity, signatures, max_cells)
+
+  prove every at in 0..arity {
+    every a: Kind {
+      every b: Kind {
+        if earlier.has(a) and earlier.has(b) {
+          are_alike(later, signatures, at, a, b) == are_alike(earlier, signatures, at, a, b)
+        }
+      }
+    }
+  } by {
+    alike_kinds_stay_alike(earlier, later, signatures, at, a, b)
+  }
+
+  prove every samples: List<List<Kind>> {
+    if are_samples(later, arity, signatures, samples) {
+      are_samples(earlier, arity, signatures, samples)
+    }
+  }
+}
+
+// With no abstract kinds, every call is possible.
+pub proof fn every_tie_is_possible(hierarchy: Hierarchy, arity: Int, signatures: [List<Kind>]) {
+  require every kind: Kind { hierarchy.has(kind) == hierarchy.is_concrete(kind) }
+  claim has_possible_tie(hierarchy, arity, signatures) != is_settled(hierarchy, arity, signatures)
+
+  prove every call: List<Kind> {
+    is_call(hierarchy, arity, call) == is_possible(hierarchy, arity, none, call)
+  }
+}
