@@ -1,5 +1,5 @@
 # dispatch
-A Stet package that chooses a method by the kinds of several arguments. You give it a hierarchy of kinds, which may have several parents each, and the methods' signatures. It groups the kinds that are interchangeable at each position, and builds a table over those groups, so a call takes one small lookup per argument and one in the table. It also reports the ambiguous cells, and proposes the signatures that settle them.
+A Stet package that chooses a method by the kinds of several arguments. You give it a hierarchy of kinds, which may have several parents each, and the methods' signatures. It groups the kinds that are interchangeable at each position, and builds a table over those groups, so a call takes one small lookup per argument and one in the table. It also reports the ambiguous cells, proposes the signatures that settle them, and surveys what the calls that can really happen will do.
 
 Add it to your program with `stet add DIR local/dispatch`, where DIR is this folder.
 
@@ -30,10 +30,45 @@ fn main() {
 ```
 demo/main.stet is a longer example. To build and run it: `stet build demo/main.stet -o tmp/demo && tmp/demo`.
 
+## Surveys
+No value is ever just an abstract kind, so a call is *possible* only if all of its kinds are concrete. A survey says which methods the possible calls at a call site can reach, and where they'd tie or miss.
+
+```stet
+import local/dispatch { Hierarchy, Table }
+
+fn main() {
+  var kinds = Hierarchy.new()
+  number = kinds.add("Number", is_abstract: true)
+  float = kinds.add("Float", [number], is_abstract: true)
+  single = kinds.add("F32", [float])
+  _ = kinds.add("F64", [float])
+  _ = kinds.add("Ratio", [number])
+  plus = Table.build(kinds, 2, [[float, number], [number, float], [single, float]])
+
+  // At this call site the first argument is some Number, and the second is some Float.
+  site = plus.survey([number, float])
+  Console.print("it can reach {site.winners}")  // This prints "it can reach [1, 2]".
+  for tie in site.ties {
+    // This prints "[0, 1] tie for (F64, F32)".
+    Console.print("{tie.tied} tie for {kinds.describe(tie.example)}")
+  }
+
+  // With no bounds, it covers every possible call. This prints "no method for (Ratio, Ratio)".
+  for miss in plus.survey(max_reports: 10).misses {
+    Console.print("no method for {kinds.describe(miss.example)}")
+  }
+
+  // This prints "define (Float, Float)".
+  for proposal in plus.short_proposals() {
+    Console.print("define {kinds.describe(proposal.signature)}")
+  }
+}
+```
+
 ## Calls
 | Call | What it does |
 |-|-|
-| `kinds.add(name, parents)` | Adds a kind below parents that are already there, and returns it. `find`, `at`, `name`, `parents` and `describe` read the hierarchy. |
+| `kinds.add(name, parents, is_abstract)` | Adds a kind below parents that are already there, and returns it. It's concrete unless you say otherwise. `find`, `at`, `name`, `parents`, `is_abstract` and `describe` read the hierarchy. |
 | `Table.build(kinds, arity, signatures, max_cells)` | Builds a table, or fails with the number of groups at each position if it wouldn't fit. `max_cells` is 2^20 unless you give it. |
 | `lookup(arguments)` | Returns `:method(number)`, `:ambiguous(tied)` or `:missing`. |
 | `has(kind)` | Says whether the kind was there when the table was built. |
@@ -42,12 +77,16 @@ demo/main.stet is a longer example. To build and run it: `stet build demo/main.s
 | `ambiguity_count()`, `has_ambiguities()` | Say how many cells are ambiguous, or whether any is, without making their reports. |
 | `proposal_for(arguments)` | Returns a signature that settles one ambiguous call, such as a cell's `example`. |
 | `proposals(max_proposals)` | Returns the fewest signatures that together settle every tie. It fails if there are more than `max_proposals`, which is 10,000 unless you give it, or if the table wouldn't fit in `max_cells` with them. |
+| `survey(bounds, max_reports)` | Covers the possible calls in which each kind is its bound or descends from it, or all possible calls if you give no bounds. It returns their `winners`, the `tie_count` and `miss_count` of their cells, and the first `max_reports` of those cells in `ties` and `misses`, or all of them if you give no limit. It fails only as a lookup of the bounds would. |
+| `short_proposals(max_proposals)` | Returns only the `proposals` that the possible calls need, in the same order. It's empty if no possible call ties, whatever the limits, and otherwise fails just as `proposals` does. |
 
 - A method applies if each argument's kind is the one it declares, or descends from that. It wins if it's at least as specific, at every position, as each other method that applies. A tie lists the methods that apply and that no other beats.
 - A table answers for the kinds as they were when it was built. After you add a kind or a method, build it again. Until then, a lookup of the new kind fails with `:unknown_kind`.
 - A table doesn't keep the hierarchy, so keep your own for the kinds' names. Its `hierarchy` field is only there for claims to read.
 - A `Kind` is an index, so use it only with its own hierarchy. One from another hierarchy is noticed only if it's out of range.
 - With multiple parents, settling one tie can make another further down. `proposals` includes the signatures for those too, and each one's `replaces` says what its calls get today.
+- Only `survey` and `short_proposals` tell abstract kinds from concrete ones. A survey's example has, at each position, the group's first kind that's concrete and within the bound.
+- No signature in the short list can be left out, but it may not be the shortest. Several lists may settle the possible calls, and you may get any of them. With no abstract kinds, it's the full list.
 
 ## Speed and memory
 bench/runtime.stet is the load of a language's runtime: 2,000 tables over 5,000 kinds, all built and reported on six times, and then 200 million lookups. These times are on one core of a shared machine, beside those of the plain version in tests/plain.
@@ -72,57 +111,68 @@ Those lookups mostly wait for memory, and took 3.4 s and 8.4 s when the machine 
 | 2 | 7 | 6 | 64 | under 1 ms | 15 ns |
 
 - A cell takes 2 bytes, and 4 more while the table is being built. A kind takes the bytes that its groups at all the positions need together, which is usually 1 or 2. In a table with tens of thousands of methods, a cell may take 4.
-- You can build tables between additions, and keep them all. 2,000 tables of six cells, built while 4,000 kinds were added, took 11 MB. They share one record of the kinds' parents, at 4 bytes for each kind and each parent. Adding a kind after a table is built copies at most 2 KB of that, and a 128th of the rest.
+- You can build tables between additions, and keep them all. 2,000 tables of six cells, built while 4,000 kinds were added, took 11 MB. They share one record of the kinds, at 5 bytes for each kind and 4 for each parent. Adding a kind after a table is built copies at most 2.25 KB of that, and about a hundredth of the rest.
 - A table with a tie also keeps the kinds that it may have to propose: those that are declared, and those where unrelated ones meet. Each takes 8 bytes, and 4 for each parent. So those 2,000 tables took 84 MB when every kind was below the same two declared kinds, and needed a proposal. Past the first 62 of those, it may keep other kinds that have several parents too.
 - Lookups are quickest with 1 to 4 arguments and 2-byte cells.
 - A table lists each different tie once, until the list takes 384 KB (twice that with 4-byte cells), or the build has worked out ties of a million methods in all. Any more are worked out when they're looked up. That takes 0.1 to 1 µs for a short tie and about 15 µs for one of a thousand methods, and the table then keeps a bit for every method in each group.
 - A build needs a few hundred bytes for each kind and method, and two kinds of bit set that `max_cells` doesn't limit. Even if it's then refused, it takes a few bits in each group for every declared kind that's above a kind with several parents. If the table fits and has a tie, it takes a bit in each group for every method. So 10,000 methods on as many kinds may take 12 MB more, and 100,000 over a gigabyte. With single inheritance and no ties it needs neither.
 - `proposals` goes through the cells again for each round of new ties. That's usually a few times, but each round takes longer than the last. A hierarchy made to need 1,000 rounds took 0.2 seconds, and one with 5,000, which is within the default `max_proposals`, took 11.
 - Each report has its own list of the methods that tie, so `ambiguities()` with no limit took 1.5 GB for half a million cells with long ties. With a limit, it stops at the last cell that it reports. `ambiguity_count` and `has_ambiguities` read no cells, and allocate nothing.
+- A survey goes through the kinds once for each position, and then reads only the cells that it covers. That took about 40 µs for 5,000 kinds at two positions, and 8 ms for a million cells. A table keeps nothing for it.
+- `short_proposals` surveys the table, works out the full list, and fills a table that has all of it, over every kind. For 10,000 proposals that took 3 ms, or 0.1 seconds with a million kinds. It takes a bit in each group for every signature, and compares each proposal with all the signatures, 64 at a time. So with `max_proposals` raised, 100,000 took 0.1 seconds, and a million took 18 and 600 MB.
 
 ## How a table is built
 | File in src/ | Its job |
 |-|-|
-| lineage.stet | Keeps the kinds' parents in blocks that tables share |
+| lineage.stet | Keeps the kinds' parents, and which are abstract, in blocks that tables share |
 | forest.stet, skeleton.stet | Reduce the hierarchy to the kinds that the signatures declare, and those where they meet |
 | axis.stet | Groups those at one position |
 | grid.stet, sums.stet | Count the methods that apply in each cell |
 | cells.stet, ties.stet | Copy each answer from a more general cell with the same count, or else work it out |
 | layout.stet, core.stet | Pack each kind's groups, and look calls up |
 | settling.stet | Finds the proposals from the counts |
+| walk.stet, surveys.stet | Go through the cells that have a possible call within some bounds |
+| shortlist.stet | Keeps the proposals that win a possible call, and that the more general ones don't make needless |
 
 Each of those has claims that the next relies on, and their lemmas are in src/proofs. digits.stet, rows.stet and basis.stet give the proofs their words for cells, flat lists and what a table was built from.
 
 ## What's proved
-These are proved of the tables that you import, for every hierarchy and every list of signatures. The claims are in src/kinds.stet, src/tables.stet, src/reports.stet and proved.stet. They're written in the words of src/search.stet and src/needed.stet, which know only kinds, parents and signatures.
+These are proved of the tables that you import, for every hierarchy and every list of signatures. The claims are in src/kinds.stet, src/tables.stet, src/reports.stet, src/surveys.stet and proved.stet. They're written in the words of src/search.stet and src/needed.stet, which know only kinds, parents and signatures.
 - Every lookup equals a direct search, including ties and misses. It fails exactly when it has the wrong number of kinds, or one that's out of range. It always ends, and never panics.
-- A table's answers, groups, reports and proposals go by the hierarchy as it was when the table was built, and `has` is true of just those kinds.
+- A table's answers, groups, reports, surveys and proposals go by the hierarchy as it was when the table was built, and `has` is true of just those kinds.
 - The number in `:method(number)` is less than the number of signatures, which your own `stet check` can use. A call with just a method's signature always gets that method.
 - Two kinds share a group exactly when the same methods accept them at that position. `groups` lists each group's kinds and no others, and no group is empty.
 - If you add kinds and build the table again, every call on the existing kinds gets the same answer. Adding a kind leaves the parents of the others as they were, and a refused kind changes nothing.
 - A kind keeps the name that it was added with, and `find` returns the one kind that has a name, or none if no kind does.
+- A kind is abstract exactly if it was added so. Which kinds are abstract changes no lookup, and doesn't change which kinds share a group or whether the table fits.
 - A table has the fewest cells that keep unlike kinds apart, and never more than `max_cells`. Valid signatures are refused exactly when they need more than that, and invalid or repeated ones are always refused.
 - With no limit on the reports, every ambiguous call is in a reported cell, with the right tied methods, and each report's example really has that tie. The reports are in ascending order of their groups, so no cell is reported twice. `has_ambiguities` is true exactly when some call is ambiguous.
 - The reports that you get with a limit are exactly the first `max_reports` of the full list, and `ambiguity_count` is that list's length.
 - When `proposals` returns, the table can be built with them under the same `max_cells`, and then no call is ambiguous. Any other signatures that settle every tie have to include them all. None is repeated, there are at most `max_proposals`, and each one's `replaces` is what every call that it would take over gets today. Every other call keeps its answer.
 - `proposals` fails with `:too_many` only if every way to settle the ties adds more than `max_proposals` signatures, and with `:too_large` only if every way needs more than `max_cells`. So it doesn't fail when it's within both limits.
 - `proposal_for` returns a signature exactly when the call is ambiguous. That signature would win the call, and every way to settle all the ties has it, so it's among the `proposals`.
+- A survey's winners are just the methods that win a possible call within its bounds, once each and in ascending order. Its counts are the numbers of cells in which such a call ties or misses. Its reports are the first `max_reports` of those cells in ascending order of their groups, each with the right groups, example and tied methods. It fails exactly when a lookup of its bounds would.
+- When `short_proposals` returns, the table can be built with them under the same `max_cells`, and then no possible call is ambiguous. Without any one of them, some possible call is. They're drawn from the full list in its order, with the same `replaces`, and with no abstract kinds none is left out.
+- If no possible call is ambiguous, `short_proposals` returns an empty list, whatever the limits. Otherwise it fails exactly when `proposals` does.
 
 Except for `lookup`, the proofs are about calls that return. Indexes and sums that aren't proved are checked at run time, and so are the arguments of `at`, `name`, `parents`, `group_of` and `groups`. No proof covers time, or running out of memory.
 
 ## What's only tested
 - That the calls other than `lookup` end, and don't panic on valid input.
-- That groups are numbered in the order of their first kinds, that a report's example is made of those kinds, the order of the kinds in a group and that none is listed twice, and the order of the proposals.
-- What `describe` writes, which error you get if there's more than one problem, and what the errors hold and say.
-- That the listed ties keep within their limit, the memory that grouping the kinds takes, that a kept table doesn't cost a copy of the hierarchy, and that a limit on the reports saves the time and memory of the others. The other figures under "Speed and memory" are only measured.
+- That groups are numbered in the order of their first kinds, whichever kinds are abstract, that an example from `ambiguities` is made of those kinds, the order of the kinds in a group and that none is listed twice, and the order of the proposals.
+- That abstract kinds change nothing in what `ambiguities`, `proposals` and `proposal_for` return, beyond what's proved of each above.
+- What `describe` writes, which error you get if there's more than one problem, and what the errors hold and say. That includes a survey having the same error as a lookup, and the short list the same as the full one.
+- That the listed ties keep within their limit, the memory that grouping the kinds takes, that a kept table doesn't cost a copy of the hierarchy, that a limit on the reports saves the time and memory of the others, and that a survey's time doesn't grow with the calls or the cells that it doesn't cover. The other figures under "Speed and memory" are only measured.
 
 The tests also check the proved rules, in case a claim says the wrong thing:
-- The tables are compared with a slow model that's written from the spec, on generated hierarchies.
+- The tables, their surveys and their short lists are compared with a slow model that's written from the spec, on generated hierarchies.
 - They're compared with the plain version in tests/plain, which has proofs of its own, including the order of reports and the errors. tests/same_as_plain.tests does that on generated hierarchies, and test/same_as_plain.stet for every cell of the benchmark's 2,000 tables and of two unusual ones.
 - src/core.tests checks every answer of tables that sit on the limits where the storage changes: 65,533 to 65,536 methods with and without ties, and the last tie that fits in the list.
 - test/large.stet checks every answer of a table at the default limit, of a very deep one, and of one with over 65,536 methods.
 - test/drawn_shapes.stet draws very wide, deep and tangled hierarchies, and compares the groups, the proposals and some lookups with the plain version's. It also fails if a build or its proposals take much longer than they do there.
-- tests/memory.tests counts the bytes that grouping the kinds and keeping a table take, on those shapes, and those that the first reports take.
+- tests/memory.tests counts the bytes that grouping the kinds and keeping a table take, on those shapes, and those that the first reports and a survey take.
 - tests/kept.tests adds kinds to a hierarchy and to its copies, and checks all that the earlier tables say. test/kept_tables.stet keeps 2,000 such tables in under 50 MB.
 - test/first_ties.stet gets the count and the first three of 499,500 reports, in under 50 MB and a second.
-- test/readme_example.sh runs the example above in a program of its own, and expects `stet check` to have no warning for it.
+- test/large_surveys.stet surveys a million cells, and then one of them 10,000 times, in under 50 MB and 2 seconds. It also surveys six positions of 5,000 kinds.
+- test/short_lists.stet builds tables with long short lists, and with one proposal fewer, and surveys them.
+- test/readme_example.sh runs each example above in a program of its own, and expects `stet check` to have no warning for it.
