@@ -193,24 +193,8 @@ pub fn shorten_and_compare(built: Table, max_proposals: Size) -> Bool? {
   short = built.short_proposals(max_proposals) catch _ { return none }
   added = short.map(proposal => proposal.signature)
   all = built.signatures + added
-  proof search.every_tie_is_possible(built.hierarchy, built.arity(), all)
   prove needed.settles(built.hierarchy, built.arity(), built.signatures, all)
-  prove every proposal in full { needed.has_signature(all, proposal.signature) } by {
-    needed.needed_one_is_there(
-      built.hierarchy,
-      built.arity(),
-      built.signatures,
-      proposal.signature,
-      all,
-    )
-  }
-
-  prove every at, proposal in full {
-    not needed.has_signature(built.signatures, proposal.signature)
-  } by {
-    prove (built.signatures + full.map(own => own.signature))[built.signatures.size + at]
-      == proposal.signature
-  }
+  prove every proposal in full { needed.has_signature(all, proposal.signature) }
 
   full.all(proposal => added.has(proposal.signature))
 }

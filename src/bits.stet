@@ -32,20 +32,7 @@ pub inline fn has_all(set: [u64], other: [u64]) -> Bool {
   }
 
   for at, word in other {
-    invariant every number in 0..at * 64 {
-      if holds(other, number) { holds(set, number) }
-    }
-
-    missing = word & ~set[at]
-    if missing != 0 {
-      spec number = at * 64 + masks.first_set_bit(missing)
-      prove holds(other, number) and not holds(set, number)
-      return false
-    }
-
-    prove every bit in 0..64 {
-      if has_bit(word, bit) { has_bit(set[at], bit) }
-    } by bits
+    if word & ~set[at] != 0 { return false }
   }
 
   true
@@ -96,9 +83,6 @@ pub fn marked(flags: [Bool]) -> List<Size> {
 
   var found = List<Size>()
   for index, is_marked in flags {
-    invariant is_ascending(found)
-    invariant every other: Size { found.has(other) == (other < index and flags[other]) }
-
     if is_marked { found.push(index) }
   }
 

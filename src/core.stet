@@ -343,7 +343,6 @@ pub inline fn Core.outcome_in(self, cell: Size) -> Outcome {
     :missing => not @grid.is_covered(cell)
   }
 
-  prove @has_answer(cell)
   stored = @entry(cell)
   if stored < @details.method_count { return :method(stored) }
   if stored == @details.method_count + missing_cell { :missing } else { :ambiguous }

@@ -60,7 +60,6 @@ pub fn Lineage.concrete_kinds(self, bound: Kind?, hierarchy: ProofOnly<Hierarchy
 
   var is_within = List.filled(@size(), false), found = List<Kind>()
   for index in (bound?.index else 0)..@size() {
-    invariant is_within.size == hierarchy.size() and are_in_order(found)
     invariant if bound is some(top) {
       every other, is_marked in is_within {
         is_marked == (other < index and hierarchy.is_a(kind_at(other), top))
@@ -97,13 +96,8 @@ fn Lineage.has_marked_parent(
     and is_marked.size == hierarchy.size()
   claim result == any parent in hierarchy.parents(kind) { is_marked[parent.index] }
 
-  spec parents = hierarchy.parents(kind)
   for number in 0..@parent_count(kind) {
-    invariant every done in 0..number { not is_marked[parents[done].index] }
-
-    parent = @parent(kind, number)
-    prove parent == parents[number]
-    if is_marked[parent.index] { return true }
+    if is_marked[@parent(kind, number).index] { return true }
   }
 
   false

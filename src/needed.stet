@@ -384,18 +384,6 @@ pub spec fn settles(
   includes(complete, signatures) and is_settled(hierarchy, arity, complete)
 }
 
-pub proof fn needed_one_is_there(
-  hierarchy: Hierarchy,
-  arity: Int,
-  signatures: [List<Kind>],
-  wanted: [Kind],
-  complete: List<List<Kind>>,
-) {
-  require is_needed(hierarchy, arity, signatures, wanted)
-    and settles(hierarchy, arity, signatures, complete)
-  claim has_signature(complete, wanted)
-}
-
 // A call that's only topmost once other needed signatures have been added is needed too.
 pub proof fn later_top_is_needed(
   hierarchy: Hierarchy,

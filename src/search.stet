@@ -349,7 +349,6 @@ pub proof fn alike_kinds_stay_alike(
       and later.is_a(b, declared) == earlier.is_a(b, declared)
   } by {
     kinds.ancestors_never_change(earlier, later, a, declared)
-    kinds.ancestors_never_change(earlier, later, b, declared)
   }
 }
 
@@ -374,21 +373,5 @@ pub proof fn same_kinds_need_same_cells(
     }
   } by {
     alike_kinds_stay_alike(earlier, later, signatures, at, a, b)
-  }
-
-  prove every samples: List<List<Kind>> {
-    if are_samples(later, arity, signatures, samples) {
-      are_samples(earlier, arity, signatures, samples)
-    }
-  }
-}
-
-// With no abstract kinds, every call is possible.
-pub proof fn every_tie_is_possible(hierarchy: Hierarchy, arity: Int, signatures: [List<Kind>]) {
-  require every kind: Kind { hierarchy.has(kind) == hierarchy.is_concrete(kind) }
-  claim has_possible_tie(hierarchy, arity, signatures) != is_settled(hierarchy, arity, signatures)
-
-  prove every call: List<Kind> {
-    is_call(hierarchy, arity, call) == is_possible(hierarchy, arity, none, call)
   }
 }

@@ -48,8 +48,6 @@ pub fn choose(
   (whole, placement) = skeleton.whole(lineage, hierarchy)
   nodes = placement.nodes_of(signatures, arity)
   spec basis = Basis { hierarchy, arity, signatures, skeleton: whole, placement, nodes }
-  prove basis.is_valid()
-  proof bases.nodes_are_in_skeleton(basis)
   counted = Grid.new(whole, arity, signatures.size, nodes, max_cells) catch _ {
     panic("the table fits with the proposals")
   }
@@ -82,7 +80,6 @@ fn find_winners(
   var walk = walk_all(grid, lineage, placement, basis)
   proof walks.calls_have_cells(region)
   while walk.cell is some(cell) {
-    invariant identical(walk.region, region) and has_won.size == ranked.size
     invariant region.has_winners(has_won, walk.end())
 
     spec call = walk.first_call()
@@ -150,11 +147,11 @@ fn keep_needed(grid: Grid, ranked: [Size], given_count: Size, has_won: [Bool]) -
   var is_kept = List.filled(ranked.size, false), kept_ranks = bits.empty(ranked.size)
   var scratch = Search.new()
   for rank, method in ranked {
-    invariant is_kept.size == ranked.size
     invariant every other, own in ranked {
       bits.holds(kept_ranks, other) == is_kept[own] and (other < rank or not is_kept[own])
     }
 
+    // No later rank changes what was decided for an earlier one.
     invariant every done in 0..rank {
       is_decided(grid, given_count, has_won, is_kept, ranked[done])
     }

@@ -186,9 +186,7 @@ pub fn whole(lineage: Lineage, hierarchy: ProofOnly<Hierarchy>) -> (Skeleton, Pl
       invariant earlier.is_prefix_of(all_parents) and all_parents.size == earlier.size + number
       invariant every done in 0..number { all_parents[earlier.size + done] == parents[done].index }
 
-      parent = lineage.parent(kind, number)
-      prove parent == parents[number]
-      all_parents.push(u32(parent.index))
+      all_parents.push(u32(lineage.parent(kind, number).index))
     }
 
     parent_starts.push(u32(all_parents.size))
@@ -196,12 +194,6 @@ pub fn whole(lineage: Lineage, hierarchy: ProofOnly<Hierarchy>) -> (Skeleton, Pl
 
   indexes = List.filled_by(lineage.size(), index => u32(index))
   placement = Placement { branch_of_kind: indexes, node_of_branch: indexes }
-  prove every node in 0..indexes.size {
-    every at in parent_starts[node]..parent_starts[node + 1] { all_parents[at] < node }
-  } by {
-    prove has_parents_of(hierarchy, all_parents, parent_starts, node)
-    prove all_parents[at] == hierarchy.links()[node][at - parent_starts[node]].index
-  }
 
   skeleton = Skeleton { kinds: indexes, all_parents, parent_starts }
   proof every_kind_is_exact(hierarchy, skeleton, placement)

@@ -114,7 +114,6 @@ pub fn Table.short_proposals(self, max_proposals: Size = default_max_proposals) 
       bases.no_cell_is_spare(@core.basis, @core.grid.axes, @max_cells())
     }
 
-    prove @signatures + List<Proposal>().map(proposal => proposal.signature) == @signatures
     return []
   }
 
@@ -124,14 +123,6 @@ pub fn Table.short_proposals(self, max_proposals: Size = default_max_proposals) 
     shortlist.choose(@lineage, @arity(), @signatures, proposed, @core.max_cells(), @hierarchy)
   short = numbers.map(number => full[number])
   prove short.map(proposal => proposal.signature) == shortlist.picked(proposed, numbers)
-  proof shortlist.part_of_list_fits(
-    @hierarchy,
-    @arity(),
-    @signatures,
-    proposed,
-    numbers,
-    @max_cells(),
-  )
   short
 }
 

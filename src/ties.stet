@@ -227,8 +227,6 @@ pub simd fn TieFinder.ties_among(
     bits.holds(left, other) == (bits.holds(above, other) and bits.holds(ranks, other))
   }
 
-  prove @are_left(is_kept, @cell_of(rank), left)
-
   // Only the highest one that applies could win.
   last = left.find_last_where(word => word != 0) else {
     proof none_left_is_no_tie(self, is_kept, @cell_of(rank), left)
@@ -236,8 +234,6 @@ pub simd fn TieFinder.ties_among(
   }
 
   highest = last * 64 + last_bit(left[last])
-  prove bits.holds(left, highest)
-  prove every other: Size { other <= highest or not bits.holds(left, other) }
   proof only_highest_can_win(self, is_kept, @cell_of(rank), left, highest)
   edit beaten = search.beaten[..=last]
   @find_above(highest, edit beaten)
@@ -251,7 +247,6 @@ inline fn TieFinder.find_above(self, rank: Size, edit ranks: [u64]) {
     bits.holds(ranks, other) == @applies(@cell_of(rank), other)
   }
 
-  proof rows.row_is_whole(@signature_groups, @accepting.size, @method_of_rank.size, rank)
   groups = @signature_groups.chunk(rank, @accepting.size)
   @intersect(groups, proof_only(@grid.method_cells[@method_of_rank[rank]]), edit ranks)
 }

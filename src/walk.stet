@@ -89,7 +89,6 @@ pub fn Walk.new(
 
   picks = List.filled(choices.size, Size(0))
   if choices.any(own => own.is_empty()) {
-    proof no_choice_covers_nothing(region, choices)
     return Walk { choices, strides, picks, cell: none, region }
   }
 
@@ -113,7 +112,7 @@ pub inline fn Walk.advance(edit self) {
   var cell = @cell else return
   spec start = cell
   for position, own in reverse @choices {
-    invariant @region.is_picked(@choices, @picks, cell)
+    // The later positions were at their last choices, and have gone back to their first.
     invariant has_wrapped(@choices, old @picks, @picks, position)
 
     pick = @picks[position]

@@ -19,18 +19,6 @@ spec fn is_decided(
           and grid.ties_among(is_kept.with_item_at(method, false), grid.method_cells[method])))
 }
 
-proof fn same_methods_tie_alike(grid: Grid, a_kept: [Bool], a: Int, b_kept: [Bool], b: Int) {
-  require every method in 0..grid.method_cells.size {
-    grid.applies_among(a_kept, a, method) == grid.applies_among(b_kept, b, method)
-  }
-
-  claim grid.ties_among(a_kept, a) == grid.ties_among(b_kept, b)
-
-  prove every method in 0..grid.method_cells.size {
-    grid.wins_among(a_kept, a, method) == grid.wins_among(b_kept, b, method)
-  }
-}
-
 // A method doesn't apply to the signatures of lower ranks, so keeping it changes nothing for them.
 proof fn decisions_are_final(
   grid: Grid,
@@ -58,14 +46,6 @@ proof fn decisions_are_final(
       own = ranked[done]
       cell = grid.method_cells[own]
       grids.signature_comes_first(grid, cell, method)
-      prove not grid.applies(cell, method) and own != method
-      same_methods_tie_alike(
-        grid,
-        before.with_item_at(own, false),
-        cell,
-        after.with_item_at(own, false),
-        cell,
-      )
     }
   }
 }
@@ -80,8 +60,6 @@ proof fn winner_stands_for_cell(grid: Grid, is_kept: [Bool], cell: Int, winner: 
   } by {
     grids.applies_is_transitive(grid, cell, winner, method)
   }
-
-  same_methods_tie_alike(grid, is_kept, cell, is_kept, grid.method_cells[winner])
 }
 
 // Whether the list has just the signatures that are kept.
@@ -131,13 +109,6 @@ proof fn list_ties_as_kept(
     own = grid.method_cells[method]
     bases.signature_is_in_its_cell(basis, grid, method)
     bases.same_methods_apply(basis, grid, own, all[method])
-    prove every other in 0..all.size {
-      every other_at in 0..list.size {
-        if all[other] == list[other_at] {
-          applies(hierarchy, list, list[at], other_at) == grid.applies(own, other)
-        }
-      }
-    }
   }
 }
 
@@ -155,26 +126,6 @@ proof fn picked_ones_are_listed(
   require every number in 0..proposed.size { numbers.has(number) == is_kept[given.size + number] }
 
   claim lists_kept(all, is_kept, list)
-
-  prove every method in 0..given.size { is_kept[method] and all[method] == list[method] }
-  prove every at, number in numbers {
-    is_kept[given.size + number] and all[given.size + number] == list[given.size + at]
-  }
-
-  prove every at in given.size..list.size {
-    any method in 0..all.size { is_kept[method] and all[method] == list[at] }
-  } by {
-    prove is_kept[given.size + numbers[at - given.size]]
-      and all[given.size + numbers[at - given.size]] == list[at]
-  }
-
-  prove every method in given.size..all.size {
-    if is_kept[method] {
-      any at in 0..list.size { all[method] == list[at] }
-    }
-  } by {
-    prove numbers.has(method - given.size)
-  }
 }
 
 proof fn no_possible_call_ties(
@@ -207,11 +158,7 @@ proof fn no_possible_call_ties(
     prove every winner in 0..is_kept.size {
       if grid.wins(cell, winner) { not grid.ties_among(is_kept, cell) }
     } by {
-      prove is_decided(grid, given_count, has_won, is_kept, winner)
-      prove region.wins_before(winner, grid.cell_count)
-      if is_kept[winner] {
-        prove grid.wins_among(is_kept, cell, winner)
-      } else {
+      if not is_kept[winner] {
         prove is_kept.with_item_at(winner, false) == is_kept
         winner_stands_for_cell(grid, is_kept, cell, winner)
       }
@@ -290,11 +237,6 @@ proof fn kept_ones_are_a_short_list(
     kept_one_is_needed(basis, grid, fewer, given + picked(proposed, numbers.without(at)), left_out)
   }
 
-  prove every method in 0..given.size { is_kept[method] } by {
-    prove is_decided(grid, given.size, has_won, is_kept, method)
-  }
-
-  picked_ones_are_listed(given, proposed, is_kept, numbers)
   no_possible_call_ties(
     basis,
     grid,
@@ -303,51 +245,4 @@ proof fn kept_ones_are_a_short_list(
     is_kept,
     given + picked(proposed, numbers),
   )
-}
-
-// Fewer signatures are still valid, and tell no more kinds apart.
-pub proof fn part_of_list_fits(
-  hierarchy: Hierarchy,
-  arity: Int,
-  given: [List<Kind>],
-  proposed: [List<Kind>],
-  numbers: [Size],
-  max_cells: Int,
-) {
-  spec all = given + proposed
-  spec list = given + picked(proposed, numbers)
-
-  require are_indexes(numbers, proposed) and are_signatures(hierarchy, arity, all)
-  require not needs_more_cells(hierarchy, arity, all, max_cells)
-
-  claim are_signatures(hierarchy, arity, list)
-    and not needs_more_cells(hierarchy, arity, list, max_cells)
-
-  prove every at, signature in list { signature == all[place_of(given.size, numbers, at)] }
-  prove every later in 0..list.size {
-    every earlier in 0..later { list[earlier] != list[later] }
-  } by {
-    prove place_of(given.size, numbers, earlier) < place_of(given.size, numbers, later)
-  }
-
-  prove every samples: List<List<Kind>> {
-    if search.are_samples(hierarchy, arity, list, samples) {
-      search.are_samples(hierarchy, arity, all, samples)
-    }
-  } by {
-    prove every at in 0..arity {
-      every a: Kind {
-        every b: Kind {
-          if search.are_alike(hierarchy, all, at, a, b) {
-            search.are_alike(hierarchy, list, at, a, b)
-          }
-        }
-      }
-    }
-  }
-}
-
-// Where a signature of the short list is in the full one, if both come after the given ones.
-spec fn place_of(given_count: Int, numbers: [Size], at: Int) -> Int {
-  if at < given_count { at } else { given_count + (numbers.get(at - given_count) else 0) }
 }

@@ -424,12 +424,9 @@ proof fn whole_skeleton_has_same_ancestors(
 
   parents = hierarchy.parents(kind)
   nodes = skeleton.parents_of(kind.index)
-  prove has_parents_of(hierarchy, skeleton.all_parents, skeleton.parent_starts, kind.index)
-  prove nodes.size == parents.size
   prove every at in 0..parents.size {
     skeleton.is_a(nodes[at], ancestor.index) == hierarchy.is_a(parents[at], ancestor)
   } by {
-    prove nodes[at] == parents[at].index
     whole_skeleton_has_same_ancestors(hierarchy, skeleton, parents[at], ancestor)
   }
 }
@@ -442,7 +439,6 @@ proof fn every_kind_is_exact(hierarchy: Hierarchy, skeleton: Skeleton, placement
     if hierarchy.has(kind) { placement.is_exact(hierarchy, skeleton, kind) }
   }
 
-  prove every index in 0..hierarchy.size() { placement.node_at(index) == index }
   prove every kind: Kind {
     if hierarchy.has(kind) { placement.is_exact(hierarchy, skeleton, kind) }
   } by {

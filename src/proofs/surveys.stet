@@ -79,7 +79,6 @@ proof fn cell_is_listed(
     )
   }
 
-  prove built.are_examples(bounds, fault, after)
   prove every call: List<Kind> {
     if region.covers(call) and region.cell_of(call) == cell {
       built.has_fault(call, fault) == built.has_fault(first, fault)

@@ -180,11 +180,6 @@ proof fn none_left_is_no_tie(finder: TieFinder, is_kept: [Bool], cell: Int, left
   claim not finder.grid.ties_among(is_kept, cell)
 
   prove finder.grid.is_ranking(finder.method_of_rank)
-  prove every rank, method in finder.method_of_rank {
-    not finder.grid.applies_among(is_kept, cell, method)
-  } by {
-    prove not bits.holds(left, rank)
-  }
 }
 
 proof fn only_highest_can_win(

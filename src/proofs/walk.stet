@@ -133,23 +133,13 @@ proof fn calls_are_chosen(region: Region, choices: [List<Choice>]) {
     if region.covers(call) { region.is_chosen(choices, region.cell_of(call)) }
   } by {
     calls_have_cells(region)
-    prove every at, kind in call { region.allows(at, kind) }
   }
-}
-
-proof fn no_choice_covers_nothing(region: Region, choices: [List<Choice>]) {
-  require region.has_choices(choices) and any own in choices { own.is_empty() }
-  claim region.skips_nothing(0, region.grid.cell_count)
-
-  calls_are_chosen(region, choices)
 }
 
 proof fn choices_are_groups(region: Region, choices: [List<Choice>]) {
   require region.has_choices(choices)
   claim every at, own in choices {
     every choice in own { choice.group < region.sizes()[at] }
-  } by {
-    bases.kind_has_group(region.basis, region.grid.axes, at, choice.kind)
   }
 }
 
@@ -215,35 +205,13 @@ proof fn next_pick_comes_next(
     and has_wrapped(choices, before, after.with_item_at(at, before[at]), at + 1)
   claim start < end and region.skips_nothing(start + 1, end)
 
-  prove every other in 0..at {
-    region.grid.group_in(start, other) == region.grid.group_in(end, other)
-  }
-
-  prove region.grid.group_in(start, at) < region.grid.group_in(end, at)
-
   if end < start {
     digits.first_difference_decides(region.sizes(), end, start, choices.size)
   }
 
-  prove start < end
   prove every cell in start + 1..end { not region.is_chosen(choices, cell) } by {
     digits.first_difference_decides(region.sizes(), start, cell, choices.size)
     digits.first_difference_decides(region.sizes(), cell, end, choices.size)
-    prove every other in 0..at {
-      region.grid.group_in(start, other) == region.grid.group_in(cell, other)
-    }
-
-    if region.is_chosen(choices, cell) {
-      prove every later in at + 1..choices.size {
-        region.grid.group_in(end, later)
-          <= region.grid.group_in(cell, later)
-          <= region.grid.group_in(start, later)
-      }
-
-      prove region.grid.group_in(start, at)
-        < region.grid.group_in(cell, at)
-        < region.grid.group_in(end, at)
-    }
   }
 
   calls_are_chosen(region, choices)
