@@ -111,7 +111,7 @@ Those lookups mostly wait for memory, and took 3.4 s and 8.4 s when the machine 
 | 2 | 7 | 6 | 64 | under 1 ms | 15 ns |
 
 - A cell takes 2 bytes, and 4 more while the table is being built. A kind takes the bytes that its groups at all the positions need together, which is usually 1 or 2. In a table with tens of thousands of methods, a cell may take 4.
-- You can build tables between additions, and keep them all. 2,000 tables of six cells, built while 4,000 kinds were added, took 11 MB. They share one record of the kinds, at 5 bytes for each kind and 4 for each parent. Adding a kind after a table is built copies at most 2.25 KB of that, and about a hundredth of the rest.
+- You can build tables between additions, and keep them all. 2,000 tables of six cells, built while 4,000 kinds were added, took 12 MB. They share one record of the kinds, at 5 bytes for each kind and 4 for each parent. Adding a kind after a table is built copies at most 2.25 KB of that, and about a hundredth of the rest.
 - A table with a tie also keeps the kinds that it may have to propose: those that are declared, and those where unrelated ones meet. Each takes 8 bytes, and 4 for each parent. So those 2,000 tables took 84 MB when every kind was below the same two declared kinds, and needed a proposal. Past the first 62 of those, it may keep other kinds that have several parents too.
 - Lookups are quickest with 1 to 4 arguments and 2-byte cells.
 - A table lists each different tie once, until the list takes 384 KB (twice that with 4-byte cells), or the build has worked out ties of a million methods in all. Any more are worked out when they're looked up. That takes 0.1 to 1 µs for a short tie and about 15 µs for one of a thousand methods, and the table then keeps a bit for every method in each group.
@@ -119,7 +119,7 @@ Those lookups mostly wait for memory, and took 3.4 s and 8.4 s when the machine 
 - `proposals` goes through the cells again for each round of new ties. That's usually a few times, but each round takes longer than the last. A hierarchy made to need 1,000 rounds took 0.2 seconds, and one with 5,000, which is within the default `max_proposals`, took 11.
 - Each report has its own list of the methods that tie, so `ambiguities()` with no limit took 1.5 GB for half a million cells with long ties. With a limit, it stops at the last cell that it reports. `ambiguity_count` and `has_ambiguities` read no cells, and allocate nothing.
 - A survey goes through the kinds once for each position, and then reads only the cells that it covers. That took about 40 µs for 5,000 kinds at two positions, and 8 ms for a million cells. A table keeps nothing for it.
-- `short_proposals` surveys the table, works out the full list, and fills a table that has all of it, over every kind. For 10,000 proposals that took 3 ms, or 0.1 seconds with a million kinds. It takes a bit in each group for every signature, and compares each proposal with all the signatures, 64 at a time. So with `max_proposals` raised, 100,000 took 0.1 seconds, and a million took 18 and 600 MB.
+- `short_proposals` surveys the table, works out the full list, and fills a table that has all of it, over every kind. For 10,000 proposals that took 3 ms, or 0.1 seconds with a million kinds. It takes a bit in each group for every signature, and compares each proposal with all the signatures, 64 at a time. So with `max_proposals` raised, 100,000 took 0.1 seconds, and a million took 19 seconds and 600 MB.
 
 ## How a table is built
 | File in src/ | Its job |
@@ -155,7 +155,7 @@ These are proved of the tables that you import, for every hierarchy and every li
 - When `short_proposals` returns, the table can be built with them under the same `max_cells`, and then no possible call is ambiguous. Without any one of them, some possible call is. They're drawn from the full list in its order, with the same `replaces`, and with no abstract kinds none is left out.
 - If no possible call is ambiguous, `short_proposals` returns an empty list, whatever the limits. Otherwise it fails exactly when `proposals` does.
 
-Except for `lookup`, the proofs are about calls that return. Indexes and sums that aren't proved are checked at run time, and so are the arguments of `at`, `name`, `parents`, `group_of` and `groups`. No proof covers time, or running out of memory.
+Except for `lookup`, the proofs are about calls that return. Indexes and sums that aren't proved are checked at run time, and so are the arguments of `at`, `name`, `parents`, `is_abstract`, `group_of` and `groups`. No proof covers time, or running out of memory.
 
 ## What's only tested
 - That the calls other than `lookup` end, and don't panic on valid input.
