@@ -12,12 +12,17 @@
 9. A survey says exactly what I'd learn by looking up every possible call within its bounds. A call is possible if all of its kinds are concrete.
 10. If I add the short list of proposals, no possible call ties, and I couldn't have left any of it out.
 11. Making a kind abstract changes no lookup and no group.
+12. I can call on a kind as soon as I've added it, with no new build, by `lookup_in`. Rule 1 holds for that too, in the hierarchy that I pass.
+13. For the kinds that a table has, the two forms of lookup agree.
 
 ## Other rules
 - No argument counts for more than another, and the order of a kind's parents doesn't matter.
 - The size limit counts cells. There's no limit in bytes, and README.md gives the costs that it doesn't cover.
-- A new kind needs a new build, which can be refused for its size.
-- Tables may be built while kinds are being added, and all kept. Each may cost a few bytes for each kind, and the 84 MB that README.md gives for tables in which every kind needs a proposal is acceptable. It answers, groups, reports, surveys and proposes for the kinds as they were when it was built, and refuses later ones.
+- Only `lookup_in` takes a kind that's newer than the table. For anything else it needs a new build, which can be refused for its size.
+- A newer kind with several parents is accepted by every method that accepts any of them. So it may get a method or a tie that none of its parents gets, even from a table that reports no ties.
+- `lookup_in` mustn't cost a build. Its time may grow with the kinds above its arguments and with the methods, but not with the cells.
+- `lookup_in` fails only for the wrong number of kinds, or a kind that isn't in the hierarchy passed. That has to be the table's own, or a copy, with any kinds added since. With another it may answer wrongly or refuse, but not crash.
+- Tables may be built while kinds are being added, and all kept. Each may cost a few bytes for each kind, and the 84 MB that README.md gives for tables in which every kind needs a proposal is acceptable. It answers, groups, reports, surveys and proposes for the kinds as they were when it was built, and refuses later ones, except in `lookup_in`.
 - A kind has no tag. Using it with another hierarchy is the caller's mistake, and README.md says so.
 - Asking for the first reports never fails, and no time or memory goes on working out the others. The count makes no reports.
 - If several signatures would do for `proposal_for`, it may return any of them.
