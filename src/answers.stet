@@ -56,7 +56,8 @@ pub type BuildError =
 pub type CallError =
   // This is the number of kinds that there should have been.
   | wrong_arity(Size)
-  // The kind was added after the table was built, or is from a larger hierarchy.
+  // The kind was added after the table was built, or is from a larger hierarchy. From `lookup_in`,
+  // it means that the kind isn't in the hierarchy that was passed.
   | unknown_kind(Kind)
 
 BuildError is Shown {

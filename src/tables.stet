@@ -1,10 +1,11 @@
 // The calls that build a table and read it. They check their input, and core.stet does the work.
 
-part reports, surveys, proofs/reports, proofs/surveys
+part newer, reports, surveys, proofs/reports, proofs/surveys
 
 import ./answers { Ambiguity, Answer, BuildError, CallError, Miss, Proposal, ProposalError, Survey }
 import ./basis as bases
 import ./bits
+import ./contest
 import ./core { Core }
 import ./grid as grids
 import ./kinds { Hierarchy, Kind, kind_at }
