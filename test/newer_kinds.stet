@@ -1,0 +1,87 @@
+// Calls on newer kinds, in hierarchies and tables that are too large for a lookup to go through.
+
+import dispatch { Answer, Hierarchy, Kind, Table }
+
+fn check(is_right: Bool, what: Str) {
+  if not is_right { panic("wrong {what}") }
+}
+
+fn check_time<E>(limit: Duration, what: Str, work: fn() fails E) fails E {
+  start = Clock.monotonic()
+  work()
+  took = Clock.monotonic() - start
+  if took >= limit { panic("{what} took {took}") }
+}
+
+fn add(edit kinds: Hierarchy, parents: [Kind]) -> Kind { kinds.add("K{kinds.size()}", parents) }
+
+// The newer kinds are 100,000 deep. In the ladder, each is below the two before it.
+fn call_deep_kinds() {
+  var kinds = Hierarchy.new()
+  shape = add(edit kinds, [])
+  circle = add(edit kinds, [shape])
+  square = add(edit kinds, [shape])
+  built = Table.build(kinds, 2, [[shape, shape], [circle, shape], [shape, circle]], max_cells: 4)
+  for (parent_count, what) in [(1, "chain"), (2, "ladder")] {
+    var added: List<Kind> = [circle]
+    for _ in 0..100_000 { added.push(add(edit kinds, added.last_items(parent_count))) }
+    check_time(500ms, "the deep {what}", () => {
+      answer = built.lookup_in(kinds, [added[100_000], square])
+      check(answer == :method(1), "answer below the {what}")
+    })
+  }
+}
+
+// Returns a table of 2^20 cells over 1,024 kinds. Method i declares kind i first, and method
+// 1,023 + i declares it second.
+fn build_crossed(edit kinds: Hierarchy, is_chain: Bool) -> (Table, List<Kind>) {
+  var all: List<Kind> = [add(edit kinds, [])]
+  for _ in 1..1024 {
+    all.push(add(edit kinds, if is_chain { all.last_items(1) } else { all[..1] }))
+  }
+
+  firsts: List<List<Kind>> = all.map(kind => [kind, all[0]])
+  seconds: List<List<Kind>> = all[1..].map(kind => [all[0], kind])
+  built = Table.build(kinds, 2, firsts + seconds)
+  check(built.cell_count() == 1 << 20, "number of cells")
+  (built, all)
+}
+
+fn call_with_one_parent() {
+  var kinds = Hierarchy.new(), added = List<Kind>()
+  (built, chain) = build_crossed(edit kinds, is_chain: true)
+  for number, kind in chain {
+    added.push(add(edit kinds, [kind]))
+    check(built.lookup_in(kinds, [added[number], chain[0]]) == :method(number), "first answer")
+  }
+
+  check(built.lookup_in(kinds, [added[0], added[7]]) == :method(1030), "answer for (N0, N7)")
+  check(built.lookup_in(kinds, [added[5], added[7]]) == :ambiguous([5, 1030]), "tie for (N5, N7)")
+  check_time(1s, "a million lookups", () => {
+    for count in 0..1_000_000 {
+      number = count % 1024
+      check(built.lookup_in(kinds, [added[number], chain[0]]) == :method(number), "later answer")
+    }
+  })
+}
+
+// The newer kind is below every group, so all of the cells bear on its call.
+fn call_with_every_parent(is_chain: Bool) {
+  var kinds = Hierarchy.new()
+  (built, all) = build_crossed(edit kinds, is_chain)
+  bottom = add(edit kinds, all)
+  tied: List<Size> = if is_chain { [1023, 2046] } else { List.filled_by(2046, at => Size(at + 1)) }
+  tie = Answer.ambiguous(tied)
+  check_time(2s, "500 lookups below every kind", () => {
+    for _ in 0..500 {
+      check(built.lookup_in(kinds, [bottom, bottom]) == tie, "tie below every kind")
+    }
+  })
+}
+
+fn main() {
+  call_deep_kinds()
+  call_with_one_parent()
+  call_with_every_parent(is_chain: true)
+  call_with_every_parent(is_chain: false)
+}
