@@ -2,6 +2,7 @@
 
 part newer, reports, surveys, proofs/reports, proofs/surveys
 
+import ./ancestry { Ancestry }
 import ./answers { Ambiguity, Answer, BuildError, CallError, Miss, Proposal, ProposalError, Survey }
 import ./basis as bases
 import ./bits

@@ -1,6 +1,8 @@
 // Calls on newer kinds, in hierarchies and tables that are too large for a lookup to go through.
 
 import dispatch { Answer, Hierarchy, Kind, Table }
+import random
+import /tests/shapes
 
 fn check(is_right: Bool, what: Str) {
   if not is_right { panic("wrong {what}") }
@@ -65,6 +67,21 @@ fn call_with_one_parent() {
   })
 }
 
+// Neither the table's 100,000 methods nor the 100,000 kinds above one parent bear on this call.
+fn call_with_two_parents() {
+  var kinds = Hierarchy.new()
+  declared = List.filled_by(100_000, _ => add(edit kinds, []))
+  var deep = declared[7]
+  for _ in 0..100_000 { deep = add(edit kinds, [deep]) }
+  built = Table.build(kinds, 1, declared.map(kind => [kind]))
+  both = add(edit kinds, [deep, declared[5]])
+  check_time(1s, "100,000 lookups below two kinds", () => {
+    for _ in 0..100_000 {
+      check(built.lookup_in(kinds, [both]) == :ambiguous([5, 7]), "tie below two kinds")
+    }
+  })
+}
+
 // The newer kind is below every group, so all of the cells bear on its call.
 fn call_with_every_parent(is_chain: Bool) {
   var kinds = Hierarchy.new()
@@ -79,9 +96,38 @@ fn call_with_every_parent(is_chain: Bool) {
   })
 }
 
+// Adds kinds below a few or many of a drawn shape's, and compares their calls with a new table's.
+// Returns false if that doesn't fit.
+fn compare_with_new_table(seed: u64, arity: Size, band_size: Size) -> Bool {
+  shape = shapes.draw(seed, arity, band_size)
+  var rng = random.new(seed), kinds = copy shape.kinds
+  added = [1, 2, 2, 3, 9, 70, 200].map(parent_count => {
+    parents = List.filled_by(parent_count, _ => kinds.at(rng.below(kinds.size())))
+    add(edit kinds, parents)
+  })
+
+  rebuilt = Table.build(kinds, arity, shape.signatures) catch :too_large(_) { return false }
+  built = Table.build(shape.kinds, arity, shape.signatures)
+  for _ in 0..20 {
+    call = List.filled_by(arity, _ => added[rng.below(added.size)])
+    check(built.lookup_in(kinds, call) == rebuilt.lookup(call), "answer with seed {seed}")
+  }
+
+  true
+}
+
 fn main() {
   call_deep_kinds()
   call_with_one_parent()
+  call_with_two_parents()
   call_with_every_parent(is_chain: true)
   call_with_every_parent(is_chain: false)
+  for (arity, band_size) in [(1, 3000), (2, 450)] {
+    var compared = 0
+    for seed in 0..100 {
+      compared += Int(compare_with_new_table(u64(seed), arity, band_size))
+    }
+
+    if compared < 50 { panic("too few of the shapes fit") }
+  }
 }

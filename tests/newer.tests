@@ -115,6 +115,23 @@ test "every call on old and newer kinds equals a direct search" (seed: u64) {
   expect_direct_search(World { parents: [[]], arity: 0, signatures: [[]] }, Int(seed % 2))
 }
 
+test "calls on kinds with many parents equal a direct search, however many cells they reach" (
+  seed: u64,
+) {
+  (arity, kind_count) = each((2, 14), (3, 8), (7, 3))
+  var rng = random.new(seed), world = random_world(seed, kind_count, arity, 30)
+  for _ in 0..3 {
+    world.parents.push(numbers(world.parents.size).filter(_ => rng.below(4) > 0))
+  }
+
+  (built, _) = build_early(world, kind_count)
+  kinds = world.hierarchy()
+  for _ in 0..4 {
+    call = List.filled_by(arity, _ => Size(kind_count - 1 + rng.below(4)))
+    expect built.lookup_in(kinds, kinds_at(kinds, call)) == world.search(call)
+  }
+}
+
 test "answers are right when the methods that apply fill a word of bits, or spill out of one" {
   // The first 150 kinds have few ancestors, and the newer one is below any number of them.
   var rng = random.new(u64(each(0..3)))
