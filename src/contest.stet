@@ -1,58 +1,123 @@
 // Answers a call from the hierarchy and the signatures, for when no one cell has its answer.
 
-import ./ancestry { Ancestry }
+part proofs/contest
+
+import ./ancestry as ancestries { Ancestry }
 import ./answers { Answer }
 import ./kinds { Hierarchy, Kind }
+import ./search { applies, are_signatures, fits, is_ascending, is_call, is_unbeaten, search_finds }
 
 // This many methods are compared with all the others at once, with a bit for each.
 const batch_size = 64
 
 // Returns the methods that accept a call.
 pub fn accepting(hierarchy: Hierarchy, signatures: [List<Kind>], call: [Kind]) -> List<Size> {
+  proved require is_call(hierarchy, call.size, call)
+    and are_signatures(hierarchy, call.size, signatures)
+  claim are_methods(signatures, result)
+  claim every method: Size {
+    result.has(method) == applies(hierarchy, signatures, call, method)
+  }
+
+  claim never panics
+  claim terminates
+
   var methods = List.filled_by(signatures.size, method => Size(method))
   for at, kind in call {
+    invariant are_methods(signatures, methods)
+    invariant every method in 0..signatures.size {
+      methods.has(method)
+        == every done in 0..at { hierarchy.is_a(call[done], signatures[method][done]) }
+    }
+
     above = Ancestry.new(hierarchy, [kind], 0)
+    prove every other: Kind {
+      if hierarchy.is_a(kind, other) { above.kinds.has(other) }
+    } by {
+      ancestries.ancestor_is_reached(above, hierarchy, 0, kind, other)
+    }
+
+    prove every other: Kind {
+      if above.kinds.has(other) { hierarchy.is_a(kind, other) }
+    }
+
     methods.retain(method => above.kinds.has(signatures[method][at]))
   }
 
   methods
 }
 
-// Returns a call's answer, given some methods that accept it, among which are all the unbeaten
-// ones.
-pub fn decide(hierarchy: Hierarchy, signatures: [List<Kind>], take methods: List<Size>) -> Answer {
-  if methods.size > 1 { methods = unbeaten(hierarchy, signatures, methods) }
-  match methods {
+// Returns a call's answer, given some of the methods that accept it, including the unbeaten ones.
+pub fn decide(
+  hierarchy: Hierarchy,
+  arity: Size,
+  signatures: [List<Kind>],
+  methods: [Size],
+) -> Answer {
+  proved require are_signatures(hierarchy, arity, signatures) and are_methods(signatures, methods)
+  claim every call: List<Kind> {
+    if are_contenders(hierarchy, signatures, call, methods) {
+      search_finds(hierarchy, signatures, call, result)
+    }
+  }
+
+  claim if result is :method(number) { number < signatures.size }
+
+  best = if methods.size > 1 {
+    unbeaten(hierarchy, arity, signatures, methods)
+  } else {
+    copy methods
+  }
+
+  prove lists_best(hierarchy, signatures, methods, best)
+  prove every call: List<Kind> {
+    if are_contenders(hierarchy, signatures, call, methods) {
+      search.lists_unbeaten(hierarchy, signatures, call, best)
+        and (best.size != 0 or not search.is_covered(hierarchy, signatures, call))
+        and (best.size != 1 or search.wins(hierarchy, signatures, call, best[0]))
+    }
+  } by {
+    best_are_unbeaten(hierarchy, signatures, call, methods, best)
+    search.unbeaten_make_the_answer(hierarchy, signatures, call, best)
+  }
+
+  match best {
     [] => :missing
     [method] => :method(method)
-    else => :ambiguous(methods)
+    else => :ambiguous(best)
   }
 }
 
 // Returns those of the methods that none of the others beats, in ascending order.
 fn unbeaten(
   hierarchy: Hierarchy,
+  arity: Size,
   signatures: [List<Kind>],
-  take methods: List<Size>,
+  methods: [Size],
 ) -> List<Size> {
-  // A method now comes before those that it beats, so that most batches can be skipped.
-  arity = signatures[methods[0]].size
-  for at in 0..arity { methods.sort_by_int(method => -signatures[method][at].index) }
-  columns = List.filled_by(arity, at => {
-    Column.new(hierarchy, methods.map(method => signatures[method][at]))
-  })
+  proved require are_signatures(hierarchy, arity, signatures) and are_methods(signatures, methods)
+  proved require methods.size > 1
+  claim lists_best(hierarchy, signatures, methods, result)
+  claim never panics
+  claim terminates
 
-  var is_beaten = List.filled(methods.size, false)
-  for start in 0..methods.size by batch_size {
-    end = min(start + batch_size, methods.size)
-    if not is_beaten[start..end].has(false) { continue }
-    for number, word in find_beaters(columns, methods.size, start, end) {
-      if word != 0 { is_beaten[number] = true }
-    }
+  // This puts a method before those that it beats, so that most batches can be skipped.
+  var ordered = copy methods
+  for at in 0..arity {
+    invariant is_permutation(ordered, methods) and are_methods(signatures, ordered)
+
+    ordered.sort_by_int(method => -signatures[method][at].index)
   }
 
+  prove signatures[methods[0]] != signatures[methods[1]]
+  is_beaten = find_beaten(hierarchy, arity, signatures, ordered)
   var found = List<Size>()
-  for number, method in methods {
+  for number, method in ordered {
+    invariant are_methods(signatures, found)
+    invariant every other: Size {
+      found.has(other) == any done in 0..number { ordered[done] == other and not is_beaten[done] }
+    }
+
     if not is_beaten[number] { found.push(method) }
   }
 
@@ -60,23 +125,93 @@ fn unbeaten(
   found
 }
 
+// Says whether each of the methods is beaten by another of them.
+fn find_beaten(
+  hierarchy: Hierarchy,
+  arity: Size,
+  signatures: [List<Kind>],
+  methods: [Size],
+) -> List<Bool> {
+  proved require are_signatures(hierarchy, arity, signatures) and are_methods(signatures, methods)
+  proved require arity > 0
+  claim are_beaten(hierarchy, signatures, methods, methods.size, result)
+  claim never panics
+  claim terminates
+
+  var columns = List<Column>()
+  for at in 0..arity {
+    invariant columns.size == at and are_columns(hierarchy, signatures, methods, columns)
+
+    columns.push(Column.new(hierarchy, methods.map(method => signatures[method][at])))
+  }
+
+  var is_beaten = List.filled(methods.size, false), start: Size = 0
+  while start < methods.size {
+    invariant start <= methods.size and are_beaten(hierarchy, signatures, methods, start, is_beaten)
+
+    end = min(start + batch_size, methods.size)
+    if is_beaten[start..end].has(false) {
+      spec earlier = is_beaten
+      words = find_beaters(columns, methods.size, start, end, proof_only(hierarchy))
+      for number, edit flag in is_beaten { flag = flag or words[number] != 0 }
+      proof batch_is_compared(
+        hierarchy, signatures, methods, columns, start, end, words, earlier, is_beaten,
+      )
+    } else {
+      proof beaten_methods_add_nothing(hierarchy, signatures, methods, start, end, is_beaten)
+    }
+
+    start = end
+  }
+
+  is_beaten
+}
+
 // The kinds that the methods declare at one position, by their places.
-type Column { ancestry: Ancestry, places: List<Size> }
+type Column { ancestry: Ancestry, places: List<Size>, floor: ProofOnly<Size> }
 
 fn Column.new(hierarchy: Hierarchy, declared: [Kind]) -> Column {
-  // None of them is above the earliest.
+  proved require every kind in declared { hierarchy.has(kind) }
+  claim result.is_for(hierarchy, declared.size)
+  claim every number, kind in declared { result.kind_of(number) == kind }
+  claim never panics
+
+  // None of them is above the earliest, so there's no need for its parents.
   floor = declared.map(kind => kind.index + 1).min() else 0
   ancestry = Ancestry.new(hierarchy, declared, floor)
   places = declared.map(kind => ancestry.place_of(kind))
-  Column { ancestry, places }
+  Column { ancestry, places, floor: proof_only(floor) }
 }
 
 // Returns a word for each method, with a bit for each of those from `start` to `end` that beats it.
-fn find_beaters(columns: [Column], count: Size, start: Size, end: Size) -> List<u64> {
-  var words = List.filled(count, u64.max_value())
-  for number in start..end { words[number] = ~(u64(1) << (number - start)) }
-  for column in columns {
-    marks = column.ancestry.mark_above(column.places[start..end])
+fn find_beaters(
+  columns: [Column],
+  count: Size,
+  start: Size,
+  end: Size,
+  hierarchy: ProofOnly<Hierarchy>,
+) -> List<u64> {
+  proved require every column in columns { column.is_for(hierarchy, count) }
+  proved require start <= end <= min(start + batch_size, count)
+  claim are_beaters(hierarchy, columns, columns.size, start, end, result) and result.size == count
+  claim never panics
+
+  var words = List.filled_by(count, number => {
+    if start <= number < end { ~(u64(1) << (number - start)) } else { u64.max_value() }
+  })
+
+  for at, column in columns {
+    invariant are_beaters(hierarchy, columns, at, start, end, words) and words.size == count
+
+    marks = column.ancestry.mark_above(column.places[start..end], hierarchy, column.floor)
+    prove every number in 0..count {
+      every bit in 0..64 {
+        has_bit(marks[column.places[number]], bit)
+          == (start + bit < end
+            and hierarchy.is_a(column.kind_of(start + bit), column.kind_of(number)))
+      }
+    }
+
     for number, edit word in words { word &= marks[column.places[number]] }
   }
 

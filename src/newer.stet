@@ -13,39 +13,87 @@ const max_cells_read = 64
 // from, or a copy, with any kinds added since. With another, it may answer wrongly or fail.
 pub inline fn Table.lookup_in(self, hierarchy: Hierarchy, arguments: [Kind]) -> Answer
     fails CallError {
+  claim succeeds == is_call(hierarchy, @arity(), arguments)
+  claim if succeeds and hierarchy.extends(@hierarchy) {
+    search_finds(hierarchy, @signatures, arguments, result)
+  }
+
+  // These hold whatever the hierarchy is.
+  claim if succeeds and result is :method(number) { number < @signatures.size }
+  claim never panics
+  claim terminates
+
   check_call(hierarchy, @arity(), arguments)
-  @lookup(arguments) catch _ { @newer_lookup(hierarchy, arguments) }
+  answer = @lookup(arguments) catch _ { return @newer_lookup(hierarchy, arguments) }
+  proof older_call_keeps_answer(self, hierarchy, arguments, answer)
+  answer
 }
 
 fn Table.newer_lookup(self, hierarchy: Hierarchy, arguments: [Kind]) -> Answer fails CallError {
+  proved require is_call(hierarchy, @arity(), arguments) and hierarchy.size() > @hierarchy.size()
+  claim succeeds
+    and if hierarchy.extends(@hierarchy) { search_finds(hierarchy, @signatures, arguments, result) }
+  claim if succeeds and result is :method(number) { number < @signatures.size }
+  claim never panics
+  claim terminates
+
   call = arguments.map(kind => @stand_in(hierarchy, kind))
-  if call.all(kind => @has(kind)) { return @lookup(call) }
+  proof stand_ins_have_same_methods(self, hierarchy, arguments, call)
+  if call.all(kind => @has(kind)) {
+    answer = @lookup(call)
+    proof older_call_keeps_answer(self, hierarchy, call, answer)
+    return answer
+  }
 
   methods = if @older_calls(hierarchy, call) is some(calls) {
-    @unbeaten_in_any(calls)
+    found = @unbeaten_in_any(calls, proof_only(hierarchy))
+    proof unbeaten_are_among_older(self, hierarchy, call, calls, found)
+    found
   } else {
     contest.accepting(hierarchy, @signatures, call)
   }
 
-  contest.decide(hierarchy, @signatures, methods)
+  prove if hierarchy.extends(@hierarchy) {
+    contest.are_contenders(hierarchy, @signatures, call, methods)
+  }
+
+  contest.decide(hierarchy, @arity(), @signatures, methods)
 }
 
 // Goes up from a kind until it comes to one that the table has, or that hasn't just one parent.
 fn Table.stand_in(self, hierarchy: Hierarchy, kind: Kind) -> Kind {
+  proved require hierarchy.has(kind)
+  claim hierarchy.has(result) and @have_same_older_above(hierarchy, kind, result)
+
   var current = kind
-  while not @has(current) and hierarchy.parents(current) is [parent] { current = parent }
+  while not @has(current) and hierarchy.parents(current) is [parent] {
+    invariant hierarchy.has(current) and @have_same_older_above(hierarchy, kind, current)
+    decreases current.index
+
+    current = parent
+  }
+
   current
 }
 
 // Returns some calls that the table has, whose methods together are those that accept this one.
 // Returns none if there would be too many.
 fn Table.older_calls(self, hierarchy: Hierarchy, call: [Kind]) -> List<List<Kind>>? {
+  proved require is_call(hierarchy, @arity(), call)
+  claim if result is some(calls) { @splits_into(hierarchy, call, calls, call.size) }
+  claim never panics
+  claim terminates
+
   var calls: List<List<Kind>> = [call]
   for at, kind in call {
+    invariant calls.size <= max_cells_read and @splits_into(hierarchy, call, calls, at)
+
     if @has(kind) { continue }
     choices = @older_kinds(hierarchy, at, kind)
     if calls.size * choices.size > max_cells_read { return none }
+    spec earlier = calls
     calls = with_each_choice(calls, at, choices)
+    proof choices_split_calls(self, hierarchy, call, earlier, at, choices, calls)
   }
 
   calls
@@ -53,21 +101,49 @@ fn Table.older_calls(self, hierarchy: Hierarchy, call: [Kind]) -> List<List<Kind
 
 // Returns the table's kinds that a newer one reaches without passing another, one for each group.
 fn Table.older_kinds(self, hierarchy: Hierarchy, at: Size, kind: Kind) -> List<Kind> {
-  var kind_of_group = Map<Size, Kind>()
-  for above in Ancestry.new(hierarchy, [kind], @lineage.size()).kinds {
-    if @has(above) { kind_of_group[@group_of(at, above)] = above }
+  proved require hierarchy.has(kind) and at < @arity()
+  claim @stand_for(hierarchy, at, kind, result)
+  claim never panics
+
+  above = Ancestry.new(hierarchy, [kind], @lineage.size())
+  var groups = Set<Size>(), found = List<Kind>()
+  for place in 0..above.kinds.size {
+    invariant @has_each_group(above, at, place, found)
+    invariant every group in groups {
+      any own in found { @group_at(at, own) == group }
+    }
+
+    reached = above.kinds.key_at(place)
+    if @has(reached) and groups.add(@group_of(at, reached)) { found.push(reached) }
   }
 
-  kind_of_group.values()
+  proof reached_kinds_stand_for(self, hierarchy, at, kind, above, found)
+  found
 }
 
 fn with_each_choice(calls: [List<Kind>], at: Size, choices: [Kind]) -> List<List<Kind>> {
+  proved require every call in calls { at < call.size }
+  claim result.size == calls.size * choices.size and are_choices_of(calls, at, choices, result)
+
   var all = List<List<Kind>>()
-  for call in calls {
-    for choice in choices {
+  for number, call in calls {
+    invariant all.size == number * choices.size
+      and are_choices_of(calls[..number], at, choices, all)
+
+    spec earlier = all
+    for count, choice in choices {
+      invariant earlier.is_prefix_of(all) and all.size == earlier.size + count
+      invariant every done in 0..count {
+        all[earlier.size + done] == call.with_item_at(at, choices[done])
+      }
+
       var chosen = copy call
       chosen[at] = choice
       all.push(chosen)
+    }
+
+    prove every index in earlier.size..all.size {
+      all[index] == call.with_item_at(at, choices[index - earlier.size])
     }
   }
 
@@ -75,10 +151,29 @@ fn with_each_choice(calls: [List<Kind>], at: Size, choices: [Kind]) -> List<List
 }
 
 // Returns the methods that win one of the calls, or tie for it.
-fn Table.unbeaten_in_any(self, calls: [List<Kind>]) -> List<Size> fails CallError {
+fn Table.unbeaten_in_any(self, calls: [List<Kind>], hierarchy: ProofOnly<Hierarchy>) -> List<Size>
+    fails CallError {
+  proved require every call in calls { is_call(@hierarchy, @arity(), call) }
+  claim succeeds and contest.are_methods(@signatures, result)
+  claim if succeeds and hierarchy.extends(@hierarchy) {
+    every method: Size {
+      result.has(method) == @is_unbeaten_in_any(hierarchy, calls, calls.size, method)
+    }
+  }
+
   var methods = Set<Size>()
-  for call in calls {
-    match @lookup(call) {
+  for number, call in calls {
+    invariant every method in methods { method < @signatures.size }
+    invariant if hierarchy.extends(@hierarchy) {
+      every method: Size {
+        methods.has(method) == @is_unbeaten_in_any(hierarchy, calls, number, method)
+      }
+    }
+
+    answer = @lookup(call)
+    proof older_call_keeps_answer(self, hierarchy, call, answer)
+    proof search.answer_has_the_unbeaten(hierarchy, @signatures, call, answer)
+    match answer {
       :method(method) => methods.add(method)
       :ambiguous(tied) => methods.extend(tied)
       :missing => {}

@@ -188,6 +188,109 @@ pub proof fn answer_is_unique(
   }
 }
 
+// Returns a method that applies and is at least as specific as `method`, and that none of the
+// first `count` beats.
+pub spec fn lowest_below(
+  hierarchy: Hierarchy,
+  signatures: [List<Kind>],
+  call: [Kind],
+  method: Int,
+  count: Int,
+) -> Int {
+  decreases max(count, 0)
+
+  if not 0 < count <= signatures.size { return method }
+  lowest = lowest_below(hierarchy, signatures, call, method, count - 1)
+  is_lower = applies(hierarchy, signatures, call, count - 1)
+    and applies(hierarchy, signatures, signatures[count - 1], lowest)
+  if is_lower { count - 1 } else { lowest }
+}
+
+proof fn lowest_is_below(
+  hierarchy: Hierarchy,
+  signatures: [List<Kind>],
+  call: [Kind],
+  method: Int,
+  count: Int,
+) {
+  spec lowest = lowest_below(hierarchy, signatures, call, method, count)
+
+  require are_distinct(signatures) and applies(hierarchy, signatures, call, method)
+  require 0 <= count <= signatures.size
+  decreases count
+
+  claim applies(hierarchy, signatures, call, lowest)
+    and applies(hierarchy, signatures, signatures[lowest], method)
+  claim every other in 0..count {
+    if other != lowest and applies(hierarchy, signatures, call, other) {
+      not applies(hierarchy, signatures, signatures[other], lowest)
+    }
+  }
+
+  if count > 0 {
+    lowest_is_below(hierarchy, signatures, call, method, count - 1)
+    earlier = lowest_below(hierarchy, signatures, call, method, count - 1)
+    fits_is_transitive(hierarchy, signatures[count - 1], signatures[earlier], signatures[method])
+    fits_is_antisymmetric(hierarchy, signatures[count - 1], signatures[earlier])
+    prove every other in signatures {
+      if fits(hierarchy, other, signatures[count - 1])
+          and fits(hierarchy, signatures[count - 1], signatures[earlier]) {
+        fits(hierarchy, other, signatures[earlier])
+      }
+    } by {
+      fits_is_transitive(hierarchy, other, signatures[count - 1], signatures[earlier])
+    }
+  }
+}
+
+// Each method that applies is unbeaten, or is beaten by one that is.
+pub proof fn unbeaten_are_lowest(hierarchy: Hierarchy, signatures: [List<Kind>], call: [Kind]) {
+  require are_distinct(signatures)
+  claim every method in 0..signatures.size {
+    if applies(hierarchy, signatures, call, method) {
+      lowest = lowest_below(hierarchy, signatures, call, method, signatures.size)
+      is_unbeaten(hierarchy, signatures, call, lowest)
+        and applies(hierarchy, signatures, signatures[lowest], method)
+    }
+  } by {
+    lowest_is_below(hierarchy, signatures, call, method, signatures.size)
+  }
+}
+
+// A call misses if no method is unbeaten, and a method wins if it's the only one.
+pub proof fn unbeaten_make_the_answer(
+  hierarchy: Hierarchy,
+  signatures: [List<Kind>],
+  call: [Kind],
+  methods: [Size],
+) {
+  require are_distinct(signatures) and lists_unbeaten(hierarchy, signatures, call, methods)
+  claim if methods.is_empty() { not is_covered(hierarchy, signatures, call) }
+  claim if methods.size == 1 { wins(hierarchy, signatures, call, methods[0]) }
+
+  unbeaten_are_lowest(hierarchy, signatures, call)
+  prove every method in 0..signatures.size {
+    if applies(hierarchy, signatures, call, method) {
+      methods.has(Size(lowest_below(hierarchy, signatures, call, method, signatures.size)))
+    }
+  }
+}
+
+// A method that wins is the only one that's unbeaten.
+pub proof fn answer_has_the_unbeaten(
+  hierarchy: Hierarchy,
+  signatures: [List<Kind>],
+  call: [Kind],
+  answer: Answer,
+) {
+  require are_distinct(signatures)
+  claim if answer is :method(winner) and wins(hierarchy, signatures, call, winner) {
+    every method: Size {
+      is_unbeaten(hierarchy, signatures, call, method) == (method == winner)
+    }
+  }
+}
+
 // A call that finds a tie is ambiguous in the sense that the reports and the proposals use.
 pub proof fn tie_is_ambiguous(
   hierarchy: Hierarchy,

@@ -1,8 +1,8 @@
 // The calls that build a table and read it. They check their input, and core.stet does the work.
 
-part newer, reports, surveys, proofs/reports, proofs/surveys
+part newer, reports, surveys, proofs/newer, proofs/reports, proofs/surveys
 
-import ./ancestry { Ancestry }
+import ./ancestry as ancestries { Ancestry }
 import ./answers { Ambiguity, Answer, BuildError, CallError, Miss, Proposal, ProposalError, Survey }
 import ./basis as bases
 import ./bits
