@@ -52,6 +52,60 @@ pub fn add_kinds_and_compare(
   later == earlier
 }
 
+// For the kinds that a table has, the two forms of lookup agree.
+pub fn look_up_both_ways(kinds: Hierarchy, built: Table, call: [Kind]) -> Bool {
+  require call.size == built.arity() and call.all(kind => built.has(kind))
+  proved require kinds.extends(built.hierarchy)
+  claim succeeds and result
+
+  plain = built.lookup(call)
+  passed = built.lookup_in(kinds, call)
+  proof search.new_kinds_change_nothing(built.hierarchy, kinds, built.signatures, call, plain)
+  proof search.answer_is_unique(kinds, built.signatures, call, plain, passed)
+  passed == plain
+}
+
+// A kind can be called on as soon as it's added, at any position, with no new build. The hierarchy
+// then still suits the table, so this holds for the next kind too.
+pub fn add_kind_and_call(
+  edit kinds: Hierarchy,
+  built: Table,
+  added: NewKind,
+  is_abstract: Bool,
+  take call: List<Kind>,
+  position: Size,
+) -> Answer? {
+  require position < call.size == built.arity() and call.all(kind => kinds.has(kind))
+  proved require kinds.extends(built.hierarchy)
+  claim kinds.extends(built.hierarchy)
+  claim succeeds and (result is not none) == (kinds.size() > (old kinds).size())
+
+  call[position] = kinds.add(added.name, added.parents, is_abstract) catch _ { return none }
+  built.lookup_in(kinds, call)
+}
+
+// Putting off a build changes no call. If the table fits with the newer kinds, it gives what the
+// earlier one does by `lookup_in`.
+pub fn skip_build_and_compare(
+  kinds: Hierarchy,
+  before: Table,
+  max_cells: Size,
+  call: [Kind],
+) -> Bool? {
+  require call.size == before.arity() and call.all(kind => kinds.has(kind))
+  proved require kinds.extends(before.hierarchy)
+  claim succeeds and result != false
+
+  after = Table.build(kinds, before.arity(), before.signatures, max_cells) catch :too_large(_) {
+    return none
+  }
+
+  earlier = before.lookup_in(kinds, call)
+  later = after.lookup(call)
+  proof search.answer_is_unique(kinds, before.signatures, call, earlier, later)
+  later == earlier
+}
+
 // No method is ever lost: a call with just its signature gets it, whatever the other methods are.
 pub fn call_own_signature(built: Table, method: Size) -> Answer {
   require method < built.signatures.size
