@@ -24,6 +24,7 @@ pub fn Ancestry.new(hierarchy: Hierarchy, starts: [Kind], floor: Size) -> Ancest
   ancestry.kinds.reserve(usual_size)
   ancestry.kinds.extend(starts)
   while child < ancestry.kinds.size {
+    // The kinds before `child` have their links, and those after it are waiting for theirs.
     invariant ancestry.has_links(hierarchy, floor, child) and ancestry.is_above(hierarchy, starts)
     decreases hierarchy.size() - child
 
@@ -51,8 +52,6 @@ fn Ancestry.add_parents(edit self, hierarchy: Hierarchy, child: Size) {
 
     place = if @kinds.add(parent) { @kinds.size - 1 } else { @place_of(parent) }
     @links.push(Link { child, parent: place })
-    prove @links[@links.size - 1].child == child
-      and @kind_in(@links[@links.size - 1].parent) == parent
   }
 }
 
@@ -85,14 +84,12 @@ pub fn Ancestry.mark_above(
 
   var marks = List.filled(@kinds.size, u64(0))
   for bit, place in lower {
-    invariant @are_marks_right(hierarchy, lower, marks)
     invariant every done in 0..bit { has_bit(marks[lower[done]], done) }
 
     marks[place] |= u64(1) << bit
   }
 
   for number, link in @links {
-    invariant @are_marks_right(hierarchy, lower, marks)
     invariant every bit, place in lower { has_bit(marks[place], bit) }
     invariant @are_passed_on(marks, number)
 

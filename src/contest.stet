@@ -69,7 +69,6 @@ pub fn decide(
     copy methods
   }
 
-  prove lists_best(hierarchy, signatures, methods, best)
   prove every call: List<Kind> {
     if are_contenders(hierarchy, signatures, call, methods) {
       search.lists_unbeaten(hierarchy, signatures, call, best)
@@ -109,7 +108,6 @@ fn unbeaten(
     ordered.sort_by_int(method => -signatures[method][at].index)
   }
 
-  prove signatures[methods[0]] != signatures[methods[1]]
   is_beaten = find_beaten(hierarchy, arity, signatures, ordered)
   var found = List<Size>()
   for number, method in ordered {
@@ -147,6 +145,7 @@ fn find_beaten(
 
   var is_beaten = List.filled(methods.size, false), start: Size = 0
   while start < methods.size {
+    // The flags say which methods are beaten by one in an earlier batch.
     invariant start <= methods.size and are_beaten(hierarchy, signatures, methods, start, is_beaten)
 
     end = min(start + batch_size, methods.size)
@@ -200,18 +199,8 @@ fn find_beaters(
     if start <= number < end { ~(u64(1) << (number - start)) } else { u64.max_value() }
   })
 
-  for at, column in columns {
-    invariant are_beaters(hierarchy, columns, at, start, end, words) and words.size == count
-
+  for column in columns {
     marks = column.ancestry.mark_above(column.places[start..end], hierarchy, column.floor)
-    prove every number in 0..count {
-      every bit in 0..64 {
-        has_bit(marks[column.places[number]], bit)
-          == (start + bit < end
-            and hierarchy.is_a(column.kind_of(start + bit), column.kind_of(number)))
-      }
-    }
-
     for number, edit word in words { word &= marks[column.places[number]] }
   }
 

@@ -67,7 +67,6 @@ fn Table.stand_in(self, hierarchy: Hierarchy, kind: Kind) -> Kind {
 
   var current = kind
   while not @has(current) and hierarchy.parents(current) is [parent] {
-    invariant hierarchy.has(current) and @have_same_older_above(hierarchy, kind, current)
     decreases current.index
 
     current = parent
@@ -86,6 +85,7 @@ fn Table.older_calls(self, hierarchy: Hierarchy, call: [Kind]) -> List<List<Kind
 
   var calls: List<List<Kind>> = [call]
   for at, kind in call {
+    // The calls have only the table's kinds before this position, and still the same methods.
     invariant calls.size <= max_cells_read and @splits_into(hierarchy, call, calls, at)
 
     if @has(kind) { continue }
@@ -108,7 +108,6 @@ fn Table.older_kinds(self, hierarchy: Hierarchy, at: Size, kind: Kind) -> List<K
   above = Ancestry.new(hierarchy, [kind], @lineage.size())
   var groups = Set<Size>(), found = List<Kind>()
   for place in 0..above.kinds.size {
-    invariant @has_each_group(above, at, place, found)
     invariant every group in groups {
       any own in found { @group_at(at, own) == group }
     }
@@ -133,17 +132,10 @@ fn with_each_choice(calls: [List<Kind>], at: Size, choices: [Kind]) -> List<List
     spec earlier = all
     for count, choice in choices {
       invariant earlier.is_prefix_of(all) and all.size == earlier.size + count
-      invariant every done in 0..count {
-        all[earlier.size + done] == call.with_item_at(at, choices[done])
-      }
 
       var chosen = copy call
       chosen[at] = choice
       all.push(chosen)
-    }
-
-    prove every index in earlier.size..all.size {
-      all[index] == call.with_item_at(at, choices[index - earlier.size])
     }
   }
 

@@ -231,15 +231,6 @@ proof fn lowest_is_below(
     lowest_is_below(hierarchy, signatures, call, method, count - 1)
     earlier = lowest_below(hierarchy, signatures, call, method, count - 1)
     fits_is_transitive(hierarchy, signatures[count - 1], signatures[earlier], signatures[method])
-    fits_is_antisymmetric(hierarchy, signatures[count - 1], signatures[earlier])
-    prove every other in signatures {
-      if fits(hierarchy, other, signatures[count - 1])
-          and fits(hierarchy, signatures[count - 1], signatures[earlier]) {
-        fits(hierarchy, other, signatures[earlier])
-      }
-    } by {
-      fits_is_transitive(hierarchy, other, signatures[count - 1], signatures[earlier])
-    }
   }
 }
 
@@ -264,11 +255,14 @@ pub proof fn unbeaten_make_the_answer(
   call: [Kind],
   methods: [Size],
 ) {
-  require are_distinct(signatures) and lists_unbeaten(hierarchy, signatures, call, methods)
+  require signatures.size <= 1 << 48 and are_distinct(signatures)
+  require lists_unbeaten(hierarchy, signatures, call, methods)
   claim if methods.is_empty() { not is_covered(hierarchy, signatures, call) }
   claim if methods.size == 1 { wins(hierarchy, signatures, call, methods[0]) }
 
   unbeaten_are_lowest(hierarchy, signatures, call)
+
+  // Each method that applies has one of these at or below it.
   prove every method in 0..signatures.size {
     if applies(hierarchy, signatures, call, method) {
       methods.has(Size(lowest_below(hierarchy, signatures, call, method, signatures.size)))

@@ -101,10 +101,7 @@ pub proof fn ancestor_is_reached(
   }
 
   if kind != ancestor and kind.index >= floor {
-    place = ancestry.kinds.position(kind) else 0
-    prove ancestry.kind_in(place) == kind
     parent = hierarchy.parents(kind).first_where(own => hierarchy.is_a(own, ancestor)) else kind
-    prove ancestry.has_link(place, parent)
     ancestor_is_reached(ancestry, hierarchy, floor, parent, ancestor)
   }
 }
@@ -157,7 +154,6 @@ proof fn marks_reach_ancestors(
 
   if kind != ancestor {
     parent = hierarchy.parents(kind).first_where(own => hierarchy.is_a(own, ancestor)) else kind
-    prove ancestry.has_link(low, parent)
     prove every link in ancestry.links {
       if link.child == low and ancestry.kind_in(link.parent) == parent { has_bit(marks[high], bit) }
     } by {

@@ -52,12 +52,6 @@ proof fn best_are_unbeaten(
   claim search.lists_unbeaten(hierarchy, signatures, call, best)
 
   search.unbeaten_are_lowest(hierarchy, signatures, call)
-  prove every method in best { is_unbeaten(hierarchy, signatures, call, method) } by {
-    lowest = search.lowest_below(hierarchy, signatures, call, method, signatures.size)
-    prove is_unbeaten(hierarchy, signatures, call, lowest)
-    prove methods.has(lowest)
-    prove lowest == method
-  }
 }
 
 // The flags say which of the methods are beaten by one of the first `count`.
@@ -140,12 +134,6 @@ proof fn batch_is_compared(
           and beats(hierarchy, signatures, methods[start + bit], methods[number]))
     }
   }
-
-  prove every number, word in words {
-    every other in start..end {
-      has_bit(word, other - start) == beats(hierarchy, signatures, methods[other], methods[number])
-    }
-  }
 }
 
 // Whatever a beaten method beats is beaten already.
@@ -172,6 +160,5 @@ proof fn beaten_methods_add_nothing(
     }
   } by {
     search.fits_is_transitive(hierarchy, signatures[low], signatures[middle], signatures[top])
-    search.fits_is_antisymmetric(hierarchy, signatures[low], signatures[middle])
   }
 }
