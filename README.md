@@ -30,6 +30,38 @@ fn main() {
 ```
 demo/main.stet is a longer example. To build and run it: `stet build demo/main.stet -o tmp/demo && tmp/demo`.
 
+## Newer kinds
+`lookup` refuses a kind that was added after the table was built. `lookup_in` takes your hierarchy as it is now, so you can call on such a kind at once, with no new build.
+
+```stet
+import local/dispatch { Hierarchy, Table }
+
+fn main() {
+  var kinds = Hierarchy.new()
+  shape = kinds.add("Shape")
+  circle = kinds.add("Circle", [shape])
+  square = kinds.add("Square", [shape])
+  draw = Table.build(kinds, 1, [[shape], [circle], [square]])
+  bodies = ["any shape", "a circle", "a square"]
+
+  // A plug-in adds two kinds.
+  dot = kinds.add("Dot", [circle])
+  squircle = kinds.add("Squircle", [circle, square])
+
+  // This prints "a circle", and then "methods [1, 2] tie".
+  for kind in [dot, squircle] {
+    match draw.lookup_in(kinds, [kind]) {
+      :method(number) => Console.print(bodies[number])
+      :ambiguous(tied) => Console.print("methods {tied} tie")
+      :missing => Console.print("no method applies")
+    }
+  }
+}
+```
+
+- Pass the hierarchy that the table was built from, or a copy of it, with any kinds added since. Passing another is your mistake, and isn't checked. It may then answer wrongly or refuse, but it won't crash.
+- A newer kind is accepted by each method that accepts one of its parents. So with several parents it may tie, as Squircle does, even though the table reports no ties. The groups, reports, surveys and proposals don't know of it until you build again.
+
 ## Surveys
 No value is ever just an abstract kind, so a call is *possible* only if all of its kinds are concrete. A survey says which methods the possible calls at a call site can reach, and where they'd tie or miss.
 
@@ -71,6 +103,7 @@ fn main() {
 | `kinds.add(name, parents, is_abstract)` | Adds a kind below parents that are already there, and returns it. It's concrete unless you say otherwise. `find`, `at`, `name`, `parents`, `is_abstract` and `describe` read the hierarchy. |
 | `Table.build(kinds, arity, signatures, max_cells)` | Builds a table, or fails with the number of groups at each position if it wouldn't fit. `max_cells` is 2^20 unless you give it. |
 | `lookup(arguments)` | Returns `:method(number)`, `:ambiguous(tied)` or `:missing`. |
+| `lookup_in(kinds, arguments)` | Does the same for any kinds in the hierarchy that you pass, even those that are newer than the table. It fails only for the wrong number of kinds, or one that isn't in that hierarchy. |
 | `has(kind)` | Says whether the kind was there when the table was built. |
 | `group_of(position, kind)`, `groups(position)`, `cell_count()` | Show how the kinds were grouped. Positions count from 0. |
 | `ambiguities(max_reports)` | Reports the first `max_reports` ambiguous cells, or all of them if you give no limit. Each report has the cell's groups, one of its calls, and the methods that tie. |
@@ -81,7 +114,7 @@ fn main() {
 | `short_proposals(max_proposals)` | Returns only the `proposals` that the possible calls need, in the same order. It's empty if no possible call ties, whatever the limits, and otherwise fails just as `proposals` does. |
 
 - A method applies if each argument's kind is the one it declares, or descends from that. It wins if it's at least as specific, at every position, as each other method that applies. A tie lists the methods that apply and that no other beats.
-- A table answers for the kinds as they were when it was built. After you add a kind or a method, build it again. Until then, a lookup of the new kind fails with `:unknown_kind`.
+- A table answers for the kinds as they were when it was built. After you add a method, build it again. Only `lookup_in` takes a newer kind, and `lookup` fails with `:unknown_kind`.
 - A table doesn't keep the hierarchy, so keep your own for the kinds' names. Its `hierarchy` field is only there for claims to read.
 - A `Kind` is an index, so use it only with its own hierarchy. One from another hierarchy is noticed only if it's out of range.
 - With multiple parents, settling one tie can make another further down. `proposals` includes the signatures for those too, and each one's `replaces` says what its calls get today.
@@ -114,6 +147,8 @@ Those lookups mostly wait for memory, and took 3.4 s and 8.4 s when the machine 
 - You can build tables between additions, and keep them all. 2,000 tables of six cells, built while 4,000 kinds were added, took 12 MB. They share one record of the kinds, at 5 bytes for each kind and 4 for each parent. Adding a kind after a table is built copies at most 2.25 KB of that, and about a hundredth of the rest.
 - A table with a tie also keeps the kinds that it may have to propose: those that are declared, and those where unrelated ones meet. Each takes 8 bytes, and 4 for each parent. So those 2,000 tables took 84 MB when every kind was below the same two declared kinds, and needed a proposal. Past the first 62 of those, it may keep other kinds that have several parents too.
 - Lookups are quickest with 1 to 4 arguments and 2-byte cells.
+- `lookup_in` keeps nothing, and takes no longer for a table with more cells. In the runtime's load it was about as quick as `lookup` on the table's own kinds. It took two to four times as long on newer kinds with one parent, and 0.5 to 1 µs on those with two.
+- Each `lookup_in` goes up through the newer kinds above its arguments. For 100,000 of them that took 0.4 ms in a chain, and about 10 ms if each had two parents. With several parents, it then reads up to 64 cells, or else goes through all the methods, and compares those that apply by going up through the kinds between them. A tie of 2,046 methods took under 1 ms, and two methods that were 100,000 kinds apart took 4 ms. At such depths a new build can be quicker than one call.
 - A table lists each different tie once, until the list takes 384 KB (twice that with 4-byte cells), or the build has worked out ties of a million methods in all. Any more are worked out when they're looked up. That takes 0.1 to 1 µs for a short tie and about 15 µs for one of a thousand methods, and the table then keeps a bit for every method in each group.
 - A build needs a few hundred bytes for each kind and method, and two kinds of bit set that `max_cells` doesn't limit. Even if it's then refused, it takes a few bits in each group for every declared kind that's above a kind with several parents. If the table fits and has a tie, it takes a bit in each group for every method. So 10,000 methods on as many kinds may take 12 MB more, and 100,000 over a gigabyte. With single inheritance and no ties it needs neither.
 - `proposals` goes through the cells again for each round of new ties. That's usually a few times, but each round takes longer than the last. A hierarchy made to need 1,000 rounds took 0.2 seconds, and one with 5,000, which is within the default `max_proposals`, took 11.
@@ -133,13 +168,17 @@ Those lookups mostly wait for memory, and took 3.4 s and 8.4 s when the machine 
 | settling.stet | Finds the proposals from the counts |
 | walk.stet, surveys.stet | Go through the cells that have a possible call within some bounds |
 | shortlist.stet | Keeps the proposals that win a possible call, and that the more general ones don't make needless |
+| newer.stet | Finds the cells that bear on a call with newer kinds |
+| ancestry.stet, contest.stet | Compare the methods that apply to such a call, if no one cell has its answer |
 
 Each of those has claims that the next relies on, and their lemmas are in src/proofs. digits.stet, rows.stet and basis.stet give the proofs their words for cells, flat lists and what a table was built from.
 
 ## What's proved
-These are proved of the tables that you import, for every hierarchy and every list of signatures. The claims are in src/kinds.stet, src/tables.stet, src/reports.stet, src/surveys.stet and proved.stet. They're written in the words of src/search.stet and src/needed.stet, which know only kinds, parents and signatures.
-- Every lookup equals a direct search, including ties and misses. It fails exactly when it has the wrong number of kinds, or one that's out of range. It always ends, and never panics.
-- A table's answers, groups, reports, surveys and proposals go by the hierarchy as it was when the table was built, and `has` is true of just those kinds.
+These are proved of the tables that you import, for every hierarchy and every list of signatures. The claims are in src/kinds.stet, src/tables.stet, src/newer.stet, src/reports.stet, src/surveys.stet and proved.stet. They're written in the words of src/search.stet and src/needed.stet, which know only kinds, parents and signatures.
+- Every `lookup` equals a direct search, including ties and misses. It fails exactly when it has the wrong number of kinds, or one that's out of range. It always ends, and never panics.
+- If you pass `lookup_in` the table's hierarchy with any kinds added, it equals a direct search in that hierarchy. So you can call on a kind as soon as you've added it, you get what a new build would give, and for the table's own kinds you get what `lookup` does.
+- Whatever hierarchy you pass, `lookup_in` always ends, and never panics. It fails exactly when it has the wrong number of kinds, or one that's out of that hierarchy's range.
+- Apart from `lookup_in`, a table's answers, groups, reports, surveys and proposals go by the hierarchy as it was when the table was built, and `has` is true of just those kinds.
 - The number in `:method(number)` is less than the number of signatures, which your own `stet check` can use. A call with just a method's signature always gets that method.
 - Two kinds share a group exactly when the same methods accept them at that position. `groups` lists each group's kinds and no others, and no group is empty.
 - If you add kinds and build the table again, every call on the existing kinds gets the same answer. Adding a kind leaves the parents of the others as they were, and a refused kind changes nothing.
@@ -155,14 +194,14 @@ These are proved of the tables that you import, for every hierarchy and every li
 - When `short_proposals` returns, the table can be built with them under the same `max_cells`, and then no possible call is ambiguous. Without any one of them, some possible call is. They're drawn from the full list in its order, with the same `replaces`, and with no abstract kinds none is left out.
 - If no possible call is ambiguous, `short_proposals` returns an empty list, whatever the limits. Otherwise it fails exactly when `proposals` does.
 
-Except for `lookup`, the proofs are about calls that return. Indexes and sums that aren't proved are checked at run time, and so are the arguments of `at`, `name`, `parents`, `is_abstract`, `group_of` and `groups`. No proof covers time, or running out of memory.
+Except for `lookup` and `lookup_in`, the proofs are about calls that return. Indexes and sums that aren't proved are checked at run time, and so are the arguments of `at`, `name`, `parents`, `is_abstract`, `group_of` and `groups`. No proof covers time, or running out of memory.
 
 ## What's only tested
-- That the calls other than `lookup` end, and don't panic on valid input.
+- That the calls other than `lookup` and `lookup_in` end, and don't panic on valid input.
 - That groups are numbered in the order of their first kinds, whichever kinds are abstract, that an example from `ambiguities` is made of those kinds, the order of the kinds in a group and that none is listed twice, and the order of the proposals.
 - That abstract kinds change nothing in what `ambiguities`, `proposals` and `proposal_for` return, beyond what's proved of each above.
-- What `describe` writes, which error you get if there's more than one problem, and what the errors hold and say. That includes a survey having the same error as a lookup, and the short list the same as the full one.
-- That the listed ties keep within their limit, the memory that grouping the kinds takes, that a kept table doesn't cost a copy of the hierarchy, that a limit on the reports saves the time and memory of the others, and that a survey's time doesn't grow with the calls or the cells that it doesn't cover. The other figures under "Speed and memory" are only measured.
+- What `describe` writes, which error you get if there's more than one problem, and what the errors hold and say. That includes `lookup_in` and a survey having the same errors as `lookup`, and the short list the same as the full one.
+- That the listed ties keep within their limit, the memory that grouping the kinds takes, that a kept table doesn't cost a copy of the hierarchy, that a limit on the reports saves the time and memory of the others, that a survey's time doesn't grow with the calls or the cells that it doesn't cover, and that `lookup_in` stays quick in a large table. The other figures under "Speed and memory" are only measured.
 
 The tests also check the proved rules, in case a claim says the wrong thing:
 - The tables, their surveys and their short lists are compared with a slow model that's written from the spec, on generated hierarchies.
@@ -172,6 +211,7 @@ The tests also check the proved rules, in case a claim says the wrong thing:
 - test/drawn_shapes.stet draws very wide, deep and tangled hierarchies, and compares the groups, the proposals and some lookups with the plain version's. It also fails if a build or its proposals take much longer than they do there.
 - tests/memory.tests counts the bytes that grouping the kinds and keeping a table take, on those shapes, and those that the first reports and a survey take.
 - tests/kept.tests adds kinds to a hierarchy and to its copies, and checks all that the earlier tables say. test/kept_tables.stet keeps 2,000 such tables in under 50 MB.
+- tests/newer.tests compares `lookup_in` with the slow model. test/newer_kinds.stet compares it with new builds on drawn shapes, and times it on tables of a million cells and on kinds that are 100,000 deep.
 - test/first_ties.stet gets the count and the first three of 499,500 reports, in under 50 MB and a second.
 - test/large_surveys.stet surveys a million cells, and then one of them 10,000 times, in under 50 MB and 2 seconds. It also surveys six positions of 5,000 kinds.
 - test/short_lists.stet builds tables with long short lists, and with one proposal fewer, and surveys them.

@@ -82,7 +82,11 @@ pub fn decide(
 
   match best {
     [] => :missing
-    [method] => :method(method)
+    [method] => {
+      // It's proved never to panic. The test lets a caller's `stet check` see the number's range.
+      if method >= signatures.size { panic("the winner is one of the methods") }
+      :method(method)
+    }
     else => :ambiguous(best)
   }
 }

@@ -27,7 +27,10 @@ check_example() {
 check_example 1 "circle first
 define (Circle, Circle)"
 
-check_example 2 "it can reach [1, 2]
+check_example 2 "a circle
+methods [1, 2] tie"
+
+check_example 3 "it can reach [1, 2]
 [0, 1] tie for (F64, F32)
 no method for (Ratio, Ratio)
 define (Float, Float)"
