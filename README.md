@@ -59,7 +59,7 @@ fn main() {
 }
 ```
 
-- Pass the hierarchy that the table was built from, or a copy of it, with any kinds added since. Passing another is your mistake, and isn't checked. It may then answer wrongly or refuse, but it won't crash.
+- Pass the hierarchy that the table was built from, or a copy of it, with any kinds added since. A copy has to have all of the table's kinds, so one made before the last of them was added won't do. Passing another is your mistake, and isn't checked. It may then answer wrongly or refuse, but it won't crash.
 - A newer kind is accepted by each method that accepts one of its parents. So with several parents it may tie, as Squircle does, even though the table reports no ties. The groups, reports, surveys and proposals don't know of it until you build again.
 
 ## Surveys
@@ -174,30 +174,57 @@ Those lookups mostly wait for memory, and took 3.4 s and 8.4 s when the machine 
 Each of those has claims that the next relies on, and their lemmas are in src/proofs. digits.stet, rows.stet and basis.stet give the proofs their words for cells, flat lists and what a table was built from.
 
 ## What's proved
-These are proved of the tables that you import, for every hierarchy and every list of signatures. The claims are in src/kinds.stet, src/tables.stet, src/newer.stet, src/reports.stet, src/surveys.stet and proved.stet. They're written in the words of src/search.stet and src/needed.stet, which know only kinds, parents and signatures.
-- Every `lookup` equals a direct search, including ties and misses. It fails exactly when it has the wrong number of kinds, or one that's out of range. It always ends, and never panics.
-- If you pass `lookup_in` the table's hierarchy with any kinds added, it equals a direct search in that hierarchy. So you can call on a kind as soon as you've added it, you get what a new build would give, and for the table's own kinds you get what `lookup` does.
-- Whatever hierarchy you pass, `lookup_in` always ends, and never panics. It fails exactly when it has the wrong number of kinds, or one that's out of that hierarchy's range.
-- Apart from `lookup_in`, a table's answers, groups, reports, surveys and proposals go by the hierarchy as it was when the table was built, and `has` is true of just those kinds.
-- The number in `:method(number)` is less than the number of signatures, which your own `stet check` can use. A call with just a method's signature always gets that method.
-- Two kinds share a group exactly when the same methods accept them at that position. `groups` lists each group's kinds and no others, and no group is empty.
-- If you add kinds and build the table again, every call on the existing kinds gets the same answer. Adding a kind leaves the parents of the others as they were, and a refused kind changes nothing.
-- A kind keeps the name that it was added with, and `find` returns the one kind that has a name, or none if no kind does.
-- A kind is abstract exactly if it was added so. Which kinds are abstract changes no lookup, and doesn't change which kinds share a group or whether the table fits.
-- A table has the fewest cells that keep unlike kinds apart, and never more than `max_cells`. Valid signatures are refused exactly when they need more than that, and invalid or repeated ones are always refused.
-- With no limit on the reports, every ambiguous call is in a reported cell, with the right tied methods, and each report's example really has that tie. The reports are in ascending order of their groups, so no cell is reported twice. `has_ambiguities` is true exactly when some call is ambiguous.
-- The reports that you get with a limit are exactly the first `max_reports` of the full list, and `ambiguity_count` is that list's length.
-- When `proposals` returns, the table can be built with them under the same `max_cells`, and then no call is ambiguous. Any other signatures that settle every tie have to include them all. None is repeated, there are at most `max_proposals`, and each one's `replaces` is what every call that it would take over gets today. Every other call keeps its answer.
-- `proposals` fails with `:too_many` only if every way to settle the ties adds more than `max_proposals` signatures, and with `:too_large` only if every way needs more than `max_cells`. So it doesn't fail when it's within both limits.
-- `proposal_for` returns a signature exactly when the call is ambiguous. That signature would win the call, and every way to settle all the ties has it, so it's among the `proposals`.
-- A survey's winners are just the methods that win a possible call within its bounds, once each and in ascending order. Its counts are the numbers of cells in which such a call ties or misses. Its reports are the first `max_reports` of those cells in ascending order of their groups, each with the right groups, example and tied methods. It fails exactly when a lookup of its bounds would.
-- When `short_proposals` returns, the table can be built with them under the same `max_cells`, and then no possible call is ambiguous. Without any one of them, some possible call is. They're drawn from the full list in its order, with the same `replaces`, and with no abstract kinds none is left out.
-- If no possible call is ambiguous, `short_proposals` returns an empty list, whatever the limits. Otherwise it fails exactly when `proposals` does.
+These rules are proved for every hierarchy and every list of signatures. A *direct search* tries each method in turn, and picks the most specific one that applies.
 
-Except for `lookup` and `lookup_in`, the proofs are about calls that return. Indexes and sums that aren't proved are checked at run time, and so are the arguments of `at`, `name`, `parents`, `is_abstract`, `group_of` and `groups`. No proof covers time, or running out of memory.
+**Lookups**
+- `lookup` gives what a direct search would, including ties and misses. It fails exactly when the number of kinds is wrong, or the table doesn't have one of them.
+- `lookup_in` gives what a direct search would in the hierarchy that you pass, if that has all of the table's kinds, with the same parents. So you can call on a kind as soon as you've added it. You get what a new build would give, and for the table's own kinds you get what `lookup` does.
+- Whatever hierarchy you pass, `lookup_in` fails exactly when the number of kinds is wrong, or that hierarchy doesn't have one of them.
+- Both lookups always end, and never panic.
+- A call with exactly a method's signature gets that method.
+- The number in `:method(number)` is less than the number of signatures. Your own `stet check` can use that.
+
+**Kinds**
+- A kind keeps the name and the parents that it was added with, and is abstract exactly if it was added so. A refused kind changes nothing.
+- `find` returns the one kind that has a name, or none if no kind does.
+- A table goes by the kinds as they were when it was built, in everything but `lookup_in`. `has` is true of just those kinds.
+- If you add kinds and build the table again, and it still fits, every call on the earlier kinds gets the same answer.
+- Which kinds are abstract makes no difference to a lookup, to which kinds share a group, or to whether the table fits.
+
+**Groups and size**
+- Two kinds share a group exactly when the same methods accept them at that position. `groups` lists each group's kinds and no others, and no group is empty.
+- A table has the fewest cells that keep the groups apart, and never more than `max_cells`.
+- Valid signatures are refused exactly when they need more cells than that. Invalid or repeated ones are always refused.
+
+**Reports**
+- With no limit, `ambiguities` reports each ambiguous cell once, and no other, in ascending order of their groups. Each report has the right tied methods, and an example from its cell.
+- With a limit, you get exactly the first `max_reports` of that list.
+- `ambiguity_count` is the full list's length, and `has_ambiguities` is true exactly when some call is ambiguous.
+
+**Proposals**
+- If you add the `proposals`, the table still fits in `max_cells`, and no call is ambiguous.
+- Every way to settle all the ties has to include them all. None is repeated, and there are at most `max_proposals`.
+- A proposal's `replaces` is what each call that it would take over gets today. Every other call keeps its answer.
+- `proposals` fails only if the ties can't be settled within a limit: with `:too_many` for `max_proposals`, and with `:too_large` for `max_cells`.
+- `proposal_for` returns a signature exactly when the call is ambiguous. That signature would win the call, and is one of the `proposals`.
+
+**Surveys and the short list**
+- A survey's winners are just the methods that win a possible call within its bounds, once each and in ascending order.
+- Its counts are the numbers of cells in which such a call ties or misses. It reports the first `max_reports` of each, in ascending order of their groups, with the right groups, examples and tied methods.
+- A survey fails exactly when a lookup of its bounds would.
+- If you add the `short_proposals`, the table still fits in `max_cells`, and no possible call is ambiguous. Without any one of them, some possible call is.
+- They come from the full list, in its order and with the same `replaces`. With no abstract kinds, none is left out.
+- If no possible call is ambiguous, the short list is empty, whatever the limits. Otherwise it fails exactly when `proposals` does.
+
+**What the proofs leave out**
+- They don't cover time, or running out of memory.
+- For calls other than the two lookups, they say what you get if the call returns or fails. That it ends, and doesn't panic on valid input, is only tested.
+- They know a kind only by its index. One from another hierarchy is taken for the kind that has its index here, if there is one.
+- `at`, `name`, `parents`, `is_abstract`, `describe`, `group_of` and `groups` check their arguments on each call, and panic if a kind, an index or a position is out of range.
+
+The claims are in src/kinds.stet, src/tables.stet, src/newer.stet, src/reports.stet, src/surveys.stet and proved.stet. Their terms, such as the direct search, are defined in src/search.stet and src/needed.stet.
 
 ## What's only tested
-- That the calls other than `lookup` and `lookup_in` end, and don't panic on valid input.
 - That groups are numbered in the order of their first kinds, whichever kinds are abstract, that an example from `ambiguities` is made of those kinds, the order of the kinds in a group and that none is listed twice, and the order of the proposals.
 - That abstract kinds change nothing in what `ambiguities`, `proposals` and `proposal_for` return, beyond what's proved of each above.
 - What `describe` writes, which error you get if there's more than one problem, and what the errors hold and say. That includes `lookup_in` and a survey having the same errors as `lookup`, and the short list the same as the full one.
