@@ -43,11 +43,14 @@ pub type Axis {
   // In ascending order of their groups.
   pub readonly extras: List<Extra>,
   all_parents: List<u32>,
+  // Where each group was last put in `all_parents`, if it has been.
+  last_listed: List<u32>,
   pub readonly skeleton: ProofOnly<Skeleton>,
   pub readonly declared: ProofOnly<List<u64>>,
 }
 
-// Returns the groups of a top's parents. For a group's first top, they start with its base.
+// Returns the groups of a top's parents. For a group's first top, they start with its base. They're
+// read in every cell of the top's group, so each is there once, however many parents it has.
 pub fn Axis.parents(self, top: Top) -> [u32] { @all_parents[top.parents_start..top.parents_end] }
 
 pub fn Axis.first_top(self, group: Size) -> Top { @tops[@groups[group].first_top] }
@@ -144,13 +147,23 @@ fn Axis.add_top(edit self, node: Size, parents: [u32], first_parent: u32) -> u32
     }
 
     group = @group_of_node[parent]
-    if group != first_parent { @all_parents.push(group) }
+    if group != first_parent {
+      @last_listed.grow_to(@groups.size, 0)
+      list_once(edit @all_parents, parents_start, group, edit @last_listed[group])
+    }
   }
 
   parents_end = u32(@all_parents.size)
   @tops.push(Top { node: u32(node), next: 0, parents_start, parents_end })
   prove every top in old @tops { @parents_of(top) == (old self).parents_of(top) }
   u32(@tops.size - 1)
+}
+
+// Adds a group to those from `start` on, unless it's still there from when it was last listed.
+inline fn list_once(edit groups: List<u32>, start: Size, group: u32, edit last_listed: u32) {
+  if last_listed >= start and groups.get(last_listed) == group { return }
+  last_listed = u32(groups.size)
+  groups.push(group)
 }
 
 type Grouper {
@@ -177,6 +190,7 @@ fn Grouper.new(skeleton: Skeleton, declared: [u64]) -> Grouper {
     declared_groups: [],
     extras: [],
     all_parents: [],
+    last_listed: [],
     skeleton: proof_only(skeleton),
     declared: proof_only(declared),
   }
