@@ -4,11 +4,11 @@
 // over very many. Those make no more cells, so they should only cost the time to go through them.
 
 import dispatch { Hierarchy, Kind, Table }
-import random { Rng }
+import random
 import /tests/timing { timed }
 
-const few = 300
-const many = 40_000
+const few = 500
+const many = 100_000
 
 // Going through that many kinds takes a small part of this, however large the table is.
 const time_for_kinds = 500ms
@@ -66,11 +66,16 @@ fn Core.with_bulk(self, bulk: Bulk, size: Size) -> Hierarchy {
 
 // Some positions declare the classes, one or two declare interfaces, and the others take anything.
 // The classes are either crossed, so that most cells tie, or paired, so that few do.
-fn Core.draw_signatures(self, edit rng: Rng, class_positions: Size) -> List<List<Kind>> {
+fn Core.draw_signatures(
+  self,
+  seed: u64,
+  class_positions: Size,
+  is_crossed: Bool,
+) -> List<List<Kind>> {
+  var rng = random.new(seed)
   interface_positions = 1 + rng.below(2)
   anything = List.filled(class_positions + interface_positions + rng.below(3), @top)
   var signatures = List<List<Kind>>()
-  is_crossed = rng.below(3) == 0
   for class in @classes {
     var signature = copy anything
     for position in 0..class_positions {
@@ -118,20 +123,18 @@ fn run(kinds: Hierarchy, signatures: [List<Kind>]) -> Run {
 }
 
 fn compare(bulk: Bulk, seed: u64) {
-  var rng = random.new(seed)
-  class_positions = 2 + rng.below(3)
-  core = Core.new([250, 38, 14][class_positions - 2])
-  signatures = core.draw_signatures(edit rng, class_positions)
+  class_positions = 2 + Int(seed % 3)
+  core = Core.new([400, 38, 14][class_positions - 2])
+  signatures = core.draw_signatures(seed, class_positions, is_crossed: seed % 2 == 0)
   small = run(core.with_bulk(bulk, few), signatures)
   large = run(core.with_bulk(bulk, many), signatures)
-  what = "{bulk.name} with seed {seed}"
   if large.cell_count != small.cell_count or large.tie_count != small.tie_count {
-    panic("{what} has other cells")
+    panic("{bulk.name} with seed {seed} has other cells")
   }
 
   for step, took in large.times {
     if took >= small.times[step] * 3 + time_for_kinds {
-      Log.line("for {what}, {steps[step]} took {took}, and {small.times[step]} with a few kinds")
+      Log.line("for {bulk.name} with seed {seed}, {steps[step]} took {took}")
       panic("the extra kinds cost time in each cell")
     }
   }
