@@ -104,21 +104,26 @@ pub fn Table.proposal_for(self, arguments: [Kind]) -> List<Kind>? fails CallErro
     is_needed(@hierarchy, @arity(), @signatures, proposed)
   }
 
-  cell = @core.cell_of(arguments)
+  var cell = @core.cell_of(arguments)
   proof bases.search_agrees(@core.basis, @core.grid, cell, arguments)
   :ambiguous(tied) = @core.answer_in(cell) else return none
 
   proof bases.same_methods_apply(@core.basis, @core.grid, cell, arguments)
+  spec first_cell = cell
   var signature = copy arguments
   for position in 0..arguments.size {
-    while @parent_with_tie(signature, position, tied, proof_only(cell)) is some(parent) {
-      invariant @is_raised(signature, arguments, position)
+    var ruled_out = Set<Size>()
+    while @parent_with_tie(signature, cell, position, tied, edit ruled_out) is some(parent) {
+      invariant @is_raised(signature, arguments, position) and @has_tie_in(signature, cell, tied)
+      invariant @lose_methods(signature, position, ruled_out)
       decreases signature[position].index
 
       proof needed.parent_stands_for_call(
         @hierarchy, @signatures, signature, arguments, position, parent,
       )
       signature[position] = parent
+      cell = @core.cell_of(signature)
+      proof same_methods_have_same_tie(self, signature, cell, first_cell, tied)
     }
   }
 
@@ -126,42 +131,52 @@ pub fn Table.proposal_for(self, arguments: [Kind]) -> List<Kind>? fails CallErro
   signature
 }
 
-// Returns the first parent that could replace one of a call's kinds and leave it the same tie.
+// Returns the first parent that could replace one of a call's kinds and leave it the same tie. A
+// long tie is slow to work out, so `ruled_out` remembers the groups that were found not to have it.
 fn Table.parent_with_tie(
   self,
   call: [Kind],
+  cell: Size,
   position: Size,
   tied: [Size],
-  first_cell: ProofOnly<Size>,
-) -> Kind? fails CallError {
-  proved require is_call(@hierarchy, @arity(), call) and position < call.size
-  proved require @has_tie_of(call, first_cell, tied)
-  claim succeeds
-    and if result is some(parent) {
-      @hierarchy.parents(call[position]).has(parent)
-        and keeps_methods(@hierarchy, @signatures, call, position, parent)
-    } else {
-      every parent in @hierarchy.parents(call[position]) {
-        not keeps_methods(@hierarchy, @signatures, call, position, parent)
-      }
+  edit ruled_out: Set<Size>,
+) -> Kind? {
+  proved require position < call.size and @has_tie_in(call, cell, tied)
+  proved require @lose_methods(call, position, ruled_out)
+  claim @lose_methods(call, position, ruled_out)
+  claim if result is some(parent) {
+    @hierarchy.parents(call[position]).has(parent)
+      and keeps_methods(@hierarchy, @signatures, call, position, parent)
+  } else {
+    every parent in @hierarchy.parents(call[position]) {
+      not keeps_methods(@hierarchy, @signatures, call, position, parent)
     }
+  }
 
-  cell = @core.cell_of(call)
   stride = @core.fields()[position].stride
   group = @group_of(position, call[position])
   spec parents = @hierarchy.parents(call[position])
-  proof same_methods_have_same_tie(self, call, cell, first_cell, tied)
-  for at in 0..@lineage.parent_count(call[position]) {
+  parent_count = @lineage.parent_count(call[position])
+  for at in 0..parent_count {
+    invariant @lose_methods(call, position, ruled_out)
     invariant every done in 0..at {
       not keeps_methods(@hierarchy, @signatures, call, position, parents[done])
     }
 
     parent = @lineage.parent(call[position], at)
     prove parent == parents[at]
-    above = cell + (@group_of(position, parent) - group) * stride
+    parent_group = @group_of(position, parent)
+    if ruled_out.has(parent_group) { continue }
+    above = cell + (parent_group - group) * stride
     prove above == @core.grid.with_group(cell, position, @group_at(position, parent))
     proof bases.raised_call_has_cell(@core.basis, @core.grid, cell, call, position, parent)
     if above == cell or @has_tie(above, tied, proof_only(cell)) { return parent }
+
+    // Other answers are quick to read, and nothing follows the last parent.
+    proof whole_group_loses_methods(self, call, position, parent)
+    if at + 1 < parent_count and @core.outcome_in(above) is :ambiguous {
+      ruled_out.add(parent_group)
+    }
   }
 
   none

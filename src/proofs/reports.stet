@@ -112,6 +112,34 @@ spec fn Table.is_raised(self, top: [Kind], call: [Kind], end: Int) -> Bool {
     }
 }
 
+// No kind in these groups could replace the call's kind at this position, and keep its methods.
+spec fn Table.lose_methods(self, call: [Kind], at: Int, groups: Set<Size>) -> Bool {
+  0 <= at < call.size and every kind: Kind {
+    if @hierarchy.has(kind) and groups.has(Size(@group_at(at, kind))) {
+      not keeps_methods(@hierarchy, @signatures, call, at, kind)
+    }
+  }
+}
+
+proof fn whole_group_loses_methods(built: Table, call: [Kind], at: Size, loser: Kind) {
+  require at < call.size == built.arity() and built.hierarchy.has(loser)
+  require not keeps_methods(built.hierarchy, built.signatures, call, at, loser)
+  claim every kind: Kind {
+    if built.hierarchy.has(kind) and built.group_at(at, kind) == built.group_at(at, loser) {
+      not keeps_methods(built.hierarchy, built.signatures, call, at, kind)
+    }
+  } by {
+    groups_differ_by_methods(built, at, kind, loser)
+  }
+}
+
+// The call is in the cell, which has this tie.
+spec fn Table.has_tie_in(self, call: [Kind], cell: Int, tied: [Size]) -> Bool {
+  @core.basis.is_in(@core.grid, cell, call)
+    and @core.grid.is_ambiguous(cell)
+    and @core.grid.is_tie(cell, tied)
+}
+
 // The cell has this tie, and the same methods as the call.
 spec fn Table.has_tie_of(self, call: [Kind], cell: Int, tied: [Size]) -> Bool {
   @core.grid.is_ambiguous(cell)
