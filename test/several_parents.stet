@@ -2,7 +2,7 @@
 // build, list of proposals and proposal for one call has two seconds, in any order of the
 // arguments.
 
-import dispatch { Answer, Hierarchy, Kind, Proposal, ProposalError, Table }
+import dispatch { Hierarchy, Kind, Proposal, ProposalError, Table }
 import /tests/timing { timed }
 
 type Proposed = listed(List<Proposal>) | refused(ProposalError)
@@ -122,11 +122,41 @@ fn check_paired_classes(classes: Classes, order: Order) {
   check(proposed == expected[3].signature, "proposal for a call")
 }
 
+// Many kinds are below both A and B.
+data Twins { kinds: Hierarchy, top: Kind, a: Kind, b: Kind, k: List<Kind>, last: Kind }
+
+fn add_twins() -> Twins {
+  var kinds = Hierarchy.new()
+  top = kinds.add("Any")
+  a = kinds.add("A", [top])
+  b = kinds.add("B", [top])
+  k = List.filled_by(500, number => kinds.add("K{number}", [top]))
+  twins = List.filled_by(100_000, number => kinds.add("T{number}", [a, b]))
+  Twins { kinds, top, a, b, k, last: twins[twins.size - 1] }
+}
+
+fn check_twins(twins: Twins, order: Order) {
+  Twins { kinds, top, a, b, k, last } = twins
+  var signatures: List<List<Kind>> = k.map(own => [own, own, top, top])
+  signatures.extend([[k[0], k[0], a, top], [k[1], k[1], b, top]])
+  signatures.extend([[k[2], top, top, top], [top, k[3], top, top]])
+  built = build(kinds, signatures.map(signature => order.of(signature)))
+  check(built.cell_count() == 1_004_004, "number of cells")
+
+  signature = order.of([k[2], k[3], top, top])
+  expected = Proposal { signature, replaces: :ambiguous([502, 503]) }
+  check(propose(built) == :listed([expected]), "proposals")
+  call = order.of([k[2], k[3], last, last])
+  check(quickly("one proposal", () => built.proposal_for(call)) == signature, "proposal for a call")
+}
+
 fn main() {
   classes = add_classes()
+  twins = add_twins()
   check_wide_tables(classes)
   for order in orders_of_four() {
     check_crossed_classes(classes, order)
     check_paired_classes(classes, order)
+    check_twins(twins, order)
   }
 }
