@@ -23,6 +23,13 @@ type Bulk =
   | repeats
   // Each kind of a chain is also below a kind that has all the classes but one.
   | long_climb
+  // Each kind is below the last two interfaces.
+  | twins
+  // Each kind reaches those two through parents of its own, and also lists another interface.
+  | cousins
+  // Each kind is below all the classes, by way of two halves, and also lists any two classes. So
+  // they're all in one group, but few of them have their parents in the same groups.
+  | mixed
 
 // The kinds that methods may declare. The interfaces are a chain, and then two that are below it.
 data Core { kinds: Hierarchy, top: Kind, classes: List<Kind>, interfaces: List<Kind> }
@@ -42,7 +49,8 @@ fn Core.new(class_count: Size) -> Core {
 }
 
 fn Core.with_bulk(self, bulk: Bulk, size: Size) -> Hierarchy {
-  var kinds = copy @kinds
+  var kinds = copy @kinds, rng = random.new(1)
+  ends = @interfaces.last_items(2)
   class_at = List.filled_by(size, number => @classes[number % @classes.size])
   match bulk {
     :below_strangers => {
@@ -58,6 +66,17 @@ fn Core.with_bulk(self, bulk: Bulk, size: Size) -> Hierarchy {
       most = add(edit kinds, @classes[1..])
       var last = add(edit kinds, @classes)
       for _ in 0..size { last = add(edit kinds, [most, last]) }
+    }
+    :twins => for _ in 0..size { _ = add(edit kinds, ends) }
+    :cousins => for _ in 0..size {
+      own = ends.map(end => add(edit kinds, [end]))
+      _ = add(edit kinds, own + [@interfaces[rng.below(@interfaces.size)]])
+    }
+    :mixed => {
+      halves = @classes.chunks(@classes.size / 2).map(half => add(edit kinds, half))
+      for class in class_at {
+        _ = add(edit kinds, [class, @classes[rng.below(@classes.size)]] + halves[..])
+      }
     }
   }
 
