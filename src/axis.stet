@@ -26,9 +26,13 @@ pub data Group {
   // The numbers of the group's first and last tops.
   first_top: u32,
   last_top: u32,
+  top_count: u32,
   // The group of one of the first top's parents, or this group if it has none.
   base: u32,
 }
+
+// Whether a group has too many tops to read them all in each of its cells.
+pub fn Group.is_crowded(self) -> Bool { @top_count > 8 }
 
 // The declared groups that are above `group`, but aren't at or above its base. A group may have
 // thousands, so they're kept as the words of a set, and this is one that isn't empty.
@@ -106,6 +110,7 @@ fn Axis.join_as_top(edit self, node: Size, parents: [u32], latest: u32, group: u
   top = @add_top(node, parents, latest)
   @tops[@groups[group].last_top].next = top
   @groups[group].last_top = top
+  @groups[group].top_count += 1
   @group_of_node.push(group)
   prove every number in 0..@groups.size { @first_node(number) == (old self).first_node(number) }
   proof groups_stay(old self, self)
@@ -125,7 +130,7 @@ inline fn Axis.start_group(edit self, node: Size, parents: [u32], base: u32) {
 
   top = @add_top(node, parents, base)
   @group_of_node.push(u32(@groups.size))
-  @groups.push(Group { first_top: top, last_top: top, base })
+  @groups.push(Group { first_top: top, last_top: top, top_count: 1, base })
   prove every number in 0..@groups.size - 1 { @first_node(number) == (old self).first_node(number) }
 }
 

@@ -5,7 +5,7 @@
 // adding those signatures can make new ties further down, so this repeats until there are none. A
 // round only counts the methods in each cell, and doesn't build a table.
 
-part proofs/settling, proofs/topmost
+part crowds, proofs/crowds, proofs/settling, proofs/topmost
 
 import ./answers { ProposalError }
 import ./axis as axes { Axis, Top }
@@ -112,6 +112,7 @@ type Round {
   // The nodes that a topmost call in that cell can have, and where each position's start.
   choices: List<u32> = [],
   choice_starts: List<Size> = [],
+  crowds: Crowds = Crowds {},
   // The signatures that this round has added to `nodes`.
   added: ProofOnly<List<List<u32>>> = proof_only([]),
 }
@@ -129,6 +130,7 @@ simd fn Round.propose_all(edit self, grid: Grid) fails ProposalError {
   row_size = grid.row_size()
   var row: Size = 0
   @groups.fill(0)
+  @crowds.met.clear()
   @added = proof_only([])
   proof digits.total_is_positive(bases_of(grid.axes), 0)
   proof digits.zeros_add_nothing(bases_of(grid.axes), @groups, @groups[..last], 0, last)
@@ -201,10 +203,11 @@ inline fn Round.propose_in_block(
     lane = bits.take_first(edit open)
     cell = row + column + lane
     proof closed_cells_are_skipped(grid, self, block, end, all_open, next, cell, given, limit)
-    if has_topmost_call(grid, cell, last, column + lane)
+    @groups[last] = u32(column + lane)
+    if may_have_topmost_call(grid, cell, last, column + lane)
         and grid.counts[cell] > 0
-        and not bits.has(grid.signature_cells, cell) {
-      @groups[last] = u32(column + lane)
+        and not bits.has(grid.signature_cells, cell)
+        and @crowds.have_choices(grid, cell, @groups) {
       @propose_in(grid, cell, given, limit)
     } else {
       prove every call: List<u32> { not is_proposal(grid, cell, call) } by {
@@ -218,7 +221,8 @@ inline fn Round.propose_in_block(
   proof closed_cells_are_skipped(grid, self, block, end, all_open, next, end, given, limit)
 }
 
-// Returns a bit for each cell in a block that has a call which is topmost at this position.
+// Returns a bit for each cell in a block that has a call which is topmost at this position. A
+// crowded group is left for later, so all its cells get one.
 inline fn topmost_in_block(
   grid: Grid,
   block: Size,
@@ -231,11 +235,13 @@ inline fn topmost_in_block(
     and block < end <= min(block + block_size, grid.cell_count)
   proved require every cell in block..end { grid.group_in(cell, position) == group }
   claim every cell in block..end {
-    has_bit(result, cell - block) == has_choice(grid, cell, position)
+    has_bit(result, cell - block) == may_have_choice(grid, cell, position)
   }
 
   axis = grid.axes[position]
   proof group_is_in_axis(grid, block, position)
+  if axis.groups[group].is_crowded() { return u32.max_value() }
+
   var found: u64 = 0, next: Size? = Size(axis.groups[group].first_top)
   while next is some(number) {
     invariant is_walking(axis, group, next)
@@ -273,14 +279,16 @@ inline fn topmost_in_block(
   found
 }
 
-// Whether a cell has a call which is topmost at this position.
-inline fn has_topmost_call(grid: Grid, cell: Size, position: Size, group: Size) -> Bool {
+// Whether a cell has a call which is topmost at this position, or its group there is crowded.
+inline fn may_have_topmost_call(grid: Grid, cell: Size, position: Size, group: Size) -> Bool {
   proved require grid.is_valid() and position < grid.axes.size and cell < grid.cell_count
   proved require grid.group_in(cell, position) == group
-  claim result == has_choice(grid, cell, position)
+  claim result == may_have_choice(grid, cell, position)
 
   axis = grid.axes[position]
   proof group_is_in_axis(grid, cell, position)
+  if axis.groups[group].is_crowded() { return true }
+
   var next: Size? = Size(axis.groups[group].first_top)
   while next is some(number) {
     invariant is_walking(axis, group, next)
@@ -330,7 +338,7 @@ fn Round.propose_in(
 
   claim if fails { fails :too_many(_) and has_too_many(grid, limit) }
 
-  find_choices(edit @choices, edit @choice_starts, grid, cell, @groups)
+  find_choices(edit @choices, edit @choice_starts, edit @crowds, grid, cell, @groups)
   spec calls = combinations(@choices, @choice_starts)
   proof combinations_are_the_proposals(grid, cell, @choices, @choice_starts)
   proof cell_adds_its_proposals(grid, cell, @added, calls)
@@ -351,38 +359,56 @@ fn Round.propose_in(
 inline fn find_choices(
   edit choices: List<u32>,
   edit starts: List<Size>,
+  edit crowds: Crowds,
   grid: Grid,
   cell: Size,
   groups: [u32],
 ) {
-  proved require grid.is_valid() and has_groups(grid.axes, cell, groups)
+  proved require grid.is_valid() and has_groups(grid.axes, cell, groups) and crowds.are_for(grid)
   claim starts.size == grid.axes.size + 1 and are_choices(grid, cell, choices, starts)
+  claim crowds.are_for(grid)
 
   choices.clear()
   starts.clear()
   starts.push(0)
   for position, axis in grid.axes {
     invariant starts.size == position + 1 and are_choices(grid, cell, choices, starts)
+    invariant crowds.are_for(grid)
 
     group = groups[position]
-    spec earlier = choices
-    proof group_is_in_axis(grid, cell, position)
-    var next: Size? = Size(axis.groups[group].first_top)
-    while next is some(number) {
-      invariant is_walking(axis, group, next) and earlier.is_prefix_of(choices)
-      invariant lists_choices(
-        grid,
-        cell,
-        position,
-        choices[earlier.size..],
-        next else axis.tops.size,
-      )
-
-      if is_topmost_at(grid, cell, position, group, number) { choices.push(axis.tops[number].node) }
-      next = axis.next_top(number)
+    if axis.groups[group].is_crowded() {
+      choices.extend(crowds.choices_in(grid, cell, position, group))
+    } else {
+      add_choices(edit choices, grid, cell, position, group)
     }
 
     starts.push(choices.size)
+  }
+}
+
+// Adds the nodes that a topmost call in a cell can have at one position.
+inline fn add_choices(
+  edit choices: List<u32>,
+  grid: Grid,
+  cell: Size,
+  position: Size,
+  group: Size,
+) {
+  spec earlier = old choices
+  proved require grid.is_valid() and position < grid.axes.size and cell < grid.cell_count
+  proved require grid.group_in(cell, position) == group
+  claim earlier.is_prefix_of(choices)
+    and lists_all_choices(grid, cell, position, choices[earlier.size..])
+
+  axis = grid.axes[position]
+  proof group_is_in_axis(grid, cell, position)
+  var next: Size? = Size(axis.groups[group].first_top)
+  while next is some(number) {
+    invariant is_walking(axis, group, next) and earlier.is_prefix_of(choices)
+    invariant lists_choices(grid, cell, position, choices[earlier.size..], next else axis.tops.size)
+
+    if is_topmost_at(grid, cell, position, group, number) { choices.push(axis.tops[number].node) }
+    next = axis.next_top(number)
   }
 }
 

@@ -1,5 +1,6 @@
 // Compares the tables with their plain version, whose answers are proved.
 
+import random
 import ../dispatch { BuildError, Proposal, ProposalError, Table }
 import ./plain/tables as plain
 
@@ -86,4 +87,20 @@ test "tables are the same when a kind has many parents" (seed: u64) {
   }
 
   expect_same_in(world)
+}
+
+// The methods only declare the first eight kinds. The others are below three of those each, so a
+// group has many kinds with no parent in it, and a tie may need some of them and not others.
+test "proposals are the same when many unrelated kinds share a group" (seed: u64) {
+  arity = each(1, 2, 3)
+  var world = random_world(seed, 8, arity, 5), rng = random.new(seed)
+  for kind in 1..4 { world.parents[kind] = [0] }
+  for _ in 0..[120, 60, 36][arity - 1] {
+    world.parents.push(List.filled_by(3, _ => Size(1 + rng.below(7))))
+  }
+
+  fast = world.build()
+  slow = plain.Table.build(world.hierarchy(), arity, fast.signatures)
+  expect (Proposed.listed(fast.proposals(400)) catch e { :refused(e) })
+    == (Proposed.listed(slow.proposals(400)) catch e { :refused(e) })
 }

@@ -28,6 +28,10 @@ spec fn has_choice(grid: Grid, cell: Int, at: Int) -> Bool {
   grid.axes.get(at) is some(axis) and has_choice_before(grid, cell, at, axis.tops.size)
 }
 
+spec fn may_have_choice(grid: Grid, cell: Int, at: Int) -> Bool {
+  is_in_crowd(grid, cell, at) or has_choice(grid, cell, at)
+}
+
 // Some method applies in the cell, and it's no method's signature.
 spec fn is_open_cell(grid: Grid, cell: Int) -> Bool {
   0 <= cell < grid.cell_count
@@ -64,6 +68,7 @@ spec fn are_all_proposals(grid: Grid, calls: [List<u32>], end: Int) -> Bool {
 // The round has added to `given` just the proposals of the cells before `end`.
 spec fn Round.has_proposed(self, grid: Grid, end: Int, given: [u32], limit: Int) -> Bool {
   are_all_proposals(grid, @added, end)
+    and @crowds.are_for(grid)
     and @room + @added.size == limit
     and given.is_prefix_of(@nodes)
     and @nodes.size == (grid.method_cells.size + @added.size) * grid.axes.size
@@ -83,14 +88,15 @@ spec fn has_too_many(grid: Grid, limit: Int) -> Bool {
   any calls: Calls { is_too_many(grid, calls, limit) }
 }
 
-// A block's cell has a bit just if it has a choice at each position from `start` on, but the last.
+// A block's cell has a bit just if it may have a choice at each position from `start` on, apart
+// from the last.
 spec fn are_open(grid: Grid, block: Int, end: Int, open: u64, start: Int) -> Bool {
   (every lane in 0..64 {
     if has_bit(open, lane) { block + lane < end }
   })
     and every cell in block..end {
       has_bit(open, cell - block)
-        == every at in start..grid.axes.size - 1 { has_choice(grid, cell, at) }
+        == every at in start..grid.axes.size - 1 { may_have_choice(grid, cell, at) }
     }
 }
 
@@ -112,6 +118,10 @@ spec fn lists_choices(grid: Grid, cell: Int, at: Int, nodes: [u32], end: Int) ->
     }
 }
 
+spec fn lists_all_choices(grid: Grid, cell: Int, at: Int, nodes: [u32]) -> Bool {
+  grid.axes.get(at) is some(axis) and lists_choices(grid, cell, at, nodes, axis.tops.size)
+}
+
 spec fn are_starts(choices: [u32], starts: [Size]) -> Bool {
   starts.size > 0
     and starts[0] == 0
@@ -131,7 +141,7 @@ spec fn are_choices(grid: Grid, cell: Int, choices: [u32], starts: [Size]) -> Bo
   are_starts(choices, starts)
     and starts.size <= grid.axes.size + 1
     and every at in 0..starts.size - 1 {
-      lists_choices(grid, cell, at, choices_at(choices, starts, at), grid.axes[at].tops.size)
+      lists_all_choices(grid, cell, at, choices_at(choices, starts, at))
     }
 }
 
