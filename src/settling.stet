@@ -187,7 +187,8 @@ inline fn Round.propose_in_block(
     invariant are_open(grid, block, end, open, position)
 
     spec earlier = open
-    open &= topmost_in_block(grid, row + column, position, @groups[position], proof_only(Size(end)))
+    open =
+      topmost_in_block(grid, row + column, open, position, @groups[position], proof_only(Size(end)))
     prove are_open(grid, block, end, open, position)
     if open == 0 { break }
   }
@@ -221,11 +222,12 @@ inline fn Round.propose_in_block(
   proof closed_cells_are_skipped(grid, self, block, end, all_open, next, end, given, limit)
 }
 
-// Returns a bit for each cell in a block that has a call which is topmost at this position. A
-// crowded group is left for later, so all its cells get one.
+// Returns the bits of those of a block's open cells that have a call which is topmost at this
+// position. A crowded group is left for later, so all its cells stay open.
 inline fn topmost_in_block(
   grid: Grid,
   block: Size,
+  open: u64,
   position: Size,
   group: Size,
   end: ProofOnly<Size>,
@@ -234,28 +236,31 @@ inline fn topmost_in_block(
     and position < grid.axes.size
     and block < end <= min(block + block_size, grid.cell_count)
   proved require every cell in block..end { grid.group_in(cell, position) == group }
-  claim every cell in block..end {
-    has_bit(result, cell - block) == may_have_choice(grid, cell, position)
+  claim result & ~open == 0 and every cell in block..end {
+    has_bit(result, cell - block)
+      == (has_bit(open, cell - block) and may_have_choice(grid, cell, position))
   }
 
   axis = grid.axes[position]
   proof group_is_in_axis(grid, block, position)
-  if axis.groups[group].is_crowded() { return u32.max_value() }
+  if axis.groups[group].is_crowded() { return open }
 
   var found: u64 = 0, next: Size? = Size(axis.groups[group].first_top)
   while next is some(number) {
-    invariant is_walking(axis, group, next)
+    invariant is_walking(axis, group, next) and found & ~open == 0
     invariant every cell in block..end {
       has_bit(found, cell - block)
-        == has_choice_before(grid, cell, position, next else axis.tops.size)
+        == (has_bit(open, cell - block)
+          and has_choice_before(grid, cell, position, next else axis.tops.size))
     }
 
     top = axis.tops[number]
     parents = axis.parents(top)
-    var gains: u64 = u32.max_value()
+    var gains = open
     for at, parent in parents {
-      invariant every cell in block..end {
-        has_bit(gains, cell - block) == loses_methods(grid, cell, position, parents[..at])
+      invariant gains & ~open == 0 and every cell in block..end {
+        has_bit(gains, cell - block)
+          == (has_bit(open, cell - block) and loses_methods(grid, cell, position, parents[..at]))
       }
 
       prove every cell in block..end {
@@ -263,16 +268,18 @@ inline fn topmost_in_block(
       }
 
       gains &= grid.gains(block, block + (parent - group) * grid.strides[position])
+      if gains == 0 { break }
     }
 
     prove every cell in block..end {
-      has_bit(gains, cell - block) == is_choice(grid, cell, position, top.node)
+      has_bit(gains, cell - block)
+        == (has_bit(open, cell - block) and is_choice(grid, cell, position, top.node))
     } by {
       top_has_node_parents(grid, cell, position, number)
     }
 
     found |= gains
-    if found == u32.max_value() { break }
+    if found == open { break }
     next = axis.next_top(number)
   }
 

@@ -50,6 +50,12 @@ pub inline fn spread(edit counts: [u32], axis: Axis, stride: Size) {
 inline fn add_run(edit counts: [u32], group: Size, above: Size, stride: Size) {
   claim adds_run(old counts, counts, stride, group, above)
 
+  // A group may have hundreds of others added to it, so the shortest runs skip the loop.
+  if stride == 1 {
+    counts[group] += counts[above]
+    return
+  }
+
   counts.edit_split(group * stride, (edit earlier, edit later) => {
     from = earlier.chunk(above, stride)
     edit to = later[..stride]
