@@ -152,7 +152,11 @@ fn Axis.add_top(edit self, node: Size, parents: [u32], first_parent: u32) -> u32
     }
 
     group = @group_of_node[parent]
-    if group != first_parent {
+    if group == first_parent { continue }
+    if parents.size == 2 {
+      // This is the only other parent, so most tables never need `last_listed`.
+      @all_parents.push(group)
+    } else {
       @last_listed.grow_to(@groups.size, 0)
       list_once(edit @all_parents, parents_start, group, edit @last_listed[group])
     }

@@ -205,9 +205,9 @@ inline fn Round.propose_in_block(
     cell = row + column + lane
     proof closed_cells_are_skipped(grid, self, block, end, all_open, next, cell, given, limit)
     @groups[last] = u32(column + lane)
-    if may_have_topmost_call(grid, cell, last, column + lane)
+    if not bits.has(grid.signature_cells, cell)
         and grid.counts[cell] > 0
-        and not bits.has(grid.signature_cells, cell)
+        and may_have_topmost_call(grid, cell, last, column + lane)
         and @crowds.have_choices(grid, cell, @groups) {
       @propose_in(grid, cell, given, limit)
     } else {
