@@ -86,6 +86,30 @@ fn check_many_parents() {
   check(tables.all(built => built.proposals().size == 1), "proposals with many parents")
 }
 
+// The methods declare seventy kinds, and every later kind has the same parents, below the last.
+fn check_many_declared(parent_count: Size) {
+  var kinds = Hierarchy.new(), tables = List<Table>()
+  root = kinds.add("Any")
+  d = List.filled_by(70, number => kinds.add("D{number}", [root]))
+  e = List.filled_by(parent_count, number => kinds.add("E{number}", [d[69]]))
+  var signatures: List<List<Kind>> = d.map(own => [own, root])
+  signatures.extend([[e[0], root], [root, d[0]]])
+  for number in 0..4000 {
+    _ = kinds.add("N{number}", e)
+    if number % 2 == 1 { tables.push(Table.build(kinds, 2, signatures)) }
+  }
+
+  proposed: List<List<Kind>> = (d + [e[0]]).map(own => [own, d[0]])
+  for built in [tables[0], tables[1999]] {
+    check(built.cell_count() == 144, "number of cells with many declared kinds")
+    check(built.proposals().map(proposal => proposal.signature) == proposed, "71 proposals")
+  }
+
+  last = kinds.at(kinds.size() - 1)
+  check(tables[1999].lookup([last, root]) == :method(70), "answer for (N3999, Any)")
+  check(tables[1999].lookup([last, d[0]]) == :ambiguous([70, 71]), "answer for (N3999, D0)")
+}
+
 fn main() {
   check_untied()
   check_peak(50_000_000, "the tables with no ties")
@@ -95,4 +119,8 @@ fn main() {
   check_peak(50_000_000, "the tables with abstract kinds")
   check_many_parents()
   check_peak(50_000_000, "the tables whose kinds have many parents")
+  check_many_declared(parent_count: 2)
+  check_peak(50_000_000, "the tables that declare many kinds")
+  check_many_declared(parent_count: 30)
+  check_peak(50_000_000, "the tables that declare many kinds, above kinds with many parents")
 }
