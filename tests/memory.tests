@@ -1,5 +1,6 @@
 // Counts the bytes that a build asks for. That includes those it frees, so it's more than its peak.
 
+import random
 import sim
 import ../dispatch { Hierarchy, Kind, Table }
 import ./shapes { Shape }
@@ -105,6 +106,28 @@ test "a small table with a tie keeps a few bytes for each kind, whatever their p
     expect built.has_ambiguities() and copies.size == 1
     expect bytes <= 4096 + 2 * hierarchy.size()
   }
+}
+
+// Besides its cells, its methods and its ties, a table only has a few bytes for each kind.
+test "a kept table costs no copy of the hierarchy, however many kinds its methods declare" {
+  seed = u64(each(0..40))
+  hierarchy = shapes.draw(seed, 2, 500).kinds
+  var rng = random.new(seed)
+  first = hierarchy.at(0)
+  last = hierarchy.at(hierarchy.size() - 1)
+  var signatures: List<List<Kind>> = [[first, last], [last, first]]
+  for number in 0..min(each(3, 70, 120), hierarchy.size()) {
+    index = if seed % 2 == 0 { number } else { rng.below(hierarchy.size()) }
+    signatures.push_unique([hierarchy.at(index), first])
+  }
+
+  built = Table.build(hierarchy, 2, signatures)
+  ties = Set.of(built.ambiguities().map(ambiguity => ambiguity.tied)).into_list()
+  own_bytes = 4 * built.cell_count() + 80 * signatures.size + ties.sum(tied => 8 + 2 * tied.size)
+  var copies = List<Table>()
+  bytes = sim.bytes_allocated(() => copies.push(built))
+  expect built.signatures == copies[0].signatures
+  expect bytes <= 4096 + own_bytes + 4 * hierarchy.size()
 }
 
 test "the count takes no memory, and the first reports take none for the others" {
