@@ -12,6 +12,7 @@ import ./digits { number_of }
 import ./grid as grids { Grid, bases_of, has_groups }
 import ./kinds { Hierarchy, Kind, kind_at }
 import ./layout { Field, Layout, Shift, Width }
+import ./lineage { Lineage }
 import ./needed { is_least_settling, needs_more_signatures, outgrows }
 import ./search {
   are_distinct, comes_before, is_ascending, is_call, needs_more_cells, search_finds,
@@ -50,14 +51,22 @@ type Details {
 type Ties {
   // The number of ambiguous cells.
   count: Size,
-  skeleton: Skeleton,
-  // The nodes of the methods' signatures, one signature after another.
-  nodes: List<u32>,
+  // This is only kept if it's small.
+  outline: Outline?,
   // The index of the first kind in each group, at each position.
   first_kinds: List<List<u32>>,
   // This is only kept if some tie is unlisted.
   finder: Box<TieFinder>?,
 }
+
+// What the proposals are worked out from.
+type Outline {
+  skeleton: Frozen<Skeleton>,
+  // The nodes of the methods' signatures, one signature after another.
+  nodes: List<u32>,
+  basis: ProofOnly<Basis>,
+}
+  claim @basis.is_valid() and identical(@basis.skeleton, @skeleton.value) and @basis.nodes == @nodes
 
 // A copy of what a lookup needs, in narrow numbers. If they don't fit, the arity here is 0.
 type Quick {
@@ -116,9 +125,14 @@ pub fn Core.new(
 
     finder = if take filled.finder is some(kept) { Box.of(kept) } else { none }
     count = count_ties(counted, filled.entries)
-    var kept_skeleton = take reduced
-    kept_skeleton.shrink_to_fit()
-    ties = Box.of(Ties { count, skeleton: kept_skeleton, nodes, first_kinds, finder })
+    var outline: Outline? = none
+    if reduced.byte_count() <= max_skeleton_bytes(hierarchy.size(), nodes.size) {
+      var small = take reduced
+      small.shrink_to_fit()
+      outline = Outline { skeleton: Frozen.of(small), nodes, basis: proof_only(basis) }
+    }
+
+    ties = Box.of(Ties { count, outline, first_kinds, finder })
   }
 
   details = Details {
@@ -142,6 +156,12 @@ pub fn Core.new(
     basis: proof_only(basis),
     grid: proof_only(counted),
   }
+}
+
+// A skeleton can be as large as the hierarchy, and tables don't share theirs. So one is only kept
+// if it takes little beside the labels and the signatures.
+fn max_skeleton_bytes(kind_count: Size, signature_kind_count: Size) -> Int {
+  1024 + 2 * kind_count + 16 * signature_kind_count
 }
 
 // Counts the ambiguous cells.
@@ -509,8 +529,14 @@ inline fn Core.next_tie(self, start: Size) -> Size? {
   none
 }
 
-pub fn Core.proposals(self, max_proposals: Size) -> List<Proposal> fails ProposalError {
+pub fn Core.proposals(
+  self,
+  lineage: Lineage,
+  signatures: [List<Kind>],
+  max_proposals: Size,
+) -> List<Proposal> fails ProposalError {
   spec given = @basis.signatures
+  proved require @basis.hierarchy.has_lineage(lineage) and signatures == given
   claim if succeeds {
     is_least_settling(
       @basis.hierarchy,
@@ -547,8 +573,15 @@ pub fn Core.proposals(self, max_proposals: Size) -> List<Proposal> fails Proposa
   }
 
   arity = @fields().size
-  settled =
-    settling.settle(ties.skeleton, arity, ties.nodes, @details.max_cells, max_proposals, @basis)
+  var outline = ties.outline else @whole_outline(lineage, signatures)
+  settled = settling.settle(
+    outline.skeleton,
+    arity,
+    take outline.nodes,
+    @details.max_cells,
+    max_proposals,
+    outline.basis,
+  )
   spec all = settled.basis.signatures
   proof index_splits(all.size, 0, arity)
   count = settled.nodes.size / arity - @details.method_count
@@ -562,13 +595,24 @@ pub fn Core.proposals(self, max_proposals: Size) -> List<Proposal> fails Proposa
     }
 
     nodes = settled.nodes.chunk(@details.method_count + number, arity)
-    signature = short_list(arity, at => kind_at(ties.skeleton.kinds[nodes[at]]))
+    signature = short_list(arity, at => kind_at(outline.skeleton.kinds[nodes[at]]))
     prove settled.basis.is_reduced(all[given.size + number], nodes)
     found.push(@proposal_of(signature))
   }
 
   prove given + found.map(proposal => proposal.signature) == all
   found
+}
+
+// Makes an outline in which every kind is a node, for a table that didn't keep its own.
+fn Core.whole_outline(self, lineage: Lineage, signatures: [List<Kind>]) -> Outline {
+  proved require @basis.hierarchy.has_lineage(lineage) and signatures == @basis.signatures
+  claim result.is_for(@basis)
+
+  (whole, placement) = skeleton.whole(lineage, proof_only(@basis.hierarchy))
+  nodes = placement.nodes_of(signatures, @fields().size)
+  spec basis = Basis { ..@basis, skeleton: whole, placement, nodes }
+  Outline { skeleton: Frozen.of(whole), nodes, basis: proof_only(basis) }
 }
 
 inline fn Core.proposal_of(self, take signature: List<Kind>) -> Proposal {

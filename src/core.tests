@@ -73,7 +73,7 @@ test "answers are right on both sides of the last entry that fits in 16 bits" {
     })
 
   expect core.tie_count() == tie_count
-  expect core.proposals(2).size == tie_count
+  expect core.proposals(hierarchy.lineage(), signatures, 2).size == tie_count
 
   // A miss is stored as the number of methods, and the first tie as two more than that. With 65,536
   // methods and no ties there's no miss, so the entries fit though the count doesn't.

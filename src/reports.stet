@@ -84,7 +84,7 @@ pub fn Table.proposals(self, max_proposals: Size = default_max_proposals) -> Lis
     }
   }
 
-  @core.proposals(max_proposals)
+  @core.proposals(@lineage, @signatures, max_proposals)
 }
 
 // Returns a signature that settles this one call, or none if the call isn't ambiguous. It's always

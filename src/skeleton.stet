@@ -28,6 +28,10 @@ pub type Skeleton {
 
 pub fn Skeleton.size(self) -> Size { @kinds.size }
 
+pub fn Skeleton.byte_count(self) -> Size {
+  4 * (@kinds.size + @all_parents.size + @parent_starts.size)
+}
+
 pub fn Skeleton.shrink_to_fit(edit self) {
   claim identical(self, old self)
 
