@@ -127,6 +127,24 @@ test "proposals are refused if the table would outgrow its limit with them" {
     == "with the proposed signatures, the table needs 4 cells, but max_cells is 3"
 }
 
+test "a refusal of the proposals gives the least that the table could need" {
+  // Each pair of kinds is below both of the pair before, so each takes another round.
+  parents: List<List<Size>> = List.filled_by(10, kind => {
+    if kind < 2 { [] } else { [Size(kind / 2 * 2 - 2), Size(kind / 2 * 2 - 1)] }
+  })
+
+  world = World { parents, arity: 1, signatures: [[0], [1]] }
+  hierarchy = world.hierarchy()
+  signatures = world.build().signatures
+  tight = Table.build(hierarchy, 1, signatures, 3)
+  refusal = "with the proposed signatures, the table needs at least 5 cells, but max_cells is 3"
+  expect ("{tight.proposals().size}" catch problem { "{problem}" }) == refusal
+  expect ("{tight.short_proposals().size}" catch problem { "{problem}" }) == refusal
+  expect Table.build(hierarchy, 1, signatures, 10).proposals().size == 8
+  expect ("{Table.build(hierarchy, 1, signatures, 2).cell_count()}" catch problem { "{problem}" })
+    == "the table needs 3 cells, but max_cells is 2"
+}
+
 test "the generated worlds often have ties, and some have ties that proposals make" {
   sample = List.filled_by(100, seed => worlds(u64(seed))).flat_map(five => five)
   proposals = sample.map(world => world.build().proposals())
