@@ -145,6 +145,42 @@ test "a refusal of the proposals gives the least that the table could need" {
     == "the table needs 3 cells, but max_cells is 2"
 }
 
+// Checks what a reader would take from a message such as "... needs at least 3 x 4 cells, ...".
+fn expect_true_size(message: Str, limit: Size, needed: Size) {
+  size = (message.cut_text("needs ").1 else panic("{message}")).cut_text(" cells").0
+  var stated = 1
+  for count in size.words().filter_map(word => word.to_int()) { stated *= count }
+  if size.starts_with("at least ") {
+    expect limit < stated <= needed
+  } else {
+    expect stated == needed
+  }
+}
+
+test "no refusal says that a size is enough when it isn't" (seed: u64) {
+  // With both roots declared, most of these worlds take several rounds to settle.
+  arity = each(1, 2, 3)
+  var world = tangled_world(seed, [14, 8, 5][arity - 1], arity, 2)
+  for root in 0..2 { world.signatures.push_unique(List.filled(arity, Size(root))) }
+  hierarchy = world.hierarchy()
+  roomy = world.build()
+  size = roomy.cell_count()
+  settled_size = world.settled().build().cell_count()
+  for limit in size - 1..min(settled_size, size + 8) {
+    built = Table.build(hierarchy, world.arity, roomy.signatures, limit) catch problem {
+      expect_true_size("{problem}", limit, size)
+      continue
+    }
+
+    expect_true_size("{built.proposals().size}" catch problem { "{problem}" }, limit, settled_size)
+    expect_true_size(
+      "{built.short_proposals().size}" catch problem { "{problem}" },
+      limit,
+      settled_size,
+    )
+  }
+}
+
 test "the generated worlds often have ties, and some have ties that proposals make" {
   sample = List.filled_by(100, seed => worlds(u64(seed))).flat_map(five => five)
   proposals = sample.map(world => world.build().proposals())
