@@ -71,14 +71,12 @@ BuildError is Shown {
 }
 
 TooLarge is Shown {
-  fn text(self) -> Text {
-    if @group_counts.is_empty() {
-      return "the table needs one cell, but max_cells is {@max_cells}"
-    }
+  fn text(self) -> Text { "the table needs {@cells()}, but max_cells is {@max_cells}" }
+}
 
-    shape = @group_counts.map(count => "{count}").join(" x ")
-    "the table needs {shape} cells, but max_cells is {@max_cells}"
-  }
+fn TooLarge.cells(self) -> Text {
+  if @group_counts.is_empty() { return "one cell" }
+  "{@group_counts.map(count => "{count}").join(" x ")} cells"
 }
 
 CallError is Shown {
@@ -100,7 +98,10 @@ ProposalError is Shown {
   fn text(self) -> Text {
     match self {
       :too_many(limit) => "settling every tie takes more signatures than max_proposals, {limit}"
-      :too_large(size) => "with the proposed signatures, {size}"
+      :too_large(size) => {
+        needed = "the table needs at least {size.cells()}"
+        "with the proposed signatures, {needed}, but max_cells is {size.max_cells}"
+      }
     }
   }
 }

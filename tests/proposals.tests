@@ -124,7 +124,7 @@ test "proposals are refused if the table would outgrow its limit with them" {
   expect Table.build(hierarchy, 1, built.signatures, 4).proposals().size == 2
   expect Table.build(hierarchy, 1, built.signatures, 3).proposals() fails too_large
   expect "{too_large}"
-    == "with the proposed signatures, the table needs 4 cells, but max_cells is 3"
+    == "with the proposed signatures, the table needs at least 4 cells, but max_cells is 3"
 }
 
 test "a refusal of the proposals gives the least that the table could need" {
