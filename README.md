@@ -109,7 +109,7 @@ fn main() {
 | `ambiguities(max_reports)` | Reports the first `max_reports` ambiguous cells, or all of them if you give no limit. Each report has the cell's groups, one of its calls, and the methods that tie. |
 | `ambiguity_count()`, `has_ambiguities()` | Say how many cells are ambiguous, or whether any is, without making their reports. |
 | `proposal_for(arguments)` | Returns a signature that settles one ambiguous call, such as a cell's `example`. |
-| `proposals(max_proposals)` | Returns the fewest signatures that together settle every tie. It fails if there are more than `max_proposals`, which is 10,000 unless you give it, or if the table wouldn't fit in `max_cells` with them. |
+| `proposals(max_proposals)` | Returns the fewest signatures that together settle every tie. It fails if there are more than `max_proposals`, which is 10,000 unless you give it, or if the table wouldn't fit in `max_cells` with them. The size in that refusal is only the least that it could need, so its message says "at least". |
 | `survey(bounds, max_reports)` | Covers the possible calls in which each kind is its bound or descends from it, or all possible calls if you give no bounds. It returns their `winners`, the `tie_count` and `miss_count` of their cells, and the first `max_reports` of those cells in `ties` and `misses`, or all of them if you give no limit. It fails only as a lookup of the bounds would. |
 | `short_proposals(max_proposals)` | Returns only the `proposals` that the possible calls need, in the same order. It's empty if no possible call ties, whatever the limits, and otherwise fails just as `proposals` does. |
 
@@ -145,12 +145,15 @@ Those lookups mostly wait for memory, and took 3.4 s and 8.4 s when the machine 
 
 - A cell takes 2 bytes, and 4 more while the table is being built. A kind takes the bytes that its groups at all the positions need together, which is usually 1 or 2. In a table with tens of thousands of methods, a cell may take 4.
 - You can build tables between additions, and keep them all. 2,000 tables of six cells, built while 4,000 kinds were added, took 12 MB. They share one record of the kinds, at 5 bytes for each kind and 4 for each parent. Adding a kind after a table is built copies at most 2.25 KB of that, and about a hundredth of the rest.
-- A table with a tie also keeps the kinds that it may have to propose: those that are declared, and those where unrelated ones meet. Each takes 8 bytes, and 4 for each parent. So those 2,000 tables took 84 MB when every kind was below the same two declared kinds, and needed a proposal. Past the first 62 of those, it may keep other kinds that have several parents too.
+- A table with a tie also keeps the kinds that it may have to propose, and their parents, but only if they take under 2 bytes for each kind of the hierarchy, beside 1 KB and 16 bytes for each kind in a signature. Otherwise `proposals` goes through all the kinds in each round. So those 2,000 tables took 13 MB when every kind needed a proposal, and 28 MB with 72 methods and thirty parents for each kind.
+- Parents that share a group are read once in a cell, and the kinds in a group aren't gone through in each cell. With a million cells and 100,000 classes, either all above one kind or all below the same two, a build or a list of proposals took under 0.2 seconds in every order of the arguments, and `proposal_for` took 20 ms.
+- Parents in different groups are each read in every cell of their child's group, so one such list costs about a pass over the cells. With 500 unlike kinds, each below about 500 declared ones, a million cells took 0.3 seconds to build, or 2 seconds if the last position had only one group.
+- A parent that's listed twice, or beside its own ancestor, changes no answer, but may cost what several parents do. With a method on each of 300,000 classes, that took 2.7 GB in place of 90 MB. In a chain of 1,000 declared kinds that each list all their ancestors, a million cells took up to 3.5 seconds to build.
 - Lookups are quickest with 1 to 4 arguments and 2-byte cells.
 - `lookup_in` keeps nothing, and takes no longer for a table with more cells. In the runtime's load it was about as quick as `lookup` on the table's own kinds. It took two to four times as long on newer kinds with one parent, and 0.5 to 1 µs on those with two.
-- Each `lookup_in` goes up through the newer kinds above its arguments. For 100,000 of them that took 0.4 ms in a chain, and about 10 ms if each had two parents. With several parents, it then reads up to 64 cells, or else goes through all the methods, and compares those that apply by going up through the kinds between them. A tie of 2,046 methods took under 1 ms, and two methods that were 100,000 kinds apart took 4 ms. At such depths a new build can be quicker than one call.
+- Each `lookup_in` goes up through the newer kinds above its arguments. For 100,000 of them that took 0.4 ms in a chain, and about 10 ms if each had two parents. With several parents, it then reads up to 64 cells, or else goes through all the methods, and compares those that apply by going up through the kinds between them. A tie of 2,046 methods took under 1 ms, and two methods that were 100,000 kinds apart took 4 ms. One call can take longer than a small table's build.
 - A table lists each different tie once, until the list takes 384 KB (twice that with 4-byte cells), or the build has worked out ties of a million methods in all. Any more are worked out when they're looked up. That takes 0.1 to 1 µs for a short tie and about 15 µs for one of a thousand methods, and the table then keeps a bit for every method in each group.
-- A build needs a few hundred bytes for each kind and method, and two kinds of bit set that `max_cells` doesn't limit. Even if it's then refused, it takes a few bits in each group for every declared kind that's above a kind with several parents. If the table fits and has a tie, it takes a bit in each group for every method. So 10,000 methods on as many kinds may take 12 MB more, and 100,000 over a gigabyte. With single inheritance and no ties it needs neither.
+- A build needs a few hundred bytes for each kind and method, and two kinds of bit set that `max_cells` doesn't limit. Even if it's then refused, it takes a few bits in each group for every declared kind that's above a kind with several parents. If the table fits and has a tie, it takes a bit in each group for every method. So 10,000 methods on as many kinds may take 12 MB more, and 100,000 can take several gigabytes to build. There's no limit in bytes. If each kind lists at most one parent, and there are no ties, it needs neither.
 - `proposals` goes through the cells again for each round of new ties. That's usually a few times, but each round takes longer than the last. A hierarchy made to need 1,000 rounds took 0.2 seconds, and one with 5,000, which is within the default `max_proposals`, took 11.
 - Each report has its own list of the methods that tie, so `ambiguities()` with no limit took 1.5 GB for half a million cells with long ties. With a limit, it stops at the last cell that it reports. `ambiguity_count` and `has_ambiguities` read no cells, and allocate nothing.
 - A survey goes through the kinds once for each position, and then reads only the cells that it covers. That took about 40 µs for 5,000 kinds at two positions, and 8 ms for a million cells. A table keeps nothing for it.
@@ -165,7 +168,7 @@ Those lookups mostly wait for memory, and took 3.4 s and 8.4 s when the machine 
 | grid.stet, sums.stet | Count the methods that apply in each cell |
 | cells.stet, ties.stet | Copy each answer from a more general cell with the same count, or else work it out |
 | layout.stet, core.stet | Pack each kind's groups, and look calls up |
-| settling.stet | Finds the proposals from the counts |
+| settling.stet, crowds.stet | Find the proposals from the counts |
 | walk.stet, surveys.stet | Go through the cells that have a possible call within some bounds |
 | shortlist.stet | Keeps the proposals that win a possible call, and that the more general ones don't make needless |
 | newer.stet | Finds the cells that bear on a call with newer kinds |
@@ -227,8 +230,8 @@ The claims are in src/kinds.stet, src/tables.stet, src/newer.stet, src/reports.s
 ## What's only tested
 - That groups are numbered in the order of their first kinds, whichever kinds are abstract, that an example from `ambiguities` is made of those kinds, the order of the kinds in a group and that none is listed twice, and the order of the proposals.
 - That abstract kinds change nothing in what `ambiguities`, `proposals` and `proposal_for` return, beyond what's proved of each above.
-- What `describe` writes, which error you get if there's more than one problem, and what the errors hold and say. That includes `lookup_in` and a survey having the same errors as `lookup`, and the short list the same as the full one.
-- That the listed ties keep within their limit, the memory that grouping the kinds takes, that a kept table doesn't cost a copy of the hierarchy, that a limit on the reports saves the time and memory of the others, that a survey's time doesn't grow with the calls or the cells that it doesn't cover, and that `lookup_in` stays quick in a large table. The other figures under "Speed and memory" are only measured.
+- What `describe` writes, which error you get if there's more than one problem, and what the errors hold and say. That includes `lookup_in` and a survey having the same errors as `lookup`, the short list the same as the full one, and the size in a refusal being exact for a build, and never too large for the proposals.
+- That the listed ties keep within their limit, the memory that grouping the kinds takes, that a kept table doesn't cost a copy of the hierarchy, that long lists of parents and many kinds in one group cost no time in each cell, that a limit on the reports saves the time and memory of the others, that a survey's time doesn't grow with the calls or the cells that it doesn't cover, and that `lookup_in` stays quick in a large table. The other figures under "Speed and memory" are only measured.
 
 The tests also check the proved rules, in case a claim says the wrong thing:
 - The tables, their surveys and their short lists are compared with a slow model that's written from the spec, on generated hierarchies.
@@ -236,6 +239,8 @@ The tests also check the proved rules, in case a claim says the wrong thing:
 - src/core.tests checks every answer of tables that sit on the limits where the storage changes: 65,533 to 65,536 methods with and without ties, and the last tie that fits in the list.
 - test/large.stet checks every answer of a table at the default limit, of a very deep one, and of one with over 65,536 methods.
 - test/drawn_shapes.stet draws very wide, deep and tangled hierarchies, and compares the groups, the proposals and some lookups with the plain version's. It also fails if a build or its proposals take much longer than they do there.
+- test/several_parents.stet checks tables of a million cells over 100,000 classes, in every order of their arguments. Each build, list of proposals and `proposal_for` has two seconds.
+- test/costs_add_up.stet draws large tables, and fails if 100,000 more kinds or parents, which make no new cells, slow them much.
 - tests/memory.tests counts the bytes that grouping the kinds and keeping a table take, on those shapes, and those that the first reports and a survey take.
 - tests/kept.tests adds kinds to a hierarchy and to its copies, and checks all that the earlier tables say. test/kept_tables.stet keeps 2,000 such tables in under 50 MB.
 - tests/newer.tests compares `lookup_in` with the slow model. test/newer_kinds.stet compares it with new builds on drawn shapes, and times it on tables of a million cells and on kinds that are 100,000 deep.

@@ -256,7 +256,7 @@ type Reducer {
   branch_of_kind: List<u32>,
   label_of_branch: List<u32>,
   // For each label, a bit for each of the first 63 labels that is at or above it. Those are the
-  // most general nodes. Not knowing about the others only makes a few more nodes than are needed.
+  // most general nodes. Not knowing about the others only makes more nodes than are needed.
   ancestors: List<u64>,
   cuts: ProofOnly<List<u32>>,
   blank: ProofOnly<Size?>,
