@@ -68,7 +68,6 @@ fn Crowd.choices_in(
   stride = grid.strides[position]
   keepers =
     @parents.filter(parent => grid.counts[cell + (parent - group) * stride] == grid.counts[cell])
-  prove are_keepers(grid, cell, position, @parents, keepers)
   if @choices.get(keepers) is some(known) { return known }
 
   var choices = List<u32>()

@@ -115,6 +115,8 @@ pub fn Table.proposal_for(self, arguments: [Kind]) -> List<Kind>? fails CallErro
     var ruled_out = Set<Size>()
     while @parent_with_tie(signature, cell, position, tied, edit ruled_out) is some(parent) {
       invariant @is_raised(signature, arguments, position) and @has_tie_in(signature, cell, tied)
+
+      // The same methods apply at each step, so a group that was ruled out stays so.
       invariant @lose_methods(signature, position, ruled_out)
       decreases signature[position].index
 

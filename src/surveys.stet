@@ -156,6 +156,7 @@ fn Table.walk_within(self, bounds: [Kind]?) -> Walk {
 
     kinds = @lineage.concrete_kinds(bounds.map(own => own[position]), @hierarchy)
     choices.push(choices_of(kinds, field.group_count, kind => @core.group_of(position, kind)))
+    prove region.are_choices(position, choices[position])
   }
 
   Walk.new(choices, @core.fields().map(field => field.stride), proof_only(region))
