@@ -230,7 +230,7 @@ The claims are in src/kinds.stet, src/tables.stet, src/newer.stet, src/reports.s
 ## What's only tested
 - That groups are numbered in the order of their first kinds, whichever kinds are abstract, that an example from `ambiguities` is made of those kinds, the order of the kinds in a group and that none is listed twice, and the order of the proposals.
 - That abstract kinds change nothing in what `ambiguities`, `proposals` and `proposal_for` return, beyond what's proved of each above.
-- What `describe` writes, which error you get if there's more than one problem, and what the errors hold and say. That includes `lookup_in` and a survey having the same errors as `lookup`, the short list the same as the full one, and the size in a refusal being exact for a build, and never too large for the proposals.
+- What `describe` writes, which error you get if there's more than one problem, and what the errors hold and say. That includes `lookup_in` and a survey having the same errors as `lookup`, the short list the same as the full one, and a refusal's size being exact for a build, and no more than is needed for the proposals.
 - That the listed ties keep within their limit, the memory that grouping the kinds takes, that a kept table doesn't cost a copy of the hierarchy, that long lists of parents and many kinds in one group cost no time in each cell, that a limit on the reports saves the time and memory of the others, that a survey's time doesn't grow with the calls or the cells that it doesn't cover, and that `lookup_in` stays quick in a large table. The other figures under "Speed and memory" are only measured.
 
 The tests also check the proved rules, in case a claim says the wrong thing:
