@@ -5,6 +5,7 @@
 
 import dispatch { Hierarchy, Kind, Table }
 import random
+import /tests/helpers { add }
 import /tests/timing { timed }
 
 const few = 500
@@ -33,10 +34,6 @@ type Bulk =
 
 // The kinds that methods may declare. The interfaces are a chain, and then two that are below it.
 data Core { kinds: Hierarchy, top: Kind, classes: List<Kind>, interfaces: List<Kind> }
-
-fn add(edit kinds: Hierarchy, parents: [Kind]) -> Kind {
-  kinds.add("K{kinds.size()}", parents) catch e { panic("{e}") }
-}
 
 fn Core.new(class_count: Size) -> Core {
   var kinds = Hierarchy.new()

@@ -1,11 +1,10 @@
 // Checks that no shape makes a table much slower than its plain version, or gives other answers.
 
-import dispatch { Proposal, ProposalError, Table }
+import dispatch { Table }
 import random
+import /tests/helpers { Proposed }
 import /tests/plain/tables as plain
 import /tests/shapes
-
-type Proposed = listed(List<Proposal>) | refused(ProposalError)
 
 fn timed<T: Owned, E>(work: fn() -> T fails E) -> (T, Duration) fails E {
   start = Clock.monotonic()
@@ -29,10 +28,8 @@ fn compare(seed: u64, arity: Size, band_size: Size) -> Bool {
   (slow, slow_build) = timed(() => plain.Table.build(shape.kinds, arity, shape.signatures))
   if not is_close(fast_build, slow_build) { panic("{what} took {fast_build} to build") }
 
-  (proposed, fast_proposals) =
-    timed(() => Proposed.listed(fast.proposals()) catch e { :refused(e) })
-  (expected, slow_proposals) =
-    timed(() => Proposed.listed(slow.proposals()) catch e { :refused(e) })
+  (proposed, fast_proposals) = timed(() => Proposed.by(() => fast.proposals()))
+  (expected, slow_proposals) = timed(() => Proposed.by(() => slow.proposals()))
   if not is_close(fast_proposals, slow_proposals) {
     panic("{what} took {fast_proposals} to settle")
   }

@@ -1,13 +1,10 @@
 // Loads 2,000 modules as a runtime would. Each adds two kinds, and builds a table that's kept.
 
 import dispatch { Ambiguity, Hierarchy, Kind, Miss, Survey, Table }
+import /tests/helpers { check }
 import /tests/peak { check_peak }
 
 data Loaded { root: Kind, a: List<Kind>, b: List<Kind>, tables: List<Table> }
-
-fn check(is_right: Bool, what: Str) {
-  if not is_right { panic("wrong {what}") }
-}
 
 // A module's kinds are A, which is below the root, and B, which is below A.
 fn load(

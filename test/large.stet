@@ -2,10 +2,7 @@
 // in a table with very many methods. It also times a table that has one long tie in most cells.
 
 import dispatch { Answer, Hierarchy, Kind, Table }
-
-fn check(is_right: Bool, what: Str) {
-  if not is_right { panic("wrong {what}") }
-}
+import /tests/helpers { check }
 
 // Each of 1,023 siblings has a method as the first argument, and another as the second.
 fn check_full_table() {

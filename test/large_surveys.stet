@@ -1,23 +1,16 @@
 // Surveys tables that have far more calls, cells or reports than a survey may spend time on.
 
 import dispatch { Ambiguity, Hierarchy, Kind, Miss, Survey, Table }
+import /tests/helpers { add, check }
 import /tests/peak { check_peak }
 
 const empty = Survey { winners: [], tie_count: 0, miss_count: 0, ties: [], misses: [] }
-
-fn check(is_right: Bool, what: Str) {
-  if not is_right { panic("wrong {what}") }
-}
 
 fn check_time<E>(limit: Duration, what: Str, work: fn() fails E) fails E {
   start = Clock.monotonic()
   work()
   took = Clock.monotonic() - start
   if took >= limit { panic("{what} took {took}") }
-}
-
-fn add(edit kinds: Hierarchy, parents: [Kind], is_abstract: Bool = false) -> Kind {
-  kinds.add("K{kinds.size()}", parents, is_abstract)
 }
 
 // There are a million cells, and the reports of their ties would take over a gigabyte.

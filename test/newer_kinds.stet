@@ -2,11 +2,8 @@
 
 import dispatch { Answer, Hierarchy, Kind, Table }
 import random
+import /tests/helpers { add, check }
 import /tests/shapes
-
-fn check(is_right: Bool, what: Str) {
-  if not is_right { panic("wrong {what}") }
-}
 
 fn check_time<E>(limit: Duration, what: Str, work: fn() fails E) fails E {
   start = Clock.monotonic()
@@ -14,8 +11,6 @@ fn check_time<E>(limit: Duration, what: Str, work: fn() fails E) fails E {
   took = Clock.monotonic() - start
   if took >= limit { panic("{what} took {took}") }
 }
-
-fn add(edit kinds: Hierarchy, parents: [Kind]) -> Kind { kinds.add("K{kinds.size()}", parents) }
 
 // The newer kinds are 100,000 deep. In the ladder, each is below the two before it.
 fn call_deep_kinds() {

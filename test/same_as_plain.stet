@@ -1,15 +1,10 @@
 // Compares the tables with their plain version, on the benchmark's workload and on shapes that are
 // too large for a test.
 
-import dispatch { Hierarchy, Kind, Proposal, ProposalError, Table }
+import dispatch { Hierarchy, Kind, Table }
 import /bench/workload { Runtime }
+import /tests/helpers { Proposed, check }
 import /tests/plain/tables as plain
-
-type Proposed = listed(List<Proposal>) | refused(ProposalError)
-
-fn check(is_right: Bool, what: Str) {
-  if not is_right { panic("the plain table has different {what}") }
-}
 
 // Checks a call in every cell, and all that the table reports.
 fn compare(kinds: Hierarchy, arity: Size, signatures: [List<Kind>]) {
@@ -21,11 +16,7 @@ fn compare(kinds: Hierarchy, arity: Size, signatures: [List<Kind>]) {
   reports = slow.ambiguities()
   check(fast.ambiguities() == reports and fast.ambiguity_count() == reports.size, "ambiguities")
   check(fast.ambiguities(reports.size / 2) == reports[..reports.size / 2], "first ambiguities")
-  check(
-    (Proposed.listed(fast.proposals()) catch e { :refused(e) })
-      == (Proposed.listed(slow.proposals()) catch e { :refused(e) }),
-    "proposals",
-  )
+  check(Proposed.by(() => fast.proposals()) == Proposed.by(() => slow.proposals()), "proposals")
 
   var call = List.filled(arity, kinds.at(0))
   for cell in 0..slow.cell_count() {

@@ -2,14 +2,9 @@
 // build, list of proposals and proposal for one call has two seconds, in any order of the
 // arguments.
 
-import dispatch { Hierarchy, Kind, Proposal, ProposalError, Table }
+import dispatch { Hierarchy, Kind, Proposal, Table }
+import /tests/helpers { Proposed, check }
 import /tests/timing { timed }
-
-type Proposed = listed(List<Proposal>) | refused(ProposalError)
-
-fn check(is_right: Bool, what: Str) {
-  if not is_right { panic("wrong {what}") }
-}
 
 fn quickly<T: Owned, E>(what: Str, work: fn() -> T fails E) -> T fails E {
   (outcome, took) = timed(work)
@@ -39,11 +34,8 @@ fn build(kinds: Hierarchy, signatures: [List<Kind>]) -> Table {
 
 // No kind is abstract, so the short list has to be the full one.
 fn propose(built: Table) -> Proposed {
-  full = quickly("the full list", () => Proposed.listed(built.proposals()) catch e { :refused(e) })
-  short = quickly("the short list", () => {
-    Proposed.listed(built.short_proposals()) catch e { :refused(e) }
-  })
-
+  full = quickly("the full list", () => Proposed.by(() => built.proposals()))
+  short = quickly("the short list", () => Proposed.by(() => built.short_proposals()))
   check(short == full, "short list")
   full
 }

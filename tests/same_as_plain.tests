@@ -1,20 +1,17 @@
 // Compares the tables with their plain version, whose answers are proved.
 
 import random
-import ../dispatch { BuildError, Proposal, ProposalError, Table }
-import ./plain/tables as plain
-
+import ../dispatch { BuildError, Table }
+import ./helpers { Proposed }
 import ./model { World, kinds_at, numbers, random_world, tangled_world }
-
-type Proposed = listed(List<Proposal>) | refused(ProposalError)
+import ./plain/tables as plain
 
 fn expect_same_reports(fast: Table, slow: plain.Table) {
   expect fast.has_ambiguities() == slow.has_ambiguities()
   reports = slow.ambiguities()
   expect fast.ambiguities() == reports and fast.ambiguity_count() == reports.size
   expect fast.ambiguities(reports.size / 2) == reports[..reports.size / 2]
-  expect (Proposed.listed(fast.proposals(200)) catch e { :refused(e) })
-    == (Proposed.listed(slow.proposals(200)) catch e { :refused(e) })
+  expect Proposed.by(() => fast.proposals(200)) == Proposed.by(() => slow.proposals(200))
 }
 
 fn expect_same_in(world: World) {
@@ -54,8 +51,7 @@ test "proposals are refused for the same limit" (seed: u64, spare_cells: u8, max
   limit = Int(max_proposals % 16)
   fast = Table.build(hierarchy, world.arity, built.signatures, max_cells)
   slow = plain.Table.build(hierarchy, world.arity, built.signatures, max_cells)
-  expect (Proposed.listed(fast.proposals(limit)) catch e { :refused(e) })
-    == (Proposed.listed(slow.proposals(limit)) catch e { :refused(e) })
+  expect Proposed.by(() => fast.proposals(limit)) == Proposed.by(() => slow.proposals(limit))
 }
 
 type Built = cells(Size) | refused(BuildError)
@@ -101,6 +97,5 @@ test "proposals are the same when many unrelated kinds share a group" (seed: u64
 
   fast = world.build()
   slow = plain.Table.build(world.hierarchy(), arity, fast.signatures)
-  expect (Proposed.listed(fast.proposals(400)) catch e { :refused(e) })
-    == (Proposed.listed(slow.proposals(400)) catch e { :refused(e) })
+  expect Proposed.by(() => fast.proposals(400)) == Proposed.by(() => slow.proposals(400))
 }

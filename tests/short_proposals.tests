@@ -1,8 +1,7 @@
-import ../dispatch { Proposal, ProposalError, Table }
+import ../dispatch { Proposal, Table }
+import ./helpers { Proposed }
 import ./model { World, random_world, tangled_world }
 import ./numeric { named, numeric_kinds, numeric_table }
-
-type Proposed = listed(List<Proposal>) | refused(ProposalError)
 
 fn indexes_of(proposals: [Proposal]) -> List<List<Size>> {
   proposals.map(proposal => proposal.signature.map(kind => kind.index))
@@ -104,8 +103,8 @@ test "the short list fails as the full one does, unless no possible call ties" (
   for max_cells in [roomy.cell_count(), roomy.cell_count() + 1, 2 * roomy.cell_count()] {
     built = Table.build(hierarchy, world.arity, roomy.signatures, max_cells)
     for limit in [0, max(count - 1, 0), count] {
-      short = Proposed.listed(built.short_proposals(limit)) catch problem { :refused(problem) }
-      full = Proposed.listed(built.proposals(limit)) catch problem { :refused(problem) }
+      short = Proposed.by(() => built.short_proposals(limit))
+      full = Proposed.by(() => built.proposals(limit))
       if not is_tied {
         expect short == :listed([])
       } else if full is :refused(_) {
