@@ -5,12 +5,7 @@ import random
 import /tests/helpers { Proposed }
 import /tests/plain/tables as plain
 import /tests/shapes
-
-fn timed<T: Owned, E>(work: fn() -> T fails E) -> (T, Duration) fails E {
-  start = Clock.monotonic()
-  outcome = work()
-  (outcome, Clock.monotonic() - start)
-}
+import /tests/timing { timed }
 
 // The tuned code is usually the quicker, and a busy machine needs far less slack than this.
 fn is_close(fast: Duration, slow: Duration) -> Bool { fast < slow * 10 + 1s }

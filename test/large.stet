@@ -3,6 +3,7 @@
 
 import dispatch { Answer, Hierarchy, Kind, Table }
 import /tests/helpers { check }
+import /tests/timing { check_time }
 
 // Each of 1,023 siblings has a method as the first argument, and another as the second.
 fn check_full_table() {
@@ -89,9 +90,8 @@ fn check_repeated_tie() {
   var signatures: List<List<Kind>> = List.filled_by(900, at => [roots[at / 30], roots[at % 30]])
   for leaf in leaves { signatures.push([leaf, leaf]) }
 
-  start = Clock.monotonic()
-  built = Table.build(kinds, 2, signatures)
-  check(Clock.monotonic() - start < 3s, "time for a repeated tie, which should be about 50 ms")
+  // This should take about 50 ms.
+  built = check_time(3s, "the repeated tie", () => Table.build(kinds, 2, signatures))
 
   tie = Answer.ambiguous(List.filled_by(900, method => Size(method)))
   for at, leaf in leaves {

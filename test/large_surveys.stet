@@ -3,15 +3,9 @@
 import dispatch { Ambiguity, Hierarchy, Kind, Miss, Survey, Table }
 import /tests/helpers { add, check }
 import /tests/peak { check_peak }
+import /tests/timing { check_time }
 
 const empty = Survey { winners: [], tie_count: 0, miss_count: 0, ties: [], misses: [] }
-
-fn check_time<E>(limit: Duration, what: Str, work: fn() fails E) fails E {
-  start = Clock.monotonic()
-  work()
-  took = Clock.monotonic() - start
-  if took >= limit { panic("{what} took {took}") }
-}
 
 // There are a million cells, and the reports of their ties would take over a gigabyte.
 fn survey_chain() {

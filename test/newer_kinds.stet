@@ -4,13 +4,7 @@ import dispatch { Answer, Hierarchy, Kind, Table }
 import random
 import /tests/helpers { add, check }
 import /tests/shapes
-
-fn check_time<E>(limit: Duration, what: Str, work: fn() fails E) fails E {
-  start = Clock.monotonic()
-  work()
-  took = Clock.monotonic() - start
-  if took >= limit { panic("{what} took {took}") }
-}
+import /tests/timing { check_time }
 
 // The newer kinds are 100,000 deep. In the ladder, each is below the two before it.
 fn call_deep_kinds() {

@@ -4,13 +4,9 @@
 
 import dispatch { Hierarchy, Kind, Proposal, Table }
 import /tests/helpers { Proposed, check }
-import /tests/timing { timed }
+import /tests/timing { check_time }
 
-fn quickly<T: Owned, E>(what: Str, work: fn() -> T fails E) -> T fails E {
-  (outcome, took) = timed(work)
-  if took >= 2s { panic("{what} took {took}") }
-  outcome
-}
+const time_limit = 2s
 
 // Says which of the original positions comes at each place.
 data Order { positions: List<Size> }
@@ -29,15 +25,19 @@ fn orders_of_four() -> List<Order> {
 }
 
 fn build(kinds: Hierarchy, signatures: [List<Kind>]) -> Table {
-  quickly("a build", () => Table.build(kinds, signatures[0].size, signatures))
+  check_time(time_limit, "a build", () => Table.build(kinds, signatures[0].size, signatures))
 }
 
 // No kind is abstract, so the short list has to be the full one.
 fn propose(built: Table) -> Proposed {
-  full = quickly("the full list", () => Proposed.by(() => built.proposals()))
-  short = quickly("the short list", () => Proposed.by(() => built.short_proposals()))
+  full = check_time(time_limit, "the full list", () => Proposed.by(() => built.proposals()))
+  short = check_time(time_limit, "the short list", () => Proposed.by(() => built.short_proposals()))
   check(short == full, "short list")
   full
+}
+
+fn propose_for(built: Table, call: [Kind]) -> List<Kind>? {
+  check_time(time_limit, "one proposal", () => built.proposal_for(call))
 }
 
 // Null is below all the classes.
@@ -66,7 +66,7 @@ fn check_crossed_classes(classes: Classes, order: Order) {
   check(propose(built) == :refused(:too_many(10_000)), "proposals")
 
   call = order.of([null, null, null, top])
-  check(quickly("one proposal", () => built.proposal_for(call)) == call, "proposal for a call")
+  check(propose_for(built, call) == call, "proposal for a call")
 }
 
 // The first method takes anything, and each of the others has one class at one position.
@@ -81,7 +81,7 @@ fn build_wide(classes: Classes, arity: Size, class_count: Size) -> Table {
   built = build(classes.kinds, signatures)
   check(propose(built) == :refused(:too_many(10_000)), "proposals")
   call = List.filled(arity, classes.null)
-  check(quickly("one proposal", () => built.proposal_for(call)) == call, "proposal for a call")
+  check(propose_for(built, call) == call, "proposal for a call")
   built
 }
 
@@ -110,8 +110,7 @@ fn check_paired_classes(classes: Classes, order: Order) {
 
   check(propose(built) == :listed(expected), "proposals")
   call = order.of([null, null, null, null])
-  proposed = quickly("one proposal", () => built.proposal_for(call))
-  check(proposed == expected[3].signature, "proposal for a call")
+  check(propose_for(built, call) == expected[3].signature, "proposal for a call")
 }
 
 // Many kinds are below both A and B.
@@ -139,7 +138,7 @@ fn check_twins(twins: Twins, order: Order) {
   expected = Proposal { signature, replaces: :ambiguous([502, 503]) }
   check(propose(built) == :listed([expected]), "proposals")
   call = order.of([k[2], k[3], last, last])
-  check(quickly("one proposal", () => built.proposal_for(call)) == signature, "proposal for a call")
+  check(propose_for(built, call) == signature, "proposal for a call")
 }
 
 fn main() {

@@ -3,6 +3,7 @@
 import dispatch { Hierarchy, Kind, Table }
 import random { Rng }
 import /tests/shapes
+import /tests/timing { check_time }
 
 fn has_possible_tie(kinds: Hierarchy, built: Table, added: [List<Kind>]) -> Bool {
   Table.build(kinds, built.arity(), built.signatures + added).survey(max_reports: 0).tie_count > 0
@@ -10,11 +11,7 @@ fn has_possible_tie(kinds: Hierarchy, built: Table, added: [List<Kind>]) -> Bool
 
 // Returns the size of the short list.
 fn check_short_list(kinds: Hierarchy, built: Table, edit rng: Rng, what: Str) -> Size {
-  start = Clock.monotonic()
-  added = built.short_proposals().map(proposal => proposal.signature)
-  took = Clock.monotonic() - start
-  if took >= 2s { panic("{what} took {took}") }
-
+  added = check_time(2s, what, () => built.short_proposals().map(proposal => proposal.signature))
   if has_possible_tie(kinds, built, added) { panic("{what} still has a tie") }
   for _ in 0..min(added.size, 5) {
     var fewer = copy added

@@ -9,6 +9,13 @@ pub fn timed<T: Owned, E>(work: fn() -> T fails E) -> (T, Duration) fails E {
   (outcome, time_used() - start)
 }
 
+// Returns what the work does, and panics if it takes as long as the limit.
+pub fn check_time<T: Owned, E>(limit: Duration, what: Str, work: fn() -> T fails E) -> T fails E {
+  (outcome, took) = timed(work)
+  if took >= limit { panic("{what} took {took}") }
+  outcome
+}
+
 fn time_used() -> Duration {
   :ok(user, system, _) = Process.resource_usage() else panic("the time used can't be read")
   1us * (user + system)
