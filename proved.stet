@@ -123,6 +123,19 @@ pub fn call_own_signature(built: Table, method: Size) -> Answer {
   answer
 }
 
+// Lookups and reports mean the same by a tie. A lookup's claim says which methods are unbeaten, and
+// the claims of the reports and the proposals say that none wins. No other proof needs this, but
+// without it those could be about different calls.
+pub proof fn tie_is_ambiguous(
+  hierarchy: Hierarchy,
+  signatures: [List<Kind>],
+  call: [Kind],
+  tied: [Size],
+) {
+  require tied.size >= 2 and search.lists_unbeaten(hierarchy, signatures, call, tied)
+  claim search.is_ambiguous(hierarchy, signatures, call)
+}
+
 // The reports with a limit are exactly the start of the full list, and the count is its length.
 pub fn limit_reports_and_compare(built: Table, max_reports: Size) -> Bool {
   claim result

@@ -11,7 +11,8 @@ part proofs/axis, proofs/grouper
 
 import ./bits
 import ./rows { row_of }
-import ./skeleton { Skeleton, is_ascending }
+import ./search { is_ascending }
+import ./skeleton { Skeleton }
 
 // A node that has no parent in its own group. A declared kind is its group's only top.
 pub data Top {

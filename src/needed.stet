@@ -403,21 +403,6 @@ pub proof fn later_top_is_needed(
   }
 }
 
-pub proof fn needed_ones_can_be_added(
-  hierarchy: Hierarchy,
-  arity: Size,
-  signatures: [List<Kind>],
-  more: [List<Kind>],
-  tops: [List<Kind>],
-) {
-  require adds_only_needed(hierarchy, arity, signatures, more) and search.are_distinct(tops)
-  require every top in tops {
-    is_needed(hierarchy, arity, signatures, top) and not has_signature(more, top)
-  }
-
-  claim adds_only_needed(hierarchy, arity, signatures, more + tops)
-}
-
 // Whatever settles all the ties has at least these signatures, and needs at least their cells.
 pub proof fn needed_are_a_lower_bound(
   hierarchy: Hierarchy,

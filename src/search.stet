@@ -82,9 +82,9 @@ pub spec fn lists_unbeaten(
   }
 }
 
-pub spec fn is_ascending(methods: [Size]) -> Bool {
-  every j in 0..methods.size {
-    every i in 0..j { methods[i] < methods[j] }
+pub spec fn is_ascending(numbers: [Int]) -> Bool {
+  every later in 0..numbers.size {
+    every earlier in 0..later { numbers[earlier] < numbers[later] }
   }
 }
 
@@ -283,17 +283,6 @@ pub proof fn answer_has_the_unbeaten(
       is_unbeaten(hierarchy, signatures, call, method) == (method == winner)
     }
   }
-}
-
-// A call that finds a tie is ambiguous in the sense that the reports and the proposals use.
-pub proof fn tie_is_ambiguous(
-  hierarchy: Hierarchy,
-  signatures: [List<Kind>],
-  call: [Kind],
-  tied: [Size],
-) {
-  require tied.size >= 2 and lists_unbeaten(hierarchy, signatures, call, tied)
-  claim is_ambiguous(hierarchy, signatures, call)
 }
 
 // If an added signature wins a call, then the earlier methods treat the two alike.

@@ -18,8 +18,8 @@ import ./needed {
   adds_only_needed, is_least_settling, is_topmost, keeps_methods, needs_more_signatures, outgrows,
 }
 import ./rows { row_of }
-import ./search { are_distinct, needs_more_cells }
-import ./skeleton { Skeleton, is_ascending }
+import ./search { are_distinct, is_ascending, needs_more_cells }
+import ./skeleton { Skeleton }
 
 pub data Settled { nodes: List<u32>, basis: ProofOnly<Basis> }
 

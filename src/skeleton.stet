@@ -11,6 +11,7 @@ import ./forest { Forest, Merge }
 import ./kinds { Hierarchy, Kind, kind_at }
 import ./lineage { Lineage }
 import ./rows { row_of }
+import ./search { is_ascending }
 
 // Nodes are numbered in the order of their kinds, so a node comes after its parents.
 pub type Skeleton {

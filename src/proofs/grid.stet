@@ -341,11 +341,6 @@ pub spec fn Grid.finds(self, cell: Int, answer: Answer) -> Bool {
   }
 }
 
-pub proof fn ties_need_a_position(grid: Grid, cell: Int) {
-  require grid.is_ambiguous(cell)
-  claim grid.axes.size > 0
-}
-
 proof fn some_unbeaten_method_is_below(grid: Grid, cell: Int, method: Int) {
   require grid.is_valid() and grid.method_cells.all_distinct(own => own)
   require 0 <= cell < grid.cell_count and grid.applies(cell, method)

@@ -13,12 +13,6 @@ spec fn value_at(branch_of_kind: [u32], value_of_branch: [u32], index: Int) -> u
   }
 }
 
-pub spec fn is_ascending(cuts: [u32]) -> Bool {
-  every later in 0..cuts.size {
-    every earlier in 0..later { cuts[earlier] < cuts[later] }
-  }
-}
-
 spec fn is_cut(cuts: [u32], index: Int) -> Bool {
   any cut in cuts { cut == index }
 }
