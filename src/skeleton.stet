@@ -147,7 +147,7 @@ pub fn reduce(hierarchy: Hierarchy, signatures: [List<Kind>]) -> (Skeleton, Plac
   var reducer = Reducer.new(hierarchy, cuts, blank)
   var blank_node: u32 = 0, merge: Size = 0
   for number, kind in cuts {
-    // Every kind up to the last cut has its label.
+    // Every kind up to the last cut has its ordinal.
     invariant reducer.is_valid(hierarchy) and are_passed(forest.merges, merge, reducer.done)
     invariant reducer.done == if number == 0 { 0 } else { cuts[number - 1] + 1 }
     invariant if blank is some(root) and root < reducer.done {
@@ -155,13 +155,13 @@ pub fn reduce(hierarchy: Hierarchy, signatures: [List<Kind>]) -> (Skeleton, Plac
     }
 
     merge = reducer.pass_merges(hierarchy, merge, kind)
-    label = reducer.add_node(hierarchy, kind, forest.merges.size + 1 + number)
-    if blank == Size(kind) { blank_node = label - 1 }
+    ordinal = reducer.add_node(hierarchy, kind, forest.merges.size + 1 + number)
+    if blank == Size(kind) { blank_node = ordinal - 1 }
   }
 
   _ = reducer.pass_merges(hierarchy, merge, hierarchy.size())
   spec finished = reducer
-  var node_of_branch = take reducer.label_of_branch
+  var node_of_branch = take reducer.ordinal_of_branch
   for edit node in node_of_branch {
     node = if node == 0 { blank_node } else { node - 1 }
   }
@@ -251,23 +251,24 @@ fn choose_cuts(hierarchy: Hierarchy, signatures: [List<Kind>]) -> (List<u32>, Si
   (cuts, blank)
 }
 
-// While a skeleton is being made, a node's label is its number plus one, and 0 means no node.
+// While a skeleton is being made, a node is known by its ordinal, which is its number plus one.
+// That leaves 0 to mean no node.
 type Reducer {
   skeleton: Skeleton,
   branch_of_kind: List<u32>,
-  label_of_branch: List<u32>,
-  // For each label, a bit for each of the first 63 labels that is at or above it. Those are the
+  ordinal_of_branch: List<u32>,
+  // For each ordinal, a bit for each of the first 63 ordinals that is at or above it. Those are the
   // most general nodes. Not knowing about the others only makes more nodes than are needed.
   ancestors: List<u64>,
   cuts: ProofOnly<List<u32>>,
   blank: ProofOnly<Size?>,
-  // The kinds before this one have their labels.
+  // The kinds before this one have their ordinals.
   done: ProofOnly<Size>,
 }
 
 const unknown_ancestor = u64(1) << 63
 
-fn bit_of(label: u32) -> u64 { u64(1) << min(Int(label), 63) }
+fn bit_of(ordinal: u32) -> u64 { u64(1) << min(Int(ordinal), 63) }
 
 fn Reducer.new(hierarchy: Hierarchy, cuts: [u32], blank: Size?) -> Reducer {
   proved require are_cuts(hierarchy, cuts, blank)
@@ -286,7 +287,7 @@ fn Reducer.new(hierarchy: Hierarchy, cuts: [u32], blank: Size?) -> Reducer {
   Reducer {
     skeleton,
     branch_of_kind: find_branches(hierarchy, cuts, blank),
-    label_of_branch: List.filled(forest.merges.size + 1 + cuts.size, u32(0)),
+    ordinal_of_branch: List.filled(forest.merges.size + 1 + cuts.size, u32(0)),
     ancestors,
     cuts: proof_only(cuts),
     blank: proof_only(blank),
@@ -335,8 +336,8 @@ fn inherit(edit values: [u32], sources: [u32], start: Size, end: Size) {
   for kind in start..end { values[kind] = values[sources[kind]] }
 }
 
-// Labels the trees of the merges from number `first` on, until it comes to the kind `end`. Returns
-// the number of the first merge after that kind.
+// Gives ordinals to the trees of the merges from number `first` on, until it comes to the kind
+// `end`. Returns the number of the first merge after that kind.
 fn Reducer.pass_merges(edit self, hierarchy: Hierarchy, first: Size, end: Size) -> Size {
   proved require @is_for(hierarchy, @cuts, @blank) and @is_valid(hierarchy)
   proved require @done <= end <= hierarchy.size()
@@ -352,18 +353,18 @@ fn Reducer.pass_merges(edit self, hierarchy: Hierarchy, first: Size, end: Size) 
 
     spec earlier = self
     spec from = number
-    number = label_merges(merges, number, end, @branch_of_kind, @ancestors, edit @label_of_branch)
+    number = place_merges(merges, number, end, @branch_of_kind, @ancestors, edit @ordinal_of_branch)
     @done = proof_only(if number < merges.size { min(Size(merges[number].kind), end) } else { end })
     proof merges_are_placed(hierarchy, earlier, self, from, number)
 
     merge = merges.get(number) else return number
     if merge.kind >= end { return number + Int(merge.kind == end) }
     number += 1
-    if merge.has_more_parents and @lowest_label(hierarchy, merge.kind) is some(label) {
-      spec unlabeled = self
-      @label_of_branch[number] = label
+    if merge.has_more_parents and @lowest_ordinal(hierarchy, merge.kind) is some(ordinal) {
+      spec unplaced = self
+      @ordinal_of_branch[number] = ordinal
       @done = proof_only(merge.kind + 1)
-      proof placed_kinds_stay(hierarchy, unlabeled, self)
+      proof placed_kinds_stay(hierarchy, unplaced, self)
       prove @is_placed(hierarchy, merge.kind)
     } else {
       _ = @add_node(hierarchy, merge.kind, number)
@@ -371,53 +372,59 @@ fn Reducer.pass_merges(edit self, hierarchy: Hierarchy, first: Size, end: Size) 
   }
 }
 
-// Returns the label of a parent that's known to be at or below all of a kind's others. This does
-// for any number of parents what label_merges does for three.
-fn Reducer.lowest_label(self, hierarchy: Hierarchy, kind: u32) -> u32? {
+// Returns the ordinal of a parent that's known to be at or below all of a kind's others. This does
+// for any number of parents what place_merges does for three.
+fn Reducer.lowest_ordinal(self, hierarchy: Hierarchy, kind: u32) -> u32? {
   proved require @has_ancestors() and kind < hierarchy.size()
   claim if result is some(lowest) { @is_lowest_of(hierarchy.links()[kind], lowest) }
 
   parents = hierarchy.parents(hierarchy.at(kind))
   var lowest: u32 = 0
-  for parent in parents { lowest = max(lowest, @label_of(parent)) }
+  for parent in parents { lowest = max(lowest, @ordinal_of(parent)) }
   for parent in parents {
-    if bit_unless(@label_of(parent), lowest) & ~@ancestors[lowest] != 0 { return none }
+    if bit_unless(@ordinal_of(parent), lowest) & ~@ancestors[lowest] != 0 { return none }
   }
 
   lowest
 }
 
-fn Reducer.label_of(self, kind: Kind) -> u32 { @label_of_branch[@branch_of_kind[kind.index]] }
+fn Reducer.ordinal_of(self, kind: Kind) -> u32 { @ordinal_of_branch[@branch_of_kind[kind.index]] }
 
-// Gives each merge the label of a parent that's known to be at or below all its others. Returns the
-// number of the first merge that has no such parent, or isn't before the kind `end`.
-fn label_merges(
+// Gives each merge the ordinal of a parent that's known to be at or below all its others. Returns
+// the number of the first merge that has no such parent, or isn't before the kind `end`.
+fn place_merges(
   merges: [Merge],
   first: Size,
   end: Size,
   branch_of_kind: [u32],
   ancestors: [u64],
-  edit label_of_branch: [u32],
+  edit ordinal_of_branch: [u32],
 ) -> Size {
-  require merges.size < label_of_branch.size
+  require merges.size < ordinal_of_branch.size
   proved require first <= merges.size and have_earlier_branches(merges, branch_of_kind)
   claim first <= result <= merges.size
   claim every number in first..result {
     merges[number].kind < end
-      and has_lowest_label(merges[number], number + 1, branch_of_kind, ancestors, label_of_branch)
+      and has_lowest_ordinal(
+        merges[number],
+        number + 1,
+        branch_of_kind,
+        ancestors,
+        ordinal_of_branch,
+      )
   }
 
-  claim every branch in 0..label_of_branch.size {
-    first < branch <= result or label_of_branch[branch] == (old label_of_branch)[branch]
+  claim every branch in 0..ordinal_of_branch.size {
+    first < branch <= result or ordinal_of_branch[branch] == (old ordinal_of_branch)[branch]
   }
 
   for number in first..merges.size {
     merge = merges[number]
     if merge.kind >= end or merge.has_more_parents { return number }
 
-    a = label_of_branch[branch_of_kind[merge.parents[0]]]
-    b = label_of_branch[branch_of_kind[merge.parents[1]]]
-    c = label_of_branch[branch_of_kind[merge.parents[2]]]
+    a = ordinal_of_branch[branch_of_kind[merge.parents[0]]]
+    b = ordinal_of_branch[branch_of_kind[merge.parents[1]]]
+    c = ordinal_of_branch[branch_of_kind[merge.parents[2]]]
     lowest = max(a, max(b, c))
 
     // Which parents differ can't be predicted, so this has no branches.
@@ -426,15 +433,17 @@ fn label_merges(
     prove is_known_above(a, lowest, ancestors[lowest])
       and is_known_above(b, lowest, ancestors[lowest])
       and is_known_above(c, lowest, ancestors[lowest]) by bits
-    label_of_branch[number + 1] = lowest
+    ordinal_of_branch[number + 1] = lowest
   }
 
   merges.size
 }
 
-fn bit_unless(label: u32, left_out: u32) -> u64 { u64(label != left_out) << min(Int(label), 63) }
+fn bit_unless(ordinal: u32, left_out: u32) -> u64 {
+  u64(ordinal != left_out) << min(Int(ordinal), 63)
+}
 
-// Makes a kind a node, and gives the branch that starts there its label. Returns that label.
+// Makes a kind a node, and gives the branch that starts there its ordinal. Returns that ordinal.
 fn Reducer.add_node(edit self, hierarchy: Hierarchy, kind: u32, branch: Size) -> u32 {
   proved require @is_for(hierarchy, @cuts, @blank) and @is_valid(hierarchy)
   proved require @done == kind and kind < hierarchy.size()
@@ -443,8 +452,8 @@ fn Reducer.add_node(edit self, hierarchy: Hierarchy, kind: u32, branch: Size) ->
   claim @follows(old self) and @is_valid(hierarchy) and @done == kind + 1
   claim result == @skeleton.size() and @skeleton.kinds == old @skeleton.kinds + [kind]
 
-  label = u32(@ancestors.size)
-  var ancestors = bit_of(0) | bit_of(label)
+  ordinal = u32(@ancestors.size)
+  var ancestors = bit_of(0) | bit_of(ordinal)
   parents = hierarchy.parents(hierarchy.at(kind))
   spec start = @skeleton.all_parents.size
   for at, parent in parents {
@@ -452,12 +461,13 @@ fn Reducer.add_node(edit self, hierarchy: Hierarchy, kind: u32, branch: Size) ->
     invariant (old self).are_nodes_of(parents[..at], @skeleton.all_parents[start..])
     invariant every bit in 1..63 {
       if has_bit(ancestors, bit) {
-        bit == label
-          or any i in 0..at { (old self).is_below((old self).label(parents[i].index), bit) }
+        bit == ordinal or any i in 0..at {
+          (old self).is_below((old self).ordinal(parents[i].index), bit)
+        }
       }
     }
 
-    above = @label_of(parent)
+    above = @ordinal_of(parent)
     ancestors |= @ancestors[above]
     if above != 0 { @skeleton.all_parents.push(above - 1) }
   }
@@ -465,12 +475,12 @@ fn Reducer.add_node(edit self, hierarchy: Hierarchy, kind: u32, branch: Size) ->
   @ancestors.push(ancestors & ~unknown_ancestor)
   @skeleton.kinds.push(kind)
   @skeleton.parent_starts.push(u32(@skeleton.all_parents.size))
-  @label_of_branch[branch] = label
+  @ordinal_of_branch[branch] = ordinal
   @done = proof_only(kind + 1)
-  prove @skeleton.parents_of(label - 1) == @skeleton.all_parents[start..]
+  prove @skeleton.parents_of(ordinal - 1) == @skeleton.all_parents[start..]
 
   proof placed_kinds_stay(hierarchy, old self, self)
   prove @is_placed(hierarchy, kind)
-  prove @has_node(hierarchy, label - 1)
-  label
+  prove @has_node(hierarchy, ordinal - 1)
+  ordinal
 }

@@ -74,23 +74,23 @@ spec fn have_earlier_branches(merges: [Merge], branches: [u32]) -> Bool {
   }
 }
 
-spec fn is_known_above(label: u32, lowest: u32, ancestors: u64) -> Bool {
-  label == lowest or has_bit(ancestors, min(Int(label), 63))
+spec fn is_known_above(ordinal: u32, lowest: u32, ancestors: u64) -> Bool {
+  ordinal == lowest or has_bit(ancestors, min(Int(ordinal), 63))
 }
 
-spec fn has_lowest_label(
+spec fn has_lowest_ordinal(
   merge: Merge,
   branch: Int,
   branches: [u32],
   ancestors: [u64],
-  labels: [u32],
+  ordinals: [u32],
 ) -> Bool {
-  require 0 <= branch < labels.size
+  require 0 <= branch < ordinals.size
 
-  lowest = labels[branch]
-  a = value_at(branches, labels, merge.parents[0])
-  b = value_at(branches, labels, merge.parents[1])
-  c = value_at(branches, labels, merge.parents[2])
+  lowest = ordinals[branch]
+  a = value_at(branches, ordinals, merge.parents[0])
+  b = value_at(branches, ordinals, merge.parents[1])
+  c = value_at(branches, ordinals, merge.parents[2])
   not merge.has_more_parents
     and (lowest == a or lowest == b or lowest == c)
     and lowest < ancestors.size
@@ -99,17 +99,17 @@ spec fn has_lowest_label(
     and is_known_above(c, lowest, ancestors[lowest])
 }
 
-spec fn Reducer.label(self, index: Int) -> u32 {
-  value_at(@branch_of_kind, @label_of_branch, index)
+spec fn Reducer.ordinal(self, index: Int) -> u32 {
+  value_at(@branch_of_kind, @ordinal_of_branch, index)
 }
 
-// Whether every node at or above the second label is at or above the first.
+// Whether every node at or above the second ordinal is at or above the first.
 spec fn Reducer.is_below(self, low: Int, high: Int) -> Bool {
   high == 0 or low == high or @skeleton.is_a(low - 1, high - 1)
 }
 
 spec fn Reducer.is_node(self, index: Int) -> Bool {
-  0 < @label(index) <= @skeleton.size() and @skeleton.kinds[@label(index) - 1] == index
+  0 < @ordinal(index) <= @skeleton.size() and @skeleton.kinds[@ordinal(index) - 1] == index
 }
 
 spec fn Reducer.is_blank(self, index: Int) -> Bool { @blank is some(root) and root == index }
@@ -117,26 +117,26 @@ spec fn Reducer.is_blank(self, index: Int) -> Bool { @blank is some(root) and ro
 // Whether these are just the nodes that stand for these kinds.
 spec fn Reducer.are_nodes_of(self, kinds: [Kind], nodes: [u32]) -> Bool {
   (every node in nodes {
-    any kind in kinds { @label(kind.index) == node + 1 }
+    any kind in kinds { @ordinal(kind.index) == node + 1 }
   })
     and every kind in kinds {
-      @label(kind.index) == 0 or any node in nodes { @label(kind.index) == node + 1 }
+      @ordinal(kind.index) == 0 or any node in nodes { @ordinal(kind.index) == node + 1 }
     }
 }
 
-// Whether this is the label of a parent that's at or below all the others.
+// Whether this is the ordinal of a parent that's at or below all the others.
 spec fn Reducer.is_lowest_of(self, parents: [Kind], lowest: u32) -> Bool {
-  (lowest == 0 or any parent in parents { @label(parent.index) == lowest })
-    and every parent in parents { @is_below(lowest, @label(parent.index)) }
+  (lowest == 0 or any parent in parents { @ordinal(parent.index) == lowest })
+    and every parent in parents { @is_below(lowest, @ordinal(parent.index)) }
 }
 
-// The kind is a node, or else it has the label of its lowest parent.
+// The kind is a node, or else it has the ordinal of its lowest parent.
 spec fn Reducer.is_placed(self, hierarchy: Hierarchy, index: Int) -> Bool {
   require 0 <= index < hierarchy.size()
 
   parents = hierarchy.links()[index]
   @is_node(index)
-    or ((not is_cut(@cuts, index) or @is_blank(index)) and @is_lowest_of(parents, @label(index)))
+    or ((not is_cut(@cuts, index) or @is_blank(index)) and @is_lowest_of(parents, @ordinal(index)))
 }
 
 spec fn Reducer.has_node(self, hierarchy: Hierarchy, node: Int) -> Bool {
@@ -144,7 +144,7 @@ spec fn Reducer.has_node(self, hierarchy: Hierarchy, node: Int) -> Bool {
 
   index = @skeleton.kinds[node]
   index < hierarchy.size()
-    and @label(index) == (if @is_blank(index) { 0 } else { node + 1 })
+    and @ordinal(index) == (if @is_blank(index) { 0 } else { node + 1 })
     and @are_nodes_of(hierarchy.links()[index], @skeleton.parents_of(node))
 }
 
@@ -153,22 +153,22 @@ spec fn Reducer.is_for(self, hierarchy: Hierarchy, cuts: [u32], blank: Size?) ->
     and @blank == blank
     and are_cuts(hierarchy, cuts, blank)
     and are_branches(hierarchy, cuts, blank, @branch_of_kind)
-    and @label_of_branch.size == hierarchy.forest().merges.size + 1 + cuts.size
+    and @ordinal_of_branch.size == hierarchy.forest().merges.size + 1 + cuts.size
 }
 
-// Whether this is `earlier`, perhaps with more labels and nodes.
+// Whether this is `earlier`, perhaps with more ordinals and nodes.
 spec fn Reducer.follows(self, earlier: Reducer) -> Bool {
   @cuts == earlier.cuts
     and @blank == earlier.blank
     and @branch_of_kind == earlier.branch_of_kind
-    and @label_of_branch.size == earlier.label_of_branch.size
+    and @ordinal_of_branch.size == earlier.ordinal_of_branch.size
     and earlier.skeleton.kinds.is_prefix_of(@skeleton.kinds)
 }
 
 spec fn Reducer.has_ancestors(self) -> Bool {
-  @ancestors.size == @skeleton.size() + 1 and every label, ancestors in @ancestors {
+  @ancestors.size == @skeleton.size() + 1 and every ordinal, ancestors in @ancestors {
     every bit in 0..64 {
-      if has_bit(ancestors, bit) { bit < 63 and @is_below(label, bit) }
+      if has_bit(ancestors, bit) { bit < 63 and @is_below(ordinal, bit) }
     }
   }
 }
@@ -181,9 +181,9 @@ spec fn Reducer.has_placed(self, hierarchy: Hierarchy, end: Int, node_count: Int
 }
 
 spec fn Reducer.is_valid(self, hierarchy: Hierarchy) -> Bool {
-  @label_of_branch.size > 0
-    and @label_of_branch[0] == 0
-    and (every label in @label_of_branch { label <= @skeleton.size() })
+  @ordinal_of_branch.size > 0
+    and @ordinal_of_branch[0] == 0
+    and (every ordinal in @ordinal_of_branch { ordinal <= @skeleton.size() })
     and @skeleton.parent_starts[@skeleton.size()] == @skeleton.all_parents.size
     and is_ascending(@skeleton.kinds)
     and @has_ancestors()
@@ -223,7 +223,7 @@ pub proof fn is_a_is_transitive(skeleton: Skeleton, node: Int, middle: Int, top:
 proof fn placed_kinds_stay(hierarchy: Hierarchy, earlier: Reducer, later: Reducer) {
   require earlier.has_placed(hierarchy, earlier.done, earlier.skeleton.size())
   require later.follows(earlier) and later.skeleton.extends(earlier.skeleton)
-  require every index in 0..earlier.done { later.label(index) == earlier.label(index) }
+  require every index in 0..earlier.done { later.ordinal(index) == earlier.ordinal(index) }
   claim later.has_placed(hierarchy, earlier.done, earlier.skeleton.size())
   claim every low: u32 {
     every high: u32 {
@@ -257,17 +257,17 @@ proof fn merges_are_placed(
   require are_passed(merges, first, earlier.done) and are_passed(merges, count, later.done)
   require every cut in earlier.cuts { cut < earlier.done or cut >= later.done }
   require every number in first..count {
-    has_lowest_label(
+    has_lowest_ordinal(
       merges[number],
       number + 1,
       later.branch_of_kind,
       later.ancestors,
-      later.label_of_branch,
+      later.ordinal_of_branch,
     )
   }
 
-  require every branch, label in later.label_of_branch {
-    first < branch <= count or label == earlier.label_of_branch[branch]
+  require every branch, ordinal in later.ordinal_of_branch {
+    first < branch <= count or ordinal == earlier.ordinal_of_branch[branch]
   }
 
   claim later.is_valid(hierarchy)
@@ -282,51 +282,53 @@ proof fn merges_are_placed(
   }
 }
 
-// A label is never the blank node's, and without a blank node, every kind has one.
-proof fn label_is_real(hierarchy: Hierarchy, reducer: Reducer, index: Int) {
+// An ordinal is never the blank node's, and without a blank node, every kind has one.
+proof fn ordinal_is_real(hierarchy: Hierarchy, reducer: Reducer, index: Int) {
   require reducer.has_placed(hierarchy, hierarchy.size(), reducer.skeleton.size())
   require are_cuts(hierarchy, reducer.cuts, reducer.blank) and 0 <= index < hierarchy.size()
   decreases index
-  claim if reducer.label(index) == 0 {
+  claim if reducer.ordinal(index) == 0 {
     reducer.blank is not none
   } else {
-    reducer.label(index) <= reducer.skeleton.size()
-      and not reducer.is_blank(reducer.skeleton.kinds[reducer.label(index) - 1])
+    reducer.ordinal(index) <= reducer.skeleton.size()
+      and not reducer.is_blank(reducer.skeleton.kinds[reducer.ordinal(index) - 1])
   }
 
   prove every parent in hierarchy.links()[index] {
-    if reducer.label(parent.index) == 0 {
+    if reducer.ordinal(parent.index) == 0 {
       reducer.blank is not none
     } else {
-      reducer.label(parent.index) <= reducer.skeleton.size()
-        and not reducer.is_blank(reducer.skeleton.kinds[reducer.label(parent.index) - 1])
+      reducer.ordinal(parent.index) <= reducer.skeleton.size()
+        and not reducer.is_blank(reducer.skeleton.kinds[reducer.ordinal(parent.index) - 1])
     }
   } by {
-    label_is_real(hierarchy, reducer, parent.index)
+    ordinal_is_real(hierarchy, reducer, parent.index)
   }
 }
 
-proof fn label_has_ancestors(hierarchy: Hierarchy, reducer: Reducer, kind: Kind, ancestor: Kind) {
-  spec top = reducer.label(ancestor.index) - 1
+proof fn ordinal_has_ancestors(hierarchy: Hierarchy, reducer: Reducer, kind: Kind, ancestor: Kind) {
+  spec top = reducer.ordinal(ancestor.index) - 1
 
   require reducer.has_placed(hierarchy, hierarchy.size(), reducer.skeleton.size())
   require hierarchy.has(kind) and reducer.is_node(ancestor.index)
   decreases kind.index
 
-  claim hierarchy.is_a(kind, ancestor) == reducer.skeleton.is_a(reducer.label(kind.index) - 1, top)
+  claim hierarchy.is_a(kind, ancestor)
+    == reducer.skeleton.is_a(reducer.ordinal(kind.index) - 1, top)
 
   prove every parent in hierarchy.parents(kind) {
-    hierarchy.is_a(parent, ancestor) == reducer.skeleton.is_a(reducer.label(parent.index) - 1, top)
+    hierarchy.is_a(parent, ancestor)
+      == reducer.skeleton.is_a(reducer.ordinal(parent.index) - 1, top)
   } by {
-    label_has_ancestors(hierarchy, reducer, parent, ancestor)
+    ordinal_has_ancestors(hierarchy, reducer, parent, ancestor)
   }
 
-  node = reducer.label(kind.index) - 1
+  node = reducer.ordinal(kind.index) - 1
   if reducer.is_node(kind.index) {} else {
     prove every parent in hierarchy.parents(kind) {
       if hierarchy.is_a(parent, ancestor) { reducer.skeleton.is_a(node, top) }
     } by {
-      is_a_is_transitive(reducer.skeleton, node, reducer.label(parent.index) - 1, top)
+      is_a_is_transitive(reducer.skeleton, node, reducer.ordinal(parent.index) - 1, top)
     }
   }
 }
@@ -348,7 +350,7 @@ proof fn placement_is_right(
   require placement.branch_of_kind.size == hierarchy.size()
   require every index in 0..hierarchy.size() {
     placement.node_at(index)
-      == if reducer.label(index) == 0 { blank_node } else { reducer.label(index) - 1 }
+      == if reducer.ordinal(index) == 0 { blank_node } else { reducer.ordinal(index) - 1 }
   }
 
   claim placement.is_for(hierarchy, skeleton)
@@ -360,9 +362,10 @@ proof fn placement_is_right(
 
   prove every index in 0..hierarchy.size() {
     placement.node_at(index) < skeleton.size()
-      and reducer.is_blank(skeleton.kinds[placement.node_at(index)]) == (reducer.label(index) == 0)
+      and reducer.is_blank(skeleton.kinds[placement.node_at(index)])
+        == (reducer.ordinal(index) == 0)
   } by {
-    label_is_real(hierarchy, reducer, index)
+    ordinal_is_real(hierarchy, reducer, index)
   }
 
   if reducer.blank is not none {
@@ -385,7 +388,7 @@ proof fn placement_is_right(
           == skeleton.is_a(placement.node_at(other.index), placement.node_at(kind.index))
       }
     } by {
-      label_has_ancestors(hierarchy, reducer, other, kind)
+      ordinal_has_ancestors(hierarchy, reducer, other, kind)
     }
   }
 }
