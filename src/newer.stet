@@ -89,11 +89,11 @@ fn Table.older_calls(self, hierarchy: Hierarchy, call: [Kind]) -> List<List<Kind
     invariant calls.size <= max_cells_read and @splits_into(hierarchy, call, calls, at)
 
     if @has(kind) { continue }
-    choices = @older_kinds(hierarchy, at, kind)
-    if calls.size * choices.size > max_cells_read { return none }
+    substitutes = @older_kinds(hierarchy, at, kind)
+    if calls.size * substitutes.size > max_cells_read { return none }
     spec earlier = calls
-    calls = with_each_choice(calls, at, choices)
-    proof choices_split_calls(self, hierarchy, call, earlier, at, choices, calls)
+    calls = with_each_substitute(calls, at, substitutes)
+    proof substitutes_split_calls(self, hierarchy, call, earlier, at, substitutes, calls)
   }
 
   calls
@@ -120,21 +120,22 @@ fn Table.older_kinds(self, hierarchy: Hierarchy, at: Size, kind: Kind) -> List<K
   found
 }
 
-fn with_each_choice(calls: [List<Kind>], at: Size, choices: [Kind]) -> List<List<Kind>> {
+fn with_each_substitute(calls: [List<Kind>], at: Size, substitutes: [Kind]) -> List<List<Kind>> {
   proved require every call in calls { at < call.size }
-  claim result.size == calls.size * choices.size and are_choices_of(calls, at, choices, result)
+  claim result.size == calls.size * substitutes.size
+    and are_substitutes_of(calls, at, substitutes, result)
 
   var all = List<List<Kind>>()
   for number, call in calls {
-    invariant all.size == number * choices.size
-      and are_choices_of(calls[..number], at, choices, all)
+    invariant all.size == number * substitutes.size
+      and are_substitutes_of(calls[..number], at, substitutes, all)
 
     spec earlier = all
-    for count, choice in choices {
+    for count, substitute in substitutes {
       invariant earlier.is_prefix_of(all) and all.size == earlier.size + count
 
       var chosen = copy call
-      chosen[at] = choice
+      chosen[at] = substitute
       all.push(chosen)
     }
   }

@@ -23,7 +23,7 @@ import ./search {
 }
 import ./skeleton { Placement }
 import ./ties { Search, TieFinder }
-import ./walk as walks { Choice, Region, Walk, choices_of }
+import ./walk as walks { Region, Stop, Walk, stops_of }
 
 // Returns the indexes of the signatures to keep from `proposed`, which is the full list.
 pub fn choose(
@@ -106,32 +106,31 @@ fn walk_all(grid: Grid, lineage: Lineage, placement: Placement, basis: ProofOnly
   claim identical(result.region, region) and region.skips_nothing(0, result.end())
 
   concrete = lineage.concrete_kinds(none, proof_only(basis.hierarchy))
-  var choices = List<List<Choice>>()
+  var stops = List<List<Stop>>()
   for position, axis in grid.axes {
-    invariant choices.size == position and every at, own in choices { region.are_choices(at, own) }
+    invariant stops.size == position and every at, own in stops { region.are_stops(at, own) }
 
-    choices.push(choices_on(axis, concrete, placement))
-    prove region.are_choices(position, choices[position])
+    stops.push(stops_on(axis, concrete, placement))
+    prove region.are_stops(position, stops[position])
   }
 
-  Walk.new(choices, grid.strides, proof_only(region))
+  Walk.new(stops, grid.strides, proof_only(region))
 }
 
-fn choices_on(axis: Axis, kinds: [Kind], placement: Placement) -> List<Choice> {
+fn stops_on(axis: Axis, kinds: [Kind], placement: Placement) -> List<Stop> {
   proved require are_in_order(kinds)
   claim walks.are_ascending(result)
-  claim every choice in result {
-    kinds.has(choice.kind) and axis.group_at(placement.node_at(choice.kind.index)) == choice.group
+  claim every stop in result {
+    kinds.has(stop.kind) and axis.group_at(placement.node_at(stop.kind.index)) == stop.group
   }
 
   claim every kind in kinds {
-    any choice in result {
-      choice.group == axis.group_at(placement.node_at(kind.index))
-        and choice.kind.index <= kind.index
+    any stop in result {
+      stop.group == axis.group_at(placement.node_at(kind.index)) and stop.kind.index <= kind.index
     }
   }
 
-  choices_of(kinds, axis.groups.size, kind => axis.group_of_node[placement.node_of(kind)])
+  stops_of(kinds, axis.groups.size, kind => axis.group_of_node[placement.node_of(kind)])
 }
 
 // Returns whether each method is kept, as the given ones always are.

@@ -150,16 +150,16 @@ fn Table.walk_within(self, bounds: [Kind]?) -> Walk {
   proved require if bounds is some(kinds) { is_call(@hierarchy, @arity(), kinds) }
   claim identical(result.region, region) and region.skips_nothing(0, result.end())
 
-  var choices = List<List<Choice>>()
+  var stops = List<List<Stop>>()
   for position, field in @core.fields() {
-    invariant choices.size == position and every at, own in choices { region.are_choices(at, own) }
+    invariant stops.size == position and every at, own in stops { region.are_stops(at, own) }
 
     kinds = @lineage.concrete_kinds(bounds.map(own => own[position]), @hierarchy)
-    choices.push(choices_of(kinds, field.group_count, kind => @core.group_of(position, kind)))
-    prove region.are_choices(position, choices[position])
+    stops.push(stops_of(kinds, field.group_count, kind => @core.group_of(position, kind)))
+    prove region.are_stops(position, stops[position])
   }
 
-  Walk.new(choices, @core.fields().map(field => field.stride), proof_only(region))
+  Walk.new(stops, @core.fields().map(field => field.stride), proof_only(region))
 }
 
 // Whether this is what looking up every possible call within the bounds would find.

@@ -18,7 +18,7 @@ import ./search {
 }
 import ./shortlist
 import ./digits
-import ./walk as walks { Choice, Region, Walk, choices_of }
+import ./walk as walks { Region, Stop, Walk, stops_of }
 
 const default_max_cells = 1 << 20
 

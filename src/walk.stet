@@ -9,24 +9,19 @@ import ./kinds { Kind }
 import ./lineage { are_in_order }
 import ./search { bound_at, is_allowed, is_possible }
 
-// A group that a call can have at one position, and the first kind that gives it that group.
-pub data Choice { group: Size, kind: Kind }
+// A walk stops at each group that a call can have at one position. The kind is the first that gives
+// a call that group.
+pub data Stop { group: Size, kind: Kind }
 
-// Returns a choice for each group that has one of these kinds, in ascending order of the groups.
-pub inline fn choices_of(
-  kinds: [Kind],
-  group_count: Size,
-  group_of: fn(Kind) -> Size,
-) -> List<Choice> {
+// Returns a stop for each group that has one of these kinds, in ascending order of the groups.
+pub inline fn stops_of(kinds: [Kind], group_count: Size, group_of: fn(Kind) -> Size) -> List<Stop> {
   proved require are_in_order(kinds)
   claim are_ascending(result)
-  claim every choice in result {
-    kinds.has(choice.kind) and group_of(choice.kind) == choice.group
-  }
+  claim every stop in result { kinds.has(stop.kind) and group_of(stop.kind) == stop.group }
 
   claim every kind in kinds {
-    any choice in result {
-      choice.group == group_of(kind) and choice.kind.index <= kind.index
+    any stop in result {
+      stop.group == group_of(kind) and stop.kind.index <= kind.index
     }
   }
 
@@ -47,61 +42,57 @@ pub inline fn choices_of(
     if firsts[group] is none { firsts[group] = kind }
   }
 
-  var choices = List<Choice>()
+  var stops = List<Stop>()
   for group, first in firsts {
-    invariant are_ascending(choices)
-    invariant every choice in choices {
-      choice.group < group and firsts[choice.group] == choice.kind
-    }
+    invariant are_ascending(stops)
+    invariant every stop in stops { stop.group < group and firsts[stop.group] == stop.kind }
 
     invariant every done in 0..group {
-      firsts[done] is none or any choice in choices { choice.group == done }
+      firsts[done] is none or any stop in stops { stop.group == done }
     }
 
-    if first is some(kind) { choices.push(Choice { group, kind }) }
+    if first is some(kind) { stops.push(Stop { group, kind }) }
   }
 
-  choices
+  stops
 }
 
-// Picks a choice at each position in every way. The last position varies fastest, so the cells come
+// Picks a stop at each position in every way. The last position varies fastest, so the cells come
 // in ascending order.
 pub type Walk {
-  choices: List<List<Choice>>,
+  stops: List<List<Stop>>,
   strides: List<Size>,
-  // The index of the choice that the current cell has at each position.
+  // The index of the stop that the current cell has at each position.
   picks: List<Size>,
   // This is none once there are no more.
   pub readonly cell: Size?,
   pub readonly region: ProofOnly<Region>,
 }
-  claim @region.has_choices(@choices) and @strides == @region.grid.strides
-  claim if @cell is some(cell) { @region.is_picked(@choices, @picks, cell) }
+  claim @region.has_stops(@stops) and @strides == @region.grid.strides
+  claim if @cell is some(cell) { @region.is_picked(@stops, @picks, cell) }
 
 pub fn Walk.new(
-  take choices: List<List<Choice>>,
+  take stops: List<List<Stop>>,
   take strides: List<Size>,
   region: ProofOnly<Region>,
 ) -> Walk {
-  proved require region.has_choices(choices) and strides == region.grid.strides
+  proved require region.has_stops(stops) and strides == region.grid.strides
   claim identical(result.region, region)
   claim region.skips_nothing(0, result.end())
 
-  picks = List.filled(choices.size, Size(0))
-  if choices.any(own => own.is_empty()) {
-    return Walk { choices, strides, picks, cell: none, region }
-  }
+  picks = List.filled(stops.size, Size(0))
+  if stops.any(own => own.is_empty()) { return Walk { stops, strides, picks, cell: none, region } }
 
-  spec groups = choices.map(own => u32(own[0].group))
-  proof first_picks_come_first(region, choices, picks, groups)
+  spec groups = stops.map(own => u32(own[0].group))
+  proof first_picks_come_first(region, stops, picks, groups)
   var cell: Size = 0
-  for position, own in choices {
+  for position, own in stops {
     invariant cell == number_of(region.sizes(), groups, position)
 
     cell += own[0].group * strides[position]
   }
 
-  Walk { choices, strides, picks, cell, region }
+  Walk { stops, strides, picks, cell, region }
 }
 
 pub inline fn Walk.advance(edit self) {
@@ -111,23 +102,23 @@ pub inline fn Walk.advance(edit self) {
 
   var cell = @cell else return
   spec start = cell
-  for position, own in reverse @choices {
-    // The later positions were at their last choices, and have gone back to their first.
-    invariant has_wrapped(@choices, old @picks, @picks, position)
+  for position, own in reverse @stops {
+    // The later positions were at their last stops, and have gone back to their first.
+    invariant has_wrapped(@stops, old @picks, @picks, position)
 
     pick = @picks[position]
     next = if pick + 1 < own.size { pick + 1 } else { 0 }
-    proof one_pick_changes(@region, @choices, @picks, cell, position, next)
+    proof one_pick_changes(@region, @stops, @picks, cell, position, next)
     cell += (own[next].group - own[pick].group) * @strides[position]
     @picks[position] = next
     if next > 0 {
-      proof next_pick_comes_next(@region, @choices, old @picks, start, @picks, cell, position)
+      proof next_pick_comes_next(@region, @stops, old @picks, start, @picks, cell, position)
       @cell = cell
       return
     }
   }
 
-  proof last_picks_come_last(@region, @choices, old @picks, start)
+  proof last_picks_come_last(@region, @stops, old @picks, start)
   @cell = none
 }
 
@@ -137,7 +128,7 @@ pub fn Walk.groups(self) -> List<Size> {
   claim result.size == @region.basis.arity
   claim every at, group in result { group == @region.grid.group_in(@end(), at) }
 
-  List.filled_by(@picks.size, at => @choices[at][@picks[at]].group)
+  List.filled_by(@picks.size, at => @stops[at][@picks[at]].group)
 }
 
 // Returns the first of the calls that are in the current cell.
@@ -145,5 +136,5 @@ pub fn Walk.example(self) -> List<Kind> {
   proved require @cell is not none
   claim result == @first_call()
 
-  List.filled_by(@picks.size, at => @choices[at][@picks[at]].kind)
+  List.filled_by(@picks.size, at => @stops[at][@picks[at]].kind)
 }

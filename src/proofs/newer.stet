@@ -39,12 +39,20 @@ proof fn stand_ins_have_same_methods(
   }
 }
 
-// The choices are kinds that the table has, and a method accepts `kind` if it accepts one of them.
-spec fn Table.stand_for(self, hierarchy: Hierarchy, at: Int, kind: Kind, choices: [Kind]) -> Bool {
-  (every choice in choices { @hierarchy.has(choice) })
+// The substitutes are kinds that the table has, and a method accepts `kind` if it accepts one of
+// them.
+spec fn Table.stand_for(
+  self,
+  hierarchy: Hierarchy,
+  at: Int,
+  kind: Kind,
+  substitutes: [Kind],
+) -> Bool {
+  (every substitute in substitutes { @hierarchy.has(substitute) })
     and (not hierarchy.extends(@hierarchy) or every signature in @signatures {
       if signature.get(at) is some(declared) {
-        hierarchy.is_a(kind, declared) == any choice in choices { hierarchy.is_a(choice, declared) }
+        hierarchy.is_a(kind, declared)
+          == any substitute in substitutes { hierarchy.is_a(substitute, declared) }
       }
     })
 }
@@ -72,37 +80,37 @@ proof fn reached_kinds_stand_for(
   claim built.stand_for(hierarchy, at, kind, found)
 
   if hierarchy.extends(built.hierarchy) {
-    prove every choice in found { hierarchy.is_a(kind, choice) }
+    prove every substitute in found { hierarchy.is_a(kind, substitute) }
     prove every signature in built.signatures {
-      every choice in found {
-        if hierarchy.is_a(choice, signature[at]) { hierarchy.is_a(kind, signature[at]) }
+      every substitute in found {
+        if hierarchy.is_a(substitute, signature[at]) { hierarchy.is_a(kind, signature[at]) }
       }
     } by {
-      kinds.is_a_is_transitive(hierarchy, kind, choice, signature[at])
+      kinds.is_a_is_transitive(hierarchy, kind, substitute, signature[at])
     }
 
     prove every place in 0..above.kinds.size {
-      every choice in found {
+      every substitute in found {
         if built.hierarchy.has(above.kind_in(place))
-            and built.group_at(at, choice) == built.group_at(at, above.kind_in(place)) {
-          search.are_alike(hierarchy, built.signatures, at, choice, above.kind_in(place))
+            and built.group_at(at, substitute) == built.group_at(at, above.kind_in(place)) {
+          search.are_alike(hierarchy, built.signatures, at, substitute, above.kind_in(place))
         }
       }
     } by {
-      groups_differ_by_methods(built, at, choice, above.kind_in(place))
+      groups_differ_by_methods(built, at, substitute, above.kind_in(place))
       search.alike_kinds_stay_alike(
         built.hierarchy,
         hierarchy,
         built.signatures,
         at,
-        choice,
+        substitute,
         above.kind_in(place),
       )
     }
 
     prove every signature in built.signatures {
       if hierarchy.is_a(kind, signature[at]) {
-        any choice in found { hierarchy.is_a(choice, signature[at]) }
+        any substitute in found { hierarchy.is_a(substitute, signature[at]) }
       }
     } by {
       ancestries.ancestor_is_reached(above, hierarchy, built.hierarchy.size(), kind, signature[at])
@@ -114,17 +122,22 @@ proof fn reached_kinds_stand_for(
   }
 }
 
-// `all` has each of the calls with each of the choices at one position, and nothing else.
-spec fn are_choices_of(calls: [List<Kind>], at: Int, choices: [Kind], all: [List<Kind>]) -> Bool {
+// `all` has each of the calls with each of the substitutes at one position, and nothing else.
+spec fn are_substitutes_of(
+  calls: [List<Kind>],
+  at: Int,
+  substitutes: [Kind],
+  all: [List<Kind>],
+) -> Bool {
   (every call in calls { 0 <= at < call.size })
     and (every call in calls {
-      every choice in choices {
-        any chosen in all { chosen == call.with_item_at(at, choice) }
+      every substitute in substitutes {
+        any chosen in all { chosen == call.with_item_at(at, substitute) }
       }
     })
     and every chosen in all {
       any call in calls {
-        any choice in choices { chosen == call.with_item_at(at, choice) }
+        any substitute in substitutes { chosen == call.with_item_at(at, substitute) }
       }
     }
 }
@@ -149,25 +162,25 @@ spec fn Table.splits_into(
     })
 }
 
-proof fn choices_split_calls(
+proof fn substitutes_split_calls(
   built: Table,
   hierarchy: Hierarchy,
   call: [Kind],
   earlier: [List<Kind>],
   at: Size,
-  choices: [Kind],
+  substitutes: [Kind],
   later: [List<Kind>],
 ) {
   require at < call.size == built.arity() and built.splits_into(hierarchy, call, earlier, at)
-  require built.stand_for(hierarchy, at, call[at], choices)
-    and are_choices_of(earlier, at, choices, later)
+  require built.stand_for(hierarchy, at, call[at], substitutes)
+    and are_substitutes_of(earlier, at, substitutes, later)
   claim built.splits_into(hierarchy, call, later, at + 1)
 
   if hierarchy.extends(built.hierarchy) {
     prove every signature in built.signatures {
       every own in earlier {
-        search.fits(hierarchy, own, signature) == any choice in choices {
-          search.fits(hierarchy, own.with_item_at(at, choice), signature)
+        search.fits(hierarchy, own, signature) == any substitute in substitutes {
+          search.fits(hierarchy, own.with_item_at(at, substitute), signature)
         }
       }
     }

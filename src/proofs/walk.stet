@@ -41,42 +41,42 @@ pub spec fn Region.is_first(self, call: [Kind]) -> Bool {
   }
 }
 
-pub spec fn are_ascending(choices: [Choice]) -> Bool {
-  every later in 0..choices.size {
-    every earlier in 0..later { choices[earlier].group < choices[later].group }
+pub spec fn are_ascending(stops: [Stop]) -> Bool {
+  every later in 0..stops.size {
+    every earlier in 0..later { stops[earlier].group < stops[later].group }
   }
 }
 
-pub spec fn Region.are_choices(self, at: Int, choices: [Choice]) -> Bool {
-  are_ascending(choices)
-    and (every choice in choices {
-      @allows(at, choice.kind) and @group_of(at, choice.kind) == choice.group
+pub spec fn Region.are_stops(self, at: Int, stops: [Stop]) -> Bool {
+  are_ascending(stops)
+    and (every stop in stops {
+      @allows(at, stop.kind) and @group_of(at, stop.kind) == stop.group
     })
     and every kind: Kind {
       if @allows(at, kind) {
-        any choice in choices {
-          choice.group == @group_of(at, kind) and choice.kind.index <= kind.index
+        any stop in stops {
+          stop.group == @group_of(at, kind) and stop.kind.index <= kind.index
         }
       }
     }
 }
 
-pub spec fn Region.has_choices(self, choices: [List<Choice>]) -> Bool {
+pub spec fn Region.has_stops(self, stops: [List<Stop>]) -> Bool {
   @basis.has_grid(@grid)
-    and choices.size == @basis.arity
-    and every at, own in choices { @are_choices(at, own) }
+    and stops.size == @basis.arity
+    and every at, own in stops { @are_stops(at, own) }
 }
 
-// The cell has the groups of these choices.
-spec fn Region.is_picked(self, choices: [List<Choice>], picks: [Size], cell: Int) -> Bool {
-  0 <= cell < @grid.cell_count and picks.size == choices.size and every at, pick in picks {
-    pick < choices[at].size and @grid.group_in(cell, at) == choices[at][pick].group
+// The cell has the groups of these stops.
+spec fn Region.is_picked(self, stops: [List<Stop>], picks: [Size], cell: Int) -> Bool {
+  0 <= cell < @grid.cell_count and picks.size == stops.size and every at, pick in picks {
+    pick < stops[at].size and @grid.group_in(cell, at) == stops[at][pick].group
   }
 }
 
-// From `start` on, each pick has gone from the last choice to the first. The others are the same.
-spec fn has_wrapped(choices: [List<Choice>], before: [Size], after: [Size], start: Int) -> Bool {
-  before.size == choices.size and after.size == choices.size and every at, own in choices {
+// From `start` on, each pick has gone from the last stop to the first. The others are the same.
+spec fn has_wrapped(stops: [List<Stop>], before: [Size], after: [Size], start: Int) -> Bool {
+  before.size == stops.size and after.size == stops.size and every at, own in stops {
     if at < start { after[at] == before[at] } else { after[at] == 0 and before[at] == own.size - 1 }
   }
 }
@@ -87,9 +87,9 @@ pub spec fn Walk.end(self) -> Int { @cell else @region.grid.cell_count }
 pub spec fn Walk.first_call(self) -> [Kind] {
   require @cell is not none
   claim result.size == @picks.size
-  claim every at, kind in result { kind == @choices[at][@picks[at]].kind }
+  claim every at, kind in result { kind == @stops[at][@picks[at]].kind }
 
-  range_list(0, @picks.size).map(at => @choices[at][@picks[at]].kind)
+  range_list(0, @picks.size).map(at => @stops[at][@picks[at]].kind)
 }
 
 pub proof fn first_call_is_in_cell(walk: Walk) {
@@ -120,115 +120,110 @@ pub proof fn calls_have_cells(region: Region) {
   }
 }
 
-// A call's cell has one of the choices at each position.
-spec fn Region.is_chosen(self, choices: [List<Choice>], cell: Int) -> Bool {
-  0 <= cell < @grid.cell_count and every at, own in choices {
-    any choice in own { choice.group == @grid.group_in(cell, at) }
+// A call's cell has one of the stops at each position.
+spec fn Region.is_at_stops(self, stops: [List<Stop>], cell: Int) -> Bool {
+  0 <= cell < @grid.cell_count and every at, own in stops {
+    any stop in own { stop.group == @grid.group_in(cell, at) }
   }
 }
 
-proof fn calls_are_chosen(region: Region, choices: [List<Choice>]) {
-  require region.has_choices(choices)
+proof fn calls_are_at_stops(region: Region, stops: [List<Stop>]) {
+  require region.has_stops(stops)
   claim every call: List<Kind> {
-    if region.covers(call) { region.is_chosen(choices, region.cell_of(call)) }
+    if region.covers(call) { region.is_at_stops(stops, region.cell_of(call)) }
   } by {
     calls_have_cells(region)
   }
 }
 
-proof fn choices_are_groups(region: Region, choices: [List<Choice>]) {
-  require region.has_choices(choices)
-  claim every at, own in choices {
-    every choice in own { choice.group < region.sizes()[at] }
+proof fn stops_are_groups(region: Region, stops: [List<Stop>]) {
+  require region.has_stops(stops)
+  claim every at, own in stops {
+    every stop in own { stop.group < region.sizes()[at] }
   }
 }
 
-proof fn first_picks_come_first(
-  region: Region,
-  choices: [List<Choice>],
-  picks: [Size],
-  groups: [u32],
-) {
+proof fn first_picks_come_first(region: Region, stops: [List<Stop>], picks: [Size], groups: [u32]) {
   spec first = number_of(region.sizes(), groups, groups.size)
 
-  require region.has_choices(choices) and picks.size == choices.size and groups.size == choices.size
-  require every at, own in choices {
+  require region.has_stops(stops) and picks.size == stops.size and groups.size == stops.size
+  require every at, own in stops {
     picks[at] == 0 and own.size > 0 and groups[at] == own[0].group
   }
 
-  claim region.is_picked(choices, picks, first) and region.skips_nothing(0, first)
+  claim region.is_picked(stops, picks, first) and region.skips_nothing(0, first)
 
-  choices_are_groups(region, choices)
+  stops_are_groups(region, stops)
   digits.total_is_positive(region.sizes(), 0)
   digits.number_has_digits(region.sizes(), groups, groups.size)
   prove every cell in 0..region.grid.cell_count {
-    if region.is_chosen(choices, cell) { first <= cell }
+    if region.is_at_stops(stops, cell) { first <= cell }
   } by {
-    digits.digits_keep_order(region.sizes(), cell, first, choices.size)
+    digits.digits_keep_order(region.sizes(), cell, first, stops.size)
   }
 
-  calls_are_chosen(region, choices)
+  calls_are_at_stops(region, stops)
 }
 
 proof fn one_pick_changes(
   region: Region,
-  choices: [List<Choice>],
+  stops: [List<Stop>],
   picks: [Size],
   cell: Int,
   at: Int,
   next: Size,
 ) {
-  require region.has_choices(choices) and region.is_picked(choices, picks, cell)
-  require 0 <= at < choices.size and next < choices[at].size
+  require region.has_stops(stops) and region.is_picked(stops, picks, cell)
+  require 0 <= at < stops.size and next < stops[at].size
   claim region.is_picked(
-    choices,
+    stops,
     picks.with_item_at(at, next),
-    cell + (choices[at][next].group - choices[at][picks[at]].group) * region.grid.strides[at],
+    cell + (stops[at][next].group - stops[at][picks[at]].group) * region.grid.strides[at],
   )
 
-  choices_are_groups(region, choices)
-  digits.only_one_digit_changes(region.sizes(), cell, at, choices[at][next].group)
+  stops_are_groups(region, stops)
+  digits.only_one_digit_changes(region.sizes(), cell, at, stops[at][next].group)
 }
 
 proof fn next_pick_comes_next(
   region: Region,
-  choices: [List<Choice>],
+  stops: [List<Stop>],
   before: [Size],
   start: Int,
   after: [Size],
   end: Int,
   at: Int,
 ) {
-  require region.has_choices(choices) and 0 <= at < choices.size
-  require region.is_picked(choices, before, start) and region.is_picked(choices, after, end)
+  require region.has_stops(stops) and 0 <= at < stops.size
+  require region.is_picked(stops, before, start) and region.is_picked(stops, after, end)
   require after[at] == before[at] + 1
-    and has_wrapped(choices, before, after.with_item_at(at, before[at]), at + 1)
+    and has_wrapped(stops, before, after.with_item_at(at, before[at]), at + 1)
   claim start < end and region.skips_nothing(start + 1, end)
 
   if end < start {
-    digits.first_difference_decides(region.sizes(), end, start, choices.size)
+    digits.first_difference_decides(region.sizes(), end, start, stops.size)
   }
 
-  prove every cell in start + 1..end { not region.is_chosen(choices, cell) } by {
-    digits.first_difference_decides(region.sizes(), start, cell, choices.size)
-    digits.first_difference_decides(region.sizes(), cell, end, choices.size)
+  prove every cell in start + 1..end { not region.is_at_stops(stops, cell) } by {
+    digits.first_difference_decides(region.sizes(), start, cell, stops.size)
+    digits.first_difference_decides(region.sizes(), cell, end, stops.size)
   }
 
-  calls_are_chosen(region, choices)
+  calls_are_at_stops(region, stops)
 }
 
-proof fn last_picks_come_last(region: Region, choices: [List<Choice>], picks: [Size], last: Int) {
-  require region.has_choices(choices) and region.is_picked(choices, picks, last)
-  require every at, own in choices { picks[at] == own.size - 1 }
+proof fn last_picks_come_last(region: Region, stops: [List<Stop>], picks: [Size], last: Int) {
+  require region.has_stops(stops) and region.is_picked(stops, picks, last)
+  require every at, own in stops { picks[at] == own.size - 1 }
   claim region.skips_nothing(last + 1, region.grid.cell_count)
 
   prove every cell in 0..region.grid.cell_count {
-    if region.is_chosen(choices, cell) { cell <= last }
+    if region.is_at_stops(stops, cell) { cell <= last }
   } by {
-    digits.digits_keep_order(region.sizes(), last, cell, choices.size)
+    digits.digits_keep_order(region.sizes(), last, cell, stops.size)
   }
 
-  calls_are_chosen(region, choices)
+  calls_are_at_stops(region, stops)
 }
 
 // Whether these are the methods that win a call in the cells before `end`.
