@@ -129,11 +129,11 @@ type Filler {
   next_rank: Size = 0,
   // The groups of the cell that's being filled.
   groups: List<u32>,
-  ties: Ties = Ties {},
+  ties: TieLister = TieLister {},
 }
 
-// The ties that have been met so far.
-type Ties {
+// Lists the ties that have been met so far.
+type TieLister {
   finder: TieFinder? = none,
   search: Search = Search.new(),
   listed: List<Size> = [],
@@ -341,7 +341,13 @@ fn Filler.fill_topmost(edit self, grid: Grid, cell: Size) {
 }
 
 // Returns what an ambiguous cell holds, beyond the number of methods.
-fn Ties.code_for(edit self, grid: Grid, method_of_rank: [Size], cell: Size, groups: [u32]) -> Size {
+fn TieLister.code_for(
+  edit self,
+  grid: Grid,
+  method_of_rank: [Size],
+  cell: Size,
+  groups: [u32],
+) -> Size {
   proved require @is_valid(grid) and grid.is_valid() and grid.is_ranking(method_of_rank)
   proved require has_groups(grid.axes, cell, groups)
     and not groups.is_empty()

@@ -44,11 +44,11 @@ type Details {
   max_cells: Size,
   method_count: Size,
   high_entries: List<u16>,
-  ties: Box<Ties>?,
+  ties: Box<KeptTies>?,
 }
 
 // What only a table with an ambiguous cell needs.
-type Ties {
+type KeptTies {
   // The number of ambiguous cells.
   count: Size,
   // This is only kept if it's small.
@@ -117,7 +117,7 @@ pub fn Core.new(
   proof bases.only_repeats_share_cells(basis, counted)
   method_of_rank = counted.rank_methods() else fail :repeated
   var filled = cells.fill(counted, method_of_rank)
-  var ties: Box<Ties>? = none
+  var ties: Box<KeptTies>? = none
   if filled.has_ties {
     first_kinds = counted.axes.map(axis => {
       axis.groups.map(group => reduced.kinds[axis.tops[group.first_top].node])
@@ -132,7 +132,7 @@ pub fn Core.new(
       outline = Outline { skeleton: Frozen.of(small), nodes, basis: proof_only(basis) }
     }
 
-    ties = Box.of(Ties { count, outline, first_kinds, finder })
+    ties = Box.of(KeptTies { count, outline, first_kinds, finder })
   }
 
   details = Details {
@@ -494,8 +494,8 @@ inline fn Core.report_of(
   }
 
   Ambiguity {
-    groups: short_list(groups.size, at => Size(groups[at])),
-    example: short_list(groups.size, at => kind_at(first_kinds[at][groups[at]])),
+    groups: per_position(groups.size, at => Size(groups[at])),
+    example: per_position(groups.size, at => kind_at(first_kinds[at][groups[at]])),
     tied,
   }
 }
@@ -595,7 +595,7 @@ pub fn Core.proposals(
     }
 
     nodes = settled.nodes.chunk(@details.method_count + number, arity)
-    signature = short_list(arity, at => kind_at(outline.skeleton.kinds[nodes[at]]))
+    signature = per_position(arity, at => kind_at(outline.skeleton.kinds[nodes[at]]))
     prove settled.basis.is_reduced(all[given.size + number], nodes)
     found.push(@proposal_of(signature))
   }
@@ -624,7 +624,7 @@ inline fn Core.proposal_of(self, take signature: List<Kind>) -> Proposal {
   Proposal { replaces: @answer_in(cell), signature }
 }
 
-// This is List.filled_by, without the loop for the size that most calls have.
-inline fn short_list<T: Plain>(size: Size, item: fn(Int) -> T) -> List<T> {
-  if size == 2 { [item(0), item(1)] } else { List.filled_by(size, item) }
+// Returns an item for each position. It's List.filled_by, without the loop for the commonest arity.
+inline fn per_position<T: Plain>(arity: Size, item: fn(Int) -> T) -> List<T> {
+  if arity == 2 { [item(0), item(1)] } else { List.filled_by(arity, item) }
 }

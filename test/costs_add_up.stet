@@ -33,19 +33,19 @@ type Bulk =
   | mixed
 
 // The kinds that methods may declare. The interfaces are a chain, and then two that are below it.
-data Core { kinds: Hierarchy, top: Kind, classes: List<Kind>, interfaces: List<Kind> }
+data Declarable { kinds: Hierarchy, top: Kind, classes: List<Kind>, interfaces: List<Kind> }
 
-fn Core.new(class_count: Size) -> Core {
+fn Declarable.new(class_count: Size) -> Declarable {
   var kinds = Hierarchy.new()
   top = add(edit kinds, [])
   classes = List.filled_by(class_count, _ => add(edit kinds, [top]))
   var chain: List<Kind> = [add(edit kinds, [top])]
   for _ in 0..2 { chain.push(add(edit kinds, chain.last_items(1))) }
   ends = List.filled_by(2, _ => add(edit kinds, chain.last_items(1)))
-  Core { kinds, top, classes, interfaces: chain + ends }
+  Declarable { kinds, top, classes, interfaces: chain + ends }
 }
 
-fn Core.with_bulk(self, bulk: Bulk, size: Size) -> Hierarchy {
+fn Declarable.with_bulk(self, bulk: Bulk, size: Size) -> Hierarchy {
   var kinds = copy @kinds, rng = random.new(1)
   ends = @interfaces.last_items(2)
   class_at = List.filled_by(size, number => @classes[number % @classes.size])
@@ -82,7 +82,7 @@ fn Core.with_bulk(self, bulk: Bulk, size: Size) -> Hierarchy {
 
 // Some positions declare the classes, one or two declare interfaces, and the others take anything.
 // The classes are either crossed, so that most cells tie, or paired, so that few do.
-fn Core.draw_signatures(
+fn Declarable.draw_signatures(
   self,
   seed: u64,
   class_positions: Size,
@@ -140,10 +140,10 @@ fn run(kinds: Hierarchy, signatures: [List<Kind>]) -> Run {
 
 fn compare(bulk: Bulk, seed: u64) {
   class_positions = 2 + Int(seed % 3)
-  core = Core.new([400, 38, 14][class_positions - 2])
-  signatures = core.draw_signatures(seed, class_positions, is_crossed: seed % 2 == 0)
-  small = run(core.with_bulk(bulk, few), signatures)
-  large = run(core.with_bulk(bulk, many), signatures)
+  declarable = Declarable.new([400, 38, 14][class_positions - 2])
+  signatures = declarable.draw_signatures(seed, class_positions, is_crossed: seed % 2 == 0)
+  small = run(declarable.with_bulk(bulk, few), signatures)
+  large = run(declarable.with_bulk(bulk, many), signatures)
   if large.cell_count != small.cell_count or large.tie_count != small.tie_count {
     panic("{bulk.name} with seed {seed} has other cells")
   }

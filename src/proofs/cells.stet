@@ -42,7 +42,7 @@ spec fn Entries.value(self, at: Int) -> Int { value_in(@low, @high, at) }
 // What the entries of ambiguous cells refer to while they're being filled.
 spec data Notes { listed: List<Size>, has_ties: Bool, has_unlisted: Bool }
 
-spec fn Ties.notes(self) -> Notes {
+spec fn TieLister.notes(self) -> Notes {
   Notes { listed: @listed, has_ties: @finder is not none, has_unlisted: @has_unlisted }
 }
 
@@ -77,7 +77,7 @@ spec fn is_entry_for(grid: Grid, notes: Notes, cell: Int, entry: Int) -> Bool {
     }
 }
 
-spec fn Ties.is_valid(self, grid: Grid) -> Bool {
+spec fn TieLister.is_valid(self, grid: Grid) -> Bool {
   @listed.size % slot_size == 0
     and (@has_unlisted or every tied, start in @starts { is_listed(@listed, start, tied) })
     and if @finder is some(finder) {

@@ -1,4 +1,4 @@
-// Ties the code that finds proposals to the reasoning in settling.stet.
+// Ties the code that finds proposals to the reasoning in src/needed.stet.
 
 part of tables
 
@@ -55,11 +55,11 @@ proof fn round_is_needed(built: Table, signatures: List<List<Kind>>, needed: Lis
     every complete: List<List<Kind>> {
       if includes(complete, built.signatures)
           and is_settled(built.hierarchy, built.arity(), complete) {
-        settling.has_signature(complete, call)
+        needs.has_signature(complete, call)
       }
     }
   } by {
-    settling.top_is_needed(built.hierarchy, built.arity(), signatures, call, complete)
+    needs.top_is_needed(built.hierarchy, built.arity(), signatures, call, complete)
   }
 }
 

@@ -51,7 +51,7 @@ pub fn Table.proposals(self, max_proposals: Size = default_max_proposals) -> Lis
   prove every call: List<Kind> {
     if is_call(@hierarchy, @arity(), call) { not is_ambiguous(@hierarchy, signatures, call) }
   } by {
-    settling.tie_has_a_top(@hierarchy, @arity(), signatures, call)
+    needs.tie_has_a_top(@hierarchy, @arity(), signatures, call)
   }
 
   proposed = signatures[@signatures.size..]

@@ -15,7 +15,7 @@ import /src/search {
   applies, are_signatures, is_ambiguous, is_call, is_covered, is_settled, is_unbeaten,
   lists_unbeaten, search_finds, wins, would_win,
 }
-import /src/needed as settling { includes, is_needed, is_topmost, keeps_methods }
+import /src/needed as needs { includes, is_needed, is_topmost, keeps_methods }
 
 // A cell takes four bytes, so this is 4 MiB.
 const default_max_cells = 1 << 20
