@@ -1,22 +1,13 @@
 // Fills in a table's cells. Most are copied from a more general cell that has the same methods.
 
-part proofs/cells
+part entries, proofs/cells
 
+import masks
 import ./axis as axes
 import ./bits
 import ./digits
 import ./grid as grids { Grid, bases_of, block_size, has_groups, row_size_of }
 import ./ties { Search, TieFinder }
-
-// A cell holds a method's number, or else the number of methods plus one of these.
-pub const missing_cell = 0
-pub const unlisted_tie = 1
-
-// The cells count up from this by the slot where their tie is listed.
-pub const first_listed_tie = 2
-
-// A slot has room for the size of a tie and three methods. A longer tie takes several slots.
-pub const slot_size = 4
 
 // Every cell could have a long tie of its own, and max_cells would then say little about a table's
 // size. So ties that don't fit in this many slots are worked out each time that they're needed.
@@ -25,50 +16,6 @@ const max_tie_slots = 48 * 1024
 // A tie that's met again takes no slot, but still has to be worked out. So a build also stops
 // listing ties once it has found this many methods in them, counting the repeats.
 const max_tied_methods = 1 << 20
-
-// A list of 32-bit numbers, whose high halves only take memory if one of them isn't 0.
-pub data Entries { low: List<u16>, high: List<u16> }
-
-pub fn entry_at(low: [u16], high: [u16], at: Size) -> Size {
-  claim at < low.size and result == value_in(low, high, at)
-
-  if high.is_empty() { low[at] } else { Int(high[at]) << 16 | Int(low[at]) }
-}
-
-inline fn Entries.set(edit self, at: Size, entry: Size) {
-  claim @low.size == old @low.size and are_halves(@low, @high)
-  claim every index: Size {
-    @value(index) == if index == at { entry } else { (old self).value(index) }
-  }
-
-  if entry > u16.max_value() or not @high.is_empty() {
-    @high.grow_to(@low.size, 0)
-    @high[at] = u16(entry >> 16)
-  }
-
-  @low[at] = u16(entry & 0xffff)
-}
-
-inline fn Entries.copy_one(edit self, from: Size, to: Size) {
-  claim @low.size == old @low.size
-  claim every index: Size {
-    @value(index) == (old self).value(if index == to { from } else { index })
-  }
-
-  @low[to] = @low[from]
-  if not @high.is_empty() { @high[to] = @high[from] }
-}
-
-fn Entries.copy_many(edit self, from: Size, to: Size, count: Size) {
-  claim @low.size == old @low.size
-  claim every index: Size {
-    @value(index)
-      == (old self).value(if to <= index < to + count { index - to + from } else { index })
-  }
-
-  @low.copy_items(from, to, count)
-  if not @high.is_empty() { @high.copy_items(from, to, count) }
-}
 
 pub data Filled {
   // The cells, and then each listed tie as its size followed by its methods.
@@ -107,19 +54,6 @@ pub fn fill(grid: Grid, method_of_rank: [Size]) -> Filled {
     has_ties: filler.ties.finder is not none,
     finder: if filler.ties.has_unlisted { take filler.ties.finder } else { none },
   }
-}
-
-inline fn Entries.append(edit self, added: [Size]) {
-  spec start = old @low.size
-  claim @low.size == start + added.size and are_halves(@low, @high)
-  claim every index in 0..start { @value(index) == (old self).value(index) }
-  claim every at, entry in added { @value(start + at) == entry }
-
-  size = @low.size
-  @low.reserve_exact(added.size)
-  @low.grow_by(added.size, 0)
-  if not @high.is_empty() { @high.grow_to(@low.size, 0) }
-  for at, entry in added { @set(size + at, entry) }
 }
 
 type Filler {

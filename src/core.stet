@@ -2,12 +2,9 @@
 
 part proofs/core
 
-import masks
 import ./answers { Ambiguity, Answer, CallError, Proposal, ProposalError, TooLarge }
 import ./basis as bases { Basis }
-import ./cells {
-  Entries, first_listed_tie, missing_cell, slot_size, tie_in, unlisted_tie, value_in,
-}
+import ./cells { Outcome, outcome_of, tie_start }
 import ./digits { number_of }
 import ./grid as grids { Grid, bases_of, has_groups }
 import ./kinds { Hierarchy, Kind, kind_at }
@@ -83,9 +80,6 @@ type QuickField { stride: u32 = 0, mask: u16 = 0, shift: Shift = 0 }
 
 const max_quick_arity = 4
 
-// An Answer that doesn't say which methods tie, since that can be slow to work out.
-pub type Outcome = method(Size) | ambiguous | missing
-
 pub type Refusal = repeated | too_large(TooLarge)
 
 pub fn Core.new(
@@ -124,7 +118,7 @@ pub fn Core.new(
     })
 
     finder = if take filled.finder is some(kept) { Box.of(kept) } else { none }
-    count = count_ties(counted, filled.entries)
+    count = cells.count_ties(counted, filled.entries)
     var outline: Outline? = none
     if reduced.byte_count() <= max_skeleton_bytes(hierarchy.size(), nodes.size) {
       var small = take reduced
@@ -162,24 +156,6 @@ pub fn Core.new(
 // if it takes little beside the labels and the signatures.
 fn max_skeleton_bytes(kind_count: Size, signature_kind_count: Size) -> Int {
   1024 + 2 * kind_count + 16 * signature_kind_count
-}
-
-// Counts the ambiguous cells.
-simd fn count_ties(grid: Grid, entries: Entries) -> Size {
-  proved require marks_ties(grid, entries)
-  claim result == grid.ties_before(grid.cell_count)
-
-  last_untied = grid.method_cells.size + missing_cell
-  if entries.high.is_empty() and u16.of(last_untied) is some(narrow) {
-    return entries.low[..grid.cell_count].count(entry => entry > narrow)
-  }
-
-  var count: Size = 0
-  for cell in 0..grid.cell_count {
-    count += Int(cells.entry_at(entries.low, entries.high, cell) > last_untied)
-  }
-
-  count
 }
 
 fn Details.narrowed(self) -> (Quick, [QuickField; 2])? {
@@ -274,33 +250,29 @@ inline fn QuickField.offset(self, label: u64) -> Size {
   Int((label >> @shift) & u64(@mask)) * Int(@stride)
 }
 
+// This and `quick_tie` are copies of `answer_in` for speed. They read nothing from the boxed
+// details unless a tie is unlisted.
 pub inline fn Core.quick_answer(self, cell: Size) -> Answer {
   proved require @is_quick() and cell < @grid.cell_count
   claim @grid.finds(cell, result)
 
   prove @has_answer(cell)
   stored = @entries.get(cell) else panic("a call's cell is in the table")
-  if stored < @quick.method_count { return :method(stored) }
-  if stored == @quick.method_count { :missing } else { :ambiguous(@quick_tie(cell)) }
+  match outcome_of(stored, @quick.method_count) {
+    :method(method) => :method(method)
+    :missing => :missing
+    :ambiguous => :ambiguous(@quick_tie(cell))
+  }
 }
 
 fn Core.quick_tie(self, cell: Size) -> List<Size> {
   proved require @is_quick() and cell < @grid.cell_count and @grid.is_ambiguous(cell)
   claim @grid.is_tie(cell, result)
 
-  code = Int(@entries[cell]) - Int(@quick.method_count)
-  if code == unlisted_tie { return @find_tie(cell) }
-  @short_tie(@quick.cell_count + (code - first_listed_tie) * slot_size)
-}
+  start =
+    tie_start(@entries[cell], @quick.method_count, @quick.cell_count) else return @find_tie(cell)
 
-// Returns the tie that's listed here, in a table whose entries have no high halves.
-inline fn Core.short_tie(self, start: Size) -> List<Size> {
-  claim if @details.high_entries.is_empty() {
-    result == tie_in(@entries, @details.high_entries, start)
-  }
-
-  if @entries[start] == 2 { return [@entries[start + 1], @entries[start + 2]] }
-  @entries[start + 1..start + 1 + @entries[start]].map(method => Size(method))
+  cells.narrow_tie_from(@entries, start)
 }
 
 pub fn Core.group_of(self, position: Size, kind: Kind) -> Size {
@@ -346,12 +318,10 @@ pub inline fn Core.answer_in(self, cell: Size) -> Answer {
   claim never panics
 
   prove @has_answer(cell)
-  stored = @entry(cell)
-  if stored < @details.method_count { return :method(stored) }
-  if stored == @details.method_count + missing_cell {
-    :missing
-  } else {
-    :ambiguous(@listed_tie(cell) else @find_tie(cell))
+  match @outcome_in(cell) {
+    :method(method) => :method(method)
+    :missing => :missing
+    :ambiguous => :ambiguous(@listed_tie(cell) else @find_tie(cell))
   }
 }
 
@@ -363,9 +333,7 @@ pub inline fn Core.outcome_in(self, cell: Size) -> Outcome {
     :missing => not @grid.is_covered(cell)
   }
 
-  stored = @entry(cell)
-  if stored < @details.method_count { return :method(stored) }
-  if stored == @details.method_count + missing_cell { :missing } else { :ambiguous }
+  outcome_of(@entry(cell), @details.method_count)
 }
 
 // Returns none if an ambiguous cell's tie isn't listed.
@@ -374,13 +342,8 @@ inline fn Core.listed_tie(self, cell: Size) -> List<Size>? {
   claim if result is some(tied) { @grid.is_tie(cell, tied) } else { @has_finder() }
 
   prove @has_answer(cell)
-  code = @entry(cell) - @details.method_count
-  if code == unlisted_tie { return none }
-  start = @cell_count() + (code - first_listed_tie) * slot_size
-  if @details.high_entries.is_empty() { return @short_tie(start) }
-  tied = List.filled_by(@entry(start), number => @entry(start + 1 + number))
-  prove tied == tie_in(@entries, @details.high_entries, start)
-  tied
+  start = try tie_start(@entry(cell), @details.method_count, @cell_count())
+  cells.tie_from(@entries, @details.high_entries, start)
 }
 
 fn Core.find_tie(self, cell: Size) -> List<Size> {
@@ -508,25 +471,7 @@ inline fn Core.next_tie(self, start: Size) -> Size? {
 
   claim every cell in start..(result else @grid.cell_count) { not @grid.is_ambiguous(cell) }
 
-  last_untied = @details.method_count + missing_cell
-  var at = start
-  if @details.high_entries.is_empty() {
-    narrow = u16(last_untied)
-    while at + 32 <= @cell_count() {
-      invariant start <= at and every cell in start..at { @value(cell) <= last_untied }
-
-      block = @entries[at..at + 32]
-      tied = masks.bitmask_x32(lane => block[lane] > narrow)
-      if tied != 0 { return at + masks.first_set_bit(tied) }
-      at += 32
-    }
-  }
-
-  for cell in at..@cell_count() {
-    if @entry(cell) > last_untied { return cell }
-  }
-
-  none
+  cells.next_tie(@entries, @details.high_entries, @method_count(), @cell_count(), start, @grid)
 }
 
 pub fn Core.proposals(

@@ -86,9 +86,9 @@ fn find_winners(
     spec earlier = has_won
     proof walks.first_call_is_in_cell(walk)
     stored = cells.entry_at(entries.low, entries.high, cell)
-    if stored < has_won.size {
-      proof walks.winner_is_unique(basis, grid, cell, stored)
-      has_won[stored] = true
+    if cells.outcome_of(stored, ranked.size) is :method(method) {
+      proof walks.winner_is_unique(basis, grid, cell, method)
+      has_won[method] = true
     }
 
     walk.advance()

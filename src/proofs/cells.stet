@@ -37,6 +37,13 @@ pub spec fn has_answers(grid: Grid, low: [u16], high: [u16], has_finder: Bool) -
     and every cell in 0..grid.cell_count { has_answer(grid, low, high, has_finder, cell) }
 }
 
+// Just the ambiguous cells have entries above the one for a miss.
+pub spec fn marks_ties(grid: Grid, low: [u16], high: [u16]) -> Bool {
+  grid.cell_count <= low.size and every cell in 0..grid.cell_count {
+    grid.is_ambiguous(cell) == (value_in(low, high, cell) > grid.method_cells.size + missing_cell)
+  }
+}
+
 spec fn Entries.value(self, at: Int) -> Int { value_in(@low, @high, at) }
 
 // What the entries of ambiguous cells refer to while they're being filled.

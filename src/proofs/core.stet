@@ -4,7 +4,7 @@ part of core
 
 pub spec fn Core.is_quick(self) -> Bool { @quick.arity > 0 }
 
-spec fn Core.value(self, at: Int) -> Int { value_in(@entries, @details.high_entries, at) }
+spec fn Core.value(self, at: Int) -> Int { cells.value_in(@entries, @details.high_entries, at) }
 
 spec fn Core.label_of(self, kind: Kind) -> u64 {
   layout.label_at(@labels, @quick.width, kind.index)
@@ -48,14 +48,6 @@ spec fn Outline.is_for(self, basis: Basis) -> Bool {
   identical(@basis.hierarchy, basis.hierarchy)
     and @basis.arity == basis.arity
     and @basis.signatures == basis.signatures
-}
-
-// Just the ambiguous cells have entries above the one for a miss.
-spec fn marks_ties(grid: Grid, entries: Entries) -> Bool {
-  grid.cell_count <= entries.low.size and every cell in 0..grid.cell_count {
-    grid.is_ambiguous(cell)
-      == (value_in(entries.low, entries.high, cell) > grid.method_cells.size + missing_cell)
-  }
 }
 
 spec fn are_first_kinds(skeleton: Skeleton, grid: Grid, first_kinds: [List<u32>]) -> Bool {
