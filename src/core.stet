@@ -11,6 +11,7 @@ import ./kinds { Hierarchy, Kind, kind_at }
 import ./layout { Field, Layout, Shift, Width }
 import ./lineage { Lineage }
 import ./needed { is_least_settling, needs_more_signatures, outgrows }
+import ./outline { Outline }
 import ./search {
   are_distinct, comes_before, is_ascending, is_call, needs_more_cells, search_finds,
 }
@@ -55,15 +56,6 @@ type KeptTies {
   // This is only kept if some tie is unlisted.
   finder: Box<TieFinder>?,
 }
-
-// What the proposals are worked out from.
-type Outline {
-  skeleton: Frozen<Skeleton>,
-  // The nodes of the methods' signatures, one signature after another.
-  nodes: List<u32>,
-  basis: ProofOnly<Basis>,
-}
-  claim @basis.is_valid() and identical(@basis.skeleton, @skeleton.value) and @basis.nodes == @nodes
 
 // A copy of what a lookup needs, in narrow numbers. If they don't fit, the arity here is 0.
 type Quick {
@@ -518,7 +510,8 @@ pub fn Core.proposals(
   }
 
   arity = @fields().size
-  var outline = ties.outline else @whole_outline(lineage, signatures)
+  var outline =
+    ties.outline else Outline.whole(lineage, arity, signatures, proof_only(@basis.hierarchy)).0
   settled = settling.settle(
     outline.skeleton,
     arity,
@@ -547,17 +540,6 @@ pub fn Core.proposals(
 
   prove given + found.map(proposal => proposal.signature) == all
   found
-}
-
-// Makes an outline in which every kind is a node, for a table that didn't keep its own.
-fn Core.whole_outline(self, lineage: Lineage, signatures: [List<Kind>]) -> Outline {
-  proved require @basis.hierarchy.has_lineage(lineage) and signatures == @basis.signatures
-  claim result.is_for(@basis)
-
-  (whole, placement) = skeleton.whole(lineage, proof_only(@basis.hierarchy))
-  nodes = placement.nodes_of(signatures, @fields().size)
-  spec basis = Basis { ..@basis, skeleton: whole, placement, nodes }
-  Outline { skeleton: Frozen.of(whole), nodes, basis: proof_only(basis) }
 }
 
 inline fn Core.proposal_of(self, take signature: List<Kind>) -> Proposal {

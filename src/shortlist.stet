@@ -17,6 +17,7 @@ import ./cells
 import ./grid as grids { Grid }
 import ./kinds { Hierarchy, Kind }
 import ./lineage { Lineage, are_in_order }
+import ./outline { Outline }
 import ./search {
   applies, are_signatures, has_possible_tie, is_ambiguous, is_ascending, is_settled,
   needs_more_cells, wins,
@@ -45,10 +46,9 @@ pub fn choose(
   }
 
   signatures = given + proposed
-  (whole, placement) = skeleton.whole(lineage, hierarchy)
-  nodes = placement.nodes_of(signatures, arity)
-  spec basis = Basis { hierarchy, arity, signatures, skeleton: whole, placement, nodes }
-  counted = Grid.new(whole, arity, signatures.size, nodes, max_cells) catch _ {
+  (outline, placement) = Outline.whole(lineage, arity, signatures, hierarchy)
+  spec basis = outline.basis
+  counted = Grid.new(outline.skeleton, arity, signatures.size, outline.nodes, max_cells) catch _ {
     panic("the table fits with the proposals")
   }
 

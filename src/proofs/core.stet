@@ -38,16 +38,13 @@ spec fn Core.has_ties_kept(self) -> Bool {
   ties = @details.ties else return not is_tied
   is_tied
     and ties.count == @grid.ties_before(@grid.cell_count)
-    and (if ties.outline is some(outline) { outline.is_for(@basis) } else { true })
+    and (if ties.outline is some(outline) {
+      outline.is_for(@basis.hierarchy, @basis.arity, @basis.signatures)
+    } else {
+      true
+    })
     and are_first_kinds(@basis.skeleton, @grid, ties.first_kinds)
     and if ties.finder is some(finder) { identical(finder.grid, @grid) } else { true }
-}
-
-// The outline has the same kinds and signatures, though its nodes may be others.
-spec fn Outline.is_for(self, basis: Basis) -> Bool {
-  identical(@basis.hierarchy, basis.hierarchy)
-    and @basis.arity == basis.arity
-    and @basis.signatures == basis.signatures
 }
 
 spec fn are_first_kinds(skeleton: Skeleton, grid: Grid, first_kinds: [List<u32>]) -> Bool {
