@@ -2,20 +2,15 @@
 
 part proofs/core
 
-import ./answers { Ambiguity, Answer, CallError, Proposal, ProposalError, TooLarge }
+import ./answers { Ambiguity, Answer, CallError, TooLarge }
 import ./basis as bases { Basis }
 import ./cells { Outcome, outcome_of, tie_start }
 import ./digits { number_of }
 import ./grid as grids { Grid, bases_of, has_groups }
 import ./kinds { Hierarchy, Kind, kind_at }
 import ./layout { Field, Layout, Shift, Width }
-import ./lineage { Lineage }
-import ./needed { is_least_settling, needs_more_signatures, outgrows }
 import ./outline { Outline }
-import ./search {
-  are_distinct, comes_before, is_ascending, is_call, needs_more_cells, search_finds,
-}
-import ./settling
+import ./search { are_distinct, comes_before, is_ascending, is_call, needs_more_cells }
 import ./skeleton { Skeleton }
 import ./ties { Search, TieFinder }
 
@@ -190,6 +185,15 @@ pub fn Core.has_ties(self) -> Bool {
   claim result == any cell in 0..@grid.cell_count { @grid.is_ambiguous(cell) }
 
   @details.ties is not none
+}
+
+// Returns none if the table has no ties, or its outline was too large to keep.
+pub fn Core.outline(self) -> Outline? {
+  claim if result is some(kept) {
+    kept.is_for(@basis.hierarchy, @basis.arity, @basis.signatures)
+  }
+
+  @details.ties?.outline
 }
 
 pub fn Core.tie_count(self) -> Size {
@@ -466,92 +470,7 @@ inline fn Core.next_tie(self, start: Size) -> Size? {
   cells.next_tie(@entries, @details.high_entries, @method_count(), @cell_count(), start, @grid)
 }
 
-pub fn Core.proposals(
-  self,
-  lineage: Lineage,
-  signatures: [List<Kind>],
-  max_proposals: Size,
-) -> List<Proposal> fails ProposalError {
-  spec given = @basis.signatures
-  proved require @basis.hierarchy.has_lineage(lineage) and signatures == given
-  claim if succeeds {
-    is_least_settling(
-      @basis.hierarchy,
-      @basis.arity,
-      given,
-      given + result.map(proposal => proposal.signature),
-    )
-      and result.size <= max_proposals
-      and not needs_more_cells(
-        @basis.hierarchy,
-        @basis.arity,
-        given + result.map(proposal => proposal.signature),
-        @max_cells(),
-      )
-  }
-
-  claim if succeeds {
-    every proposal in result {
-      search_finds(@basis.hierarchy, given, proposal.signature, proposal.replaces)
-    }
-  }
-
-  claim if fails :too_many(_) {
-    needs_more_signatures(@basis.hierarchy, @basis.arity, given, max_proposals)
-  }
-
-  claim if fails :too_large(_) {
-    outgrows(@basis.hierarchy, @basis.arity, given, @max_cells())
-  }
-
-  ties = @details.ties else {
-    proof untied_core_is_settled(self)
-    return []
-  }
-
-  arity = @fields().size
-  var outline =
-    ties.outline else Outline.whole(lineage, arity, signatures, proof_only(@basis.hierarchy)).0
-  settled = settling.settle(
-    outline.skeleton,
-    arity,
-    take outline.nodes,
-    @details.max_cells,
-    max_proposals,
-    outline.basis,
-  )
-  spec all = settled.basis.signatures
-  proof index_splits(all.size, 0, arity)
-  count = settled.nodes.size / arity - @details.method_count
-  var found = List<Proposal>()
-  found.reserve_exact(count)
-  for number in 0..count {
-    invariant found.size == number
-    invariant every at, proposal in found {
-      proposal.signature == all[given.size + at]
-        and search_finds(@basis.hierarchy, given, proposal.signature, proposal.replaces)
-    }
-
-    nodes = settled.nodes.chunk(@details.method_count + number, arity)
-    signature = per_position(arity, at => kind_at(outline.skeleton.kinds[nodes[at]]))
-    prove settled.basis.is_reduced(all[given.size + number], nodes)
-    found.push(@proposal_of(signature))
-  }
-
-  prove given + found.map(proposal => proposal.signature) == all
-  found
-}
-
-inline fn Core.proposal_of(self, take signature: List<Kind>) -> Proposal {
-  claim result.signature == signature
-  claim search_finds(@basis.hierarchy, @basis.signatures, signature, result.replaces)
-
-  cell = @cell_of(signature) catch _ { panic("a proposal is a valid call") }
-  proof bases.search_agrees(@basis, @grid, cell, signature)
-  Proposal { replaces: @answer_in(cell), signature }
-}
-
 // Returns an item for each position. It's List.filled_by, without the loop for the commonest arity.
-inline fn per_position<T: Plain>(arity: Size, item: fn(Int) -> T) -> List<T> {
+pub inline fn per_position<T: Plain>(arity: Size, item: fn(Int) -> T) -> List<T> {
   if arity == 2 { [item(0), item(1)] } else { List.filled_by(arity, item) }
 }

@@ -1,5 +1,7 @@
 // Tables that sit right on the limits where the core changes how it stores its answers.
 
+import ./tables { Table }
+
 // What a direct search would find if each kind had no ancestors but its parents.
 fn search_parents(hierarchy: Hierarchy, numbers: Map<List<Kind>, Size>, call: [Kind]) -> Answer {
   if numbers.get(call) is some(method) { return :method(method) }
@@ -73,7 +75,7 @@ test "answers are right on both sides of the last entry that fits in 16 bits" {
     })
 
   expect core.tie_count() == tie_count
-  expect core.proposals(hierarchy.lineage(), signatures, 2).size == tie_count
+  expect Table.build(hierarchy, 2, signatures).proposals(2).size == tie_count
 
   // A miss is stored as the number of methods, and the first tie as two more than that. With 65,536
   // methods and no ties there's no miss, so the entries fit though the count doesn't.

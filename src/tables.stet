@@ -1,21 +1,23 @@
 // The calls that build a table and read it. They check their input, and core.stet does the work.
 
-part newer, reports, surveys, proofs/newer, proofs/reports, proofs/surveys
+part newer, proposals, reports, surveys, proofs/newer, proofs/reports, proofs/surveys
 
 import ./ancestry as ancestries { Ancestry }
 import ./answers { Ambiguity, Answer, BuildError, CallError, Miss, Proposal, ProposalError, Survey }
 import ./basis as bases
 import ./bits
 import ./contest
-import ./core { Core }
+import ./core { Core, per_position }
 import ./grid as grids
 import ./kinds { Hierarchy, Kind, kind_at }
 import ./lineage { Lineage }
 import ./needed { is_needed, keeps_methods }
+import ./outline { Outline }
 import ./search {
   are_signatures, bound_at, has_possible_tie, is_allowed, is_ambiguous, is_call, is_possible,
   is_settled, needs_more_cells, search_finds, wins_possible_call, would_win,
 }
+import ./settling
 import ./shortlist
 import ./digits
 import ./walk as walks { Region, Stop, Walk, stops_of }

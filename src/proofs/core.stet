@@ -175,26 +175,6 @@ proof fn reports_keep_order(
   digits.first_difference_decides(bases_of(core.grid.axes), cell, later, core.grid.axes.size)
 }
 
-proof fn untied_core_is_settled(core: Core) {
-  spec basis = core.basis
-
-  require core.details.ties is none
-
-  claim search.is_settled(basis.hierarchy, basis.arity, basis.signatures)
-  claim not needs_more_cells(basis.hierarchy, basis.arity, basis.signatures, core.max_cells())
-
-  prove every call: List<Kind> {
-    if is_call(basis.hierarchy, basis.arity, call) {
-      not search.is_ambiguous(basis.hierarchy, basis.signatures, call)
-    }
-  } by {
-    bases.call_has_cell(basis, core.grid, call)
-    bases.search_agrees(basis, core.grid, basis.cell_of(core.grid, call), call)
-  }
-
-  bases.no_cell_is_spare(basis, core.grid.axes, core.max_cells())
-}
-
 proof fn partial_cell_is_in_range(core: Core, call: [Kind], at: Int) {
   spec sizes = bases_of(core.grid.axes)
 
