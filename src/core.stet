@@ -2,17 +2,17 @@
 
 part proofs/core
 
-import ./answers { Ambiguity, Answer, CallError, TooLarge }
+import ./answers { Ambiguity, Answer, CallError }
 import ./basis as bases { Basis }
-import ./cells { Outcome, outcome_of, tie_start }
+import ./cells { Entries, Outcome, outcome_of, tie_start }
 import ./digits { number_of }
 import ./grid as grids { Grid, bases_of, has_groups }
-import ./kinds { Hierarchy, Kind, kind_at }
+import ./kept_ties { KeptTies, are_first_kinds, are_kept, keeps_finder }
+import ./kinds { Kind, kind_at }
 import ./layout { Field, Layout, Shift, Width }
-import ./outline { Outline }
-import ./search { are_distinct, comes_before, is_ascending, is_call, needs_more_cells }
-import ./skeleton { Skeleton }
-import ./ties { Search, TieFinder }
+import ./search { are_distinct, comes_before, is_ascending, is_call }
+import ./skeleton { Placement }
+import ./ties { Search }
 
 // A program that keeps many tables spends most of a lookup waiting for memory. So the fields that a
 // lookup reads come first, and take 64 bytes, and those that it never reads are boxed.
@@ -40,18 +40,6 @@ type Details {
   ties: Box<KeptTies>?,
 }
 
-// What only a table with an ambiguous cell needs.
-type KeptTies {
-  // The number of ambiguous cells.
-  count: Size,
-  // This is only kept if it's small.
-  outline: Outline?,
-  // The index of the first kind in each group, at each position.
-  first_kinds: List<List<u32>>,
-  // This is only kept if some tie is unlisted.
-  finder: Box<TieFinder>?,
-}
-
 // A copy of what a lookup needs, in narrow numbers. If they don't fit, the arity here is 0.
 type Quick {
   first: QuickField = QuickField {},
@@ -67,61 +55,27 @@ type QuickField { stride: u32 = 0, mask: u16 = 0, shift: Shift = 0 }
 
 const max_quick_arity = 4
 
-pub type Refusal = repeated | too_large(TooLarge)
-
-pub fn Core.new(
-  hierarchy: Hierarchy,
-  arity: Size,
-  signatures: [List<Kind>],
+// Packs a filled grid for lookups.
+pub inline fn Core.new(
+  grid: Grid,
+  placement: Placement,
+  take entries: Entries,
+  take ties: Box<KeptTies>?,
   max_cells: Size,
-) -> Core fails Refusal {
-  proved require every signature in signatures { is_call(hierarchy, arity, signature) }
-
-  claim if succeeds {
-    identical(result.basis.hierarchy, hierarchy)
-      and result.basis.arity == arity
-      and result.basis.signatures == signatures
-      and result.max_cells() == max_cells
-  }
-
-  claim if fails :repeated { not are_distinct(signatures) }
-  claim if fails :too_large(_) { needs_more_cells(hierarchy, arity, signatures, max_cells) }
-
-  (reduced, placement) = skeleton.reduce(hierarchy, signatures)
-  nodes = placement.nodes_of(signatures, arity)
-  spec basis = Basis { hierarchy, arity, signatures, skeleton: reduced, placement, nodes }
-  counted = Grid.new(reduced, arity, signatures.size, nodes, max_cells) catch size {
-    proof bases.too_many_cells_are_needed(basis, max_cells)
-    fail :too_large(size)
-  }
-
-  proof bases.only_repeats_share_cells(basis, counted)
-  method_of_rank = counted.rank_methods() else fail :repeated
-  var filled = cells.fill(counted, method_of_rank)
-  var ties: Box<KeptTies>? = none
-  if filled.has_ties {
-    first_kinds = counted.axes.map(axis => {
-      axis.groups.map(group => reduced.kinds[axis.tops[group.first_top].node])
-    })
-
-    finder = if take filled.finder is some(kept) { Box.of(kept) } else { none }
-    count = cells.count_ties(counted, filled.entries)
-    var outline: Outline? = none
-    if reduced.byte_count() <= max_skeleton_bytes(hierarchy.size(), nodes.size) {
-      var small = take reduced
-      small.shrink_to_fit()
-      outline = Outline { skeleton: Frozen.of(small), nodes, basis: proof_only(basis) }
-    }
-
-    ties = Box.of(KeptTies { count, outline, first_kinds, finder })
-  }
+  basis: ProofOnly<Basis>,
+) -> Core {
+  proved require basis.has_grid(grid) and identical(basis.placement, placement)
+  proved require are_distinct(basis.signatures) and grid.cell_count <= max_cells
+  proved require cells.has_answers(grid, entries.low, entries.high, keeps_finder(ties))
+  proved require are_kept(ties, basis, grid)
+  claim identical(result.basis, basis) and result.max_cells() == max_cells
 
   details = Details {
-    layout: Layout.new(counted),
-    cell_count: counted.cell_count,
+    layout: Layout.new(grid),
+    cell_count: grid.cell_count,
     max_cells,
-    method_count: signatures.size,
-    high_entries: take filled.entries.high,
+    method_count: grid.method_cells.size,
+    high_entries: take entries.high,
     ties,
   }
 
@@ -130,19 +84,13 @@ pub fn Core.new(
 
   Core {
     quick,
-    labels: details.layout.labels(counted, placement),
-    entries: take filled.entries.low,
+    labels: details.layout.labels(grid, placement),
+    entries: take entries.low,
     middle,
     details: Box.of(details),
-    basis: proof_only(basis),
-    grid: proof_only(counted),
+    basis,
+    grid: proof_only(grid),
   }
-}
-
-// A skeleton can be as large as the hierarchy, and tables don't share theirs. So one is only kept
-// if it takes little beside the labels and the signatures.
-fn max_skeleton_bytes(kind_count: Size, signature_kind_count: Size) -> Int {
-  1024 + 2 * kind_count + 16 * signature_kind_count
 }
 
 fn Details.narrowed(self) -> (Quick, [QuickField; 2])? {
@@ -187,13 +135,10 @@ pub fn Core.has_ties(self) -> Bool {
   @details.ties is not none
 }
 
-// Returns none if the table has no ties, or its outline was too large to keep.
-pub fn Core.outline(self) -> Outline? {
-  claim if result is some(kept) {
-    kept.is_for(@basis.hierarchy, @basis.arity, @basis.signatures)
-  }
+pub fn Core.kept_ties(self) -> read KeptTies? {
+  claim if result is some(ties) { ties.is_for(@basis, @grid) } else { not @has_ties() }
 
-  @details.ties?.outline
+  @details.ties
 }
 
 pub fn Core.tie_count(self) -> Size {

@@ -1,5 +1,7 @@
 // Tables that sit right on the limits where the core changes how it stores its answers.
 
+import ./building { build_core }
+import ./kinds { Hierarchy }
 import ./tables { Table }
 
 // What a direct search would find if each kind had no ancestors but its parents.
@@ -27,7 +29,7 @@ fn build_and_compare(hierarchy: Hierarchy, signatures: [List<Kind>]) -> Core {
     signature => signature.size == 2 and signature.all(kind => hierarchy.has(kind))
   )
 
-  core = Core.new(hierarchy, 2, signatures, 1 << 20)
+  core = build_core(hierarchy, 2, signatures, 1 << 20)
   var numbers = Map<List<Kind>, Size>()
   for method, signature in signatures { numbers[signature] = method }
 

@@ -39,13 +39,14 @@ pub fn Table.proposals(self, max_proposals: Size = default_max_proposals) -> Lis
     }
   }
 
-  if not @has_ambiguities() {
+  ties = @core.kept_ties() else {
+    proof ambiguous_calls_have_cells(self)
     proof bases.no_cell_is_spare(@core.basis, @core.grid.axes, @max_cells())
     return []
   }
 
   arity = @arity()
-  var outline = @core.outline() else Outline.whole(@lineage, arity, @signatures, @hierarchy).0
+  var outline = ties.outline else Outline.whole(@lineage, arity, @signatures, @hierarchy).0
   settled = settling.settle(
     outline.skeleton,
     arity,

@@ -1,4 +1,4 @@
-// The calls that build a table and read it. They check their input, and core.stet does the work.
+// The calls that build a table and read it. They check their input, and other modules do the work.
 
 part newer, proposals, reports, surveys, proofs/newer, proofs/reports, proofs/surveys
 
@@ -6,6 +6,7 @@ import ./ancestry as ancestries { Ancestry }
 import ./answers { Ambiguity, Answer, BuildError, CallError, Miss, Proposal, ProposalError, Survey }
 import ./basis as bases
 import ./bits
+import ./building { build_core }
 import ./contest
 import ./core { Core, per_position }
 import ./grid as grids
@@ -62,14 +63,14 @@ pub fn Table.build(
     fails :bad_signature(_, _) or fails :same_signature(_, _)
   }
 
-  // Looking for repeats isn't cheap, and Core.new notices them once it has its cells. So it waits
+  // Looking for repeats isn't cheap, and build_core notices them once it has its cells. So it waits
   // for some sign of a problem, unless there could be too many cells to allocate for nothing.
   are_calls = signatures.all(signature => is_valid_call(hierarchy, arity, signature))
   if not are_calls or max_cells > default_max_cells {
     check_signatures(hierarchy, arity, signatures)
   }
 
-  core = Core.new(hierarchy, arity, signatures, max_cells) catch refusal {
+  core = build_core(hierarchy, arity, signatures, max_cells) catch refusal {
     check_signatures(hierarchy, arity, signatures)
     :too_large(size) = refusal else panic("signatures that share a cell are the same")
     fail :too_large(size)

@@ -23,7 +23,9 @@ spec fn Core.has_labels(self) -> Bool {
     and @quick.width == @details.layout.width
 }
 
-spec fn Core.has_finder(self) -> Bool { @details.ties is some(ties) and ties.finder is not none }
+spec fn Core.has_finder(self) -> Bool { keeps_finder(@details.ties) }
+
+spec fn Core.has_ties_kept(self) -> Bool { are_kept(@details.ties, @basis, @grid) }
 
 spec fn Core.has_answer(self, cell: Int) -> Bool {
   cells.has_answer(@grid, @entries, @details.high_entries, @has_finder(), cell)
@@ -31,28 +33,6 @@ spec fn Core.has_answer(self, cell: Int) -> Bool {
 
 spec fn Core.has_answers(self) -> Bool {
   cells.has_answers(@grid, @entries, @details.high_entries, @has_finder())
-}
-
-spec fn Core.has_ties_kept(self) -> Bool {
-  is_tied = any cell in 0..@grid.cell_count { @grid.is_ambiguous(cell) }
-  ties = @details.ties else return not is_tied
-  is_tied
-    and ties.count == @grid.ties_before(@grid.cell_count)
-    and (if ties.outline is some(outline) {
-      outline.is_for(@basis.hierarchy, @basis.arity, @basis.signatures)
-    } else {
-      true
-    })
-    and are_first_kinds(@basis.skeleton, @grid, ties.first_kinds)
-    and if ties.finder is some(finder) { identical(finder.grid, @grid) } else { true }
-}
-
-spec fn are_first_kinds(skeleton: Skeleton, grid: Grid, first_kinds: [List<u32>]) -> Bool {
-  first_kinds.size == grid.axes.size and every at, axis in grid.axes {
-    first_kinds[at].size == axis.groups.size and every group, index in first_kinds[at] {
-      skeleton.kinds.get(axis.first_node(group)) == index
-    }
-  }
 }
 
 spec fn Core.has_quick_copy(self) -> Bool {
