@@ -2,15 +2,15 @@
 
 part proofs/core
 
-import ./answers { Ambiguity, Answer, CallError }
+import ./answers { Answer, CallError }
 import ./basis as bases { Basis }
 import ./cells { Entries, Outcome, outcome_of, tie_start }
 import ./digits { number_of }
 import ./grid as grids { Grid, bases_of, has_groups }
-import ./kept_ties { KeptTies, are_first_kinds, are_kept, keeps_finder }
-import ./kinds { Kind, kind_at }
+import ./kept_ties { KeptTies, are_kept, keeps_finder }
+import ./kinds { Kind }
 import ./layout { Field, Layout, Shift, Width }
-import ./search { are_distinct, comes_before, is_ascending, is_call }
+import ./search { are_distinct, is_call }
 import ./skeleton { Placement }
 import ./ties { Search }
 
@@ -277,6 +277,18 @@ pub inline fn Core.outcome_in(self, cell: Size) -> Outcome {
   outcome_of(@entry(cell), @details.method_count)
 }
 
+// Returns an ambiguous cell's tie. For many cells that's quicker than `answer_in`, since the caller
+// knows their groups and keeps one search for them all.
+pub inline fn Core.tie_in(self, cell: Size, groups: [u32], edit search: Search) -> List<Size> {
+  proved require has_groups(@grid.axes, cell, groups) and @grid.is_ambiguous(cell)
+  claim @grid.is_tie(cell, result)
+
+  @listed_tie(cell) else {
+    @search_in(cell, groups, edit search)
+    copy search.tied
+  }
+}
+
 // Returns none if an ambiguous cell's tie isn't listed.
 inline fn Core.listed_tie(self, cell: Size) -> List<Size>? {
   proved require cell < @grid.cell_count and @grid.is_ambiguous(cell)
@@ -299,7 +311,7 @@ fn Core.find_tie(self, cell: Size) -> List<Size> {
 }
 
 // Splits a cell's index into its group at each position.
-inline fn Core.find_groups(self, cell: Size, edit groups: [u32]) {
+pub inline fn Core.find_groups(self, cell: Size, edit groups: [u32]) {
   proved require cell < @grid.cell_count and groups.size == @grid.axes.size
   claim has_groups(@grid.axes, cell, groups)
 
@@ -320,92 +332,8 @@ inline fn Core.search_in(self, cell: Size, groups: [u32], edit search: Search) {
   finder.find(groups, proof_only(cell), edit search)
 }
 
-pub simd fn Core.ambiguities(self, max_reports: Size) -> List<Ambiguity> {
-  spec total = @grid.ties_before(@grid.cell_count)
-  claim result.size == min(max_reports, total)
-  claim every number, ambiguity in result { @is_report_at(number, ambiguity) }
-
-  claim every cell in 0..@grid.cell_count {
-    if max_reports >= total and @grid.is_ambiguous(cell) {
-      any ambiguity in result { @is_report_of(cell, ambiguity) }
-    }
-  }
-
-  claim every later in 0..result.size {
-    every earlier in 0..later { comes_before(result[earlier].groups, result[later].groups) }
-  }
-
-  proof grids.ties_add_up(@grid, 0, @grid.cell_count)
-  ties = @details.ties else return []
-  prove @grid.axes.size > 0
-  last = @fields().size - 1
-  row_size = @fields()[last].group_count
-  count = min(max_reports, ties.count)
-
-  var found = List<Ambiguity>(), groups = List.filled(last + 1, u32(0))
-  var search = Search.new(), row: Size = 0, start: Size = 0
-  spec var reported = List<Size>()
-  found.reserve_exact(count)
-  proof digits.number_has_digits(bases_of(@grid.axes), [], 0)
-  while found.size < count and @next_tie(start) is some(cell) {
-    invariant row <= start and groups.size == last + 1 and @is_row(row, groups[..last])
-    invariant reported.size == found.size and is_ascending(reported)
-    invariant start <= @grid.cell_count and found.size == @grid.ties_before(start) <= count
-    invariant every at, done in reported { @grid.ties_before(done) == at }
-    invariant every at, done in reported { done < start and @is_report_of(done, found[at]) }
-    invariant every done in 0..start {
-      if @grid.is_ambiguous(done) { reported.has(done) }
-    }
-
-    proof grids.ties_add_up(@grid, start, cell)
-    if cell >= row + row_size {
-      @find_groups(cell, edit groups)
-      row = cell - groups[last]
-      proof digits.only_one_digit_changes(bases_of(@grid.axes), cell, last, 0)
-    }
-
-    groups[last] = u32(cell - row)
-    proof digits.only_one_digit_changes(bases_of(@grid.axes), row, last, cell - row)
-    found.push(@report_of(ties.first_kinds, cell, groups, edit search))
-    spec reported = reported + [cell]
-    start = cell + 1
-  }
-
-  proof grids.ties_add_up(@grid, start, @grid.cell_count)
-  prove every later in 0..found.size {
-    every earlier in 0..later { comes_before(found[earlier].groups, found[later].groups) }
-  } by {
-    reports_keep_order(self, reported[earlier], found[earlier], reported[later], found[later])
-  }
-
-  found
-}
-
-inline fn Core.report_of(
-  self,
-  first_kinds: [List<u32>],
-  cell: Size,
-  groups: [u32],
-  edit search: Search,
-) -> Ambiguity {
-  proved require has_groups(@grid.axes, cell, groups) and @grid.is_ambiguous(cell)
-  proved require are_first_kinds(@basis.skeleton, @grid, first_kinds)
-  claim @is_report_of(cell, result)
-
-  tied = @listed_tie(cell) else {
-    @search_in(cell, groups, edit search)
-    copy search.tied
-  }
-
-  Ambiguity {
-    groups: per_position(groups.size, at => Size(groups[at])),
-    example: per_position(groups.size, at => kind_at(first_kinds[at][groups[at]])),
-    tied,
-  }
-}
-
 // Returns the first ambiguous cell from `start` on.
-inline fn Core.next_tie(self, start: Size) -> Size? {
+pub inline fn Core.next_tie(self, start: Size) -> Size? {
   claim if result is some(cell) {
     start <= cell < @grid.cell_count and @grid.is_ambiguous(cell)
   }
@@ -413,9 +341,4 @@ inline fn Core.next_tie(self, start: Size) -> Size? {
   claim every cell in start..(result else @grid.cell_count) { not @grid.is_ambiguous(cell) }
 
   cells.next_tie(@entries, @details.high_entries, @method_count(), @cell_count(), start, @grid)
-}
-
-// Returns an item for each position. It's List.filled_by, without the loop for the commonest arity.
-pub inline fn per_position<T: Plain>(arity: Size, item: fn(Int) -> T) -> List<T> {
-  if arity == 2 { [item(0), item(1)] } else { List.filled_by(arity, item) }
 }

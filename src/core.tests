@@ -71,13 +71,14 @@ test "answers are right on both sides of the last entry that fits in 16 bits" {
   }
 
   core = build_and_compare(hierarchy, signatures)
-  expect core.ambiguities(1 << 20).map(ambiguity => ambiguity.tied)
+  built = Table.build(hierarchy, 2, signatures)
+  expect built.ambiguities(1 << 20).map(ambiguity => ambiguity.tied)
     == signatures[method_count - 2 * tie_count..].chunks(2).map(pair => {
       pair.map(signature => Size(signatures.find(signature) else 0))
     })
 
   expect core.tie_count() == tie_count
-  expect Table.build(hierarchy, 2, signatures).proposals(2).size == tie_count
+  expect built.proposals(2).size == tie_count
 
   // A miss is stored as the number of methods, and the first tie as two more than that. With 65,536
   // methods and no ties there's no miss, so the entries fit though the count doesn't.
@@ -113,7 +114,7 @@ test "answers are right on both sides of the last tie that fits in the list" {
   for cell in 0..settled_count { signatures.push([rows[cell / 256], columns[cell % 256]]) }
 
   core = build_and_compare(hierarchy, signatures)
-  reports = core.ambiguities(1 << 20)
+  reports = Table.build(hierarchy, 2, signatures).ambiguities(1 << 20)
   expect reports.size == slot_count - free_slots + 1 and core.tie_count() == reports.size
   expect reports[reports.size - 1].tied
     == [192, 448] + List.filled_by(extras.size, at => Size(449 + at))

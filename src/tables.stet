@@ -8,8 +8,10 @@ import ./basis as bases
 import ./bits
 import ./building { build_core }
 import ./contest
-import ./core { Core, per_position }
+import ./core { Core }
+import ./digits
 import ./grid as grids
+import ./kept_ties { are_first_kinds }
 import ./kinds { Hierarchy, Kind, kind_at }
 import ./lineage { Lineage }
 import ./needed { is_needed, keeps_methods }
@@ -20,7 +22,7 @@ import ./search {
 }
 import ./settling
 import ./shortlist
-import ./digits
+import ./ties { Search }
 import ./walk as walks { Region, Stop, Walk, stops_of }
 
 const default_max_cells = 1 << 20
@@ -200,6 +202,11 @@ fn check_call(hierarchy: Hierarchy, arity: Size, kinds: [Kind]) fails CallError 
   for kind in kinds {
     if not hierarchy.has(kind) { fail :unknown_kind(kind) }
   }
+}
+
+// Returns an item for each position. It's List.filled_by, without the loop for the commonest arity.
+inline fn per_position<T: Plain>(arity: Size, item: fn(Int) -> T) -> List<T> {
+  if arity == 2 { [item(0), item(1)] } else { List.filled_by(arity, item) }
 }
 
 // This is `group_of` for claims, where it has to have an answer for any position and kind.

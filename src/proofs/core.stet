@@ -118,43 +118,6 @@ proof fn quick_offsets_make_the_cell(core: Core, call: [Kind], cell: Int) {
   bases.call_has_cell(core.basis, core.grid, call)
 }
 
-pub spec fn Core.is_report_of(self, cell: Int, ambiguity: Ambiguity) -> Bool {
-  0 <= cell < @grid.cell_count
-    and @grid.finds(cell, :ambiguous(ambiguity.tied))
-    and ambiguity.groups.size == @grid.axes.size
-    and (every at, group in ambiguity.groups { group == @grid.group_in(cell, at) })
-    and ambiguity.example == @basis.example_in(@grid, cell)
-}
-
-// Whether this is the report of the ambiguous cell that has `number` others before it.
-pub spec fn Core.is_report_at(self, number: Int, ambiguity: Ambiguity) -> Bool {
-  any cell in 0..@grid.cell_count {
-    @is_report_of(cell, ambiguity) and @grid.ties_before(cell) == number
-  }
-}
-
-// Whether this cell has these groups, followed by group 0 at the last position.
-spec fn Core.is_row(self, row: Int, groups: [u32]) -> Bool {
-  0 <= row < @grid.cell_count
-    and @grid.group_in(row, groups.size) == 0
-    and every at, group in groups { @grid.group_in(row, at) == group }
-}
-
-proof fn reports_keep_order(
-  core: Core,
-  cell: Int,
-  report: Ambiguity,
-  later: Int,
-  later_report: Ambiguity,
-) {
-  require core.is_report_of(cell, report)
-    and core.is_report_of(later, later_report)
-    and cell < later
-  claim comes_before(report.groups, later_report.groups)
-
-  digits.first_difference_decides(bases_of(core.grid.axes), cell, later, core.grid.axes.size)
-}
-
 proof fn partial_cell_is_in_range(core: Core, call: [Kind], at: Int) {
   spec sizes = bases_of(core.grid.axes)
 

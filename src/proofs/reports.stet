@@ -3,6 +3,48 @@
 
 part of tables
 
+spec fn Table.is_report_in(self, cell: Int, ambiguity: Ambiguity) -> Bool {
+  0 <= cell < @core.grid.cell_count
+    and @core.grid.finds(cell, :ambiguous(ambiguity.tied))
+    and ambiguity.groups.size == @core.grid.axes.size
+    and (every at, group in ambiguity.groups { group == @core.grid.group_in(cell, at) })
+    and ambiguity.example == @core.basis.example_in(@core.grid, cell)
+}
+
+// Whether this is the report of the ambiguous cell that has `number` others before it.
+pub spec fn Table.is_report_at(self, number: Int, ambiguity: Ambiguity) -> Bool {
+  any cell in 0..@core.grid.cell_count {
+    @is_report_in(cell, ambiguity) and @core.grid.ties_before(cell) == number
+  }
+}
+
+// Whether this cell has these groups, followed by group 0 at the last position.
+spec fn Table.is_row(self, row: Int, groups: [u32]) -> Bool {
+  0 <= row < @core.grid.cell_count
+    and @core.grid.group_in(row, groups.size) == 0
+    and every at, group in groups { @core.grid.group_in(row, at) == group }
+}
+
+proof fn reports_keep_order(
+  built: Table,
+  cell: Int,
+  report: Ambiguity,
+  later: Int,
+  later_report: Ambiguity,
+) {
+  require built.is_report_in(cell, report)
+    and built.is_report_in(later, later_report)
+    and cell < later
+  claim search.comes_before(report.groups, later_report.groups)
+
+  digits.first_difference_decides(
+    grids.bases_of(built.core.grid.axes),
+    cell,
+    later,
+    built.core.grid.axes.size,
+  )
+}
+
 proof fn ambiguous_calls_have_cells(built: Table) {
   spec basis = built.core.basis
   spec grid = built.core.grid
@@ -32,7 +74,7 @@ proof fn ambiguous_cells_have_calls(built: Table) {
 }
 
 proof fn report_holds_for_call(built: Table, cell: Int, ambiguity: Ambiguity, call: [Kind]) {
-  require built.core.is_report_of(cell, ambiguity)
+  require built.is_report_in(cell, ambiguity)
     and built.core.basis.is_in(built.core.grid, cell, call)
   claim built.is_report_of(call, ambiguity)
 
@@ -44,19 +86,17 @@ proof fn reports_are_right(built: Table, found: [Ambiguity]) {
   spec grid = built.core.grid
   spec is_whole = every cell in 0..grid.cell_count {
     if grid.is_ambiguous(cell) {
-      any ambiguity in found { built.core.is_report_of(cell, ambiguity) }
+      any ambiguity in found { built.is_report_in(cell, ambiguity) }
     }
   }
 
   require every ambiguity in found {
-    any cell in 0..grid.cell_count { built.core.is_report_of(cell, ambiguity) }
+    any cell in 0..grid.cell_count { built.is_report_in(cell, ambiguity) }
   }
 
   claim every ambiguity in found { built.is_report_of(ambiguity.example, ambiguity) } by {
     prove every cell in 0..grid.cell_count {
-      if built.core.is_report_of(cell, ambiguity) {
-        built.is_report_of(ambiguity.example, ambiguity)
-      }
+      if built.is_report_in(cell, ambiguity) { built.is_report_of(ambiguity.example, ambiguity) }
     } by {
       bases.cell_has_call(basis, grid, cell)
       report_holds_for_call(built, cell, ambiguity, ambiguity.example)
@@ -74,11 +114,6 @@ proof fn reports_are_right(built: Table, found: [Ambiguity]) {
   }
 }
 
-// Whether this is the report that has `number` others before it in the full list.
-pub spec fn Table.is_report_at(self, number: Int, ambiguity: Ambiguity) -> Bool {
-  @core.is_report_at(number, ambiguity)
-}
-
 pub proof fn report_is_unique(built: Table, number: Int, a: Ambiguity, b: Ambiguity) {
   spec grid = built.core.grid
 
@@ -88,8 +123,8 @@ pub proof fn report_is_unique(built: Table, number: Int, a: Ambiguity, b: Ambigu
 
   prove every first in 0..grid.cell_count {
     every second in 0..grid.cell_count {
-      if built.core.is_report_of(first, a)
-          and built.core.is_report_of(second, b)
+      if built.is_report_in(first, a)
+          and built.is_report_in(second, b)
           and grid.ties_before(first) == grid.ties_before(second) {
         a == b
       }
