@@ -199,7 +199,7 @@ pub inline fn Core.quick_answer(self, cell: Size) -> Answer {
 
   prove @has_answer(cell)
   stored = @entries.get(cell) else panic("a call's cell is in the table")
-  match outcome_of(stored, @quick.method_count) {
+  match cells.narrow_outcome_of(stored, @quick.method_count) {
     :method(method) => :method(method)
     :missing => :missing
     :ambiguous => :ambiguous(@quick_tie(cell))

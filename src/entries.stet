@@ -20,6 +20,14 @@ pub inline fn outcome_of(entry: Size, method_count: Size) -> Outcome {
   if entry == last_untied(method_count) { :missing } else { :ambiguous }
 }
 
+// This is a copy of `outcome_of` for speed, which compares in 16 bits.
+pub inline fn narrow_outcome_of(entry: u16, method_count: u16) -> Outcome {
+  claim result == outcome_of(entry, method_count)
+
+  if entry < method_count { return :method(entry) }
+  if entry - method_count == missing_cell { :missing } else { :ambiguous }
+}
+
 // The entry for a miss. Those for ties are all above it, and no others are.
 inline fn last_untied(method_count: Size) -> Int { method_count + missing_cell }
 
