@@ -32,9 +32,6 @@ pub data Group {
   base: u32,
 }
 
-// Whether a group has too many tops to read them all in each of its cells.
-pub fn Group.is_crowded(self) -> Bool { @top_count > 8 }
-
 // The declared groups that are above `group`, but aren't at or above its base. A group may have
 // thousands, so they're kept as the words of a set, and this is one that isn't empty.
 pub data Extra { group: u32, word: u32, members: u64 }
@@ -60,19 +57,40 @@ pub fn Axis.parents(self, top: Top) -> [u32] { @all_parents[top.parents_start..t
 
 pub fn Axis.first_top(self, group: Size) -> Top { @tops[@groups[group].first_top] }
 
-// Returns the number of the next top in the same group. They come in the order of their kinds.
-pub inline fn Axis.next_top(self, number: Size) -> Size? {
-  proved require @has_chains() and number < @tops.size
-  claim if result is some(next) {
-    number < next and @group_of_top(next) == @group_of_top(number)
-  }
+// Returns the numbers of a group's tops, in the order of their kinds.
+pub inline fn Axis.tops_of(self, group: Size) -> Tops {
+  proved require @has_chains() and group < @groups.size
+  claim result.is_for(self, group)
+  claim every number in 0..result.end() { @group_of_top(number) != group }
 
-  claim every other in number + 1..(result else @tops.size) {
-    @group_of_top(other) != @group_of_top(number)
-  }
+  Tops { axis: self, group: proof_only(group), link: @groups[group].first_top, has_started: false }
+}
 
-  next = @tops[number].next
-  if next == 0 { none } else { Size(next) }
+// Follows the chain of one group's tops. A link of 0 ends it, unless that's the first. An optional
+// link would be plainer, but it made the proposals slower.
+pub type Tops { axis: read Axis, group: ProofOnly<Size>, link: u32, has_started: Bool }
+  claim @axis.has_chains() and (@is_done() or @axis.group_of_top(@link) == @group)
+
+inline fn Tops.is_done(self) -> Bool { @link == 0 and @has_started }
+
+pub Tops is Iterator {
+  inline fn next(edit self) -> Size? {
+    spec start = (old self).end()
+    claim @is_for(old @axis, old @group)
+    claim if result is some(number) {
+      number == start < @end() and @axis.group_of_top(number) == @group
+    } else {
+      start == @end() == @axis.tops.size
+    }
+
+    claim every other in start + 1..@end() { @axis.group_of_top(other) != @group }
+
+    if @is_done() { return none }
+    number = Size(@link)
+    @link = @axis.tops[number].next
+    @has_started = true
+    number
+  }
 }
 
 // `declared` is the set of the nodes that some method declares at this position.

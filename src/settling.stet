@@ -5,10 +5,10 @@
 // adding those signatures can make new ties further down, so this repeats until there are none. A
 // round only counts the methods in each cell, and doesn't build a table.
 
-part crowds, proofs/crowds, proofs/settling, proofs/topmost
+part choices, crowds, proofs/crowds, proofs/settling, proofs/topmost
 
 import ./answers { ProposalError }
-import ./axis as axes { Axis, Top }
+import ./axis as axes { Axis, Group, Top }
 import ./basis as bases { Basis }
 import ./bits
 import ./digits { digit, total }
@@ -182,17 +182,7 @@ inline fn Round.propose_in_block(
 
   last = grid.axes.size - 1
   proof grids.row_has_groups(grid, row, groups)
-  var open = grid.whole_block(column)
-  for position in reverse 0..last {
-    invariant are_open(grid, block, end, open, position)
-
-    spec earlier = open
-    open =
-      topmost_in_block(grid, row + column, open, position, @groups[position], proof_only(Size(end)))
-    prove are_open(grid, block, end, open, position)
-    if open == 0 { break }
-  }
-
+  var open = candidates_in_block(grid, row, column, @groups)
   spec all_open = open
   spec var next: Int = block
   while open != 0 {
@@ -205,128 +195,14 @@ inline fn Round.propose_in_block(
     cell = row + column + lane
     proof closed_cells_are_skipped(grid, self, block, end, all_open, next, cell, given, limit)
     @groups[last] = u32(column + lane)
-    if not bits.has(grid.signature_cells, cell)
-        and grid.counts[cell] > 0
-        and may_have_topmost_call(grid, cell, last, column + lane)
-        and @crowds.have_choices(grid, cell, @groups) {
-      @propose_in(grid, cell, given, limit)
-    } else {
-      prove every call: List<u32> { not is_proposal(grid, cell, call) } by {
-        proposal_has_choices(grid, cell, call)
-      }
-    }
-
+    @propose_in(grid, cell, given, limit)
     spec next = cell + 1
   }
 
   proof closed_cells_are_skipped(grid, self, block, end, all_open, next, end, given, limit)
 }
 
-// Returns the bits of those of a block's open cells that have a call which is topmost at this
-// position. A crowded group is left for later, so all its cells stay open.
-inline fn topmost_in_block(
-  grid: Grid,
-  block: Size,
-  open: u64,
-  position: Size,
-  group: Size,
-  end: ProofOnly<Size>,
-) -> u64 {
-  proved require grid.is_valid()
-    and position < grid.axes.size
-    and block < end <= min(block + block_size, grid.cell_count)
-  proved require every cell in block..end { grid.group_in(cell, position) == group }
-  claim result & ~open == 0 and every cell in block..end {
-    has_bit(result, cell - block)
-      == (has_bit(open, cell - block) and may_have_choice(grid, cell, position))
-  }
-
-  axis = grid.axes[position]
-  proof group_is_in_axis(grid, block, position)
-  if axis.groups[group].is_crowded() { return open }
-
-  var found: u64 = 0, next: Size? = Size(axis.groups[group].first_top)
-  while next is some(number) {
-    invariant is_walking(axis, group, next) and found & ~open == 0
-    invariant every cell in block..end {
-      has_bit(found, cell - block)
-        == (has_bit(open, cell - block)
-          and has_choice_before(grid, cell, position, next else axis.tops.size))
-    }
-
-    top = axis.tops[number]
-    parents = axis.parents(top)
-    var gains = open
-    for at, parent in parents {
-      invariant gains & ~open == 0 and every cell in block..end {
-        has_bit(gains, cell - block)
-          == (has_bit(open, cell - block) and loses_methods(grid, cell, position, parents[..at]))
-      }
-
-      prove every cell in block..end {
-        grid.with_group(cell, position, parent) == cell + (parent - group) * grid.strides[position]
-      }
-
-      gains &= grid.gains(block, block + (parent - group) * grid.strides[position])
-      if gains == 0 { break }
-    }
-
-    prove every cell in block..end {
-      has_bit(gains, cell - block)
-        == (has_bit(open, cell - block) and is_choice(grid, cell, position, top.node))
-    } by {
-      top_has_node_parents(grid, cell, position, number)
-    }
-
-    found |= gains
-    if found == open { break }
-    next = axis.next_top(number)
-  }
-
-  found
-}
-
-// Whether a cell has a call which is topmost at this position, or its group there is crowded.
-inline fn may_have_topmost_call(grid: Grid, cell: Size, position: Size, group: Size) -> Bool {
-  proved require grid.is_valid() and position < grid.axes.size and cell < grid.cell_count
-  proved require grid.group_in(cell, position) == group
-  claim result == may_have_choice(grid, cell, position)
-
-  axis = grid.axes[position]
-  proof group_is_in_axis(grid, cell, position)
-  if axis.groups[group].is_crowded() { return true }
-
-  var next: Size? = Size(axis.groups[group].first_top)
-  while next is some(number) {
-    invariant is_walking(axis, group, next)
-      and not has_choice_before(grid, cell, position, next else axis.tops.size)
-
-    if is_topmost_at(grid, cell, position, group, number) { return true }
-    next = axis.next_top(number)
-  }
-
-  false
-}
-
-// Whether a cell's call would lose a method if this top were replaced by any of its parents.
-inline fn is_topmost_at(grid: Grid, cell: Size, position: Size, group: Size, number: Size) -> Bool {
-  proved require grid.is_valid() and position < grid.axes.size and cell < grid.cell_count
-  proved require grid.group_in(cell, position) == group
-    and grid.axes[position].group_of_top(number) == group
-  claim result == is_choice(grid, cell, position, grid.axes[position].tops[number].node)
-
-  axis = grid.axes[position]
-  parents = axis.parents(axis.tops[number])
-  proof top_has_node_parents(grid, cell, position, number)
-  for parent in parents {
-    above = cell + (parent - group) * grid.strides[position]
-    if grid.counts[above] == grid.counts[cell] { return false }
-  }
-
-  true
-}
-
-// Proposes each topmost call in a cell that has at least one.
+// Proposes each topmost call in a candidate cell, which may turn out to have none.
 fn Round.propose_in(
   edit self,
   grid: Grid,
@@ -337,15 +213,21 @@ fn Round.propose_in(
   proved require grid.is_valid()
     and has_groups(grid.axes, cell, @groups)
     and @has_proposed(grid, cell, given, limit)
-  proved require is_open_cell(grid, cell)
-    and every at in 0..grid.axes.size { has_choice(grid, cell, at) }
+  proved require is_candidate(grid, cell)
   claim if succeeds {
     @has_proposed(grid, cell + 1, given, limit) and @groups == old @groups
   }
 
   claim if fails { fails :too_many(_) and has_too_many(grid, limit) }
 
-  find_choices(edit @choices, edit @choice_starts, edit @crowds, grid, cell, @groups)
+  if not @crowds.find_choices(grid, cell, @groups, edit @choices, edit @choice_starts) {
+    prove every call: List<u32> { not is_proposal(grid, cell, call) } by {
+      proposal_has_choices(grid, cell, call)
+    }
+
+    return
+  }
+
   spec calls = combinations(@choices, @choice_starts)
   proof combinations_are_the_proposals(grid, cell, @choices, @choice_starts)
   proof cell_adds_its_proposals(grid, cell, @added, calls)
@@ -360,63 +242,6 @@ fn Round.propose_in(
     proof_only(grid.method_cells.size + @added.size),
   )
   @added = proof_only(@added + calls)
-}
-
-// Lists the nodes that a topmost call in a cell can have at each position.
-inline fn find_choices(
-  edit choices: List<u32>,
-  edit starts: List<Size>,
-  edit crowds: Crowds,
-  grid: Grid,
-  cell: Size,
-  groups: [u32],
-) {
-  proved require grid.is_valid() and has_groups(grid.axes, cell, groups) and crowds.are_for(grid)
-  claim starts.size == grid.axes.size + 1 and are_choices(grid, cell, choices, starts)
-  claim crowds.are_for(grid)
-
-  choices.clear()
-  starts.clear()
-  starts.push(0)
-  for position, axis in grid.axes {
-    invariant starts.size == position + 1 and are_choices(grid, cell, choices, starts)
-    invariant crowds.are_for(grid)
-
-    group = groups[position]
-    if axis.groups[group].is_crowded() {
-      choices.extend(crowds.choices_in(grid, cell, position, group))
-    } else {
-      add_choices(edit choices, grid, cell, position, group)
-    }
-
-    starts.push(choices.size)
-  }
-}
-
-// Adds the nodes that a topmost call in a cell can have at one position.
-inline fn add_choices(
-  edit choices: List<u32>,
-  grid: Grid,
-  cell: Size,
-  position: Size,
-  group: Size,
-) {
-  spec earlier = old choices
-  proved require grid.is_valid() and position < grid.axes.size and cell < grid.cell_count
-  proved require grid.group_in(cell, position) == group
-  claim earlier.is_prefix_of(choices)
-    and lists_all_choices(grid, cell, position, choices[earlier.size..])
-
-  axis = grid.axes[position]
-  proof group_is_in_axis(grid, cell, position)
-  var next: Size? = Size(axis.groups[group].first_top)
-  while next is some(number) {
-    invariant is_walking(axis, group, next) and earlier.is_prefix_of(choices)
-    invariant lists_choices(grid, cell, position, choices[earlier.size..], next else axis.tops.size)
-
-    if is_topmost_at(grid, cell, position, group, number) { choices.push(axis.tops[number].node) }
-    next = axis.next_top(number)
-  }
 }
 
 // Returns the number of ways to pick a choice at every position, or none if that's over `room`.

@@ -110,6 +110,15 @@ pub spec fn Axis.has_chains(self) -> Bool {
     }
 }
 
+pub spec fn Tops.is_for(self, axis: Axis, group: Int) -> Bool {
+  identical(@axis, axis) and @group == group
+}
+
+// It has passed each of the group's tops that has a lower number than this.
+pub spec fn Tops.end(self) -> Int {
+  if @is_done() { @axis.tops.size } else { @link }
+}
+
 // Whether `above` is at or above the group's base, if it has one.
 pub spec fn Axis.is_inherited(self, group: Int, above: Int) -> Bool {
   @groups.get(group) is some(own) and own.base != group and @is_under(own.base, above)

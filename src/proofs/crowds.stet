@@ -6,7 +6,7 @@ part of settling
 spec fn is_in_crowd(grid: Grid, cell: Int, at: Int) -> Bool {
   grid.axes.get(at) is some(axis)
     and axis.groups.get(grid.group_in(cell, at)) is some(group)
-    and group.is_crowded()
+    and is_crowded(group)
 }
 
 spec fn Crowds.are_for(self, grid: Grid) -> Bool {

@@ -39,6 +39,17 @@ spec fn is_open_cell(grid: Grid, cell: Int) -> Bool {
     and not bits.holds(grid.signature_cells, cell)
 }
 
+// Only a crowded group could keep the cell from having a topmost call.
+spec fn is_candidate(grid: Grid, cell: Int) -> Bool {
+  is_open_cell(grid, cell) and every at in 0..grid.axes.size { may_have_choice(grid, cell, at) }
+}
+
+spec fn are_candidates(grid: Grid, block: Int, end: Int, found: u64) -> Bool {
+  (every lane in 0..64 {
+    if has_bit(found, lane) { block + lane < end }
+  }) and every cell in block..end { has_bit(found, cell - block) == is_candidate(grid, cell) }
+}
+
 spec fn is_proposal(grid: Grid, cell: Int, call: [u32]) -> Bool {
   is_open_cell(grid, cell)
     and call.size == grid.axes.size
@@ -98,11 +109,6 @@ spec fn are_open(grid: Grid, block: Int, end: Int, open: u64, start: Int) -> Boo
       has_bit(open, cell - block)
         == every at in start..grid.axes.size - 1 { may_have_choice(grid, cell, at) }
     }
-}
-
-spec fn is_walking(axis: Axis, group: Int, next: Size?) -> Bool {
-  number = next else return true
-  axis.group_of_top(number) == group
 }
 
 // These are the choices among the tops before `end`, in order.
@@ -220,7 +226,7 @@ proof fn closed_cells_are_skipped(
   limit: Int,
 ) {
   require grid.is_valid()
-    and are_open(grid, block, end, open, 0)
+    and are_candidates(grid, block, end, open)
     and 0 <= block <= start <= next <= end
   require round.has_proposed(grid, start, given, limit)
     and every cell in start..next { not has_bit(open, cell - block) }
