@@ -15,7 +15,7 @@
 ## Other rules
 - No argument counts for more than another, and the order of a kind's parents changes no answer.
 - Two kinds can't have the same name. Names are compared exactly, and may be any text.
-- An abstract or a concrete kind may be a parent of either sort, or have no children. A kind never changes from one sort to the other.
+- An abstract or a concrete kind may be a parent of either sort, or have no children.
 - The kinds that no method accepts at a position are a group too, and count toward the table's size.
 - A table may have no kinds, no methods, or an arity of 0.
 - If several signatures would do for `proposal_for`, it may return any of them.
