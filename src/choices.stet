@@ -117,7 +117,6 @@ inline fn add_choices(
   axis = grid.axes[position]
   proof group_is_in_axis(grid, cell, position)
   for number in axis.tops_of(group) {
-    invariant _rest.is_for(axis, group) and earlier.is_prefix_of(choices)
     invariant lists_choices(grid, cell, position, choices[earlier.size..], _rest.end())
 
     if is_topmost_at(grid, cell, position, group, number) { choices.push(axis.tops[number].node) }

@@ -144,7 +144,6 @@ pub fn Core.kept_ties(self) -> read KeptTies? {
 pub fn Core.tie_count(self) -> Size {
   claim result == @grid.ties_before(@grid.cell_count)
 
-  proof grids.ties_add_up(@grid, 0, @grid.cell_count)
   @details.ties?.count else 0
 }
 

@@ -48,7 +48,6 @@ inline fn candidates_in_block(grid: Grid, row: Size, column: Size, groups: [u32]
     group = groups[position]
     if is_crowded(grid.axes[position].groups[group]) { continue }
     open = topmost_in_block(grid, row + column, open, position, group, proof_only(Size(end)))
-    prove are_open(grid, block, end, open, position)
     if open == 0 { return 0 }
   }
 

@@ -186,6 +186,7 @@ inline fn Round.propose_in_block(
   spec all_open = open
   spec var next: Int = block
   while open != 0 {
+    // The cells before `next` have had their proposals, and the later candidates are still open.
     invariant block <= next <= end and @has_proposed(grid, next, given, limit)
     invariant every lane in 0..64 {
       has_bit(open, lane) == (has_bit(all_open, lane) and block + lane >= next)
